@@ -1,0 +1,59 @@
+# Notes
+
+## Open questions
+- **May a new order slip in ahead of others that have time to spare?** We read "without disturbing
+  earlier promises" as no. It always joins the back of a queue, so no earlier carpet finishes later.
+- **Does logging rows count as changing a queue?** We say yes, since it changes the estimate. The
+  desk is shown the new one, and presses again.
+- **Where does a loom's speed come from?** The brief doesn't say. The desk gives a starting pace,
+  and the weavers' log takes over from it (see "Estimates").
+- **Has weaving begun if the only rows were logged by mistake?** We say yes, which is the safer
+  answer. Taking the rows back doesn't free the carpet to move.
+
+## Rules that always hold
+Who may do what:
+- Only people who were invited can sign in, and a visitor sees nothing.
+- Everyone in the workshop sees the board, the looms, the carpets and the logged rows.
+- Only the desk and the owner see who a customer is. A weaver never does.
+- Only the desk and the owner change looms, orders, the calendar or who weaves where.
+- Weavers log only their own loom. That goes for the desk and the owner too, who can log only if
+  they've been given a loom.
+- The desk invites and disables weavers. Only an owner gives out roles.
+
+Carpets and queues:
+- A carpet never goes on a loom narrower than itself, and a loom is never made narrower than a
+  carpet in its queue.
+- A carpet never moves once weaving has begun.
+- A carpet only ever joins a queue at the back, and its size never changes.
+- Placing or moving an order is refused if that queue changed after the estimate was shown.
+- Nobody is promised a day that's earlier than the estimate.
+- A loom weaves one carpet at a time, in the order of its queue.
+- A carpet's progress is exactly the rows logged for it, and never more rows than it has.
+- An order is never erased, and a canceled one stays canceled.
+
+## Other rules that you'd notice
+Estimates:
+- A carpet's knots are its knots per row times its rows. Widths are in whole centimeters.
+- A loom's pace is the desk's starting pace until it has logged three days. Then it's the knots of
+  its last ten logged days, divided by those days and any working days skipped in mid-carpet. A
+  pause of over five working days is a break, and isn't counted.
+- Working days are counted from tomorrow. Until a loom logs today's rows, it's expected to do a
+  day's work today on the carpets that it had yesterday, so dates don't slip every morning.
+- No time is allowed for warping a loom or finishing a carpet. Instead, the suggested promise is the
+  estimate plus a tenth, and at least two working days.
+- An estimate also goes out of date if its finishing day changes, as it can at midnight.
+- Nothing is projected, or placed, more than 2,500 working days ahead.
+- Of two looms that finish on the same day, the narrower comes first, to keep wide looms free.
+
+The log:
+- A weaver has one loom, and a loom may have several weavers. They share one figure for each carpet
+  and day, so logging a day again replaces its figure, and 0 removes it.
+- Rows can be logged or corrected for today and the 13 days before, even a day off, but not for a
+  day before the carpet joined the queue.
+- A correction can reopen a finished carpet, unless the next one has begun.
+
+Orders and looms:
+- A move is refused if the carpet would then miss its promise and finish later than it does now.
+- A carpet can be canceled even after weaving has begun. Its rows still count toward the pace.
+- A loom is never deleted, but it can be closed to new orders.
+- The workshop starts with a week of Monday to Friday. "Today" is the date in the server's zone.

@@ -6,3 +6,13 @@ pub type Width = Int where 1 <= it <= 2_000, "Enter a width from 1 to 2,000 cm."
 
 // In knots for each working day.
 pub type StartingPace = Int where 1 <= it <= 500_000, "Enter from 1 to 500,000 knots a day."
+
+pub type KnotsPerRow = Int where 1 <= it <= 20_000, "Enter from 1 to 20,000 knots."
+pub type Rows = Int where 1 <= it <= 50_000, "Enter from 1 to 50,000 rows."
+
+pub data Carpet { width: Width, knots_per_row: KnotsPerRow, rows: Rows }
+
+// A row of a fine carpet is more work than a row of a coarse one, so work is counted in knots.
+pub fn Carpet.knots(self) -> Size { @knots_per_row * @rows }
+
+expect Carpet { width: 200, knots_per_row: 800, rows: 1_200 }.knots() == 960_000

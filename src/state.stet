@@ -1,9 +1,13 @@
 // What the server saves. Rows are held in memory, and each change is synced to a log on disk before
-// the reply is sent.
+// the reply is sent. rules.stet has the rules that every change follows.
+part rules
+
 import server/members
+import server/private_rows { Private }
 import server/saved_state
 import server/store
 import ../share/measures { StartingPace, Width }
+import ./order { Customer, Order }
 import ./roles { Role }
 
 // A form shows the message that follows each `where`.
@@ -15,13 +19,33 @@ pub type LoomName = Text
 
 pub data Loom { name: LoomName, width: Width, starting_pace: StartingPace, takes_orders: Bool }
 
+pub data OrderIndexes { queue: store.Index<Text> }  // The open orders, by loom id.
+
+pub OrderIndexes is store.Indexes<Int, Order> {
+  fn add_keys(edit self, _number: Int, order: Order) {
+    if order.is_open() { @queue.add(order.loom_id) }
+  }
+}
+
 pub type State {
   // By user id. Show these to others, and not email addresses.
   pub names: store.Table<Text, UserName> = store.Table(),
   pub looms: store.Table<Text, Loom> = store.Table(),  // by id
+
+  // Both are by order number.
+  pub orders: store.Table<Int, Order, store.InMemory, OrderIndexes> = store.Table(),
+  pub customers: store.Table<Int, Private<Customer>> = store.Table(),
+
+  // The last place that was given out, in any queue.
+  pub last_place: Int = 0,
+
+  // By loom id. It goes up whenever that loom's queue changes, which dates an estimate.
+  pub revisions: store.Table<Text, Int> = store.Table(),
 }
 
 pub State is store.Tables
+
+pub fn State.revision(self, loom_id: Str) -> Int { @revisions.get(loom_id) else 0 }
 
 pub const database = saved_state.Database<State>.new()
 
@@ -32,25 +56,4 @@ pub const store_options: saved_state.Options = saved_state.Options {
     names: :confirmed_emails,
     top_role: Role.owner.rank(),  // so that an owner who leaves can be removed by another
   },
-}
-
-pub State is saved_state.Stored {
-  keeps_members = true
-  keeps_jobs = true
-  staff_role = Role.desk.rank()  // The lowest rank for an export that takes `Staff`.
-
-  // This runs after every change, whichever mutation made it. If a rule is broken, nothing is
-  // saved.
-  fn rules(before: State, after: State, edit tx: saved_state.Tx) {
-    // A new table won't compile until it's listed here.
-    State { names, looms } = after
-    is_desk = tx.role >= Role.desk.rank()
-
-    only_own_name = names.all_changes(before.names, (member_id, _, _) => member_id == tx.user_id)
-    tx.guard_rule("only the desk can set someone else's name", only_own_name or is_desk)
-
-    same_looms = looms.all_changes(before.looms, (_, _, _) => false)
-    kept_desk = tx.keeps_rule("only the desk changes looms", is_desk or same_looms)
-    proved require kept_desk
-  }
 }

@@ -1,16 +1,47 @@
 // These tests break each rule on purpose. The mutations never do, so nothing else would notice if a
 // rule were weakened or removed.
+import time
+import ../share/measures { Carpet }
+import ./order { Design }
 
 fn loom_of(width: Width) -> Loom {
   Loom { name: "A loom", width, starting_pace: 5_000, takes_orders: true }
 }
 
+const monday = time.Date { year: 2027, month: 3, day: 1 }
+
+fn order_on(loom_id: Str, place: Int, width: Width) -> Order {
+  Order {
+    design: Design { name: "A carpet", notes: "" },
+    carpet: Carpet { width, knots_per_row: 500, rows: 100 },
+    placed_on: monday,
+    first_promised: monday,
+    promised: monday,
+    loom_id,
+    place,
+    queued_on: monday,
+  }
+}
+
+// The wide loom has begun order 1, which is 120 cm wide. Order 2 is waiting, and is 200 cm wide.
 fn sample() -> State {
   var workshop = State {}
   workshop.looms.insert("narrow", loom_of(150))
   workshop.looms.insert("wide", loom_of(300))
+  workshop.orders.insert(1, Order { ..order_on("wide", 1, 120), has_begun: true })
+  workshop.orders.insert(2, order_on("wide", 2, 200))
+  workshop.last_place = 2
   workshop
 }
+
+// Saves an order with none of the mutations' checks, and dates both queues.
+fn force(edit db: State, number: Int, order: Order) {
+  db.orders.put(number, order)
+  db.last_place = max(db.last_place, order.place)
+  for id in ["wide", order.loom_id] { db.revisions.put(id, db.revision(id) + 1) }
+}
+
+fn saved(number: Int) -> Order { sample().orders.get(number) else panic("it's in the sample") }
 
 // Returns the rule that stops this edit of the sample, or "" if none does. Dara is at the desk, and
 // everyone else is a weaver.
@@ -28,8 +59,56 @@ test "only the desk can set someone else's name" {
   expect broken_by("yara", db => db.names.put("wes", "Wes")).contains("someone else's name")
 }
 
-test "only the desk changes looms" {
+test "only the desk changes looms and orders" {
   expect broken_by("dara", db => db.looms.put("new", loom_of(200))) == ""
   expect broken_by("wes", db => db.looms.put(each("new", "wide"), loom_of(400)))
     .contains("only the desk")
+  expect broken_by("wes", db => force(edit db, 3, order_on("wide", 3, 100)))
+    .contains("only the desk")
+  expect broken_by("wes", db => force(edit db, 2, Order { ..saved(2), is_canceled: true }))
+    .contains("only the desk")
+  customer = Private("desk", Customer { name: "Someone", contact: "" })
+  expect broken_by("wes", db => db.customers.put(1, customer)).contains("only the desk")
+}
+
+test "a carpet never goes on a loom narrower than itself" {
+  expect broken_by("dara", db => force(edit db, 3, order_on("narrow", 3, 150))) == ""
+  expect broken_by("dara", db => force(edit db, 3, order_on(each("narrow", "unknown"), 3, 151)))
+    .contains("narrower")
+  expect broken_by("dara", db => force(edit db, 2, order_on("narrow", 3, 200))).contains("narrower")
+}
+
+test "a loom is never taken from under its carpets" {
+  expect broken_by("dara", db => db.looms.put("wide", loom_of(200))) == ""
+  expect broken_by("dara", db => db.looms.put("wide", loom_of(199))).contains("from under")
+  expect broken_by("dara", db => db.looms.remove("wide")).contains("from under")
+}
+
+test "a carpet never moves once weaving has begun" {
+  moved = Order { ..saved(1), loom_id: each("narrow", "wide"), place: 3 }
+  expect broken_by("dara", db => force(edit db, 1, moved)).contains("never moves")
+  expect broken_by("dara", db => force(edit db, 1, Order { ..saved(1), has_begun: false }))
+    .contains("never moves")
+}
+
+test "an order isn't erased, resized or uncanceled" {
+  expect broken_by("dara", db => db.orders.remove(2)).contains("erased")
+  expect broken_by("dara", db => force(edit db, 2, order_on("wide", 2, 180))).contains("resized")
+  expect not keeps_its_record(Order { ..saved(2), is_canceled: true }, saved(2))
+}
+
+test "a carpet only joins a queue at the back" {
+  expect broken_by("dara", db => force(edit db, 3, order_on("wide", each(0, 2), 100)))
+    .contains("at the back")
+  expect broken_by("dara", db => db.last_place = 0).contains("at the back")
+}
+
+test "a change to a queue dates its estimates" {
+  canceled = Order { ..saved(2), is_canceled: true }
+  expect broken_by("dara", db => force(edit db, 2, canceled)) == ""
+  expect broken_by("dara", db => db.orders.put(2, canceled)).contains("dates its estimates")
+  expect broken_by("dara", db => db.revisions.put("wide", -1)).contains("dates its estimates")
+
+  renamed = Order { ..saved(2), design: Design { name: "Another", notes: "" } }
+  expect broken_by("dara", db => db.orders.put(2, renamed)) == ""
 }

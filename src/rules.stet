@@ -1,0 +1,105 @@
+// The rules that every change has to follow, whichever mutation makes it. If one is broken, nothing
+// is saved. Each `proved require` has `stet prove` show that no mutation can break that rule.
+part of state
+
+pub State is saved_state.Stored {
+  keeps_members = true
+  keeps_jobs = true
+  staff_role = Role.desk.rank()  // The lowest rank for an export that takes `Staff`.
+
+  // These are about how rows may change.
+  fn rules(before: State, after: State, edit tx: saved_state.Tx) {
+    // A new table won't compile until it's listed here.
+    State { names, looms, orders, customers, last_place, revisions } = after
+    is_desk = tx.role >= Role.desk.rank()
+
+    only_own_name = names.all_changes(before.names, (member_id, _, _) => member_id == tx.user_id)
+    tx.guard_rule("only the desk can set someone else's name", only_own_name or is_desk)
+
+    leaves_desk_work = looms.all_changes(before.looms, (_, _, _) => false)
+      and customers.all_changes(before.customers, (_, _, _) => false)
+      and orders.all_changes(before.orders, (_, _, _) => false)
+    kept_desk = tx.keeps_rule("only the desk changes looms and orders", is_desk or leaves_desk_work)
+    proved require kept_desk
+
+    stays_put = orders.all_changes(before.orders, (_, was, now) => stays_once_begun(was, now))
+    kept_put = tx.keeps_rule("a carpet never moves once weaving has begun", stays_put)
+    proved require kept_put
+
+    lasts = orders.all_changes(before.orders, (_, was, now) => keeps_its_record(was, now))
+    kept_record = tx.keeps_rule("an order isn't erased, resized or uncanceled", lasts)
+    proved require kept_record
+
+    at_the_back = last_place >= before.last_place
+      and orders.all_new_values(
+        before.orders,
+        order => (order.loom_id, order.place),
+        ((_, place)) => before.last_place < place <= last_place,
+      )
+    kept_back = tx.keeps_rule("a carpet only joins a queue at the back", at_the_back)
+    proved require kept_back
+
+    is_dated = revisions.all_changes(before.revisions, (id, _, _) => after.is_newer(before, id))
+      and orders.all_changes(before.orders, (_, was, now) => {
+        is_same_work(was, now) or (after.has_dated(before, was) and after.has_dated(before, now))
+      })
+
+    kept_dated = tx.keeps_rule("a change to a queue dates its estimates", is_dated)
+    proved require kept_dated
+  }
+
+  // These are true of all the rows, and a release also tests them on the rows that it starts with.
+  fn invariants(before: State, after: State, edit checks: saved_state.Checks) {
+    State { looms, orders, .. } = after
+
+    carpets_fit = orders.all_new_values(
+      before.orders,
+      order => (order.loom_id, order.carpet.width, order.is_open()),
+      ((id, width, is_open)) => looms.get(id) is some(loom)
+        and (width <= loom.width or not is_open),
+    )
+    kept_fit = checks.keeps_rule("a carpet never goes on a loom narrower than itself", carpets_fit)
+    proved require kept_fit
+
+    looms_fit = looms.all_changes(before.looms, (id, was, now) => {
+      loom = now else return false
+      loom.width >= (was?.width else loom.width) or after.queue_fits(id, loom.width)
+    })
+
+    kept_looms = checks.keeps_rule("a loom is never taken from under its carpets", looms_fit)
+    proved require kept_looms
+  }
+}
+
+// In these, `was` is none for an order that's being added, and `now` for one that's being removed.
+
+fn stays_once_begun(was: Order?, now: Order?) -> Bool {
+  earlier = was else return true
+  later = now else return not earlier.has_begun
+  is_in_place = later.loom_id == earlier.loom_id and later.place == earlier.place
+  not earlier.has_begun or (later.has_begun and is_in_place)
+}
+
+fn keeps_its_record(was: Order?, now: Order?) -> Bool {
+  earlier = was else return true
+  later = now else return false
+  later.carpet == earlier.carpet and (later.is_canceled or not earlier.is_canceled)
+}
+
+// Whether a change leaves every queue as it was, as a new note or promise does.
+fn is_same_work(was: Order?, now: Order?) -> Bool {
+  (some(earlier), some(later)) = (was, now) else return false
+  later == Order { ..earlier, design: later.design, promised: later.promised }
+}
+
+fn State.is_newer(self, before: State, loom_id: Str) -> Bool {
+  @revision(loom_id) > before.revision(loom_id)
+}
+
+fn State.has_dated(self, before: State, order: Order?) -> Bool {
+  if order is some(changed) { @is_newer(before, changed.loom_id) } else { true }
+}
+
+pub fn State.queue_fits(self, loom_id: Str, width: Int) -> Bool {
+  @orders.all_with_key(it => it.queue, loom_id).values().all(order => order.carpet.width <= width)
+}

@@ -1,0 +1,45 @@
+// March 1, 2027 is a Monday.
+pub fn march(day: Int) -> Date { Date.of(2027, 3, day) else panic("March has that day") }
+
+pub fn weekdays() -> Calendar { Calendar { week: usual_week, closures: [] } }
+
+test "counting starts tomorrow, and skips the weekend" {
+  expect weekdays().after(march(1), 0) == march(1)
+  expect weekdays().after(march(1), 4) == march(5)
+  expect weekdays().after(march(1), 5) == march(8)
+  expect weekdays().after(march(each(5, 6, 7)), 1) == march(8)
+}
+
+test "a closure's first and last days are both skipped, and an overlap isn't skipped twice" {
+  closures: List<Closure> = [
+    Closure { reason: "Repairs", first: march(4), last: march(8) },
+    Closure { reason: "A wedding", first: march(3), last: march(4) },
+  ]
+
+  calendar = Calendar { week: usual_week, closures }
+  expect calendar.after(march(1), 1) == march(2)
+  expect calendar.after(march(1), 2) == march(9)
+  expect calendar.days_between(march(1), march(10)) == 2
+}
+
+test "a week can run from Saturday to Thursday" {
+  week: Week = [:saturday, :sunday, :monday, :tuesday, :wednesday, :thursday]
+  expect Calendar { week, closures: [] }.after(march(4), 1) == march(6)
+}
+
+test "a day that's too far off isn't given" {
+  expect weekdays().after(march(1), 2_500) == Date.of(2036, 9, 29)
+  expect weekdays().after(march(1), 2_501) is none
+  expect weekdays().after(Date { year: 9999, month: 12, day: 30 }, 5) is none
+}
+
+test "counting forward and counting between agree" (days_off: List<u8>, count: u8) {
+  closures = days_off.map(n => {
+    day = march(1).plus_days(n) else never
+    Closure { reason: "A day off", first: day, last: day }
+  })
+
+  calendar = Calendar { week: usual_week, closures }
+  end = calendar.after(march(1), Int(count) + 1) else panic("it's within a few years")
+  expect calendar.days_between(march(1), end) == count
+}

@@ -1,0 +1,55 @@
+// How many working days a loom needs for its queue. They're counted from tomorrow, so 0 is today.
+
+// In knots for each working day.
+pub type Pace = Size where it >= 1
+
+// A carpet in a queue. It's carried over if it was there before today.
+pub data Job { knots_left: Size, is_carried_over: Bool }
+
+// `has_today` is true on a working day, until the loom's rows for that day have been logged.
+pub data Workload { jobs: List<Job>, pace: Pace, has_today: Bool }
+
+fn knots_in(jobs: [Job]) -> Size { jobs.sum(job => job.knots_left) }
+
+pub fn Workload.knots_left(self) -> Size { knots_in(@jobs) }
+
+// The knots that are being tied today and haven't been logged yet. Without these, every date would
+// slip by a day each morning, and come back each evening.
+fn Workload.knots_due_today(self) -> Size {
+  claim result <= @pace and (@has_today or result == 0)
+
+  if not @has_today { return 0 }
+  min(@pace, @jobs.sum(job => if job.is_carried_over { job.knots_left } else { 0 }))
+}
+
+fn Workload.days_to_tie(self, knots: Size) -> Size {
+  // There's time to tie every knot, and there wouldn't be in one day fewer.
+  claim @knots_due_today() + result * @pace >= knots
+  claim result == 0 or @knots_due_today() + (result - 1) * @pace < knots
+
+  max(0, knots - @knots_due_today()).ceil_div(@pace)
+}
+
+// The working days until the job at this position is finished.
+pub fn Workload.days_until(self, position: Size) -> Size {
+  require position < @jobs.size
+
+  // A carpet is never expected sooner than it and those ahead of it could be woven, even counting
+  // the whole of today.
+  claim (result + 1) * @pace >= @jobs[..position + 1].sum(job => job.knots_left)
+
+  @days_to_tie(knots_in(@jobs[..position + 1]))
+}
+
+// The working days until a new carpet would be finished.
+pub fn Workload.days_for_new(self, knots: Size) -> Size { @days_to_tie(@knots_left() + knots) }
+
+// `after` is `before`, with a carpet that has joined its queue today.
+pub proof fn a_new_order_disturbs_nothing(before: Workload, after: Workload, knots: Size) {
+  require after.jobs == before.jobs + [Job { knots_left: knots, is_carried_over: false }]
+  require after.pace == before.pace and after.has_today == before.has_today
+
+  // No earlier carpet's day changes, and the new one gets the day that was estimated.
+  claim every i in 0..before.jobs.size { after.days_until(i) == before.days_until(i) }
+  claim after.days_until(before.jobs.size) == before.days_for_new(knots)
+}

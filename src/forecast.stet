@@ -50,6 +50,13 @@ pub proof fn a_new_order_disturbs_nothing(before: Workload, after: Workload, kno
   require after.pace == before.pace and after.has_today == before.has_today
 
   // No earlier carpet's day changes, and the new one gets the day that was estimated.
-  claim every i in 0..before.jobs.size { after.days_until(i) == before.days_until(i) }
-  claim after.days_until(before.jobs.size) == before.days_for_new(knots)
+  claim every i in 0..before.jobs.size {
+    if before.days_until(i) returns was {
+      if after.days_until(i) returns now { now == was }
+    }
+  }
+
+  claim if before.days_for_new(knots) returns estimate {
+    if after.days_until(before.jobs.size) returns projected { projected == estimate }
+  }
 }

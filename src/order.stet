@@ -38,3 +38,5 @@ pub fn Order.is_open(self) -> Bool {
 
   not @is_canceled and @rows_done < @carpet.rows
 }
+
+pub fn Order.knots_left(self) -> Size { (@carpet.rows - @rows_done) * @carpet.knots_per_row }

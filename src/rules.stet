@@ -10,16 +10,21 @@ pub State is saved_state.Stored {
   // These are about how rows may change.
   fn rules(before: State, after: State, edit tx: saved_state.Tx) {
     // A new table won't compile until it's listed here.
-    State { names, looms, orders, customers, last_place, revisions } = after
+    State { names, looms, orders, customers, last_place, revisions, week, closures } = after
     is_desk = tx.role >= Role.desk.rank()
 
     only_own_name = names.all_changes(before.names, (member_id, _, _) => member_id == tx.user_id)
     tx.guard_rule("only the desk can set someone else's name", only_own_name or is_desk)
 
     leaves_desk_work = looms.all_changes(before.looms, (_, _, _) => false)
+      and week == before.week
+      and closures.all_changes(before.closures, (_, _, _) => false)
       and customers.all_changes(before.customers, (_, _, _) => false)
       and orders.all_changes(before.orders, (_, _, _) => false)
-    kept_desk = tx.keeps_rule("only the desk changes looms and orders", is_desk or leaves_desk_work)
+    kept_desk = tx.keeps_rule(
+      "only the desk changes looms, orders and the calendar",
+      is_desk or leaves_desk_work,
+    )
     proved require kept_desk
 
     stays_put = orders.all_changes(before.orders, (_, was, now) => stays_once_begun(was, now))

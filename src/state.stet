@@ -7,6 +7,7 @@ import server/private_rows { Private }
 import server/saved_state
 import server/store
 import ../share/measures { StartingPace, Width }
+import ./calendar { Calendar, Closure, Week, usual_week }
 import ./order { Customer, Order }
 import ./roles { Role }
 
@@ -41,11 +42,34 @@ pub type State {
 
   // By loom id. It goes up whenever that loom's queue changes, which dates an estimate.
   pub revisions: store.Table<Text, Int> = store.Table(),
+
+  pub week: Week = usual_week,
+  pub closures: store.Table<Text, Closure> = store.Table(),  // by id
 }
 
 pub State is store.Tables
 
 pub fn State.revision(self, loom_id: Str) -> Int { @revisions.get(loom_id) else 0 }
+
+// Call this with any change to a loom's queue, so that estimates from before it are refused.
+pub fn State.date_estimates(edit self, loom_id: Str) {
+  @revisions.put(loom_id, @revision(loom_id) + 1)
+}
+
+// Returns a place that's behind every other.
+pub fn State.next_place(edit self) -> Int {
+  @last_place += 1
+  @last_place
+}
+
+// A loom's open orders and their numbers, front first.
+pub fn State.queue(self, loom_id: Str) -> List<(Int, Order)> {
+  @orders.all_with_key(it => it.queue, loom_id).to_list().sorted_by(((_, order)) => order.place)
+}
+
+pub fn State.calendar(self) -> Calendar {
+  Calendar { week: @week, closures: @closures.all().values() }
+}
 
 pub const database = saved_state.Database<State>.new()
 

@@ -59,7 +59,7 @@ test "only the desk can set someone else's name" {
   expect broken_by("yara", db => db.names.put("wes", "Wes")).contains("someone else's name")
 }
 
-test "only the desk changes looms and orders" {
+test "only the desk changes looms, orders and the calendar" {
   expect broken_by("dara", db => db.looms.put("new", loom_of(200))) == ""
   expect broken_by("wes", db => db.looms.put(each("new", "wide"), loom_of(400)))
     .contains("only the desk")
@@ -67,6 +67,9 @@ test "only the desk changes looms and orders" {
     .contains("only the desk")
   expect broken_by("wes", db => force(edit db, 2, Order { ..saved(2), is_canceled: true }))
     .contains("only the desk")
+  expect broken_by("wes", db => db.week = [:monday]).contains("only the desk")
+  holiday = Closure { reason: "A rest", first: monday, last: monday }
+  expect broken_by("wes", db => db.closures.put("1", holiday)).contains("only the desk")
   customer = Private("desk", Customer { name: "Someone", contact: "" })
   expect broken_by("wes", db => db.customers.put(1, customer)).contains("only the desk")
 }

@@ -1,0 +1,43 @@
+// A small workshop for scenes, which start on Monday, March 1, 2027.
+import calls { ExportCall, Seen }
+import time { Date }
+import server/scenarios { TestClient }
+import ../share/measures { Carpet, KnotsPerRow, Rows, Width }
+import ./estimates { Offer }
+import ./looms { add_loom }
+import ./order { DesignName }
+import ./orders { Commission }
+import ./people { invited }
+
+pub data Workshop { desk: TestClient, walnut: Text, poplar: Text }
+
+// Walnut is 300 cm wide and ties 8,000 knots a day. Poplar is 150 cm wide and ties 5,000.
+pub fn open_workshop() -> Workshop {
+  (desk, _) = invited("dara", :desk)
+  walnut = add_loom(desk, "Walnut", 300, 8_000)
+  poplar = add_loom(desk, "Poplar", 150, 5_000)
+  Workshop { desk, walnut, poplar }
+}
+
+pub fn carpet_of(width: Width, knots_per_row: KnotsPerRow, rows: Rows) -> Carpet {
+  Carpet { width, knots_per_row, rows }
+}
+
+pub fn Workshop.offer(self, loom_id: Str, carpet: Carpet) -> Offer {
+  offers = @desk.send(Server.estimates.for_carpet(carpet)).offers
+  copy (offers.first_where(offer => offer.estimate.loom_id == loom_id) else panic("it's offered"))
+}
+
+pub fn commission_for(name: DesignName) -> Commission {
+  Commission { name, notes: "", customer: "Mrs Okafor", contact: "555 0142" }
+}
+
+// The call that takes up an offer. The promise is the suggested one, unless another is given.
+pub fn placing(offer: Offer, name: DesignName, promised: Date? = none) -> ExportCall<Int> {
+  day = promised else offer.suggested_promise
+  Server.orders.place(Seen.of(offer.estimate), commission_for(name), day)
+}
+
+pub fn Workshop.place(self, loom_id: Str, name: DesignName, carpet: Carpet) -> ignorable Int {
+  @desk.send(placing(@offer(loom_id, carpet), name))
+}

@@ -3,6 +3,7 @@ import calls { Seen }
 import time { Date }
 import server/backend { Now, ServerZone, Staff, User }
 import ../share/measures { Carpet }
+import ../share/refusals { estimate_has_changed }
 import ./access
 import ./plan { Plan, today_in }
 import ./state { Loom, State }
@@ -101,11 +102,7 @@ pub fn confirm(db: State, seen: Seen<Estimate>, today: Date) -> Estimate {
     fail calls.invalid(explain(obstacle, loom, carpet))
   }
 
-  seen.check_unchanged(
-    offer.estimate,
-    message: "{loom.name}'s queue has changed since you saw that estimate. Check the new one, and try again.",
-  )
-
+  seen.check_unchanged(offer.estimate, message: estimate_has_changed(loom.name))
   offer.estimate
 }
 

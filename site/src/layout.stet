@@ -42,6 +42,7 @@ pub view Shell(children: view()) in Layout {
       <nav>
         <NavLink to="" icon={icons.chart_gantt}>"Board"</NavLink>
         if @me.is_desk {
+          <NavLink to="new-order" icon={icons.circle_plus}>"New order"</NavLink>
           <NavLink to="workshop" icon={icons.settings_2}>"Workshop"</NavLink>
           <NavLink to="people" icon={icons.users}>"People"</NavLink>
         }

@@ -1,0 +1,62 @@
+// The looms that could take a carpet, side by side.
+import ../../src/estimates { Choices, Offer, RuledOut }
+import ./words
+
+// `choose` draws the button for an offer, and is told whether that's the soonest.
+pub view OfferList(choices: Choices, choose: view(Offer, Bool)) {
+  live longest = choices.offers.last()?.working_days else 1
+
+  if choices.offers.is_empty() { <p class="empty">"No loom can take this carpet."</p> }
+  <ol class="offers">
+    for i, offer in choices.offers key offer.estimate.loom_id {
+      <li class="card" class.soonest={i == 0}>
+        <OfferFacts offer={offer} longest={@longest} is_soonest={i == 0}/>
+        <div class="choose">choose(offer, i == 0)</div>
+      </li>
+    }
+  </ol>
+  <ul class="ruled-out muted">
+    for loom in choices.ruled_out { <li>{why_not(loom)}</li> }
+  </ul>
+}
+
+view OfferFacts(offer: Offer, longest: Int, is_soonest: Bool) {
+  live weaving = offer.working_days - offer.days_waiting
+
+  <div class="loom">
+    <h3>{offer.loom_name}</h3>
+    if is_soonest { <span class="badge success">"Soonest"</span> }
+    <small>"{offer.loom_width} cm · {words.knots(offer.pace)} a day"</small>
+  </div>
+  <p class="when">
+    <strong>{words.working_days(offer.working_days)}</strong>
+    <small>"Ready {words.full_day(offer.estimate.finish)}"</small>
+  </p>
+  <div class="wait">
+    <div class="bar" aria-hidden="true">
+      <span class="queued" style.width="{100 * offer.days_waiting / longest}%"></span>
+      <span class="woven" style.width="{100 * @weaving / longest}%"></span>
+    </div>
+    <small>{whats_ahead(offer)}</small>
+  </div>
+}
+
+fn whats_ahead(offer: Offer) -> Text {
+  if offer.carpets_ahead == 0 { return "Nothing is ahead of it." }
+  carpets = offer.carpets_ahead.with_noun("carpet", "carpets")
+  wait = if offer.days_waiting == 0 {
+    "the rest of today"
+  } else {
+    words.working_days(offer.days_waiting)
+  }
+
+  "Waits {wait} for {carpets}, with {words.knots(offer.knots_ahead)} to tie."
+}
+
+fn why_not(loom: RuledOut) -> Text {
+  match loom.obstacle {
+    :too_narrow => "{loom.loom_name} is too narrow, at {loom.loom_width} cm."
+    :closed => "{loom.loom_name} is closed to new orders."
+    :too_far_off => "{loom.loom_name} would take many years."
+  }
+}

@@ -1,0 +1,106 @@
+import test_tabs { BrowserTab, css }
+import server/scenarios { becomes_true, wait }
+import ./helpers { Workshop, carpet_of, open_workshop }
+import ./looms { add_loom }
+import ./main { play }
+
+with scenarios, test_tabs
+
+fn estimate(shop: Workshop, width: Str, knots_per_row: Str, rows: Str) -> BrowserTab {
+  tab = shop.desk.open_tab("/new-order")
+  tab.type("Width in cm", width)
+  tab.type("Knots per row", knots_per_row)
+  tab.type("Number of rows", rows)
+  tab
+}
+
+fn fill_in(tab: BrowserTab, loom_name: Str) {
+  tab.click("Choose {loom_name}")
+  tab.type("Carpet", "Gabbeh")
+  tab.type("Customer", "Mr Lindqvist")
+}
+
+test "the desk sees the working days on every loom that's wide enough, soonest first" {
+  play(() => {
+    shop = open_workshop()
+    _ = add_loom(shop.desk, "Willow", 149, 20_000)
+    shop.place(shop.walnut, "Heriz", carpet_of(300, 400, 120))
+    tab = estimate(shop, "150", "200", "150")
+    expect tab.texts(css(".figure")) == ["30,000 knots"]
+    expect tab.texts(css(".offers h3")) == ["Poplar", "Walnut"]
+    expect tab.texts(css(".when strong")) == ["6 working days", "10 working days"]
+    expect tab.texts(css(".when small")) == ["Ready Tue, Mar 9, 2027", "Ready Mon, Mar 15, 2027"]
+    expect tab.texts(css(".wait small"))
+      == ["Nothing is ahead of it.", "Waits 6 working days for 1 carpet, with 48,000 knots to tie."]
+    expect tab.texts(css(".ruled-out li")) == ["Willow is too narrow, at 149 cm."]
+    expect tab.attribute(css(".offers li:nth-child(2) .queued"), "style") == "width: 60%;"
+    expect tab.attribute(css(".offers li:nth-child(2) .woven"), "style") == "width: 40%;"
+
+    // The faster loom makes up for its queue on a large carpet.
+    tab.type("Number of rows", "1000")
+    expect tab.texts(css(".offers h3")) == ["Walnut", "Poplar"]
+    expect tab.texts(css(".when strong")) == ["31 working days", "40 working days"]
+  })
+}
+
+test "a tie goes to the narrower loom" {
+  play(() => {
+    tab = estimate(open_workshop(), "100", "10", "10")
+    expect tab.texts(css(".offers h3")) == ["Poplar", "Walnut"]
+  })
+}
+
+test "the desk is told if no loom will do, or if a measure can't be right" {
+  play(() => {
+    tab = estimate(open_workshop(), "301", "200", "150")
+    expect tab.is_visible("No loom can take this carpet.")
+    tab.type("Width in cm", "200")
+    tab.type("Knots per row", "20000")
+    tab.type("Number of rows", "50000")
+    expect tab.is_visible("Walnut would take many years.")
+    tab.type("Number of rows", "0")
+    tab.press("tab")
+    expect tab.is_visible("Enter from 1 to 50,000 rows.")
+  })
+}
+
+test "an order is placed once, whatever the network does" {
+  play(() => {
+    shop = open_workshop()
+    tab = estimate(shop, "150", "200", "150")
+    fill_in(tab, "Poplar")
+    expect tab.value("Promise it for") == "2027-03-11"
+    tab.set_network(each(:ok, :lost_request(1), :lost_reply(1), :repeat(5s)))
+    tab.click("Place order")
+    expect becomes_true(45s, () => tab.is_visible("Order 101 is in Poplar's queue."))
+    wait(45s)
+    expect shop.offer(shop.poplar, carpet_of(1, 1, 1)).knots_ahead == 30_000
+  })
+}
+
+test "if the queue changes while the desk types, they're stopped and shown the new estimate" {
+  play(() => {
+    shop = open_workshop()
+    tab = estimate(shop, "150", "200", "150")
+    fill_in(tab, "Poplar")
+
+    // Either the page hears of the other order first, or the server gets this one second.
+    is_overtaken = each(false, true)
+    if is_overtaken {
+      tab.set_network(:late_request(2s))
+      tab.click("Place order")
+    }
+
+    shop.place(shop.poplar, "Kilim", carpet_of(100, 100, 100))
+    wait(10s)
+    tab.set_network(:ok)
+    if not is_overtaken { tab.click("Place order") }
+    expect tab.has_text(css("dialog"), "Poplar's queue has changed since you saw that estimate.")
+    expect tab.texts(css(".estimate")) == ["Ready in 8 working days, on Thu, Mar 11, 2027."]
+    expect tab.value("Customer") == "Mr Lindqvist" and tab.value("Promise it for") == "2027-03-15"
+    expect shop.offer(shop.poplar, carpet_of(1, 1, 1)).carpets_ahead == 1
+
+    tab.click("Place order")
+    expect tab.is_visible("Order 102 is in Poplar's queue.")
+  })
+}

@@ -13,12 +13,13 @@
 
 .brand, .wordmark { font-family: var(--font-heading) }
 .brand { font-size: 1.15rem }
-.brand svg { color: var(--primary-text) }
 .me { display: flex; align-items: center; gap: 0.5rem; color: inherit; text-decoration: none }
 .hint { display: block; margin-top: 0.3rem; color: var(--muted-foreground) }
 .figure { margin: 0; font: 600 1.6rem var(--font-heading) }
 .pair { display: grid; grid-template-columns: repeat(auto-fit, minmax(11rem, 1fr)); gap: 1rem }
 .aside-first { display: grid; grid-template-columns: 19rem minmax(0, 1fr); align-items: start; gap: 2rem }
+.people select { width: 9rem }
+.no-menu { width: 2rem }
 .short-form { max-width: 26rem }
 
 /* Signing in */

@@ -11,6 +11,12 @@ pub type UserName = state.UserName
 
 pub fn name_of(db: State, user_id: Str) -> Text { db.names.get(user_id) else "" }
 
+// The names of a loom's weavers, in order.
+pub fn weavers_of(db: State, loom_id: Str) -> List<Text> {
+  seats = db.seats.all().to_list().filter(((_, seat)) => seat == loom_id)
+  seats.map(((user_id, _)) => name_of(db, user_id)).sorted()
+}
+
 pub data Me { name: Text, role: Role, is_desk: Bool }
 
 export query me(user: User, db: State) -> Me {

@@ -5,6 +5,7 @@ import server/backend { Now, ServerZone, Staff, User }
 import ../share/measures { Carpet }
 import ../share/refusals { estimate_has_changed }
 import ./access
+import ./account
 import ./plan { Plan, today_in }
 import ./state { Loom, State }
 
@@ -16,6 +17,7 @@ pub data Offer {
   estimate: Estimate,
   loom_name: Text,
   loom_width: Int,
+  has_weavers: Bool,
   pace: Int,
   carpets_ahead: Int,
   knots_ahead: Int,
@@ -74,6 +76,7 @@ fn offer_on(db: State, loom_id: Str, loom: Loom, carpet: Carpet, today: Date) ->
     estimate: Estimate { loom_id, revision: db.revision(loom_id), carpet, finish },
     loom_name: loom.name,
     loom_width: loom.width,
+    has_weavers: not account.weavers_of(db, loom_id).is_empty(),
     pace: workload.pace,
     carpets_ahead: workload.jobs.size,
     knots_ahead: workload.knots_left(),

@@ -1,9 +1,10 @@
 // The workshop's looms, as the desk sets them up.
-import calls
+import calls { Edit }
 import unicode
 import server/backend { Staff, Tx, User }
 import ../share/measures { StartingPace, Width }
 import ./access
+import ./account
 import ./state { Loom, LoomName, State }
 
 pub data LoomDetails {
@@ -13,24 +14,49 @@ pub data LoomDetails {
   takes_orders: Bool = true,
 }
 
-pub data ListedLoom { key id: Text, details: LoomDetails }
+pub data ListedLoom { key id: Text, details: LoomDetails, weavers: List<Text> }
 
 fn details_of(loom: Loom) -> LoomDetails {
   Loom { name, width, starting_pace, takes_orders } = loom
   LoomDetails { name, width, starting_pace, takes_orders }
 }
 
+fn LoomDetails.to_loom(self) -> Loom {
+  LoomDetails { name, width, starting_pace, takes_orders } = self
+  Loom { name, width, starting_pace, takes_orders }
+}
+
 export query list(staff: Staff, db: State) -> List<ListedLoom> {
   looms = access.looms(db, User.of_staff(staff))
-  looms.map((id, loom) => ListedLoom { id, details: details_of(loom) })
+  looms.map((id, loom) => ListedLoom {
+    id,
+    details: details_of(loom),
+    weavers: account.weavers_of(db, id),
+  })
 }
 
 export mutation add(_: Staff, edit db: State, edit tx: Tx, details: LoomDetails) -> Text {
-  LoomDetails { name, width, starting_pace, takes_orders } = details
   id = tx.new_id()
-  check_name_is_free(db, id, name)
-  db.looms.insert(id, Loom { name, width, starting_pace, takes_orders })
+  check_name_is_free(db, id, details.name)
+  db.looms.insert(id, details.to_loom())
   id
+}
+
+export mutation update(
+  _: Staff,
+  edit db: State,
+  id: Text,
+  change: Edit<LoomDetails>,
+) -> LoomDetails {
+  saved = db.looms.get(id) else fail calls.not_found("There's no such loom.")
+  details = change.over(details_of(saved))
+  check_name_is_free(db, id, details.name)
+  if not db.queue_fits(id, details.width) {
+    fail calls.invalid("A carpet in its queue is wider than that.", field: "width")
+  }
+
+  db.looms.put(id, details.to_loom())
+  details
 }
 
 fn check_name_is_free(db: State, loom_id: Str, name: Str) {

@@ -1,6 +1,7 @@
 import test_tabs { css }
 import server/scenarios { TestClient }
 import ./account { signed_in }
+import ./helpers { carpet_of, open_workshop, placing }
 import ./main { play }
 import ./people { invited }
 
@@ -38,5 +39,58 @@ test "a weaver can't add a loom" {
     expect add_loom(wes, "Mine", 100, 1_000) fails e and e.kind is :forbidden
     expect signed_in("admin").send(Server.looms.list()).is_empty()
     expect wes.open_tab("/workshop").is_visible("That's for the order desk")
+  })
+}
+
+test "a loom can be narrowed to its widest waiting carpet, and no further" {
+  play(() => {
+    shop = open_workshop()
+    shop.place(shop.walnut, "Runner", carpet_of(80, 100, 100))
+    shop.place(shop.walnut, "Heriz", carpet_of(250, 100, 100))
+    tab = shop.desk.open_tab("/workshop")
+    tab.click("Edit Walnut")
+    tab.type("Width in cm", "249")
+    tab.click("Save")
+    expect tab.is_visible("A carpet in its queue is wider than that.")
+    tab.type("Width in cm", "250")
+    tab.click("Save")
+    expect tab.is_visible("250 cm wide · starts at 8,000 knots a day")
+  })
+}
+
+test "a closed loom takes no orders, even on an estimate from before" {
+  play(() => {
+    shop = open_workshop()
+    offer = shop.offer(shop.poplar, carpet_of(80, 100, 100))
+    tab = shop.desk.open_tab("/workshop")
+    tab.click("Edit Poplar")
+    tab.click("Open to new orders")
+    tab.click("Save")
+    expect tab.is_visible("Closed to orders")
+    expect shop.desk.send(placing(offer, "Runner")) fails e
+      and e.message == "Poplar is closed to new orders."
+  })
+}
+
+test "the desk gives weavers a loom, and someone who leaves gives theirs up" {
+  play(() => {
+    (shop, (wes, wes_id), _) = (open_workshop(), invited("wes"), invited("yara"))
+    expect wes.send(Server.people.set_loom(wes_id, shop.walnut)) fails e and e.kind is :forbidden
+    expect not shop.offer(shop.walnut, carpet_of(1, 1, 1)).has_weavers
+
+    tab = shop.desk.open_tab("/people")
+    tab.type("yara's loom", "Walnut")
+    tab.type("wes's loom", "Walnut")
+    tab.click("Workshop")
+    expect tab.texts(css(".weavers")) == ["wes and yara", "Give it a weaver"]
+    expect shop.offer(shop.walnut, carpet_of(1, 1, 1)).has_weavers
+
+    shop.desk.send(Server.people.set_disabled(wes_id, true))
+    expect shop.desk.send(Server.people.set_loom(wes_id, shop.walnut)) fails e
+      and e.kind is :invalid
+    tab.click("People")
+    tab.type("yara's loom", "No loom")
+    tab.click("Workshop")
+    expect tab.texts(css(".weavers")) == ["Give it a weaver", "Give it a weaver"]
   })
 }

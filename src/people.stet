@@ -4,6 +4,7 @@
 //
 // Nothing here sets a password or an address, since whoever can do that can sign in as anyone, and
 // read what's private to them. People choose their own passwords, by a link that's mailed to them.
+import calls
 import server/backend { After, Staff, Tx }
 import server/members
 import server/password_reset
@@ -31,6 +32,7 @@ pub data Person {
   name: Text,
   email: Text,
   role: Role,
+  loom_id: Text?,
   is_invited: Bool,
   is_disabled: Bool,
   may_change: Bool,
@@ -42,6 +44,7 @@ export query list(staff: Staff) -> List<Person> {
     name: account.name_of(database.state(), member.id),
     email: member.name,
     role: roles.with_rank(member.role),
+    loom_id: database.state().seats.get(member.id),
     is_invited: member.invited,
     is_disabled: member.disabled,
     may_change: member.role < staff.role
@@ -72,6 +75,7 @@ Invitation is backend.Change {
 export mutation withdraw(staff: Staff, edit db: State, edit tx: Tx, id: Text) {
   members.withdraw_invitation(edit tx, id, members.as_staff(staff), database)
   db.names.remove(id)
+  db.seats.remove(id)
 }
 
 export mutation set_role(staff: Staff, edit _db: State, edit tx: Tx, id: Text, role: Role) {
@@ -79,17 +83,30 @@ export mutation set_role(staff: Staff, edit _db: State, edit tx: Tx, id: Text, r
   members.set_role(edit tx, id, role.rank(), members.as_staff(staff), database)
 }
 
-// For someone who has left. They're signed out and can't sign in, and their rows stay.
+// For someone who has left. They're signed out and give up their loom, and their log stays.
 export mutation set_disabled(
   staff: Staff,
-  edit _db: State,
+  edit db: State,
   edit tx: Tx,
   id: Text,
   is_disabled: Bool,
 ) {
   if is_disabled {
     members.disable(edit tx, id, members.as_staff(staff), database)
+    db.seats.remove(id)
   } else {
     members.enable(edit tx, id, members.as_staff(staff), database)
   }
+}
+
+// Anyone can be given a loom, since in a small workshop the owner may weave too.
+export mutation set_loom(_: Staff, edit db: State, edit tx: Tx, id: Text, loom_id: Text?) {
+  member = tx.members.get(id) else fail calls.not_found("That person is no longer here.")
+  seat = loom_id else return db.seats.remove(id)
+  if member.disabled {
+    fail calls.invalid("Enable their account before you give them a loom.")
+  }
+
+  if not db.looms.has(seat) { fail calls.not_found("There's no such loom.") }
+  db.seats.put(id, seat)
 }

@@ -10,13 +10,14 @@ pub State is saved_state.Stored {
   // These are about how rows may change.
   fn rules(before: State, after: State, edit tx: saved_state.Tx) {
     // A new table won't compile until it's listed here.
-    State { names, looms, orders, customers, last_place, revisions, week, closures } = after
+    State { names, looms, seats, orders, customers, last_place, revisions, week, closures } = after
     is_desk = tx.role >= Role.desk.rank()
 
     only_own_name = names.all_changes(before.names, (member_id, _, _) => member_id == tx.user_id)
     tx.guard_rule("only the desk can set someone else's name", only_own_name or is_desk)
 
     leaves_desk_work = looms.all_changes(before.looms, (_, _, _) => false)
+      and seats.all_changes(before.seats, (_, _, _) => false)
       and week == before.week
       and closures.all_changes(before.closures, (_, _, _) => false)
       and customers.all_changes(before.customers, (_, _, _) => false)

@@ -32,6 +32,7 @@ pub type State {
   // By user id. Show these to others, and not email addresses.
   pub names: store.Table<Text, UserName> = store.Table(),
   pub looms: store.Table<Text, Loom> = store.Table(),  // by id
+  pub seats: store.Table<Text, Text> = store.Table(),  // each weaver's loom id, by user id
 
   // Both are by order number.
   pub orders: store.Table<Int, Order, store.InMemory, OrderIndexes> = store.Table(),

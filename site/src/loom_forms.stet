@@ -1,7 +1,7 @@
 // The dialogs in which the desk describes a loom.
 import editing { Draft }
 import widgets/dialog
-import ../../src/looms { LoomDetails }
+import ../../src/looms { ListedLoom, LoomDetails }
 import ./layout { DialogButtons, Field }
 
 pub view NewLoomDialog(on.close) {
@@ -20,6 +20,28 @@ pub view NewLoomDialog(on.close) {
     >
       <LoomFields loom={edit @draft}/>
       <DialogButtons submit="Add loom" on.cancel={on.close()}/>
+    </form>
+  </dialog.Dialog>
+}
+
+pub view EditLoomDialog(loom: ListedLoom, on.close) {
+  var draft = Draft.of(loom.details)
+
+  <dialog.Dialog aria-label="Edit the loom" on.close={on.close()}>
+    <h2>"Edit {loom.details.name}"</h2>
+    <form
+      edits={edit @draft}
+      key={loom.id}
+      on.submit={
+        await Server.looms.update(loom.id, form)
+        await on.close()
+      }
+    >
+      <LoomFields loom={edit @draft}/>
+      <label>
+        <input type="checkbox" checked={edit @draft.takes_orders}/> "Open to new orders"
+      </label>
+      <DialogButtons submit="Save" on.cancel={on.close()}/>
     </form>
   </dialog.Dialog>
 }

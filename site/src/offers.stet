@@ -26,6 +26,7 @@ view OfferFacts(offer: Offer, longest: Int, is_soonest: Bool) {
   <div class="loom">
     <h3>{offer.loom_name}</h3>
     if is_soonest { <span class="badge success">"Soonest"</span> }
+    if not offer.has_weavers { <span class="badge warning">"No weaver"</span> }
     <small>"{offer.loom_width} cm · {words.knots(offer.pace)} a day"</small>
   </div>
   <p class="when">

@@ -4,6 +4,7 @@ import icons { Icon }
 import widgets/menus
 import widgets/toasts
 import ../../src/account
+import ../../src/looms { ListedLoom }
 import ../../src/people { Person }
 import ../../src/roles { Role }
 import ./layout { Field, Shell }
@@ -11,18 +12,23 @@ import ./words { role_title }
 
 view PeopleScreen() at "/people" in Shell {
   live everyone = await Server.people.list()
+  live all_looms = await Server.looms.list()
   live me = await Server.account.me()
   live is_owner = @me.role is :owner
 
   <title>"People"</title>
   <header>
-    <hgroup><h1>"People"</h1><p>"Only those who are invited can sign in."</p></hgroup>
+    <hgroup>
+      <h1>"People"</h1><p>"A weaver can log rows only on the loom that they're given here."</p>
+    </hgroup>
   </header>
   <div class="columns">
     <section class="wide">
       <h2>"In the workshop"</h2>
       <ul class="list people">
-        for person in @everyone { <PersonRow person={person} is_owner={@is_owner}/> }
+        for person in @everyone {
+          <PersonRow person={person} all_looms={@all_looms} is_owner={@is_owner}/>
+        }
       </ul>
     </section>
     <section><h2>"Invite someone"</h2><InviteForm is_owner={@is_owner}/></section>
@@ -54,16 +60,39 @@ view InviteForm(is_owner: Bool) {
   </form>
 }
 
-view PersonRow(person: Person, is_owner: Bool) {
+view PersonRow(person: Person, all_looms: [ListedLoom], is_owner: Bool) {
   <li tabindex="-1">
     <Avatar name={person.name}/>
     <div>
       <strong>{person.name}</strong><small>"{role_title(person.role)} · {person.email}"</small>
     </div>
     if person.is_invited { <span class="badge">"Invited"</span> }
-    if person.is_disabled { <span class="badge danger">"Disabled"</span> }
-    if person.may_change { <PersonMenu person={person} is_owner={is_owner}/> }
+    if person.is_disabled {
+      <span class="badge danger">"Disabled"</span>
+    } else {
+      <LoomPicker person={person} all_looms={all_looms}/>
+    }
+    if person.may_change {
+      <PersonMenu person={person} is_owner={is_owner}/>
+    } else {
+      <span class="no-menu"></span>
+    }
   </li>
+}
+
+// This shows the choice at once, and goes back if it can't be saved.
+view LoomPicker(person: Person, all_looms: [ListedLoom]) {
+  live saving = Server.people.set_loom.pending_for(person.id)
+  live chosen: Text = (if @saving is some(call) { call.loom_id } else { person.loom_id }) else ""
+
+  <select
+    aria-label="{person.name}'s loom"
+    value={@chosen}
+    on.change={Server.people.set_loom(person.id, if value.is_empty() { none } else { value })}
+  >
+    <option value="">"No loom"</option>
+    for loom in all_looms { <option value={loom.id}>{loom.details.name}</option> }
+  </select>
 }
 
 view PersonMenu(person: Person, is_owner: Bool) {

@@ -1,8 +1,9 @@
 // Where the desk sets the workshop up.
 import icons { Icon }
+import locale
 import ../../src/looms { ListedLoom }
 import ./layout { Shell }
-import ./loom_forms { NewLoomDialog }
+import ./loom_forms { EditLoomDialog, NewLoomDialog }
 
 view WorkshopScreen() at "/workshop" in Shell {
   live all_looms = await Server.looms.list()
@@ -29,6 +30,7 @@ view WorkshopScreen() at "/workshop" in Shell {
 
 view LoomRow(loom: ListedLoom) {
   live details = loom.details
+  var is_editing = false
 
   <li>
     <div>
@@ -37,5 +39,15 @@ view LoomRow(loom: ListedLoom) {
         "{@details.width} cm wide · starts at {@details.starting_pace.with_commas()} knots a day"
       </small>
     </div>
+    if not @details.takes_orders { <span class="badge">"Closed to orders"</span> }
+    if loom.weavers.is_empty() {
+      <a class="weavers" href="/people">"Give it a weaver"</a>
+    } else {
+      <span class="weavers muted">{locale.list(loom.weavers)}</span>
+    }
+    <button aria-label="Edit {@details.name}" on.click={@is_editing = true}>"Edit"</button>
+    if @is_editing {
+      <EditLoomDialog loom={loom} on.close={@is_editing = false}/>
+    }
   </li>
 }

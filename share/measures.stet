@@ -16,3 +16,9 @@ pub data Carpet { width: Width, knots_per_row: KnotsPerRow, rows: Rows }
 pub fn Carpet.knots(self) -> Size { @knots_per_row * @rows }
 
 expect Carpet { width: 200, knots_per_row: 800, rows: 1_200 }.knots() == 960_000
+
+// The rows that were woven on one day. 0 takes back what was logged.
+pub type DaysRows = Int where 0 <= it <= 50_000, "Enter a whole number of rows."
+
+// Rows can be logged or corrected for today, and for this many days before it.
+pub const days_to_correct = 13

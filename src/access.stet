@@ -1,8 +1,9 @@
 // Who may see and do what. An export that takes `Staff` is for the desk and the owners. The others
 // get their rows from these functions, and don't test the user themselves.
+import calls
 import server/backend { User }
 import server/private_rows { Private }
-import ./order { Customer }
+import ./order { Customer, Order }
 import ./roles { Role }
 import ./state { Loom, State }
 
@@ -10,6 +11,23 @@ pub fn is_desk(user: User) -> Bool { user.role >= Role.desk.rank() }
 
 // Everyone in the workshop sees every loom. They're by id, in the order that they were added.
 pub fn looms(db: State, _user: User) -> Map<Text, Loom> { db.looms.all().to_map() }
+
+// The id of the loom that this user weaves on.
+pub fn own_loom(db: State, user: User) -> Text? { db.seats.get(user.id) }
+
+// Everyone in the workshop sees every order, but not its customer.
+pub fn order(db: State, _user: User, number: Int) -> Order {
+  db.orders.get(number) else fail calls.not_found("There's no order {number}.")
+}
+
+pub fn order_to_log(db: State, user: User, number: Int) -> Order {
+  saved = order(db, user, number)
+  if own_loom(db, user) != saved.loom_id {
+    fail calls.forbidden("You can only log rows on your own loom, and this carpet isn't on it.")
+  }
+
+  saved
+}
 
 // ## Customers
 // Their rows are private, and belong to the desk as a whole.

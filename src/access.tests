@@ -2,13 +2,15 @@ import server/access_test
 import server/scenarios { anonymous }
 import server/two_worlds
 import ./account { joined, signed_in }
+import ./calendar { march }
+import ./helpers { Workshop, carpet_of, logging }
+import ./looms { add_loom }
 import ./main { play }
 import ./people { invited }
 
-// This fails if a user can see or change what's another's, or use what's only for staff. It finds
-// each export by itself, so keep it when you replace the example. If the app is meant to share
-// something, list that here.
-test "each route keeps users apart" with scenarios {
+// This fails if a weaver can change another loom's rows, or use what's only for the desk. It finds
+// each export by itself. What everyone in the workshop is meant to see is listed here.
+test "each route keeps weavers apart" with scenarios {
   set_time_limit(5m)
   access_test.run(play, set_up_users, [
     :shared("/_calls/account/join"),
@@ -17,9 +19,8 @@ test "each route keeps users apart" with scenarios {
 }
 
 // The test above lets a `:shared` route send anything. This one plays a scene twice, changing only
-// a secret, and fails if any route then sends an outsider something different. Copy it for each
-// thing that your app hides, such as a private title or a bid.
-test "only staff can tell what a member's email address is" with scenarios {
+// a secret, and fails if any route then sends an outsider something different.
+test "only the desk can tell what someone's email address is" with scenarios {
   set_time_limit(5m)
   two_worlds.run(play, worlds => {
     (admin, (bo, _)) = (signed_in("admin"), invited("bo"))
@@ -32,24 +33,37 @@ test "only staff can tell what a member's email address is" with scenarios {
   })
 }
 
-// List what a lower role may use after `except`, so that a route that's added later is refused too.
-const only_for_admins = """
+// What the desk may use is listed after `except`, so that a route that's added later is refused
+// too.
+const only_for_owners = """
   /_calls/people/* except /_calls/people/list /_calls/people/invite /_calls/people/withdraw
   /_calls/people/set_disabled /_calls/people/set_loom
   """
 
-// This is called for each of two users, on one server. If the test can't make an export work, it
-// prints a line to add here, and a release waits for that.
+const only_for_the_desk: List<Text> = [
+  "/_calls/people/*",
+  "/_calls/looms/*",
+  "/_calls/estimates/*",
+  "/_calls/orders/*",
+]
+
+// This is called for each of two weavers, on one server. Each gets a loom with a carpet on it.
 fn set_up_users(name: Str) -> access_test.Customer {
-  (user, signed_out, admin) = (joined(name), joined("old-{name}"), signed_in("admin"))
+  (signed_out, admin) = (joined("old-{name}"), signed_in("admin"))
   expect signed_out.post("/_calls/sign_out", "").status() == 204
   ((clerk, _), (leaver, leaver_id)) =
     (invited("clerk-{name}", :desk), invited("left-{name}", :desk))
+
+  loom_id = add_loom(clerk, "Loom of {name}", 300, 8_000)
+  shop = Workshop { desk: copy clerk, walnut: copy loom_id, poplar: copy loom_id }
+  number = shop.place(loom_id, "Carpet of {name}", carpet_of(200, 400, 1_000))
+  weaver = shop.weaver(name, loom_id)
+  weaver.send(logging(number, march(1), 0))
   access_test.Customer {
-    people: [user],
+    people: [weaver],
     staff: [copy admin, copy clerk],  // They may see every user's data.
-    staff_only: ["/_calls/people/*", "/_calls/looms/*", "/_calls/estimates/*", "/_calls/orders/*"],
-    refused: [(signed_out, "/_calls/account/me"), (clerk, only_for_admins)],
+    staff_only: only_for_the_desk,
+    refused: [(signed_out, "/_calls/account/me"), (clerk, only_for_owners)],
     leavers: [(leaver, admin.new_call(Server.people.set_disabled(leaver_id, true)))],
   }
 }

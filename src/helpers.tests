@@ -4,6 +4,7 @@ import time { Date }
 import server/scenarios { TestClient }
 import ../share/measures { Carpet, KnotsPerRow, Rows, Width }
 import ./estimates { Offer }
+import ./logbook { Logged }
 import ./looms { add_loom }
 import ./order { DesignName }
 import ./orders { Commission }
@@ -40,4 +41,16 @@ pub fn placing(offer: Offer, name: DesignName, promised: Date? = none) -> Export
 
 pub fn Workshop.place(self, loom_id: Str, name: DesignName, carpet: Carpet) -> ignorable Int {
   @desk.send(placing(@offer(loom_id, carpet), name))
+}
+
+// Invites a weaver, and gives them a loom.
+pub fn Workshop.weaver(self, name: Str, loom_id: Str) -> TestClient {
+  (weaver, id) = invited(name)
+  @desk.send(Server.people.set_loom(id, loom_id))
+  weaver
+}
+
+// The call that logs a day's rows, from a screen that showed `was` for that day.
+pub fn logging(number: Int, day: Date, rows: Int, was: Int = 0) -> ExportCall<()> {
+  Server.logbook.log(Seen.of(Logged { number, day, rows: was }), rows)
 }

@@ -10,7 +10,19 @@ pub State is saved_state.Stored {
   // These are about how rows may change.
   fn rules(before: State, after: State, edit tx: saved_state.Tx) {
     // A new table won't compile until it's listed here.
-    State { names, looms, seats, orders, customers, last_place, revisions, week, closures } = after
+    State {
+      names,
+      looms,
+      seats,
+      orders,
+      customers,
+      entries,
+      last_place,
+      revisions,
+      week,
+      closures,
+    } = after
+
     is_desk = tx.role >= Role.desk.rank()
 
     only_own_name = names.all_changes(before.names, (member_id, _, _) => member_id == tx.user_id)
@@ -21,12 +33,28 @@ pub State is saved_state.Stored {
       and week == before.week
       and closures.all_changes(before.closures, (_, _, _) => false)
       and customers.all_changes(before.customers, (_, _, _) => false)
-      and orders.all_changes(before.orders, (_, _, _) => false)
+      and orders.all_changes(before.orders, (_, was, now) => is_only_progress(was, now))
     kept_desk = tx.keeps_rule(
       "only the desk changes looms, orders and the calendar",
       is_desk or leaves_desk_work,
     )
     proved require kept_desk
+
+    seat = before.seats.get(tx.user_id)
+    on_own_loom = entries.all_changes(before.entries, ((loom_id, _, _), _, _) => seat == loom_id)
+      and orders.all_changes(before.orders, (_, was, now) => {
+        progress(was) == progress(now) or seat == now?.loom_id
+      })
+
+    kept_own_loom = tx.keeps_rule("weavers log only their own loom", on_own_loom)
+    proved require kept_own_loom
+
+    in_turn = orders.all_changes(before.orders, (_, was, now) => {
+      progress(was) == progress(now) or (now is some(woven) and before.is_its_turn(woven))
+    })
+
+    kept_turns = tx.keeps_rule("a loom weaves one carpet at a time, in order", in_turn)
+    proved require kept_turns
 
     stays_put = orders.all_changes(before.orders, (_, was, now) => stays_once_begun(was, now))
     kept_put = tx.keeps_rule("a carpet never moves once weaving has begun", stays_put)
@@ -56,7 +84,7 @@ pub State is saved_state.Stored {
 
   // These are true of all the rows, and a release also tests them on the rows that it starts with.
   fn invariants(before: State, after: State, edit checks: saved_state.Checks) {
-    State { looms, orders, .. } = after
+    State { looms, orders, entries, .. } = after
 
     carpets_fit = orders.all_new_values(
       before.orders,
@@ -74,6 +102,17 @@ pub State is saved_state.Stored {
 
     kept_looms = checks.keeps_rule("a loom is never taken from under its carpets", looms_fit)
     proved require kept_looms
+
+    rows_add_up = entries.totals_match(
+      before.entries,
+      key: entry => entry.number,
+      amount: entry => entry.rows,
+      totals: orders,
+      totals_before: before.orders,
+      total: order => order.rows_done,
+    )
+    kept_rows = checks.keeps_rule("a carpet's progress is the sum of its log", rows_add_up)
+    proved require kept_rows
   }
 }
 
@@ -92,6 +131,16 @@ fn keeps_its_record(was: Order?, now: Order?) -> Bool {
   later.carpet == earlier.carpet and (later.is_canceled or not earlier.is_canceled)
 }
 
+fn progress(order: Order?) -> (Int, Bool) {
+  if order is some(saved) { (saved.rows_done, saved.has_begun) } else { (0, false) }
+}
+
+fn is_only_progress(was: Order?, now: Order?) -> Bool {
+  (some(earlier), some(later)) = (was, now) else return false
+  later.carpet == earlier.carpet
+    and later == Order { ..earlier, rows_done: later.rows_done, has_begun: later.has_begun }
+}
+
 // Whether a change leaves every queue as it was, as a new note or promise does.
 fn is_same_work(was: Order?, now: Order?) -> Bool {
   (some(earlier), some(later)) = (was, now) else return false
@@ -108,4 +157,12 @@ fn State.has_dated(self, before: State, order: Order?) -> Bool {
 
 pub fn State.queue_fits(self, loom_id: Str, width: Int) -> Bool {
   @orders.all_with_key(it => it.queue, loom_id).values().all(order => order.carpet.width <= width)
+}
+
+// Nothing ahead of it is unfinished, and nothing behind it has begun.
+fn State.is_its_turn(self, order: Order) -> Bool {
+  @orders_on(order.loom_id).all(other => {
+    (other.place >= order.place or not other.is_open())
+      and (other.place <= order.place or not other.has_begun)
+  })
 }

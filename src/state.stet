@@ -2,11 +2,12 @@
 // the reply is sent. rules.stet has the rules that every change follows.
 part rules
 
+import time { Date }
 import server/members
 import server/private_rows { Private }
 import server/saved_state
 import server/store
-import ../share/measures { StartingPace, Width }
+import ../share/measures { Rows, StartingPace, Width }
 import ./calendar { Calendar, Closure, Week, usual_week }
 import ./order { Customer, Order }
 import ./roles { Role }
@@ -20,12 +21,26 @@ pub type LoomName = Text
 
 pub data Loom { name: LoomName, width: Width, starting_pace: StartingPace, takes_orders: Bool }
 
-pub data OrderIndexes { queue: store.Index<Text> }  // The open orders, by loom id.
+// Both are by loom id, and `queue` has only the open orders.
+pub data OrderIndexes { loom: store.Index<Text>, queue: store.Index<Text> }
 
 pub OrderIndexes is store.Indexes<Int, Order> {
   fn add_keys(edit self, _number: Int, order: Order) {
+    @loom.add(order.loom_id)
     if order.is_open() { @queue.add(order.loom_id) }
   }
+}
+
+// The rows that were woven of one carpet on one day, and who last logged them.
+pub data Entry { number: Int, rows: Rows, weaver_id: Text }
+
+// The loom's id, the day and the order's number.
+pub type EntryKey = (Text, Date, Int)
+
+pub data EntryIndexes { order: store.Index<Int> }
+
+pub EntryIndexes is store.Indexes<EntryKey, Entry> {
+  fn add_keys(edit self, _key: EntryKey, entry: Entry) { @order.add(entry.number) }
 }
 
 pub type State {
@@ -37,6 +52,8 @@ pub type State {
   // Both are by order number.
   pub orders: store.Table<Int, Order, store.InMemory, OrderIndexes> = store.Table(),
   pub customers: store.Table<Int, Private<Customer>> = store.Table(),
+
+  pub entries: store.Table<EntryKey, Entry, store.InMemory, EntryIndexes> = store.Table(),
 
   // The last place that was given out, in any queue.
   pub last_place: Int = 0,
@@ -66,6 +83,11 @@ pub fn State.next_place(edit self) -> Int {
 // A loom's open orders and their numbers, front first.
 pub fn State.queue(self, loom_id: Str) -> List<(Int, Order)> {
   @orders.all_with_key(it => it.queue, loom_id).to_list().sorted_by(((_, order)) => order.place)
+}
+
+// Every order that's on a loom, or was when it was finished or canceled.
+pub fn State.orders_on(self, loom_id: Str) -> List<Order> {
+  @orders.all_with_key(it => it.loom, loom_id).values()
 }
 
 pub fn State.calendar(self) -> Calendar {

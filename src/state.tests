@@ -24,6 +24,7 @@ fn order_on(loom_id: Str, place: Int, width: Width) -> Order {
 }
 
 // The wide loom has begun order 1, which is 120 cm wide. Order 2 is waiting, and is 200 cm wide.
+// Wes weaves there, and Yara on the narrow loom.
 fn sample() -> State {
   var workshop = State {}
   workshop.looms.insert("narrow", loom_of(150))
@@ -31,6 +32,8 @@ fn sample() -> State {
   workshop.orders.insert(1, Order { ..order_on("wide", 1, 120), has_begun: true })
   workshop.orders.insert(2, order_on("wide", 2, 200))
   workshop.last_place = 2
+  workshop.seats.insert("wes", "wide")
+  workshop.seats.insert("yara", "narrow")
   workshop
 }
 
@@ -91,7 +94,7 @@ test "a loom is never taken from under its carpets" {
 test "a carpet never moves once weaving has begun" {
   moved = Order { ..saved(1), loom_id: each("narrow", "wide"), place: 3 }
   expect broken_by("dara", db => force(edit db, 1, moved)).contains("never moves")
-  expect broken_by("dara", db => force(edit db, 1, Order { ..saved(1), has_begun: false }))
+  expect broken_by("wes", db => force(edit db, 1, Order { ..saved(1), has_begun: false }))
     .contains("never moves")
 }
 
@@ -115,4 +118,31 @@ test "a change to a queue dates its estimates" {
 
   renamed = Order { ..saved(2), design: Design { name: "Another", notes: "" } }
   expect broken_by("dara", db => db.orders.put(2, renamed)) == ""
+}
+
+fn force_rows(edit db: State, number: Int, logged: Rows, counted: Rows) {
+  db.entries.put(("wide", monday, number), Entry { number, rows: logged, weaver_id: "wes" })
+  force(edit db, number, Order { ..saved(number), rows_done: counted, has_begun: true })
+}
+
+test "weavers log only their own loom" {
+  expect broken_by("wes", db => force_rows(edit db, 1, 5, 5)) == ""
+  expect broken_by(each("yara", "dara"), db => force_rows(edit db, 1, 5, 5)).contains("own loom")
+
+  // Nor can Yara get round that by filing the rows under her own loom.
+  broken = broken_by("yara", db => {
+    db.entries.put(("narrow", monday, 1), Entry { number: 1, rows: 5, weaver_id: "yara" })
+    force(edit db, 1, Order { ..saved(1), rows_done: 5 })
+  })
+
+  expect broken.contains("own loom")
+}
+
+test "a loom weaves one carpet at a time, in order" {
+  expect broken_by("wes", db => force_rows(edit db, 2, 5, 5)).contains("one carpet at a time")
+  expect not sample().is_its_turn(order_on("wide", 0, 100))
+}
+
+test "a carpet's progress is the sum of its log" {
+  expect broken_by("wes", db => force_rows(edit db, 1, 5, each(4, 6))).contains("sum of its log")
 }

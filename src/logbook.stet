@@ -1,0 +1,90 @@
+// Logging the rows that a loom has woven.
+import calls { Seen }
+import time { Date }
+import server/backend { Now, ServerZone, User }
+import ../share/measures { DaysRows, days_to_correct }
+import ./access
+import ./order { Order }
+import ./plan { today_in }
+import ./state { Entry, State }
+
+// What was logged for one carpet and day when the weaver looked, which is 0 if nothing was. A
+// loom's weavers share that figure, so this keeps one of them from overwriting another's unseen.
+pub data Logged { number: Int, day: Date, rows: Int }
+
+export mutation log(
+  user: User,
+  edit db: State,
+  now: Now,
+  zone: ServerZone,
+  seen: Seen<Logged>,
+  rows: DaysRows,
+) {
+  Logged { number, day, .. } = seen.value
+  order = access.order_to_log(db, user, number)
+  check_day(order, day, today_in(zone, now))
+
+  key = (copy order.loom_id, day, number)
+  entry = db.entries.get(key)
+  if entry is some(found) and found.number != number { panic("an entry is filed under its order") }
+  logged = entry?.rows else 0
+  seen.check_unchanged(
+    Logged { number, day, rows: logged },
+    message: "That day has just been logged as {logged.with_noun("row", "rows")}. Check that, and try again.",
+  )
+
+  if rows == logged { return }
+  woven = with_rows(order, logged, rows)
+  check_turn(db, woven)
+  if rows == 0 {
+    db.entries.remove(key)
+  } else {
+    db.entries.put(key, Entry { number, rows, weaver_id: user.id })
+  }
+
+  db.orders.put(number, woven)
+  db.date_estimates(order.loom_id)
+}
+
+fn check_day(order: Order, day: Date, today: Date) {
+  if day > today { fail calls.invalid("That day hasn't come yet.") }
+  if day < order.queued_on {
+    fail calls.invalid("This carpet wasn't on the loom yet that day.")
+  }
+
+  if time.days_between(day, today) > days_to_correct {
+    fail calls.invalid("Only the last two weeks can be logged or corrected.")
+  }
+}
+
+// Returns the order as it is once a day's figure has gone from `logged` to `rows`.
+fn with_rows(order: Order, logged: Int, rows: Int) -> Order {
+  if order.is_canceled { fail calls.invalid("This order has been canceled.") }
+  room = order.carpet.rows - order.rows_done + logged
+  if rows > room {
+    fail calls.invalid(
+      "The carpet has only {room.with_noun("row", "rows")} left to log.",
+      field: "rows",
+    )
+  }
+
+  Order { ..order, rows_done: order.rows_done - logged + rows, has_begun: true }
+}
+
+fn check_turn(db: State, order: Order) {
+  for other in db.orders_on(order.loom_id) {
+    if other.place < order.place and other.is_open() {
+      fail calls.invalid("{other.design.name} is ahead of this carpet, and isn't finished.")
+    }
+
+    if other.place > order.place and other.has_begun {
+      fail calls.invalid("{other.design.name} has begun since, so this carpet can't be changed.")
+    }
+  }
+
+  // A correction may put a finished carpet back on a loom that has been rebuilt since.
+  loom = db.looms.get(order.loom_id) else panic("a loom is never removed")
+  if loom.width < order.carpet.width {
+    fail calls.invalid("{loom.name} is now too narrow for this carpet.")
+  }
+}

@@ -1,0 +1,126 @@
+import calls { Edit }
+import tasks
+import server/scenarios { TestClient, anonymous, wait }
+import ./account { signed_in }
+import ./calendar { march }
+import ./helpers { Workshop, carpet_of, logging, open_workshop, placing }
+import ./looms { LoomDetails }
+import ./main { play }
+import ./people { invited }
+
+with scenarios
+
+// Wes weaves on Walnut. Its queue is Heriz (101), with 120 rows of 400 knots, and then Kilim (102),
+// with 100 rows of 100.
+pub fn weaving() -> (Workshop, TestClient) {
+  shop = open_workshop()
+  shop.place(shop.walnut, "Heriz", carpet_of(300, 400, 120))
+  shop.place(shop.walnut, "Kilim", carpet_of(100, 100, 100))
+  wes = shop.weaver("wes", shop.walnut)
+  (shop, wes)
+}
+
+fn knots_left(shop: Workshop) -> Int { shop.offer(shop.walnut, carpet_of(1, 1, 1)).knots_ahead }
+
+test "rows become knots, and logging a day again replaces its figure" {
+  play(() => {
+    (shop, wes) = weaving()
+    wes.send(logging(101, march(1), 20))
+    expect knots_left(shop) == 50_000
+    wes.send(logging(101, march(1), 15, was: 20))
+    expect knots_left(shop) == 52_000
+    wes.send(logging(101, march(1), 0, was: 15))
+    expect knots_left(shop) == 58_000
+  })
+}
+
+test "only a loom's own weavers can log it" {
+  play(() => {
+    (shop, _) = weaving()
+    others = [
+      shop.weaver("yara", shop.poplar),
+      invited("zed").0,
+      copy shop.desk,
+      signed_in("admin"),
+    ]
+    for other in others {
+      expect other.send(logging(101, march(1), 20)) fails e
+        and e.message.starts_with("You can only log rows on your own loom")
+    }
+
+    expect anonymous().send(logging(101, march(1), 20)) fails e and e.kind is :signed_out
+    expect knots_left(shop) == 58_000
+  })
+}
+
+test "a day can't be in the future, before the order, or over two weeks ago" {
+  play(() => {
+    (_, wes) = weaving()
+    expect wes.send(logging(101, march(2), 20)) fails e and e.message == "That day hasn't come yet."
+    expect wes.send(logging(101, Date { year: 2027, month: 2, day: 28 }, 20)) fails e
+      and e.message.contains("wasn't on the loom yet")
+    wait(24h * 14)
+    expect wes.send(logging(101, march(1), 20)) fails e and e.message.contains("last two weeks")
+    wes.send(logging(101, march(2), 20))
+  })
+}
+
+test "a carpet takes no more rows than it has, and the next waits its turn" {
+  play(() => {
+    (shop, wes) = weaving()
+    wes.send(logging(101, march(1), 100))
+    wait(24h)
+    expect wes.send(logging(101, march(2), 21)) fails e and e.message.contains("only 20 rows left")
+    expect wes.send(logging(102, march(2), 5)) fails e and e.message.starts_with("Heriz is ahead")
+    wes.send(logging(101, march(2), 20))
+    wes.send(logging(102, march(2), 5))
+    expect knots_left(shop) == 9_500
+  })
+}
+
+test "a correction reopens a finished carpet, until the next one begins" {
+  play(() => {
+    (shop, wes) = weaving()
+    wes.send(logging(101, march(1), 120))
+    wes.send(logging(101, march(1), 12, was: 120))
+    expect knots_left(shop) == 53_200
+    wes.send(logging(101, march(1), 120, was: 12))
+    wes.send(logging(102, march(1), each(1, 100)))
+    expect wes.send(logging(101, march(1), 12, was: 120)) fails e
+      and e.message.starts_with("Kilim has begun since")
+  })
+}
+
+test "a correction doesn't put a carpet back on a loom that's been narrowed" {
+  play(() => {
+    (shop, wes) = weaving()
+    wes.send(logging(101, march(1), 120))
+    walnut = LoomDetails { name: "Walnut", width: 300, starting_pace: 8_000 }
+    narrowing = Edit.of(walnut, LoomDetails { ..walnut, width: 299 })
+    _ = shop.desk.send(Server.looms.update(shop.walnut, narrowing))
+    expect wes.send(logging(101, march(1), 12, was: 120)) fails e
+      and e.message.contains("too narrow")
+  })
+}
+
+test "logged rows put an estimate out of date" {
+  play(() => {
+    (shop, wes) = weaving()
+    offer = shop.offer(shop.walnut, carpet_of(100, 100, 100))
+    wes.send(logging(101, march(1), 1))
+    expect shop.desk.send(placing(offer, "Runner")) fails e and e.code == "changed_elsewhere"
+  })
+}
+
+test "two weavers who log the same day at once don't count it twice" {
+  play(() => {
+    (shop, wes) = weaving()
+    weavers = [wes, shop.weaver("yara", shop.walnut)]
+    simulate(only: [], () => {
+      replies = tasks.map_index(2, i => weavers[i].post_call(logging(101, march(1), 20)))
+      expect replies.count(reply => reply.status() == 200) == 1
+      expect replies.count(reply => reply.contains("just been logged as 20 rows")) == 1
+      expect knots_left(shop) == 50_000
+    })
+  })
+}

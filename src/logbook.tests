@@ -124,3 +124,38 @@ test "two weavers who log the same day at once don't count it twice" {
     })
   })
 }
+
+test "a loom's pace follows its last ten logged days, across fine and coarse carpets" {
+  play(() => {
+    (shop, wes) = weaving()
+    shop.place(shop.walnut, "Tabriz", carpet_of(200, 1_000, 500))
+    wait(24h * 12)
+    wes.send(logging(101, march(1), 100))
+    wes.send(logging(101, march(2), 20))
+    wes.send(logging(102, march(2), 40))
+    expect shop.offer(shop.walnut, carpet_of(1, 1, 1)).pace == 8_000
+
+    // That's 40,000 + 12,000 + 6,000 knots in three days.
+    wes.send(logging(102, march(3), 60))
+    expect shop.offer(shop.walnut, carpet_of(1, 1, 1)).pace == 19_333
+
+    // The first day drops out, which leaves 12,000 + 6,000 + 8 × 5,000.
+    for day in [4, 5, 8, 9, 10, 11, 12, 13] { wes.send(logging(103, march(day), 5)) }
+    expect shop.offer(shop.walnut, carpet_of(1, 1, 1)).pace == 5_800
+    expect shop.offer(shop.poplar, carpet_of(1, 1, 1)).pace == 5_000
+  })
+}
+
+test "an estimate's day holds through a day of ordinary weaving, and slips if nothing is woven" {
+  play(() => {
+    (shop, wes) = weaving()
+    carpet = carpet_of(100, 100, 220)
+    expect shop.offer(shop.walnut, carpet).estimate.finish == march(15)
+    wait(24h)
+    expect shop.offer(shop.walnut, carpet).estimate.finish == march(15)
+    wes.send(logging(101, march(2), 20))
+    expect shop.offer(shop.walnut, carpet).estimate.finish == march(15)
+    wait(48h)
+    expect shop.offer(shop.walnut, carpet).estimate.finish == march(16)
+  })
+}

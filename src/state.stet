@@ -90,6 +90,11 @@ pub fn State.orders_on(self, loom_id: Str) -> List<Order> {
   @orders.all_with_key(it => it.loom, loom_id).values()
 }
 
+pub fn State.knots_in(self, entry: Entry) -> Size {
+  order = @orders.get(entry.number) else panic("an order is never removed")
+  entry.rows * order.carpet.knots_per_row
+}
+
 pub fn State.calendar(self) -> Calendar {
   Calendar { week: @week, closures: @closures.all().values() }
 }

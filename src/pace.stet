@@ -1,0 +1,41 @@
+// How fast a loom really weaves, going by its log.
+import time { Date }
+import ./calendar { Calendar }
+import ./forecast { Pace }
+
+// A day on which a loom logged rows. It has two carpets if one was finished and the next begun.
+pub data WovenDay { day: Date, knots: Size, order_numbers: List<Int> }
+
+pub data Measured { pace: Pace, days: Size }
+
+// One or two days say too little, and old ones say little about today's weavers.
+const fewest_days = 3
+pub const most_days = 10
+
+// A longer pause is an illness or a journey, and says nothing about the weeks to come.
+const longest_pause = 5
+
+// `log` has a loom's latest days, oldest first. Returns none if there are too few.
+pub fn measure(log: [WovenDay], calendar: Calendar) -> Measured? {
+  claim (result is none) == (log.size < 3)
+
+  // A loom is never taken to be faster than its log shows, which would lead to rash promises.
+  claim if result is some(it) {
+    it.pace == 1 or it.pace * log.size <= log.sum(day => day.knots)
+  }
+
+  if log.size < fewest_days { return none }
+  var skipped: Size = 0
+  for i in 1..log.size { skipped += days_skipped(log[i - 1], log[i], calendar) }
+  days = log.size + skipped
+  Measured { pace: max(1, log.sum(day => day.knots) / days), days }
+}
+
+// Counting these keeps a part-time loom, or two days' rows logged as one, from looking fast. Days
+// between two carpets aren't counted, since the loom may have had nothing to weave.
+fn days_skipped(earlier: WovenDay, later: WovenDay, calendar: Calendar) -> Size {
+  is_same_carpet = later.order_numbers.any(number => earlier.order_numbers.has(number))
+  if not is_same_carpet { return 0 }
+  pause = calendar.days_between(earlier.day, later.day)
+  if pause <= longest_pause { pause } else { 0 }
+}

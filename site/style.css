@@ -11,6 +11,16 @@
   --wool: #f3e9d2;
 }
 
+/* Each carpet has one of these pairs of dyes, for its field and its border. */
+.dye-0 { --dye: var(--madder); --dye-border: #1f2f52 }
+.dye-1 { --dye: #3a5a94; --dye-border: #7d2622 }
+.dye-2 { --dye: #b9802a; --dye-border: #4a2c20 }
+.dye-3 { --dye: #3f7059; --dye-border: #6e2a2a }
+.dye-4 { --dye: #7c3f63; --dye-border: #23404a }
+.dye-5 { --dye: #b85c38; --dye-border: var(--indigo) }
+
+.stats { margin-bottom: 1.5rem }
+.stats dd:first-of-type { font-family: var(--font-heading) }
 .brand, .wordmark { font-family: var(--font-heading) }
 .brand { font-size: 1.15rem }
 .me { display: flex; align-items: center; gap: 0.5rem; color: inherit; text-decoration: none }
@@ -35,6 +45,7 @@
   background: #221c26;
 }
 .doorway > main { width: min(100%, 27rem); margin: auto; padding: 1.5rem }
+.sampler { --card: #221c26; width: min(17rem, 34dvh); margin-bottom: 1rem; color-scheme: dark }
 .wordmark { font-size: 2.25rem; line-height: 1.1 }
 .sign-in { width: 100%; max-width: 24rem; margin-inline: auto }
 .signed-out { visibility: hidden }
@@ -48,4 +59,5 @@ fieldset[name=code] { display: contents }
   .aside-first { grid-template-columns: minmax(0, 1fr); gap: 1.25rem }
   .doorway { grid-template: auto 1fr / 1fr }
   .doorway > main { margin-block: 0 }
+  .sampler { width: 5.5rem; margin: 0 }
 }

@@ -3,6 +3,7 @@ import server/backend
 import server/http
 import ./account
 import ./account_mail
+import ./board
 import ./estimates
 import ./logbook
 import ./looms
@@ -21,6 +22,7 @@ pub fn config() -> http.Config {
 // A file's add_routes serves its queries and mutations.
 pub fn add(edit router: backend.Router) {
   account.add_routes(edit router)
+  board.add_routes(edit router)
   estimates.add_routes(edit router)
   logbook.add_routes(edit router)
   looms.add_routes(edit router)

@@ -5,6 +5,7 @@ import router
 import widgets/dialog
 import widgets/toasts
 import ../../src/account
+import ./carpet_picture { CarpetPicture }
 import ./sign_in { SignInAgain }
 
 // Goes around every screen.
@@ -20,9 +21,10 @@ pub view Layout(children: view()) {
 }
 
 // Goes around the screens that a visitor can see.
-pub view Doorway(children: view()) in Layout {
+pub view Doorway(children: view()) {
   <div class="doorway">
     <aside>
+      <div class="sampler"><CarpetPicture number={0} rows_done={2} rows={3}/></div>
       <p class="wordmark">"Knots Still to Tie"</p>
       <p>"What's on every loom, and when the next carpet can be ready."</p>
     </aside>
@@ -35,6 +37,14 @@ pub view Shell(children: view()) in Layout {
   live me = await Server.account.me()
 
   task live { await Server.follow_changes() }
+
+  // A board may hang on the wall overnight, when the date changes and nothing is saved.
+  task follow_the_date {
+    loop {
+      await sleep(10m)
+      Server.refresh()
+    }
+  }
 
   <div class="shell">
     <header>

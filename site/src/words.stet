@@ -3,6 +3,7 @@ import calls { CallError }
 import locale
 import time { Date }
 import ../../share/refusals { estimate_has_changed }
+import ../../src/progress { LoomStatus, Progress }
 import ../../src/roles { Role }
 
 pub table role_title(role: Role) -> Str {
@@ -19,6 +20,37 @@ pub fn working_days(count: Int) -> Text { count.with_noun("working day", "workin
 
 // As in "Fri, Mar 12, 2027".
 pub fn full_day(day: Date) -> Text { "{locale.date(day, :short_weekday)}, {locale.date(day)}" }
+
+// As in "Mar 12", with the year only if it isn't this one.
+pub fn short_day(day: Date, today: Date) -> Text {
+  if day.year == today.year { locale.date(day, :month_and_day) } else { locale.date(day) }
+}
+
+pub fn finish_day(order: Progress, today: Date) -> Text {
+  if order.finish is some(day) { "Ready {short_day(day, today)}" } else { "Years away" }
+}
+
+// This rounds down, so only a finished carpet is at 100.
+pub fn percent_woven(order: Progress) -> Int { 100 * order.rows_done / order.carpet.rows }
+
+pub fn work_left(order: Progress) -> Text {
+  if order.stage is :waiting { return "Waiting · {knots(order.knots_left)}" }
+  "{percent_woven(order)}% · {knots(order.knots_left)} to go"
+}
+
+pub fn loom_facts(loom: LoomStatus) -> Text {
+  facts: Text = "{loom.width} cm · {knots(loom.pace)} a day"
+  if loom.weavers.is_empty() { facts } else { "{facts} · {locale.list(loom.weavers)}" }
+}
+
+pub fn when_free(loom: LoomStatus) -> Text {
+  if loom.queue.is_empty() { return "Free now" }
+  if loom.working_days == 0 {
+    "Free after today"
+  } else {
+    "Free in {working_days(loom.working_days)}"
+  }
+}
 
 // The page may be first to notice that an estimate has changed, and its own words for that are
 // vague.

@@ -1,0 +1,83 @@
+import test_tabs { BrowserTab, css }
+import server/scenarios { becomes_true, wait }
+import ./calendar { march }
+import ./helpers { carpet_of, logging }
+import ./logbook { weaving }
+import ./main { play }
+import ./people { invited }
+
+with scenarios, test_tabs
+
+fn style_of(tab: BrowserTab, selector: Str) -> Text {
+  tab.attribute(css(selector), "style") else ""
+}
+
+test "an empty board tells the desk how to begin, and offers a weaver nothing" {
+  play(() => {
+    (office, floor) = (invited("dara", :desk).0.open_tab("/"), invited("wes").0.open_tab("/"))
+    expect office.is_visible("No looms yet") and floor.is_visible("No looms yet")
+    for link in ["Set up the workshop", "Estimate an order", "People"] {
+      expect office.is_visible(link) and not floor.is_visible(link)
+    }
+  })
+}
+
+test "the board shows each queue in knots and days, and follows the log" {
+  play(() => {
+    (shop, wes) = weaving()
+    tab = shop.desk.open_tab("/")
+    wes.send(logging(101, march(1), 30))
+    expect becomes_true(15s, () => tab.texts(css(".stats dd")) == ["46,000", "12,000", "2", "0"])
+    expect tab.texts(css(".facts"))
+      == ["300 cm · 8,000 knots a day · wes", "150 cm · 5,000 knots a day"]
+    expect tab.texts(css(".free")) == ["Free in 6 working days", "Free now"]
+    expect tab.texts(css(".badge")) == ["No weaver"]
+    expect tab.texts(css(".what a")) == ["Heriz", "Kilim"]
+    expect tab.texts(css(".what small")) == ["25% · 36,000 knots to go", "Waiting · 10,000 knots"]
+    expect tab.texts(css(".when strong")) == ["Ready Mar 8", "Ready Mar 9"]
+    expect tab.texts(css(".when small")) == ["Promised Mar 11", "Promised Mar 15"]
+
+    // The timeline is 28 days long, and three quarters of the carpet's 120 units are bare.
+    expect style_of(tab, "li:first-child .bar") == "left: 0%; width: 28.6%;"
+    expect style_of(tab, "li:last-child .bar") == "left: 28.6%; width: 3.6%;"
+    expect style_of(tab, "li:first-child .promise") == "left: 39.3%;"
+    expect tab.attribute(css(".unwoven"), "height") == "90"
+  })
+}
+
+test "a carpet is running late once it can't be finished by its promised day, and not on that day" {
+  play(() => {
+    (shop, wes) = weaving()
+    wes.send(logging(101, march(1), 20))
+
+    // Heriz needs five more days, and is promised for Thursday the 11th.
+    wait(24h * 4)
+    tab = shop.desk.open_tab("/")
+    expect tab.texts(css(".when strong")) == ["Ready Mar 11", "Ready Mar 15"]
+    expect tab.texts(css(".stats dd"))[3] == "0"
+    expect tab.is_visible("Nothing logged for 3 working days")
+    tab.close()
+
+    wait(24h * 3)
+    monday = shop.desk.open_tab("/")
+    expect monday.texts(css(".when small")) == ["Late for Mar 11", "Late for Mar 15"]
+    expect monday.texts(css(".stats dd")) == ["50,000", "0", "2", "2"]
+  })
+}
+
+test "a long queue has its months marked, and one that has all but stopped has no date" {
+  play(() => {
+    (shop, wes) = weaving()
+    shop.place(shop.walnut, "Tabriz", carpet_of(300, 1_000, 550))
+    tab = shop.desk.open_tab("/")
+    expect tab.texts(css(".axis span")) == ["Today", "Apr", "May", "Jun"]
+    tab.close()
+
+    shop.place(shop.walnut, "Isfahan", carpet_of(300, 2_000, 1_000))
+    wait(48h)
+    for day in 1..=3 { wes.send(logging(101, march(day), 1)) }
+    later = shop.desk.open_tab("/")
+    expect later.texts(css(".when strong")).last() == "Years away"
+    expect later.texts(css(".stats dd"))[3] == "4"
+  })
+}

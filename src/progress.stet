@@ -1,0 +1,86 @@
+// How far each carpet and loom has got, as anyone in the workshop may see it.
+import time { Date }
+import ../share/measures { Carpet }
+import ./account
+import ./order { Order }
+import ./plan { Plan }
+import ./state { State }
+
+pub type Stage = weaving | waiting | finished | canceled
+
+pub data Progress {
+  key number: Int,
+  name: Text,
+  carpet: Carpet,
+  stage: Stage,
+  rows_done: Int,
+  knots_left: Int,
+  promised: Date,
+  finish: Date?,  // It's none if that's too far off to say, or the order was canceled.
+  is_late: Bool,
+}
+
+pub data LoomStatus {
+  key id: Text,
+  name: Text,
+  width: Int,
+  weavers: List<Text>,
+  pace: Int,
+  days_measured: Int?,  // It's none while the loom goes by its starting pace.
+  days_unlogged: Int,
+  queue: List<Progress>,
+  knots_left: Int,
+  working_days: Int,
+}
+
+pub fn Progress.new(number: Int, order: Order, finish: Date?) -> Progress {
+  Progress {
+    number,
+    name: order.design.name,
+    carpet: order.carpet,
+    stage: stage_of(order),
+    rows_done: order.rows_done,
+    knots_left: if order.is_open() { order.knots_left() } else { 0 },
+    promised: order.promised,
+    finish,
+    is_late: if finish is some(day) { day > order.promised } else { order.is_open() },
+  }
+}
+
+fn stage_of(order: Order) -> Stage {
+  if order.is_canceled { return :canceled }
+  if not order.is_open() { return :finished }
+  if order.has_begun { :weaving } else { :waiting }
+}
+
+// The loom's open orders, front first, each with the day on which it should be finished.
+pub fn of_queue(plan: Plan) -> List<Progress> {
+  var queue = List<Progress>()
+  for position, (number, order) in plan.queue {
+    queue.push(Progress(number, order, plan.day_after(plan.workload.days_until(position))))
+  }
+
+  queue
+}
+
+pub fn of_loom(db: State, plan: Plan) -> LoomStatus {
+  LoomStatus {
+    id: plan.loom_id,
+    name: plan.loom.name,
+    width: plan.loom.width,
+    weavers: account.weavers_of(db, plan.loom_id),
+    pace: plan.workload.pace,
+    days_measured: plan.measured?.days,
+    days_unlogged: days_unlogged(plan),
+    queue: of_queue(plan),
+    knots_left: plan.workload.knots_left(),
+    working_days: plan.workload.days_for_new(0),
+  }
+}
+
+// The working days, up to yesterday, for which the loom has had a carpet and logged nothing.
+fn days_unlogged(plan: Plan) -> Int {
+  (_, front) = plan.queue.first() else return 0
+  since = max(front.queued_on, plan.log.last()?.day else front.queued_on)
+  plan.calendar.days_between(since, plan.today)
+}

@@ -30,6 +30,7 @@
 .aside-first { display: grid; grid-template-columns: 19rem minmax(0, 1fr); align-items: start; gap: 2rem }
 .people select { width: 9rem }
 .no-menu { width: 2rem }
+.notes { white-space: pre-line; overflow-wrap: anywhere }
 .short-form { max-width: 26rem }
 
 /* Signing in */

@@ -12,6 +12,10 @@ pub fn is_desk(user: User) -> Bool { user.role >= Role.desk.rank() }
 // Everyone in the workshop sees every loom. They're by id, in the order that they were added.
 pub fn looms(db: State, _user: User) -> Map<Text, Loom> { db.looms.all().to_map() }
 
+pub fn loom(db: State, _user: User, id: Str) -> Loom {
+  db.looms.get(id) else fail calls.not_found("There's no such loom.")
+}
+
 // The id of the loom that this user weaves on.
 pub fn own_loom(db: State, user: User) -> Text? { db.seats.get(user.id) }
 

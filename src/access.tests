@@ -16,6 +16,7 @@ test "each route keeps weavers apart" with scenarios {
     :shared("/_calls/account/join"),
     :shared("/_calls/reset/*"),
     :shared("/_calls/board/*"),
+    :shared("/_calls/loom_log/*"),
   ])
 }
 

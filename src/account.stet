@@ -17,10 +17,15 @@ pub fn weavers_of(db: State, loom_id: Str) -> List<Text> {
   seats.map(((user_id, _)) => name_of(db, user_id)).sorted()
 }
 
-pub data Me { name: Text, role: Role, is_desk: Bool }
+pub data Me { name: Text, role: Role, is_desk: Bool, loom_id: Text? }
 
 export query me(user: User, db: State) -> Me {
-  Me { name: name_of(db, user.id), role: roles.with_rank(user.role), is_desk: access.is_desk(user) }
+  Me {
+    name: name_of(db, user.id),
+    role: roles.with_rank(user.role),
+    is_desk: access.is_desk(user),
+    loom_id: access.own_loom(db, user),
+  }
 }
 
 // The page calls this twice: the first call mails a code, and the second brings it. Without that, a

@@ -71,6 +71,12 @@ fn with_rows(order: Order, logged: Int, rows: Int) -> Order {
   Order { ..order, rows_done: order.rows_done - logged + rows, has_begun: true }
 }
 
+// Whether a carpet's log is still open to corrections, so that the page offers only those.
+pub fn can_change(db: State, order: Order) -> Bool {
+  check_turn(db, order) catch _ { return false }
+  not order.is_canceled
+}
+
 fn check_turn(db: State, order: Order) {
   for other in db.orders_on(order.loom_id) {
     if other.place < order.place and other.is_open() {

@@ -6,6 +6,7 @@ import ./account_mail
 import ./board
 import ./estimates
 import ./logbook
+import ./loom_log
 import ./looms
 import ./orders
 import ./people
@@ -25,6 +26,7 @@ pub fn add(edit router: backend.Router) {
   board.add_routes(edit router)
   estimates.add_routes(edit router)
   logbook.add_routes(edit router)
+  loom_log.add_routes(edit router)
   looms.add_routes(edit router)
   orders.add_routes(edit router)
   people.add_routes(edit router)

@@ -4,6 +4,7 @@ import site
 import ./layout { Doorway, Layout }
 import ./account_screen
 import ./board_screen
+import ./loom_screen
 import ./new_order_screen
 import ./people_screen
 import ./reset_screens

@@ -19,8 +19,13 @@ view BoardScreen() at "/" in Shell {
     <hgroup><h1>"The board"</h1><p>{locale.date(@overview.today, :full)}</p></hgroup>
     if @me.is_desk {
       <a class="button primary" href="/new-order"><Icon name={icons.plus}/>"Estimate an order"</a>
+    } else if @me.loom_id is some(id) {
+      <a class="button primary" href="/looms/{id}"><Icon name={icons.pencil}/>"Log today's rows"</a>
     }
   </header>
+  if not @me.is_desk and @me.loom_id is none {
+    <p class="alert">"You'll be able to log rows once the order desk has given you a loom."</p>
+  }
   if @overview.looms.is_empty() {
     <NoLooms is_desk={@me.is_desk}/>
   } else {

@@ -4,6 +4,7 @@ import icons { Icon }
 import router
 import widgets/dialog
 import widgets/toasts
+import widgets/tooltips
 import ../../src/account
 import ./carpet_picture { CarpetPicture }
 import ./sign_in { SignInAgain }
@@ -50,11 +51,14 @@ pub view Shell(children: view()) in Layout {
     <header>
       <a class="brand" href="/"><Icon name={icons.spool}/>"Knots Still to Tie"</a>
       <nav>
-        <NavLink to="" icon={icons.chart_gantt}>"Board"</NavLink>
+        <NavLink to="/" icon={icons.chart_gantt}>"Board"</NavLink>
+        if @me.loom_id is some(id) {
+          <NavLink to="/looms/{id}" icon={icons.grid_3x3}>"My loom"</NavLink>
+        }
         if @me.is_desk {
-          <NavLink to="new-order" icon={icons.circle_plus}>"New order"</NavLink>
-          <NavLink to="workshop" icon={icons.settings_2}>"Workshop"</NavLink>
-          <NavLink to="people" icon={icons.users}>"People"</NavLink>
+          <NavLink to="/new-order" icon={icons.circle_plus}>"New order"</NavLink>
+          <NavLink to="/workshop" icon={icons.settings_2}>"Workshop"</NavLink>
+          <NavLink to="/people" icon={icons.users}>"People"</NavLink>
         }
       </nav>
       <div class="row">
@@ -65,7 +69,7 @@ pub view Shell(children: view()) in Layout {
         <button
           class="ghost icon"
           aria-label="Sign out"
-          title="Sign out"
+          data-tip="Sign out"
           on.click={Server.sign_out("/")}
         >
           <Icon name={icons.log_out}/>
@@ -76,12 +80,13 @@ pub view Shell(children: view()) in Layout {
   </div>
   <dialog.ConfirmDialog/>
   <toasts.ToastList/>
+  <tooltips.Tooltips/>
 }
 
-view NavLink(to: Str, icon: icons.Drawing, children: view()) {
-  live is_current = (router.segments().first() else "") == to
+view NavLink(to: Href, icon: icons.Drawing, children: view()) {
+  live is_current = "/{router.segments().join("/")}" == "{to}"
 
-  <a href="/{to}" aria-current={if @is_current { "page" }}>
+  <a href={to} aria-current={if @is_current { "page" }}>
     <Icon name={icon}/>children()
   </a>
 }

@@ -16,6 +16,10 @@ pub fn knots(count: Int) -> Text {
   if count == 1 { "1 knot" } else { "{count.with_commas()} knots" }
 }
 
+pub fn rows(count: Int) -> Text {
+  if count == 1 { "1 row" } else { "{count.with_commas()} rows" }
+}
+
 pub fn working_days(count: Int) -> Text { count.with_noun("working day", "working days") }
 
 // As in "Fri, Mar 12, 2027".
@@ -26,12 +30,24 @@ pub fn short_day(day: Date, today: Date) -> Text {
   if day.year == today.year { locale.date(day, :month_and_day) } else { locale.date(day) }
 }
 
+pub fn recent_day(day: Date, today: Date) -> Text {
+  match time.days_between(day, today) {
+    0 => "Today"
+    1 => "Yesterday"
+    else => "{locale.date(day, :short_weekday)}, {short_day(day, today)}"
+  }
+}
+
 pub fn finish_day(order: Progress, today: Date) -> Text {
   if order.finish is some(day) { "Ready {short_day(day, today)}" } else { "Years away" }
 }
 
 // This rounds down, so only a finished carpet is at 100.
 pub fn percent_woven(order: Progress) -> Int { 100 * order.rows_done / order.carpet.rows }
+
+pub fn rows_woven(order: Progress) -> Text {
+  "{order.rows_done.with_commas()} of {rows(order.carpet.rows)} woven"
+}
 
 pub fn work_left(order: Progress) -> Text {
   if order.stage is :waiting { return "Waiting · {knots(order.knots_left)}" }

@@ -1,0 +1,119 @@
+import test_tabs { BrowserTab, css }
+import server/scenarios { TestClient, becomes_true, wait }
+import ./calendar { march }
+import ./helpers { logging }
+import ./logbook { weaving }
+import ./main { play }
+
+with scenarios, test_tabs
+
+fn own_loom(weaver: TestClient) -> BrowserTab {
+  tab = weaver.open_tab("/")
+  tab.click("Log today's rows")
+  tab
+}
+
+fn log_rows(tab: BrowserTab, rows: Str, button: Str = "Log rows") {
+  tab.type("Rows woven", rows)
+  tab.click(button)
+}
+
+test "a weaver logs today and two days that they missed, and sees them as knots" {
+  play(() => {
+    (_, wes) = weaving()
+    wait(48h)
+    tab = own_loom(wes)
+    expect tab.is_visible("No rows have been logged in the last two weeks.")
+    expect tab.texts(css("option")) == ["Today", "Yesterday", "Mon, Mar 1"]
+    expect tab.has_text(css(".pace"), "the desk's figure of 8,000 knots a day")
+    log_rows(tab, "25")
+    expect tab.is_visible("Logged 25 rows, or 10,000 knots.") and tab.value("Rows woven") == ""
+    tab.type("Day", "Yesterday")
+    log_rows(tab, "10")
+    tab.type("Day", "Mon, Mar 1")
+    log_rows(tab, "19")
+
+    expect tab.texts(css(".figure")) == ["26,400 knots to tie"]
+    expect tab.texts(css(".so-far")) == ["54 of 120 rows woven · 400 knots a row"]
+    expect tab.texts(css(".log-lines strong"))
+      == ["Today", "25 rows", "Yesterday", "10 rows", "Mon, Mar 1", "19 rows"]
+    expect tab.texts(css(".amount small")) == ["10,000 knots", "4,000 knots", "7,600 knots"]
+    expect tab.has_text(css(".pace"), "7,200 knots a day, its average over 3 working days")
+
+    expect (tab.count(css(".column")), tab.count(css(".day-off"))) == (14, 4)
+    expect tab.attribute(css(".chart li:nth-child(13)"), "aria-label")
+      == "Tue, Mar 2, 2027: 4,000 knots"
+    expect tab.attribute(css(".chart li:nth-child(13) .column"), "style") == "height: 40%;"
+    expect tab.attribute(css(".pace-line"), "style") == "bottom: 72%;"
+  })
+}
+
+test "a weaver is asked about a figure that looks too large, and can correct one" {
+  play(() => {
+    tab = own_loom(weaving().1)
+    log_rows(tab, "121")
+    expect tab.is_visible("The carpet has only 120 rows left to log.")
+    log_rows(tab, "70")
+    tab.click("Cancel")
+    expect tab.count(css(".amount")) == 0 and tab.value("Rows woven") == "70"
+    log_rows(tab, "17")
+    log_rows(tab, "18", button: "Replace rows")
+    expect tab.texts(css(".amount strong")) == ["18 rows"]
+
+    tab.click("Correct Heriz, Today")
+    tab.type("The right number of rows", "0")
+    tab.click("Save")
+    expect tab.texts(css(".figure")) == ["48,000 knots to tie"] and tab.count(css(".amount")) == 0
+  })
+}
+
+test "finishing a carpet brings up the next, and beginning that closes the first one's log" {
+  play(() => {
+    tab = own_loom(weaving().1)
+    log_rows(tab, "120")
+    tab.click("Yes, log them")
+    expect tab.is_visible("Heriz is finished!") and tab.texts(css(".about h2")) == ["Kilim"]
+    expect tab.is_visible("Correct Heriz, Today")
+    log_rows(tab, "100")
+    expect not tab.is_visible("Correct Heriz, Today") and tab.is_visible("Correct Kilim, Today")
+    expect tab.has_text(css(".empty"), "Nothing is on this loom.")
+    expect tab.attribute(css(".chart li:last-child"), "aria-label")
+      == "Mon, Mar 1, 2027: 58,000 knots"
+  })
+}
+
+test "a day's rows are logged once, whatever the network does" {
+  play(() => {
+    tab = own_loom(weaving().1)
+    tab.set_network(each(:lost_request(1), :lost_reply(1), :repeat(5s)))
+    log_rows(tab, "20")
+    wait(45s)
+    expect tab.texts(css(".figure")) == ["40,000 knots to tie"] and tab.value("Rows woven") == ""
+  })
+}
+
+test "a weaver doesn't overwrite their partner's figure without being told" {
+  play(() => {
+    (shop, wes) = weaving()
+    (tab, yara) = (own_loom(wes), shop.weaver("yara", shop.walnut))
+    tab.type("Rows woven", "21")
+    yara.send(logging(101, march(1), 20))
+    expect becomes_true(15s, () => tab.is_visible("Heriz · yara"))
+    tab.press_in("Rows woven", "enter")
+    expect tab.texts(css(".amount strong")) == ["20 rows"]
+      and tab.has_text(css(".log-form"), "changed")
+    tab.click("Replace rows")
+    expect tab.texts(css(".amount strong")) == ["21 rows"] and tab.is_visible("Heriz · wes")
+  })
+}
+
+test "another loom's weaver can look, and is offered nothing to press" {
+  play(() => {
+    (shop, wes) = weaving()
+    wes.send(logging(101, march(1), 20))
+    tab = shop.weaver("yara", shop.poplar).open_tab("/")
+    tab.click("Walnut")
+    expect tab.texts(css(".amount strong")) == ["20 rows"]
+    expect tab.count(css("main button")) == 0
+  })
+}

@@ -31,6 +31,8 @@
 .people select { width: 9rem }
 .no-menu { width: 2rem }
 .notes { white-space: pre-line; overflow-wrap: anywhere }
+.badges { display: flex; flex-wrap: wrap; align-items: center; gap: 0.35rem 0.5rem }
+td .badges { flex-wrap: nowrap }
 .short-form { max-width: 26rem }
 
 /* Signing in */

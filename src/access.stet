@@ -24,6 +24,11 @@ pub fn order(db: State, _user: User, number: Int) -> Order {
   db.orders.get(number) else fail calls.not_found("There's no order {number}.")
 }
 
+// Every order that a loom has had, with its number.
+pub fn orders_on(db: State, _user: User, loom_id: Str) -> List<(Int, Order)> {
+  db.orders.all_with_key(it => it.loom, loom_id).to_list()
+}
+
 pub fn order_to_log(db: State, user: User, number: Int) -> Order {
   saved = order(db, user, number)
   if own_loom(db, user) != saved.loom_id {
@@ -37,3 +42,12 @@ pub fn order_to_log(db: State, user: User, number: Int) -> Order {
 // Their rows are private, and belong to the desk as a whole.
 
 pub fn for_the_desk(customer: Customer) -> Private<Customer> { Private("desk", customer) }
+
+// Returns none to a weaver. No other function may look inside a customer's row (main.stet).
+pub fn customer(db: State, user: User, number: Int) -> Customer? {
+  claim if result is not none { user.role >= Role.desk.rank() }
+
+  if not is_desk(user) { return none }
+  stored = try db.customers.get(number)
+  stored.read(private_rows.read_as("desk"))
+}

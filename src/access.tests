@@ -1,12 +1,15 @@
+import calls { Seen }
 import server/access_test
 import server/scenarios { anonymous }
 import server/two_worlds
 import ./account { joined, signed_in }
 import ./calendar { march }
-import ./helpers { Workshop, carpet_of, logging }
+import ./helpers { Workshop, carpet_of, commission_for, logging, open_workshop }
 import ./looms { add_loom }
 import ./main { play }
+import ./orders { Commission }
 import ./people { invited }
+import ./order_book
 
 // This fails if a weaver can change another loom's rows, or use what's only for the desk. It finds
 // each export by itself. What everyone in the workshop is meant to see is listed here.
@@ -16,6 +19,7 @@ test "each route keeps weavers apart" with scenarios {
     :shared("/_calls/account/join"),
     :shared("/_calls/reset/*"),
     :shared("/_calls/board/*"),
+    :shared("/_calls/order_book/one"),
     :shared("/_calls/loom_log/*"),
   ])
 }
@@ -35,6 +39,23 @@ test "only the desk can tell what someone's email address is" with scenarios {
   })
 }
 
+test "a weaver can't tell who a customer is" with scenarios {
+  set_time_limit(5m)
+  two_worlds.run(play, worlds => {
+    shop = open_workshop()
+    (wes, offer) = (shop.weaver("wes", shop.walnut), shop.offer(shop.walnut, carpet_of(9, 9, 9)))
+    (seen, first) = (Seen.of(offer.estimate), commission_for("Heriz"))
+    second = Commission { ..first, customer: "Mr Lindqvist", contact: "555 0199" }
+    _ = worlds.secretly_either(
+      owner: shop.desk,
+      outsiders: [copy wes, anonymous()],
+      () => shop.desk.post_call(Server.orders.place(seen, first, offer.suggested_promise)),
+      () => shop.desk.post_call(Server.orders.place(seen, second, offer.suggested_promise)),
+    )
+    expect wes.send(Server.order_book.one(101)).commission is none
+  })
+}
+
 // What the desk may use is listed after `except`, so that a route that's added later is refused
 // too.
 const only_for_owners = """
@@ -47,6 +68,7 @@ const only_for_the_desk: List<Text> = [
   "/_calls/looms/*",
   "/_calls/estimates/*",
   "/_calls/orders/*",
+  "/_calls/order_book/list",
 ]
 
 // This is called for each of two weavers, on one server. Each gets a loom with a carpet on it.

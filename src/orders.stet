@@ -12,6 +12,15 @@ import ./state { State }
 // What the desk types about an order, apart from its size and its promise.
 pub data Commission { name: DesignName, notes: Notes, customer: CustomerName, contact: Contact }
 
+pub fn Commission.new(design: Design, customer: Customer) -> Commission {
+  Commission {
+    name: design.name,
+    notes: design.notes,
+    customer: customer.name,
+    contact: customer.contact,
+  }
+}
+
 fn Commission.to_design(self) -> Design { Design { name: @name, notes: @notes } }
 fn Commission.to_customer(self) -> Customer { Customer { name: @customer, contact: @contact } }
 

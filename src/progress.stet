@@ -1,4 +1,5 @@
 // How far each carpet and loom has got, as anyone in the workshop may see it.
+import fields
 import time { Date }
 import ../share/measures { Carpet }
 import ./account
@@ -19,6 +20,8 @@ pub data Progress {
   finish: Date?,  // It's none if that's too far off to say, or the order was canceled.
   is_late: Bool,
 }
+
+pub Progress is fields.Fields
 
 pub data LoomStatus {
   key id: Text,

@@ -8,6 +8,7 @@ import ./estimates
 import ./logbook
 import ./loom_log
 import ./looms
+import ./order_book
 import ./orders
 import ./people
 import ./reset
@@ -28,6 +29,7 @@ pub fn add(edit router: backend.Router) {
   logbook.add_routes(edit router)
   loom_log.add_routes(edit router)
   looms.add_routes(edit router)
+  order_book.add_routes(edit router)
   orders.add_routes(edit router)
   people.add_routes(edit router)
   reset.add_routes(edit router)

@@ -6,6 +6,8 @@ import ./account_screen
 import ./board_screen
 import ./loom_screen
 import ./new_order_screen
+import ./order_book_screen
+import ./order_screen
 import ./people_screen
 import ./reset_screens
 import ./sign_in { SignInForm }

@@ -57,6 +57,7 @@ pub view Shell(children: view()) in Layout {
         }
         if @me.is_desk {
           <NavLink to="/new-order" icon={icons.circle_plus}>"New order"</NavLink>
+          <NavLink to="/orders" icon={icons.book_open}>"Orders"</NavLink>
           <NavLink to="/workshop" icon={icons.settings_2}>"Workshop"</NavLink>
           <NavLink to="/people" icon={icons.users}>"People"</NavLink>
         }

@@ -84,7 +84,7 @@ view PlaceButton(offer: Offer, is_soonest: Bool) {
     }
 
     toasts.show("Order {number} is in {offer.loom_name}'s queue.", kind: :success)
-    router.push("/")
+    router.push("/orders/{number}")
   }
 
   <button

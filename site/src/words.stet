@@ -42,6 +42,14 @@ pub fn finish_day(order: Progress, today: Date) -> Text {
   if order.finish is some(day) { "Ready {short_day(day, today)}" } else { "Years away" }
 }
 
+pub fn against_promise(order: Progress) -> Text {
+  finish = order.finish else return "Long after its promise"
+  spare = time.days_between(finish, order.promised)
+  days = spare.abs().with_noun("day", "days")
+  if spare == 0 { return "On the promised day" }
+  if spare > 0 { "{days} before its promise" } else { "{days} after its promise" }
+}
+
 // This rounds down, so only a finished carpet is at 100.
 pub fn percent_woven(order: Progress) -> Int { 100 * order.rows_done / order.carpet.rows }
 

@@ -1,0 +1,72 @@
+import test_tabs { css }
+import server/scenarios { wait }
+import ./calendar { march }
+import ./helpers { carpet_of, logging, open_workshop }
+import ./logbook { weaving }
+import ./main { play }
+
+with scenarios, test_tabs
+
+test "an order's screen has its progress, its dates and its log, and only the desk's has its customer" {
+  play(() => {
+    (shop, wes) = weaving()
+    wait(24h)
+    wes.send(logging(101, march(1), 10))
+    wes.send(logging(101, march(2), 25))
+    (office, floor) = (shop.desk.open_tab("/orders/101"), wes.open_tab("/orders/101"))
+    expect office.texts(css(".stats dd")) == [
+      "34,000",
+      "of 48,000",
+      "29%",
+      "35 of 120 rows woven",
+      "Mar 9, 2027",
+      "2 days before its promise",
+    ]
+    facts: List<Text> = ["Thu, Mar 11, 2027", "Walnut", "300 cm wide, 120 rows of 400 knots"]
+    expect floor.texts(css(".facts dd")) == facts
+    expect office.texts(css(".facts dd")) == ["Mrs Okafor · 555 0142"] + facts
+    expect office.texts(css("tbody td"))
+      == ["Mar 2, 2027", "wes", "25", "10,000", "Mar 1, 2027", "wes", "10", "4,000"]
+
+    floor.visit("/orders/102")
+    expect floor.texts(css(".facts dd"))[1] == "Walnut, behind 1 carpet"
+    floor.visit("/orders/103")
+    expect floor.is_visible("There's no order 103.")
+  })
+}
+
+test "a finished carpet is dated by its last logged day, and compared with its promise" {
+  play(() => {
+    (shop, wes) = weaving()
+    wait(24h * 14)
+    wes.send(logging(101, march(12), 60))
+    wes.send(logging(101, march(10), 60))
+    tab = shop.desk.open_tab("/orders/101")
+    expect tab.texts(css(".badge")) == ["Finished", "Late"]
+    expect tab.texts(css(".stats dd"))[4..] == ["Mar 12, 2027", "1 day after its promise"]
+  })
+}
+
+test "the order book lists the newest first, and finds a carpet by its name or its loom" {
+  play(() => {
+    (shop, wes) = weaving()
+    shop.place(shop.poplar, "Runner", carpet_of(80, 200, 100))
+    wes.send(logging(101, march(1), 30))
+    tab = shop.desk.open_tab("/orders")
+    expect tab.texts(css(".row-link")) == ["Runner", "Kilim", "Heriz"]
+    tab.type(css("input[type=search]"), "poplar")
+    expect tab.texts(css(".row-link")) == ["Runner"]
+    tab.type(css("input[type=search]"), "heriz")
+    expect tab.texts(css("tbody td")) == [
+      "Heriz", "101", "Mrs Okafor", "Walnut", "Weaving", "48,000", "25%", "Mar 8, 2027",
+      "Mar 11, 2027",
+    ]
+    expect wes.send(Server.order_book.list()) fails e and e.kind is :forbidden
+  })
+}
+
+test "an empty order book says so" {
+  play(() => {
+    expect open_workshop().desk.open_tab("/orders").is_visible("No orders have been placed yet.")
+  })
+}

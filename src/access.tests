@@ -1,10 +1,10 @@
-import calls { Seen }
+import calls { Edit, Seen }
 import server/access_test
-import server/scenarios { anonymous }
+import server/scenarios { TestClient, anonymous }
 import server/two_worlds
 import ./account { joined, signed_in }
 import ./calendar { march }
-import ./helpers { Workshop, carpet_of, commission_for, logging, open_workshop }
+import ./helpers { Workshop, carpet_of, commission_for, logging, open_workshop, placing }
 import ./looms { add_loom }
 import ./main { play }
 import ./orders { Commission }
@@ -78,11 +78,7 @@ fn set_up_users(name: Str) -> access_test.Customer {
   ((clerk, _), (leaver, leaver_id)) =
     (invited("clerk-{name}", :desk), invited("left-{name}", :desk))
 
-  loom_id = add_loom(clerk, "Loom of {name}", 300, 8_000)
-  shop = Workshop { desk: copy clerk, walnut: copy loom_id, poplar: copy loom_id }
-  number = shop.place(loom_id, "Carpet of {name}", carpet_of(200, 400, 1_000))
-  weaver = shop.weaver(name, loom_id)
-  weaver.send(logging(number, march(1), 0))
+  weaver = weaver_with_a_carpet(clerk, name)
   access_test.Customer {
     people: [weaver],
     staff: [copy admin, copy clerk],  // They may see every user's data.
@@ -90,4 +86,21 @@ fn set_up_users(name: Str) -> access_test.Customer {
     refused: [(signed_out, "/_calls/account/me"), (clerk, only_for_owners)],
     leavers: [(leaver, admin.new_call(Server.people.set_disabled(leaver_id, true)))],
   }
+}
+
+// The test learns from these calls what a request that works looks like.
+fn weaver_with_a_carpet(desk: TestClient, name: Str) -> TestClient {
+  shop = Workshop {
+    desk,
+    walnut: add_loom(desk, "Walnut of {name}", 300, 8_000),
+    poplar: add_loom(desk, "Poplar of {name}", 300, 8_000),
+  }
+
+  carpet = carpet_of(200, 40, 1_000)
+  number = desk.send(placing(shop.offer(shop.poplar, carpet), "Carpet of {name}", march(30)))
+  _ = desk.send(Server.orders.set_promise(number, Edit.of(march(30), march(30))))
+  desk.send(Server.orders.move_to(number, Seen.of(shop.offer(shop.walnut, carpet).estimate)))
+  weaver = shop.weaver(name, shop.walnut)
+  weaver.send(logging(number, march(1), 0))
+  weaver
 }

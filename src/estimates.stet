@@ -42,6 +42,15 @@ export query for_carpet(
   compare(db, access.looms(db, User.of_staff(staff)), carpet, today_in(zone, now))
 }
 
+// The same for an order that's waiting, on every loom but its own.
+export query for_move(staff: Staff, db: State, now: Now, zone: ServerZone, number: Int) -> Choices {
+  user = User.of_staff(staff)
+  order = access.order(db, user, number)
+  var others = access.looms(db, user)
+  others.retain((id, _) => id != order.loom_id)
+  compare(db, others, order.carpet, today_in(zone, now))
+}
+
 fn compare(db: State, looms: Map<Text, Loom>, carpet: Carpet, today: Date) -> Choices {
   var choices = Choices {}
   for loom_id, loom in looms {

@@ -1,12 +1,13 @@
 // What the desk does with orders.
-import calls { Seen }
+import calls { Edit, Seen }
 import time { Date }
-import server/backend { Now, ServerZone, Staff }
+import server/backend { Now, ServerZone, Staff, User }
 import ./access
 import ./estimates
 import ./estimates { Estimate }
 import ./order { Contact, Customer, CustomerName, Design, DesignName, Notes, Order }
-import ./plan { today_in }
+import ./plan { Plan, today_in }
+import ./progress
 import ./state { State }
 
 // What the desk types about an order, apart from its size and its promise.
@@ -76,4 +77,99 @@ fn check_promise(promised: Date, finish: Date) {
       field: "promised",
     )
   }
+}
+
+export mutation update(
+  staff: Staff,
+  edit db: State,
+  number: Int,
+  change: Edit<Commission>,
+) -> Commission {
+  user = User.of_staff(staff)
+  order = access.order(db, user, number)
+  customer = access.customer(db, user, number) else panic("every order has a customer")
+  commission = change.over(Commission(order.design, customer))
+  db.orders.put(number, Order { ..order, design: commission.to_design() })
+  db.customers.put(number, access.for_the_desk(commission.to_customer()))
+  commission
+}
+
+// For when the desk has agreed another day with the customer. The first promise is kept on record.
+export mutation set_promise(
+  staff: Staff,
+  edit db: State,
+  now: Now,
+  zone: ServerZone,
+  number: Int,
+  change: Edit<Date>,
+) -> Date {
+  order = open_order(db, staff, number)
+  promised = change.over(order.promised)
+  finish = projected_finish(db, number, order, today_in(zone, now))
+    else fail calls.invalid("At this loom's pace, there's no day that can be promised.")
+  check_promise(promised, finish)
+  db.orders.put(number, Order { ..order, promised })
+  promised
+}
+
+// Puts a carpet that hasn't begun at the back of another loom's queue.
+export mutation move_to(
+  staff: Staff,
+  edit db: State,
+  now: Now,
+  zone: ServerZone,
+  number: Int,
+  seen: Seen<Estimate>,
+) {
+  claim if succeeds { seen.value.revision == (old db).revision(seen.value.loom_id) }
+  claim if succeeds { db.orders.differs_only_at((old db).orders, number) }
+
+  (order, today) = (open_order(db, staff, number), today_in(zone, now))
+  if order.has_begun {
+    fail calls.invalid("Weaving has begun, so this carpet stays on its loom.")
+  }
+
+  if order.loom_id == seen.value.loom_id { fail calls.invalid("It's already on that loom.") }
+  Estimate { loom_id, carpet, finish, .. } = estimates.confirm(db, seen, today)
+  if carpet != order.carpet { fail calls.invalid("That estimate was for another carpet.") }
+
+  is_delayed = projected_finish(db, number, order, today) is some(as_it_is) and finish > as_it_is
+  if is_delayed and finish > order.promised {
+    fail calls.invalid(
+      "It would miss its promise on that loom. Agree a later day with the customer first."
+    )
+  }
+
+  place = db.next_place()
+  db.orders.put(number, Order { ..order, loom_id, place, queued_on: today })
+  db.date_estimates(order.loom_id)
+  db.date_estimates(loom_id)
+}
+
+// How much work the desk knew that canceling would waste.
+pub data Canceling { number: Int, rows_done: Int }
+
+export mutation cancel(staff: Staff, edit db: State, seen: Seen<Canceling>) {
+  number = seen.value.number
+  order = open_order(db, staff, number)
+  seen.check_unchanged(
+    Canceling { number, rows_done: order.rows_done },
+    message: "Rows have just been logged on this carpet. Check how far it has got, and try again.",
+  )
+
+  db.orders.put(number, Order { ..order, is_canceled: true })
+  db.date_estimates(order.loom_id)
+}
+
+fn open_order(db: State, staff: Staff, number: Int) -> Order {
+  order = access.order(db, User.of_staff(staff), number)
+  if order.is_canceled { fail calls.invalid("This order has been canceled.") }
+  if not order.is_open() { fail calls.invalid("This carpet is already finished.") }
+  order
+}
+
+fn projected_finish(db: State, number: Int, order: Order, today: Date) -> Date? {
+  loom = db.looms.get(order.loom_id) else panic("a loom is never removed")
+  queue = progress.of_queue(Plan(db, order.loom_id, loom, today))
+  queue.first_where(queued => queued.number == number)?.finish
 }

@@ -1,11 +1,15 @@
+import calls { ExportCall }
 import tasks
-import server/scenarios { kill, start, wait }
+import test_tabs { css }
+import server/scenarios { becomes_true, kill, start, wait }
 import ./calendar { march }
-import ./helpers { carpet_of, open_workshop, placing }
+import ./helpers { Workshop, carpet_of, commission_for, logging, open_workshop, placing }
+import ./logbook { weaving }
 import ./main { play }
 import ./people { invited }
+import ./order_book
 
-with scenarios
+with scenarios, test_tabs
 
 test "an order joins the back of the queue, and the next estimate waits for it" {
   play(() => {
@@ -84,5 +88,164 @@ test "an order is placed once, even if the server crashes or its disk fails" {
     kill()
     start([])
     expect shop.offer(shop.walnut, carpet_of(1, 1, 1)).carpets_ahead == 1
+  })
+}
+
+// ## After it's been placed
+
+// The call that moves Kilim, which is waiting on Walnut, to Poplar.
+fn moving_kilim(shop: Workshop) -> ExportCall<()> {
+  Server.orders.move_to(102, Seen.of(shop.offer(shop.poplar, carpet_of(100, 100, 100)).estimate))
+}
+
+test "the desk moves a waiting carpet to the back of another queue" {
+  play(() => {
+    (shop, _) = weaving()
+    shop.place(shop.poplar, "Runner", carpet_of(80, 100, 100))
+    tab = shop.desk.open_tab("/orders/102")
+    tab.click("Move to another loom")
+    expect tab.is_visible(
+      "On Walnut it's ready Thu, Mar 11, 2027. It's promised for Mon, Mar 15, 2027."
+    )
+    expect tab.texts(css(".offers h3")) == ["Poplar"] and tab.is_visible("Ready Fri, Mar 5, 2027")
+    tab.click("Move to Poplar")
+    expect tab.address() == "/orders/102" and tab.is_visible("Poplar, behind 1 carpet")
+    tab.click("Board")
+    expect tab.texts(css(".what a")) == ["Heriz", "Runner", "Kilim"]
+    expect tab.texts(css(".when strong")) == ["Ready Mar 9", "Ready Mar 3", "Ready Mar 5"]
+  })
+}
+
+test "a carpet that has begun can't move, even if its rows are taken back" {
+  play(() => {
+    (shop, wes) = weaving()
+    (tab, call) = (shop.desk.open_tab("/orders/102/move"), moving_kilim(shop))
+    wes.send(logging(101, march(1), 120))
+    wes.send(logging(102, march(1), 1))
+    wes.send(logging(102, march(1), 0, was: 1))
+    expect shop.desk.send(call) fails e and e.message.starts_with("Weaving has begun")
+    expect becomes_true(
+      15s,
+      () => tab.is_visible("Weaving has begun, so this carpet stays on Walnut."),
+    )
+    tab.click("Back to the order")
+    expect not tab.is_visible("Move to another loom")
+  })
+}
+
+test "if a carpet is moved just as its first row is logged, only one of those happens" {
+  play(() => {
+    (shop, wes) = weaving()
+    wes.send(logging(101, march(1), 120))
+    attempts = [(copy shop.desk, moving_kilim(shop)), (wes, logging(102, march(1), 1))]
+    simulate(only: [], () => {
+      replies = tasks.map_index(2, i => attempts[i].0.post_call(attempts[i].1))
+      expect replies.count(reply => reply.status() == 200) == 1
+      kilim = shop.desk.send(Server.order_book.one(102))
+      expect (kilim.loom_name, kilim.order.rows_done) is ("Poplar", 0) | ("Walnut", 1)
+    })
+  })
+}
+
+test "a move is refused on an old estimate, or on one for a narrower carpet" {
+  play(() => {
+    (shop, _) = weaving()
+    call = moving_kilim(shop)
+    shop.place(shop.poplar, "One knot", carpet_of(1, 1, 1))
+    expect shop.desk.send(call) fails e and e.message.starts_with("Poplar's queue has changed")
+    narrower = Seen.of(shop.offer(shop.poplar, carpet_of(150, 400, 120)).estimate)
+    expect shop.desk.send(Server.orders.move_to(101, narrower)) fails e
+      and e.message == "That estimate was for another carpet."
+  })
+}
+
+test "a move can't break a promise, until the customer has agreed a later day" {
+  play(() => {
+    (shop, _) = weaving()
+    shop.place(shop.poplar, "Runner", carpet_of(80, 100, 450))
+    tab = shop.desk.open_tab("/orders/102/move")
+    expect tab.is_visible("Ready Tue, Mar 16, 2027") and tab.is_visible("Late")
+    tab.click("Move to Poplar")
+    expect tab.has_text(css("body"), "It would miss its promise on that loom.")
+
+    tab.click("Back to the order")
+    tab.click("Change the promise")
+    tab.type("Promise it for", "2027-03-10")
+    tab.click("Save")
+    expect tab.has_text(css("dialog"), "That's before the carpet can be finished.")
+    tab.type("Promise it for", "2027-03-16")
+    tab.click("Save")
+    expect tab.is_visible("Tue, Mar 16, 2027 (at first, Mar 15, 2027)")
+    shop.desk.send(moving_kilim(shop))
+  })
+}
+
+test "a carpet that's already late can move to a loom where it's less late" {
+  play(() => {
+    (shop, _) = weaving()
+    wait(24h * 14)
+    shop.desk.send(moving_kilim(shop))
+    moved = shop.desk.send(Server.order_book.one(102)).order
+    expect moved.is_late and moved.finish == march(17)
+  })
+}
+
+test "canceling frees the loom for the next carpet, and closes the order" {
+  play(() => {
+    (shop, wes) = weaving()
+    wes.send(logging(101, march(1), 20))
+    unaware = Server.orders.cancel(Seen.of(Canceling { number: 101, rows_done: 0 }))
+    expect shop.desk.send(unaware) fails e and e.message.starts_with("Rows have just been logged")
+
+    tab = shop.desk.open_tab("/orders/101")
+    tab.click("More")
+    tab.click("Cancel the order…")
+    tab.click("Cancel the order")
+    expect tab.is_visible("Canceled") and not tab.is_visible("Change the promise")
+    expect wes.send(logging(101, march(1), 21, was: 20)) fails e and e.message.contains("canceled")
+    expect shop.desk.send(Server.orders.set_promise(101, Edit.of(march(11), march(30)))) fails e
+      and e.message.contains("canceled")
+
+    wes.send(logging(102, march(1), 10))
+    tab.click("Board")
+    expect tab.texts(css(".stats dd")) == ["9,000", "9,000", "1", "0"]
+  })
+}
+
+test "the desk edits an order's details, which leaves estimates standing" {
+  play(() => {
+    (shop, wes) = weaving()
+    offer = shop.offer(shop.walnut, carpet_of(100, 100, 100))
+    tab = shop.desk.open_tab("/orders/101")
+    tab.click("More")
+    tab.click("Edit the details")
+    tab.type("Customer", "Mr Okafor")
+    tab.type("Notes for the weavers", "Ivory border")
+    tab.click("Save")
+    expect tab.is_visible("Mr Okafor · 555 0142")
+    expect wes.open_tab("/looms/{shop.walnut}").is_visible("Ivory border")
+    expect shop.desk.send(placing(offer, "Runner")) == 103
+
+    outdated = Edit.of(commission_for("Heriz"), commission_for("Serapi"))
+    expect shop.desk.send(Server.orders.update(101, outdated)) fails e
+      and e.code == "changed_elsewhere"
+  })
+}
+
+test "a weaver is offered none of that, and the server refuses it all" {
+  play(() => {
+    (shop, wes) = weaving()
+    expect wes.open_tab("/orders/102").count(css("main header .row")) == 0
+    expect shop.desk.open_tab("/orders/102").count(css("main header .row")) == 1
+    replies = [
+      wes.post_call(placing(shop.offer(shop.walnut, carpet_of(1, 1, 1)), "Mine")),
+      wes.post_call(moving_kilim(shop)),
+      wes.post_call(Server.orders.cancel(Seen.of(Canceling { number: 102, rows_done: 0 }))),
+      wes.post_call(Server.orders.set_promise(102, Edit.of(march(15), march(30)))),
+      wes.post_call(
+        Server.orders.update(102, Edit.of(commission_for("Kilim"), commission_for("Rag")))
+      ),
+    ]
+    expect replies.all(reply => reply.status() == 403)
   })
 }

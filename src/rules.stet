@@ -89,8 +89,8 @@ pub State is saved_state.Stored {
     carpets_fit = orders.all_new_values(
       before.orders,
       order => (order.loom_id, order.carpet.width, order.is_open()),
-      ((id, width, is_open)) => looms.get(id) is some(loom)
-        and (width <= loom.width or not is_open),
+      ((id, width, is_open)) => not is_open
+        or (looms.get(id) is some(loom) and width <= loom.width),
     )
     kept_fit = checks.keeps_rule("a carpet never goes on a loom narrower than itself", carpets_fit)
     proved require kept_fit

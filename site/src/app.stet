@@ -5,6 +5,7 @@ import ./layout { Doorway, Layout }
 import ./account_screen
 import ./board_screen
 import ./loom_screen
+import ./move_screen
 import ./new_order_screen
 import ./order_book_screen
 import ./order_screen

@@ -64,7 +64,7 @@ view Comparison(carpet: Carpet) {
   live choices = Server.estimates.for_carpet(carpet)
 
   if @choices is some(choices) {
-    <OfferList choices={choices}>
+    <OfferList choices={choices} empty="No loom can take this carpet.">
       view choose(offer, is_soonest) { <PlaceButton offer={offer} is_soonest={is_soonest}/> }
     </OfferList>
   }

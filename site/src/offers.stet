@@ -3,10 +3,10 @@ import ../../src/estimates { Choices, Offer, RuledOut }
 import ./words
 
 // `choose` draws the button for an offer, and is told whether that's the soonest.
-pub view OfferList(choices: Choices, choose: view(Offer, Bool)) {
+pub view OfferList(choices: Choices, empty: Str, choose: view(Offer, Bool)) {
   live longest = choices.offers.last()?.working_days else 1
 
-  if choices.offers.is_empty() { <p class="empty">"No loom can take this carpet."</p> }
+  if choices.offers.is_empty() { <p class="empty">{empty}</p> }
   <ol class="offers">
     for i, offer in choices.offers key offer.estimate.loom_id {
       <li class="card" class.soonest={i == 0}>

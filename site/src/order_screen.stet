@@ -5,6 +5,7 @@ import ../../src/order_book { OrderPage, WovenRows }
 import ../../src/progress { Progress }
 import ./carpet_picture { CarpetPicture }
 import ./layout { Shell }
+import ./order_actions { OrderActions }
 import ./stage_badge { StageBadge }
 import ./words
 
@@ -20,6 +21,9 @@ view OrderScreen(number: Int) at "/orders/{number}" in Shell {
         "Order {number}, placed {locale.date(@page.placed_on)}" <StageBadge order={@order}/>
       </p>
     </hgroup>
+    if @page.commission is some(commission) {
+      <OrderActions order={@order} commission={commission}/>
+    }
   </header>
   <div class="order">
     <div class="card picture">

@@ -1,0 +1,61 @@
+// The desk compares the other looms for a carpet that hasn't begun, and moves it to one.
+import calls
+import router
+import time { Date }
+import widgets/toasts
+import ../../src/estimates { Offer }
+import ../../src/order_book
+import ../../src/orders
+import ./layout { Shell }
+import ./offers { OfferList }
+import ./words
+
+view MoveScreen(number: Int) at "/orders/{number}/move" in Shell {
+  live page = await Server.order_book.one(number)
+  live choices = await Server.estimates.for_move(number)
+  live order = @page.order
+  live ready = @order.finish.map(day => words.full_day(day)) else "years from now"
+
+  <title>"Move {@order.name}"</title>
+  <header>
+    <hgroup>
+      <h1>"Move {@order.name}"</h1>
+      if @order.stage is :waiting {
+        <p>
+          "On {@page.loom_name} it's ready {@ready}. It's promised for {words.full_day(@order.promised)}."
+        </p>
+      }
+    </hgroup>
+    <a class="button" href="/orders/{number}">"Back to the order"</a>
+  </header>
+  if @order.stage is :waiting {
+    <OfferList choices={@choices} empty="No other loom can take this carpet.">
+      view choose(offer, _) {
+        <MoveButton number={number} promised={@order.promised} offer={offer}/>
+      }
+    </OfferList>
+  } else if @order.stage is :canceled {
+    <p class="empty">"This order has been canceled."</p>
+  } else {
+    <p class="empty">"Weaving has begun, so this carpet stays on {@page.loom_name}."</p>
+  }
+}
+
+view MoveButton(number: Int, promised: Date, offer: Offer) {
+  live decision = calls.deciding_on(offer.estimate)
+
+  fn move_here() {
+    loom_name = copy offer.loom_name
+    await Server.orders.move_to(number, @decision.seen) catch refusal {
+      fail words.about_queue(refusal, loom_name)
+    }
+
+    toasts.show("Order {number} is in {loom_name}'s queue.", kind: :success)
+    router.push("/orders/{number}")
+  }
+
+  <div class="row">
+    if offer.estimate.finish > promised { <span class="badge danger">"Late"</span> }
+    <button aria-label="Move to {offer.loom_name}" on.click={await move_here()}>"Move here"</button>
+  </div>
+}

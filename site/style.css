@@ -33,6 +33,7 @@
 .notes { white-space: pre-line; overflow-wrap: anywhere }
 .badges { display: flex; flex-wrap: wrap; align-items: center; gap: 0.35rem 0.5rem }
 td .badges { flex-wrap: nowrap }
+.week { display: grid; grid-template-columns: 1fr 1fr; gap: 0.6rem }
 .short-form { max-width: 26rem }
 
 /* Signing in */

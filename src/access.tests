@@ -68,6 +68,7 @@ const only_for_the_desk: List<Text> = [
   "/_calls/looms/*",
   "/_calls/estimates/*",
   "/_calls/orders/*",
+  "/_calls/working_days/*",
   "/_calls/order_book/list",
 ]
 

@@ -2,11 +2,14 @@
 import icons { Icon }
 import locale
 import ../../src/looms { ListedLoom }
+import ../../src/working_days
+import ./calendar_forms { Holidays, WeekForm }
 import ./layout { Shell }
 import ./loom_forms { EditLoomDialog, NewLoomDialog }
 
 view WorkshopScreen() at "/workshop" in Shell {
   live all_looms = await Server.looms.list()
+  live days = await Server.working_days.get()
   var is_adding = false
 
   <title>"Workshop"</title>
@@ -25,6 +28,10 @@ view WorkshopScreen() at "/workshop" in Shell {
       for loom in @all_looms { <LoomRow loom={loom}/> }
     </ul>
   </section>
+  <div class="columns">
+    <section><h2>"Working week"</h2><WeekForm week={@days.week}/></section>
+    <section class="wide"><h2>"Holidays"</h2><Holidays holidays={@days.holidays}/></section>
+  </div>
   if @is_adding { <NewLoomDialog on.close={@is_adding = false}/> }
 }
 

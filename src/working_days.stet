@@ -1,0 +1,68 @@
+// The desk sets the working week and the holidays.
+import calls { Edit }
+import time { Date }
+import server/backend { Now, ServerZone, Staff, Tx }
+import ./calendar { Closure, Reason, Week, Weekday }
+import ./plan { today_in }
+import ./state { State }
+
+pub data Holiday { key id: Text, reason: Text, first: Date, last: Date }
+
+// The holidays are soonest first.
+pub data WorkingDays { week: Week, holidays: List<Holiday> }
+
+// A recent holiday is still listed, and can still be added, since it explains a gap in the log.
+const days_remembered = 30
+const longest_holiday = 366
+
+fn is_long_past(last: Date, today: Date) -> Bool {
+  time.days_between(last, today) > days_remembered
+}
+
+export query get(_: Staff, db: State, now: Now, zone: ServerZone) -> WorkingDays {
+  var holidays = List<Holiday>()
+  for id, closure in db.closures.all().to_map() {
+    Closure { reason, first, last } = closure
+    if not is_long_past(last, today_in(zone, now)) {
+      holidays.push(Holiday { id, reason, first, last })
+    }
+  }
+
+  WorkingDays { week: db.week, holidays: holidays.sorted_by(holiday => holiday.first) }
+}
+
+export mutation set_week(_: Staff, edit db: State, change: Edit<Week>) -> Week {
+  chosen = change.over(db.week)
+  db.week = Weekday.all.filter(weekday => chosen.has(weekday))
+  db.week
+}
+
+// A holiday of one day needs no `last`.
+export mutation add_holiday(
+  _: Staff,
+  edit db: State,
+  edit tx: Tx,
+  now: Now,
+  zone: ServerZone,
+  reason: Reason,
+  first: Date,
+  last: Date?,
+) {
+  end = last else first
+  if end < first {
+    fail calls.invalid("That's before the first day.", field: "last")
+  }
+
+  if time.days_between(first, end) >= longest_holiday {
+    fail calls.invalid("That's over a year. Check the dates.", field: "last")
+  }
+
+  if is_long_past(end, today_in(zone, now)) {
+    fail calls.invalid("That was over a month ago. Check the year.", field: "first")
+  }
+
+  db.closures.insert(tx.new_id(), Closure { reason, first, last: end })
+}
+
+// A holiday is never edited, so its id says all that the desk saw.
+export mutation remove_holiday(_: Staff, edit db: State, id: Text) { db.closures.remove(id) }

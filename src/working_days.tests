@@ -1,0 +1,64 @@
+import test_tabs { BrowserTab, css }
+import server/scenarios
+import ./account { signed_in }
+import ./helpers { carpet_of, placing }
+import ./logbook { weaving }
+import ./main { play }
+
+with scenarios, test_tabs
+
+fn add_by_form(tab: BrowserTab, reason: Str, first: Str, last: Str) {
+  tab.type("Holiday", reason)
+  tab.type("First day", first)
+  tab.type("Last day, if later", last)
+  tab.click("Add holiday")
+}
+
+test "working on Saturdays brings the dates forward, and a week needs a working day" {
+  play(() => {
+    tab = weaving().0.desk.open_tab("/workshop")
+    for weekday in ["Monday", "Tuesday", "Wednesday", "Thursday", "Friday"] { tab.click(weekday) }
+    tab.click("Save the week")
+    expect tab.has_text(css("body"), "Choose at least one working day.")
+    for weekday in ["Saturday", "Monday", "Tuesday", "Wednesday", "Thursday", "Friday"] {
+      tab.click(weekday)
+    }
+
+    tab.click("Save the week")
+    tab.click("Board")
+    expect tab.texts(css(".when strong")) == ["Ready Mar 8", "Ready Mar 10"]
+  })
+}
+
+test "a holiday puts the dates back, and an estimate from before it is refused" {
+  play(() => {
+    (shop, _) = weaving()
+    offer = shop.offer(shop.walnut, carpet_of(100, 100, 100))
+    tab = shop.desk.open_tab("/workshop")
+    add_by_form(tab, "A wedding", "2027-03-08", "")
+    add_by_form(tab, "Repairs", "2027-03-03", "2027-03-04")
+    expect tab.texts(css(".holidays small"))
+      == ["Wed, Mar 3, 2027 to Thu, Mar 4, 2027", "Mon, Mar 8, 2027"]
+    expect shop.desk.send(placing(offer, "Runner")) fails e and e.code == "changed_elsewhere"
+
+    tab.click("Board")
+    expect tab.texts(css(".when strong")) == ["Ready Mar 12", "Ready Mar 16"]
+    tab.click("Workshop")
+    tab.click("Remove Repairs")
+    tab.click("Board")
+    expect tab.texts(css(".when strong")) == ["Ready Mar 10", "Ready Mar 12"]
+  })
+}
+
+test "a holiday whose dates can't be right is refused" {
+  play(() => {
+    tab = signed_in("admin").open_tab("/workshop")
+    add_by_form(tab, "Nowruz", "2027-03-21", "2027-03-20")
+    expect tab.is_visible("That's before the first day.")
+    add_by_form(tab, "Nowruz", "2027-03-21", "2072-03-24")
+    expect tab.is_visible("That's over a year. Check the dates.")
+    add_by_form(tab, "Nowruz", "2026-03-21", "")
+    expect tab.is_visible("That was over a month ago. Check the year.")
+    expect tab.count(css(".holidays li")) == 0
+  })
+}

@@ -19,6 +19,8 @@
 .dye-4 { --dye: #7c3f63; --dye-border: #23404a }
 .dye-5 { --dye: #b85c38; --dye-border: var(--indigo) }
 
+h2, h3 { font-family: var(--font-heading) }
+h2 { font-size: 1.2rem }
 .stats { margin-bottom: 1.5rem }
 .stats dd:first-of-type { font-family: var(--font-heading) }
 .brand, .wordmark { font-family: var(--font-heading) }
@@ -28,12 +30,14 @@
 .figure { margin: 0; font: 600 1.6rem var(--font-heading) }
 .pair { display: grid; grid-template-columns: repeat(auto-fit, minmax(11rem, 1fr)); gap: 1rem }
 .aside-first { display: grid; grid-template-columns: 19rem minmax(0, 1fr); align-items: start; gap: 2rem }
+.people > li, .looms > li { align-items: center; gap: 0.75rem }
 .people select { width: 9rem }
 .no-menu { width: 2rem }
 .notes { white-space: pre-line; overflow-wrap: anywhere }
 .badges { display: flex; flex-wrap: wrap; align-items: center; gap: 0.35rem 0.5rem }
 td .badges { flex-wrap: nowrap }
 .week { display: grid; grid-template-columns: 1fr 1fr; gap: 0.6rem }
+.wide-form { max-width: none }
 .short-form { max-width: 26rem }
 
 /* Signing in */
@@ -50,6 +54,7 @@ td .badges { flex-wrap: nowrap }
 }
 .doorway > main { width: min(100%, 27rem); margin: auto; padding: 1.5rem }
 .sampler { --card: #221c26; width: min(17rem, 34dvh); margin-bottom: 1rem; color-scheme: dark }
+.doorway > aside p { margin: 0 }
 .wordmark { font-size: 2.25rem; line-height: 1.1 }
 .sign-in { width: 100%; max-width: 24rem; margin-inline: auto }
 .signed-out { visibility: hidden }

@@ -1,8 +1,10 @@
+import calls { Seen }
 import test_tabs { css }
-import server/scenarios { TestClient }
+import server/scenarios { TestClient, becomes_true }
 import ./account { signed_in }
 import ./helpers { carpet_of, open_workshop, placing }
 import ./main { play }
+import ./orders { Canceling }
 import ./people { invited }
 
 with scenarios, test_tabs
@@ -61,6 +63,7 @@ test "a loom can be narrowed to its widest waiting carpet, and no further" {
 test "a closed loom takes no orders, even on an estimate from before" {
   play(() => {
     shop = open_workshop()
+    shop.place(shop.poplar, "Kilim", carpet_of(80, 100, 100))
     offer = shop.offer(shop.poplar, carpet_of(80, 100, 100))
     tab = shop.desk.open_tab("/workshop")
     tab.click("Edit Poplar")
@@ -69,6 +72,12 @@ test "a closed loom takes no orders, even on an estimate from before" {
     expect tab.is_visible("Closed to orders")
     expect shop.desk.send(placing(offer, "Runner")) fails e
       and e.message == "Poplar is closed to new orders."
+
+    // It stays on the board until its queue is empty.
+    tab.click("Board")
+    expect tab.texts(css(".free")) == ["Free now", "Closed to new orders"]
+    shop.desk.send(Server.orders.cancel(Seen.of(Canceling { number: 101, rows_done: 0 })))
+    expect becomes_true(15s, () => tab.texts(css(".free")) == ["Free now"])
   })
 }
 

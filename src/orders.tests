@@ -108,6 +108,7 @@ test "the desk moves a waiting carpet to the back of another queue" {
       "On Walnut it's ready Thu, Mar 11, 2027. It's promised for Mon, Mar 15, 2027."
     )
     expect tab.texts(css(".offers h3")) == ["Poplar"] and tab.is_visible("Ready Fri, Mar 5, 2027")
+    expect tab.is_visible("Soonest")
     tab.click("Move to Poplar")
     expect tab.address() == "/orders/102" and tab.is_visible("Poplar, behind 1 carpet")
     tab.click("Board")
@@ -165,6 +166,7 @@ test "a move can't break a promise, until the customer has agreed a later day" {
     shop.place(shop.poplar, "Runner", carpet_of(80, 100, 450))
     tab = shop.desk.open_tab("/orders/102/move")
     expect tab.is_visible("Ready Tue, Mar 16, 2027") and tab.is_visible("Late")
+    expect not tab.is_visible("Soonest")
     tab.click("Move to Poplar")
     expect tab.has_text(css("body"), "It would miss its promise on that loom.")
 

@@ -27,6 +27,7 @@ pub data LoomStatus {
   key id: Text,
   name: Text,
   width: Int,
+  takes_orders: Bool,
   weavers: List<Text>,
   pace: Int,
   days_measured: Int?,  // It's none while the loom goes by its starting pace.
@@ -71,6 +72,7 @@ pub fn of_loom(db: State, plan: Plan) -> LoomStatus {
     id: plan.loom_id,
     name: plan.loom.name,
     width: plan.loom.width,
+    takes_orders: plan.loom.takes_orders,
     weavers: account.weavers_of(db, plan.loom_id),
     pace: plan.workload.pace,
     days_measured: plan.measured?.days,

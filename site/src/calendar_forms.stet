@@ -42,7 +42,6 @@ pub view Holidays(holidays: [Holiday]) {
       <li>
         <div><strong>{holiday.reason}</strong><small>{dates_of(holiday)}</small></div>
         <button
-          class="ghost"
           aria-label="Remove {holiday.reason}"
           on.click={await Server.working_days.remove_holiday(holiday.id)}
         >
@@ -52,6 +51,7 @@ pub view Holidays(holidays: [Holiday]) {
     }
   </ul>
   <form
+    class="wide-form"
     on.submit={
       await Server.working_days.add_holiday(form)
       form.reset()

@@ -85,7 +85,8 @@ pub view Shell(children: view()) in Layout {
 }
 
 view NavLink(to: Href, icon: icons.Drawing, children: view()) {
-  live is_current = "/{router.segments().join("/")}" == "{to}"
+  live is_current =
+    "/{router.segments().join("/")}" == "{to}" or "/{router.segments().first() else ""}" == "{to}"
 
   <a href={to} aria-current={if @is_current { "page" }}>
     <Icon name={icon}/>children()

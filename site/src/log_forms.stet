@@ -101,7 +101,7 @@ view LogRow(line: LogLine, day: Str) {
     </div>
     if line.may_correct {
       <button
-        class="ghost small"
+        class="small"
         aria-label="Correct {line.name}, {day}"
         on.click={@is_correcting = true}
       >

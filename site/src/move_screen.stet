@@ -29,7 +29,11 @@ view MoveScreen(number: Int) at "/orders/{number}/move" in Shell {
     <a class="button" href="/orders/{number}">"Back to the order"</a>
   </header>
   if @order.stage is :waiting {
-    <OfferList choices={@choices} empty="No other loom can take this carpet.">
+    <OfferList
+      choices={@choices}
+      empty="No other loom can take this carpet."
+      to_beat={@order.finish}
+    >
       view choose(offer, _) {
         <MoveButton number={number} promised={@order.promised} offer={offer}/>
       }

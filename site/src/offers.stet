@@ -1,17 +1,20 @@
 // The looms that could take a carpet, side by side.
+import time { Date }
 import ../../src/estimates { Choices, Offer, RuledOut }
 import ./words
 
-// `choose` draws the button for an offer, and is told whether that's the soonest.
-pub view OfferList(choices: Choices, empty: Str, choose: view(Offer, Bool)) {
+// `choose` draws the button for an offer, and is told whether that's the soonest. For a carpet
+// that's already in a queue, an offer is only the soonest if it's earlier than `to_beat`.
+pub view OfferList(choices: Choices, empty: Str, to_beat: Date? = none, choose: view(Offer, Bool)) {
   live longest = choices.offers.last()?.working_days else 1
 
   if choices.offers.is_empty() { <p class="empty">{empty}</p> }
   <ol class="offers">
     for i, offer in choices.offers key offer.estimate.loom_id {
-      <li class="card" class.soonest={i == 0}>
-        <OfferFacts offer={offer} longest={@longest} is_soonest={i == 0}/>
-        <div class="choose">choose(offer, i == 0)</div>
+      is_soonest = i == 0 and not (to_beat is some(day) and day <= offer.estimate.finish)
+      <li class="card" class.soonest={is_soonest}>
+        <OfferFacts offer={offer} longest={@longest} is_soonest={is_soonest}/>
+        <div class="choose">choose(offer, is_soonest)</div>
       </li>
     }
   </ol>
@@ -21,7 +24,8 @@ pub view OfferList(choices: Choices, empty: Str, choose: view(Offer, Bool)) {
 }
 
 view OfferFacts(offer: Offer, longest: Int, is_soonest: Bool) {
-  live weaving = offer.working_days - offer.days_waiting
+  live waiting = 100 * offer.days_waiting / longest
+  live weaving = 100 * offer.working_days / longest - @waiting
 
   <div class="loom">
     <h3>{offer.loom_name}</h3>
@@ -35,8 +39,8 @@ view OfferFacts(offer: Offer, longest: Int, is_soonest: Bool) {
   </p>
   <div class="wait">
     <div class="bar" aria-hidden="true">
-      <span class="queued" style.width="{100 * offer.days_waiting / longest}%"></span>
-      <span class="woven" style.width="{100 * @weaving / longest}%"></span>
+      <span class="queued" style.width="{@waiting}%"></span>
+      <span class="woven" style.width="{@weaving}%"></span>
     </div>
     <small>{whats_ahead(offer)}</small>
   </div>

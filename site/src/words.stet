@@ -68,6 +68,7 @@ pub fn loom_facts(loom: LoomStatus) -> Text {
 }
 
 pub fn when_free(loom: LoomStatus) -> Text {
+  if not loom.takes_orders { return "Closed to new orders" }
   if loom.queue.is_empty() { return "Free now" }
   if loom.working_days == 0 {
     "Free after today"

@@ -54,6 +54,10 @@ The log:
 
 Orders and looms:
 - A move is refused if the carpet would then miss its promise and finish later than it does now.
+- A promise that's over three years after the estimate is refused as a mistyped year.
 - A carpet can be canceled even after weaving has begun. Its rows still count toward the pace.
 - A loom is never deleted, but it can be closed to new orders.
+- A closed loom leaves the board once its queue is empty. No two looms share a name.
+- A holiday lasts up to a year, and can be added until 30 days after it ends.
+- Someone who is disabled gives up their loom.
 - The workshop starts with a week of Monday to Friday. "Today" is the date in the server's zone.

@@ -51,6 +51,8 @@ test "a weaver logs today and two days that they missed, and sees them as knots"
 test "a weaver is asked about a figure that looks too large, and can correct one" {
   play(() => {
     tab = own_loom(weaving().1)
+    log_rows(tab, "0")
+    expect tab.is_visible("A day with no rows doesn't need logging.")
     log_rows(tab, "121")
     expect tab.is_visible("The carpet has only 120 rows left to log.")
     log_rows(tab, "70")
@@ -99,6 +101,7 @@ test "a weaver doesn't overwrite their partner's figure without being told" {
     tab.type("Rows woven", "21")
     yara.send(logging(101, march(1), 20))
     expect becomes_true(15s, () => tab.is_visible("Heriz · yara"))
+    expect tab.is_visible("One figure for the whole loom, and not each weaver.")
     tab.press_in("Rows woven", "enter")
     expect tab.texts(css(".amount strong")) == ["20 rows"]
       and tab.has_text(css(".log-form"), "changed")

@@ -70,10 +70,20 @@ export mutation place(
   number
 }
 
+// A promise that's later than this is a mistyped year, and would squash the board's timeline.
+const most_days_to_spare = 3 * 365
+
 fn check_promise(promised: Date, finish: Date) {
   if promised < finish {
     fail calls.invalid(
       "That's before the carpet can be finished. Choose a later day.",
+      field: "promised",
+    )
+  }
+
+  if time.days_between(finish, promised) > most_days_to_spare {
+    fail calls.invalid(
+      "That's years after the carpet will be ready. Check the year.",
       field: "promised",
     )
   }

@@ -56,11 +56,14 @@ test "a forged estimate gets no carpet onto a narrow loom, and no earlier promis
   })
 }
 
-test "a promise can be for the estimated day, but no earlier" {
+test "a promise can be for the estimated day, but not earlier, or years later" {
   play(() => {
     shop = open_workshop()
     offer = shop.offer(shop.poplar, carpet_of(150, 200, 100))
     expect shop.desk.send(placing(offer, "Soon", march(4))) fails e and e.field == "promised"
+    mistyped = Date { year: 2072, month: 3, day: 9 }
+    expect shop.desk.send(placing(offer, "Soon", mistyped)) fails e
+      and e.message.contains("Check the year")
     expect shop.desk.send(placing(offer, "Soon", march(5))) == 101
   })
 }

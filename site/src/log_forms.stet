@@ -6,7 +6,7 @@ import widgets/toasts
 import ../../share/measures { DaysRows }
 import ../../src/logbook { Logged }
 import ../../src/loom_log { LogLine, LoomLog }
-import ../../src/progress { Progress }
+import ../../src/progress { LoomStatus, Progress }
 import ./layout { DialogButtons, Field }
 import ./words
 
@@ -27,18 +27,26 @@ pub view LogForm(order: Progress, days: [Date], page: LoomLog) {
         }
       </select>
     </label>
-    <RowsForm key={@day.day_number()} order={order} logged={@logged} pace={page.loom.pace}/>
+    <RowsForm key={@day.day_number()} order={order} logged={@logged} loom={page.loom}/>
   </div>
 }
 
-view RowsForm(order: Progress, logged: Logged, pace: Int) {
+view RowsForm(order: Progress, logged: Logged, loom: LoomStatus) {
   live decision = calls.deciding_on(logged)
+  live is_shared = loom.weavers.size > 1
 
   // Returns false if the weaver thinks again.
   fn save(rows: DaysRows) -> Bool {
     (name, room) = (copy order.name, order.carpet.rows - order.rows_done + logged.rows)
+    if rows == 0 and logged.rows == 0 {
+      fail calls.invalid("A day with no rows doesn't need logging.", field: "rows")
+    }
+
     knots = rows * order.carpet.knots_per_row
-    if rows <= room and knots > 3 * pace and not await confirm_large(rows, knots) { return false }
+    if rows <= room and knots > 3 * loom.pace and not await confirm_large(rows, knots) {
+      return false
+    }
+
     await Server.logbook.log(@decision.seen, rows)
     news = if rows == room {
       "{name} is finished!"
@@ -53,6 +61,7 @@ view RowsForm(order: Progress, logged: Logged, pace: Int) {
   <form on.submit={if await save(form) { form.reset() }}>
     <Field
       label="Rows woven"
+      hint={if @is_shared { "One figure for the whole loom, and not each weaver." } else { "" }}
       name="rows"
       class="rows"
       inputmode="numeric"

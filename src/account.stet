@@ -1,5 +1,5 @@
 // Joining, signing in, and a user's own account.
-import calls
+import calls { Edit }
 import server/backend { Password, Session, User }
 import ../share/joining { anyone_may_join }
 import ./access
@@ -17,15 +17,26 @@ pub fn weavers_of(db: State, loom_id: Str) -> List<Text> {
   seats.map(((user_id, _)) => name_of(db, user_id)).sorted()
 }
 
-pub data Me { name: Text, role: Role, is_desk: Bool, loom_id: Text? }
+fn own_name(db: State, user: User) -> UserName {
+  db.names.get(user.id) else panic("every account has a name")
+}
+
+pub data Me { name: UserName, role: Role, is_desk: Bool, loom_id: Text? }
 
 export query me(user: User, db: State) -> Me {
   Me {
-    name: name_of(db, user.id),
+    name: own_name(db, user),
     role: roles.with_rank(user.role),
     is_desk: access.is_desk(user),
     loom_id: access.own_loom(db, user),
   }
+}
+
+// The first owner starts out as "Owner", and anyone else has the name that the desk typed.
+export mutation rename(user: User, edit db: State, change: Edit<UserName>) -> UserName {
+  name = change.over(own_name(db, user))
+  db.names.put(user.id, name)
+  name
 }
 
 // The page calls this twice: the first call mails a code, and the second brings it. Without that, a

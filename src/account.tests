@@ -64,3 +64,12 @@ test "nobody joins without the code that was mailed to their address" with scena
     expect anonymous().send(Server.account.sign_in("bo@example.com", "a-password")) fails _
   })
 }
+
+test "the first owner gives their own name" with scenarios, test_tabs {
+  play(() => {
+    tab = signed_in("admin").open_tab("/account")
+    tab.type("Your name", "Farida")
+    tab.click("Change name")
+    expect tab.is_visible("Farida · Owner")
+  })
+}

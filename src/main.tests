@@ -1,16 +1,86 @@
 // Scenes run the real main on a simulated network, disk and clock.
-import server/scenarios
+import test_tabs { css }
+import server/scenarios { kill, start, wait }
 import ./account { joined }  // so that stet eval has it
+import ./calendar { march }
+import ./helpers { logging }
+import ./logbook { weaving }
+import ./board
+import ./loom_log
 
 // Starts the server and runs a scene. Put any settings that the server needs here, as in "LIMIT=5".
-pub fn play(scene: fn()) {
+pub fn play(scene: fn()) { play_in_zone("UTC0", scene) }
+
+pub fn play_in_zone(zone: Str, scene: fn()) {
   settings: [Str] = [
     "ADMIN_EMAIL=admin@example.com",
     "ADMIN_PASSWORD=a-password",
     "SMTP={scenarios.mail_relay_address("smtp")}",
+    "TZ={zone}",
     "MAIL_FROM=app@example.com",
     "SITE_URL=https://app.example",
   ]
 
   scenarios.run(main, settings: settings, scene)
+}
+
+test "today is the workshop's own date, and not the date in UTC" with scenarios {
+  play_in_zone("JST-9", () => {
+    (_, wes) = weaving()
+    expect wes.send(logging(101, march(2), 20)) fails e and e.message == "That day hasn't come yet."
+    wait(6h)
+    expect wes.send(Server.board.overview()).today == march(2)
+    wes.send(logging(101, march(2), 20))
+  })
+}
+
+test "a board that's left open overnight moves on to the new day" with scenarios, test_tabs {
+  play(() => {
+    (shop, _) = weaving()
+    wait(14h + 50m)
+    tab = shop.desk.open_tab("/")
+    expect tab.is_visible("Monday, March 1, 2027")
+    wait(21m)
+    expect tab.is_visible("Tuesday, March 2, 2027")
+  })
+}
+
+test "the board and the log are the same after a crash" with scenarios {
+  play(() => {
+    (shop, wes) = weaving()
+    wait(48h)
+    for day in 1..=3 { wes.send(logging(101, march(day), 10 + day)) }
+    (overview, log) = (Server.board.overview(), Server.loom_log.one(shop.walnut))
+    before = (wes.send(overview), wes.send(log))
+    kill()
+    start([])
+    expect (wes.send(overview), wes.send(log)) == before
+  })
+}
+
+test "every screen fits a phone" with scenarios, test_tabs {
+  set_time_limit(2m)
+  play(() => {
+    (shop, wes) = weaving()
+    wes.send(logging(101, march(1), 20))
+    (office, floor) = (shop.desk.open_tab("/"), wes.open_tab("/looms/{shop.walnut}"))
+    floor.resize(360, 740)
+    expect not floor.overflows_horizontally(css("html"))
+    office.resize(360, 740)
+    for path in [
+      "/", "/new-order", "/orders", "/orders/101", "/orders/102/move", "/workshop", "/people",
+    ] {
+      office.visit(path)
+      expect not office.overflows_horizontally(css("html"))
+    }
+  })
+}
+
+test "clicking and typing at random breaks nothing" with scenarios, test_tabs {
+  set_time_limit(2m)
+  play(() => {
+    (shop, wes) = weaving()
+    shop.desk.open_tab(each("/new-order", "/orders/102", "/workshop")).run_random_steps(40)
+    wes.open_tab("/looms/{shop.walnut}").run_random_steps(40)
+  })
 }

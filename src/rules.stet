@@ -156,11 +156,29 @@ fn State.has_dated(self, before: State, order: Order?) -> Bool {
 }
 
 pub fn State.queue_fits(self, loom_id: Str, width: Int) -> Bool {
+  // The rule and the mutation both call this, so only this claim would notice a mistake in it.
+  claim every number: Int {
+    if result
+        and @orders.row(number) is some(order)
+        and order.loom_id == loom_id
+        and order.is_open() {
+      order.carpet.width <= width
+    }
+  }
+
   @orders.all_with_key(it => it.queue, loom_id).values().all(order => order.carpet.width <= width)
 }
 
 // Nothing ahead of it is unfinished, and nothing behind it has begun.
 fn State.is_its_turn(self, order: Order) -> Bool {
+  // The mutation finds its rows with `orders_on` too, so this shows that none is missed.
+  claim every number: Int {
+    if result and @orders.row(number) is some(other) and other.loom_id == order.loom_id {
+      not (other.place < order.place and other.is_open())
+        and not (other.place > order.place and other.has_begun)
+    }
+  }
+
   @orders_on(order.loom_id).all(other => {
     (other.place >= order.place or not other.is_open())
       and (other.place <= order.place or not other.has_begun)

@@ -1,7 +1,7 @@
 import test_tabs { BrowserTab, css }
 import server/scenarios { becomes_true, wait }
 import ./calendar { march }
-import ./helpers { carpet_of, logging }
+import ./helpers { carpet_of, logging, open_workshop }
 import ./logbook { weaving }
 import ./main { play }
 import ./people { invited }
@@ -79,5 +79,20 @@ test "a long queue has its months marked, and one that has all but stopped has n
     later = shop.desk.open_tab("/")
     expect later.texts(css(".when strong")).last() == "Years away"
     expect later.texts(css(".stats dd"))[3] == "4"
+  })
+}
+
+test "the last 7 days reach back to the day after this weekday, and an idle loom owes no log" {
+  play(() => {
+    shop = open_workshop()
+    wes = shop.weaver("wes", shop.walnut)
+    shop.place(shop.walnut, "Mat", carpet_of(50, 100, 30))
+    wait(24h * 7)
+    wes.send(logging(101, march(1), 10))
+    wes.send(logging(101, march(2), 20))
+    shop.place(shop.walnut, "Kilim", carpet_of(100, 100, 100))
+    tab = wes.open_tab("/")
+    expect tab.texts(css(".stats dd")) == ["10,000", "2,000", "1", "0"]
+    expect tab.texts(css(".badge")) == ["No weaver"]
   })
 }

@@ -104,3 +104,12 @@ test "if the queue changes while the desk types, they're stopped and shown the n
     expect tab.is_visible("Order 102 is in Poplar's queue.")
   })
 }
+
+test "the suggested promise spares a tenth of a long job" {
+  play(() => {
+    tab = estimate(open_workshop(), "200", "800", "310")
+    tab.click("Choose Walnut")
+    expect tab.texts(css(".estimate")) == ["Ready in 31 working days, on Tue, Apr 13, 2027."]
+    expect tab.value("Promise it for") == "2027-04-19"
+  })
+}

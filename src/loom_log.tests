@@ -120,3 +120,15 @@ test "another loom's weaver can look, and is offered nothing to press" {
     expect tab.count(css("main button")) == 0
   })
 }
+
+test "the log shows just the days that can still be corrected" {
+  play(() => {
+    (_, wes) = weaving()
+    wait(24h)
+    for day in 1..=2 { wes.send(logging(101, march(day), 20)) }
+    wait(24h * 13)
+    tab = own_loom(wes)
+    expect tab.texts(css(".log-lines strong")) == ["Tue, Mar 2", "20 rows"]
+    expect tab.texts(css("option")).last() == "Tue, Mar 2"
+  })
+}

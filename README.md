@@ -12,7 +12,7 @@ A board for a carpet workshop. It measures work in knots, so that fine and coars
 
     ADMIN_EMAIL=you@example.com ADMIN_PASSWORD=choose-a-long-one stet run --watch
 
-Open http://127.0.0.1:8081 and sign in with those, as the owner. Add looms under Workshop. Under People, invite the desk and the weavers, and give each weaver a loom. Nobody can join uninvited, and until mail is set up, each invitation's link is printed by the server. To try logging rows by yourself, give yourself a loom.
+Open http://127.0.0.1:8081 and sign in with those, as the owner. Add looms under Workshop. Under People, invite the desk and the weavers, and give each weaver a loom. Nobody can join uninvited. `stet run` prints each invitation's link in place of mailing it, and so does a built server if you set SMTP=log. To try logging rows by yourself, give yourself a loom.
 
 `stet test` runs the tests, which need Node 22.15 or later and Chromium, and `stet prove` proves the claims. Start reading at src/state.stet, src/rules.stet and src/forecast.stet. The page is in site/src/.
 

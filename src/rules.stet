@@ -49,6 +49,13 @@ pub State is saved_state.Stored {
     kept_own_loom = tx.keeps_rule("weavers log only their own loom", on_own_loom)
     proved require kept_own_loom
 
+    is_signed = entries.all_changes(before.entries, (_, _, now) => {
+      if now is some(entry) { entry.weaver_id == tx.user_id } else { true }
+    })
+
+    kept_signed = tx.keeps_rule("a line of the log names whoever logged it", is_signed)
+    proved require kept_signed
+
     in_turn = orders.all_changes(before.orders, (_, was, now) => {
       progress(was) == progress(now) or (now is some(woven) and before.is_its_turn(woven))
     })
@@ -63,6 +70,10 @@ pub State is saved_state.Stored {
     lasts = orders.all_changes(before.orders, (_, was, now) => keeps_its_record(was, now))
     kept_record = tx.keeps_rule("an order isn't erased, resized or uncanceled", lasts)
     proved require kept_record
+
+    remembers = orders.all_changes(before.orders, (_, was, now) => keeps_first_promise(was, now))
+    kept_first = tx.keeps_rule("an order's first promise stays on record", remembers)
+    proved require kept_first
 
     at_the_back = last_place >= before.last_place
       and orders.all_new_values(
@@ -113,6 +124,14 @@ pub State is saved_state.Stored {
     )
     kept_rows = checks.keeps_rule("a carpet's progress is the sum of its log", rows_add_up)
     proved require kept_rows
+
+    // A carpet that has begun never moves, so a line that's filed rightly stays so.
+    lines_are_filed = entries.all_changes(before.entries, (key, _, now) => {
+      if now is some(entry) { after.is_filed_rightly(key, entry) } else { true }
+    })
+
+    kept_filed = checks.keeps_rule("a line is filed under its own carpet and loom", lines_are_filed)
+    proved require kept_filed
   }
 }
 
@@ -121,7 +140,9 @@ pub State is saved_state.Stored {
 fn stays_once_begun(was: Order?, now: Order?) -> Bool {
   earlier = was else return true
   later = now else return not earlier.has_begun
-  is_in_place = later.loom_id == earlier.loom_id and later.place == earlier.place
+  is_in_place = later.loom_id == earlier.loom_id
+    and later.place == earlier.place
+    and later.queued_on == earlier.queued_on
   not earlier.has_begun or (later.has_begun and is_in_place)
 }
 
@@ -129,6 +150,12 @@ fn keeps_its_record(was: Order?, now: Order?) -> Bool {
   earlier = was else return true
   later = now else return false
   later.carpet == earlier.carpet and (later.is_canceled or not earlier.is_canceled)
+}
+
+fn keeps_first_promise(was: Order?, now: Order?) -> Bool {
+  later = now else return true
+  earlier = was else return later.first_promised == later.promised
+  later.first_promised == earlier.first_promised and later.placed_on == earlier.placed_on
 }
 
 fn progress(order: Order?) -> (Int, Bool) {
@@ -153,6 +180,12 @@ fn State.is_newer(self, before: State, loom_id: Str) -> Bool {
 
 fn State.has_dated(self, before: State, order: Order?) -> Bool {
   if order is some(changed) { @is_newer(before, changed.loom_id) } else { true }
+}
+
+fn State.is_filed_rightly(self, key: EntryKey, entry: Entry) -> Bool {
+  (loom_id, day, number) = key
+  order = @orders.get(number) else return false
+  entry.number == number and order.loom_id == loom_id and order.has_begun and order.queued_on <= day
 }
 
 pub fn State.queue_fits(self, loom_id: Str, width: Int) -> Bool {

@@ -9,6 +9,7 @@ fn loom_of(width: Width) -> Loom {
 }
 
 const monday = time.Date { year: 2027, month: 3, day: 1 }
+const tuesday = time.Date { year: 2027, month: 3, day: 2 }
 
 fn order_on(loom_id: Str, place: Int, width: Width) -> Order {
   Order {
@@ -94,6 +95,8 @@ test "a loom is never taken from under its carpets" {
 test "a carpet never moves once weaving has begun" {
   moved = Order { ..saved(1), loom_id: each("narrow", "wide"), place: 3 }
   expect broken_by("dara", db => force(edit db, 1, moved)).contains("never moves")
+  expect broken_by("dara", db => force(edit db, 1, Order { ..saved(1), queued_on: tuesday }))
+    .contains("never moves")
   expect broken_by("wes", db => force(edit db, 1, Order { ..saved(1), has_begun: false }))
     .contains("never moves")
 }
@@ -102,6 +105,18 @@ test "an order isn't erased, resized or uncanceled" {
   expect broken_by("dara", db => db.orders.remove(2)).contains("erased")
   expect broken_by("dara", db => force(edit db, 2, order_on("wide", 2, 180))).contains("resized")
   expect not keeps_its_record(Order { ..saved(2), is_canceled: true }, saved(2))
+}
+
+test "an order's first promise stays on record" {
+  expect broken_by("dara", db => db.orders.put(2, Order { ..saved(2), promised: tuesday })) == ""
+  rewritten = each(
+    Order { ..saved(2), promised: tuesday, first_promised: tuesday },
+    Order { ..saved(2), placed_on: tuesday },
+  )
+  expect broken_by("dara", db => force(edit db, 2, rewritten)).contains("first promise")
+
+  misrecorded = Order { ..order_on("wide", 3, 100), first_promised: tuesday }
+  expect broken_by("dara", db => force(edit db, 3, misrecorded)).contains("first promise")
 }
 
 test "a carpet only joins a queue at the back" {
@@ -145,4 +160,28 @@ test "a loom weaves one carpet at a time, in order" {
 
 test "a carpet's progress is the sum of its log" {
   expect broken_by("wes", db => force_rows(edit db, 1, 5, each(4, 6))).contains("sum of its log")
+}
+
+// Wes logs five rows of order 1 on the wide loom, as this line under this key.
+fn broken_by_filing(key: EntryKey, weaver_id: Str) -> Text {
+  broken_by("wes", db => {
+    db.entries.put(key, Entry { number: 1, rows: 5, weaver_id })
+    force(edit db, 1, Order { ..saved(1), rows_done: 5 })
+  })
+}
+
+test "a line of the log names whoever logged it" {
+  expect broken_by_filing(("wide", monday, 1), "wes") == ""
+  expect broken_by_filing(("wide", monday, 1), each("yara", "")).contains("names whoever")
+}
+
+test "a line is filed under its own carpet and loom" {
+  expect broken_by_filing(("wide", monday, each(2, 9)), "wes").contains("filed under")
+  sunday = time.Date { year: 2027, month: 2, day: 28 }
+  expect broken_by_filing(("wide", sunday, 1), "wes").contains("filed under")
+
+  // An earlier rule stops a weaver from writing these, but a start has only this one.
+  line = Entry { number: 1, rows: 5, weaver_id: "wes" }
+  expect not sample().is_filed_rightly(("narrow", monday, 1), line)
+  expect not sample().is_filed_rightly(("wide", monday, 2), Entry { ..line, number: 2 })
 }

@@ -195,6 +195,24 @@ test "a carpet that's already late can move to a loom where it's less late" {
   })
 }
 
+test "a loom that has all but stopped takes no order and no new promise, but a carpet can leave it" {
+  play(() => {
+    (shop, wes) = weaving()
+    shop.place(shop.walnut, "Isfahan", carpet_of(100, 2_000, 1_000))
+    offer = shop.offer(shop.walnut, carpet_of(1, 1, 1))
+    wait(48h)
+    for day in 1..=3 { wes.send(logging(101, march(day), 1)) }
+    expect shop.desk.send(placing(offer, "One knot")) fails e and e.message.contains("many years")
+
+    promised = shop.desk.send(Server.order_book.one(103)).order.promised
+    expect shop.desk.send(Server.orders.set_promise(103, Edit.of(promised, promised))) fails e
+      and e.message.contains("no day that can be promised")
+    elsewhere = shop.offer(shop.poplar, carpet_of(100, 2_000, 1_000)).estimate
+    expect elsewhere.finish > promised
+    shop.desk.send(Server.orders.move_to(103, Seen.of(elsewhere)))
+  })
+}
+
 test "canceling frees the loom for the next carpet, and closes the order" {
   play(() => {
     (shop, wes) = weaving()

@@ -1,0 +1,287 @@
+// A slow, plain workshop, written from NOTES.md, which weeks.tests compares with the server. It
+// shares none of the server's code, so that one slip can't change both.
+//
+// A day is a count from Monday, March 1, 2027. A loom, a weaver or a carpet is its list's index.
+
+pub data Loom {
+  width: Int,
+  starting_pace: Int,
+  takes_orders: Bool = true,
+  carpets: List<Int> = [],  // in the order that they came, even if they're finished or canceled
+  changes: Int = 0,
+}
+
+pub data Shape { width: Int, knots_per_row: Int, rows: Int }
+
+pub data Job {
+  shape: Shape,
+  loom: Int,
+  queued_on: Int,
+  promised: Int,
+  first_promised: Int,
+  has_begun: Bool = false,
+  is_canceled: Bool = false,
+}
+
+pub data Line { carpet: Int, day: Int, rows: Int, weaver: Int }
+
+// An estimate, as the desk saw it.
+pub data Quote { loom: Int, changes: Int, shape: Shape, working_days: Int, finish: Int }
+
+pub data Model {
+  looms: List<Loom>,
+  seats: List<Int?>,
+  today: Int = 0,
+  carpets: List<Job> = [],
+  log: List<Line> = [],
+  week: List<Int> = [0, 1, 2, 3, 4],
+  holidays: List<(Int, Int)> = [],
+}
+
+// Why a request may be refused, and some of the words that the server has to use for that.
+pub table Reason | words: Str {
+  too_narrow      | "cm wide, and this carpet needs"
+  closed          | "closed to new orders"
+  too_far_off     | "many years"
+  stale           | "queue has changed"
+  too_soon        | "before the carpet can be finished"
+  mistyped_year   | "Check the year"
+  no_day          | "no day that can be promised"
+  canceled        | "has been canceled"
+  finished        | "already finished"
+  begun           | "Weaving has begun"
+  same_loom       | "already on that loom"
+  other_carpet    | "for another carpet"
+  misses_promise  | "miss its promise"
+  other_loom      | "your own loom"
+  future          | "hasn't come yet"
+  before_queued   | "wasn't on the loom yet"
+  too_long_ago    | "last two weeks"
+  too_many_rows   | "left to log"
+  out_of_turn     | "is ahead of this carpet"
+  next_has_begun  | "has begun since"
+  rebuilt         | "now too narrow"
+  under_a_carpet  | "wider than that"
+}
+
+fn those_that_apply(checks: [(Reason, Bool)]) -> List<Reason> {
+  checks.filter(check => check.1).map(check => check.0)
+}
+
+// ## What it shows
+
+pub fn Model.is_working(self, day: Int) -> Bool {
+  @week.has(day.floor_mod(7)) and @holidays.all(((first, last)) => day < first or day > last)
+}
+
+pub fn Model.day_after(self, working_days: Int) -> Int? {
+  if working_days > 2_500 { return none }
+  var day = @today
+  for _ in 0..working_days {
+    day += 1
+    while not @is_working(day) { day += 1 }
+  }
+
+  day
+}
+
+pub fn Model.rows_logged(self, carpet: Int, day: Int) -> Int {
+  @log.filter(line => line.carpet == carpet and line.day == day).sum(line => line.rows)
+}
+
+pub fn Model.rows_left(self, carpet: Int) -> Int {
+  @carpets[carpet].shape.rows - @log.sum(line => if line.carpet == carpet { line.rows } else { 0 })
+}
+
+pub fn Model.queue(self, loom: Int) -> List<Int> {
+  @looms[loom].carpets.filter(carpet => not @carpets[carpet].is_canceled and @rows_left(carpet) > 0)
+}
+
+pub fn Model.lines_of(self, loom: Int) -> List<Line> {
+  @log.filter(line => @carpets[line.carpet].loom == loom)
+}
+
+pub fn Model.knots_in(self, lines: [Line]) -> Int {
+  lines.sum(line => line.rows * @carpets[line.carpet].shape.knots_per_row)
+}
+
+pub fn Model.pace(self, loom: Int) -> Int {
+  lines = @lines_of(loom)
+  var days = List<Int>()
+  for day in reverse 0..=@today {
+    if days.size < 10 and lines.any(line => line.day == day) { days.insert(0, day) }
+  }
+
+  if days.size < 3 { return @looms[loom].starting_pace }
+  var spent = Int(days.size)
+  for i in 1..days.size {
+    is_mid_carpet = lines.any(line => {
+      line.day == days[i] and @rows_logged(line.carpet, days[i - 1]) > 0
+    })
+
+    var pause = 0
+    for day in days[i - 1] + 1..days[i] {
+      if @is_working(day) { pause += 1 }
+    }
+
+    if is_mid_carpet and pause <= 5 { spent += pause }
+  }
+
+  max(1, @knots_in(lines.filter(line => days.has(line.day))) / spent)
+}
+
+// Weaves the queue a day at a time, with a new carpet of `extra` knots behind it. Returns the
+// working day on which each is finished, and the new one's comes last.
+pub fn Model.weave(self, loom: Int, extra: Int) -> List<Int> {
+  pace = @pace(loom)
+  var work = @queue(loom).map(carpet => {
+    job = @carpets[carpet]
+    (@rows_left(carpet) * job.shape.knots_per_row, job.queued_on < @today)
+  })
+
+  work.push((extra, false))
+  has_today = @is_working(@today) and @lines_of(loom).all(line => line.day != @today)
+  var finishes = List<Int>(), day = 0, room = if has_today { pace } else { 0 }
+  for (knots, was_here_yesterday) in work {
+    var left = knots
+    while left > 0 {
+      if room == 0 or (day == 0 and not was_here_yesterday) {
+        day += 1
+        room = pace
+      }
+
+      tied = min(left, room)
+      left -= tied
+      room -= tied
+    }
+
+    finishes.push(day)
+  }
+
+  finishes
+}
+
+// The day on which a carpet that's in a queue should be finished.
+pub fn Model.finish(self, carpet: Int) -> Int? {
+  loom = @carpets[carpet].loom
+  @day_after(@weave(loom, 0)[try @queue(loom).find(carpet)])
+}
+
+pub fn Model.quote(self, loom: Int, shape: Shape) -> Quote? {
+  if @looms[loom].width < shape.width or not @looms[loom].takes_orders { return none }
+  working_days = try @weave(loom, shape.knots_per_row * shape.rows).last()
+  finish = try @day_after(working_days)
+  Quote { loom, changes: @looms[loom].changes, shape, working_days, finish }
+}
+
+// Soonest first, and then narrowest first.
+pub fn Model.quotes(self, shape: Shape) -> List<Quote> {
+  quotes = List.filled_by(@looms.size, loom => @quote(loom, shape)).filter_map(quote => quote)
+  quotes.sorted_by(quote => (quote.finish, @looms[quote.loom].width))
+}
+
+// ## What it's asked to do
+// Each of these returns every reason to refuse the request, and carries it out if there's none.
+
+fn Model.against_quote(self, quote: Quote) -> List<Reason> {
+  loom = @looms[quote.loom]
+  if loom.width < quote.shape.width or not loom.takes_orders {
+    return those_that_apply([
+      (:too_narrow, loom.width < quote.shape.width),
+      (:closed, not loom.takes_orders),
+    ])
+  }
+
+  fresh = @quote(quote.loom, quote.shape) else return [:too_far_off]
+  those_that_apply([(:stale, loom.changes != quote.changes or fresh.finish != quote.finish)])
+}
+
+fn against_promise(promised: Int, finish: Int) -> List<Reason> {
+  those_that_apply([(:too_soon, promised < finish), (:mistyped_year, promised > finish + 1_095)])
+}
+
+fn Model.against_changing(self, carpet: Int) -> List<Reason> {
+  those_that_apply([
+    (:canceled, @carpets[carpet].is_canceled),
+    (:finished, @rows_left(carpet) == 0),
+  ])
+}
+
+pub fn Model.place(edit self, quote: Quote, promised: Int) -> List<Reason> {
+  reasons = @against_quote(quote) + against_promise(promised, quote.finish)
+  if not reasons.is_empty() { return reasons }
+  Quote { loom, shape, .. } = quote
+  @looms[loom].carpets.push(@carpets.size)
+  @looms[loom].changes += 1
+  @carpets.push(Job { shape, loom, queued_on: @today, promised, first_promised: promised })
+  []
+}
+
+pub fn Model.move_to(edit self, carpet: Int, quote: Quote) -> List<Reason> {
+  job = copy @carpets[carpet]
+  is_later = @finish(carpet) is some(as_it_is) and quote.finish > as_it_is
+  reasons = @against_changing(carpet) + @against_quote(quote) + those_that_apply([
+    (:begun, job.has_begun),
+    (:same_loom, job.loom == quote.loom),
+    (:other_carpet, job.shape != quote.shape),
+    (:misses_promise, is_later and quote.finish > job.promised),
+  ])
+  if not reasons.is_empty() { return reasons }
+  @looms[job.loom].carpets.retain(other => other != carpet)
+  @looms[quote.loom].carpets.push(carpet)
+  for loom in [job.loom, quote.loom] { @looms[loom].changes += 1 }
+  @carpets[carpet] = Job { ..job, loom: quote.loom, queued_on: @today }
+  []
+}
+
+pub fn Model.promise(edit self, carpet: Int, promised: Int) -> List<Reason> {
+  finish = @finish(carpet) else return @against_changing(carpet) + [Reason.no_day]
+  reasons = against_promise(promised, finish)
+  if reasons.is_empty() { @carpets[carpet].promised = promised }
+  reasons
+}
+
+pub fn Model.cancel(edit self, carpet: Int) -> List<Reason> {
+  reasons = @against_changing(carpet)
+  if not reasons.is_empty() { return reasons }
+  @carpets[carpet].is_canceled = true
+  @looms[@carpets[carpet].loom].changes += 1
+  []
+}
+
+pub fn Model.write_down(edit self, line: Line) -> List<Reason> {
+  Line { carpet, day, rows, weaver } = line
+  (job, was) = (copy @carpets[carpet], @rows_logged(carpet, day))
+  var reasons = those_that_apply([
+    (:other_loom, @seats[weaver] != job.loom),
+    (:future, day > @today),
+    (:before_queued, day < job.queued_on),
+    (:too_long_ago, day < @today - 13),
+  ])
+  if rows == was { return reasons }
+
+  (on_loom, queue) = (copy @looms[job.loom].carpets, @queue(job.loom))
+  position = on_loom.find(carpet) else panic("a carpet is on its loom")
+  reasons += those_that_apply([
+    (:canceled, job.is_canceled),
+    (:too_many_rows, rows - was > @rows_left(carpet)),
+    (:out_of_turn, on_loom[..position].any(other => queue.has(other))),
+    (:next_has_begun, on_loom[position + 1..].any(other => @carpets[other].has_begun)),
+    (:rebuilt, @looms[job.loom].width < job.shape.width),
+  ])
+  if not reasons.is_empty() { return reasons }
+  @log.retain(other => other.carpet != carpet or other.day != day)
+  if rows > 0 { @log.push(line) }
+  @carpets[carpet].has_begun = true
+  @looms[job.loom].changes += 1
+  []
+}
+
+pub fn Model.rebuild(edit self, loom: Int, rebuilt: Loom) -> List<Reason> {
+  if @queue(loom).any(carpet => @carpets[carpet].shape.width > rebuilt.width) {
+    return [:under_a_carpet]
+  }
+
+  @looms[loom] = rebuilt
+  []
+}

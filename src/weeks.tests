@@ -1,0 +1,374 @@
+// Plays weeks of drawn requests against both the server and model.tests. The server has to accept
+// just those that the model does, and then show the same queues, paces and dates.
+import calls { Edit, ExportCall, Seen }
+import random
+import time { Date }
+import server/scenarios { TestClient, kill, start, wait }
+import ../share/measures { Carpet }
+import ./account { signed_in }
+import ./calendar { Week, Weekday, march }
+import ./estimates { Estimate }
+import ./helpers { carpet_of, commission_for, logging }
+import ./looms { LoomDetails, add_loom }
+import ./main { play }
+import ./model { Line, Loom, Model, Quote, Reason, Shape }
+import ./orders { Canceling }
+import ./people { invited }
+import ./order_book
+import ./working_days
+import ./board
+
+with scenarios
+
+test "the server agrees with a plain model through weeks of work" (seed: u32) {
+  set_time_limit(3m)
+  play(() => { _ = play_weeks(seed, 150) })
+}
+
+// Without this, the draws could drift until nearly every request was refused, or none was.
+test "in a long season, every kind of request is accepted, and most kinds of refusal are met" {
+  set_time_limit(3m)
+  play(() => {
+    season = play_weeks(1, 1_000)
+    expect Step.all.filter(step => season.accepted.count(it => it == step) < 2) == []
+
+    // These take a rare run of steps, so orders.tests and logbook.tests set each one up by hand.
+    rare: List<Reason> = [:too_far_off, :no_day, :rebuilt]
+    expect Reason.all.filter(it => not season.refusals.has(it) and not rare.has(it)) == []
+  })
+}
+
+// How often each is drawn.
+table Step       | weight: Int {
+  next_day       | 14
+  skip_days      | 1
+  weave          | 30
+  correct        | 14
+  look           | 4
+  place          | 12
+  move_carpet    | 10
+  promise        | 4
+  cancel         | 2
+  add_holiday    | 2
+  remove_holiday | 1
+  set_week       | 1
+  rebuild        | 2
+  reseat         | 2
+  crash          | 1
+}
+
+const weaver_names: List<Text> = ["wes", "yara", "zed"]
+
+type Season {
+  model: Model,
+  dice: random.Rng,
+  desk: TestClient,
+  weavers: List<(TestClient, Text)>,
+  loom_ids: List<Text>,
+  signed_in_on: Int = 0,
+  on_screen: (Quote, Estimate)? = none,  // an estimate that the desk has left open
+  accepted: List<Step> = [],
+  refusals: Set<Reason> = Set(),  // Only those that were a request's one fault.
+}
+
+fn play_weeks(seed: u32, steps: Int) -> Season {
+  (desk, _) = invited("dara", :desk)
+  looms = [
+    Loom { width: 300, starting_pace: 800 },
+    Loom { width: 150, starting_pace: 500 },
+    Loom { width: 200, starting_pace: 500 },
+  ]
+
+  var season = Season {
+    model: Model { looms, seats: [none, none, none] },
+    dice: random.new(seed),
+    loom_ids: List.filled_by(3, i => {
+      add_loom(desk, "Loom {i}", looms[i].width, looms[i].starting_pace)
+    }),
+    weavers: weaver_names.map(name => invited(name)),
+    desk,
+  }
+
+  for weaver in 0..3 { season.seat(weaver, weaver) }
+  bag = Step.all.flat_map(step => List.filled(step.weight, step))
+  for _ in 0..steps {
+    step = season.one_of(bag)
+    if season.take_step(step) { season.accepted.push(step) }
+    season.compare_board()
+  }
+
+  for carpet in 0..season.model.carpets.size { season.compare_order(carpet) }
+  season
+}
+
+fn date_of(day: Int) -> Date {
+  march(1).plus_days(day) else panic("it's within a few years")
+}
+
+fn number_of(carpet: Int) -> Int { 101 + carpet }
+fn carpet_for(shape: Shape) -> Carpet { carpet_of(shape.width, shape.knots_per_row, shape.rows) }
+
+// ## Drawing
+
+fn Season.one_of<T: Copy + Owned>(edit self, choices: [T]) -> T {
+  choices[@dice.below(choices.size)]
+}
+
+// A few are so large that a loom takes years over them.
+fn Season.some_shape(edit self) -> Shape {
+  Shape {
+    width: @one_of([100, 149, 150, 151, 200, 300]),
+    knots_per_row: @one_of([10, 50, 100, 125]),
+    rows: if @dice.below(40) == 0 { 9_000 } else { 1 + @dice.below(35) },
+  }
+}
+
+// It's usually one that's in a queue.
+fn Season.some_carpet(edit self) -> Int? {
+  queue = @model.queue(@dice.below(3))
+  if not queue.is_empty() and @dice.below(4) > 0 { return @one_of(queue) }
+  if @model.carpets.is_empty() { none } else { @dice.below(@model.carpets.size) }
+}
+
+fn Season.some_promise(edit self, finish: Int) -> Int {
+  finish + @one_of([-1, 0, 0, 0, 1, 2, 5, 10, 30, 1_095, 1_096])
+}
+
+// It's usually a fresh one. Some were left open, and some are forged for a carpet that's too wide.
+fn Season.some_estimate(edit self, shape: Shape) -> (Quote, Estimate)? {
+  if @on_screen is not none and @dice.below(4) == 0 { return @on_screen }
+  offers = @compare_offers(shape)
+  if offers.is_empty() { return none }
+  var offer = @one_of(offers)
+  if @dice.below(12) == 0 {
+    offer.0.shape.width = @model.looms[offer.0.loom].width + 1
+    offer.1.carpet = carpet_for(offer.0.shape)
+  }
+
+  offer
+}
+
+// ## Acting
+
+// Returns whether it was accepted.
+fn Season.take_step(edit self, step: Step) -> Bool {
+  match step {
+    :next_day => @pass_days(1)
+    :skip_days => @pass_days(2 + @dice.below(12))
+    :weave => return @weave()
+    :correct => return @correct()
+    :look => @on_screen = @some_estimate(@some_shape())
+    :place => return @place()
+    :move_carpet => return @move_carpet()
+    :promise => return @promise()
+    :cancel => return @cancel()
+    :add_holiday => @add_holiday()
+    :remove_holiday => return @remove_holiday()
+    :set_week => @set_week()
+    :rebuild => return @rebuild(@dice.below(3))
+    :reseat => @reseat(@dice.below(3))
+    :crash => {
+      kill()
+      start([])
+    }
+  }
+
+  true
+}
+
+// Sends a request, which has to be refused for one of these reasons, or accepted if there's none.
+fn Season.request<T: Owned>(
+  edit self,
+  client: TestClient,
+  call: ExportCall<T>,
+  reasons: [Reason],
+) -> Bool {
+  _ = client.send(call) catch refusal {
+    expect reasons.any(reason => refusal.message.contains(reason.words))
+    if reasons.size == 1 { @refusals.add(reasons[0]) }
+    return false
+  }
+
+  expect reasons == []
+  true
+}
+
+fn Season.pass_days(edit self, days: Int) {
+  wait(24h * days, jumps: 1)
+  @model.today += days
+
+  // A sign-in lasts only 30 days.
+  if @model.today - @signed_in_on > 14 {
+    @desk = signed_in("dara")
+    for i, name in weaver_names { @weavers[i].0 = signed_in(name) }
+    @signed_in_on = @model.today
+  }
+}
+
+fn Season.place(edit self) -> Bool {
+  (quote, estimate) = @some_estimate(@some_shape()) else return false
+  if @dice.below(3) == 0 { _ = @rebuild(quote.loom) }  // while the desk is typing
+  promised = @some_promise(quote.finish)
+  call = Server.orders.place(Seen.of(estimate), commission_for("A carpet"), date_of(promised))
+  @request(copy @desk, call, @model.place(quote, promised))
+}
+
+fn Season.move_carpet(edit self) -> Bool {
+  carpet = @some_carpet() else return false
+  shape = if @dice.below(5) > 0 { copy @model.carpets[carpet].shape } else { @some_shape() }
+  (quote, estimate) = @some_estimate(shape) else return false
+  call = Server.orders.move_to(number_of(carpet), Seen.of(estimate))
+  @request(copy @desk, call, @model.move_to(carpet, quote))
+}
+
+fn Season.promise(edit self) -> Bool {
+  carpet = @some_carpet() else return false
+  promised = @some_promise(@model.finish(carpet) else @model.today)
+  change = Edit.of(date_of(@model.carpets[carpet].promised), date_of(promised))
+  call = Server.orders.set_promise(number_of(carpet), change)
+  @request(copy @desk, call, @model.promise(carpet, promised))
+}
+
+fn Season.cancel(edit self) -> Bool {
+  carpet = @some_carpet() else return false
+  rows_done = @model.carpets[carpet].shape.rows - @model.rows_left(carpet)
+  call = Server.orders.cancel(Seen.of(Canceling { number: number_of(carpet), rows_done }))
+  @request(copy @desk, call, @model.cancel(carpet))
+}
+
+// A weaver adds to the rows of the carpet that's in front of them, usually for today.
+fn Season.weave(edit self) -> Bool {
+  weaver = @dice.below(3)
+  loom = @model.seats[weaver] else return false
+  carpet = @model.queue(loom).first() else return false
+  day = @model.today - if @dice.below(3) > 0 { 0 } else { @one_of([-1, 1, 1, 2, 13, 14]) }
+  rows = @model.rows_logged(carpet, day) + min(@model.rows_left(carpet), 1 + @dice.below(15))
+  @log(Line { carpet, day, rows, weaver })
+}
+
+// Someone gives a new figure to one of the log's latest lines, or to any carpet for today.
+fn Season.correct(edit self) -> Bool {
+  latest = @model.log[max(0, @model.log.size - 15)..].map(line => (line.carpet, line.day))
+  (carpet, day) = if not latest.is_empty() and @dice.below(3) > 0 {
+    @one_of(latest)
+  } else {
+    (@some_carpet() else return false, @model.today)
+  }
+
+  seated = @model.seats.find(@model.carpets[carpet].loom) else 0
+  weaver = if @dice.below(4) > 0 { seated } else { @dice.below(3) }
+  room = @model.rows_logged(carpet, day) + @model.rows_left(carpet)
+  @log(Line { carpet, day, rows: @one_of([0, 0, 1, 5, room, room + 1]), weaver })
+}
+
+fn Season.log(edit self, line: Line) -> Bool {
+  was = @model.rows_logged(line.carpet, line.day)
+  call = logging(number_of(line.carpet), date_of(line.day), line.rows, was: was)
+  is_accepted = @request(copy @weavers[line.weaver].0, call, @model.write_down(line))
+  @compare_order(line.carpet)
+  is_accepted
+}
+
+fn Season.add_holiday(edit self) {
+  first = @model.today - 5 + @dice.below(20)
+  last = first + @one_of([0, 0, 1, 8])
+  @desk.send(Server.working_days.add_holiday("A holiday", date_of(first), date_of(last)))
+  @model.holidays.push((first, last))
+}
+
+fn Season.remove_holiday(edit self) -> Bool {
+  listed = @desk.send(Server.working_days.get()).holidays
+  if listed.is_empty() { return false }
+  gone = @one_of(listed)
+  @desk.send(Server.working_days.remove_holiday(gone.id))
+  position =
+    @model.holidays.find_where(it => (date_of(it.0), date_of(it.1)) == (gone.first, gone.last))
+  @model.holidays.remove(position else panic("the model has every holiday"))
+  true
+}
+
+fn Season.set_week(edit self) {
+  weeks: List<List<Int>> = [[0, 1, 2, 3, 4], [0, 1, 2, 3, 5, 6], [1, 3], [0, 1, 2, 3, 4, 5, 6]]
+  week = @one_of(weeks)
+  _ = @desk.send(Server.working_days.set_week(Edit.of(week_of(@model.week), week_of(week))))
+  @model.week = week
+}
+
+fn week_of(days: [Int]) -> Week { days.map(day => Weekday.all[day]) }
+
+fn Season.rebuild(edit self, loom: Int) -> Bool {
+  was = copy @model.looms[loom]
+  rebuilt = Loom {
+    ..was,
+    width: @one_of([149, 150, 200, 300]),
+    starting_pace: @one_of([250, 500, 800]),
+    takes_orders: not was.takes_orders or @dice.below(3) > 0,
+  }
+
+  change = Edit.of(details_of(loom, was), details_of(loom, rebuilt))
+  @request(copy @desk, Server.looms.update(@loom_ids[loom], change), @model.rebuild(loom, rebuilt))
+}
+
+fn details_of(index: Int, loom: Loom) -> LoomDetails {
+  Loom { width, starting_pace, takes_orders, .. } = loom
+  LoomDetails { name: "Loom {index}", width, starting_pace, takes_orders }
+}
+
+// They go to a loom that has nobody if there is one, so that none stands idle for long.
+fn Season.reseat(edit self, weaver: Int) {
+  idle = [0, 1, 2].first_where(loom => not @model.seats.has(loom))
+  @seat(weaver, if idle is some(loom) { loom } else { @one_of([some(0), 1, 2, none]) })
+}
+
+fn Season.seat(edit self, weaver: Int, loom: Int?) {
+  @desk.send(Server.people.set_loom(@weavers[weaver].1, loom.map(it => copy @loom_ids[it])))
+  @model.seats[weaver] = loom
+}
+
+// ## Comparing
+
+fn Season.compare_offers(self, shape: Shape) -> List<(Quote, Estimate)> {
+  (choices, quotes) =
+    (@desk.send(Server.estimates.for_carpet(carpet_for(shape))), @model.quotes(shape))
+  expect choices.offers.map(it => (copy it.estimate.loom_id, it.working_days, it.estimate.finish))
+    == quotes.map(it => (copy @loom_ids[it.loom], it.working_days, date_of(it.finish)))
+  expect choices.offers.size + choices.ruled_out.size == 3
+  List.filled_by(quotes.size, i => (copy quotes[i], copy choices.offers[i].estimate))
+}
+
+fn Season.compare_board(self) {
+  board = @weavers[0].0.send(Server.board.overview())
+  expect board.today == date_of(@model.today)
+  expect board.knots_in_last_week
+    == @model.knots_in(@model.log.filter(line => line.day > @model.today - 7))
+  for loom, id in @loom_ids {
+    (queue, days) = (@model.queue(loom), @model.weave(loom, 0))
+    shown = board.looms.first_where(it => it.id == id) else {
+      expect queue.is_empty() and not @model.looms[loom].takes_orders
+      continue
+    }
+
+    expect (shown.pace, some(shown.working_days)) == (@model.pace(loom), days.last())
+    expect shown.queue.map(it => it.number) == queue.map(number_of)
+    for i, carpet in queue {
+      (row, job, finish) = (shown.queue[i], @model.carpets[carpet], @model.day_after(days[i]))
+      expect row.knots_left == @model.rows_left(carpet) * job.shape.knots_per_row
+      expect (row.promised, row.finish) == (date_of(job.promised), finish.map(date_of))
+      expect row.is_late == not (finish is some(day) and day <= job.promised)
+      expect row.stage == if job.has_begun { :weaving } else { :waiting }
+    }
+  }
+}
+
+fn Season.compare_order(self, carpet: Int) {
+  (page, job) = (@desk.send(Server.order_book.one(number_of(carpet))), @model.carpets[carpet])
+  lines = @model.log.filter(line => line.carpet == carpet).sorted_by(line => line.day)
+  expect (page.loom_id, page.first_promised) == (@loom_ids[job.loom], date_of(job.first_promised))
+  expect page.log.map(it => (it.day, it.rows, copy it.weaver))
+    == lines.map(it => (date_of(it.day), it.rows, copy weaver_names[it.weaver]))
+  is_finished = @model.rows_left(carpet) == 0
+  expect (page.order.stage is :canceled, page.order.stage is :finished)
+    == (job.is_canceled, is_finished)
+  finish = if is_finished { lines.last()?.day } else { @model.finish(carpet) }
+  expect page.order.finish == finish.map(date_of)
+}

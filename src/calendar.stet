@@ -1,5 +1,5 @@
 // Which days the workshop works, and counting in them.
-import time { Date }
+import time { Date, epoch_day }
 
 pub type Weekday = monday | tuesday | wednesday | thursday | friday | saturday | sunday
 pub type Week = List<Weekday> where 1 <= it.size <= 7, "Choose at least one working day."
@@ -18,8 +18,33 @@ pub data Calendar { week: Week, closures: List<Closure> }
 pub const max_working_days = 2_500
 
 pub fn Calendar.is_working(self, day: Date) -> Bool {
+  // The claims below and the code both call this, so only this claim would notice a mistake in it.
+  claim result
+    == (@week.has(Weekday.all[day.weekday() - 1])
+      and every closure in @closures { day < closure.first or day > closure.last })
+
   @week.any(weekday => Int(weekday) + 1 == day.weekday())
     and not @closures.any(closure => closure.first <= day <= closure.last)
+}
+
+// How many working days there are from one day up to another, which isn't counted. Both are given
+// as `time.epoch_day` numbers them.
+pub spec fn Calendar.count_working(self, from: Int, to: Int) -> Int {
+  range_list(from, to).count(n => @is_working(time.date_of_epoch_day(n)))
+}
+
+// Whether `day` is the date that's this many working days after `start`. Only one date is.
+pub spec fn Calendar.lands_on(self, start: Date, working_days: Int, day: Date) -> Bool {
+  if working_days == 0 { return day == start }
+  start < day
+    and @is_working(day)
+    and @count_working(epoch_day(start) + 1, epoch_day(day) + 1) == working_days
+}
+
+// Whether that's past the limit, or past the last date there is, at the end of the year 9999.
+pub spec fn Calendar.is_too_far(self, start: Date, working_days: Int) -> Bool {
+  last = Date { year: 9999, month: 12, day: 31 }
+  working_days > 2_500 or @count_working(epoch_day(start) + 1, epoch_day(last) + 1) < working_days
 }
 
 // Counts from the day after `start`, so 0 gives `start` itself. Returns none if it's too far off.
@@ -29,9 +54,15 @@ pub fn Calendar.after(self, start: Date, working_days: Size) -> Date? {
     if working_days == 0 { day == start } else { @is_working(day) }
   }
 
+  claim if result is some(day) { @lands_on(start, working_days, day) }
+  claim (result is none) == @is_too_far(start, working_days)
+
   if working_days > max_working_days { return none }
   var day = start, counted = 0
   while counted < working_days {
+    invariant epoch_day(start) <= epoch_day(day)
+    invariant counted == @count_working(epoch_day(start) + 1, epoch_day(day) + 1)
+
     day = try day.plus_days(1)
     if @is_working(day) { counted += 1 }
   }
@@ -41,5 +72,14 @@ pub fn Calendar.after(self, start: Date, working_days: Size) -> Date? {
 
 // The working days that are after `start` and before `end`.
 pub fn Calendar.days_between(self, start: Date, end: Date) -> Size {
-  start.through(end).count(day => start < day < end and @is_working(day))
+  claim result == @count_working(epoch_day(start) + 1, epoch_day(end))
+
+  var count: Size = 0
+  for n in start.day_number() + 1..end.day_number() {
+    invariant count == @count_working(epoch_day(start) + 1, n)
+
+    if @is_working(Date.from_day_number(n)) { count += 1 }
+  }
+
+  count
 }

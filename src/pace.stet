@@ -1,5 +1,5 @@
 // How fast a loom really weaves, going by its log.
-import time { Date }
+import time { Date, epoch_day }
 import ./calendar { Calendar }
 import ./forecast { Pace }
 
@@ -15,6 +15,17 @@ pub const most_days = 10
 // A longer pause is an illness or a journey, and says nothing about the weeks to come.
 const longest_pause = 5
 
+// The days that a log's knots took, as NOTES.md counts them.
+pub spec fn days_spent(log: [WovenDay], calendar: Calendar) -> Int {
+  log.size + range_list(1, log.size).sum(i => pause_counted(log[i - 1], log[i], calendar))
+}
+
+pub spec fn pause_counted(earlier: WovenDay, later: WovenDay, calendar: Calendar) -> Int {
+  pause = calendar.count_working(epoch_day(earlier.day) + 1, epoch_day(later.day))
+  is_mid_carpet = any number in earlier.order_numbers { later.order_numbers.has(number) }
+  if is_mid_carpet and pause <= 5 { pause } else { 0 }
+}
+
 // `log` has a loom's latest days, oldest first. Returns none if there are too few.
 pub fn measure(log: [WovenDay], calendar: Calendar) -> Measured? {
   claim (result is none) == (log.size < 3)
@@ -23,6 +34,13 @@ pub fn measure(log: [WovenDay], calendar: Calendar) -> Measured? {
   claim if result is some(it) {
     it.pace == 1 or it.pace * log.size <= log.sum(day => day.knots)
   }
+
+  claim if result is some(it) {
+    it.days == days_spent(log, calendar) and it.pace == max(1, log.sum(day => day.knots) / it.days)
+  }
+
+  // Nor is it taken to be so slow that it turns work away: at worst, it wove one day in six.
+  claim if result is some(it) { it.days < 6 * log.size }
 
   if log.size < fewest_days { return none }
   var skipped: Size = 0
@@ -34,6 +52,8 @@ pub fn measure(log: [WovenDay], calendar: Calendar) -> Measured? {
 // Counting these keeps a part-time loom, or two days' rows logged as one, from looking fast. Days
 // between two carpets aren't counted, since the loom may have had nothing to weave.
 fn days_skipped(earlier: WovenDay, later: WovenDay, calendar: Calendar) -> Size {
+  claim result == pause_counted(earlier, later, calendar)
+
   is_same_carpet = later.order_numbers.any(number => earlier.order_numbers.has(number))
   if not is_same_carpet { return 0 }
   pause = calendar.days_between(earlier.day, later.day)

@@ -13,24 +13,39 @@ fn knots_in(jobs: [Job]) -> Size { jobs.sum(job => job.knots_left) }
 
 pub fn Workload.knots_left(self) -> Size { knots_in(@jobs) }
 
+// The knots of these jobs that a day's work would tie today, if it's still to be logged.
+pub spec fn Workload.head_start(self, jobs: [Job]) -> Int {
+  carried_over = jobs.sum(job => if job.is_carried_over { job.knots_left } else { 0 })
+  if @has_today { min(@pace, carried_over) } else { 0 }
+}
+
+// The working days that these jobs take, with `extra` knots behind them.
+pub spec fn Workload.days_needed(self, jobs: [Job], extra: Int) -> Int {
+  max(0, jobs.sum(job => job.knots_left) + extra - @head_start(jobs)).ceil_div(@pace)
+}
+
 // The knots that are being tied today and haven't been logged yet. Without these, every date would
 // slip by a day each morning, and come back each evening.
-fn Workload.knots_due_today(self) -> Size {
+fn Workload.knots_due_today(self, jobs: [Job]) -> Size {
   claim result <= @pace and (@has_today or result == 0)
+  claim result == @head_start(jobs)
 
   if not @has_today { return 0 }
-  min(@pace, @jobs.sum(job => if job.is_carried_over { job.knots_left } else { 0 }))
+  min(@pace, jobs.sum(job => if job.is_carried_over { job.knots_left } else { 0 }))
 }
 
-fn Workload.days_to_tie(self, knots: Size) -> Size {
+fn Workload.days_to_tie(self, jobs: [Job], extra: Size) -> Size {
   // There's time to tie every knot, and there wouldn't be in one day fewer.
-  claim @knots_due_today() + result * @pace >= knots
-  claim result == 0 or @knots_due_today() + (result - 1) * @pace < knots
+  spec knots = jobs.sum(job => job.knots_left) + extra
+  claim @head_start(jobs) + result * @pace >= knots
+  claim result == 0 or @head_start(jobs) + (result - 1) * @pace < knots
 
-  max(0, knots - @knots_due_today()).ceil_div(@pace)
+  claim result == @days_needed(jobs, extra)
+
+  max(0, knots_in(jobs) + extra - @knots_due_today(jobs)).ceil_div(@pace)
 }
 
-// The working days until the job at this position is finished.
+// The working days until the job at this position is finished. Nothing behind it has a say.
 pub fn Workload.days_until(self, position: Size) -> Size {
   require position < @jobs.size
 
@@ -38,11 +53,20 @@ pub fn Workload.days_until(self, position: Size) -> Size {
   // the whole of today.
   claim (result + 1) * @pace >= @jobs[..position + 1].sum(job => job.knots_left)
 
-  @days_to_tie(knots_in(@jobs[..position + 1]))
+  claim result == @days_needed(@jobs[..position + 1], 0)
+
+  @days_to_tie(@jobs[..position + 1], 0)
 }
 
 // The working days until a new carpet would be finished.
-pub fn Workload.days_for_new(self, knots: Size) -> Size { @days_to_tie(@knots_left() + knots) }
+pub fn Workload.days_for_new(self, knots: Size) -> Size {
+  claim result == @days_needed(@jobs, knots)
+
+  // No customer is told that a carpet which hasn't been begun will be ready today.
+  claim knots == 0 or result >= 1
+
+  @days_to_tie(@jobs, knots)
+}
 
 // `after` is `before`, with a carpet that has joined its queue today.
 pub proof fn a_new_order_disturbs_nothing(before: Workload, after: Workload, knots: Size) {

@@ -25,6 +25,12 @@ test "a carpet's last knots are expected today, but a new order isn't begun toda
   expect ending.days_for_new(9_000) == 2
 }
 
+// A queue can be in this order once the server's clock or zone has been set back past midnight.
+test "a carpet isn't begun today just because one behind it was carried over" {
+  odd = Workload { jobs: [new_job(1_000), old_job(8_000)], pace: 8_000, has_today: true }
+  expect odd.days_until(0) == 1
+}
+
 test "the forecast matches weaving one knot at a time" (
   carried_over: List<u8>,
   joined_today: List<u8>,

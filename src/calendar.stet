@@ -33,18 +33,17 @@ pub spec fn Calendar.count_working(self, from: Int, to: Int) -> Int {
   range_list(from, to).count(n => @is_working(time.date_of_epoch_day(n)))
 }
 
-// Whether `day` is the date that's this many working days after `start`. Only one date is.
-pub spec fn Calendar.lands_on(self, start: Date, working_days: Int, day: Date) -> Bool {
+// Whether `finish` is the date that's this many working days after `start`. It's none if that's
+// past the limit, or past the last date there is.
+pub spec fn Calendar.lands_on(self, start: Date, working_days: Int, finish: Date?) -> Bool {
+  last = Date { year: 9999, month: 12, day: 31 }
+  days_left = @count_working(epoch_day(start) + 1, epoch_day(last) + 1)
+  if working_days > 2_500 or working_days > days_left { return finish is none }
+  day = finish else return false
   if working_days == 0 { return day == start }
   start < day
     and @is_working(day)
     and @count_working(epoch_day(start) + 1, epoch_day(day) + 1) == working_days
-}
-
-// Whether that's past the limit, or past the last date there is, at the end of the year 9999.
-pub spec fn Calendar.is_too_far(self, start: Date, working_days: Int) -> Bool {
-  last = Date { year: 9999, month: 12, day: 31 }
-  working_days > 2_500 or @count_working(epoch_day(start) + 1, epoch_day(last) + 1) < working_days
 }
 
 // Counts from the day after `start`, so 0 gives `start` itself. Returns none if it's too far off.
@@ -54,8 +53,7 @@ pub fn Calendar.after(self, start: Date, working_days: Size) -> Date? {
     if working_days == 0 { day == start } else { @is_working(day) }
   }
 
-  claim if result is some(day) { @lands_on(start, working_days, day) }
-  claim (result is none) == @is_too_far(start, working_days)
+  claim @lands_on(start, working_days, result)
 
   if working_days > max_working_days { return none }
   var day = start, counted = 0
@@ -82,4 +80,41 @@ pub fn Calendar.days_between(self, start: Date, end: Date) -> Size {
   }
 
   count
+}
+
+// Fewer days never give a later date, and the same days give the same one.
+pub proof fn sooner_is_no_later(
+  calendar: Calendar,
+  start: Date,
+  fewer: Int,
+  first: Date?,
+  more: Int,
+  second: Date?,
+) {
+  require 0 <= fewer <= more
+  require calendar.lands_on(start, fewer, first), calendar.lands_on(start, more, second)
+
+  claim if second is some(later) { first is some(sooner) and sooner <= later }
+  claim if fewer == more { first == second }
+
+  if first is some(a) and second is some(b) {
+    proof counts_itself(calendar, start, a, b)
+    proof counts_itself(calendar, start, b, a)
+    proof time.epoch_day_round_trip(a)
+    proof time.epoch_day_round_trip(b)
+  }
+}
+
+// Counting up to a working day gives more than counting up to any day before it.
+proof fn counts_itself(calendar: Calendar, start: Date, earlier: Date, later: Date) {
+  spec from = epoch_day(start) + 1
+  claim if start <= earlier < later and calendar.is_working(later) {
+    calendar.count_working(from, epoch_day(earlier) + 1)
+      < calendar.count_working(from, epoch_day(later) + 1)
+  }
+
+  if start <= earlier < later {
+    proof range_list_join(from, epoch_day(earlier) + 1, epoch_day(later))
+    proof time.epoch_day_round_trip(later)
+  }
 }

@@ -52,6 +52,8 @@ export query for_move(staff: Staff, db: State, now: Now, zone: ServerZone, numbe
 }
 
 fn compare(db: State, looms: Map<Text, Loom>, carpet: Carpet, today: Date) -> Choices {
+  proved require every loom_id, loom in looms { db.looms.row(loom_id) == loom }
+
   var choices = Choices {}
   for loom_id, loom in looms {
     offer = offer_on(db, loom_id, loom, carpet, today) catch obstacle {
@@ -74,6 +76,8 @@ fn compare(db: State, looms: Map<Text, Loom>, carpet: Carpet, today: Date) -> Ch
 }
 
 fn offer_on(db: State, loom_id: Str, loom: Loom, carpet: Carpet, today: Date) -> Offer {
+  proved require db.looms.row(loom_id) == loom
+
   if loom.width < carpet.width { fail Obstacle.too_narrow }
   if not loom.takes_orders { fail Obstacle.closed }
 

@@ -40,28 +40,28 @@ pub data Model {
 
 // Why a request may be refused, and some of the words that the server has to use for that.
 pub table Reason | words: Str {
-  too_narrow      | "cm wide, and this carpet needs"
-  closed          | "closed to new orders"
-  too_far_off     | "many years"
-  stale           | "queue has changed"
-  too_soon        | "before the carpet can be finished"
-  mistyped_year   | "Check the year"
-  no_day          | "no day that can be promised"
-  canceled        | "has been canceled"
-  finished        | "already finished"
-  begun           | "Weaving has begun"
-  same_loom       | "already on that loom"
-  other_carpet    | "for another carpet"
-  misses_promise  | "miss its promise"
-  other_loom      | "your own loom"
-  future          | "hasn't come yet"
-  before_queued   | "wasn't on the loom yet"
-  too_long_ago    | "last two weeks"
-  too_many_rows   | "left to log"
-  out_of_turn     | "is ahead of this carpet"
-  next_has_begun  | "has begun since"
-  rebuilt         | "now too narrow"
-  under_a_carpet  | "wider than that"
+  too_narrow     | "cm wide, and this carpet needs"
+  closed         | "closed to new orders"
+  too_far_off    | "many years"
+  stale          | "queue has changed"
+  too_soon       | "before the carpet can be finished"
+  mistyped_year  | "Check the year"
+  no_day         | "no day that can be promised"
+  canceled       | "has been canceled"
+  finished       | "already finished"
+  begun          | "Weaving has begun"
+  same_loom      | "already on that loom"
+  other_carpet   | "for another carpet"
+  misses_promise | "miss its promise"
+  other_loom     | "your own loom"
+  future         | "hasn't come yet"
+  before_queued  | "wasn't on the loom yet"
+  too_long_ago   | "last two weeks"
+  too_many_rows  | "left to log"
+  out_of_turn    | "is ahead of this carpet"
+  next_has_begun | "has begun since"
+  rebuilt        | "now too narrow"
+  under_a_carpet | "wider than that"
 }
 
 fn those_that_apply(checks: [(Reason, Bool)]) -> List<Reason> {

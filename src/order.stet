@@ -39,4 +39,8 @@ pub fn Order.is_open(self) -> Bool {
   not @is_canceled and @rows_done < @carpet.rows
 }
 
-pub fn Order.knots_left(self) -> Size { (@carpet.rows - @rows_done) * @carpet.knots_per_row }
+pub fn Order.knots_left(self) -> Size {
+  claim result + @rows_done * @carpet.knots_per_row == @carpet.rows * @carpet.knots_per_row
+
+  (@carpet.rows - @rows_done) * @carpet.knots_per_row
+}

@@ -3,6 +3,7 @@ import time { Date }
 import server/backend { Now, ServerZone }
 import ./calendar { Calendar }
 import ./forecast { Job, Workload }
+import ./latest_log
 import ./order { Order }
 import ./pace
 import ./pace { Measured, WovenDay }
@@ -10,20 +11,52 @@ import ./state { Loom, State }
 
 pub fn today_in(zone: ServerZone, now: Now) -> Date { zone.to_local(now).date }
 
-pub data Plan {
-  loom_id: Text,
-  loom: Loom,
-  queue: List<(Int, Order)>,  // with their numbers, in the same order as the workload's jobs
-  workload: Workload,
-  log: List<WovenDay>,  // the days that the pace is measured from, oldest first
-  measured: Measured?,
-  calendar: Calendar,
-  today: Date,
+pub type Plan {
+  pub readonly loom_id: Text,
+  pub readonly loom: Loom,
+  pub readonly queue: List<(Int, Order)>,  // with their numbers, in the order of the jobs
+  pub readonly workload: Workload,
+  pub readonly log: List<WovenDay>,  // the days that the pace is measured from, oldest first
+  pub readonly measured: Measured?,
+  pub readonly calendar: Calendar,
+  pub readonly today: Date,
+}
+  claim every (_, order) in @queue { order.is_open() }
+
+// Everything in it is that loom's own, as it's saved.
+pub spec fn Plan.is_of(self, db: State, loom_id: Str, today: Date) -> Bool {
+  @loom_id == loom_id
+    and @today == today
+    and db.looms.row(loom_id) == @loom
+    and db.has_calendar(@calendar)
+    and db.has_queue(loom_id, @queue)
+    and latest_log.is_log_of(db, loom_id, @log)
+    and @has_its_workload()
+}
+
+pub spec fn Plan.has_its_workload(self) -> Bool {
+  knots_logged = @log.sum(woven => woven.knots)
+  own_pace = if @log.size < 3 {
+    @loom.starting_pace
+  } else {
+    max(1, knots_logged / pace.days_spent(@log, @calendar))
+  }
+
+  @workload.pace == own_pace
+    and @workload.has_today == (@calendar.is_working(@today) and @log.last()?.day != @today)
+    and @workload.jobs.size == @queue.size
+    and every i in 0..@queue.size {
+      (job, order) = (@workload.jobs[i], @queue[i].1)
+      job.knots_left == order.knots_left() and job.is_carried_over == (order.queued_on < @today)
+    }
 }
 
 pub fn Plan.new(db: State, loom_id: Str, loom: Loom, today: Date) -> Plan {
+  proved require db.looms.row(loom_id) == loom
+  claim result.is_of(db, loom_id, today)
+
   (queue, calendar) = (db.queue(loom_id), db.calendar())
-  log = latest_days(db, loom_id)
+  log = latest_log.of_loom(db, loom_id)
   measured = pace.measure(log, calendar)
   workload = Workload {
     jobs: queue.map(((_, order)) => job_for(order, today)),
@@ -34,22 +67,14 @@ pub fn Plan.new(db: State, loom_id: Str, loom: Loom, today: Date) -> Plan {
   Plan { loom_id, loom, queue, workload, log, measured, calendar, today }
 }
 
-fn latest_days(db: State, loom_id: Str) -> List<WovenDay> {
-  var days = Map<Date, WovenDay>()
-  for row in db.entries.all().under(loom_id).reversed() {
-    ((_, day, _), entry) = (row.key(), row.value())
-    if days.size == pace.most_days and not days.has(day) { break }
-    edit woven = days.get_or_insert(day, WovenDay { day, knots: 0, order_numbers: [] })
-    woven.knots += db.knots_in(entry)
-    woven.order_numbers.push(entry.number)
-  }
-
-  days.values().reversed()
-}
-
 fn job_for(order: Order, today: Date) -> Job {
   Job { knots_left: order.knots_left(), is_carried_over: order.queued_on < today }
 }
 
 // Returns none if that's too far off to say.
 pub fn Plan.day_after(self, working_days: Size) -> Date? { @calendar.after(@today, working_days) }
+
+// Whether that's the day for the carpet at this position in the queue.
+pub spec fn Plan.finishes(self, position: Int, finish: Date?) -> Bool {
+  @calendar.lands_on(@today, @workload.days_needed(@workload.jobs[..position + 1], 0), finish)
+}

@@ -57,8 +57,26 @@ fn stage_of(order: Order) -> Stage {
   if order.has_begun { :weaving } else { :waiting }
 }
 
+// It has the plan's queue, and each carpet's day is what it and those ahead of it need.
+pub spec fn is_projected(plan: Plan, queue: [Progress]) -> Bool {
+  queue.size == plan.queue.size and every i in 0..queue.size {
+    (number, order) = plan.queue[i]
+    queue[i].number == number
+      and queue[i].promised == order.promised
+      and queue[i].knots_left == order.knots_left()
+      and plan.finishes(i, queue[i].finish)
+  }
+}
+
 // The loom's open orders, front first, each with the day on which it should be finished.
 pub fn of_queue(plan: Plan) -> List<Progress> {
+  claim is_projected(plan, result)
+
+  // No promise is missed without the board saying so, and there are no false alarms.
+  claim every shown in result {
+    shown.is_late == not (shown.finish is some(day) and day <= shown.promised)
+  }
+
   var queue = List<Progress>()
   for position, (number, order) in plan.queue {
     queue.push(Progress(number, order, plan.day_after(plan.workload.days_until(position))))

@@ -80,9 +80,31 @@ pub fn State.next_place(edit self) -> Int {
   @last_place
 }
 
+pub spec fn is_ahead(a: (Int, Order), b: (Int, Order)) -> Bool {
+  a.1.place < b.1.place or (a.1.place == b.1.place and a.0 < b.0)
+}
+
+// It has each of that loom's open orders, and nothing else, from the lowest place to the highest.
+pub spec fn State.has_queue(self, loom_id: Str, queue: [(Int, Order)]) -> Bool {
+  (every (number, order) in queue {
+    @orders.row(number) == order and order.loom_id == loom_id and order.is_open()
+  })
+    and (every number: Int {
+      if @orders.row(number) is some(order) and order.loom_id == loom_id and order.is_open() {
+        queue.has((number, order))
+      }
+    })
+    and every j in 0..queue.size {
+      every i in 0..j { is_ahead(queue[i], queue[j]) }
+    }
+}
+
 // A loom's open orders and their numbers, front first.
 pub fn State.queue(self, loom_id: Str) -> List<(Int, Order)> {
-  @orders.all_with_key(it => it.queue, loom_id).to_list().sorted_by(((_, order)) => order.place)
+  claim @has_queue(loom_id, result)
+
+  open_orders = @orders.all_with_key(it => it.queue, loom_id).to_list()
+  open_orders.sorted_by(((number, order)) => (order.place, number))
 }
 
 // Every order that's on a loom, or was when it was finished or canceled.
@@ -90,12 +112,24 @@ pub fn State.orders_on(self, loom_id: Str) -> List<Order> {
   @orders.all_with_key(it => it.loom, loom_id).values()
 }
 
+pub spec fn State.knots_per_row(self, number: Int) -> Int {
+  @orders.row(number)?.carpet.knots_per_row else 0
+}
+
 pub fn State.knots_in(self, entry: Entry) -> Size {
+  claim result == entry.rows * @knots_per_row(entry.number)
+
   order = @orders.get(entry.number) else panic("an order is never removed")
   entry.rows * order.carpet.knots_per_row
 }
 
+pub spec fn State.has_calendar(self, calendar: Calendar) -> Bool {
+  calendar.week == @week and calendar.closures == @closures.entries().map(row => row.1)
+}
+
 pub fn State.calendar(self) -> Calendar {
+  claim @has_calendar(result)
+
   Calendar { week: @week, closures: @closures.all().values() }
 }
 

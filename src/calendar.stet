@@ -36,6 +36,7 @@ pub spec fn Calendar.count_working(self, from: Int, to: Int) -> Int {
 // Whether `finish` is the date that's this many working days after `start`. It's none if that's
 // past the limit, or past the last date there is.
 pub spec fn Calendar.lands_on(self, start: Date, working_days: Int, finish: Date?) -> Bool {
+  opaque
   last = Date { year: 9999, month: 12, day: 31 }
   days_left = @count_working(epoch_day(start) + 1, epoch_day(last) + 1)
   if working_days > 2_500 or working_days > days_left { return finish is none }

@@ -6,6 +6,7 @@ import ../share/measures { Carpet }
 import ../share/refusals { estimate_has_changed }
 import ./access
 import ./account
+import ./calendar
 import ./plan { Plan, today_in }
 import ./state { Loom, State }
 
@@ -32,6 +33,56 @@ pub data RuledOut { key loom_id: Text, loom_name: Text, loom_width: Int, obstacl
 // Each loom is in one of these lists, and the offers are soonest first.
 pub data Choices { offers: List<Offer> = [], ruled_out: List<RuledOut> = [] }
 
+// That loom is open and wide enough, and could finish the carpet within the days that are
+// projected.
+pub spec fn can_take(db: State, loom_id: Str, carpet: Carpet, today: Date) -> Bool {
+  opaque
+  loom = db.looms.row(loom_id) else return false
+  loom.takes_orders
+    and loom.width >= carpet.width
+    and if Plan(db, loom_id, loom, today) returns it {
+      not it.calendar.lands_on(today, it.days_for(carpet), none)
+    }
+}
+
+// It's the estimate that its loom would give today.
+pub spec fn stands(db: State, estimate: Estimate, today: Date) -> Bool {
+  Estimate { loom_id, revision, carpet, finish } = estimate
+  loom = db.looms.row(loom_id) else return false
+  loom.takes_orders
+    and loom.width >= carpet.width
+    and revision == db.revision(loom_id)
+    and if Plan(db, loom_id, loom, today) returns it {
+      it.calendar.lands_on(today, it.days_for(carpet), finish)
+    }
+}
+
+pub spec fn is_true_offer(db: State, offer: Offer, carpet: Carpet, today: Date) -> Bool {
+  opaque
+  loom_id = offer.estimate.loom_id
+  loom = db.looms.row(loom_id) else return false
+  offer.estimate.carpet == carpet
+    and stands(db, offer.estimate, today)
+    and (offer.loom_name, offer.loom_width) == (loom.name, loom.width)
+    and offer.suggested_promise >= offer.estimate.finish
+    and if Plan(db, loom_id, loom, today) returns it { offer.working_days == it.days_for(carpet) }
+}
+
+pub spec fn Choices.has_offer_on(self, loom_id: Str) -> Bool {
+  any offer in @offers { offer.estimate.loom_id == loom_id }
+}
+
+// No loom is listed above one that would finish sooner, or as soon and is narrower.
+pub spec fn Choices.is_soonest_first(self) -> Bool {
+  every j in 0..@offers.size {
+    every i in 0..j {
+      (above, below) = (@offers[i], @offers[j])
+      above.estimate.finish <= below.estimate.finish
+        and (above.working_days, above.loom_width) <= (below.working_days, below.loom_width)
+    }
+  }
+}
+
 export query for_carpet(
   staff: Staff,
   db: State,
@@ -39,11 +90,34 @@ export query for_carpet(
   zone: ServerZone,
   carpet: Carpet,
 ) -> Choices {
+  spec today = today_in(zone, now)
+  claim succeeds and every offer in result.offers { is_true_offer(db, offer, carpet, today) }
+  claim succeeds and every loom_id: Text {
+    if can_take(db, loom_id, carpet, today) { result.has_offer_on(loom_id) }
+  }
+
+  claim succeeds and result.is_soonest_first()
+
   compare(db, access.looms(db, User.of_staff(staff)), carpet, today_in(zone, now))
 }
 
 // The same for an order that's waiting, on every loom but its own.
 export query for_move(staff: Staff, db: State, now: Now, zone: ServerZone, number: Int) -> Choices {
+  spec today = today_in(zone, now)
+  claim succeeds == (db.orders.row(number) is not none)
+  claim if succeeds and db.orders.row(number) is some(waiting) {
+    (every offer in result.offers {
+      is_true_offer(db, offer, waiting.carpet, today) and offer.estimate.loom_id != waiting.loom_id
+    })
+      and every loom_id: Text {
+        if loom_id != waiting.loom_id and can_take(db, loom_id, waiting.carpet, today) {
+          result.has_offer_on(loom_id)
+        }
+      }
+  }
+
+  claim if succeeds { result.is_soonest_first() }
+
   user = User.of_staff(staff)
   order = access.order(db, user, number)
   var others = access.looms(db, user)
@@ -53,9 +127,27 @@ export query for_move(staff: Staff, db: State, now: Now, zone: ServerZone, numbe
 
 fn compare(db: State, looms: Map<Text, Loom>, carpet: Carpet, today: Date) -> Choices {
   proved require every loom_id, loom in looms { db.looms.row(loom_id) == loom }
+  claim every offer in result.offers {
+    is_true_offer(db, offer, carpet, today) and looms.has(offer.estimate.loom_id)
+  }
+
+  claim every loom_id, _ in looms {
+    if can_take(db, loom_id, carpet, today) { result.has_offer_on(loom_id) }
+  }
+
+  claim result.is_soonest_first()
 
   var choices = Choices {}
   for loom_id, loom in looms {
+    invariant every offer in choices.offers {
+      is_true_offer(db, offer, carpet, today) and looms.has(offer.estimate.loom_id)
+    }
+
+    invariant every offer in choices.offers { is_counted(db, offer, today) }
+    invariant every id, _ in looms {
+      if not _rest.has(id) and can_take(db, id, carpet, today) { choices.has_offer_on(id) }
+    }
+
     offer = offer_on(db, loom_id, loom, carpet, today) catch obstacle {
       choices.ruled_out.push(RuledOut {
         loom_id,
@@ -72,11 +164,40 @@ fn compare(db: State, looms: Map<Text, Loom>, carpet: Carpet, today: Date) -> Ch
 
   // In a tie the narrower loom comes first, which keeps the wide ones free for wide carpets.
   choices.offers.sort_by(offer => (offer.working_days, offer.loom_width))
+  prove every j in 0..choices.offers.size {
+    every i in 0..j {
+      choices.offers[i].estimate.finish <= choices.offers[j].estimate.finish
+    }
+  } by {
+    (a, b) = (choices.offers[i], choices.offers[j])
+    calendar.sooner_is_no_later(
+      db.calendar(),
+      today,
+      a.working_days,
+      a.estimate.finish,
+      b.working_days,
+      b.estimate.finish,
+    )
+  }
+
   choices
+}
+
+// Every loom goes by the same calendar, so fewer working days never mean a later date.
+spec fn is_counted(db: State, offer: Offer, today: Date) -> Bool {
+  db.calendar() returns _
+    and offer.working_days >= 0
+    and db.calendar().lands_on(today, offer.working_days, offer.estimate.finish)
 }
 
 fn offer_on(db: State, loom_id: Str, loom: Loom, carpet: Carpet, today: Date) -> Offer {
   proved require db.looms.row(loom_id) == loom
+  claim succeeds == can_take(db, loom_id, carpet, today)
+  claim if succeeds {
+    result.estimate.loom_id == loom_id and is_true_offer(db, result, carpet, today)
+  }
+
+  claim if succeeds { is_counted(db, result, today) }
 
   if loom.width < carpet.width { fail Obstacle.too_narrow }
   if not loom.takes_orders { fail Obstacle.closed }
@@ -112,10 +233,24 @@ pub fn confirm(db: State, seen: Seen<Estimate>, today: Date) -> Estimate {
     db.looms.row(result.loom_id) is some(loom) and result.carpet.width <= loom.width
   }
 
+  // An estimate that still stands is never refused.
+  claim succeeds == stands(db, seen.value, today)
+
   Estimate { loom_id, carpet, .. } = seen.value
   loom = db.looms.get(loom_id) else fail calls.not_found("There's no such loom.")
   offer = offer_on(db, loom_id, loom, carpet, today) catch obstacle {
     fail calls.invalid(explain(obstacle, loom, carpet))
+  }
+
+  prove if stands(db, seen.value, today) { seen.value.finish == offer.estimate.finish } by {
+    calendar.sooner_is_no_later(
+      db.calendar(),
+      today,
+      offer.working_days,
+      seen.value.finish,
+      offer.working_days,
+      offer.estimate.finish,
+    )
   }
 
   seen.check_unchanged(offer.estimate, message: estimate_has_changed(loom.name))

@@ -1,6 +1,7 @@
 // A loom's queue as it stands today. Every date on every screen is projected from one of these.
 import time { Date }
 import server/backend { Now, ServerZone }
+import ../share/measures { Carpet }
 import ./calendar { Calendar }
 import ./forecast { Job, Workload }
 import ./latest_log
@@ -77,4 +78,9 @@ pub fn Plan.day_after(self, working_days: Size) -> Date? { @calendar.after(@toda
 // Whether that's the day for the carpet at this position in the queue.
 pub spec fn Plan.finishes(self, position: Int, finish: Date?) -> Bool {
   @calendar.lands_on(@today, @workload.days_needed(@workload.jobs[..position + 1], 0), finish)
+}
+
+// The working days for a carpet that would join the back of the queue.
+pub spec fn Plan.days_for(self, carpet: Carpet) -> Int {
+  @workload.days_needed(@workload.jobs, carpet.knots_per_row * carpet.rows)
 }

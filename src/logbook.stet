@@ -6,11 +6,17 @@ import ../share/measures { DaysRows, days_to_correct }
 import ./access
 import ./order { Order }
 import ./plan { today_in }
-import ./state { Entry, State }
+import ./state { Entry, EntryKey, State }
 
 // What was logged for one carpet and day when the weaver looked, which is 0 if nothing was. A
 // loom's weavers share that figure, so this keeps one of them from overwriting another's unseen.
 pub data Logged { number: Int, day: Date, rows: Int }
+
+spec fn replaces_figure(before: State, after: State, key: EntryKey, was: Int, now: Int) -> Bool {
+  (before.entries.row(key)?.rows else 0) == was
+    and (after.entries.row(key)?.rows else 0) == now
+    and after.entries.differs_only_at(before.entries, key)
+}
 
 export mutation log(
   user: User,
@@ -20,6 +26,24 @@ export mutation log(
   seen: Seen<Logged>,
   rows: DaysRows,
 ) {
+  // It's for one of the last 14 days, and replaces just the figure that the weaver saw.
+  claim if succeeds {
+    0 <= time.days_between(seen.value.day, today_in(zone, now)) <= 13
+  }
+
+  claim if succeeds {
+    (old db).orders.row(seen.value.number) is some(was)
+      and not (was.is_canceled and rows != seen.value.rows)
+      and db.orders.differs_only_at((old db).orders, seen.value.number)
+      and replaces_figure(
+        old db,
+        db,
+        (was.loom_id, seen.value.day, seen.value.number),
+        seen.value.rows,
+        rows,
+      )
+  }
+
   Logged { number, day, .. } = seen.value
   order = access.order_to_log(db, user, number)
   check_day(order, day, today_in(zone, now))

@@ -28,6 +28,21 @@ fn Commission.to_customer(self) -> Customer { Customer { name: @customer, contac
 // Orders are never removed, so counting them gives a new number.
 const first_number = 101
 
+// The order has the newest place, and nothing else that a forecast depends on has changed.
+pub spec fn has_joined(before: State, after: State, order: Order, today: Date) -> Bool {
+  order.place == before.last_place + 1
+    and order.queued_on == today
+    and has_same_setting(before, after)
+}
+
+// The looms, the log and the calendar are as they were.
+pub spec fn has_same_setting(before: State, after: State) -> Bool {
+  identical(after.looms, before.looms)
+    and identical(after.entries, before.entries)
+    and identical(after.week, before.week)
+    and identical(after.closures, before.closures)
+}
+
 // Puts the carpet that was estimated at the back of that loom's queue, and returns its number.
 export mutation place(
   _: Staff,
@@ -45,6 +60,20 @@ export mutation place(
       and placed.carpet == seen.value.carpet
       and placed.promised >= seen.value.finish
       and db.orders.differs_only_at((old db).orders, result)
+  }
+
+  // It's accepted just when the estimate still stands, and the promise suits it.
+  spec day = today_in(zone, now)
+  claim succeeds
+    == (estimates.stands(old db, seen.value, day)
+      and promised >= seen.value.finish
+      and time.days_between(seen.value.finish, promised) <= 1_095)
+
+  claim if succeeds {
+    (old db).orders.row(result) is none
+      and db.orders.row(result) is some(placed)
+      and (placed.promised, placed.rows_done, placed.is_canceled) == (promised, 0, false)
+      and has_joined(old db, db, placed, day)
   }
 
   today = today_in(zone, now)
@@ -95,6 +124,12 @@ export mutation update(
   number: Int,
   change: Edit<Commission>,
 ) -> Commission {
+  // This is no way round the checks on a promise.
+  claim if succeeds {
+    db.orders.differs_only_at((old db).orders, number)
+      and db.orders.row(number)?.promised == (old db).orders.row(number)?.promised
+  }
+
   user = User.of_staff(staff)
   order = access.order(db, user, number)
   customer = access.customer(db, user, number) else panic("every order has a customer")
@@ -113,6 +148,19 @@ export mutation set_promise(
   number: Int,
   change: Edit<Date>,
 ) -> Date {
+  // The new promise is no earlier than the day that the board gives that carpet.
+  claim if succeeds {
+    any finish: Date {
+      is_due(old db, number, today_in(zone, now), finish) and finish <= result
+    }
+  }
+
+  claim if succeeds {
+    (old db).orders.row(number) is some(was)
+      and db.orders.row(number) == Order { ..was, promised: result }
+      and db.orders.differs_only_at((old db).orders, number)
+  }
+
   order = open_order(db, staff, number)
   promised = change.over(order.promised)
   finish = projected_finish(db, number, order, today_in(zone, now))
@@ -133,6 +181,29 @@ export mutation move_to(
 ) {
   claim if succeeds { seen.value.revision == (old db).revision(seen.value.loom_id) }
   claim if succeeds { db.orders.differs_only_at((old db).orders, number) }
+
+  spec day = today_in(zone, now)
+  claim if succeeds {
+    estimates.stands(old db, seen.value, day)
+      and (old db).orders.row(number) is some(was)
+      and db.orders.row(number) is some(moved)
+      and was.is_open()
+      and was.carpet == seen.value.carpet
+      and was.loom_id != seen.value.loom_id
+      and not was.has_begun
+      and moved == Order { ..was, loom_id: seen.value.loom_id, place: moved.place, queued_on: day }
+      and has_joined(old db, db, moved, day)
+  }
+
+  // The carpet keeps its promise, or at least is no later than it would have been.
+  claim if succeeds
+      and db.orders.row(number) is some(moved)
+      and seen.value.finish > moved.promised {
+    any as_it_was: Date? {
+      is_due(old db, number, day, as_it_was)
+        and if as_it_was is some(finish) { seen.value.finish <= finish }
+    }
+  }
 
   (order, today) = (open_order(db, staff, number), today_in(zone, now))
   if order.has_begun {
@@ -160,6 +231,14 @@ export mutation move_to(
 pub data Canceling { number: Int, rows_done: Int }
 
 export mutation cancel(staff: Staff, edit db: State, seen: Seen<Canceling>) {
+  // It cancels just the order that the desk saw, and only if that has got no further.
+  claim if succeeds {
+    (old db).orders.row(seen.value.number) is some(was)
+      and was.rows_done == seen.value.rows_done
+      and db.orders.row(seen.value.number) == Order { ..was, is_canceled: true }
+      and db.orders.differs_only_at((old db).orders, seen.value.number)
+  }
+
   number = seen.value.number
   order = open_order(db, staff, number)
   seen.check_unchanged(
@@ -178,7 +257,20 @@ fn open_order(db: State, staff: Staff, number: Int) -> Order {
   order
 }
 
+// That's the day which its loom's plan gives this order. It's none if that's too far off.
+pub spec fn is_due(db: State, number: Int, today: Date, finish: Date?) -> Bool {
+  opaque
+  order = db.orders.row(number) else return false
+  loom = db.looms.row(order.loom_id) else return false
+  if Plan(db, order.loom_id, loom, today) returns it {
+    any i in 0..it.queue.size { it.queue[i].0 == number and it.finishes(i, finish) }
+  }
+}
+
 fn projected_finish(db: State, number: Int, order: Order, today: Date) -> Date? {
+  proved require db.orders.row(number) == order and order.is_open()
+  claim is_due(db, number, today, result)
+
   loom = db.looms.get(order.loom_id) else panic("a loom is never removed")
   queue = progress.of_queue(Plan(db, order.loom_id, loom, today))
   queue.first_where(queued => queued.number == number)?.finish

@@ -97,6 +97,29 @@ pub State is saved_state.Stored {
   fn invariants(before: State, after: State, edit checks: saved_state.Checks) {
     State { looms, orders, entries, .. } = after
 
+    lines_are_filed = entries.all_changes(before.entries, (key, _, now) => {
+      if now is some(entry) { after.is_filed_rightly(key, entry) } else { true }
+    })
+
+    checks.guard_rule("a line is filed under its own carpet and loom", lines_are_filed)
+    proved require if before.has_log_in_order() and checks.have_passed() {
+      after.has_log_in_order()
+    }
+
+    // A start has no earlier rows, and a proof about it needs a plain walk over them all.
+    has_own_place = if before.orders.size() == 0 {
+      after.all_have_own_places()
+    } else {
+      orders.all_changes(before.orders, (number, _, now) => {
+        if now is some(order) { after.has_own_place(number, order.place) } else { true }
+      })
+    }
+
+    checks.guard_rule("each order has a place of its own", has_own_place)
+    proved require if before.has_places_in_order() and checks.have_passed() {
+      after.has_places_in_order()
+    }
+
     carpets_fit = orders.all_new_values(
       before.orders,
       order => (order.loom_id, order.carpet.width, order.is_open()),
@@ -124,15 +147,29 @@ pub State is saved_state.Stored {
     )
     kept_rows = checks.keeps_rule("a carpet's progress is the sum of its log", rows_add_up)
     proved require kept_rows
-
-    // A carpet that has begun never moves, so a line that's filed rightly stays so.
-    lines_are_filed = entries.all_changes(before.entries, (key, _, now) => {
-      if now is some(entry) { after.is_filed_rightly(key, entry) } else { true }
-    })
-
-    kept_filed = checks.keeps_rule("a line is filed under its own carpet and loom", lines_are_filed)
-    proved require kept_filed
   }
+}
+
+// That place has been given out, and no other order has it.
+pub spec fn State.is_own_place(self, number: Int, place: Int) -> Bool {
+  place <= @last_place
+    and every other: Int { other == number or @orders.row(other)?.place != place }
+}
+
+pub spec fn State.has_places_in_order(self) -> Bool {
+  every number: Int {
+    if @orders.row(number) is some(order) { @is_own_place(number, order.place) }
+  }
+}
+
+pub spec fn State.has_log_in_order(self) -> Bool {
+  every key: EntryKey {
+    if @entries.row(key) is some(entry) { @is_filed_rightly(key, entry) }
+  }
+}
+
+pub proof fn a_new_state_is_in_order() {
+  claim State {}.has_places_in_order() and State {}.has_log_in_order()
 }
 
 // In these, `was` is none for an order that's being added, and `now` for one that's being removed.
@@ -182,10 +219,30 @@ fn State.has_dated(self, before: State, order: Order?) -> Bool {
   if order is some(changed) { @is_newer(before, changed.loom_id) } else { true }
 }
 
-fn State.is_filed_rightly(self, key: EntryKey, entry: Entry) -> Bool {
+pub fn State.is_filed_rightly(self, key: EntryKey, entry: Entry) -> Bool {
   (loom_id, day, number) = key
   order = @orders.get(number) else return false
   entry.number == number and order.loom_id == loom_id and order.has_begun and order.queued_on <= day
+}
+
+fn State.has_own_place(self, number: Int, place: Int) -> Bool {
+  claim result == @is_own_place(number, place)
+
+  place <= @last_place
+    and @orders.all_with_key(it => it.place, place).keys().all(it => it == number)
+}
+
+fn State.all_have_own_places(self) -> Bool {
+  claim if result { @has_places_in_order() }
+
+  rows = @orders.all().to_list()
+  for done, (number, order) in rows {
+    invariant every i in 0..done { @is_own_place(rows[i].0, rows[i].1.place) }
+
+    if not @has_own_place(number, order.place) { return false }
+  }
+
+  true
 }
 
 pub fn State.queue_fits(self, loom_id: Str, width: Int) -> Bool {

@@ -21,12 +21,13 @@ pub type LoomName = Text
 
 pub data Loom { name: LoomName, width: Width, starting_pace: StartingPace, takes_orders: Bool }
 
-// Both are by loom id, and `queue` has only the open orders.
-pub data OrderIndexes { loom: store.Index<Text>, queue: store.Index<Text> }
+// The first two are by loom id, and `queue` has only the open orders.
+pub data OrderIndexes { loom: store.Index<Text>, queue: store.Index<Text>, place: store.Index<Int> }
 
 pub OrderIndexes is store.Indexes<Int, Order> {
   fn add_keys(edit self, _number: Int, order: Order) {
     @loom.add(order.loom_id)
+    @place.add(order.place)
     if order.is_open() { @queue.add(order.loom_id) }
   }
 }

@@ -125,6 +125,15 @@ test "a carpet only joins a queue at the back" {
   expect broken_by("dara", db => db.last_place = 0).contains("at the back")
 }
 
+test "each order has a place of its own" {
+  broken = broken_by("dara", db => {
+    for number in [3, 4] { force(edit db, number, order_on("wide", 3, 100)) }
+  })
+
+  expect broken.contains("a place of its own")
+  expect sample().has_own_place(2, 2) and not sample().has_own_place(3, each(2, 3))
+}
+
 test "a change to a queue dates its estimates" {
   canceled = Order { ..saved(2), is_canceled: true }
   expect broken_by("dara", db => force(edit db, 2, canceled)) == ""

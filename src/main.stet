@@ -16,6 +16,7 @@ import ./access
 import ./people
 import ./routes
 import ./state { database }
+import ./undisturbed
 
 // Only access.customer can look inside a customer's row. This doesn't cover a copy of it.
 claim never uses private_rows.read_as except [access.customer]

@@ -1,0 +1,71 @@
+// Proves what the workshop is for: placing an order makes no other carpet later. Nothing
+// calls this code. Each function projects a loom's queue as the board does, runs the real mutation,
+// and projects that queue again. rules.stet shows that every saved State meets their `require`.
+part undisturbed_lemmas
+
+import calls { Seen }
+import time { Date }
+import server/backend { Now, ServerZone, Staff }
+import ./calendar
+import ./estimates { Estimate }
+import ./forecast { Job }
+import ./latest_log
+import ./order { Order }
+import ./orders
+import ./orders { Commission }
+import ./plan { Plan, today_in }
+import ./progress
+import ./progress { Progress }
+import ./state { EntryKey, State }
+
+pub spec fn is_same(was: Progress, now: Progress) -> Bool {
+  (now.number, now.promised, now.finish) == (was.number, was.promised, was.finish)
+}
+
+// Each carpet has the position, the promise and the day that it had.
+pub spec fn keeps_each(before: [Progress], after: [Progress]) -> Bool {
+  after.size >= before.size and every i in 0..before.size { is_same(before[i], after[i]) }
+}
+
+// On the estimate's loom, the order is at the back with the day that was estimated. Any other loom
+// has gained nothing.
+pub spec fn adds_only(
+  before: [Progress],
+  after: [Progress],
+  loom_id: Str,
+  number: Int,
+  estimate: Estimate,
+) -> Bool {
+  if loom_id != estimate.loom_id { return after.size == before.size }
+  after.size == before.size + 1
+    and after[before.size].number == number
+    and after[before.size].finish == estimate.finish
+}
+
+pub fn placing_disturbs_nothing(
+  staff: Staff,
+  edit db: State,
+  now: Now,
+  zone: ServerZone,
+  seen: Seen<Estimate>,
+  commission: Commission,
+  promised: Date,
+  loom_id: Text,
+) -> ProofOnly<Bool> fails nothing {
+  proved require db.has_places_in_order() and db.has_log_in_order()
+  claim result
+
+  today = today_in(zone, now)
+  loom = db.looms.get(loom_id) else return proof_only(true)
+  plan_before = Plan(db, loom_id, loom, today)
+  before = progress.of_queue(plan_before)
+  spec db_before = db
+  number = orders.place(staff, edit db, now, zone, seen, commission, promised) catch _ {
+    return proof_only(true)
+  }
+
+  plan_after = Plan(db, loom_id, loom, today)
+  after = progress.of_queue(plan_after)
+  proof joining(db_before, db, plan_before, plan_after, before, after, number, seen.value)
+  proof_only(keeps_each(before, after) and adds_only(before, after, loom_id, number, seen.value))
+}

@@ -1,0 +1,122 @@
+// The steps of the proofs in undisturbed.stet. In each, `was` and `now` are one loom's plans, from
+// before and after a change to one order.
+part of undisturbed
+
+// Only that order's row has changed, and no row of the log has changed its worth in knots.
+spec fn is_one_change(db_was: State, db_now: State, was: Plan, now: Plan, number: Int) -> Bool {
+  was.is_of(db_was, was.loom_id, was.today)
+    and now.is_of(db_now, was.loom_id, was.today)
+    and orders.has_same_setting(db_was, db_now)
+    and db_was.has_log_in_order()
+    and db_now.orders.differs_only_at(db_was.orders, number)
+    and db_was.orders.row(number)?.has_begun != true
+}
+
+spec fn has_same_speed(was: Plan, now: Plan) -> Bool {
+  now.today == was.today
+    and identical(now.calendar, was.calendar)
+    and now.workload.pace == was.workload.pace
+    and now.workload.has_today == was.workload.has_today
+}
+
+proof fn speed_stays(db_was: State, db_now: State, was: Plan, now: Plan, number: Int) {
+  require is_one_change(db_was, db_now, was, now, number)
+  claim has_same_speed(was, now)
+
+  prove was.log.size == now.log.size
+  prove every i in 0..was.log.size { identical(was.log[i], now.log[i]) } by {
+    lines = latest_log.lines_filed(db_was.entries, was.loom_id, was.log[i].day)
+    prove every line in lines { db_was.entries.row(line.0) == line.1 }
+    prove every line in lines { line.1.number != number }
+    sum_same(
+      lines,
+      line => line.1.rows * db_was.knots_per_row(line.1.number),
+      line => line.1.rows * db_now.knots_per_row(line.1.number),
+    )
+  }
+
+  prove identical(was.log, now.log)
+}
+
+proof fn only_one_queue(db: State, loom_id: Str, a: [(Int, Order)], b: [(Int, Order)]) {
+  require db.has_queue(loom_id, a), db.has_queue(loom_id, b)
+  claim identical(a, b)
+
+  prove every item in a { b.has(item) }
+  prove every item in b { a.has(item) }
+
+  same_members_sorted(a, b, (x, y) => state.is_ahead(x, y))
+}
+
+// A carpet has the same day if the queue is the same as far as that carpet.
+proof fn front_stays(was: Plan, now: Plan, before: [Progress], after: [Progress], i: Int) {
+  require has_same_speed(was, now), was.has_its_workload(), now.has_its_workload()
+  require progress.is_projected(was, before), progress.is_projected(now, after)
+  require 0 <= i < was.queue.size, i < now.queue.size
+  require every j in 0..=i { identical(was.queue[j], now.queue[j]) }
+  claim is_same(before[i], after[i])
+
+  prove identical(was.workload.jobs[..i + 1], now.workload.jobs[..i + 1])
+
+  days = was.workload.days_needed(was.workload.jobs[..i + 1], 0)
+  calendar.sooner_is_no_later(
+    was.calendar,
+    was.today,
+    days,
+    before[i].finish,
+    days,
+    after[i].finish,
+  )
+}
+
+// The order has joined the estimate's queue, and wasn't on this loom before.
+proof fn joining(
+  db_was: State,
+  db_now: State,
+  was: Plan,
+  now: Plan,
+  before: [Progress],
+  after: [Progress],
+  number: Int,
+  estimate: Estimate,
+) {
+  require is_one_change(db_was, db_now, was, now, number), db_was.has_places_in_order()
+  require progress.is_projected(was, before), progress.is_projected(now, after)
+  require db_was.orders.row(number)?.loom_id != was.loom_id
+  require db_now.orders.row(number) is some(order)
+    and (order.loom_id, order.carpet) == (estimate.loom_id, estimate.carpet)
+    and order.rows_done == 0
+    and not order.is_canceled
+    and orders.has_joined(db_was, db_now, order, was.today)
+  require if was.loom_id == estimate.loom_id {
+    was.calendar.lands_on(was.today, was.days_for(estimate.carpet), estimate.finish)
+  }
+
+  claim keeps_each(before, after) and adds_only(before, after, was.loom_id, number, estimate)
+
+  speed_stays(db_was, db_now, was, now, number)
+  if was.loom_id != estimate.loom_id {
+    prove db_now.has_queue(was.loom_id, was.queue)
+    only_one_queue(db_now, was.loom_id, was.queue, now.queue)
+  } else if db_now.orders.row(number) is some(order) {
+    longer = was.queue + [(number, order)]
+    prove db_now.has_queue(was.loom_id, longer)
+    only_one_queue(db_now, was.loom_id, longer, now.queue)
+    last = was.queue.size
+    prove identical(now.workload.jobs[..last + 1], was.workload.jobs + [now.workload.jobs[last]])
+    days = was.days_for(estimate.carpet)
+    prove now.workload.days_needed(now.workload.jobs[..last + 1], 0) == days
+    calendar.sooner_is_no_later(
+      was.calendar,
+      was.today,
+      days,
+      estimate.finish,
+      days,
+      after[last].finish,
+    )
+  }
+
+  prove every i in 0..before.size { is_same(before[i], after[i]) } by {
+    front_stays(was, now, before, after, i)
+  }
+}

@@ -1,4 +1,4 @@
-// Proves what the workshop is for: placing an order makes no other carpet later. Nothing
+// Proves what the workshop is for: placing or moving an order makes no other carpet later. Nothing
 // calls this code. Each function projects a loom's queue as the board does, runs the real mutation,
 // and projects that queue again. rules.stet shows that every saved State meets their `require`.
 part undisturbed_lemmas
@@ -8,7 +8,7 @@ import time { Date }
 import server/backend { Now, ServerZone, Staff }
 import ./calendar
 import ./estimates { Estimate }
-import ./forecast { Job }
+import ./forecast { Job, Workload }
 import ./latest_log
 import ./order { Order }
 import ./orders
@@ -66,6 +66,51 @@ pub fn placing_disturbs_nothing(
 
   plan_after = Plan(db, loom_id, loom, today)
   after = progress.of_queue(plan_after)
+  proof joining(db_before, db, plan_before, plan_after, before, after, number, seen.value)
+  proof_only(keeps_each(before, after) and adds_only(before, after, loom_id, number, seen.value))
+}
+
+pub spec fn is_no_later(was: Progress, now: Progress) -> Bool {
+  (now.number, now.promised) == (was.number, was.promised)
+    and if was.finish is some(day) { now.finish is some(new_day) and new_day <= day }
+}
+
+// The order has gone. Those ahead of it are as they were, and those behind it are no later.
+pub spec fn closes_up(before: [Progress], after: [Progress], number: Int) -> Bool {
+  after.size == before.size - 1 and any gap in 0..before.size {
+    before[gap].number == number
+      and (every i in 0..gap { is_same(before[i], after[i]) })
+      and every i in gap..after.size { is_no_later(before[i + 1], after[i]) }
+  }
+}
+
+pub fn moving_disturbs_nothing(
+  staff: Staff,
+  edit db: State,
+  now: Now,
+  zone: ServerZone,
+  number: Int,
+  seen: Seen<Estimate>,
+  loom_id: Text,
+) -> ProofOnly<Bool> fails nothing {
+  proved require db.has_places_in_order() and db.has_log_in_order()
+  claim result
+
+  today = today_in(zone, now)
+  loom = db.looms.get(loom_id) else return proof_only(true)
+  is_leaving = db.orders.get(number)?.loom_id == loom_id
+  plan_before = Plan(db, loom_id, loom, today)
+  before = progress.of_queue(plan_before)
+  spec db_before = db
+  orders.move_to(staff, edit db, now, zone, number, seen) catch _ { return proof_only(true) }
+
+  plan_after = Plan(db, loom_id, loom, today)
+  after = progress.of_queue(plan_after)
+  if is_leaving {
+    proof leaving(db_before, db, plan_before, plan_after, before, after, number)
+    return proof_only(closes_up(before, after, number))
+  }
+
   proof joining(db_before, db, plan_before, plan_after, before, after, number, seen.value)
   proof_only(keeps_each(before, after) and adds_only(before, after, loom_id, number, seen.value))
 }

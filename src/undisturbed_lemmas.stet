@@ -120,3 +120,76 @@ proof fn joining(
     front_stays(was, now, before, after, i)
   }
 }
+
+// Today's head start may shrink, but by no more than the knots that have gone.
+proof fn less_work_is_no_slower(workload: Workload, front: [Job], gone: Job, back: [Job]) {
+  claim 0 <= workload.days_needed(front + back, 0) <= workload.days_needed(front + [gone] + back, 0)
+}
+
+proof fn back_is_no_later(
+  was: Plan,
+  now: Plan,
+  before: [Progress],
+  after: [Progress],
+  gap: Int,
+  i: Int,
+) {
+  require has_same_speed(was, now), was.has_its_workload(), now.has_its_workload()
+  require progress.is_projected(was, before), progress.is_projected(now, after)
+  require 0 <= gap <= i < now.queue.size, now.queue.size == was.queue.size - 1
+  require every j in 0..gap { identical(was.queue[j], now.queue[j]) }
+  require every j in gap..now.queue.size { identical(was.queue[j + 1], now.queue[j]) }
+  claim is_no_later(before[i + 1], after[i])
+
+  jobs = was.workload.jobs
+  (front, back) = (jobs[..gap], jobs[gap + 1..i + 2])
+  prove identical(jobs[..i + 2], front + [jobs[gap]] + back)
+  prove identical(now.workload.jobs[..i + 1], front + back)
+  less_work_is_no_slower(was.workload, front, jobs[gap], back)
+  fewer = now.workload.days_needed(now.workload.jobs[..i + 1], 0)
+  more = was.workload.days_needed(jobs[..i + 2], 0)
+  calendar.sooner_is_no_later(
+    was.calendar,
+    was.today,
+    fewer,
+    after[i].finish,
+    more,
+    before[i + 1].finish,
+  )
+}
+
+// The order was in this loom's queue, and has gone to another.
+proof fn leaving(
+  db_was: State,
+  db_now: State,
+  was: Plan,
+  now: Plan,
+  before: [Progress],
+  after: [Progress],
+  number: Int,
+) {
+  require is_one_change(db_was, db_now, was, now, number)
+  require progress.is_projected(was, before), progress.is_projected(now, after)
+  require db_was.orders.row(number) is some(order)
+    and order.loom_id == was.loom_id
+    and order.is_open()
+  require db_now.orders.row(number)?.loom_id != was.loom_id
+  claim closes_up(before, after, number)
+
+  speed_stays(db_was, db_now, was, now, number)
+  if was.queue.find_where(item => item.0 == number) is some(gap) {
+    shorter = was.queue[..gap] + was.queue[gap + 1..]
+    prove every i in 0..was.queue.size { i == gap or was.queue[i].0 != number }
+    prove every i in 0..was.queue.size { i == gap or shorter.has(was.queue[i]) }
+    prove db_now.has_queue(was.loom_id, shorter)
+    only_one_queue(db_now, was.loom_id, shorter, now.queue)
+    prove before[gap].number == number
+    prove every i in 0..gap { is_same(before[i], after[i]) } by {
+      front_stays(was, now, before, after, i)
+    }
+
+    prove every i in gap..after.size { is_no_later(before[i + 1], after[i]) } by {
+      back_is_no_later(was, now, before, after, gap, i)
+    }
+  }
+}

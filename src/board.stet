@@ -9,10 +9,36 @@ import ./state { State }
 
 pub data Board { today: Date, looms: List<LoomStatus> = [], knots_in_last_week: Int = 0 }
 
+pub spec fn is_true_status(db: State, status: LoomStatus, today: Date) -> Bool {
+  loom = db.looms.row(status.id) else return false
+  if Plan(db, status.id, loom, today) returns it { progress.shows(it, status) }
+}
+
+pub spec fn Board.has_loom(self, id: Str) -> Bool {
+  any status in @looms { status.id == id }
+}
+
 export query overview(user: User, db: State, now: Now, zone: ServerZone) -> Board {
+  claim succeeds
+    and every status in result.looms { is_true_status(db, status, today_in(zone, now)) }
+
+  // No unfinished carpet drops off the board, even if its loom has been closed.
+  claim succeeds and every number: Int {
+    if db.orders.row(number) is some(order) and order.is_open() and db.looms.has(order.loom_id) {
+      result.has_loom(order.loom_id)
+    }
+  }
+
   today = today_in(zone, now)
   var board = Board { today }
-  for id, loom in access.looms(db, user) {
+  looms = access.looms(db, user)
+  for id, loom in looms {
+    invariant every number: Int {
+      if db.orders.row(number) is some(order) and order.is_open() and db.looms.has(order.loom_id) {
+        _rest.has(order.loom_id) or board.has_loom(order.loom_id)
+      }
+    }
+
     loom_plan = Plan(db, id, loom, today)
     board.knots_in_last_week += knots_in_last_week(loom_plan)
     if loom.takes_orders or not loom_plan.queue.is_empty() {

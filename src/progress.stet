@@ -68,14 +68,15 @@ pub spec fn is_projected(plan: Plan, queue: [Progress]) -> Bool {
   }
 }
 
+// No promise is missed without the board saying so, and there are no false alarms.
+pub spec fn Progress.is_rightly_flagged(self) -> Bool {
+  @is_late == not (@finish is some(day) and day <= @promised)
+}
+
 // The loom's open orders, front first, each with the day on which it should be finished.
 pub fn of_queue(plan: Plan) -> List<Progress> {
   claim is_projected(plan, result)
-
-  // No promise is missed without the board saying so, and there are no false alarms.
-  claim every shown in result {
-    shown.is_late == not (shown.finish is some(day) and day <= shown.promised)
-  }
+  claim every shown in result { shown.is_rightly_flagged() }
 
   var queue = List<Progress>()
   for position, (number, order) in plan.queue {
@@ -85,7 +86,17 @@ pub fn of_queue(plan: Plan) -> List<Progress> {
   queue
 }
 
+pub spec fn shows(plan: Plan, status: LoomStatus) -> Bool {
+  opaque
+  is_projected(plan, status.queue)
+    and status.pace == plan.workload.pace
+    and status.working_days == plan.workload.days_needed(plan.workload.jobs, 0)
+    and every shown in status.queue { shown.is_rightly_flagged() }
+}
+
 pub fn of_loom(db: State, plan: Plan) -> LoomStatus {
+  claim result.id == plan.loom_id and shows(plan, result)
+
   LoomStatus {
     id: plan.loom_id,
     name: plan.loom.name,

@@ -25,6 +25,11 @@ pub fn Commission.new(design: Design, customer: Customer) -> Commission {
 fn Commission.to_design(self) -> Design { Design { name: @name, notes: @notes } }
 fn Commission.to_customer(self) -> Customer { Customer { name: @customer, contact: @contact } }
 
+// Every weaver can read a design, so nothing about the customer is copied into it.
+pub spec fn has_design(order: Order, commission: Commission) -> Bool {
+  order.design == Design { name: commission.name, notes: commission.notes }
+}
+
 // Orders are never removed, so counting them gives a new number.
 const first_number = 101
 
@@ -74,6 +79,10 @@ export mutation place(
       and db.orders.row(result) is some(placed)
       and (placed.promised, placed.rows_done, placed.is_canceled) == (promised, 0, false)
       and has_joined(old db, db, placed, day)
+  }
+
+  claim if succeeds {
+    db.orders.row(result) is some(placed) and has_design(placed, commission)
   }
 
   today = today_in(zone, now)
@@ -128,6 +137,10 @@ export mutation update(
   claim if succeeds {
     db.orders.differs_only_at((old db).orders, number)
       and db.orders.row(number)?.promised == (old db).orders.row(number)?.promised
+  }
+
+  claim if succeeds {
+    db.orders.row(number) is some(edited) and has_design(edited, result)
   }
 
   user = User.of_staff(staff)

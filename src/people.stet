@@ -79,6 +79,8 @@ export mutation withdraw(staff: Staff, edit db: State, edit tx: Tx, id: Text) {
 }
 
 export mutation set_role(staff: Staff, edit _db: State, edit tx: Tx, id: Text, role: Role) {
+  claim if succeeds { staff.role >= Role.owner.rank() }
+
   roles.check_is_owner(staff.role)
   members.set_role(edit tx, id, role.rank(), members.as_staff(staff), database)
 }

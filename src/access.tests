@@ -44,15 +44,24 @@ test "a weaver can't tell who a customer is" with scenarios {
   two_worlds.run(play, worlds => {
     shop = open_workshop()
     (wes, offer) = (shop.weaver("wes", shop.walnut), shop.offer(shop.walnut, carpet_of(9, 9, 9)))
+    yara = shop.weaver("yara", shop.poplar)
     (seen, first) = (Seen.of(offer.estimate), commission_for("Heriz"))
     second = Commission { ..first, customer: "Mr Lindqvist", contact: "555 0199" }
     _ = worlds.secretly_either(
       owner: shop.desk,
-      outsiders: [copy wes, anonymous()],
+      outsiders: [copy wes, copy yara, anonymous()],
       () => shop.desk.post_call(Server.orders.place(seen, first, offer.suggested_promise)),
       () => shop.desk.post_call(Server.orders.place(seen, second, offer.suggested_promise)),
     )
     expect wes.send(Server.order_book.one(101)).commission is none
+
+    // The test can't make these up, and each of their refusals could name the customer.
+    expect yara.post_call(logging(101, march(1), 1)).status() == 403
+    for (day, rows, was) in [(2, 1, 0), (1, 10, 0), (1, 2, 1)] {
+      expect wes.send(logging(101, march(day), rows, was: was)) fails _
+    }
+
+    wes.send(logging(101, march(1), 1))
   })
 }
 

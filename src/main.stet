@@ -13,6 +13,8 @@ import server/http
 import server/private_rows
 import server/saved_state
 import ./access
+import ./order_book
+import ./orders
 import ./people
 import ./privacy
 import ./routes
@@ -21,6 +23,9 @@ import ./undisturbed
 
 // Only access.customer can look inside a customer's row. This doesn't cover a copy of it.
 claim never uses private_rows.read_as except [access.customer]
+
+// If a weaver can reach a function that's added here, privacy.stet has to cover it too.
+claim never uses access.customer except [order_book.one, order_book.list, orders.update]
 
 fn main() {
   system.private_file_modes()  // so that this machine's other users can't read what it saves

@@ -174,6 +174,12 @@ pub fn Model.quote(self, loom: Int, shape: Shape) -> Quote? {
   Quote { loom, changes: @looms[loom].changes, shape, working_days, finish }
 }
 
+pub fn Model.suggested_promise(self, quote: Quote) -> Int {
+  var spare = 2
+  while spare * 10 < quote.working_days { spare += 1 }
+  @day_after(quote.working_days + spare) else quote.finish
+}
+
 // Soonest first, and then narrowest first.
 pub fn Model.quotes(self, shape: Shape) -> List<Quote> {
   quotes = List.filled_by(@looms.size, loom => @quote(loom, shape)).filter_map(quote => quote)

@@ -14,6 +14,7 @@ import ./main { play }
 import ./model { Line, Loom, Model, Quote, Reason, Shape }
 import ./orders { Canceling }
 import ./people { invited }
+import ./progress { Progress }
 import ./order_book
 import ./working_days
 import ./board
@@ -97,7 +98,9 @@ fn play_weeks(seed: u32, steps: Int) -> Season {
     season.compare_board()
   }
 
-  for carpet in 0..season.model.carpets.size { season.compare_order(carpet) }
+  book = season.desk.send(Server.order_book.list()).sorted_by(row => row.order.number)
+  expect book.size == season.model.carpets.size
+  for carpet, row in book { expect row.order == season.compare_order(carpet) }
   season
 }
 
@@ -333,6 +336,9 @@ fn Season.compare_offers(self, shape: Shape) -> List<(Quote, Estimate)> {
   expect choices.offers.map(it => (copy it.estimate.loom_id, it.working_days, it.estimate.finish))
     == quotes.map(it => (copy @loom_ids[it.loom], it.working_days, date_of(it.finish)))
   expect choices.offers.size + choices.ruled_out.size == 3
+  expect choices.offers.map(it => it.suggested_promise)
+    == quotes.map(it => date_of(@model.suggested_promise(it)))
+  expect choices.offers.map(it => it.carpets_ahead) == quotes.map(it => @model.queue(it.loom).size)
   List.filled_by(quotes.size, i => (copy quotes[i], copy choices.offers[i].estimate))
 }
 
@@ -360,7 +366,7 @@ fn Season.compare_board(self) {
   }
 }
 
-fn Season.compare_order(self, carpet: Int) {
+fn Season.compare_order(self, carpet: Int) -> ignorable Progress {
   (page, job) = (@desk.send(Server.order_book.one(number_of(carpet))), @model.carpets[carpet])
   lines = @model.log.filter(line => line.carpet == carpet).sorted_by(line => line.day)
   expect (page.loom_id, page.first_promised) == (@loom_ids[job.loom], date_of(job.first_promised))
@@ -371,4 +377,5 @@ fn Season.compare_order(self, carpet: Int) {
     == (job.is_canceled, is_finished)
   finish = if is_finished { lines.last()?.day } else { @model.finish(carpet) }
   expect page.order.finish == finish.map(date_of)
+  page.order
 }

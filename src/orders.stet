@@ -208,6 +208,17 @@ export mutation move_to(
       and has_joined(old db, db, moved, day)
   }
 
+  // A waiting carpet can always go to another loom that will keep its promise.
+  claim if (old db).orders.row(number) is some(was)
+      and was.is_open()
+      and not was.has_begun
+      and was.loom_id != seen.value.loom_id
+      and was.carpet == seen.value.carpet
+      and estimates.stands(old db, seen.value, day)
+      and seen.value.finish <= was.promised {
+    succeeds
+  }
+
   // The carpet keeps its promise, or at least is no later than it would have been.
   claim if succeeds
       and db.orders.row(number) is some(moved)

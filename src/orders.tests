@@ -185,6 +185,16 @@ test "a move can't break a promise, until the customer has agreed a later day" {
   })
 }
 
+test "a carpet can move to a slower loom that finishes it on the very day of its promise" {
+  play(() => {
+    (shop, _) = weaving()
+    shop.place(shop.poplar, "Runner", carpet_of(80, 100, 400))
+    shop.desk.send(moving_kilim(shop))
+    moved = shop.desk.send(Server.order_book.one(102)).order
+    expect (moved.finish, moved.promised) == (some(march(15)), march(15))
+  })
+}
+
 test "a carpet that's already late can move to a loom where it's less late" {
   play(() => {
     (shop, _) = weaving()

@@ -101,8 +101,6 @@ pub proof fn sooner_is_no_later(
   if first is some(a) and second is some(b) {
     proof counts_itself(calendar, start, a, b)
     proof counts_itself(calendar, start, b, a)
-    proof time.epoch_day_round_trip(a)
-    proof time.epoch_day_round_trip(b)
   }
 }
 

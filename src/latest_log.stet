@@ -69,6 +69,8 @@ pub fn latest_days(entries: Entries, loom_id: Str) -> List<Date> {
     }
 
     key = row.key()
+
+    // The rows that are left are this loom's and have lower keys, so none is for a later day.
     prove key.0 == loom_id and entries.row(key) is not none
     prove every other: EntryKey {
       if _rest.rows_left().get(other) is not none { other.0 == loom_id }
@@ -76,10 +78,6 @@ pub fn latest_days(entries: Entries, loom_id: Str) -> List<Date> {
 
     prove every other: EntryKey {
       if _rest.rows_left().get(other) is not none { other <= key }
-    }
-
-    prove every other: EntryKey {
-      if _rest.rows_left().get(other) is not none { other.1 <= key.1 }
     }
 
     if days.first() == key.1 { continue }

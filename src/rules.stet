@@ -235,14 +235,7 @@ fn State.has_own_place(self, number: Int, place: Int) -> Bool {
 fn State.all_have_own_places(self) -> Bool {
   claim if result { @has_places_in_order() }
 
-  rows = @orders.all().to_list()
-  for done, (number, order) in rows {
-    invariant every i in 0..done { @is_own_place(rows[i].0, rows[i].1.place) }
-
-    if not @has_own_place(number, order.place) { return false }
-  }
-
-  true
+  @orders.all().to_list().all(((number, order)) => @has_own_place(number, order.place))
 }
 
 pub fn State.queue_fits(self, loom_id: Str, width: Int) -> Bool {

@@ -2,7 +2,7 @@
 // before and after a change to one order.
 part of undisturbed
 
-// Only that order's row has changed, and no row of the log has changed its worth in knots.
+// Only that order's row has changed, and it hadn't begun.
 spec fn is_one_change(db_was: State, db_now: State, was: Plan, now: Plan, number: Int) -> Bool {
   was.is_of(db_was, was.loom_id, was.today)
     and now.is_of(db_now, was.loom_id, was.today)
@@ -27,6 +27,8 @@ proof fn speed_stays(db_was: State, db_now: State, was: Plan, now: Plan, number:
   prove every i in 0..was.log.size { identical(was.log[i], now.log[i]) } by {
     lines = latest_log.lines_filed(db_was.entries, was.loom_id, was.log[i].day)
     prove every line in lines { db_was.entries.row(line.0) == line.1 }
+
+    // The log has lines only for carpets that have begun, and this one hasn't.
     prove every line in lines { line.1.number != number }
     sum_same(
       lines,
@@ -34,16 +36,11 @@ proof fn speed_stays(db_was: State, db_now: State, was: Plan, now: Plan, number:
       line => line.1.rows * db_now.knots_per_row(line.1.number),
     )
   }
-
-  prove identical(was.log, now.log)
 }
 
 proof fn only_one_queue(db: State, loom_id: Str, a: [(Int, Order)], b: [(Int, Order)]) {
   require db.has_queue(loom_id, a), db.has_queue(loom_id, b)
   claim identical(a, b)
-
-  prove every item in a { b.has(item) }
-  prove every item in b { a.has(item) }
 
   same_members_sorted(a, b, (x, y) => state.is_ahead(x, y))
 }
@@ -143,7 +140,6 @@ proof fn back_is_no_later(
 
   jobs = was.workload.jobs
   (front, back) = (jobs[..gap], jobs[gap + 1..i + 2])
-  prove identical(jobs[..i + 2], front + [jobs[gap]] + back)
   prove identical(now.workload.jobs[..i + 1], front + back)
   less_work_is_no_slower(was.workload, front, jobs[gap], back)
   fewer = now.workload.days_needed(now.workload.jobs[..i + 1], 0)

@@ -11,6 +11,9 @@ pub table Role.rank(self) -> Int {
   :owner  => 5
 }
 
+// Every rule about who may do what compares ranks, and a new account's is 0.
+claim Role.weaver.rank() == 0 and 0 < Role.desk.rank() < Role.owner.rank()
+
 pub fn with_rank(rank: Int) -> Role {
   Role.all.filter(role => role.rank() <= rank).max_by(role => role.rank()) else :weaver
 }

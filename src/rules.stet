@@ -240,11 +240,8 @@ fn State.all_have_own_places(self) -> Bool {
 
 pub fn State.queue_fits(self, loom_id: Str, width: Int) -> Bool {
   // The rule and the mutation both call this, so only this claim would notice a mistake in it.
-  claim every number: Int {
-    if result
-        and @orders.row(number) is some(order)
-        and order.loom_id == loom_id
-        and order.is_open() {
+  claim result == every number: Int {
+    if @orders.row(number) is some(order) and order.loom_id == loom_id and order.is_open() {
       order.carpet.width <= width
     }
   }

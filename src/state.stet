@@ -68,7 +68,12 @@ pub type State {
 
 pub State is store.Tables
 
-pub fn State.revision(self, loom_id: Str) -> Int { @revisions.get(loom_id) else 0 }
+pub fn State.revision(self, loom_id: Str) -> Int {
+  // The rules and the code both call this, so only this claim would notice a mistake in it.
+  claim if @revisions.row(loom_id) is some(saved) { result == saved } else { result == 0 }
+
+  @revisions.get(loom_id) else 0
+}
 
 // Call this with any change to a loom's queue, so that estimates from before it are refused.
 pub fn State.date_estimates(edit self, loom_id: Str) {

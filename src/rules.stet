@@ -84,6 +84,11 @@ pub State is saved_state.Stored {
     kept_back = tx.keeps_rule("a carpet only joins a queue at the back", at_the_back)
     proved require kept_back
 
+    // `invariants` guards this, and here it's proved that no mutation runs into that guard.
+    if not tx.skips_proof {
+      proved require if before.has_places_in_order() { after.has_places_in_order() }
+    }
+
     is_dated = revisions.all_changes(before.revisions, (id, _, _) => after.is_newer(before, id))
       and orders.all_changes(before.orders, (_, was, now) => {
         is_same_work(was, now) or (after.has_dated(before, was) and after.has_dated(before, now))
@@ -101,7 +106,8 @@ pub State is saved_state.Stored {
       if now is some(entry) { after.is_filed_rightly(key, entry) } else { true }
     })
 
-    checks.guard_rule("a line is filed under its own carpet and loom", lines_are_filed)
+    kept_filed = checks.keeps_rule("a line is filed under its own carpet and loom", lines_are_filed)
+    proved require kept_filed
     proved require if before.has_log_in_order() and checks.have_passed() {
       after.has_log_in_order()
     }

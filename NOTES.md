@@ -24,11 +24,14 @@ Carpets and queues:
 - A carpet never goes on a loom narrower than itself, and a loom is never made narrower than a
   carpet in its queue.
 - A carpet never moves once weaving has begun.
-- A carpet only ever joins a queue at the back, and its size never changes.
+- A carpet only ever joins a queue at the back, in a place of its own, and its size never changes.
 - Placing or moving an order is refused if that queue changed after the estimate was shown.
-- Nobody is promised a day that's earlier than the estimate.
+- Placing or moving an order makes no other carpet finish later.
+- Nobody is promised a day that's earlier than the estimate, and an order's first promise stays on
+  record.
 - A loom weaves one carpet at a time, in the order of its queue.
 - A carpet's progress is exactly the rows logged for it, and never more rows than it has.
+- A line of the log belongs to its own carpet and loom, and names whoever last logged it.
 - An order is never erased, and a canceled one stays canceled.
 
 ## Other rules that you'd notice
@@ -60,4 +63,5 @@ Orders and looms:
 - A closed loom leaves the board once its queue is empty. No two looms share a name.
 - A holiday lasts up to a year, and can be added until 30 days after it ends.
 - Someone who is disabled gives up their loom.
+- A sign-in lasts 30 days.
 - The workshop starts with a week of Monday to Friday. "Today" is the date in the server's zone.

@@ -14,28 +14,49 @@ A board for a carpet workshop. It measures work in knots, so that fine and coars
 
 Open http://127.0.0.1:8081 and sign in with those, as the owner. Add looms under Workshop. Under People, invite the desk and the weavers, and give each weaver a loom. Nobody can join uninvited. `stet run` prints each invitation's link in place of mailing it, and so does a built server if you set SMTP=log. To try logging rows by yourself, give yourself a loom.
 
-`stet test` runs the tests, which need Node 22.15 or later and Chromium, and `stet prove` proves the claims. Start reading at src/state.stet, src/rules.stet and src/forecast.stet. The page is in site/src/.
+`stet test` runs the tests, which need Node 22.15 or later and Chromium, and `stet prove` proves the claims. Start reading at src/state.stet, src/rules.stet, src/plan.stet and src/forecast.stet. The page is in site/src/.
 
 ## What's proved
 
-These hold for every mutation, and are checked again on every write (src/rules.stet):
+**Of every mutation,** even one that's added later. These are checked again on every write (src/rules.stet):
 - No unfinished carpet is put on a loom narrower than itself, and no loom is narrowed under one.
 - A carpet never changes its loom or its place once weaving has begun.
 - Only someone who has been given a loom changes its log or its carpets' progress.
+- A line of the log names whoever last logged it. It's filed under its own carpet and that carpet's loom, and not for a day before the carpet joined the queue.
 - A carpet's progress is the sum of its log. It can't change while one ahead is unfinished, or once one behind has begun.
-- A carpet that joins a queue gets a later place than any before. No order is erased, resized or uncanceled.
+- A carpet that joins a queue gets a later place than any before, and no two share a place.
+- No order is erased, resized or uncanceled, and its first promise stays on record as it was made.
 - Weavers can't change looms, who weaves where, the calendar, customers, or anything in an order but its progress.
 - Any change to the work in a queue gives that queue a new revision.
 
-These are proved of single functions:
-- An order is placed or moved only on an estimate with the queue's present revision, and doing so changes no other order. A new order isn't promised for a day before that estimate's.
-- Given a loom's pace and the knots in its queue, the forecast is the fewest whole days that cover them. Adding a carpet at the back changes no earlier carpet's days, and it gets the days that were estimated.
-- A measured pace is no faster than the average of the days that it's given, unless that's under one knot. Counting working days ahead never ends on a day off.
-- Only one function can read a saved customer, and it gives a weaver nothing.
+**Of the dates** (src/plan.stet and the files that it imports):
+- A loom's forecast is made from just its own open orders, in order, and the knots of its own last ten logged days, on the saved calendar.
+- Its pace is exactly the one that NOTES.md gives. A carpet's days are the fewest that cover its knots and those ahead of it, and its date is exactly that many working days after today.
+- The board is sent those dates for every unfinished carpet, which is marked late just when it will miss its promise or is too far off to date.
+- The desk is offered just the looms that are open, wide enough and within 2,500 working days, each with those days and that date. They're soonest first, and the narrower first in a tie. The same goes for a move, without the carpet's own loom.
+
+**Of what the desk and the weavers do** (src/orders.stet, src/logbook.stet and src/undisturbed.stet). Each is about today's mutation, so a new one needs its own claims:
+- Placing an order changes no other carpet's date or promise, on any loom, and the order gets the date that was estimated. So does moving one, except that the carpets behind it on its old loom may finish sooner.
+- An order is accepted just when its estimate still stands, in both its queue's revision and its date, and the promise is from that date to three years after.
+- A changed promise is no earlier than the carpet's date. Moving, canceling or editing an order leaves its promise alone.
+- A move needs an estimate that still stands, and never makes a carpet both late and later than it was. One that keeps a waiting carpet's promise is accepted.
+- Logging is for one of the last 14 days, and replaces just the figure that the weaver saw. Canceling is refused if the carpet's rows aren't those that the desk saw.
+
+**Of customers** (src/privacy.stet): who a customer is makes no difference to any of a weaver's four queries, or to logging rows, even in a refusal. Placing or editing an order copies nothing from the customer's fields into what weavers read. The compiler also checks that only one function can read a saved customer, and that only three exports call it.
+
+**Where the proofs stop.** They're about calls that return, and say nothing of a panic or of timing. They take the store's word for its tables, and the server's for who is calling and what day it is. They end at the server's reply, and don't cover the page. A forecast is no better than the log behind it.
+
+## What's checked as it runs
+
+That only the desk sets someone else's name is checked on every write, and not proved. Rows that another release saved are checked at the start, for widths, places, and the log's filing and sums.
 
 ## What's only tested
 
-That the right queue, log and calendar are fed to those functions, the exact pace and dates, the ranking of the looms, the checks on a changed promise or a move's date, and that a fair request is accepted. So is everything on the page, signing in, and that no reply gives a customer away. The tests include races, lost replies, crashes and screens that are out of date. A forecast is no better than the log behind it.
+src/weeks.tests plays weeks of drawn orders, moves, promises, cancellations, corrections, holidays, rebuilt looms and crashes, against both the server and the plain model in src/model.tests. They have to accept the same requests and show the same queues, paces and dates. That's the main check on these:
+- A fair log entry, correction, cancellation or changed promise is accepted, and so is a late carpet's move.
+- The dates in the order book and on an order's screen, the suggested promise, and the knots of the last seven days.
+
+Tests alone also cover everything on the page, a loom's own screen, the workshop's time zone, the checks on looms' names and holidays, signing in, invitations and roles, and that a weaver can't call the desk's exports or learn an email address. They include races, lost replies, crashes and screens that are out of date.
 
 ## Ready-made parts
 

@@ -1,11 +1,13 @@
 import calls { Edit }
 import tasks
+import test_tabs { css }
 import server/scenarios { TestClient, anonymous, wait }
 import ./account { signed_in }
 import ./calendar { march }
 import ./helpers { Workshop, carpet_of, logging, open_workshop, placing }
 import ./looms { LoomDetails }
 import ./main { play }
+import ./orders { Canceling }
 import ./people { invited }
 
 with scenarios
@@ -75,6 +77,24 @@ test "a carpet takes no more rows than it has, and the next waits its turn" {
     wes.send(logging(101, march(2), 20))
     wes.send(logging(102, march(2), 5))
     expect knots_left(shop) == 9_500
+  })
+}
+
+test "a carpet can't be logged for a day before the one ahead of it left the loom" with test_tabs {
+  play(() => {
+    (shop, wes) = weaving()
+    wait(24h * 3)
+    for day in 1..=3 { wes.send(logging(101, march(day), 20)) }
+    if each(false, true) {
+      shop.desk.send(Server.orders.cancel(Seen.of(Canceling { number: 101, rows_done: 60 })))
+    } else {
+      wes.send(logging(101, march(3), 80, was: 20))
+    }
+
+    expect wes.send(logging(102, march(2), 100)) fails e
+      and e.message == "Heriz was still on the loom after that day."
+    expect wes.open_tab("/looms/{shop.walnut}").texts(css("option")) == ["Today", "Yesterday"]
+    wes.send(logging(102, march(3), 100))
   })
 }
 

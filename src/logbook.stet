@@ -44,6 +44,17 @@ export mutation log(
       )
   }
 
+  // A new line never puts a carpet on the loom while an earlier one was still being woven.
+  claim if succeeds and seen.value.rows == 0 and rows > 0 {
+    every key: EntryKey {
+      if (old db).orders.row(seen.value.number)?.loom_id == key.0
+          and (old db).entries.row(key) is not none
+          and seen.value.day < key.1 <= today_in(zone, now) {
+        key.2 == seen.value.number
+      }
+    }
+  }
+
   Logged { number, day, .. } = seen.value
   order = access.order_to_log(db, user, number)
   check_day(order, day, today_in(zone, now))

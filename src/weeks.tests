@@ -101,6 +101,7 @@ fn play_weeks(seed: u32, steps: Int) -> Season {
   book = season.desk.send(Server.order_book.list()).sorted_by(row => row.order.number)
   expect book.size == season.model.carpets.size
   for carpet, row in book { expect row.order == season.compare_order(carpet) }
+  for loom in season.model.looms { season.check_one_at_a_time(loom) }
   season
 }
 
@@ -378,4 +379,13 @@ fn Season.compare_order(self, carpet: Int) -> ignorable Progress {
   finish = if is_finished { lines.last()?.day } else { @model.finish(carpet) }
   expect page.order.finish == finish.map(date_of)
   page.order
+}
+
+// Read carpet by carpet, the server's log of a loom never goes back in time.
+fn Season.check_one_at_a_time(self, loom: Loom) {
+  days = loom.carpets.flat_map(carpet => {
+    @desk.send(Server.order_book.one(number_of(carpet))).log.map(line => line.day)
+  })
+
+  expect days == days.sorted()
 }

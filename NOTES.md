@@ -52,7 +52,8 @@ The log:
 - A weaver has one loom, and a loom may have several weavers. They share one figure for each carpet
   and day, so logging a day again replaces its figure, and 0 removes it.
 - Rows can be logged or corrected for today and the 13 days before, even a day off, but not for a
-  day before the carpet joined the queue.
+  day before the carpet joined the queue. Nor can a carpet be given a day before the last one that
+  its loom logged for an earlier carpet. The two may share that day.
 - A correction can reopen a finished carpet, unless the next one has begun.
 
 Orders and looms:

@@ -40,7 +40,7 @@ Open http://127.0.0.1:8081 and sign in with those, as the owner. Add looms under
 - An order is accepted just when its estimate still stands, in both its queue's revision and its date, and the promise is from that date to three years after.
 - A changed promise is no earlier than the carpet's date. Moving, canceling or editing an order leaves its promise alone.
 - A move needs an estimate that still stands, and never makes a carpet both late and later than it was. One that keeps a waiting carpet's promise is accepted.
-- Logging is for one of the last 14 days, and replaces just the figure that the weaver saw. Canceling is refused if the carpet's rows aren't those that the desk saw.
+- Logging is for one of the last 14 days, and replaces just the figure that the weaver saw. A new line is never for a day before the loom's last one on another carpet. Canceling is refused if the carpet's rows aren't those that the desk saw.
 
 **Of customers** (src/privacy.stet): who a customer is makes no difference to any of a weaver's four queries, or to logging rows, even in a refusal. Placing or editing an order copies nothing from the customer's fields into what weavers read. The compiler also checks that only one function can read a saved customer, and that only three exports call it.
 

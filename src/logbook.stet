@@ -56,8 +56,8 @@ export mutation log(
   }
 
   Logged { number, day, .. } = seen.value
-  order = access.order_to_log(db, user, number)
-  check_day(order, day, today_in(zone, now))
+  (order, today) = (access.order_to_log(db, user, number), today_in(zone, now))
+  check_day(order, day, today)
 
   key = (copy order.loom_id, day, number)
   entry = db.entries.get(key)
@@ -71,6 +71,12 @@ export mutation log(
   if rows == logged { return }
   woven = with_rows(order, logged, rows)
   check_turn(db, woven)
+  last_line = last_other_line(db, order.loom_id, number, today)
+  if logged == 0 and last_line is some((_, last_day, other)) and day < last_day {
+    name = access.order(db, user, other).design.name
+    fail calls.invalid("{name} was still on the loom after that day.")
+  }
+
   if rows == 0 {
     db.entries.remove(key)
   } else {
@@ -90,6 +96,13 @@ fn check_day(order: Order, day: Date, today: Date) {
   if time.days_between(day, today) > days_to_correct {
     fail calls.invalid("Only the last two weeks can be logged or corrected.")
   }
+}
+
+// The loom's latest line for any other carpet. One that's dated after today, as when the clock has
+// been set back, doesn't count.
+pub fn last_other_line(db: State, loom_id: Str, number: Int, today: Date) -> EntryKey? {
+  keys = db.entries.all().under(loom_id).keys()
+  keys.filter(key => key.2 != number and key.1 <= today).max_by(key => key.1)
 }
 
 // Returns the order as it is once a day's figure has gone from `logged` to `rows`.

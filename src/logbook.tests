@@ -1,7 +1,7 @@
 import calls { Edit }
 import tasks
 import test_tabs { css }
-import server/scenarios { TestClient, anonymous, wait }
+import server/scenarios { TestClient, anonymous, start, wait }
 import ./account { signed_in }
 import ./calendar { march }
 import ./helpers { Workshop, carpet_of, logging, open_workshop, placing }
@@ -95,6 +95,16 @@ test "a carpet can't be logged for a day before the one ahead of it left the loo
       and e.message == "Heriz was still on the loom after that day."
     expect wes.open_tab("/looms/{shop.walnut}").texts(css("option")) == ["Today", "Yesterday"]
     wes.send(logging(102, march(3), 100))
+  })
+}
+
+test "a line that's dated tomorrow, since the zone has changed, doesn't hold up the next carpet" {
+  play(() => {
+    (_, wes) = weaving()
+    wait(24h)
+    wes.send(logging(101, march(2), 120))
+    start(["TZ=HST10"])
+    wes.send(logging(102, march(1), 5))
   })
 }
 

@@ -36,9 +36,12 @@ export query one(user: User, db: State, now: Now, zone: ServerZone, id: Text) ->
     today,
     loom: progress.of_loom(db, loom_plan),
     is_mine: access.own_loom(db, user) == id,
-    current: loom_plan.queue.first().map(((_, order)) => Current {
-      notes: order.design.notes,
-      days_to_log: max(first_day, order.queued_on).through(today).reversed(),
+    current: loom_plan.queue.first().map(((number, order)) => {
+      free_from = logbook.last_other_line(db, id, number, today)?.1 else first_day
+      Current {
+        notes: order.design.notes,
+        days_to_log: max(max(first_day, order.queued_on), free_from).through(today).reversed(),
+      }
     }),
     days: first_day.through(today).map(day => DayTotal {
       day,

@@ -60,6 +60,7 @@ pub table Reason | words: Str {
   too_many_rows  | "left to log"
   out_of_turn    | "is ahead of this carpet"
   next_has_begun | "has begun since"
+  loom_was_taken | "still on the loom"
   rebuilt        | "now too narrow"
   under_a_carpet | "wider than that"
 }
@@ -268,11 +269,13 @@ pub fn Model.write_down(edit self, line: Line) -> List<Reason> {
 
   (on_loom, queue) = (copy @looms[job.loom].carpets, @queue(job.loom))
   position = on_loom.find(carpet) else panic("a carpet is on its loom")
+  others = @lines_of(job.loom).filter(other => other.carpet != carpet)
   reasons += those_that_apply([
     (:canceled, job.is_canceled),
     (:too_many_rows, rows - was > @rows_left(carpet)),
     (:out_of_turn, on_loom[..position].any(other => queue.has(other))),
     (:next_has_begun, on_loom[position + 1..].any(other => @carpets[other].has_begun)),
+    (:loom_was_taken, was == 0 and others.any(other => other.day > day)),
     (:rebuilt, @looms[job.loom].width < job.shape.width),
   ])
   if not reasons.is_empty() { return reasons }

@@ -1,9 +1,11 @@
 import test_tabs { BrowserTab, css }
-import server/scenarios
+import server/scenarios { wait }
 import ./account { signed_in }
-import ./helpers { carpet_of, placing }
+import ./calendar { march, usual_week }
+import ./helpers { carpet_of, logging, open_workshop, placing }
 import ./logbook { weaving }
 import ./main { play }
+import ./board
 
 with scenarios, test_tabs
 
@@ -27,6 +29,24 @@ test "working on Saturdays brings the dates forward, and a week needs a working 
     tab.click("Save the week")
     tab.click("Board")
     expect tab.texts(css(".when strong")) == ["Ready Mar 8", "Ready Mar 10"]
+  })
+}
+
+test "a new week doesn't count against a loom for the days off that it has had" {
+  play(() => {
+    shop = open_workshop()
+    shop.place(shop.walnut, "Tabriz", carpet_of(300, 400, 400))
+    wes = shop.weaver("wes", shop.walnut)
+    wait(24h * 14)
+    for day in [2, 3, 4, 5, 8, 9, 10, 11, 12] { wes.send(logging(101, march(day), 20)) }
+
+    // Tabriz needs 11 more days, and today is the first.
+    expect wes.send(Server.board.overview()).looms[0].queue[0].finish == march(29)
+    six_days: Week = [:monday, :tuesday, :wednesday, :thursday, :friday, :saturday]
+    _ = shop.desk.send(Server.working_days.set_week(Edit.of(usual_week, six_days)))
+    walnut = copy wes.send(Server.board.overview()).looms[0]
+    expect (walnut.pace, walnut.days_unlogged) == (8_000, 0)
+    expect walnut.queue[0].finish == march(26)
   })
 }
 

@@ -293,9 +293,15 @@ fn Season.remove_holiday(edit self) -> Bool {
 
 fn Season.set_week(edit self) {
   weeks: List<List<Int>> = [[0, 1, 2, 3, 4], [0, 1, 2, 3, 5, 6], [1, 3], [0, 1, 2, 3, 4, 5, 6]]
-  week = @one_of(weeks)
+  (week, records) = (@one_of(weeks), @records())
   _ = @desk.send(Server.working_days.set_week(Edit.of(week_of(@model.week), week_of(week))))
   @model.week = week
+  expect @records() == records
+}
+
+// Each loom's pace and missed days, which are about the past.
+fn Season.records(self) -> List<(Int, Int)> {
+  @desk.send(Server.board.overview()).looms.map(loom => (loom.pace, loom.days_unlogged))
 }
 
 fn week_of(days: [Int]) -> Week { days.map(day => Weekday.all[day]) }

@@ -31,7 +31,20 @@ export query get(_: Staff, db: State, now: Now, zone: ServerZone) -> WorkingDays
   WorkingDays { week: db.week, holidays: holidays.sorted_by(holiday => holiday.first) }
 }
 
-export mutation set_week(_: Staff, edit db: State, change: Edit<Week>) -> Week {
+export mutation set_week(
+  _: Staff,
+  edit db: State,
+  now: Now,
+  zone: ServerZone,
+  change: Edit<Week>,
+) -> Week {
+  // Paces are measured on the days that have gone, so each of those stays what it was.
+  claim every day: Date {
+    if day < today_in(zone, now) {
+      db.calendar().is_working(day) == (old db).calendar().is_working(day)
+    }
+  }
+
   chosen = change.over(db.week)
   db.week = Weekday.all.filter(weekday => chosen.has(weekday))
   db.week

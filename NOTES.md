@@ -65,4 +65,6 @@ Orders and looms:
 - A holiday lasts up to a year, and can be added until 30 days after it ends.
 - Someone who is disabled gives up their loom.
 - A sign-in lasts 30 days.
-- The workshop starts with a week of Monday to Friday. "Today" is the date in the server's zone.
+- The workshop starts with a week of Monday to Friday. A new week counts from the day it's saved,
+  and the days before keep the week that they had.
+- "Today" is the date in the server's zone.

@@ -32,6 +32,7 @@ Open http://127.0.0.1:8081 and sign in with those, as the owner. Add looms under
 **Of the dates** (src/plan.stet and the files that it imports):
 - A loom's forecast is made from just its own open orders, in order, and the knots of its own last ten logged days, on the saved calendar.
 - Its pace is exactly the one that NOTES.md gives. A carpet's days are the fewest that cover its knots and those ahead of it, and its date is exactly that many working days after today.
+- A new working week counts from today, and turns no earlier day into a working day or a day off.
 - The board is sent those dates for every unfinished carpet, which is marked late just when it will miss its promise or is too far off to date.
 - The desk is offered just the looms that are open, wide enough and within 2,500 working days, each with those days and that date. They're soonest first, and the narrower first in a tie. The same goes for a move, without the carpet's own loom.
 

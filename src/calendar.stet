@@ -12,18 +12,30 @@ pub type Reason = Text
 // A holiday, which includes its first and last days.
 pub data Closure { reason: Reason, first: Date, last: Date }
 
-pub data Calendar { week: Week, closures: List<Closure> }
+// The week that was worked until it was changed on that day.
+pub data PastWeek { week: Week, changed_on: Date }
+
+// `past_weeks` are oldest first.
+pub data Calendar { week: Week, past_weeks: List<PastWeek> = [], closures: List<Closure> }
 
 // This is about ten years. A date past that would mean nothing, and take long to count up to.
 pub const max_working_days = 2_500
 
+pub fn Calendar.week_on(self, day: Date) -> [Weekday] {
+  if @past_weeks.find_where(past => day < past.changed_on) is some(i) {
+    @past_weeks[i].week
+  } else {
+    @week
+  }
+}
+
 pub fn Calendar.is_working(self, day: Date) -> Bool {
   // The claims below and the code both call this, so only this claim would notice a mistake in it.
   claim result
-    == (@week.has(Weekday.all[day.weekday() - 1])
+    == (@week_on(day).has(Weekday.all[day.weekday() - 1])
       and every closure in @closures { day < closure.first or day > closure.last })
 
-  @week.any(weekday => Int(weekday) + 1 == day.weekday())
+  @week_on(day).any(weekday => Int(weekday) + 1 == day.weekday())
     and not @closures.any(closure => closure.first <= day <= closure.last)
 }
 

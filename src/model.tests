@@ -35,6 +35,7 @@ pub data Model {
   carpets: List<Job> = [],
   log: List<Line> = [],
   week: List<Int> = [0, 1, 2, 3, 4],
+  weeks_gone: Map<Int, List<Int>> = Map(),  // by day, once the week has changed since
   holidays: List<(Int, Int)> = [],
 }
 
@@ -72,7 +73,8 @@ fn those_that_apply(checks: [(Reason, Bool)]) -> List<Reason> {
 // ## What it shows
 
 pub fn Model.is_working(self, day: Int) -> Bool {
-  @week.has(day.floor_mod(7)) and @holidays.all(((first, last)) => day < first or day > last)
+  week = @weeks_gone.get(day) else @week
+  week.has(day.floor_mod(7)) and @holidays.all(((first, last)) => day < first or day > last)
 }
 
 pub fn Model.day_after(self, working_days: Int) -> Int? {
@@ -284,6 +286,14 @@ pub fn Model.write_down(edit self, line: Line) -> List<Reason> {
   @carpets[carpet].has_begun = true
   @looms[job.loom].changes += 1
   []
+}
+
+pub fn Model.set_week(edit self, week: [Int]) {
+  for day in 0..@today {
+    if not @weeks_gone.has(day) { @weeks_gone[day] = copy @week }
+  }
+
+  @week = week
 }
 
 pub fn Model.rebuild(edit self, loom: Int, rebuilt: Loom) -> List<Reason> {

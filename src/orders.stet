@@ -45,6 +45,7 @@ pub spec fn has_same_setting(before: State, after: State) -> Bool {
   identical(after.looms, before.looms)
     and identical(after.entries, before.entries)
     and identical(after.week, before.week)
+    and identical(after.past_weeks, before.past_weeks)
     and identical(after.closures, before.closures)
 }
 

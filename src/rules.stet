@@ -20,6 +20,7 @@ pub State is saved_state.Stored {
       last_place,
       revisions,
       week,
+      past_weeks,
       closures,
     } = after
 
@@ -31,6 +32,7 @@ pub State is saved_state.Stored {
     leaves_desk_work = looms.all_changes(before.looms, (_, _, _) => false)
       and seats.all_changes(before.seats, (_, _, _) => false)
       and week == before.week
+      and past_weeks == before.past_weeks
       and closures.all_changes(before.closures, (_, _, _) => false)
       and customers.all_changes(before.customers, (_, _, _) => false)
       and orders.all_changes(before.orders, (_, was, now) => is_only_progress(was, now))

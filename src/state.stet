@@ -8,7 +8,7 @@ import server/private_rows { Private }
 import server/saved_state
 import server/store
 import ../share/measures { Rows, StartingPace, Width }
-import ./calendar { Calendar, Closure, Week, usual_week }
+import ./calendar { Calendar, Closure, PastWeek, Week, usual_week }
 import ./order { Customer, Order }
 import ./roles { Role }
 
@@ -63,6 +63,7 @@ pub type State {
   pub revisions: store.Table<Text, Int> = store.Table(),
 
   pub week: Week = usual_week,
+  pub past_weeks: List<PastWeek> = [],  // oldest first, and at most one for each day
   pub closures: store.Table<Text, Closure> = store.Table(),  // by id
 }
 
@@ -130,13 +131,15 @@ pub fn State.knots_in(self, entry: Entry) -> Size {
 }
 
 pub spec fn State.has_calendar(self, calendar: Calendar) -> Bool {
-  calendar.week == @week and calendar.closures == @closures.entries().map(row => row.1)
+  calendar.week == @week
+    and calendar.past_weeks == @past_weeks
+    and calendar.closures == @closures.entries().map(row => row.1)
 }
 
 pub fn State.calendar(self) -> Calendar {
   claim @has_calendar(result)
 
-  Calendar { week: @week, closures: @closures.all().values() }
+  Calendar { week: @week, past_weeks: @past_weeks, closures: @closures.all().values() }
 }
 
 pub const database = saved_state.Database<State>.new()

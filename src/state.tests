@@ -72,6 +72,8 @@ test "only the desk changes looms, orders and the calendar" {
   expect broken_by("wes", db => force(edit db, 2, Order { ..saved(2), is_canceled: true }))
     .contains("only the desk")
   expect broken_by("wes", db => db.week = [:monday]).contains("only the desk")
+  past = PastWeek { week: [:monday], changed_on: monday }
+  expect broken_by("wes", db => db.past_weeks.push(past)).contains("only the desk")
   expect broken_by("wes", db => db.seats.put("wes", "narrow")).contains("only the desk")
   holiday = Closure { reason: "A rest", first: monday, last: monday }
   expect broken_by("wes", db => db.closures.put("1", holiday)).contains("only the desk")

@@ -295,7 +295,7 @@ fn Season.set_week(edit self) {
   weeks: List<List<Int>> = [[0, 1, 2, 3, 4], [0, 1, 2, 3, 5, 6], [1, 3], [0, 1, 2, 3, 4, 5, 6]]
   (week, records) = (@one_of(weeks), @records())
   _ = @desk.send(Server.working_days.set_week(Edit.of(week_of(@model.week), week_of(week))))
-  @model.week = week
+  @model.set_week(week)
   expect @records() == records
 }
 

@@ -2,7 +2,7 @@
 import calls { Edit }
 import time { Date }
 import server/backend { Now, ServerZone, Staff, Tx }
-import ./calendar { Closure, Reason, Week, Weekday }
+import ./calendar { Closure, PastWeek, Reason, Week, Weekday }
 import ./plan { today_in }
 import ./state { State }
 
@@ -39,13 +39,23 @@ export mutation set_week(
   change: Edit<Week>,
 ) -> Week {
   // Paces are measured on the days that have gone, so each of those stays what it was.
+  spec first_day = today_in(zone, now)
   claim every day: Date {
-    if day < today_in(zone, now) {
+    if day < first_day {
       db.calendar().is_working(day) == (old db).calendar().is_working(day)
     }
   }
 
-  chosen = change.over(db.week)
+  // The rest go by the new week, unless the clock has been set back since the last change.
+  claim if succeeds and (old db).past_weeks.all(past => past.changed_on <= first_day) {
+    every day: Date { day < first_day or db.calendar().week_on(day) == result }
+  }
+
+  (chosen, today) = (change.over(db.week), today_in(zone, now))
+  if db.past_weeks.all(past => past.changed_on < today) {
+    db.past_weeks.push(PastWeek { week: db.week, changed_on: today })
+  }
+
   db.week = Weekday.all.filter(weekday => chosen.has(weekday))
   db.week
 }

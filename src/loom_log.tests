@@ -69,6 +69,24 @@ test "a weaver is asked about a figure that looks too large, and can correct one
   })
 }
 
+test "a correction that looks too large is asked about too" {
+  play(() => {
+    (_, wes) = weaving()
+    wes.send(logging(101, march(1), 10))
+    tab = own_loom(wes)
+    tab.click("Correct Heriz, Today")
+    tab.type("The right number of rows", "110")
+    tab.click("Save")
+    expect tab.is_visible("110 rows in one day?")
+    tab.press("escape")
+    expect tab.texts(css(".amount strong")) == ["10 rows"]
+    expect tab.value("The right number of rows") == "110"
+    tab.click("Save")
+    tab.click("Yes, log them")
+    expect tab.texts(css(".amount strong")) == ["110 rows"] and tab.count(css("dialog")) == 0
+  })
+}
+
 test "finishing a carpet brings up the next, and beginning that closes the first one's log" {
   play(() => {
     tab = own_loom(weaving().1)

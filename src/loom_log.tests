@@ -87,6 +87,34 @@ test "a correction that looks too large is asked about too" {
   })
 }
 
+// Heriz has 120 rows, and 20 of them are a day's work.
+test "however a figure is entered, it's saved unasked just if it's at most three days' work" {
+  play(() => {
+    (shop, wes) = weaving()
+    wait(24h)
+    wes.send(logging(101, march(1), 10))
+    (tab, rows) = (own_loom(wes), each(60, 61, 110, 121))
+    match each("new", "replaced", "corrected") {
+      "new" => log_rows(tab, "{rows}")
+      "replaced" => {
+        tab.type("Day", "Yesterday")
+        log_rows(tab, "{rows}", button: "Replace rows")
+      }
+      else => {
+        tab.click("Correct Heriz, Yesterday")
+        tab.type("The right number of rows", "{rows}")
+        tab.click("Save")
+      }
+    }
+
+    lines = wes.send(Server.loom_log.one(shop.walnut)).lines
+    expect lines.any(line => line.logged.rows == rows) == (rows <= 60)
+
+    // One that doesn't fit the carpet is refused, with no question first.
+    expect tab.is_visible("{rows} rows in one day?") == (60 < rows <= 120)
+  })
+}
+
 test "finishing a carpet brings up the next, and beginning that closes the first one's log" {
   play(() => {
     tab = own_loom(weaving().1)

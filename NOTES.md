@@ -54,6 +54,7 @@ The log:
 - Rows can be logged or corrected for today and the 13 days before, even a day off, but not for a
   day before the carpet joined the queue. Nor can a carpet be given a day before the last one that
   its loom logged for an earlier carpet. The two may share that day.
+- A weaver is asked to confirm a figure, or a correction, that's over three times the loom's pace.
 - A correction can reopen a finished carpet, unless the next one has begun.
 
 Orders and looms:

@@ -11,7 +11,16 @@ import ./progress
 import ./progress { LoomStatus }
 import ./state { State }
 
-pub data LogLine { logged: Logged, name: Text, knots: Int, weaver: Text, may_correct: Bool }
+pub data LogLine {
+  logged: Logged,
+  name: Text,
+  knots_per_row: Int,
+  rows_left: Int,  // in the whole carpet
+  knots: Int,
+  weaver: Text,
+  may_correct: Bool,
+}
+
 pub data DayTotal { day: Date, knots: Int, is_working: Bool }
 
 // What a weaver needs to know about the front of the queue, beyond its progress.
@@ -62,6 +71,8 @@ fn lines_since(db: State, user: User, loom_id: Str, first_day: Date) -> List<Log
     lines.push(LogLine {
       logged: Logged { number, day, rows: entry.rows },
       name: order.design.name,
+      knots_per_row: order.carpet.knots_per_row,
+      rows_left: order.carpet.rows - order.rows_done,
       knots: db.knots_in(entry),
       weaver: account.name_of(db, entry.weaver_id),
       may_correct: is_mine and logbook.can_change(db, order),

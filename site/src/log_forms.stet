@@ -43,10 +43,7 @@ view RowsForm(order: Progress, logged: Logged, loom: LoomStatus) {
     }
 
     knots = rows * order.carpet.knots_per_row
-    if rows <= room and knots > 3 * loom.pace and not await confirm_large(rows, knots) {
-      return false
-    }
-
+    if not await is_meant(rows, knots, room, loom.pace) { return false }
     await Server.logbook.log(@decision.seen, rows)
     news = if rows == room {
       "{name} is finished!"
@@ -79,8 +76,10 @@ view RowsForm(order: Progress, logged: Logged, loom: LoomStatus) {
   </form>
 }
 
-// An extra digit would speed up every estimate on the loom.
-fn confirm_large(rows: Int, knots: Int) -> Bool {
+// An extra digit would speed up every estimate on the loom, so call this before saving any figure.
+// The server refuses one that's over `room`.
+fn is_meant(rows: Int, knots: Int, room: Int, pace: Int) -> Bool {
+  if rows > room or knots <= 3 * pace { return true }
   await dialog.confirm(
     "{words.rows(rows)} in one day?",
     detail: "That's {words.knots(knots)}, which is over three times this loom's pace.",
@@ -88,20 +87,27 @@ fn confirm_large(rows: Int, knots: Int) -> Bool {
   )
 }
 
-pub view LogLines(lines: [LogLine], today: Date) {
+pub view LogLines(lines: [LogLine], today: Date, pace: Int) {
   if lines.is_empty() {
     <p class="empty">"No rows have been logged in the last two weeks."</p>
   }
   <ul class="list log-lines">
     for line in lines key (line.logged.day.day_number(), line.logged.number) {
-      <LogRow line={line} day={words.recent_day(line.logged.day, today)}/>
+      <LogRow line={line} day={words.recent_day(line.logged.day, today)} pace={pace}/>
     }
   </ul>
 }
 
-view LogRow(line: LogLine, day: Str) {
+view LogRow(line: LogLine, day: Str, pace: Int) {
   live decision = calls.deciding_on(line.logged)
   var is_correcting = false
+
+  fn correct(rows: DaysRows) {
+    room = line.rows_left + line.logged.rows
+    if not await is_meant(rows, rows * line.knots_per_row, room, pace) { return }
+    await Server.logbook.log(@decision.seen, rows)
+    @is_correcting = false
+  }
 
   <li>
     <div><strong>{day}</strong><small>"{line.name} · {line.weaver}"</small></div>
@@ -120,12 +126,7 @@ view LogRow(line: LogLine, day: Str) {
     if @is_correcting {
       <dialog.Dialog aria-label="Correct the log" on.close={@is_correcting = false}>
         <h2>"{day}: {line.name}"</h2>
-        <form
-          on.submit={
-            await Server.logbook.log(@decision.seen, form)
-            @is_correcting = false
-          }
-        >
+        <form on.submit={await correct(form)}>
           <Field
             label="The right number of rows"
             hint="It's logged as {words.rows(line.logged.rows)}. Enter 0 to take the day out."

@@ -29,7 +29,7 @@ view LoomScreen(id: Text) at "/looms/{id}" in Shell {
       <p class="muted pace">{how_pace_is_known(@loom)}</p>
     </section>
     <section>
-      <h2>"The last two weeks"</h2><LogLines lines={@page.lines} today={@page.today}/>
+      <h2>"The last two weeks"</h2><LogLines lines={@page.lines} today={@page.today} pace={@loom.pace}/>
     </section>
   </div>
   if not @loom.queue.is_empty() {

@@ -130,6 +130,19 @@ test "finishing a carpet brings up the next, and beginning that closes the first
   })
 }
 
+test "a form that's left open overnight is on today again" {
+  play(() => {
+    (_, wes) = weaving()
+    wait(48h + 14h + 55m)
+    tab = own_loom(wes)
+    tab.type("Day", "Yesterday")
+    log_rows(tab, "15")
+    wait(20m)
+    log_rows(tab, "20")
+    expect tab.texts(css(".log-lines strong")) == ["Today", "20 rows", "Tue, Mar 2", "15 rows"]
+  })
+}
+
 test "a day's rows are logged once, whatever the network does" {
   play(() => {
     tab = own_loom(weaving().1)

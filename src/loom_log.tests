@@ -130,16 +130,16 @@ test "finishing a carpet brings up the next, and beginning that closes the first
   })
 }
 
-test "a form that's left open overnight is on today again" {
+test "the day that's chosen lasts until midnight, and then the form is on today again" {
   play(() => {
-    (_, wes) = weaving()
-    wait(48h + 14h + 55m)
-    tab = own_loom(wes)
-    tab.type("Day", "Yesterday")
-    log_rows(tab, "15")
-    wait(20m)
+    (shop, wes) = weaving()
+    wait(48h + 14h + 45m)
+    (tab, choice, is_next_day) = (own_loom(wes), each(0..3), each(false, true))
+    tab.type("Day", tab.texts(css("option"))[choice])
+    wait(if is_next_day { 26m } else { 11m })
     log_rows(tab, "20")
-    expect tab.texts(css(".log-lines strong")) == ["Today", "20 rows", "Tue, Mar 2", "15 rows"]
+    lines = wes.send(Server.loom_log.one(shop.walnut)).lines
+    expect lines.map(line => line.logged.day) == [march(if is_next_day { 4 } else { 3 - choice })]
   })
 }
 

@@ -55,7 +55,8 @@ view OnTheLoom(order: Progress, current: Current, page: LoomLog) {
       if not current.notes.is_blank() { <p class="notes">{current.notes}</p> }
     </div>
     if page.is_mine {
-      <LogForm key={order.number} order={order} days={current.days_to_log} page={page}/>
+      // Its choice of day counts back from today, so it starts over at midnight.
+      <LogForm key={(order.number, page.today.day_number())} order={order} days={current.days_to_log} page={page}/>
     }
   </article>
 }

@@ -34,6 +34,19 @@ test "today is the workshop's own date, and not the date in UTC" with scenarios 
   })
 }
 
+test "today's rows aren't expected again once the zone has been set back a day" with scenarios {
+  play(() => {
+    (_, wes) = weaving()
+    wait(48h)
+    for day in 2..=3 { wes.send(logging(101, march(day), 20)) }
+    start(["TZ=HST10"])
+
+    // The 42,000 knots that are left take six days at 8,000.
+    overview = wes.send(Server.board.overview())
+    expect (overview.today, overview.looms[0].working_days) == (march(2), 6)
+  })
+}
+
 test "a board that's left open overnight moves on to the new day" with scenarios, test_tabs {
   play(() => {
     (shop, _) = weaving()

@@ -56,6 +56,11 @@ pub fn Plan.new(db: State, loom_id: Str, loom: Loom, today: Date) -> Plan {
   proved require db.looms.row(loom_id) == loom
   claim result.is_of(db, loom_id, today)
 
+  // No day's work is both in the log and still expected.
+  claim if result.workload.has_today {
+    every woven in result.log { woven.day != today }
+  }
+
   (queue, calendar) = (db.queue(loom_id), db.calendar())
   log = latest_log.of_loom(db, loom_id)
   measured = pace.measure(log, calendar)

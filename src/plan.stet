@@ -44,7 +44,7 @@ pub spec fn Plan.has_its_workload(self) -> Bool {
   }
 
   @workload.pace == own_pace
-    and @workload.has_today == (@calendar.is_working(@today) and @log.last()?.day != @today)
+    and @workload.has_today == (@calendar.is_working(@today) and @log.all(woven => woven.day != @today))
     and @workload.jobs.size == @queue.size
     and every i in 0..@queue.size {
       (job, order) = (@workload.jobs[i], @queue[i].1)
@@ -67,7 +67,7 @@ pub fn Plan.new(db: State, loom_id: Str, loom: Loom, today: Date) -> Plan {
   workload = Workload {
     jobs: queue.map(((_, order)) => job_for(order, today)),
     pace: measured?.pace else loom.starting_pace,
-    has_today: calendar.is_working(today) and log.last()?.day != today,
+    has_today: calendar.is_working(today) and log.all(woven => woven.day != today),
   }
 
   Plan { loom_id, loom, queue, workload, log, measured, calendar, today }

@@ -44,7 +44,8 @@ pub spec fn Plan.has_its_workload(self) -> Bool {
   }
 
   @workload.pace == own_pace
-    and @workload.has_today == (@calendar.is_working(@today) and @log.all(woven => woven.day != @today))
+    and @workload.has_today
+      == (@calendar.is_working(@today) and @log.all(woven => woven.day != @today))
     and @workload.jobs.size == @queue.size
     and every i in 0..@queue.size {
       (job, order) = (@workload.jobs[i], @queue[i].1)

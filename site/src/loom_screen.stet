@@ -29,7 +29,8 @@ view LoomScreen(id: Text) at "/looms/{id}" in Shell {
       <p class="muted pace">{how_pace_is_known(@loom)}</p>
     </section>
     <section>
-      <h2>"The last two weeks"</h2><LogLines lines={@page.lines} today={@page.today} pace={@loom.pace}/>
+      <h2>"The last two weeks"</h2>
+      <LogLines lines={@page.lines} today={@page.today} pace={@loom.pace}/>
     </section>
   </div>
   if not @loom.queue.is_empty() {
@@ -56,7 +57,12 @@ view OnTheLoom(order: Progress, current: Current, page: LoomLog) {
     </div>
     if page.is_mine {
       // Its choice of day counts back from today, so it starts over at midnight.
-      <LogForm key={(order.number, page.today.day_number())} order={order} days={current.days_to_log} page={page}/>
+      <LogForm
+        key={(order.number, page.today.day_number())}
+        order={order}
+        days={current.days_to_log}
+        page={page}
+      />
     }
   </article>
 }

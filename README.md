@@ -39,11 +39,11 @@ Open http://127.0.0.1:8081 and sign in with those, as the owner. Add looms under
 **Of what the desk and the weavers do** (src/orders.stet, src/logbook.stet and src/undisturbed.stet). Each is about today's mutation, so a new one needs its own claims:
 - Placing an order changes no other carpet's date or promise, on any loom, and the order gets the date that was estimated. So does moving one, except that the carpets behind it on its old loom may finish sooner.
 - An order is accepted just when its estimate still stands, in both its queue's revision and its date, and the promise is from that date to three years after.
-- A changed promise is no earlier than the carpet's date. Moving, canceling or editing an order leaves its promise alone.
+- A changed promise is the day that was typed, and no earlier than the carpet's date. Moving, canceling, editing or logging an order leaves its promise alone, and editing or logging leaves its place in the queue alone too.
 - A move needs an estimate that still stands, and never makes a carpet both late and later than it was. One that keeps a waiting carpet's promise is accepted.
 - Logging is for one of the last 14 days, and replaces just the figure that the weaver saw. A new line is never for a day before the loom's last one on another carpet. Canceling is refused if the carpet's rows aren't those that the desk saw.
 
-**Of customers** (src/privacy.stet): who a customer is makes no difference to any of a weaver's four queries, or to logging rows, even in a refusal. Placing or editing an order copies nothing from the customer's fields into what weavers read. The compiler also checks that only one function can read a saved customer, and that only three exports call it.
+**Of customers** (src/privacy.stet): who a customer is makes no difference to any of a weaver's four queries, or to logging rows, even in a refusal. Placing or editing an order saves the carpet's name and notes just as they were typed, with nothing from the customer's fields. The compiler also checks that only one function can read a saved customer, and that only three exports call it.
 
 **Where the proofs stop.** They're about calls that return, and say nothing of a panic or of timing. They take the store's word for its tables, and the server's for who is calling and what day it is. They end at the server's reply, and don't cover the page. A forecast is no better than the log behind it.
 

@@ -44,6 +44,13 @@ export mutation log(
       )
   }
 
+  // The rules let the desk change anything in an order, and someone at the desk may weave too.
+  claim if succeeds {
+    (old db).orders.row(seen.value.number) is some(was)
+      and db.orders.row(seen.value.number) is some(after)
+      and after == Order { ..was, rows_done: after.rows_done, has_begun: after.has_begun }
+  }
+
   // A new line never puts a carpet on the loom while an earlier one was still being woven.
   claim if succeeds and seen.value.rows == 0 and rows > 0 {
     every key: EntryKey {

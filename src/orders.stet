@@ -128,20 +128,31 @@ fn check_promise(promised: Date, finish: Date) {
   }
 }
 
+// That's what the desk typed. A claim about a mutation's result alone would allow any other value.
+spec fn is_typed<T: Owned + Copy + Equal>(change: Edit<T>, value: T) -> Bool {
+  every saved: T {
+    if change.over(saved) returns typed { typed == value }
+  }
+}
+
 export mutation update(
   staff: Staff,
   edit db: State,
   number: Int,
   change: Edit<Commission>,
 ) -> Commission {
-  // This is no way round the checks on a promise.
+  // It changes just that order's design, so it's no way round the checks on a promise or a move.
   claim if succeeds {
     db.orders.differs_only_at((old db).orders, number)
-      and db.orders.row(number)?.promised == (old db).orders.row(number)?.promised
+      and (old db).orders.row(number) is some(was)
+      and db.orders.row(number) is some(edited)
+      and edited == Order { ..was, design: edited.design }
   }
 
   claim if succeeds {
-    db.orders.row(number) is some(edited) and has_design(edited, result)
+    is_typed(change, result)
+      and db.orders.row(number) is some(edited)
+      and has_design(edited, result)
   }
 
   user = User.of_staff(staff)
@@ -170,7 +181,8 @@ export mutation set_promise(
   }
 
   claim if succeeds {
-    (old db).orders.row(number) is some(was)
+    is_typed(change, result)
+      and (old db).orders.row(number) is some(was)
       and db.orders.row(number) == Order { ..was, promised: result }
       and db.orders.differs_only_at((old db).orders, number)
   }

@@ -7,6 +7,9 @@
   desk is shown the new one, and presses again.
 - **Where does a loom's speed come from?** The brief doesn't say. The desk gives a starting pace,
   and the weavers' log takes over from it (see "Estimates").
+- **Has weaving begun if no rows have been logged yet?** The server says no. So the carpet at the
+  front of a queue can be moved while it's being woven, and its weaver then can't log it. The desk
+  is warned to check the loom first. Weavers could instead press Begin, or such a move be refused.
 - **Has weaving begun if the only rows were logged by mistake?** We say yes, which is the safer
   answer. Taking the rows back doesn't free the carpet to move.
 

@@ -20,7 +20,7 @@ Open http://127.0.0.1:8081 and sign in with those, as the owner. Add looms under
 
 **Of every mutation,** even one that's added later. These are checked again on every write (src/rules.stet):
 - No unfinished carpet is put on a loom narrower than itself, and no loom is narrowed under one.
-- A carpet never changes its loom or its place once weaving has begun.
+- A carpet never changes its loom or its place once rows have been logged for it. Weaving that hasn't been logged yet doesn't stop a move.
 - Only someone who has been given a loom changes its log or its carpets' progress.
 - A line of the log names whoever last logged it. It's filed under its own carpet and that carpet's loom, and not for a day before the carpet joined the queue.
 - A carpet's progress is the sum of its log. It can't change while one ahead is unfinished, or once one behind has begun.

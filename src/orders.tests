@@ -137,6 +137,16 @@ test "a carpet that has begun can't move, even if its rows are taken back" {
   })
 }
 
+test "the desk is told to check the loom before moving the carpet at the front of its queue" {
+  play(() => {
+    (shop, wes) = weaving()
+    (tab, warning) = (shop.desk.open_tab("/orders/102/move"), "Check Walnut before you move it.")
+    expect not tab.has_text(css("main"), warning)
+    wes.send(logging(101, march(1), 120))
+    expect becomes_true(15s, () => tab.has_text(css("main"), warning))
+  })
+}
+
 test "if a carpet is moved just as its first row is logged, only one of those happens" {
   play(() => {
     (shop, wes) = weaving()

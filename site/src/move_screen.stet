@@ -29,6 +29,12 @@ view MoveScreen(number: Int) at "/orders/{number}/move" in Shell {
     <a class="button" href="/orders/{number}">"Back to the order"</a>
   </header>
   if @order.stage is :waiting {
+    // Rows are logged after they're woven, so the server can't know.
+    if @page.carpets_ahead == 0 {
+      <p class="alert">
+        "Nothing is ahead of this carpet, so weaving may have begun and not been logged yet. Check {@page.loom_name} before you move it."
+      </p>
+    }
     <OfferList
       choices={@choices}
       empty="No other loom can take this carpet."

@@ -38,7 +38,7 @@ pub data LoomLog {
 
 export query one(user: User, db: State, now: Now, zone: ServerZone, id: Text) -> LoomLog {
   today = today_in(zone, now)
-  first_day = today.plus_days(-days_to_correct) else today
+  first_day = today.plus_days(-days_to_correct) else panic("the calendar goes back that far")
   loom_plan = Plan(db, id, access.loom(db, user, id), today)
   lines = lines_since(db, user, id, first_day)
   LoomLog {

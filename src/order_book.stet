@@ -21,9 +21,10 @@ export query list(staff: Staff, db: State, now: Now, zone: ServerZone) -> List<B
   for id, loom in access.looms(db, user) {
     queue = progress.of_queue(Plan(db, id, loom, today))
     for (number, order) in access.orders_on(db, user, id) {
+      customer = access.customer(db, user, number) else panic("every order has a customer")
       rows.push(BookRow {
         order: progress_of(db, queue, number, order),
-        customer: access.customer(db, user, number)?.name else "",
+        customer: customer.name,
         loom: loom.name,
         knots: order.carpet.knots(),
       })

@@ -1,17 +1,33 @@
 # Notes
 
 ## Open questions
+- **Should the desk be able to overrule a loom's pace?** The brief doesn't say where a speed comes
+  from. The desk gives a starting pace, and after three logged days only the log counts (see
+  "Estimates"). That can go wrong in both directions, and the desk can't put it right:
+  - A short day counts as a whole one. After three small mats, an 8,000-knot loom is taken to tie
+    500 a day, so it's ruled out for a large carpet until other work has raised its pace. The day
+    on which a loom runs out of work could instead be left out.
+  - Rows that are logged in a lump count as one day's, if they're a carpet's first or follow a pause
+    of over five working days. A weaver who logs every seventh day gets seven times their pace, and
+    the desk promises by that. A long pause could instead count as five days.
+- **Should a loom that has stopped be offered as the soonest?** It is, at its old pace. The offer
+  says if it has no weaver, but only the board says that it has logged nothing for weeks.
+- **Should the desk be able to mend a closed log?** Nobody can. If a slip finishes a carpet, and a
+  row is then logged on the next, the first stays finished even if that row is taken back. A
+  canceled carpet's figures are fixed too, and still count toward the pace.
 - **May a new order slip in ahead of others that have time to spare?** We read "without disturbing
   earlier promises" as no. It always joins the back of a queue, so no earlier carpet finishes later.
 - **Does logging rows count as changing a queue?** We say yes, since it changes the estimate. The
   desk is shown the new one, and presses again.
-- **Where does a loom's speed come from?** The brief doesn't say. The desk gives a starting pace,
-  and the weavers' log takes over from it (see "Estimates").
 - **Has weaving begun if no rows have been logged yet?** The server says no. So the carpet at the
   front of a queue can be moved while it's being woven, and its weaver then can't log it. The desk
   is warned to check the loom first. Weavers could instead press Begin, or such a move be refused.
 - **Has weaving begun if the only rows were logged by mistake?** We say yes, which is the safer
   answer. Taking the rows back doesn't free the carpet to move.
+- **May two people have the same name?** They may, and the log shows names alone. So a weaver who
+  takes another's name makes their own lines look like that person's. The desk could set all names.
+- **Should a board on the wall stay signed in?** A sign-in ends after 30 days, however much it's
+  used. It could last until it has been idle that long, but so could a lost phone's.
 
 ## Rules that always hold
 Who may do what:

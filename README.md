@@ -31,7 +31,7 @@ Open http://127.0.0.1:8081 and sign in with those, as the owner. Add looms under
 
 **Of the dates** (src/plan.stet and the files that it imports):
 - A loom's forecast is made from just its own open orders, in order, and the knots of its own last ten logged days, on the saved calendar.
-- Its pace is exactly the one that NOTES.md gives. A carpet's days are the fewest that cover its knots and those ahead of it, and its date is exactly that many working days after today.
+- Its pace is exactly the one that NOTES.md gives, and today's work isn't expected again if today is one of those ten days. A carpet's days are the fewest that cover its knots and those ahead of it, and its date is exactly that many working days after today.
 - A new working week counts from today, and turns no earlier day into a working day or a day off.
 - The board is sent those dates for every unfinished carpet, which is marked late just when it will miss its promise or is too far off to date.
 - The desk is offered just the looms that are open, wide enough and within 2,500 working days, each with those days and that date. They're soonest first, and the narrower first in a tie. The same goes for a move, without the carpet's own loom.
@@ -41,7 +41,7 @@ Open http://127.0.0.1:8081 and sign in with those, as the owner. Add looms under
 - An order is accepted just when its estimate still stands, in both its queue's revision and its date, and the promise is from that date to three years after.
 - A changed promise is the day that was typed, and no earlier than the carpet's date. Moving, canceling, editing or logging an order leaves its promise alone, and editing or logging leaves its place in the queue alone too.
 - A move needs an estimate that still stands, and never makes a carpet both late and later than it was. One that keeps a waiting carpet's promise is accepted.
-- Logging is for one of the last 14 days, and replaces just the figure that the weaver saw. A new line is never for a day before the loom's last one on another carpet. Canceling is refused if the carpet's rows aren't those that the desk saw.
+- Logging is for one of the last 14 days, and replaces just the figure that the weaver saw. A new line is never for a day before the loom's last one on another carpet, leaving aside any that a wrong clock dated after today. Canceling is refused if the carpet's rows aren't those that the desk saw.
 
 **Of customers** (src/privacy.stet): who a customer is makes no difference to any of a weaver's four queries, or to logging rows, even in a refusal. Placing or editing an order saves the carpet's name and notes just as they were typed, with nothing from the customer's fields. The compiler also checks that only one function can read a saved customer, and that only three exports call it.
 

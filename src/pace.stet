@@ -30,7 +30,7 @@ pub spec fn pause_counted(earlier: WovenDay, later: WovenDay, calendar: Calendar
 pub fn measure(log: [WovenDay], calendar: Calendar) -> Measured? {
   claim (result is none) == (log.size < 3)
 
-  // A loom is never taken to be faster than its log shows, which would lead to rash promises.
+  // The pace is at most an average logged day, which is too fast if a line holds many days' rows.
   claim if result is some(it) {
     it.pace == 1 or it.pace * log.size <= log.sum(day => day.knots)
   }
@@ -39,7 +39,7 @@ pub fn measure(log: [WovenDay], calendar: Calendar) -> Measured? {
     it.days == days_spent(log, calendar) and it.pace == max(1, log.sum(day => day.knots) / it.days)
   }
 
-  // Nor is it taken to be so slow that it turns work away: at worst, it wove one day in six.
+  // At worst, it's taken to have woven one day in six. A few short days can still make it slow.
   claim if result is some(it) { it.days < 6 * log.size }
 
   if log.size < fewest_days { return none }

@@ -206,8 +206,15 @@ fn offer_on(db: State, loom_id: Str, loom: Loom, carpet: Carpet, today: Date) ->
   workload = loom_plan.workload
   working_days = workload.days_for_new(carpet.knots())
   finish = loom_plan.day_after(working_days) else fail Obstacle.too_far_off
+  estimate = Estimate { loom_id, revision: db.revision(loom_id), carpet, finish }
+  padded = working_days + days_to_spare(working_days)
+  later = loom_plan.day_after(padded)
+
+  // Without these two steps, proving `is_true_offer` takes a long search.
+  prove stands(db, estimate, today)
+  proof calendar.sooner_is_no_later(loom_plan.calendar, today, working_days, finish, padded, later)
   Offer {
-    estimate: Estimate { loom_id, revision: db.revision(loom_id), carpet, finish },
+    estimate,
     loom_name: loom.name,
     loom_width: loom.width,
     has_weavers: not account.weavers_of(db, loom_id).is_empty(),
@@ -216,7 +223,7 @@ fn offer_on(db: State, loom_id: Str, loom: Loom, carpet: Carpet, today: Date) ->
     knots_ahead: workload.knots_left(),
     days_waiting: workload.days_for_new(0),
     working_days,
-    suggested_promise: loom_plan.day_after(working_days + days_to_spare(working_days)) else finish,
+    suggested_promise: later else finish,
   }
 }
 

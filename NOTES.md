@@ -1,33 +1,9 @@
 # Notes
 
 ## Open questions
-- **Should the desk be able to overrule a loom's pace?** The brief doesn't say where a speed comes
-  from. The desk gives a starting pace, and after three logged days only the log counts (see
-  "Estimates"). That can go wrong in both directions, and the desk can't put it right:
-  - A short day counts as a whole one. After three small mats, an 8,000-knot loom is taken to tie
-    500 a day, so it's ruled out for a large carpet until other work has raised its pace. The day
-    on which a loom runs out of work could instead be left out.
-  - Rows that are logged in a lump count as one day's, if they're a carpet's first or follow a pause
-    of over five working days. A weaver who logs every seventh day gets seven times their pace, and
-    the desk promises by that. A long pause could instead count as five days.
-- **Should a loom that has stopped be offered as the soonest?** It is, at its old pace. The offer
-  says if it has no weaver, but only the board says that it has logged nothing for weeks.
 - **Should the desk be able to mend a closed log?** Nobody can. If a slip finishes a carpet, and a
   row is then logged on the next, the first stays finished even if that row is taken back. A
   canceled carpet's figures are fixed too, and still count toward the pace.
-- **May a new order slip in ahead of others that have time to spare?** We read "without disturbing
-  earlier promises" as no. It always joins the back of a queue, so no earlier carpet finishes later.
-- **Does logging rows count as changing a queue?** We say yes, since it changes the estimate. The
-  desk is shown the new one, and presses again.
-- **Has weaving begun if no rows have been logged yet?** The server says no. So the carpet at the
-  front of a queue can be moved while it's being woven, and its weaver then can't log it. The desk
-  is warned to check the loom first. Weavers could instead press Begin, or such a move be refused.
-- **Has weaving begun if the only rows were logged by mistake?** We say yes, which is the safer
-  answer. Taking the rows back doesn't free the carpet to move.
-- **May two people have the same name?** They may, and the log shows names alone. So a weaver who
-  takes another's name makes their own lines look like that person's. The desk could set all names.
-- **Should a board on the wall stay signed in?** A sign-in ends after 30 days, however much it's
-  used. It could last until it has been idle that long, but so could a lost phone's.
 
 ## Rules that always hold
 Who may do what:
@@ -42,9 +18,15 @@ Who may do what:
 Carpets and queues:
 - A carpet never goes on a loom narrower than itself, and a loom is never made narrower than a
   carpet in its queue.
-- A carpet never moves once weaving has begun.
+- A carpet never moves once rows have been logged for it. Rows that were taken back still count as
+  weaving begun.
+- A carpet never moves from the front of its queue unless the desk confirms "I've checked that
+  weaving hasn't begun". That goes by the queue as it is when the move arrives.
 - A carpet only ever joins a queue at the back, in a place of its own, and its size never changes.
-- Placing or moving an order is refused if that queue changed after the estimate was shown.
+  A new order never slips in ahead of others, even if they have time to spare.
+- Placing or moving an order is refused if that queue changed after the estimate was shown. Logging
+  rows changes a queue.
+- A loom's dates go by its fixed pace if it has one, and only the desk or the owner can change that.
 - Placing or moving an order makes no other carpet finish later.
 - Nobody is promised a day that's earlier than the estimate, and an order's first promise stays on
   record.
@@ -59,13 +41,22 @@ Estimates:
 - A loom's pace is the desk's starting pace until it has logged three days. Then it's the knots of
   its last ten logged days, divided by those days and any working days skipped in mid-carpet. A
   pause of over five working days is a break, and isn't counted.
+- The desk can overrule both by fixing a loom's pace, within the starting pace's limits, until it
+  hands the pace back to the log. A fixed pace is marked "set by the desk" wherever it's shown, and
+  the loom's screen also shows what the log measures, if anything.
 - Working days are counted from tomorrow. Until a loom logs today's rows, it's expected to do a
   day's work today on the carpets that it had yesterday, so dates don't slip every morning.
 - No time is allowed for warping a loom or finishing a carpet. Instead, the suggested promise is the
   estimate plus a tenth, and at least two working days.
-- An estimate also goes out of date if its finishing day changes, as it can at midnight.
+- An estimate also goes out of date if its finishing day changes, as it can at midnight, or when a
+  pace is fixed or handed back.
 - Nothing is projected, or placed, more than 2,500 working days ahead.
 - Of two looms that finish on the same day, the narrower comes first, to keep wide looms free.
+- An offer has the same warning as its loom has on the board: "No weaver", or else "Nothing logged
+  for…", which counts the working days up to yesterday on which it had a carpet and logged nothing.
+- A loom is stopped if that count is over five, or if it has no weaver. For new orders and moves,
+  stopped looms are listed after the others, and are never "Soonest". They keep their dates, and can
+  still be chosen.
 
 The log:
 - A weaver has one loom, and a loom may have several weavers. They share one figure for each carpet
@@ -77,6 +68,7 @@ The log:
 - A correction can reopen a finished carpet, unless the next one has begun.
 
 Orders and looms:
+- The desk confirms each move from the front afresh, and only for the loom that it was asked about.
 - A move is refused if the carpet would then miss its promise and finish later than it does now.
 - A promise that's over three years after the estimate is refused as a mistyped year.
 - A carpet can be canceled even after weaving has begun. Its rows still count toward the pace.
@@ -84,7 +76,8 @@ Orders and looms:
 - A closed loom leaves the board once its queue is empty. No two looms share a name.
 - A holiday lasts up to a year, and can be added until 30 days after it ends.
 - Someone who is disabled gives up their loom.
-- A sign-in lasts 30 days.
+- Two people may share a name.
+- A sign-in ends after 30 days, however much it's used, and on a wall board too.
 - The workshop starts with a week of Monday to Friday. A new week counts from the day it's saved,
   and the days before keep the week that they had.
 - "Today" is the date in the server's zone.

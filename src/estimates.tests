@@ -1,6 +1,7 @@
+import test_server { every_time }
 import test_tabs { BrowserTab, css }
 import server/scenarios { becomes_true, wait }
-import ./helpers { Workshop, carpet_of, open_workshop }
+import ./helpers { Workshop, carpet_of, open_with_weavers, open_workshop }
 import ./looms { add_loom }
 import ./main { play }
 
@@ -8,10 +9,14 @@ with scenarios, test_tabs
 
 fn estimate(shop: Workshop, width: Str, knots_per_row: Str, rows: Str) -> BrowserTab {
   tab = shop.desk.open_tab("/new-order")
+  type_size(tab, width, knots_per_row, rows)
+  tab
+}
+
+fn type_size(tab: BrowserTab, width: Str, knots_per_row: Str, rows: Str) {
   tab.type("Width in cm", width)
   tab.type("Knots per row", knots_per_row)
   tab.type("Number of rows", rows)
-  tab
 }
 
 fn fill_in(tab: BrowserTab, loom_name: Str) {
@@ -75,6 +80,34 @@ test "an order is placed once, whatever the network does" {
     expect becomes_true(45s, () => tab.is_visible("Order 101 is in Poplar's queue."))
     wait(45s)
     expect shop.offer(shop.poplar, carpet_of(1, 1, 1)).knots_ahead == 30_000
+  })
+}
+
+fn press_while_offered(tab: BrowserTab) {
+  for _ in 0..5 {
+    if tab.is_visible("Place order") { tab.click("Place order") }
+    wait(5s)
+  }
+}
+
+test "if every reply is lost, the form goes once its order is known, and a new one places another" {
+  play(() => {
+    (shop, _, _) = open_with_weavers()
+    tab = estimate(shop, "200", "400", "40")
+    fill_in(tab, "Walnut")
+    tab.set_network(:lost_reply(every_time))
+    tab.click("Place order")
+    wait(2m)
+    tab.set_network(:ok)
+    press_while_offered(tab)
+    expect shop.order_numbers() == [101]
+    expect tab.address() == "/orders/101" and tab.count(css("dialog")) == 0
+
+    tab.click("New order")
+    type_size(tab, "200", "400", "40")
+    fill_in(tab, "Walnut")
+    tab.click("Place order")
+    expect tab.address() == "/orders/102" and shop.order_numbers() == [101, 102]
   })
 }
 

@@ -7,6 +7,7 @@ import ./estimates { Offer }
 import ./logbook { Logged }
 import ./looms { add_loom }
 import ./order { DesignName }
+import ./order_book
 import ./orders { Commission }
 import ./people { invited }
 
@@ -18,6 +19,13 @@ pub fn open_workshop() -> Workshop {
   walnut = add_loom(desk, "Walnut", 300, 8_000)
   poplar = add_loom(desk, "Poplar", 150, 5_000)
   Workshop { desk, walnut, poplar }
+}
+
+// The same, with Wes weaving on Walnut and Yara on Poplar.
+pub fn open_with_weavers() -> (Workshop, TestClient, TestClient) {
+  shop = open_workshop()
+  (wes, yara) = (shop.weaver("wes", shop.walnut), shop.weaver("yara", shop.poplar))
+  (shop, wes, yara)
 }
 
 pub fn carpet_of(width: Width, knots_per_row: KnotsPerRow, rows: Rows) -> Carpet {
@@ -41,6 +49,10 @@ pub fn placing(offer: Offer, name: DesignName, promised: Date? = none) -> Export
 
 pub fn Workshop.place(self, loom_id: Str, name: DesignName, carpet: Carpet) -> ignorable Int {
   @desk.send(placing(@offer(loom_id, carpet), name))
+}
+
+pub fn Workshop.order_numbers(self) -> List<Int> {
+  @desk.send(Server.order_book.list()).map(row => row.order.number).sorted()
 }
 
 // Invites a weaver, and gives them a loom.

@@ -111,6 +111,48 @@ test "if every reply is lost, the form goes once its order is known, and a new o
   })
 }
 
+type Trouble = replies_lost | requests_lost | all_replies_lost | no_news_either | offline
+type NextTry = same_form | corrected_form | other_loom | other_size
+
+test "a form places one order and is then left, whatever was lost and however the desk tries again" {
+  set_time_limit(3m)
+  play(() => {
+    shop = open_workshop()
+    tab = estimate(shop, "100", "400", "40")
+    fill_in(tab, "Walnut")
+    match each(Trouble.all) {
+      :replies_lost => tab.set_network(:lost_reply(every_time))
+      :requests_lost => tab.set_network(:lost_request(every_time))
+      :all_replies_lost => tab.set_network(:lost_reply(every_time), only: "/_calls/")
+      :no_news_either => {
+        tab.set_network(:hold_streams)
+        tab.set_network(:lost_reply(every_time))
+      }
+      :offline => tab.set_network(:offline)
+    }
+
+    tab.click("Place order")
+    wait(2m)
+    tab.set_network(:ok)
+    wait(1m)
+    next_try = each(NextTry.all)
+    if tab.is_visible("Place order") {
+      match next_try {
+        :same_form => {}
+        :corrected_form => tab.type("Customer", "Mrs Lindqvist")
+        :other_loom | :other_size => {
+          tab.click("Cancel")
+          if next_try is :other_size { tab.type("Number of rows", "41") }
+          fill_in(tab, "Poplar")
+        }
+      }
+    }
+
+    press_while_offered(tab)
+    expect shop.order_numbers() == [101] and tab.address() == "/orders/101"
+  })
+}
+
 test "if the queue changes while the desk types, they're stopped and shown the new estimate" {
   play(() => {
     shop = open_workshop()

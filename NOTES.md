@@ -27,6 +27,7 @@ Carpets and queues:
 - Placing or moving an order is refused if that queue changed after the estimate was shown. Logging
   rows changes a queue.
 - A loom's dates go by its fixed pace if it has one, and only the desk or the owner can change that.
+- One filled-in form places at most one order, whichever looms it's tried on.
 - Placing or moving an order makes no other carpet finish later.
 - Nobody is promised a day that's earlier than the estimate, and an order's first promise stays on
   record.
@@ -68,6 +69,8 @@ The log:
 - A correction can reopen a finished carpet, unless the next one has begun.
 
 Orders and looms:
+- Once the page knows that its form has placed an order, it shows that order, even if the reply was
+  lost.
 - The desk confirms each move from the front afresh, and only for the loom that it was asked about.
 - A move is refused if the carpet would then miss its promise and finish later than it does now.
 - A promise that's over three years after the estimate is refused as a mistyped year.

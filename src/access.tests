@@ -4,7 +4,7 @@ import server/scenarios { TestClient, anonymous }
 import server/two_worlds
 import ./account { joined, signed_in }
 import ./calendar { march }
-import ./helpers { Workshop, carpet_of, commission_for, logging, open_workshop, placing }
+import ./helpers { Workshop, carpet_of, commission_for, logging, new_form, open_workshop, placing }
 import ./looms { add_loom }
 import ./main { play }
 import ./orders { Commission }
@@ -45,13 +45,15 @@ test "a weaver can't tell who a customer is" with scenarios {
     shop = open_workshop()
     (wes, offer) = (shop.weaver("wes", shop.walnut), shop.offer(shop.walnut, carpet_of(9, 9, 9)))
     yara = shop.weaver("yara", shop.poplar)
-    (seen, first) = (Seen.of(offer.estimate), commission_for("Heriz"))
+    (form_id, seen, first) = (new_form(), Seen.of(offer.estimate), commission_for("Heriz"))
     second = Commission { ..first, customer: "Mr Lindqvist", contact: "555 0199" }
     _ = worlds.secretly_either(
       owner: shop.desk,
       outsiders: [copy wes, copy yara, anonymous()],
-      () => shop.desk.post_call(Server.orders.place(seen, first, offer.suggested_promise)),
-      () => shop.desk.post_call(Server.orders.place(seen, second, offer.suggested_promise)),
+      () => shop.desk.post_call(Server.orders.place(form_id, seen, first, offer.suggested_promise)),
+      () => shop.desk.post_call(
+        Server.orders.place(form_id, seen, second, offer.suggested_promise)
+      ),
     )
     expect wes.send(Server.order_book.one(101)).commission is none
 
@@ -61,6 +63,8 @@ test "a weaver can't tell who a customer is" with scenarios {
       expect wes.send(logging(101, march(day), rows, was: was)) fails _
     }
 
+    move = Server.orders.move_to(101, Seen.of(shop.offer(shop.poplar, carpet_of(9, 9, 9)).estimate))
+    for outsider in [copy wes, copy yara, anonymous()] { expect outsider.send(move) fails _ }
     wes.send(logging(101, march(1), 1))
   })
 }

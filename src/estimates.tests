@@ -108,10 +108,29 @@ test "if every reply is lost, the form goes once its order is known, and a new o
     fill_in(tab, "Walnut")
     tab.click("Place order")
     expect tab.address() == "/orders/102" and shop.order_numbers() == [101, 102]
+    expect not tab.screen().contains("may not have been saved")
   })
 }
 
-type Trouble = replies_lost | requests_lost | all_replies_lost | no_news_either | offline
+test "while the page can't tell whether an order was saved, it says so, and a press adds no other" {
+  play(() => {
+    shop = open_workshop()
+    tab = estimate(shop, "200", "400", "40")
+    fill_in(tab, "Walnut")
+    tab.set_network(:lost_reply(every_time), only: "/_calls/orders/")
+    for _ in 0..4 {
+      tab.click("Place order")
+      wait(1m)
+    }
+
+    expect tab.has_text(css("dialog"), "This order may not have been saved.")
+    expect shop.order_numbers() == [101]
+    tab.set_network(:ok)
+    expect becomes_true(1m, () => tab.address() == "/orders/101")
+  })
+}
+
+type Trouble = replies_lost | requests_lost | all_replies_lost | order_replies_lost | offline
 type NextTry = same_form | corrected_form | other_loom | other_size
 
 test "a form places one order and is then left, whatever was lost and however the desk tries again" {
@@ -124,10 +143,7 @@ test "a form places one order and is then left, whatever was lost and however th
       :replies_lost => tab.set_network(:lost_reply(every_time))
       :requests_lost => tab.set_network(:lost_request(every_time))
       :all_replies_lost => tab.set_network(:lost_reply(every_time), only: "/_calls/")
-      :no_news_either => {
-        tab.set_network(:hold_streams)
-        tab.set_network(:lost_reply(every_time))
-      }
+      :order_replies_lost => tab.set_network(:lost_reply(every_time), only: "/_calls/orders/")
       :offline => tab.set_network(:offline)
     }
 
@@ -150,6 +166,7 @@ test "a form places one order and is then left, whatever was lost and however th
 
     press_while_offered(tab)
     expect shop.order_numbers() == [101] and tab.address() == "/orders/101"
+    expect not tab.screen().contains("may not have been saved")
   })
 }
 

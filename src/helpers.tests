@@ -1,6 +1,7 @@
 // A small workshop for scenes, which start on Monday, March 1, 2027.
 import calls { ExportCall, Seen }
 import time { Date }
+import uuid
 import server/scenarios { TestClient }
 import ../share/measures { Carpet, KnotsPerRow, Rows, Width }
 import ./estimates { Offer }
@@ -41,10 +42,12 @@ pub fn commission_for(name: DesignName) -> Commission {
   Commission { name, notes: "", customer: "Mrs Okafor", contact: "555 0142" }
 }
 
-// The call that takes up an offer. The promise is the suggested one, unless another is given.
+pub fn new_form() -> Text { "{uuid.v4(Random.bytes(16))}" }
+
+// The call that takes up an offer, on a new form. The promise is the suggested one by default.
 pub fn placing(offer: Offer, name: DesignName, promised: Date? = none) -> ExportCall<Int> {
   day = promised else offer.suggested_promise
-  Server.orders.place(Seen.of(offer.estimate), commission_for(name), day)
+  Server.orders.place(new_form(), Seen.of(offer.estimate), commission_for(name), day)
 }
 
 pub fn Workshop.place(self, loom_id: Str, name: DesignName, carpet: Carpet) -> ignorable Int {

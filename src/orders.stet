@@ -50,11 +50,13 @@ pub spec fn has_same_setting(before: State, after: State) -> Bool {
 }
 
 // Puts the carpet that was estimated at the back of that loom's queue, and returns its number.
+// The page gives each form an id, since after a lost reply nothing else marks a press as a repeat.
 export mutation place(
   _: Staff,
   edit db: State,
   now: Now,
   zone: ServerZone,
+  form_id: Text,
   seen: Seen<Estimate>,
   commission: Commission,
   promised: Date,
@@ -68,10 +70,12 @@ export mutation place(
       and db.orders.differs_only_at((old db).orders, result)
   }
 
-  // It's accepted just when the estimate still stands, and the promise suits it.
+  // It's accepted just when the form is unused, the estimate still stands, and the promise suits
+  // it.
   spec day = today_in(zone, now)
   claim succeeds
-    == (estimates.stands(old db, seen.value, day)
+    == ((old db).forms.row(form_id) is none
+      and estimates.stands(old db, seen.value, day)
       and promised >= seen.value.finish
       and time.days_between(seen.value.finish, promised) <= 1_095)
 
@@ -84,6 +88,12 @@ export mutation place(
 
   claim if succeeds {
     db.orders.row(result) is some(placed) and has_design(placed, commission)
+  }
+
+  claim if succeeds { db.forms.row(form_id) == result }
+
+  if db.forms.get(form_id) is some(earlier) {
+    fail calls.invalid("This form has already placed order {earlier}.")
   }
 
   today = today_in(zone, now)
@@ -105,8 +115,18 @@ export mutation place(
 
   db.orders.insert(number, order)
   db.customers.insert(number, access.for_the_desk(commission.to_customer()))
+  db.forms.insert(form_id, number)
   db.date_estimates(loom_id)
   number
+}
+
+pub data Placed { number: Int, loom_name: Text }
+
+// The order that this form has placed, if any.
+export query placed_by(staff: Staff, db: State, form_id: Text) -> Placed? {
+  (user, number) = (User.of_staff(staff), try db.forms.get(form_id))
+  loom_id = access.order(db, user, number).loom_id
+  Placed { number, loom_name: access.loom(db, user, loom_id).name }
 }
 
 // A promise that's later than this is a mistyped year, and would squash the board's timeline.

@@ -3,7 +3,7 @@ import tasks
 import test_tabs { css }
 import server/scenarios { becomes_true, kill, start, wait }
 import ./calendar { march }
-import ./helpers { Workshop, carpet_of, commission_for, logging, open_workshop, placing }
+import ./helpers { Workshop, carpet_of, commission_for, logging, new_form, open_workshop, placing }
 import ./logbook { weaving }
 import ./main { play }
 import ./people { invited }
@@ -72,9 +72,10 @@ test "of three people who take up the same estimate at once, exactly one succeed
   play(() => {
     shop = open_workshop()
     clerks = ["ed", "flo", "gus"].map(name => invited(name, :desk).0)
-    call = placing(shop.offer(shop.walnut, carpet_of(100, 200, 100)), "Heriz")
+    offer = shop.offer(shop.walnut, carpet_of(100, 200, 100))
+    presses = clerks.map(_ => placing(offer, "Heriz"))
     simulate(only: [], () => {
-      replies = tasks.map_index(clerks.size, i => clerks[i].post_call(call))
+      replies = tasks.map_index(clerks.size, i => clerks[i].post_call(presses[i]))
       expect replies.count(reply => reply.status() == 200) == 1
       expect shop.offer(shop.walnut, carpet_of(1, 1, 1)).carpets_ahead == 1
     })
@@ -91,6 +92,32 @@ test "an order is placed once, even if the server crashes or its disk fails" {
     kill()
     start([])
     expect shop.offer(shop.walnut, carpet_of(1, 1, 1)).carpets_ahead == 1
+  })
+}
+
+test "a form that's sent to two looms at once places one order, and no other after a restart" {
+  play(() => {
+    (shop, form_id) = (open_workshop(), new_form())
+    presses = [copy shop.walnut, copy shop.poplar].map(loom_id => {
+      seen = Seen.of(shop.offer(loom_id, carpet_of(100, 200, 100)).estimate)
+      Server.orders.place(form_id, seen, commission_for("Heriz"), march(30))
+    })
+
+    expect shop.desk.send(Server.orders.placed_by(form_id)) is none
+    simulate(only: [], () => {
+      replies = tasks.map_index(2, i => shop.desk.post_call(presses[i]))
+      expect replies.count(reply => reply.status() == 200) == 1
+    })
+
+    kill()
+    start([])
+    for press in presses {
+      expect shop.desk.send(press) fails e
+        and e.message == "This form has already placed order 101."
+    }
+
+    expect shop.desk.send(Server.orders.placed_by(form_id))?.number == 101
+    expect shop.order_numbers() == [101]
   })
 }
 

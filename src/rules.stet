@@ -16,6 +16,7 @@ pub State is saved_state.Stored {
       seats,
       orders,
       customers,
+      forms,
       entries,
       last_place,
       revisions,
@@ -35,6 +36,7 @@ pub State is saved_state.Stored {
       and past_weeks == before.past_weeks
       and closures.all_changes(before.closures, (_, _, _) => false)
       and customers.all_changes(before.customers, (_, _, _) => false)
+      and forms.all_changes(before.forms, (_, _, _) => false)
       and orders.all_changes(before.orders, (_, was, now) => is_only_progress(was, now))
     kept_desk = tx.keeps_rule(
       "only the desk changes looms, orders and the calendar",
@@ -76,6 +78,10 @@ pub State is saved_state.Stored {
     remembers = orders.all_changes(before.orders, (_, was, now) => keeps_first_promise(was, now))
     kept_first = tx.keeps_rule("an order's first promise stays on record", remembers)
     proved require kept_first
+
+    used_once = forms.all_changes(before.forms, (_, was, _) => was is none)
+    kept_forms = tx.keeps_rule("a form that has placed an order stays used", used_once)
+    proved require kept_forms
 
     at_the_back = last_place >= before.last_place
       and orders.all_new_values(

@@ -54,6 +54,9 @@ pub type State {
   pub orders: store.Table<Int, Order, store.InMemory, OrderIndexes> = store.Table(),
   pub customers: store.Table<Int, Private<Customer>> = store.Table(),
 
+  // The number of the order that each New order form placed, by the id that the page gave the form.
+  pub forms: store.Table<Text, Int> = store.Table(),
+
   pub entries: store.Table<EntryKey, Entry, store.InMemory, EntryIndexes> = store.Table(),
 
   // The last place that was given out, in any queue.

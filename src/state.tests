@@ -32,6 +32,7 @@ fn sample() -> State {
   workshop.looms.insert("wide", loom_of(300))
   workshop.orders.insert(1, Order { ..order_on("wide", 1, 120), has_begun: true })
   workshop.orders.insert(2, order_on("wide", 2, 200))
+  workshop.forms.insert("used", 2)
   workshop.last_place = 2
   workshop.seats.insert("wes", "wide")
   workshop.seats.insert("yara", "narrow")
@@ -119,6 +120,13 @@ test "an order's first promise stays on record" {
 
   misrecorded = Order { ..order_on("wide", 3, 100), first_promised: tuesday }
   expect broken_by("dara", db => force(edit db, 3, misrecorded)).contains("first promise")
+}
+
+test "a form that has placed an order stays used" {
+  expect broken_by("dara", db => db.forms.put("new", 1)) == ""
+  expect broken_by("dara", db => db.forms.put("used", 1)).contains("stays used")
+  expect broken_by("dara", db => db.forms.remove("used")).contains("stays used")
+  expect broken_by("wes", db => db.forms.put("new", 1)).contains("only the desk")
 }
 
 test "a carpet only joins a queue at the back" {

@@ -47,6 +47,7 @@ pub fn placing_disturbs_nothing(
   edit db: State,
   now: Now,
   zone: ServerZone,
+  form_id: Text,
   seen: Seen<Estimate>,
   commission: Commission,
   promised: Date,
@@ -60,7 +61,7 @@ pub fn placing_disturbs_nothing(
   plan_before = Plan(db, loom_id, loom, today)
   before = progress.of_queue(plan_before)
   spec db_before = db
-  number = orders.place(staff, edit db, now, zone, seen, commission, promised) catch _ {
+  number = orders.place(staff, edit db, now, zone, form_id, seen, commission, promised) catch _ {
     return proof_only(true)
   }
 

@@ -8,7 +8,7 @@ import ../share/measures { Carpet }
 import ./account { signed_in }
 import ./calendar { Week, Weekday, march }
 import ./estimates { Estimate }
-import ./helpers { carpet_of, commission_for, logging }
+import ./helpers { carpet_of, commission_for, logging, new_form }
 import ./looms { LoomDetails, add_loom }
 import ./main { play }
 import ./model { Line, Loom, Model, Quote, Reason, Shape }
@@ -213,7 +213,12 @@ fn Season.place(edit self) -> Bool {
   (quote, estimate) = @some_estimate(@some_shape()) else return false
   if @dice.below(3) == 0 { _ = @rebuild(quote.loom) }  // while the desk is typing
   promised = @some_promise(quote.finish)
-  call = Server.orders.place(Seen.of(estimate), commission_for("A carpet"), date_of(promised))
+  call = Server.orders.place(
+    new_form(),
+    Seen.of(estimate),
+    commission_for("A carpet"),
+    date_of(promised),
+  )
   @request(copy @desk, call, @model.place(quote, promised))
 }
 

@@ -1,6 +1,7 @@
 // The desk types a carpet's size, compares the looms, and places the order on one.
 import calls
 import editing { Draft }
+import page
 import router
 import time { Date }
 import widgets/dialog
@@ -8,15 +9,32 @@ import widgets/toasts
 import ../../share/measures { Carpet }
 import ../../src/estimates { Offer }
 import ../../src/looms
-import ../../src/orders { Commission }
+import ../../src/orders { Commission, Placed }
 import ./layout { DialogButtons, Field, Shell }
 import ./offers { OfferList }
 import ./words
 
 view NewOrderScreen() at "/new-order" in Shell {
   live all_looms = await Server.looms.list()
-  var draft = Draft<Carpet>.blank()
-  live carpet = @draft.value()
+
+  // The screen is one form, whichever loom is chosen. If the reply to Place order is lost, the page
+  // finds the order by this id.
+  var form_id = page.uuid()
+  live found = Server.orders.placed_by(@form_id)
+  var replied: Placed? = none
+  var placed: Placed? = none
+
+  task show_the_order {
+    restart on @found, @replied
+
+    order = if @found is some(some(it)) { it } else { @replied else return }
+
+    // Unless it's a timer that hides the form, Stet warns that its typing may not have been saved.
+    await sleep(0ms)
+    @placed = order
+    toasts.show("Order {order.number} is in {order.loom_name}'s queue.", kind: :success)
+    router.push("/orders/{order.number}")
+  }
 
   <title>"New order"</title>
   <header>
@@ -25,6 +43,23 @@ view NewOrderScreen() at "/new-order" in Shell {
       <p>"It joins the back of a queue, so it delays nothing that's been promised."</p>
     </hgroup>
   </header>
+  if @placed is some(order) {
+    <p class="empty">
+      <a href="/orders/{order.number}">"Order {order.number} has been placed."</a>
+    </p>
+  } else {
+    <OrderForm
+      form_id={@form_id}
+      has_looms={not @all_looms.is_empty()}
+      on.placed={@replied = value}
+    />
+  }
+}
+
+view OrderForm(form_id: Str, has_looms: Bool, on.placed: Placed) {
+  var draft = Draft<Carpet>.blank()
+  live carpet = @draft.value()
+
   <div class="aside-first">
     <form
       class="card"
@@ -41,12 +76,17 @@ view NewOrderScreen() at "/new-order" in Shell {
       <button hidden>"Compare looms"</button>
     </form>
     <div>
-      if @all_looms.is_empty() {
+      if not has_looms {
         <p class="empty">
           <span>"There are no looms yet. " <a href="/workshop">"Add one first."</a></span>
         </p>
       } else if @carpet is some(carpet) {
-        <Comparison carpet={carpet} key={(carpet.width, carpet.knots_per_row, carpet.rows)}/>
+        <Comparison
+          carpet={carpet}
+          form_id={form_id}
+          on.placed={on.placed(value)}
+          key={(carpet.width, carpet.knots_per_row, carpet.rows)}
+        />
       } else {
         <p class="empty">
           "Enter the carpet's three measures, to see which loom can finish it soonest."
@@ -60,31 +100,47 @@ view NewOrderScreen() at "/new-order" in Shell {
 // missing.
 fn check_measures(_carpet: Carpet) {}
 
-view Comparison(carpet: Carpet) {
+view Comparison(carpet: Carpet, form_id: Str, on.placed: Placed) {
   live choices = Server.estimates.for_carpet(carpet)
 
   if @choices is some(choices) {
     <OfferList choices={choices} empty="No loom can take this carpet.">
-      view choose(offer, is_soonest) { <PlaceButton offer={offer} is_soonest={is_soonest}/> }
+      view choose(offer, is_soonest) {
+        <PlaceButton
+          offer={offer}
+          is_soonest={is_soonest}
+          form_id={form_id}
+          on.placed={on.placed(value)}
+        />
+      }
     </OfferList>
   }
 }
 
 // The decision begins when the estimate is first shown, and not when the dialog opens, since the
 // desk may already have quoted it to the customer.
-view PlaceButton(offer: Offer, is_soonest: Bool) {
+view PlaceButton(offer: Offer, is_soonest: Bool, form_id: Str, on.placed: Placed) {
   live decision = calls.deciding_on(offer.estimate)
   var is_open = false
+  var is_in_doubt = false
 
   action place(commission: Commission, promised: Date) {
     skip if running
 
-    number = await Server.orders.place(@decision.seen, commission, promised) catch refusal {
+    @is_in_doubt = false
+    number = await Server.orders.place(
+      form_id, @decision.seen, commission, promised,
+    ) catch refusal {
+      // Stet's own notice would outlast the form, and cast doubt on an order that's been found.
+      if refusal.kind is :uncertain {
+        @is_in_doubt = true
+        return
+      }
+
       fail words.about_queue(refusal, offer.loom_name)
     }
 
-    toasts.show("Order {number} is in {offer.loom_name}'s queue.", kind: :success)
-    router.push("/orders/{number}")
+    await on.placed(Placed { number, loom_name: offer.loom_name })
   }
 
   <button
@@ -102,6 +158,11 @@ view PlaceButton(offer: Offer, is_soonest: Bool) {
       </p>
       <form on.submit={place(form)}>
         <CommissionFields suggested_promise={offer.suggested_promise}/>
+        if @is_in_doubt {
+          <p class="alert warning" role="alert">
+            "This order may not have been saved. Press Place order again, which can't place it twice."
+          </p>
+        }
         <DialogButtons submit="Place order" on.cancel={@is_open = false}/>
       </form>
     </dialog.AlertDialog>

@@ -4,7 +4,7 @@ import test_tabs { css }
 import server/scenarios { TestClient, anonymous, start, wait }
 import ./account { signed_in }
 import ./calendar { march }
-import ./helpers { Workshop, carpet_of, logging, open_workshop, placing }
+import ./helpers { Workshop, carpet_of, logging, open_with_weavers, open_workshop, placing }
 import ./looms { LoomDetails }
 import ./main { play }
 import ./orders { Canceling }
@@ -118,6 +118,39 @@ test "a correction reopens a finished carpet, until the next one begins" {
     wes.send(logging(102, march(1), each(1, 100)))
     expect wes.send(logging(101, march(1), 12, was: 120)) fails e
       and e.message.starts_with("Kilim has begun since")
+  })
+}
+
+test "a carpet that a slip finished is reopened once the next one's rows are taken back"
+    with test_tabs {
+  play(() => {
+    (shop, wes, _) = open_with_weavers()
+    shop.place(shop.walnut, "Heriz", carpet_of(200, 400, 40))
+    shop.place(shop.walnut, "Kilim", carpet_of(100, 100, 100))
+    wait(24h)
+    wes.send(logging(101, march(2), 40))
+    wes.send(logging(102, march(2), 1))
+    expect wes.send(logging(101, march(2), 4, was: 40)) fails e
+      and e.message.starts_with("Kilim has begun since")
+
+    wes.send(logging(102, march(2), 0, was: 1))
+    tab = wes.open_tab("/looms/{shop.walnut}")
+    tab.click("Correct Heriz, Today")
+    tab.type("The right number of rows", "4")
+    tab.click("Save")
+    expect tab.texts(css(".what a")) == ["Heriz", "Kilim"]
+    expect tab.texts(css(".when strong")) == ["Ready Mar 4", "Ready Mar 8"]
+    tab.close()
+
+    expect wes.send(logging(102, march(2), 1)) fails e and e.message.starts_with("Heriz is ahead")
+    on_poplar = Seen.of(shop.offer(shop.poplar, carpet_of(100, 100, 100)).estimate)
+    expect shop.desk.send(Server.orders.move_to(102, on_poplar)) fails e
+      and e.message.starts_with("Weaving has begun")
+
+    wait(24h)
+    wes.send(logging(101, march(3), 36))
+    wes.send(logging(102, march(3), 1))
+    expect knots_left(shop) == 9_900
   })
 }
 

@@ -18,6 +18,13 @@ spec fn replaces_figure(before: State, after: State, key: EntryKey, was: Int, no
     and after.entries.differs_only_at(before.entries, key)
 }
 
+// It's on that loom, and is either unfinished and ahead of the order, or has rows and is behind it.
+spec fn is_in_the_way(other: Order, order: Order) -> Bool {
+  other.loom_id == order.loom_id
+    and ((other.place < order.place and other.is_open())
+      or (other.place > order.place and other.rows_done > 0))
+}
+
 export mutation log(
   user: User,
   edit db: State,
@@ -60,6 +67,22 @@ export mutation log(
         key.2 == seen.value.number
       }
     }
+  }
+
+  // No slip is for good. The loom's weaver can give a recent line any figure that fits its carpet,
+  // unless that was canceled, no longer fits the loom, or has another carpet in its way.
+  claim if (old db).orders.row(seen.value.number) is some(was)
+      and (old db).seats.row(user.id) == was.loom_id
+      and (old db).entries.row((was.loom_id, seen.value.day, seen.value.number))?.rows
+        == seen.value.rows
+      and was.queued_on <= seen.value.day
+      and 0 <= time.days_between(seen.value.day, today_in(zone, now)) <= 13
+      and was.rows_done - seen.value.rows + rows <= was.carpet.rows
+      and not was.is_canceled
+      and (old db).looms.row(was.loom_id) is some(loom)
+      and was.carpet.width <= loom.width
+      and every n: Int { not ((old db).orders.row(n) is some(it) and is_in_the_way(it, was)) } {
+    succeeds
   }
 
   Logged { number, day, .. } = seen.value

@@ -276,7 +276,7 @@ pub fn Model.write_down(edit self, line: Line) -> List<Reason> {
     (:canceled, job.is_canceled),
     (:too_many_rows, rows - was > @rows_left(carpet)),
     (:out_of_turn, on_loom[..position].any(other => queue.has(other))),
-    (:next_has_begun, on_loom[position + 1..].any(other => @carpets[other].has_begun)),
+    (:next_has_begun, on_loom[position + 1..].any(later => others.any(it => it.carpet == later))),
     (:loom_was_taken, was == 0 and others.any(other => other.day > day)),
     (:rebuilt, @looms[job.loom].width < job.shape.width),
   ])

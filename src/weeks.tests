@@ -45,6 +45,7 @@ table Step       | weight: Int {
   skip_days      | 1
   weave          | 30
   correct        | 14
+  take_back      | 3
   look           | 4
   place          | 12
   move_carpet    | 10
@@ -161,6 +162,7 @@ fn Season.take_step(edit self, step: Step) -> Bool {
     :skip_days => @pass_days(2 + @dice.below(12))
     :weave => return @weave()
     :correct => return @correct()
+    :take_back => return @take_back()
     :look => @on_screen = @some_estimate(@some_shape())
     :place => return @place()
     :move_carpet => return @move_carpet()
@@ -268,6 +270,17 @@ fn Season.correct(edit self) -> Bool {
   weaver = if @dice.below(4) > 0 { seated } else { @dice.below(3) }
   room = @model.rows_logged(carpet, day) + @model.rows_left(carpet)
   @log(Line { carpet, day, rows: @one_of([0, 0, 1, 5, room, room + 1]), weaver })
+}
+
+// A weaver takes out their loom's latest lines, newest first, which may reach an earlier carpet.
+fn Season.take_back(edit self) -> Bool {
+  weaver = @dice.below(3)
+  lines = @model.lines_of(@model.seats[weaver] else return false).reversed()
+  for line in lines[..min(lines.size, 1 + @dice.below(4))] {
+    if not @log(Line { ..line, rows: 0, weaver }) { return false }
+  }
+
+  not lines.is_empty()
 }
 
 fn Season.log(edit self, line: Line) -> Bool {

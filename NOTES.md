@@ -1,9 +1,7 @@
 # Notes
 
 ## Open questions
-- **Should the desk be able to mend a closed log?** Nobody can. If a slip finishes a carpet, and a
-  row is then logged on the next, the first stays finished even if that row is taken back. A
-  canceled carpet's figures are fixed too, and still count toward the pace.
+None.
 
 ## Rules that always hold
 Who may do what:
@@ -66,7 +64,9 @@ The log:
   day before the carpet joined the queue. Nor can a carpet be given a day before the last one that
   its loom logged for an earlier carpet. The two may share that day.
 - A weaver is asked to confirm a figure, or a correction, that's over three times the loom's pace.
-- A correction can reopen a finished carpet, unless the next one has begun.
+- A carpet's log is closed by a later carpet only while that one has rows in its log. Otherwise a
+  correction can reopen a finished carpet, which goes back to its place and is woven to its end. A
+  later one that had begun waits behind it, and still can't move.
 
 Orders and looms:
 - Once the page knows that its form has placed an order, it shows that order, even if the reply was
@@ -74,7 +74,8 @@ Orders and looms:
 - The desk confirms each move from the front afresh, and only for the loom that it was asked about.
 - A move is refused if the carpet would then miss its promise and finish later than it does now.
 - A promise that's over three years after the estimate is refused as a mistyped year.
-- A carpet can be canceled even after weaving has begun. Its rows still count toward the pace.
+- A carpet can be canceled even after weaving has begun. Its log is then fixed, and its rows still
+  count toward the pace.
 - A loom is never deleted, but it can be closed to new orders.
 - A closed loom leaves the board once its queue is empty. No two looms share a name.
 - A holiday lasts up to a year, and can be added until 30 days after it ends.

@@ -81,7 +81,9 @@ export mutation log(
       and not was.is_canceled
       and (old db).looms.row(was.loom_id) is some(loom)
       and was.carpet.width <= loom.width
-      and every n: Int { not ((old db).orders.row(n) is some(it) and is_in_the_way(it, was)) } {
+      and every n: Int {
+        not ((old db).orders.row(n) is some(it) and is_in_the_way(it, was))
+      } {
     succeeds
   }
 
@@ -161,7 +163,7 @@ fn check_turn(db: State, order: Order) {
       fail calls.invalid("{other.design.name} is ahead of this carpet, and isn't finished.")
     }
 
-    if other.place > order.place and other.has_begun {
+    if other.place > order.place and other.rows_done > 0 {
       fail calls.invalid("{other.design.name} has begun since, so this carpet can't be changed.")
     }
   }

@@ -108,7 +108,7 @@ test "a line that's dated tomorrow, since the zone has changed, doesn't hold up 
   })
 }
 
-test "a correction reopens a finished carpet, until the next one begins" {
+test "a correction reopens a finished carpet, until the next one has rows" {
   play(() => {
     (shop, wes) = weaving()
     wes.send(logging(101, march(1), 120))
@@ -151,6 +151,20 @@ test "a carpet that a slip finished is reopened once the next one's rows are tak
     wes.send(logging(101, march(3), 36))
     wes.send(logging(102, march(3), 1))
     expect knots_left(shop) == 9_900
+  })
+}
+
+test "a canceled carpet's log stays fixed, and closes the one before it just if it has rows" {
+  play(() => {
+    (shop, wes) = weaving()
+    wes.send(logging(101, march(1), 120))
+    wes.send(logging(102, march(1), 1))
+    rows_done = each(0, 2)
+    wes.send(logging(102, march(1), rows_done, was: 1))
+    shop.desk.send(Server.orders.cancel(Seen.of(Canceling { number: 102, rows_done })))
+    expect wes.send(logging(102, march(1), 1, was: rows_done)) fails e
+      and e.message.contains("canceled")
+    expect (wes.post_call(logging(101, march(1), 12, was: 120)).status() == 200) == (rows_done == 0)
   })
 }
 

@@ -263,18 +263,18 @@ pub fn State.queue_fits(self, loom_id: Str, width: Int) -> Bool {
   @orders.all_with_key(it => it.queue, loom_id).values().all(order => order.carpet.width <= width)
 }
 
-// Nothing ahead of it is unfinished, and nothing behind it has begun.
+// Nothing ahead of it is unfinished, and nothing behind it has rows in its log.
 fn State.is_its_turn(self, order: Order) -> Bool {
   // The mutation finds its rows with `orders_on` too, so this shows that none is missed.
   claim every number: Int {
     if result and @orders.row(number) is some(other) and other.loom_id == order.loom_id {
       not (other.place < order.place and other.is_open())
-        and not (other.place > order.place and other.has_begun)
+        and not (other.place > order.place and other.rows_done > 0)
     }
   }
 
   @orders_on(order.loom_id).all(other => {
     (other.place >= order.place or not other.is_open())
-      and (other.place <= order.place or not other.has_begun)
+      and (other.place <= order.place or other.rows_done == 0)
   })
 }

@@ -174,7 +174,12 @@ test "weavers log only their own loom" {
 
 test "a loom weaves one carpet at a time, in order" {
   expect broken_by("wes", db => force_rows(edit db, 2, 5, 5)).contains("one carpet at a time")
-  expect not sample().is_its_turn(order_on("wide", 0, 100))
+
+  // Order 1 has begun, and closes the log of a carpet ahead of it only while it has rows.
+  var woven = sample()
+  force_rows(edit woven, 1, 5, 5)
+  ahead = order_on("wide", 0, 100)
+  expect sample().is_its_turn(ahead) and not woven.is_its_turn(ahead)
 }
 
 test "a carpet's progress is the sum of its log" {

@@ -27,16 +27,20 @@ test "the server agrees with a plain model through weeks of work" (seed: u32) {
 }
 
 // Without this, the draws could drift until nearly every request was refused, or none was.
-test "in a long season, every kind of request is accepted, and most kinds of refusal are met" {
-  set_time_limit(3m)
-  play(() => {
-    season = play_weeks(1, 1_000)
-    expect Step.all.filter(step => season.accepted.count(it => it == step) < 2) == []
+test "in long seasons, every kind of request is accepted, and most kinds of refusal are met" {
+  set_time_limit(5m)
+  var refusals = Set<Reason>()
+  for seed in [u32(1), 2] {
+    play(() => {
+      season = play_weeks(seed, 1_000)
+      expect Step.all.filter(step => season.accepted.count(it => it == step) < 2) == []
+      for reason in season.refusals { refusals.add(reason) }
+    })
+  }
 
-    // These take a rare run of steps, so orders.tests and logbook.tests set each one up by hand.
-    rare: List<Reason> = [:too_far_off, :no_day, :rebuilt]
-    expect Reason.all.filter(it => not season.refusals.has(it) and not rare.has(it)) == []
-  })
+  // These take a rare run of steps, so orders.tests and logbook.tests set each one up by hand.
+  rare: List<Reason> = [:too_far_off, :no_day, :rebuilt]
+  expect Reason.all.filter(it => not refusals.has(it) and not rare.has(it)) == []
 }
 
 // How often each is drawn.

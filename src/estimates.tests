@@ -197,6 +197,46 @@ test "if the queue changes while the desk types, they're stopped and shown the n
   })
 }
 
+const details: List<(Text, Text)> = [
+  ("Carpet", "Gabbeh"),
+  ("Customer", "Mr Lindqvist"),
+  ("Phone or email", "555 0199"),
+  ("Notes for the weavers", "Ivory border"),
+]
+
+fn type_details(tab: BrowserTab) {
+  for (label, text) in details { tab.type(label, text) }
+}
+
+fn has_details(tab: BrowserTab) -> Bool { details.all(((label, text)) => tab.value(label) == text) }
+fn has_no_details(tab: BrowserTab) -> Bool { details.all(((label, _)) => tab.value(label) == "") }
+
+test "after a refusal, the desk chooses another loom and types nothing again" {
+  play(() => {
+    (shop, _, _) = open_with_weavers()
+    tab = estimate(shop, "100", "400", "100")
+    tab.click("Choose Walnut")
+    type_details(tab)
+    shop.place(shop.walnut, "Heriz", carpet_of(200, 400, 40))
+    tab.click("Place order")
+    expect tab.has_text(css("dialog"), "Walnut's queue has changed")
+    tab.click("Cancel")
+    tab.click("Choose Poplar")
+    expect has_details(tab)
+    expect tab.texts(css(".estimate")) == ["Ready in 8 working days, on Thu, Mar 11, 2027."]
+    expect tab.value("Promise it for") == "2027-03-15"
+    tab.click("Place order")
+    expect tab.texts(css("h1")) == ["Gabbeh"] and tab.is_visible("Mr Lindqvist · 555 0199")
+    expect tab.is_visible("Ivory border") and tab.is_visible("Order 102 is in Poplar's queue.")
+
+    tab.click("New order")
+    expect tab.value("Width in cm") == ""
+    type_size(tab, "100", "400", "100")
+    tab.click("Choose Poplar")
+    expect has_no_details(tab)
+  })
+}
+
 test "the suggested promise spares a tenth of a long job" {
   play(() => {
     tab = estimate(open_workshop(), "200", "800", "310")

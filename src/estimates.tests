@@ -1,8 +1,9 @@
+import calls { Edit }
 import test_server { every_time }
 import test_tabs { BrowserTab, css }
 import server/scenarios { becomes_true, wait }
 import ./helpers { Workshop, carpet_of, open_with_weavers, open_workshop }
-import ./looms { add_loom }
+import ./looms { LoomDetails, add_loom }
 import ./main { play }
 
 with scenarios, test_tabs
@@ -234,6 +235,44 @@ test "after a refusal, the desk chooses another loom and types nothing again" {
     type_size(tab, "100", "400", "100")
     tab.click("Choose Poplar")
     expect has_no_details(tab)
+  })
+}
+
+type Detour = cancel | escape | other_size | no_size | loom_closed | left_by_link | left_and_back
+
+test "the typing lasts just as long as the desk stays on New order, and a typed promise never does" {
+  set_time_limit(2m)
+  play(() => {
+    shop = open_workshop()
+    (tab, detour) = (estimate(shop, "100", "400", "100"), each(Detour.all))
+    tab.click("Choose Walnut")
+    type_details(tab)
+    tab.type("Promise it for", "2027-04-01")
+    match detour {
+      :escape => tab.press("escape")
+      :loom_closed => {
+        walnut = LoomDetails { name: "Walnut", width: 300, starting_pace: 8_000 }
+        closing = Edit.of(walnut, LoomDetails { ..walnut, takes_orders: false })
+        _ = shop.desk.send(Server.looms.update(shop.walnut, closing))
+        expect becomes_true(15s, () => tab.count(css("dialog")) == 0)
+      }
+      else => tab.click("Cancel")
+    }
+
+    has_left = detour is :left_by_link | :left_and_back
+    if has_left {
+      tab.click("Board")
+      if detour is :left_by_link { tab.click("New order") } else { tab.back() }
+    }
+
+    if detour is :other_size { tab.type("Number of rows", "50") }
+    if detour is :no_size { tab.type("Number of rows", "") }
+    type_size(tab, "100", "400", "100")
+    (loom, promise) = each(("Poplar", "2027-03-15"), ("Walnut", "2027-03-10"))
+    if detour is :loom_closed and loom == "Walnut" { return }
+    tab.click("Choose {loom}")
+    expect if has_left { has_no_details(tab) } else { has_details(tab) }
+    expect tab.value("Promise it for") == promise
   })
 }
 

@@ -69,6 +69,8 @@ The log:
   later one that had begun waits behind it, and still can't move.
 
 Orders and looms:
+- A new order's name, customer, contact and notes are kept until it's placed or the desk leaves New
+  order, whichever loom or size is chosen. The promise starts again from that loom's suggestion.
 - Once the page knows that its form has placed an order, it shows that order, even if the reply was
   lost.
 - The desk confirms each move from the front afresh, and only for the loom that it was asked about.

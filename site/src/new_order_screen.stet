@@ -56,9 +56,13 @@ view NewOrderScreen() at "/new-order" in Shell {
   }
 }
 
+// The text of a Commission's fields, which may not be valid yet.
+data Typed { name: Text = "", customer: Text = "", contact: Text = "", notes: Text = "" }
+
 view OrderForm(form_id: Str, has_looms: Bool, on.placed: Placed) {
   var draft = Draft<Carpet>.blank()
   live carpet = @draft.value()
+  var typed = Typed {}  // It's kept here, since each loom and size has a dialog of its own.
 
   <div class="aside-first">
     <form
@@ -84,6 +88,7 @@ view OrderForm(form_id: Str, has_looms: Bool, on.placed: Placed) {
         <Comparison
           carpet={carpet}
           form_id={form_id}
+          typed={edit @typed}
           on.placed={on.placed(value)}
           key={(carpet.width, carpet.knots_per_row, carpet.rows)}
         />
@@ -100,7 +105,7 @@ view OrderForm(form_id: Str, has_looms: Bool, on.placed: Placed) {
 // missing.
 fn check_measures(_carpet: Carpet) {}
 
-view Comparison(carpet: Carpet, form_id: Str, on.placed: Placed) {
+view Comparison(carpet: Carpet, form_id: Str, edit typed: Typed, on.placed: Placed) {
   live choices = Server.estimates.for_carpet(carpet)
 
   if @choices is some(choices) {
@@ -110,6 +115,7 @@ view Comparison(carpet: Carpet, form_id: Str, on.placed: Placed) {
           offer={offer}
           is_soonest={is_soonest}
           form_id={form_id}
+          typed={edit @typed}
           on.placed={on.placed(value)}
         />
       }
@@ -119,7 +125,13 @@ view Comparison(carpet: Carpet, form_id: Str, on.placed: Placed) {
 
 // The decision begins when the estimate is first shown, and not when the dialog opens, since the
 // desk may already have quoted it to the customer.
-view PlaceButton(offer: Offer, is_soonest: Bool, form_id: Str, on.placed: Placed) {
+view PlaceButton(
+  offer: Offer,
+  is_soonest: Bool,
+  form_id: Str,
+  edit typed: Typed,
+  on.placed: Placed,
+) {
   live decision = calls.deciding_on(offer.estimate)
   var is_open = false
   var is_in_doubt = false
@@ -157,7 +169,7 @@ view PlaceButton(offer: Offer, is_soonest: Bool, form_id: Str, on.placed: Placed
         "Ready in {words.working_days(offer.working_days)}, on {words.full_day(offer.estimate.finish)}."
       </p>
       <form on.submit={place(form)}>
-        <CommissionFields suggested_promise={offer.suggested_promise}/>
+        <CommissionFields typed={edit @typed} suggested_promise={offer.suggested_promise}/>
         if @is_in_doubt {
           <p class="alert warning" role="alert">
             "This order may not have been saved. Press Place order again, which can't place it twice."
@@ -169,13 +181,28 @@ view PlaceButton(offer: Offer, is_soonest: Bool, form_id: Str, on.placed: Placed
   }
 }
 
-view CommissionFields(suggested_promise: Date) {
-  <Field label="Carpet" name="name" placeholder="Heriz medallion" required autofocus/>
+view CommissionFields(edit typed: Typed, suggested_promise: Date) {
+  <Field
+    label="Carpet"
+    name="name"
+    value={edit @typed.name}
+    placeholder="Heriz medallion"
+    required
+    autofocus
+  />
   <div class="pair">
-    <Field label="Customer" name="customer" required autocomplete="off"/>
-    <Field label="Phone or email" name="contact" autocomplete="off"/>
+    <Field
+      label="Customer"
+      name="customer"
+      value={edit @typed.customer}
+      required
+      autocomplete="off"
+    />
+    <Field label="Phone or email" name="contact" value={edit @typed.contact} autocomplete="off"/>
   </div>
-  <label>"Notes for the weavers" <textarea name="notes"></textarea></label>
+  <label>
+    "Notes for the weavers" <textarea name="notes" value={edit @typed.notes}></textarea>
+  </label>
   <Field
     label="Promise it for"
     hint="The suggested day leaves some time to spare."

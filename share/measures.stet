@@ -4,7 +4,7 @@
 // In centimeters.
 pub type Width = Int where 1 <= it <= 2_000, "Enter a width from 1 to 2,000 cm."
 
-// In knots for each working day.
+// In knots for each working day. A pace that the desk fixes has the same limits.
 pub type StartingPace = Int where 1 <= it <= 500_000, "Enter from 1 to 500,000 knots a day."
 
 pub type KnotsPerRow = Int where 1 <= it <= 20_000, "Enter from 1 to 20,000 knots."

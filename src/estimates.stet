@@ -20,6 +20,7 @@ pub data Offer {
   loom_width: Int,
   has_weavers: Bool,
   pace: Int,
+  is_pace_fixed: Bool,
   carpets_ahead: Int,
   knots_ahead: Int,
   days_waiting: Int,
@@ -64,6 +65,7 @@ pub spec fn is_true_offer(db: State, offer: Offer, carpet: Carpet, today: Date) 
   offer.estimate.carpet == carpet
     and stands(db, offer.estimate, today)
     and (offer.loom_name, offer.loom_width) == (loom.name, loom.width)
+    and offer.is_pace_fixed == (loom.fixed_pace is not none)
     and offer.suggested_promise >= offer.estimate.finish
     and if Plan(db, loom_id, loom, today) returns it { offer.working_days == it.days_for(carpet) }
 }
@@ -219,6 +221,7 @@ fn offer_on(db: State, loom_id: Str, loom: Loom, carpet: Carpet, today: Date) ->
     loom_width: loom.width,
     has_weavers: not account.weavers_of(db, loom_id).is_empty(),
     pace: workload.pace,
+    is_pace_fixed: loom.fixed_pace is not none,
     carpets_ahead: workload.jobs.size,
     knots_ahead: workload.knots_left(),
     days_waiting: workload.days_for_new(0),

@@ -8,7 +8,7 @@ import ./main { play }
 
 with scenarios, test_tabs
 
-fn estimate(shop: Workshop, width: Str, knots_per_row: Str, rows: Str) -> BrowserTab {
+pub fn estimate(shop: Workshop, width: Str, knots_per_row: Str, rows: Str) -> BrowserTab {
   tab = shop.desk.open_tab("/new-order")
   type_size(tab, width, knots_per_row, rows)
   tab

@@ -12,18 +12,19 @@ pub data LoomDetails {
   width: Width,
   starting_pace: StartingPace,
   takes_orders: Bool = true,
+  fixed_pace: StartingPace? = none,
 }
 
 pub data ListedLoom { key id: Text, details: LoomDetails, weavers: List<Text> }
 
 fn details_of(loom: Loom) -> LoomDetails {
-  Loom { name, width, starting_pace, takes_orders } = loom
-  LoomDetails { name, width, starting_pace, takes_orders }
+  Loom { name, width, starting_pace, takes_orders, fixed_pace } = loom
+  LoomDetails { name, width, starting_pace, takes_orders, fixed_pace }
 }
 
 fn LoomDetails.to_loom(self) -> Loom {
-  LoomDetails { name, width, starting_pace, takes_orders } = self
-  Loom { name, width, starting_pace, takes_orders }
+  LoomDetails { name, width, starting_pace, takes_orders, fixed_pace } = self
+  Loom { name, width, starting_pace, takes_orders, fixed_pace }
 }
 
 export query list(staff: Staff, db: State) -> List<ListedLoom> {
@@ -48,6 +49,16 @@ export mutation update(
   id: Text,
   change: Edit<LoomDetails>,
 ) -> LoomDetails {
+  // The loom gets the fixed pace that was typed, or none if that was cleared. No other loom
+  // changes.
+  claim if succeeds {
+    (old db).looms.row(id) is some(was)
+      and (if change.over(details_of(was)) returns typed { typed == result })
+      and db.looms.row(id) is some(edited)
+      and edited.fixed_pace == result.fixed_pace
+      and db.looms.differs_only_at((old db).looms, id)
+  }
+
   saved = db.looms.get(id) else fail calls.not_found("There's no such loom.")
   details = change.over(details_of(saved))
   check_name_is_free(db, id, details.name)

@@ -1,11 +1,13 @@
-import calls { Seen }
-import test_tabs { css }
-import server/scenarios { TestClient, becomes_true }
+import calls { ExportCall, Seen }
+import test_tabs { BrowserTab, css }
+import server/scenarios { TestClient, becomes_true, kill, start, wait }
 import ./account { signed_in }
-import ./helpers { carpet_of, open_workshop, placing }
+import ./calendar { march }
+import ./helpers { carpet_of, logging, open_with_weavers, open_workshop, placing }
 import ./main { play }
 import ./orders { Canceling }
 import ./people { invited }
+import ./estimates { estimate }
 
 with scenarios, test_tabs
 
@@ -101,5 +103,89 @@ test "the desk gives weavers a loom, and someone who leaves gives theirs up" {
     tab.type("yara's loom", "No loom")
     tab.click("Workshop")
     expect tab.texts(css(".weavers")) == ["Give it a weaver", "Give it a weaver"]
+  })
+}
+
+// ## A fixed pace
+
+fn fix_pace(tab: BrowserTab, loom_name: Str, pace: Str) {
+  tab.click("Edit {loom_name}")
+  tab.type("Fixed pace", pace)
+  tab.click("Save")
+}
+
+test "the desk overrules the pace of three small mats, and then hands it back to the log" {
+  play(() => {
+    (shop, wes, _) = open_with_weavers()
+    for _ in 0..3 { shop.place(shop.walnut, "Mat", carpet_of(50, 50, 10)) }
+    wait(48h)
+    for day in 1..=3 { wes.send(logging(100 + day, march(day), 10)) }
+    (offers, settings) = (estimate(shop, "200", "400", "200"), shop.desk.open_tab("/workshop"))
+    slow: List<Text> = ["300 cm · 500 knots a day", "160 working days", "Ready Wed, Oct 13, 2027"]
+    facts = css(".loom small, .when > *")
+    expect offers.texts(facts) == slow
+    earlier = shop.offer(shop.walnut, carpet_of(200, 400, 200))
+
+    fix_pace(settings, "Walnut", "8000")
+    marked = "8,000 knots a day, set by the desk"
+    expect settings.has_text(css(".looms"), "goes by {marked}")
+    expect becomes_true(15s, () => {
+      offers.texts(facts) == ["300 cm · {marked}", "10 working days", "Ready Wed, Mar 17, 2027"]
+    })
+
+    expect shop.desk.send(placing(earlier, "Heriz")) fails e and e.code == "changed_elsewhere"
+    floor = wes.open_tab("/")
+    expect floor.is_visible("300 cm · {marked} · wes")
+    floor.click("My loom")
+    expect floor.is_visible("300 cm · {marked} · wes") and not floor.is_visible("Workshop")
+    expect floor.texts(css(".pace")) == [
+      "Its dates go by {marked}. Its log measures 500 knots a day, its average over 3 working days.",
+    ]
+
+    fix_pace(settings, "Walnut", "")
+    expect becomes_true(15s, () => offers.texts(facts) == slow)
+  })
+}
+
+test "a fixed pace needs no log, has the starting pace's limits, and outlasts an edit and a restart" {
+  play(() => {
+    (shop, _, _) = open_with_weavers()
+    tab = shop.desk.open_tab("/workshop")
+    fix_pace(tab, "Poplar", each("0", "500001"))
+    expect tab.is_visible("Enter from 1 to 500,000 knots a day.")
+    tab.type("Fixed pace", "10000")
+    tab.click("Save")
+    tab.click("Edit Poplar")
+    tab.type("Starting pace", "4000")
+    tab.click("Save")
+    kill()
+    start([])
+    offer = shop.offer(shop.poplar, carpet_of(100, 400, 100))
+    expect (offer.working_days, offer.estimate.finish) == (4, march(5))
+    expect shop.desk.open_tab("/looms/{shop.poplar}").texts(css(".pace")) == [
+      "Its dates go by 10,000 knots a day, set by the desk. It has logged too few days to measure.",
+    ]
+  })
+}
+
+test "the owner can fix a pace, which its weaver can neither change nor hand back" {
+  play(() => {
+    (shop, _, yara) = open_with_weavers()
+    (carpet, free) =
+      (carpet_of(100, 400, 100), LoomDetails { name: "Poplar", width: 150, starting_pace: 5_000 })
+    fixed = LoomDetails { ..free, fixed_pace: 5_001 }
+    (earlier, fixing) =
+      (shop.offer(shop.poplar, carpet), Server.looms.update(shop.poplar, Edit.of(free, fixed)))
+    expect yara.send(fixing) fails e and e.kind is :forbidden
+    zero = ExportCall { ..fixing, body: fixing.body.replace(":5001", ":0") }
+    expect shop.desk.post_call(zero).status() == 400
+
+    _ = signed_in("admin").send(fixing)
+    expect yara.send(Server.looms.update(shop.poplar, Edit.of(fixed, free))) fails e
+      and e.kind is :forbidden
+    expect shop.offer(shop.poplar, carpet).pace == 5_001
+
+    // That didn't change the estimate's day, so it still stands.
+    expect shop.desk.send(placing(earlier, "Kilim")) == 101
   })
 }

@@ -6,6 +6,7 @@
 pub data Loom {
   width: Int,
   starting_pace: Int,
+  fixed_pace: Int? = none,
   takes_orders: Bool = true,
   carpets: List<Int> = [],  // in the order that they came, even if they're finished or canceled
   changes: Int = 0,
@@ -109,13 +110,17 @@ pub fn Model.knots_in(self, lines: [Line]) -> Int {
 }
 
 pub fn Model.pace(self, loom: Int) -> Int {
+  @looms[loom].fixed_pace else @measured_pace(loom) else @looms[loom].starting_pace
+}
+
+pub fn Model.measured_pace(self, loom: Int) -> Int? {
   lines = @lines_of(loom)
   var days = List<Int>()
   for day in reverse 0..=@today {
     if days.size < 10 and lines.any(line => line.day == day) { days.insert(0, day) }
   }
 
-  if days.size < 3 { return @looms[loom].starting_pace }
+  if days.size < 3 { return none }
   var spent = Int(days.size)
   for i in 1..days.size {
     is_mid_carpet = lines.any(line => {

@@ -37,7 +37,9 @@ pub spec fn Plan.is_of(self, db: State, loom_id: Str, today: Date) -> Bool {
 
 pub spec fn Plan.has_its_workload(self) -> Bool {
   knots_logged = @log.sum(woven => woven.knots)
-  own_pace = if @log.size < 3 {
+  own_pace = if @loom.fixed_pace is some(fixed) {
+    fixed
+  } else if @log.size < 3 {
     @loom.starting_pace
   } else {
     max(1, knots_logged / pace.days_spent(@log, @calendar))
@@ -57,6 +59,9 @@ pub fn Plan.new(db: State, loom_id: Str, loom: Loom, today: Date) -> Plan {
   proved require db.looms.row(loom_id) == loom
   claim result.is_of(db, loom_id, today)
 
+  // Nothing that a weaver logs can shift a pace that the desk has fixed.
+  claim if loom.fixed_pace is some(fixed) { result.workload.pace == fixed }
+
   // No day's work is both in the log and still expected.
   claim if result.workload.has_today {
     every woven in result.log { woven.day != today }
@@ -67,7 +72,7 @@ pub fn Plan.new(db: State, loom_id: Str, loom: Loom, today: Date) -> Plan {
   measured = pace.measure(log, calendar)
   workload = Workload {
     jobs: queue.map(((_, order)) => job_for(order, today)),
-    pace: measured?.pace else loom.starting_pace,
+    pace: loom.fixed_pace else measured?.pace else loom.starting_pace,
     has_today: calendar.is_working(today) and log.all(woven => woven.day != today),
   }
 

@@ -4,6 +4,7 @@ import time { Date }
 import ../share/measures { Carpet }
 import ./account
 import ./order { Order }
+import ./pace { Measured }
 import ./plan { Plan }
 import ./state { State }
 
@@ -30,7 +31,8 @@ pub data LoomStatus {
   takes_orders: Bool,
   weavers: List<Text>,
   pace: Int,
-  days_measured: Int?,  // It's none while the loom goes by its starting pace.
+  is_pace_fixed: Bool,
+  measured: Measured?,  // It's none until the log has enough days.
   days_unlogged: Int,
   queue: List<Progress>,
   knots_left: Int,
@@ -90,6 +92,7 @@ pub spec fn shows(plan: Plan, status: LoomStatus) -> Bool {
   opaque
   is_projected(plan, status.queue)
     and status.pace == plan.workload.pace
+    and status.is_pace_fixed == (plan.loom.fixed_pace is not none)
     and status.working_days == plan.workload.days_needed(plan.workload.jobs, 0)
     and every shown in status.queue { shown.is_rightly_flagged() }
 }
@@ -104,7 +107,8 @@ pub fn of_loom(db: State, plan: Plan) -> LoomStatus {
     takes_orders: plan.loom.takes_orders,
     weavers: account.weavers_of(db, plan.loom_id),
     pace: plan.workload.pace,
-    days_measured: plan.measured?.days,
+    is_pace_fixed: plan.loom.fixed_pace is not none,
+    measured: plan.measured,
     days_unlogged: days_unlogged(plan),
     queue: of_queue(plan),
     knots_left: plan.workload.knots_left(),

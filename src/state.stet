@@ -19,7 +19,13 @@ pub type UserName = Text
 pub type LoomName = Text
   where not it.is_blank() and it.char_count() <= 40, "Enter a name of up to 40 characters."
 
-pub data Loom { name: LoomName, width: Width, starting_pace: StartingPace, takes_orders: Bool }
+pub data Loom {
+  name: LoomName,
+  width: Width,
+  starting_pace: StartingPace,
+  takes_orders: Bool,
+  fixed_pace: StartingPace? = none,  // It overrules both the starting pace and the log.
+}
 
 // The first two are by loom id, and `queue` has only the open orders.
 pub data OrderIndexes { loom: store.Index<Text>, queue: store.Index<Text>, place: store.Index<Int> }

@@ -68,6 +68,8 @@ test "only the desk changes looms, orders and the calendar" {
   expect broken_by("dara", db => db.looms.put("new", loom_of(200))) == ""
   expect broken_by("wes", db => db.looms.put(each("new", "wide"), loom_of(400)))
     .contains("only the desk")
+  faster = Loom { ..loom_of(300), fixed_pace: 9_000 }
+  expect broken_by("wes", db => db.looms.put("wide", faster)).contains("only the desk")
   expect broken_by("wes", db => force(edit db, 3, order_on("wide", 3, 100)))
     .contains("only the desk")
   expect broken_by("wes", db => force(edit db, 2, Order { ..saved(2), is_canceled: true }))

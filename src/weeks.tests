@@ -4,7 +4,7 @@ import calls { Edit, ExportCall, Seen }
 import random
 import time { Date }
 import server/scenarios { TestClient, kill, start, wait }
-import ../share/measures { Carpet }
+import ../share/measures { Carpet, StartingPace }
 import ./account { signed_in }
 import ./calendar { Week, Weekday, march }
 import ./estimates { Estimate }
@@ -322,8 +322,9 @@ fn Season.set_week(edit self) {
 }
 
 // Each loom's pace and missed days, which are about the past.
-fn Season.records(self) -> List<(Int, Int)> {
-  @desk.send(Server.board.overview()).looms.map(loom => (loom.pace, loom.days_unlogged))
+fn Season.records(self) -> List<(Int, Int?, Int)> {
+  @desk.send(Server.board.overview()).looms
+    .map(loom => (loom.pace, loom.measured?.pace, loom.days_unlogged))
 }
 
 fn week_of(days: [Int]) -> Week { days.map(day => Weekday.all[day]) }
@@ -334,6 +335,7 @@ fn Season.rebuild(edit self, loom: Int) -> Bool {
     ..was,
     width: @one_of([149, 150, 200, 300]),
     starting_pace: @one_of([250, 500, 800]),
+    fixed_pace: @one_of([copy was.fixed_pace, none, none, 300, 1_200]),
     takes_orders: not was.takes_orders or @dice.below(3) > 0,
   }
 
@@ -343,7 +345,8 @@ fn Season.rebuild(edit self, loom: Int) -> Bool {
 
 fn details_of(index: Int, loom: Loom) -> LoomDetails {
   Loom { width, starting_pace, takes_orders, .. } = loom
-  LoomDetails { name: "Loom {index}", width, starting_pace, takes_orders }
+  fixed_pace = loom.fixed_pace.map(pace => StartingPace(pace))
+  LoomDetails { name: "Loom {index}", width, starting_pace, takes_orders, fixed_pace }
 }
 
 // They go to a loom that has nobody if there is one, so that none stands idle for long.
@@ -368,6 +371,8 @@ fn Season.compare_offers(self, shape: Shape) -> List<(Quote, Estimate)> {
   expect choices.offers.map(it => it.suggested_promise)
     == quotes.map(it => date_of(@model.suggested_promise(it)))
   expect choices.offers.map(it => it.carpets_ahead) == quotes.map(it => @model.queue(it.loom).size)
+  expect choices.offers.map(it => (it.pace, it.is_pace_fixed))
+    == quotes.map(it => (@model.pace(it.loom), @model.looms[it.loom].fixed_pace is not none))
   List.filled_by(quotes.size, i => (copy quotes[i], copy choices.offers[i].estimate))
 }
 
@@ -384,6 +389,8 @@ fn Season.compare_board(self) {
     }
 
     expect (shown.pace, some(shown.working_days)) == (@model.pace(loom), days.last())
+    expect shown.is_pace_fixed == (@model.looms[loom].fixed_pace is not none)
+    expect shown.measured?.pace == @model.measured_pace(loom)
     expect shown.queue.map(it => it.number) == queue.map(number_of)
     for i, carpet in queue {
       (row, job, finish) = (shown.queue[i], @model.carpets[carpet], @model.day_after(days[i]))

@@ -38,6 +38,12 @@ pub view EditLoomDialog(loom: ListedLoom, on.close) {
       }
     >
       <LoomFields loom={edit @draft}/>
+      <Field
+        label="Fixed pace"
+        hint="Knots a day. Every date on this loom goes by it, whatever the log says. Clear it to hand the pace back to the log."
+        inputmode="numeric"
+        value={edit @draft.fixed_pace}
+      />
       <label>
         <input type="checkbox" checked={edit @draft.takes_orders}/> "Open to new orders"
       </label>

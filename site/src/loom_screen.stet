@@ -1,4 +1,5 @@
 // One loom. For its own weavers, this is where they log the day's rows.
+import ../../src/account
 import ../../src/loom_log { Current, LoomLog }
 import ../../src/progress { LoomStatus, Progress }
 import ./carpet_picture { CarpetPicture, EmptyLoom }
@@ -9,6 +10,7 @@ import ./timeline { Legend, Span, Timeline }
 import ./words
 
 view LoomScreen(id: Text) at "/looms/{id}" in Shell {
+  live me = await Server.account.me()
   live page = await Server.loom_log.one(id)
   live loom = @page.loom
 
@@ -27,6 +29,12 @@ view LoomScreen(id: Text) at "/looms/{id}" in Shell {
       <h2>"Knots a day"</h2>
       <KnotsChart days={@page.days} pace={@loom.pace}/>
       <p class="muted pace">{how_pace_is_known(@loom)}</p>
+      if @me.is_desk {
+        <p class="muted">
+          "To fix its pace, or hand that back to the log, edit it under "
+          <a href="/workshop">"Workshop"</a>"."
+        </p>
+      }
     </section>
     <section>
       <h2>"The last two weeks"</h2>
@@ -68,10 +76,16 @@ view OnTheLoom(order: Progress, current: Current, page: LoomLog) {
 }
 
 fn how_pace_is_known(loom: LoomStatus) -> Text {
-  pace = words.knots(loom.pace)
-  if loom.days_measured is some(days) {
-    "Its dates go by {pace} a day, its average over {words.working_days(days)}."
-  } else {
-    "Its dates go by the desk's figure of {pace} a day, until it has logged three days."
+  pace = words.pace(loom.pace, loom.is_pace_fixed)
+  measured = loom.measured else {
+    if loom.is_pace_fixed {
+      return "Its dates go by {pace}. It has logged too few days to measure."
+    }
+
+    return "Its dates go by the desk's figure of {pace}, until it has logged three days."
   }
+
+  average = "its average over {words.working_days(measured.days)}"
+  if not loom.is_pace_fixed { return "Its dates go by {pace}, {average}." }
+  "Its dates go by {pace}. Its log measures {words.pace(measured.pace, false)}, {average}."
 }

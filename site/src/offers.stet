@@ -31,7 +31,7 @@ view OfferFacts(offer: Offer, longest: Int, is_soonest: Bool) {
     <h3>{offer.loom_name}</h3>
     if is_soonest { <span class="badge success">"Soonest"</span> }
     if not offer.has_weavers { <span class="badge warning">"No weaver"</span> }
-    <small>"{offer.loom_width} cm · {words.knots(offer.pace)} a day"</small>
+    <small>"{offer.loom_width} cm · {words.pace(offer.pace, offer.is_pace_fixed)}"</small>
   </div>
   <p class="when">
     <strong>{words.working_days(offer.working_days)}</strong>

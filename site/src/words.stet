@@ -20,6 +20,10 @@ pub fn rows(count: Int) -> Text {
   if count == 1 { "1 row" } else { "{count.with_commas()} rows" }
 }
 
+pub fn pace(knots_a_day: Int, is_fixed: Bool) -> Text {
+  "{knots(knots_a_day)} a day{if is_fixed { ", set by the desk" } else { "" }}"
+}
+
 pub fn working_days(count: Int) -> Text { count.with_noun("working day", "working days") }
 
 // As in "Fri, Mar 12, 2027".
@@ -63,7 +67,7 @@ pub fn work_left(order: Progress) -> Text {
 }
 
 pub fn loom_facts(loom: LoomStatus) -> Text {
-  facts: Text = "{loom.width} cm · {knots(loom.pace)} a day"
+  facts: Text = "{loom.width} cm · {pace(loom.pace, loom.is_pace_fixed)}"
   if loom.weavers.is_empty() { facts } else { "{facts} · {locale.list(loom.weavers)}" }
 }
 

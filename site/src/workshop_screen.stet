@@ -6,6 +6,7 @@ import ../../src/working_days
 import ./calendar_forms { Holidays, WeekForm }
 import ./layout { Shell }
 import ./loom_forms { EditLoomDialog, NewLoomDialog }
+import ./words
 
 view WorkshopScreen() at "/workshop" in Shell {
   live all_looms = await Server.looms.list()
@@ -44,6 +45,7 @@ view LoomRow(loom: ListedLoom) {
       <strong>{@details.name}</strong>
       <small>
         "{@details.width} cm wide · starts at {@details.starting_pace.with_commas()} knots a day"
+        if @details.fixed_pace is some(fixed) { " · goes by {words.pace(fixed, true)}" }
       </small>
     </div>
     if not @details.takes_orders { <span class="badge">"Closed to orders"</span> }

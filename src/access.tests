@@ -63,7 +63,11 @@ test "a weaver can't tell who a customer is" with scenarios {
       expect wes.send(logging(101, march(day), rows, was: was)) fails _
     }
 
-    move = Server.orders.move_to(101, Seen.of(shop.offer(shop.poplar, carpet_of(9, 9, 9)).estimate))
+    move = Server.orders.move_to(
+      101,
+      Seen.of(shop.offer(shop.poplar, carpet_of(9, 9, 9)).estimate),
+      shop.walnut,
+    )
     for outsider in [copy wes, copy yara, anonymous()] { expect outsider.send(move) fails _ }
     wes.send(logging(101, march(1), 1))
   })
@@ -111,10 +115,14 @@ fn weaver_with_a_carpet(desk: TestClient, name: Str) -> TestClient {
   }
 
   carpet = carpet_of(200, 40, 1_000)
-  number = desk.send(placing(shop.offer(shop.poplar, carpet), "Carpet of {name}", march(30)))
+  number = desk.send(placing(shop.offer(shop.walnut, carpet), "Carpet of {name}", march(30)))
   _ = desk.send(Server.orders.set_promise(number, Edit.of(march(30), march(30))))
-  desk.send(Server.orders.move_to(number, Seen.of(shop.offer(shop.walnut, carpet).estimate)))
   weaver = shop.weaver(name, shop.walnut)
   weaver.send(logging(number, march(1), 0))
+
+  // A move from the front works only once, so nothing may come after it.
+  runner = desk.send(placing(shop.offer(shop.poplar, carpet), "Runner of {name}", march(30)))
+  on_walnut = Seen.of(shop.offer(shop.walnut, carpet).estimate)
+  desk.send(Server.orders.move_to(runner, on_walnut, shop.poplar))
   weaver
 }

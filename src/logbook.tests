@@ -144,7 +144,7 @@ test "a carpet that a slip finished is reopened once the next one's rows are tak
 
     expect wes.send(logging(102, march(2), 1)) fails e and e.message.starts_with("Heriz is ahead")
     on_poplar = Seen.of(shop.offer(shop.poplar, carpet_of(100, 100, 100)).estimate)
-    expect shop.desk.send(Server.orders.move_to(102, on_poplar)) fails e
+    expect shop.desk.send(Server.orders.move_to(102, on_poplar, shop.walnut)) fails e
       and e.message.starts_with("Weaving has begun")
 
     wait(24h)

@@ -55,6 +55,7 @@ pub table Reason | words: Str {
   same_loom      | "already on that loom"
   other_carpet   | "for another carpet"
   misses_promise | "miss its promise"
+  unchecked      | "may have begun"
   other_loom     | "your own loom"
   future         | "hasn't come yet"
   before_queued  | "wasn't on the loom yet"
@@ -231,7 +232,7 @@ pub fn Model.place(edit self, quote: Quote, promised: Int) -> List<Reason> {
   []
 }
 
-pub fn Model.move_to(edit self, carpet: Int, quote: Quote) -> List<Reason> {
+pub fn Model.move_to(edit self, carpet: Int, quote: Quote, checked_loom: Int?) -> List<Reason> {
   job = copy @carpets[carpet]
   is_later = @finish(carpet) is some(as_it_is) and quote.finish > as_it_is
   reasons = @against_changing(carpet) + @against_quote(quote) + those_that_apply([
@@ -239,6 +240,7 @@ pub fn Model.move_to(edit self, carpet: Int, quote: Quote) -> List<Reason> {
     (:same_loom, job.loom == quote.loom),
     (:other_carpet, job.shape != quote.shape),
     (:misses_promise, is_later and quote.finish > job.promised),
+    (:unchecked, @queue(job.loom).first() == carpet and checked_loom != job.loom),
   ])
   if not reasons.is_empty() { return reasons }
   @looms[job.loom].carpets.retain(other => other != carpet)

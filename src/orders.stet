@@ -2,13 +2,14 @@
 import calls { Edit, Seen }
 import time { Date }
 import server/backend { Now, ServerZone, Staff, User }
+import ../share/refusals { needs_loom_checked }
 import ./access
 import ./estimates
 import ./estimates { Estimate }
 import ./order { Contact, Customer, CustomerName, Design, DesignName, Notes, Order }
 import ./plan { Plan, today_in }
 import ./progress
-import ./state { State }
+import ./state { State, is_ahead }
 
 // What the desk types about an order, apart from its size and its promise.
 pub data Commission { name: DesignName, notes: Notes, customer: CustomerName, contact: Contact }
@@ -216,7 +217,18 @@ export mutation set_promise(
   promised
 }
 
-// Puts a carpet that hasn't begun at the back of another loom's queue.
+// Another open order is ahead of this one, on the same loom.
+spec fn is_behind_another(db: State, number: Int, order: Order) -> Bool {
+  any other: Int {
+    db.orders.row(other) is some(ahead)
+      and ahead.loom_id == order.loom_id
+      and ahead.is_open()
+      and is_ahead((other, ahead), (number, order))
+  }
+}
+
+// Puts a carpet that hasn't begun at the back of another loom's queue. `checked_loom` is the id of
+// the loom on which the desk has checked that weaving hasn't begun, if it has.
 export mutation move_to(
   staff: Staff,
   edit db: State,
@@ -224,6 +236,7 @@ export mutation move_to(
   zone: ServerZone,
   number: Int,
   seen: Seen<Estimate>,
+  checked_loom: Text?,
 ) {
   claim if succeeds { seen.value.revision == (old db).revision(seen.value.loom_id) }
   claim if succeeds { db.orders.differs_only_at((old db).orders, number) }
@@ -241,10 +254,16 @@ export mutation move_to(
       and has_joined(old db, db, moved, day)
   }
 
-  // A waiting carpet can always go to another loom that will keep its promise.
+  // No carpet is taken from the front of its queue unless the desk has checked that very loom.
+  claim if succeeds and (old db).orders.row(number) is some(was) {
+    checked_loom == was.loom_id or is_behind_another(old db, number, was)
+  }
+
+  // Given that, a waiting carpet can always go to another loom that will keep its promise.
   claim if (old db).orders.row(number) is some(was)
       and was.is_open()
       and not was.has_begun
+      and (checked_loom == was.loom_id or is_behind_another(old db, number, was))
       and was.loom_id != seen.value.loom_id
       and was.carpet == seen.value.carpet
       and estimates.stands(old db, seen.value, day)
@@ -276,6 +295,13 @@ export mutation move_to(
     fail calls.invalid(
       "It would miss its promise on that loom. Agree a later day with the customer first."
     )
+  }
+
+  // This comes last, so that nobody is sent to look at a loom for a move that can't be made.
+  if db.queue(order.loom_id).first()?.0 == number and checked_loom != order.loom_id {
+    fail calls.invalid(
+      "Nothing is ahead of this carpet, so weaving may have begun and not been logged yet."
+    ).with_code(needs_loom_checked)
   }
 
   place = db.next_place()

@@ -3,8 +3,11 @@ import tasks
 import test_tabs { css }
 import server/scenarios { becomes_true, kill, start, wait }
 import ./calendar { march }
-import ./helpers { Workshop, carpet_of, commission_for, logging, new_form, open_workshop, placing }
+import ./helpers {
+  Workshop, carpet_of, commission_for, logging, new_form, open_with_weavers, open_workshop, placing,
+}
 import ./logbook { weaving }
+import ./looms { add_loom }
 import ./main { play }
 import ./people { invited }
 import ./order_book
@@ -124,8 +127,9 @@ test "a form that's sent to two looms at once places one order, and no other aft
 // ## After it's been placed
 
 // The call that moves Kilim, which is waiting on Walnut, to Poplar.
-fn moving_kilim(shop: Workshop) -> ExportCall<()> {
-  Server.orders.move_to(102, Seen.of(shop.offer(shop.poplar, carpet_of(100, 100, 100)).estimate))
+fn moving_kilim(shop: Workshop, checked_loom: Text? = none, number: Int = 102) -> ExportCall<()> {
+  estimate = shop.offer(shop.poplar, carpet_of(100, 100, 100)).estimate
+  Server.orders.move_to(number, Seen.of(estimate), checked_loom)
 }
 
 test "the desk moves a waiting carpet to the back of another queue" {
@@ -150,7 +154,7 @@ test "the desk moves a waiting carpet to the back of another queue" {
 test "a carpet that has begun can't move, even if its rows are taken back" {
   play(() => {
     (shop, wes) = weaving()
-    (tab, call) = (shop.desk.open_tab("/orders/102/move"), moving_kilim(shop))
+    (tab, call) = (shop.desk.open_tab("/orders/102/move"), moving_kilim(shop, shop.walnut))
     wes.send(logging(101, march(1), 120))
     wes.send(logging(102, march(1), 1))
     wes.send(logging(102, march(1), 0, was: 1))
@@ -174,11 +178,109 @@ test "the desk is told to check the loom before moving the carpet at the front o
   })
 }
 
+const confirmation = "I've checked that weaving hasn't begun"
+
+fn loom_of(shop: Workshop, number: Int) -> Text {
+  shop.desk.send(Server.order_book.one(number)).loom_name
+}
+
+test "the carpet at the front moves only once the desk has confirmed" {
+  play(() => {
+    (shop, _, _) = open_with_weavers()
+    offer = shop.offer(shop.walnut, carpet_of(100, 100, 100))
+    expect shop.desk.send(placing(offer, "Kilim", march(5))) == 101
+    wait(24h)
+    for checked_loom in [none, some(copy shop.poplar)] {
+      expect shop.desk.send(moving_kilim(shop, checked_loom, number: 101)) fails e
+        and e.code == needs_loom_checked
+    }
+
+    tab = shop.desk.open_tab("/orders/101/move")
+    tab.click("Move to Poplar")
+    expect tab.is_visible("Check Walnut before you move Kilim")
+    tab.click("Cancel")
+    expect loom_of(shop, 101) == "Walnut"
+    tab.click("Move to Poplar")
+    tab.click(confirmation)
+    expect tab.address() == "/orders/101" and tab.is_visible("Mar 4, 2027")
+    expect loom_of(shop, 101) == "Poplar"
+  })
+}
+
+test "confirming never frees a carpet whose row was logged and taken back" {
+  play(() => {
+    (shop, wes, _) = open_with_weavers()
+    offer = shop.offer(shop.walnut, carpet_of(100, 100, 100))
+    expect shop.desk.send(placing(offer, "Kilim", march(5))) == 101
+    wait(24h)
+    wes.send(logging(101, march(2), 1))
+    wes.send(logging(101, march(2), 0, was: 1))
+    for checked_loom in [none, some(copy shop.walnut)] {
+      expect shop.desk.send(moving_kilim(shop, checked_loom, number: 101)) fails e
+        and e.message.starts_with("Weaving has begun")
+    }
+  })
+}
+
+test "a carpet behind another needs no confirmation, unless it reaches the front before the move" {
+  play(() => {
+    (shop, wes, _) = open_with_weavers()
+    shop.place(shop.walnut, "Heriz", carpet_of(200, 400, 40))
+    shop.place(shop.walnut, "Kilim", carpet_of(100, 100, 100))
+    (tab, call) = (shop.desk.open_tab("/orders/102/move"), moving_kilim(shop))
+    if each(false, true) {
+      tab.set_network(:late_request(1s))
+      tab.click("Move to Poplar")
+      wes.send(logging(101, march(1), 40))
+      expect shop.desk.send(call) fails e and e.code == needs_loom_checked
+      expect becomes_true(15s, () => tab.is_visible(confirmation))
+      expect loom_of(shop, 102) == "Walnut"
+      tab.click(confirmation)
+    } else {
+      tab.click("Move to Poplar")
+    }
+
+    expect tab.address() == "/orders/102" and loom_of(shop, 102) == "Poplar"
+  })
+}
+
+test "a confirmation moves nothing if the carpet or the estimate changed while the desk looked" {
+  play(() => {
+    (shop, wes, _) = open_with_weavers()
+    (willow, kilim) = (add_loom(shop.desk, "Willow", 100, 9_000), carpet_of(100, 100, 100))
+    shop.place(shop.walnut, "Kilim", kilim)
+    tab = shop.desk.open_tab("/orders/101/move")
+    tab.click("Move to Poplar")
+    (change, refusal) = each(
+      ("logged", "Weaving has begun"),
+      ("moved", "may have begun and not been logged yet."),
+      ("placed", "Poplar's queue has changed"),
+    )
+
+    match change {
+      "logged" => wes.send(logging(101, march(1), 1))
+      "moved" => {
+        seen = Seen.of(shop.offer(willow, kilim).estimate)
+        shop.desk.send(Server.orders.move_to(101, seen, shop.walnut))
+      }
+      else => shop.place(shop.poplar, "One knot", carpet_of(1, 1, 1))
+    }
+
+    // If the page hears of logged rows first, it takes its question back.
+    has_heard = each(false, true)
+    if has_heard { wait(15s) }
+    if not (has_heard and change == "logged") { tab.click(confirmation) }
+    expect tab.has_text(css(if change == "logged" { "body" } else { "#notices" }), refusal)
+    expect not tab.is_visible(confirmation)
+    expect loom_of(shop, 101) == if change == "moved" { "Willow" } else { "Walnut" }
+  })
+}
+
 test "if a carpet is moved just as its first row is logged, only one of those happens" {
   play(() => {
     (shop, wes) = weaving()
     wes.send(logging(101, march(1), 120))
-    attempts = [(copy shop.desk, moving_kilim(shop)), (wes, logging(102, march(1), 1))]
+    attempts = [(copy shop.desk, moving_kilim(shop, shop.walnut)), (wes, logging(102, march(1), 1))]
     simulate(only: [], () => {
       replies = tasks.map_index(2, i => attempts[i].0.post_call(attempts[i].1))
       expect replies.count(reply => reply.status() == 200) == 1
@@ -195,7 +297,7 @@ test "a move is refused on an old estimate, or on one for a narrower carpet" {
     shop.place(shop.poplar, "One knot", carpet_of(1, 1, 1))
     expect shop.desk.send(call) fails e and e.message.starts_with("Poplar's queue has changed")
     narrower = Seen.of(shop.offer(shop.poplar, carpet_of(150, 400, 120)).estimate)
-    expect shop.desk.send(Server.orders.move_to(101, narrower)) fails e
+    expect shop.desk.send(Server.orders.move_to(101, narrower, shop.walnut)) fails e
       and e.message == "That estimate was for another carpet."
   })
 }
@@ -256,7 +358,7 @@ test "a loom that has all but stopped takes no order and no new promise, but a c
       and e.message.contains("no day that can be promised")
     elsewhere = shop.offer(shop.poplar, carpet_of(100, 2_000, 1_000)).estimate
     expect elsewhere.finish > promised
-    shop.desk.send(Server.orders.move_to(103, Seen.of(elsewhere)))
+    shop.desk.send(Server.orders.move_to(103, Seen.of(elsewhere), none))
   })
 }
 

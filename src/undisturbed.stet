@@ -92,6 +92,7 @@ pub fn moving_disturbs_nothing(
   zone: ServerZone,
   number: Int,
   seen: Seen<Estimate>,
+  checked_loom: Text?,
   loom_id: Text,
 ) -> ProofOnly<Bool> fails nothing {
   proved require db.has_places_in_order() and db.has_log_in_order()
@@ -103,7 +104,9 @@ pub fn moving_disturbs_nothing(
   plan_before = Plan(db, loom_id, loom, today)
   before = progress.of_queue(plan_before)
   spec db_before = db
-  orders.move_to(staff, edit db, now, zone, number, seen) catch _ { return proof_only(true) }
+  orders.move_to(staff, edit db, now, zone, number, seen, checked_loom) catch _ {
+    return proof_only(true)
+  }
 
   plan_after = Plan(db, loom_id, loom, today)
   after = progress.of_queue(plan_after)

@@ -232,8 +232,11 @@ fn Season.move_carpet(edit self) -> Bool {
   carpet = @some_carpet() else return false
   shape = if @dice.below(5) > 0 { copy @model.carpets[carpet].shape } else { @some_shape() }
   (quote, estimate) = @some_estimate(shape) else return false
-  call = Server.orders.move_to(number_of(carpet), Seen.of(estimate))
-  @request(copy @desk, call, @model.move_to(carpet, quote))
+  own_loom = @model.carpets[carpet].loom
+  checked = @one_of([some(own_loom), own_loom, none, (own_loom + 1) % 3])
+  checked_id = checked.map(it => copy @loom_ids[it])
+  call = Server.orders.move_to(number_of(carpet), Seen.of(estimate), checked_id)
+  @request(copy @desk, call, @model.move_to(carpet, quote, checked))
 }
 
 fn Season.promise(edit self) -> Bool {

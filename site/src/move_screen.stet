@@ -1,10 +1,11 @@
 // The desk compares the other looms for a carpet that hasn't begun, and moves it to one.
 import calls
 import router
-import time { Date }
+import widgets/dialog
 import widgets/toasts
+import ../../share/refusals { needs_loom_checked }
 import ../../src/estimates { Offer }
-import ../../src/order_book
+import ../../src/order_book { OrderPage }
 import ../../src/orders
 import ./layout { Shell }
 import ./offers { OfferList }
@@ -41,7 +42,7 @@ view MoveScreen(number: Int) at "/orders/{number}/move" in Shell {
       to_beat={@order.finish}
     >
       view choose(offer, _) {
-        <MoveButton number={number} promised={@order.promised} offer={offer}/>
+        <MoveButton page={@page} offer={offer}/>
       }
     </OfferList>
   } else if @order.stage is :canceled {
@@ -51,13 +52,25 @@ view MoveScreen(number: Int) at "/orders/{number}/move" in Shell {
   }
 }
 
-view MoveButton(number: Int, promised: Date, offer: Offer) {
+view MoveButton(page: OrderPage, offer: Offer) {
   live decision = calls.deciding_on(offer.estimate)
 
+  // Only the server knows whether the carpet is at the front by now, so the page asks when told to.
   fn move_here() {
-    loom_name = copy offer.loom_name
-    await Server.orders.move_to(number, @decision.seen) catch refusal {
-      fail words.about_queue(refusal, loom_name)
+    (number, seen, loom_name) = (page.order.number, copy @decision.seen, copy offer.loom_name)
+    await Server.orders.move_to(number, seen, none) catch refusal {
+      if refusal.code != needs_loom_checked { fail words.about_queue(refusal, loom_name) }
+      checked_loom = copy page.loom_id
+      is_checked = await dialog.confirm(
+        "Check {page.loom_name} before you move {page.order.name}",
+        detail: refusal.message,
+        accept: "I've checked that weaving hasn't begun",
+      )
+
+      if not is_checked { return }
+      await Server.orders.move_to(number, seen, checked_loom) catch again {
+        fail words.about_queue(again, loom_name)
+      }
     }
 
     toasts.show("Order {number} is in {loom_name}'s queue.", kind: :success)
@@ -65,7 +78,7 @@ view MoveButton(number: Int, promised: Date, offer: Offer) {
   }
 
   <div class="row">
-    if offer.estimate.finish > promised { <span class="badge danger">"Late"</span> }
+    if offer.estimate.finish > page.order.promised { <span class="badge danger">"Late"</span> }
     <button aria-label="Move to {offer.loom_name}" on.click={await move_here()}>"Move here"</button>
   </div>
 }

@@ -19,6 +19,8 @@ pub data Offer {
   loom_name: Text,
   loom_width: Int,
   has_weavers: Bool,
+  days_unlogged: Int,
+  is_stopped: Bool,
   pace: Int,
   is_pace_fixed: Bool,
   carpets_ahead: Int,
@@ -31,7 +33,7 @@ pub data Offer {
 pub type Obstacle = too_narrow | closed | too_far_off
 pub data RuledOut { key loom_id: Text, loom_name: Text, loom_width: Int, obstacle: Obstacle }
 
-// Each loom is in one of these lists, and the offers are soonest first.
+// Each loom is in one of these lists, and the offers are in the order to show them.
 pub data Choices { offers: List<Offer> = [], ruled_out: List<RuledOut> = [] }
 
 // That loom is open and wide enough, and could finish the carpet within the days that are
@@ -67,20 +69,29 @@ pub spec fn is_true_offer(db: State, offer: Offer, carpet: Carpet, today: Date) 
     and (offer.loom_name, offer.loom_width) == (loom.name, loom.width)
     and offer.is_pace_fixed == (loom.fixed_pace is not none)
     and offer.suggested_promise >= offer.estimate.finish
-    and if Plan(db, loom_id, loom, today) returns it { offer.working_days == it.days_for(carpet) }
+    and offer.has_weavers == (any user_id: Text { db.seats.row(user_id) == loom_id })
+    and offer.is_stopped == (offer.days_unlogged > 5 or not offer.has_weavers)
+    and if Plan(db, loom_id, loom, today) returns it {
+      offer.working_days == it.days_for(carpet) and offer.days_unlogged == it.days_unlogged()
+    }
 }
 
 pub spec fn Choices.has_offer_on(self, loom_id: Str) -> Bool {
   any offer in @offers { offer.estimate.loom_id == loom_id }
 }
 
-// No loom is listed above one that would finish sooner, or as soon and is narrower.
-pub spec fn Choices.is_soonest_first(self) -> Bool {
+// Stopped looms come last. In each group, no loom is listed above one that would finish sooner, or
+// as soon and is narrower.
+pub spec fn Choices.is_in_order(self) -> Bool {
   every j in 0..@offers.size {
     every i in 0..j {
       (above, below) = (@offers[i], @offers[j])
-      above.estimate.finish <= below.estimate.finish
-        and (above.working_days, above.loom_width) <= (below.working_days, below.loom_width)
+      if above.is_stopped == below.is_stopped {
+        above.estimate.finish <= below.estimate.finish
+          and (above.working_days, above.loom_width) <= (below.working_days, below.loom_width)
+      } else {
+        below.is_stopped
+      }
     }
   }
 }
@@ -98,7 +109,7 @@ export query for_carpet(
     if can_take(db, loom_id, carpet, today) { result.has_offer_on(loom_id) }
   }
 
-  claim succeeds and result.is_soonest_first()
+  claim succeeds and result.is_in_order()
 
   compare(db, access.looms(db, User.of_staff(staff)), carpet, today_in(zone, now))
 }
@@ -118,7 +129,7 @@ export query for_move(staff: Staff, db: State, now: Now, zone: ServerZone, numbe
       }
   }
 
-  claim if succeeds { result.is_soonest_first() }
+  claim if succeeds { result.is_in_order() }
 
   user = User.of_staff(staff)
   order = access.order(db, user, number)
@@ -137,7 +148,7 @@ fn compare(db: State, looms: Map<Text, Loom>, carpet: Carpet, today: Date) -> Ch
     if can_take(db, loom_id, carpet, today) { result.has_offer_on(loom_id) }
   }
 
-  claim result.is_soonest_first()
+  claim result.is_in_order()
 
   var choices = Choices {}
   for loom_id, loom in looms {
@@ -165,10 +176,11 @@ fn compare(db: State, looms: Map<Text, Loom>, carpet: Carpet, today: Date) -> Ch
   }
 
   // In a tie the narrower loom comes first, which keeps the wide ones free for wide carpets.
-  choices.offers.sort_by(offer => (offer.working_days, offer.loom_width))
+  choices.offers.sort_by(offer => (offer.is_stopped, offer.working_days, offer.loom_width))
   prove every j in 0..choices.offers.size {
     every i in 0..j {
-      choices.offers[i].estimate.finish <= choices.offers[j].estimate.finish
+      choices.offers[i].is_stopped != choices.offers[j].is_stopped
+        or choices.offers[i].estimate.finish <= choices.offers[j].estimate.finish
     }
   } by {
     (a, b) = (choices.offers[i], choices.offers[j])
@@ -192,6 +204,9 @@ spec fn is_counted(db: State, offer: Offer, today: Date) -> Bool {
     and db.calendar().lands_on(today, offer.working_days, offer.estimate.finish)
 }
 
+// After more working days than this with nothing logged, a loom is taken to have stopped.
+const most_days_unlogged = 5
+
 fn offer_on(db: State, loom_id: Str, loom: Loom, carpet: Carpet, today: Date) -> Offer {
   proved require db.looms.row(loom_id) == loom
   claim succeeds == can_take(db, loom_id, carpet, today)
@@ -211,6 +226,8 @@ fn offer_on(db: State, loom_id: Str, loom: Loom, carpet: Carpet, today: Date) ->
   estimate = Estimate { loom_id, revision: db.revision(loom_id), carpet, finish }
   padded = working_days + days_to_spare(working_days)
   later = loom_plan.day_after(padded)
+  has_weavers = not account.weavers_of(db, loom_id).is_empty()
+  days_unlogged = loom_plan.days_unlogged()
 
   // Without these two steps, proving `is_true_offer` takes a long search.
   prove stands(db, estimate, today)
@@ -219,7 +236,9 @@ fn offer_on(db: State, loom_id: Str, loom: Loom, carpet: Carpet, today: Date) ->
     estimate,
     loom_name: loom.name,
     loom_width: loom.width,
-    has_weavers: not account.weavers_of(db, loom_id).is_empty(),
+    has_weavers,
+    days_unlogged,
+    is_stopped: not has_weavers or days_unlogged > most_days_unlogged,
     pace: workload.pace,
     is_pace_fixed: loom.fixed_pace is not none,
     carpets_ahead: workload.jobs.size,

@@ -5,6 +5,7 @@ import server/scenarios { becomes_true, wait }
 import ./helpers { Workshop, carpet_of, open_with_weavers, open_workshop }
 import ./looms { LoomDetails, add_loom }
 import ./main { play }
+import ./people
 
 with scenarios, test_tabs
 
@@ -53,6 +54,40 @@ test "a tie goes to the narrower loom" {
   play(() => {
     tab = estimate(open_workshop(), "100", "10", "10")
     expect tab.texts(css(".offers h3")) == ["Poplar", "Walnut"]
+  })
+}
+
+test "a loom that has logged nothing for over five days, or has no weaver, is never the soonest" {
+  play(() => {
+    (shop, _, _) = open_with_weavers()
+    shop.place(shop.walnut, "Heriz", carpet_of(200, 400, 20))
+    wait(24h * 8)
+    facts = css(".offers h3, .offers .badge, .when strong")
+    tuesday = estimate(shop, "100", "400", "200")
+    expect tuesday.texts(facts) == [
+      "Walnut", "Soonest", "Nothing logged for 5 working days", "10 working days",
+      "Poplar", "16 working days",
+    ]
+    tuesday.close()
+
+    wait(24h)
+    tab = estimate(shop, "100", "400", "200")
+    walnut: List<Text> = ["Walnut", "Nothing logged for 6 working days", "10 working days"]
+    expect tab.texts(facts)[..3] == ["Poplar", "Soonest", "16 working days"]
+    expect tab.texts(facts)[3..] == walnut
+    expect tab.attribute(css(".offers li:nth-child(1) .woven"), "style") == "width: 100%;"
+    expect tab.attribute(css(".offers li:nth-child(2) .woven"), "style") == "width: 62%;"
+
+    if each(false, true) {
+      yara = shop.desk.send(Server.people.list()).first_where(it => it.name == "yara")?.id
+      shop.desk.send(Server.people.set_loom(yara else panic("she was invited"), none))
+      expect becomes_true(15s, () => tab.texts(facts)[..3] == walnut)
+      expect tab.texts(facts)[3..] == ["Poplar", "No weaver", "16 working days"]
+    }
+
+    fill_in(tab, "Walnut")
+    tab.click("Place order")
+    expect tab.is_visible("Order 102 is in Walnut's queue.")
   })
 }
 

@@ -189,10 +189,27 @@ pub fn Model.suggested_promise(self, quote: Quote) -> Int {
   @day_after(quote.working_days + spare) else quote.finish
 }
 
-// Soonest first, and then narrowest first.
+// Counts back from yesterday, to the loom's last logged day or the day that its carpet came.
+pub fn Model.days_unlogged(self, loom: Int) -> Int {
+  front = @queue(loom).first() else return 0
+  var day = @today - 1, missed = 0
+  while day > @carpets[front].queued_on and @lines_of(loom).all(line => line.day < day) {
+    if @is_working(day) { missed += 1 }
+    day -= 1
+  }
+
+  missed
+}
+
+pub fn Model.is_stopped(self, loom: Int) -> Bool {
+  not @seats.has(loom) or @days_unlogged(loom) > 5
+}
+
+// The looms that are going and then those that have stopped, each soonest and then narrowest first.
 pub fn Model.quotes(self, shape: Shape) -> List<Quote> {
   quotes = List.filled_by(@looms.size, loom => @quote(loom, shape)).filter_map(quote => quote)
-  quotes.sorted_by(quote => (quote.finish, @looms[quote.loom].width))
+  sorted = quotes.sorted_by(quote => (quote.finish, @looms[quote.loom].width))
+  sorted.filter(it => not @is_stopped(it.loom)) + sorted.filter(it => @is_stopped(it.loom))
 }
 
 // ## What it's asked to do

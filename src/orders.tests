@@ -135,6 +135,7 @@ fn moving_kilim(shop: Workshop, checked_loom: Text? = none, number: Int = 102) -
 test "the desk moves a waiting carpet to the back of another queue" {
   play(() => {
     (shop, _) = weaving()
+    _ = shop.weaver("yara", shop.poplar)
     shop.place(shop.poplar, "Runner", carpet_of(80, 100, 100))
     tab = shop.desk.open_tab("/orders/102")
     tab.click("Move to another loom")
@@ -148,6 +149,21 @@ test "the desk moves a waiting carpet to the back of another queue" {
     tab.click("Board")
     expect tab.texts(css(".what a")) == ["Heriz", "Runner", "Kilim"]
     expect tab.texts(css(".when strong")) == ["Ready Mar 9", "Ready Mar 3", "Ready Mar 5"]
+  })
+}
+
+test "a stopped loom is listed last for a move, and can still be chosen" {
+  play(() => {
+    (shop, _, _) = open_with_weavers()
+    _ = add_loom(shop.desk, "Willow", 100, 20_000)
+    shop.place(shop.walnut, "Heriz", carpet_of(300, 400, 120))
+    shop.place(shop.walnut, "Kilim", carpet_of(100, 100, 100))
+    tab = shop.desk.open_tab("/orders/102/move")
+    expect tab.texts(css(".offers h3, .offers .badge"))
+      == ["Poplar", "Soonest", "Willow", "No weaver"]
+    expect tab.texts(css(".when strong")) == ["2 working days", "1 working day"]
+    tab.click("Move to Willow")
+    expect loom_of(shop, 102) == "Willow"
   })
 }
 
@@ -305,6 +321,7 @@ test "a move is refused on an old estimate, or on one for a narrower carpet" {
 test "a move can't break a promise, until the customer has agreed a later day" {
   play(() => {
     (shop, _) = weaving()
+    _ = shop.weaver("yara", shop.poplar)
     shop.place(shop.poplar, "Runner", carpet_of(80, 100, 450))
     tab = shop.desk.open_tab("/orders/102/move")
     expect tab.is_visible("Ready Tue, Mar 16, 2027") and tab.is_visible("Late")

@@ -95,3 +95,10 @@ pub spec fn Plan.finishes(self, position: Int, finish: Date?) -> Bool {
 pub spec fn Plan.days_for(self, carpet: Carpet) -> Int {
   @workload.days_needed(@workload.jobs, carpet.knots_per_row * carpet.rows)
 }
+
+// The working days, up to yesterday, for which the loom has had a carpet and logged nothing.
+pub fn Plan.days_unlogged(self) -> Int {
+  (_, front) = @queue.first() else return 0
+  since = max(front.queued_on, @log.last()?.day else front.queued_on)
+  @calendar.days_between(since, @today)
+}

@@ -93,6 +93,7 @@ pub spec fn shows(plan: Plan, status: LoomStatus) -> Bool {
   is_projected(plan, status.queue)
     and status.pace == plan.workload.pace
     and status.is_pace_fixed == (plan.loom.fixed_pace is not none)
+    and status.days_unlogged == plan.days_unlogged()
     and status.working_days == plan.workload.days_needed(plan.workload.jobs, 0)
     and every shown in status.queue { shown.is_rightly_flagged() }
 }
@@ -109,16 +110,9 @@ pub fn of_loom(db: State, plan: Plan) -> LoomStatus {
     pace: plan.workload.pace,
     is_pace_fixed: plan.loom.fixed_pace is not none,
     measured: plan.measured,
-    days_unlogged: days_unlogged(plan),
+    days_unlogged: plan.days_unlogged(),
     queue: of_queue(plan),
     knots_left: plan.workload.knots_left(),
     working_days: plan.workload.days_for_new(0),
   }
-}
-
-// The working days, up to yesterday, for which the loom has had a carpet and logged nothing.
-fn days_unlogged(plan: Plan) -> Int {
-  (_, front) = plan.queue.first() else return 0
-  since = max(front.queued_on, plan.log.last()?.day else front.queued_on)
-  plan.calendar.days_between(since, plan.today)
 }

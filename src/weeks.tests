@@ -49,7 +49,7 @@ table Step       | weight: Int {
   skip_days      | 1
   weave          | 30
   correct        | 14
-  take_back      | 3
+  take_back      | 4
   look           | 4
   place          | 12
   move_carpet    | 10
@@ -229,7 +229,14 @@ fn Season.place(edit self) -> Bool {
 }
 
 fn Season.move_carpet(edit self) -> Bool {
-  carpet = @some_carpet() else return false
+  // Most carpets have begun or fit no other loom, so this usually picks one that could move.
+  movable = [0, 1, 2].flat_map(loom => @model.queue(loom)).filter(carpet => {
+    job = @model.carpets[carpet]
+    not job.has_begun and @model.quotes(job.shape).any(quote => quote.loom != job.loom)
+  })
+
+  is_movable = not movable.is_empty() and @dice.below(3) > 0
+  carpet = if is_movable { @one_of(movable) } else { @some_carpet() else return false }
   shape = if @dice.below(5) > 0 { copy @model.carpets[carpet].shape } else { @some_shape() }
   (quote, estimate) = @some_estimate(shape) else return false
   own_loom = @model.carpets[carpet].loom
@@ -283,11 +290,12 @@ fn Season.correct(edit self) -> Bool {
 fn Season.take_back(edit self) -> Bool {
   weaver = @dice.below(3)
   lines = @model.lines_of(@model.seats[weaver] else return false).reversed()
+  var is_accepted = false
   for line in lines[..min(lines.size, 1 + @dice.below(4))] {
-    if not @log(Line { ..line, rows: 0, weaver }) { return false }
+    if @log(Line { ..line, rows: 0, weaver }) { is_accepted = true }
   }
 
-  not lines.is_empty()
+  is_accepted
 }
 
 fn Season.log(edit self, line: Line) -> Bool {
@@ -376,6 +384,8 @@ fn Season.compare_offers(self, shape: Shape) -> List<(Quote, Estimate)> {
   expect choices.offers.map(it => it.carpets_ahead) == quotes.map(it => @model.queue(it.loom).size)
   expect choices.offers.map(it => (it.pace, it.is_pace_fixed))
     == quotes.map(it => (@model.pace(it.loom), @model.looms[it.loom].fixed_pace is not none))
+  expect choices.offers.map(it => (it.days_unlogged, it.is_stopped))
+    == quotes.map(it => (@model.days_unlogged(it.loom), @model.is_stopped(it.loom)))
   List.filled_by(quotes.size, i => (copy quotes[i], copy choices.offers[i].estimate))
 }
 
@@ -393,6 +403,7 @@ fn Season.compare_board(self) {
 
     expect (shown.pace, some(shown.working_days)) == (@model.pace(loom), days.last())
     expect shown.is_pace_fixed == (@model.looms[loom].fixed_pace is not none)
+    expect shown.days_unlogged == @model.days_unlogged(loom)
     expect shown.measured?.pace == @model.measured_pace(loom)
     expect shown.queue.map(it => it.number) == queue.map(number_of)
     for i, carpet in queue {

@@ -6,6 +6,7 @@ import ../../src/board { Board }
 import ../../src/progress { LoomStatus, Progress }
 import ./carpet_picture { CarpetPicture, EmptyLoom }
 import ./layout { Shell }
+import ./loom_warning { LoomWarning }
 import ./timeline { Legend, Span, Timeline }
 import ./words
 
@@ -79,7 +80,7 @@ view LoomCard(loom: LoomStatus, span: Span) {
     <div class="heading">
       <h2><a href="/looms/{loom.id}">{loom.name}</a></h2>
       <p class="facts">{words.loom_facts(loom)}</p>
-      <LoomWarning loom={loom}/>
+      <LoomWarning has_weavers={not loom.weavers.is_empty()} days_unlogged={loom.days_unlogged}/>
       <p class="free">{words.when_free(loom)}</p>
     </div>
     if loom.queue.is_empty() {
@@ -88,13 +89,4 @@ view LoomCard(loom: LoomStatus, span: Span) {
       <Timeline queue={loom.queue} span={span}/>
     }
   </article>
-}
-
-// A loom's dates are only as good as its log.
-view LoomWarning(loom: LoomStatus) {
-  if loom.weavers.is_empty() {
-    <span class="badge warning">"No weaver"</span>
-  } else if loom.days_unlogged > 0 {
-    <span class="badge warning">"Nothing logged for {words.working_days(loom.days_unlogged)}"</span>
-  }
 }

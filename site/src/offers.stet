@@ -1,17 +1,21 @@
 // The looms that could take a carpet, side by side.
 import time { Date }
 import ../../src/estimates { Choices, Offer, RuledOut }
+import ./loom_warning { LoomWarning }
 import ./words
 
-// `choose` draws the button for an offer, and is told whether that's the soonest. For a carpet
-// that's already in a queue, an offer is only the soonest if it's earlier than `to_beat`.
+// `choose` draws the button for an offer, and is told whether that's the soonest, which a stopped
+// loom's never is. For a carpet that's already in a queue, it also has to be earlier than
+// `to_beat`.
 pub view OfferList(choices: Choices, empty: Str, to_beat: Date? = none, choose: view(Offer, Bool)) {
-  live longest = choices.offers.last()?.working_days else 1
+  live longest = choices.offers.map(offer => offer.working_days).max() else 1
 
   if choices.offers.is_empty() { <p class="empty">{empty}</p> }
   <ol class="offers">
     for i, offer in choices.offers key offer.estimate.loom_id {
-      is_soonest = i == 0 and not (to_beat is some(day) and day <= offer.estimate.finish)
+      is_soonest = i == 0
+        and not offer.is_stopped
+        and not (to_beat is some(day) and day <= offer.estimate.finish)
       <li class="card" class.soonest={is_soonest}>
         <OfferFacts offer={offer} longest={@longest} is_soonest={is_soonest}/>
         <div class="choose">choose(offer, is_soonest)</div>
@@ -30,7 +34,7 @@ view OfferFacts(offer: Offer, longest: Int, is_soonest: Bool) {
   <div class="loom">
     <h3>{offer.loom_name}</h3>
     if is_soonest { <span class="badge success">"Soonest"</span> }
-    if not offer.has_weavers { <span class="badge warning">"No weaver"</span> }
+    <LoomWarning has_weavers={offer.has_weavers} days_unlogged={offer.days_unlogged}/>
     <small>"{offer.loom_width} cm · {words.pace(offer.pace, offer.is_pace_fixed)}"</small>
   </div>
   <p class="when">

@@ -13,6 +13,8 @@ pub fn name_of(db: State, user_id: Str) -> Text { db.names.get(user_id) else "" 
 
 // The names of a loom's weavers, in order.
 pub fn weavers_of(db: State, loom_id: Str) -> List<Text> {
+  claim result.is_empty() == every user_id: Text { db.seats.row(user_id) != loom_id }
+
   seats = db.seats.all().to_list().filter(((_, seat)) => seat == loom_id)
   seats.map(((user_id, _)) => name_of(db, user_id)).sorted()
 }

@@ -1,5 +1,5 @@
 // A loom's queue as it stands today. Every date on every screen is projected from one of these.
-import time { Date }
+import time { Date, epoch_day }
 import server/backend { Now, ServerZone }
 import ../share/measures { Carpet }
 import ./calendar { Calendar }
@@ -98,6 +98,13 @@ pub spec fn Plan.days_for(self, carpet: Carpet) -> Int {
 
 // The working days, up to yesterday, for which the loom has had a carpet and logged nothing.
 pub fn Plan.days_unlogged(self) -> Int {
+  // The offers' claims and their code both call this, so only this claim would notice a mistake.
+  claim if @queue.is_empty() { result == 0 }
+  claim if @queue.first() is some((_, first)) {
+    last_news = max(epoch_day(first.queued_on), epoch_day(@log.last()?.day else first.queued_on))
+    result == @calendar.count_working(last_news + 1, epoch_day(@today))
+  }
+
   (_, front) = @queue.first() else return 0
   since = max(front.queued_on, @log.last()?.day else front.queued_on)
   @calendar.days_between(since, @today)

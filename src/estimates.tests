@@ -144,6 +144,7 @@ test "if every reply is lost, the form goes once its order is known, and a new o
     fill_in(tab, "Walnut")
     tab.click("Place order")
     expect tab.address() == "/orders/102" and shop.order_numbers() == [101, 102]
+    expect tab.count(css(".toast")) == 1
     expect not tab.screen().contains("may not have been saved")
   })
 }
@@ -290,6 +291,7 @@ test "the typing lasts just as long as the desk stays on New order, and a typed 
         closing = Edit.of(walnut, LoomDetails { ..walnut, takes_orders: false })
         _ = shop.desk.send(Server.looms.update(shop.walnut, closing))
         expect becomes_true(15s, () => tab.count(css("dialog")) == 0)
+        wait(3s)  // Stet drops a click on a button that new data has only just moved.
       }
       else => tab.click("Cancel")
     }

@@ -25,6 +25,7 @@ view NewOrderScreen() at "/new-order" in Shell {
   var placed: Placed? = none
 
   task show_the_order {
+    run while @placed is none
     restart on @found, @replied
 
     order = if @found is some(some(it)) { it } else { @replied else return }

@@ -1,7 +1,10 @@
 # Notes
 
 ## Open questions
-None.
+- **Should a stopped loom's date count against moving a carpet off it?** It does, since a stopped
+  loom keeps its dates. So a working loom isn't "Soonest" for that move unless it beats that date,
+  and if it would also miss the promise, the desk has to change the promise first. The carpet could
+  instead be taken to have no date there.
 
 ## Rules that always hold
 Who may do what:
@@ -63,7 +66,8 @@ The log:
 - Rows can be logged or corrected for today and the 13 days before, even a day off, but not for a
   day before the carpet joined the queue. Nor can a carpet be given a day before the last one that
   its loom logged for an earlier carpet. The two may share that day.
-- A weaver is asked to confirm a figure, or a correction, that's over three times the loom's pace.
+- A weaver is asked to confirm a figure, or a correction, that's over three times the loom's pace,
+  which is the fixed one if it has one.
 - A carpet's log is closed by a later carpet only while that one has rows in its log. Otherwise a
   correction can reopen a finished carpet, which goes back to its place and is woven to its end. A
   later one that had begun waits behind it, and still can't move.

@@ -2,11 +2,19 @@
 
 A board for a carpet workshop. It measures work in knots, so that fine and coarse carpets can be compared, and shows which loom can finish a new order soonest without disturbing earlier promises.
 
-- **The order desk** types a carpet's width, knots per row and rows, sees the working days on every loom that's wide enough, and places the order. It also keeps the looms, the holidays and the order book, and can move a carpet that hasn't begun.
-- **Weavers** log each day's rows on their own loom, from a phone. Those rows set the loom's pace.
+- **The order desk** types a carpet's width, knots per row and rows, sees the working days on every loom that's wide enough, and places the order. It also keeps the looms, the holidays and the order book, can fix a loom's pace, and can move a carpet that hasn't begun.
+- **Weavers** log each day's rows on their own loom, from a phone. Those rows set the loom's pace, unless the desk has fixed it.
 - **Everyone** sees each loom's queue along the calendar, and which promises are running late.
 
-[NOTES.md](NOTES.md) has the rules, how an estimate is worked out, and the open questions.
+[NOTES.md](NOTES.md) has the rules, how an estimate is worked out, and the open question.
+
+## When a pace looks wrong
+
+A pace is measured from a loom's last ten logged days, and two things mislead it:
+- **A short day counts as a whole one.** After three small mats, an 8,000-knot loom is rated at 500 a day, and its dates are far too late.
+- **Rows logged in a lump can count as one day's work,** if they're a carpet's first or follow a pause of over five working days. A weaver who logs every seventh working day is rated at seven times their pace, and the dates are far too early.
+
+Under Workshop, edit the loom and give it a **Fixed pace**. Every date on that loom then goes by it, and it's marked "set by the desk". Ask the weavers to log each day's rows under their own day. The loom's screen goes on showing what the log measures, and once that looks right, clear the field to hand the pace back. It never goes back by itself.
 
 ## Starting it
 
@@ -20,32 +28,37 @@ Open http://127.0.0.1:8081 and sign in with those, as the owner. Add looms under
 
 **Of every mutation,** even one that's added later. These are checked again on every write (src/rules.stet):
 - No unfinished carpet is put on a loom narrower than itself, and no loom is narrowed under one.
-- A carpet never changes its loom or its place once rows have been logged for it. Weaving that hasn't been logged yet doesn't stop a move.
+- A carpet never changes its loom or its place once rows have been logged for it. That holds even if they're taken back.
 - Only someone who has been given a loom changes its log or its carpets' progress.
 - A line of the log names whoever last logged it. It's filed under its own carpet and that carpet's loom, and not for a day before the carpet joined the queue.
-- A carpet's progress is the sum of its log. It can't change while one ahead is unfinished, or once one behind has begun.
+- A carpet's progress is the sum of its log. It can't change while one ahead is unfinished, or while one behind has rows in its log.
 - A carpet that joins a queue gets a later place than any before, and no two share a place.
 - No order is erased, resized or uncanceled, and its first promise stays on record as it was made.
-- Weavers can't change looms, who weaves where, the calendar, customers, or anything in an order but its progress.
+- The record of which order a form placed is never changed or erased.
+- Weavers can't change looms or their fixed paces, who weaves where, the calendar, customers, or anything in an order but its progress.
 - Any change to the work in a queue gives that queue a new revision.
 
 **Of the dates** (src/plan.stet and the files that it imports):
 - A loom's forecast is made from just its own open orders, in order, and the knots of its own last ten logged days, on the saved calendar.
-- Its pace is exactly the one that NOTES.md gives, and today's work isn't expected again if today is one of those ten days. A carpet's days are the fewest that cover its knots and those ahead of it, and its date is exactly that many working days after today.
+- Its pace is the fixed one if it has one, and otherwise exactly the one that NOTES.md gives, and today's work isn't expected again if today is one of those ten days. A carpet's days are the fewest that cover its knots and those ahead of it, and its date is exactly that many working days after today.
 - A new working week counts from today, and turns no earlier day into a working day or a day off.
 - The board is sent those dates for every unfinished carpet, which is marked late just when it will miss its promise or is too far off to date.
-- The desk is offered just the looms that are open, wide enough and within 2,500 working days, each with those days and that date. They're soonest first, and the narrower first in a tie. The same goes for a move, without the carpet's own loom.
+- The desk is offered just the looms that are open, wide enough and within 2,500 working days, each with those days and that date. A loom is counted as stopped just when it has no weaver, or has logged nothing for over five working days, by the board's own count. Those come last, and each group is soonest first, with the narrower first in a tie. The same goes for a move, without the carpet's own loom.
 
-**Of what the desk and the weavers do** (src/orders.stet, src/logbook.stet and src/undisturbed.stet). Each is about today's mutation, so a new one needs its own claims:
+**Of what the desk and the weavers do** (src/orders.stet, src/logbook.stet, src/looms.stet and src/undisturbed.stet). Each is about today's mutation, so a new one needs its own claims:
 - Placing an order changes no other carpet's date or promise, on any loom, and the order gets the date that was estimated. So does moving one, except that the carpets behind it on its old loom may finish sooner.
-- An order is accepted just when its estimate still stands, in both its queue's revision and its date, and the promise is from that date to three years after.
+- A form's id places at most one order. That the page keeps one id for each filled-in form is only tested.
+- An order is accepted just when its form is unused, its estimate still stands, in both its queue's revision and its date, and the promise is from that date to three years after.
 - A changed promise is the day that was typed, and no earlier than the carpet's date. Moving, canceling, editing or logging an order leaves its promise alone, and editing or logging leaves its place in the queue alone too.
-- A move needs an estimate that still stands, and never makes a carpet both late and later than it was. One that keeps a waiting carpet's promise is accepted.
-- Logging is for one of the last 14 days, and replaces just the figure that the weaver saw. A new line is never for a day before the loom's last one on another carpet, leaving aside any that a wrong clock dated after today. Canceling is refused if the carpet's rows aren't those that the desk saw.
+- A move needs an estimate that still stands, and never makes a carpet both late and later than it was. From the front of a queue, it also needs the desk's confirmation for that loom. Given that, one that keeps a waiting carpet's promise is accepted.
+- Editing a loom saves the fixed pace that was typed, or none, and changes no other loom.
+- Logging is for one of the last 14 days, and replaces just the figure that the weaver saw. A new line is never for a day before the loom's last one on another carpet, leaving aside any that a wrong clock dated after today.
+- A loom's weaver can correct any line of the last 14 days to a figure that fits its carpet, unless that carpet was canceled, is too wide for the loom by now, or has an unfinished one ahead or one with rows behind.
+- Canceling is refused if the carpet's rows aren't those that the desk saw.
 
 **Of customers** (src/privacy.stet): who a customer is makes no difference to any of a weaver's four queries, or to logging rows, even in a refusal. Placing or editing an order saves the carpet's name and notes just as they were typed, with nothing from the customer's fields. The compiler also checks that only one function can read a saved customer, and that only three exports call it.
 
-**Where the proofs stop.** They're about calls that return, and say nothing of a panic or of timing. They take the store's word for its tables, and the server's for who is calling and what day it is. They end at the server's reply, and don't cover the page. A forecast is no better than the log behind it.
+**Where the proofs stop.** They're about calls that return, and say nothing of a panic or of timing. They take the store's word for its tables, and the server's for who is calling and what day it is. They end at the server's reply, and don't cover the page. A forecast is no better than the log or the fixed pace behind it, and a confirmation is only the desk's word.
 
 ## What's checked as it runs
 
@@ -53,11 +66,11 @@ That only the desk sets someone else's name is checked on every write, and not p
 
 ## What's only tested
 
-src/weeks.tests plays weeks of drawn orders, moves, promises, cancellations, corrections, holidays, rebuilt looms and crashes, against both the server and the plain model in src/model.tests. They have to accept the same requests and show the same queues, paces and dates. That's the main check on these:
-- A fair log entry, correction, cancellation or changed promise is accepted, and so is a late carpet's move.
-- The dates in the order book and on an order's screen, the suggested promise, and the knots of the last seven days.
+src/weeks.tests plays weeks of drawn orders, moves, promises, cancellations, corrections, holidays, rebuilt looms, fixed paces and crashes, against both the server and the plain model in src/model.tests. They have to accept the same requests and show the same queues, paces and dates. That's the main check on these:
+- A fair new line of the log, cancellation or changed promise is accepted, and so is a late carpet's move.
+- The dates in the order book and on an order's screen, the suggested promise, the measured pace that's shown beside a fixed one, and the knots of the last seven days.
 
-Tests alone also cover everything on the page, a loom's own screen, the workshop's time zone, the checks on looms' names and holidays, signing in, invitations and roles, and that a weaver can't call the desk's exports or learn an email address. They include races, lost replies, crashes and screens that are out of date.
+Tests alone also cover everything on the page (the "Soonest" badge and the typing that's kept included), a loom's own screen, the workshop's time zone, the checks on looms' names and holidays, signing in, invitations and roles, and that a weaver can't call the desk's exports or learn an email address. They include races, lost replies, crashes and screens that are out of date.
 
 ## Ready-made parts
 

@@ -1,17 +1,15 @@
 # Notes
 
 ## Open questions
-- **Should a stopped loom's date count against moving a carpet off it?** It does, since a stopped
-  loom keeps its dates. So a working loom isn't "Soonest" for that move unless it beats that date,
-  and if it would also miss the promise, the desk has to change the promise first. The carpet could
-  instead be taken to have no date there.
+None.
 
 ## Rules that always hold
 Who may do what:
 - Only people who were invited can sign in, and a visitor sees nothing.
 - Everyone in the workshop sees the board, the looms, the carpets and the logged rows.
 - Only the desk and the owner see who a customer is. A weaver never does.
-- Only the desk and the owner change looms, orders, the calendar or who weaves where.
+- Everyone sees the dates of a loom's time off, but only the desk and the owner see its reason.
+- Only the desk and the owner change looms, orders, the calendar, time off or who weaves where.
 - Weavers log only their own loom. That goes for the desk and the owner too, who can log only if
   they've been given a loom.
 - The desk invites and disables weavers. Only an owner gives out roles.
@@ -37,6 +35,13 @@ Carpets and queues:
 - A line of the log belongs to its own carpet and loom, and names whoever last logged it.
 - An order is never erased, and a canceled one stays canceled.
 
+Time off:
+- No date counts on a loom weaving during its time off, and one loom's time off changes nothing on
+  another.
+- No change to time off makes an on-time carpet late unless the desk has confirmed that carpet, its
+  promise and its new date.
+- Time off never changes a promise, or a carpet's loom or place.
+
 ## Other rules that you'd notice
 Estimates:
 - A carpet's knots are its knots per row times its rows. Widths are in whole centimeters.
@@ -48,17 +53,38 @@ Estimates:
   the loom's screen also shows what the log measures, if anything.
 - Working days are counted from tomorrow. Until a loom logs today's rows, it's expected to do a
   day's work today on the carpets that it had yesterday, so dates don't slip every morning.
-- No time is allowed for warping a loom or finishing a carpet. Instead, the suggested promise is the
-  estimate plus a tenth, and at least two working days.
-- An estimate also goes out of date if its finishing day changes, as it can at midnight, or when a
-  pace is fixed or handed back.
-- Nothing is projected, or placed, more than 2,500 working days ahead.
+- The working days until a carpet is ready or a loom is free are the workshop's, the loom's time off
+  included. An offer says how many of them the loom is off, if any.
+- No time is allowed for warping a loom or finishing a carpet. Instead, the suggested promise spares
+  a tenth of the days that the loom works until then, and at least two, and skips its time off too.
+- An estimate also goes out of date if its finishing day changes, as it can at midnight, with time
+  off, or when a pace is fixed or handed back. Time off that leaves that day alone leaves it good.
+- Nothing is projected, or placed, more than 2,500 of the workshop's working days ahead.
 - Of two looms that finish on the same day, the narrower comes first, to keep wide looms free.
 - An offer has the same warning as its loom has on the board: "No weaver", or else "Nothing logged
   for…", which counts the working days up to yesterday on which it had a carpet and logged nothing.
 - A loom is stopped if that count is over five, or if it has no weaver. For new orders and moves,
   stopped looms are listed after the others, and are never "Soonest". They keep their dates, and can
   still be chosen.
+- A stopped loom's date counts against moving a carpet off it, as any loom's does. The desk can
+  correct that date by entering time off.
+
+Time off:
+- A spell of time off is a holiday for one loom, even if its pace is fixed. Its dates skip those
+  days, and no work is expected today if it's off today. They count neither toward a pause in its
+  pace nor toward "Nothing logged for…". Rows can still be logged for them.
+- A spell has a reason, and includes its first and last days. It has a holiday's limits, when it's
+  added or changed, and begins no later than today's date three years on.
+- Spells may overlap each other or a holiday, and a day counts once.
+- A spell that ended over 30 days ago leaves the lists, but still counts.
+- Adding, changing or removing a spell asks nothing unless it would make a carpet late that isn't
+  late now. Then it's refused unless the desk confirms exactly the list of those carpets as it is
+  when the change arrives. If that list has changed, the desk is shown the new one, and if it has
+  become empty, the change is saved with nothing more asked.
+- A loom that's off today says "Off until", and never "Free now". That day is the last of its time
+  off before it next works, so spells with only a weekend or a holiday between them read as one.
+- A timeline draws the time off that falls within it, and isn't made longer to reach any. Red there
+  means late, and nothing else.
 
 The log:
 - A weaver has one loom, and a loom may have several weavers. They share one figure for each carpet

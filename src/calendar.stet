@@ -1,4 +1,4 @@
-// Which days the workshop works, and counting in them.
+// Which days the workshop or one of its looms works, and counting in them.
 import time { Date, epoch_day }
 
 pub type Weekday = monday | tuesday | wednesday | thursday | friday | saturday | sunday
@@ -15,8 +15,16 @@ pub data Closure { reason: Reason, first: Date, last: Date }
 // The week that was worked until it was changed on that day.
 pub data PastWeek { week: Week, changed_on: Date }
 
-// `past_weeks` are oldest first.
-pub data Calendar { week: Week, past_weeks: List<PastWeek> = [], closures: List<Closure> }
+// A loom's time off, which includes its first and last days.
+pub data Spell { first: Date, last: Date }
+
+// `past_weeks` are oldest first. A loom's calendar is the workshop's, with that loom's time off.
+pub data Calendar {
+  week: Week,
+  past_weeks: List<PastWeek> = [],
+  closures: List<Closure>,
+  time_off: List<Spell> = [],
+}
 
 // This is about ten years. A date past that would mean nothing, and take long to count up to.
 pub const max_working_days = 2_500
@@ -29,7 +37,8 @@ pub fn Calendar.week_on(self, day: Date) -> [Weekday] {
   }
 }
 
-pub fn Calendar.is_working(self, day: Date) -> Bool {
+// Whether the workshop works that day, whatever the loom does.
+pub fn Calendar.is_open(self, day: Date) -> Bool {
   // The claims below and the code both call this, so only this claim would notice a mistake in it.
   claim result
     == (@week_on(day).has(Weekday.all[day.weekday() - 1])
@@ -37,6 +46,18 @@ pub fn Calendar.is_working(self, day: Date) -> Bool {
 
   @week_on(day).any(weekday => Int(weekday) + 1 == day.weekday())
     and not @closures.any(closure => closure.first <= day <= closure.last)
+}
+
+pub fn Calendar.is_off(self, day: Date) -> Bool {
+  claim result == not every spell in @time_off { day < spell.first or day > spell.last }
+
+  @time_off.any(spell => spell.first <= day <= spell.last)
+}
+
+pub fn Calendar.is_working(self, day: Date) -> Bool {
+  claim result == (@is_open(day) and not @is_off(day))
+
+  @is_open(day) and not @is_off(day)
 }
 
 // How many working days there are from one day up to another, which isn't counted. Both are given
@@ -93,6 +114,38 @@ pub fn Calendar.days_between(self, start: Date, end: Date) -> Size {
   }
 
   count
+}
+
+// The workshop's working days after `start` that the loom is off, before it has woven for this
+// many. It walks no further than the time off does, so there's no limit on the days.
+pub fn Calendar.days_lost(self, start: Date, weaving_days: Size) -> Size {
+  var woven = 0, lost: Size = 0
+  for n in start.day_number() + 1..=@last_day_off(start).day_number() {
+    if woven == weaving_days { break }
+    day = Date.from_day_number(n)
+    if not @is_open(day) { continue }
+    if @is_off(day) { lost += 1 } else { woven += 1 }
+  }
+
+  lost
+}
+
+// If the loom is off today, this is the last day of its time off before it next works.
+pub fn Calendar.off_until(self, today: Date) -> Date? {
+  if not @is_off(today) { return none }
+  var until = today
+  for n in today.day_number() + 1..=@last_day_off(today).day_number() {
+    day = Date.from_day_number(n)
+    if @is_working(day) { break }
+    if @is_off(day) { until = day }
+  }
+
+  until
+}
+
+// It's `start` if there's no time off after that.
+fn Calendar.last_day_off(self, start: Date) -> Date {
+  max(start, @time_off.map(spell => spell.last).max() else start)
 }
 
 // Fewer days never give a later date, and the same days give the same one.

@@ -43,3 +43,35 @@ test "counting forward and counting between agree" (days_off: List<u8>, count: u
   end = calendar.after(march(1), Int(count) + 1) else panic("it's within a few years")
   expect calendar.days_between(march(1), end) == count
 }
+
+pub fn in_march(first: Int, last: Int) -> Spell { Spell { first: march(first), last: march(last) } }
+
+fn off_for(time_off: [Spell]) -> Calendar { Calendar { ..weekdays(), time_off } }
+
+test "time off costs only the working days that come before the weaving is done, each of them once" {
+  loom = Calendar {
+    ..off_for([in_march(5, 8), in_march(3, 5), in_march(1, 1)]),
+    closures: [Closure { reason: "A wedding", first: march(4), last: march(4) }],
+  }
+
+  expect loom.days_lost(march(1), each(0, 1)) == 0
+  expect loom.days_lost(march(1), each(2, 5, 1_000_000_000)) == 3
+  expect loom.days_lost(march(each(8, 9)), 5) == 0
+}
+
+test "a loom is off until the last day of its time off before it next works" {
+  loom = off_for([in_march(8, 9), in_march(2, 4), in_march(3, 5), in_march(11, 12)])
+  expect loom.off_until(march(each(2, 5, 9))) == march(9)
+  expect loom.off_until(march(11)) == march(12)
+  expect loom.off_until(march(each(1, 6, 10, 13))) is none
+}
+
+test "weaving days and days lost add up to the workshop's" (spells: List<(u8, u8)>, count: u8) {
+  loom = off_for(spells.map(((from, length)) => {
+    first = march(1).plus_days(Int(from) - 20) else never
+    Spell { first, last: first.plus_days(length % 10) else never }
+  }))
+
+  working_days = count + loom.days_lost(march(1), count)
+  expect weekdays().after(march(1), working_days) == loom.after(march(1), count)
+}

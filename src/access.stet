@@ -3,6 +3,7 @@
 import calls
 import server/backend { User }
 import server/private_rows { Private }
+import ./calendar { Reason }
 import ./order { Customer, Order }
 import ./roles { Role }
 import ./state { Loom, State }
@@ -38,10 +39,10 @@ pub fn order_to_log(db: State, user: User, number: Int) -> Order {
   saved
 }
 
-// ## Customers
+// ## Customers, and the reasons for time off
 // Their rows are private, and belong to the desk as a whole.
 
-pub fn for_the_desk(customer: Customer) -> Private<Customer> { Private("desk", customer) }
+pub fn for_the_desk<T>(take row: T) -> Private<T> { Private("desk", row) }
 
 // Returns none to a weaver. No other function may look inside a customer's row (main.stet).
 pub fn customer(db: State, user: User, number: Int) -> Customer? {
@@ -49,5 +50,14 @@ pub fn customer(db: State, user: User, number: Int) -> Customer? {
 
   if not is_desk(user) { return none }
   stored = try db.customers.get(number)
+  stored.read(private_rows.read_as("desk"))
+}
+
+// The same goes for this.
+pub fn reason_for_time_off(db: State, user: User, spell_id: Str) -> Reason? {
+  claim if result is not none { user.role >= Role.desk.rank() }
+
+  if not is_desk(user) { return none }
+  stored = try db.time_off_reasons.get(spell_id)
   stored.read(private_rows.read_as("desk"))
 }

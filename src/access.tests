@@ -4,11 +4,14 @@ import server/scenarios { TestClient, anonymous }
 import server/two_worlds
 import ./account { joined, signed_in }
 import ./calendar { march }
-import ./helpers { Workshop, carpet_of, commission_for, logging, new_form, open_workshop, placing }
+import ./helpers {
+  Workshop, carpet_of, commission_for, logging, new_form, open_with_weavers, open_workshop, placing,
+}
 import ./looms { add_loom }
 import ./main { play }
 import ./orders { Commission }
 import ./people { invited }
+import ./time_off { SpellDetails, surgery }
 import ./order_book
 
 // This fails if a weaver can change another loom's rows, or use what's only for the desk. It finds
@@ -73,6 +76,30 @@ test "a weaver can't tell who a customer is" with scenarios {
   })
 }
 
+test "a weaver can't tell why a loom is off" with scenarios {
+  set_time_limit(5m)
+  two_worlds.run(play, worlds => {
+    (shop, wes, yara) = open_with_weavers()
+    shop.place(shop.walnut, "Heriz", carpet_of(9, 9, 9))
+    (first, second) = (surgery(3, 12), SpellDetails { ..surgery(3, 12), reason: "A wedding" })
+    _ = worlds.secretly_either(
+      owner: shop.desk,
+      outsiders: [copy wes, copy yara, anonymous()],
+      () => shop.desk.post_call(Server.time_off.add(shop.walnut, first)),
+      () => shop.desk.post_call(Server.time_off.add(shop.walnut, second)),
+    )
+
+    // The test can't make these up.
+    on_poplar = Seen.of(shop.offer(shop.poplar, carpet_of(9, 9, 9)).estimate)
+    for outsider in [copy wes, copy yara, anonymous()] {
+      expect outsider.send(Server.orders.move_to(101, on_poplar, shop.walnut)) fails _
+    }
+
+    expect yara.send(logging(101, march(1), 1)) fails _
+    wes.send(logging(101, march(1), 1))
+  })
+}
+
 // What the desk may use is listed after `except`, so that a route that's added later is refused
 // too.
 const only_for_owners = """
@@ -85,6 +112,7 @@ const only_for_the_desk: List<Text> = [
   "/_calls/looms/*",
   "/_calls/estimates/*",
   "/_calls/orders/*",
+  "/_calls/time_off/*",
   "/_calls/working_days/*",
   "/_calls/order_book/list",
 ]

@@ -1,4 +1,5 @@
 // Which days the workshop or one of its looms works, and counting in them.
+import json { Json }
 import time { Date, epoch_day }
 
 pub type Weekday = monday | tuesday | wednesday | thursday | friday | saturday | sunday
@@ -17,6 +18,9 @@ pub data PastWeek { week: Week, changed_on: Date }
 
 // A loom's time off, which includes its first and last days.
 pub data Spell { first: Date, last: Date }
+
+// Every weaver is sent the whole of one, so it mustn't hold the reason.
+pub Spell is Json
 
 // `past_weeks` are oldest first. A loom's calendar is the workshop's, with that loom's time off.
 pub data Calendar {

@@ -10,6 +10,8 @@ import ./plan { Plan, today_in }
 import ./progress
 import ./progress { LoomStatus }
 import ./state { State }
+import ./time_off
+import ./time_off { ListedSpell }
 
 pub data LogLine {
   logged: Logged,
@@ -34,6 +36,7 @@ pub data LoomLog {
   current: Current?,
   lines: List<LogLine>,
   days: List<DayTotal>,
+  time_off: List<ListedSpell>,
 }
 
 export query one(user: User, db: State, now: Now, zone: ServerZone, id: Text) -> LoomLog {
@@ -58,6 +61,7 @@ export query one(user: User, db: State, now: Now, zone: ServerZone, id: Text) ->
       is_working: loom_plan.calendar.is_working(day),
     }),
     lines,
+    time_off: time_off.list(db, user, id, today),
   }
 }
 

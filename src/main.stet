@@ -13,19 +13,22 @@ import server/http
 import server/private_rows
 import server/saved_state
 import ./access
+import ./loom_log
 import ./order_book
 import ./orders
 import ./people
 import ./privacy
 import ./routes
 import ./state { database }
+import ./time_off
 import ./undisturbed
 
-// Only access.customer can look inside a customer's row. This doesn't cover a copy of it.
-claim never uses private_rows.read_as except [access.customer]
+// Only these can look inside a customer's row or a reason for time off. This doesn't cover a copy.
+claim never uses private_rows.read_as except [access.customer, access.reason_for_time_off]
 
 // If a weaver can reach a function that's added here, privacy.stet has to cover it too.
 claim never uses access.customer except [order_book.one, order_book.list, orders.update]
+claim never uses access.reason_for_time_off except [loom_log.one, time_off.update, time_off.remove]
 
 fn main() {
   system.private_file_modes()  // so that this machine's other users can't read what it saves

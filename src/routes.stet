@@ -13,6 +13,7 @@ import ./orders
 import ./people
 import ./reset
 import ./state { database }
+import ./time_off
 import ./working_days
 
 // To keep one user from filling the server, add `calls_per_tenant` (`stet doc OVERLOAD`).
@@ -34,6 +35,7 @@ pub fn add(edit router: backend.Router) {
   orders.add_routes(edit router)
   people.add_routes(edit router)
   reset.add_routes(edit router)
+  time_off.add_routes(edit router)
   working_days.add_routes(edit router)
   backend.add_sign_out(edit router, database)
   router.background(() => account_mail.send_codes(database))

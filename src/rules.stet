@@ -23,6 +23,8 @@ pub State is saved_state.Stored {
       week,
       past_weeks,
       closures,
+      time_off,
+      time_off_reasons,
     } = after
 
     is_desk = tx.role >= Role.desk.rank()
@@ -35,6 +37,8 @@ pub State is saved_state.Stored {
       and week == before.week
       and past_weeks == before.past_weeks
       and closures.all_changes(before.closures, (_, _, _) => false)
+      and time_off.all_changes(before.time_off, (_, _, _) => false)
+      and time_off_reasons.all_changes(before.time_off_reasons, (_, _, _) => false)
       and customers.all_changes(before.customers, (_, _, _) => false)
       and forms.all_changes(before.forms, (_, _, _) => false)
       and orders.all_changes(before.orders, (_, was, now) => is_only_progress(was, now))

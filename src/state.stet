@@ -8,7 +8,7 @@ import server/private_rows { Private }
 import server/saved_state
 import server/store
 import ../share/measures { Rows, StartingPace, Width }
-import ./calendar { Calendar, Closure, PastWeek, Week, usual_week }
+import ./calendar { Calendar, Closure, PastWeek, Reason, Spell, Week, usual_week }
 import ./order { Customer, Order }
 import ./roles { Role }
 
@@ -74,6 +74,10 @@ pub type State {
   pub week: Week = usual_week,
   pub past_weeks: List<PastWeek> = [],  // oldest first, and at most one for each day
   pub closures: store.Table<Text, Closure> = store.Table(),  // by id
+
+  // By loom id, and then by the spell's own. Everyone sees the days, so the reasons are kept apart.
+  pub time_off: store.Table<Text, Map<Text, Spell>> = store.Table(),
+  pub time_off_reasons: store.Table<Text, Private<Reason>> = store.Table(),  // by the spell's id
 }
 
 pub State is store.Tables
@@ -149,6 +153,16 @@ pub fn State.calendar(self) -> Calendar {
   claim @has_calendar(result)
 
   Calendar { week: @week, past_weeks: @past_weeks, closures: @closures.all().values() }
+}
+
+// All the time off that a loom has had or will have, by id.
+pub fn State.spells_of(self, loom_id: Str) -> Map<Text, Spell> { @time_off.get(loom_id) else Map() }
+
+// Adds or replaces a spell, or removes it if `days` is none.
+pub fn State.set_spell(edit self, loom_id: Str, id: Str, days: Spell?) {
+  var spells = @spells_of(loom_id)
+  if days is some(spell) { spells[id] = spell } else { _ = spells.swap_remove(id) }
+  @time_off.put(loom_id, spells)
 }
 
 pub const database = saved_state.Database<State>.new()

@@ -80,6 +80,11 @@ test "only the desk changes looms, orders and the calendar" {
   expect broken_by("wes", db => db.seats.put("wes", "narrow")).contains("only the desk")
   holiday = Closure { reason: "A rest", first: monday, last: monday }
   expect broken_by("wes", db => db.closures.put("1", holiday)).contains("only the desk")
+  leave = Spell { first: monday, last: tuesday }
+  expect broken_by("dara", db => db.set_spell("wide", "1", leave)) == ""
+  expect broken_by("wes", db => db.set_spell("wide", "1", leave)).contains("only the desk")
+  reason = Private("desk", Reason("A rest"))
+  expect broken_by("wes", db => db.time_off_reasons.put("1", reason)).contains("only the desk")
   customer = Private("desk", Customer { name: "Someone", contact: "" })
   expect broken_by("wes", db => db.customers.put(1, customer)).contains("only the desk")
 }

@@ -15,8 +15,23 @@ pub data WorkingDays { week: Week, holidays: List<Holiday> }
 const days_remembered = 30
 const longest_holiday = 366
 
-fn is_long_past(last: Date, today: Date) -> Bool {
+pub fn is_long_past(last: Date, today: Date) -> Bool {
   time.days_between(last, today) > days_remembered
+}
+
+// A loom's time off has these limits too.
+pub fn check_holiday(first: Date, last: Date, today: Date) {
+  if last < first {
+    fail calls.invalid("That's before the first day.", field: "last")
+  }
+
+  if time.days_between(first, last) >= longest_holiday {
+    fail calls.invalid("That's over a year. Check the dates.", field: "last")
+  }
+
+  if is_long_past(last, today) {
+    fail calls.invalid("That was over a month ago. Check the year.", field: "first")
+  }
 }
 
 export query get(_: Staff, db: State, now: Now, zone: ServerZone) -> WorkingDays {
@@ -72,18 +87,7 @@ export mutation add_holiday(
   last: Date?,
 ) {
   end = last else first
-  if end < first {
-    fail calls.invalid("That's before the first day.", field: "last")
-  }
-
-  if time.days_between(first, end) >= longest_holiday {
-    fail calls.invalid("That's over a year. Check the dates.", field: "last")
-  }
-
-  if is_long_past(end, today_in(zone, now)) {
-    fail calls.invalid("That was over a month ago. Check the year.", field: "first")
-  }
-
+  check_holiday(first, end, today_in(zone, now))
   db.closures.insert(tx.new_id(), Closure { reason, first, last: end })
 }
 

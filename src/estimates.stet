@@ -27,6 +27,7 @@ pub data Offer {
   knots_ahead: Int,
   days_waiting: Int,
   working_days: Int,
+  days_off: Int,  // how many of those working days the loom is off
   suggested_promise: Date,
 }
 
@@ -221,10 +222,11 @@ fn offer_on(db: State, loom_id: Str, loom: Loom, carpet: Carpet, today: Date) ->
 
   loom_plan = Plan(db, loom_id, loom, today)
   workload = loom_plan.workload
-  working_days = workload.days_for_new(carpet.knots())
-  finish = loom_plan.day_after(working_days) else fail Obstacle.too_far_off
+  weaving_days = workload.days_for_new(carpet.knots())
+  working_days = loom_plan.working_days(weaving_days)
+  finish = loom_plan.day_after(weaving_days) else fail Obstacle.too_far_off
   estimate = Estimate { loom_id, revision: db.revision(loom_id), carpet, finish }
-  padded = working_days + days_to_spare(working_days)
+  padded = weaving_days + days_to_spare(weaving_days)
   later = loom_plan.day_after(padded)
   has_weavers = not account.weavers_of(db, loom_id).is_empty()
   days_unlogged = loom_plan.days_unlogged()
@@ -243,14 +245,15 @@ fn offer_on(db: State, loom_id: Str, loom: Loom, carpet: Carpet, today: Date) ->
     is_pace_fixed: loom.fixed_pace is not none,
     carpets_ahead: workload.jobs.size,
     knots_ahead: workload.knots_left(),
-    days_waiting: workload.days_for_new(0),
+    days_waiting: loom_plan.working_days(workload.days_for_new(0)),
     working_days,
+    days_off: working_days - weaving_days,
     suggested_promise: later else finish,
   }
 }
 
 // This allows for warping the loom, washing the carpet, and a slow week.
-fn days_to_spare(working_days: Size) -> Size { max(2, working_days.ceil_div(10)) }
+fn days_to_spare(weaving_days: Size) -> Size { max(2, weaving_days.ceil_div(10)) }
 
 // Returns the estimate that the desk saw, unless it no longer stands.
 pub fn confirm(db: State, seen: Seen<Estimate>, today: Date) -> Estimate {

@@ -1,4 +1,5 @@
 // How many working days a loom needs for its queue. They're counted from tomorrow, so 0 is today.
+// These are days on which the loom weaves, and a Plan adds its time off to them.
 
 // In knots for each working day.
 pub type Pace = Size where it >= 1

@@ -19,7 +19,8 @@ pub type Plan {
   pub readonly workload: Workload,
   pub readonly log: List<WovenDay>,  // the days that the pace is measured from, oldest first
   pub readonly measured: Measured?,
-  pub readonly calendar: Calendar,
+  pub readonly workshop: Calendar,
+  pub readonly calendar: Calendar,  // the workshop's, with this loom's time off
   pub readonly today: Date,
 }
   claim every (_, order) in @queue { order.is_open() }
@@ -67,7 +68,8 @@ pub fn Plan.new(db: State, loom_id: Str, loom: Loom, today: Date) -> Plan {
     every woven in result.log { woven.day != today }
   }
 
-  (queue, calendar) = (db.queue(loom_id), db.calendar())
+  (queue, workshop) = (db.queue(loom_id), db.calendar())
+  calendar = Calendar { ..workshop, time_off: db.spells_of(loom_id).values() }
   log = latest_log.of_loom(db, loom_id)
   measured = pace.measure(log, calendar)
   workload = Workload {
@@ -76,22 +78,30 @@ pub fn Plan.new(db: State, loom_id: Str, loom: Loom, today: Date) -> Plan {
     has_today: calendar.is_working(today) and log.all(woven => woven.day != today),
   }
 
-  Plan { loom_id, loom, queue, workload, log, measured, calendar, today }
+  Plan { loom_id, loom, queue, workload, log, measured, workshop, calendar, today }
 }
 
 fn job_for(order: Order, today: Date) -> Job {
   Job { knots_left: order.knots_left(), is_carried_over: order.queued_on < today }
 }
 
+// The workshop's working days that go by while the loom weaves for this many. These are the days
+// that are shown, so that looms can be compared.
+pub fn Plan.working_days(self, weaving_days: Size) -> Size {
+  weaving_days + @calendar.days_lost(@today, weaving_days)
+}
+
 // Returns none if that's too far off to say.
-pub fn Plan.day_after(self, working_days: Size) -> Date? { @calendar.after(@today, working_days) }
+pub fn Plan.day_after(self, weaving_days: Size) -> Date? {
+  @workshop.after(@today, @working_days(weaving_days))
+}
 
 // Whether that's the day for the carpet at this position in the queue.
 pub spec fn Plan.finishes(self, position: Int, finish: Date?) -> Bool {
   @calendar.lands_on(@today, @workload.days_needed(@workload.jobs[..position + 1], 0), finish)
 }
 
-// The working days for a carpet that would join the back of the queue.
+// The days of weaving for a carpet that would join the back of the queue.
 pub spec fn Plan.days_for(self, carpet: Carpet) -> Int {
   @workload.days_needed(@workload.jobs, carpet.knots_per_row * carpet.rows)
 }

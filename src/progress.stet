@@ -113,6 +113,6 @@ pub fn of_loom(db: State, plan: Plan) -> LoomStatus {
     days_unlogged: plan.days_unlogged(),
     queue: of_queue(plan),
     knots_left: plan.workload.knots_left(),
-    working_days: plan.workload.days_for_new(0),
+    working_days: plan.working_days(plan.workload.days_for_new(0)),
   }
 }

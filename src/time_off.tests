@@ -1,9 +1,14 @@
 import server/scenarios { kill, start, wait }
 import ./account { signed_in }
 import ./calendar { in_march, march }
-import ./helpers { Workshop, open_with_weavers, open_workshop }
+import ./helpers { Workshop, carpet_of, logging, open_with_weavers, open_workshop, placing }
+import ./looms { LoomDetails }
 import ./main { play }
+import ./progress { LoomStatus }
+import ./board
+import ./estimates
 import ./loom_log
+import ./working_days
 
 with scenarios
 
@@ -111,5 +116,103 @@ test "a spell is changed or removed only as the desk saw it, and only on its own
     expect shop.desk.send(Server.time_off.update(shop.walnut, id, change)) fails e
       and e.kind is :not_found
     expect spells(shop) == []
+  })
+}
+
+// ## What it does to the dates
+
+// Each offer for a carpet of 100 cm and 400 knots a row: its loom, working days, days off and date.
+fn offers(shop: Workshop, rows: Int) -> List<(Text, Int, Int, Date)> {
+  choices = shop.desk.send(Server.estimates.for_carpet(carpet_of(100, 400, rows)))
+  choices.offers.map(it => (copy it.loom_name, it.working_days, it.days_off, it.estimate.finish))
+}
+
+fn walnut(shop: Workshop) -> LoomStatus { shop.desk.send(Server.board.overview()).looms[0] }
+
+// Puts a carpet of 400 knots a row on Walnut.
+pub fn promise(shop: Workshop, name: Str, width: Int, rows: Int, day: Date) {
+  _ = shop.desk.send(placing(shop.offer(shop.walnut, carpet_of(width, 400, rows)), name, day))
+}
+
+test "an offer skips its loom's time off, and counts the workshop's working days" {
+  play(() => {
+    (shop, _, _) = open_with_weavers()
+    id = give_off(shop, 3, 12)
+    expect offers(shop, 100) == [("Poplar", 8, 0, march(11)), ("Walnut", 13, 8, march(18))]
+    expect shop.offer(shop.walnut, carpet_of(100, 400, 100)).suggested_promise == march(22)
+    shop.desk.send(Server.time_off.remove(shop.walnut, id, Seen.of(surgery(3, 12))))
+    expect offers(shop, 100) == [("Walnut", 5, 0, march(8)), ("Poplar", 8, 0, march(11))]
+  })
+}
+
+test "a day counts once, whatever spells and holidays it's in" {
+  play(() => {
+    (shop, _, _) = open_with_weavers()
+    give_off(shop, 3, 5)
+    give_off(shop, 5, 8)
+    shop.desk.send(Server.working_days.add_holiday("A wedding", march(4), none))
+    expect offers(shop, 100) == [("Poplar", 8, 0, march(12)), ("Walnut", 8, 3, march(12))]
+  })
+}
+
+test "an estimate stays good unless the time off changes its finishing day" {
+  play(() => {
+    (shop, _, _) = open_with_weavers()
+    seen = shop.offer(shop.walnut, carpet_of(100, 400, 100))
+    expect seen.estimate.finish == march(8)
+    if each(false, true) {
+      give_off(shop, 9, 12)
+      expect offers(shop, 100)[0] == ("Walnut", 5, 0, march(8))
+      expect shop.offer(shop.walnut, carpet_of(100, 400, 100)).suggested_promise == march(16)
+      expect shop.desk.send(placing(seen, "Kilim")) == 101
+    } else {
+      give_off(shop, 8, 12)
+      expect shop.desk.send(placing(seen, "Kilim")) fails e and e.code == "changed_elsewhere"
+      expect offers(shop, 100)[1] == ("Walnut", 10, 5, march(15))
+    }
+  })
+}
+
+test "the suggested promise spares a tenth of the days that the loom works, and not of the wait" {
+  play(() => {
+    shop = open_workshop()
+    give_off(shop, 2, 29)
+    offer = shop.offer(shop.walnut, carpet_of(100, 400, 420))
+    expect (offer.working_days, offer.days_off) == (41, 20)
+    expect (offer.estimate.finish, offer.suggested_promise)
+      == (date("2027-04-27"), date("2027-04-30"))
+  })
+}
+
+test "time off counts toward the wait, the days until a loom is free, and the limit of 2,500" {
+  play(() => {
+    shop = open_workshop()
+    fixed = LoomDetails { name: "Walnut", width: 300, starting_pace: 8_000 }
+    _ = shop.desk.send(Server.looms.update(shop.walnut, Edit.of(fixed, LoomDetails {
+      ..fixed,
+      fixed_pace: 400,
+    })))
+
+    give_off(shop, 3, 12)
+    promise(shop, "Mat", 100, 2, march(31))
+    expect walnut(shop).working_days == 10
+    expect shop.offer(shop.walnut, carpet_of(100, 400, 1)).days_waiting == 10
+    expect offers(shop, 2_490)[1] == ("Walnut", 2_500, 8, date("2036-09-29"))
+    expect offers(shop, 2_491).map(it => copy it.0) == ["Poplar"]
+  })
+}
+
+test "a loom isn't stopped by its time off, does no work on a day of it, and can still log one" {
+  play(() => {
+    (shop, wes, _) = open_with_weavers()
+    promise(shop, "Heriz", 200, 20, march(4))
+    wait(24h * 9)
+    expect shop.offer(shop.walnut, carpet_of(1, 1, 1)).is_stopped and walnut(shop).queue[0].is_late
+    give_off(shop, 4, 10)
+    expect (walnut(shop).days_unlogged, walnut(shop).queue[0].finish) == (2, march(11))
+    expect offers(shop, 200)
+      == [("Walnut", 11, 0, march(25)), ("Poplar", 16, 0, date("2027-04-01"))]
+    wes.send(logging(101, march(10), 20))
+    expect walnut(shop).queue == []
   })
 }

@@ -3,6 +3,10 @@
 // The code of the refusal of a move from the front of a queue, which the desk has to confirm.
 pub const needs_loom_checked = "needs_loom_checked"
 
+// The code of the refusal of a change to time off, until the desk confirms the carpets that it
+// would make late.
+pub const needs_risks_confirmed = "needs_risks_confirmed"
+
 pub fn estimate_has_changed(loom_name: Str) -> Text {
   "{loom_name}'s queue has changed since you saw that estimate. Check the new one, and try again."
 }

@@ -85,8 +85,8 @@ test "a weaver can't tell why a loom is off" with scenarios {
     _ = worlds.secretly_either(
       owner: shop.desk,
       outsiders: [copy wes, copy yara, anonymous()],
-      () => shop.desk.post_call(Server.time_off.add(shop.walnut, first)),
-      () => shop.desk.post_call(Server.time_off.add(shop.walnut, second)),
+      () => shop.desk.post_call(Server.time_off.add(shop.walnut, first, [])),
+      () => shop.desk.post_call(Server.time_off.add(shop.walnut, second, [])),
     )
 
     // The test can't make these up.

@@ -2,9 +2,11 @@
 import calls { Edit, Seen }
 import time { Date }
 import server/backend { Now, ServerZone, Staff, Tx, User }
+import ../share/refusals { needs_risks_confirmed }
 import ./access
 import ./calendar { Reason, Spell }
-import ./plan { today_in }
+import ./plan { Plan, today_in }
+import ./progress
 import ./state { State }
 import ./working_days { check_holiday, is_long_past }
 
@@ -16,6 +18,10 @@ pub data ListedSpell {
   days: Spell,
   details: SpellDetails?,  // Only the desk is sent this, since the reason may be an illness.
 }
+
+// A carpet that's on time now, and the day that a change would give it. That's none if it's too far
+// off to say.
+pub data AtRisk { number: Int, name: Text, promised: Date, finish: Date? }
 
 fn details_of(reason: Reason, days: Spell) -> SpellDetails {
   last = if days.last > days.first { some(days.last) } else { none }
@@ -34,18 +40,38 @@ pub fn list(db: State, user: User, loom_id: Str, today: Date) -> List<ListedSpel
   recent.sorted_by(spell => (spell.days.first, spell.days.last))
 }
 
+// The carpets that a change would make late, front first. The mutations take this as `confirmed`.
+// `id` is none for a spell that's being added, and `first` for one that's being removed.
+export query at_risk(
+  _: Staff,
+  db: State,
+  now: Now,
+  zone: ServerZone,
+  loom_id: Text,
+  id: Text?,
+  first: Date?,
+  last: Date?,
+) -> List<AtRisk> {
+  today = today_in(zone, now)
+  days = first.map(day => checked_days(day, last, today))
+  var trial = copy db
+
+  // allow(lost-edit): it's a dry run of what the mutations do.
+  apply(edit trial, loom_id, id else "new", days, today)
+}
+
 export mutation add(
-  staff: Staff,
+  _: Staff,
   edit db: State,
   edit tx: Tx,
   now: Now,
   zone: ServerZone,
   loom_id: Text,
   details: SpellDetails,
+  confirmed: List<AtRisk>,
 ) -> Text {
-  _ = access.loom(db, User.of_staff(staff), loom_id)
   (id, today) = (tx.new_id(), today_in(zone, now))
-  db.set_spell(loom_id, id, checked_days(details.first, details.last, today))
+  save(edit db, loom_id, id, checked_days(details.first, details.last, today), today, confirmed)
   db.time_off_reasons.put(id, access.for_the_desk(copy details.reason))
   id
 }
@@ -58,10 +84,11 @@ export mutation update(
   loom_id: Text,
   id: Text,
   change: Edit<SpellDetails>,
+  confirmed: List<AtRisk>,
 ) -> SpellDetails {
   (details, today) = (change.over(saved_details(db, staff, loom_id, id)), today_in(zone, now))
   days = checked_days(details.first, details.last, today)
-  db.set_spell(loom_id, id, days)
+  save(edit db, loom_id, id, days, today, confirmed)
   db.time_off_reasons.put(id, access.for_the_desk(copy details.reason))
   details_of(details.reason, days)
 }
@@ -69,13 +96,47 @@ export mutation update(
 export mutation remove(
   staff: Staff,
   edit db: State,
+  now: Now,
+  zone: ServerZone,
   loom_id: Text,
   id: Text,
   seen: Seen<SpellDetails>,
+  confirmed: List<AtRisk>,
 ) {
   seen.check_unchanged(saved_details(db, staff, loom_id, id))
-  db.set_spell(loom_id, id, none)
+  save(edit db, loom_id, id, none, today_in(zone, now), confirmed)
   db.time_off_reasons.remove(id)
+}
+
+// A refusal ends the mutation, so none of the change is kept.
+fn save(edit db: State, loom_id: Str, id: Str, days: Spell?, today: Date, confirmed: [AtRisk]) {
+  if apply(edit db, loom_id, id, days, today) != confirmed {
+    fail calls.invalid("Check which carpets this would make late, and confirm them.")
+      .with_code(needs_risks_confirmed)
+  }
+}
+
+// Changes a spell, and returns the carpets that this has made late. Even a removal can, since the
+// days that it gives back may count as a pause, and slow the pace.
+fn apply(edit db: State, loom_id: Str, id: Str, days: Spell?, today: Date) -> List<AtRisk> {
+  loom = db.looms.get(loom_id) else fail calls.not_found("There's no such loom.")
+  before = progress.of_queue(Plan(db, loom_id, loom, today))
+  db.set_spell(loom_id, id, days)
+  after = progress.of_queue(Plan(db, loom_id, loom, today))
+
+  var made_late = List<AtRisk>()
+  for i, order in after {
+    if order.is_late and not before[i].is_late {
+      made_late.push(AtRisk {
+        number: order.number,
+        name: order.name,
+        promised: order.promised,
+        finish: order.finish,
+      })
+    }
+  }
+
+  made_late
 }
 
 fn saved_details(db: State, staff: Staff, loom_id: Str, id: Str) -> SpellDetails {

@@ -1,9 +1,11 @@
+import tasks
 import server/scenarios { kill, start, wait }
 import ./account { signed_in }
 import ./calendar { in_march, march }
 import ./helpers { Workshop, carpet_of, logging, open_with_weavers, open_workshop, placing }
 import ./looms { LoomDetails }
 import ./main { play }
+import ./people { invited }
 import ./progress { LoomStatus }
 import ./board
 import ./estimates
@@ -18,7 +20,7 @@ pub fn surgery(first: Int, last: Int) -> SpellDetails {
 
 // Gives Walnut those days of March off, and returns the spell's id.
 pub fn give_off(shop: Workshop, first: Int, last: Int) -> ignorable Text {
-  shop.desk.send(Server.time_off.add(shop.walnut, surgery(first, last)))
+  shop.desk.send(Server.time_off.add(shop.walnut, surgery(first, last), []))
 }
 
 fn spells(shop: Workshop) -> List<ListedSpell> {
@@ -37,13 +39,14 @@ test "after a restart the desk sees the reason, and weavers see only the dates a
     for weaver in [wes, yara] {
       expect weaver.send(Server.loom_log.one(shop.walnut)).time_off
         == [ListedSpell { ..saved, details: none }]
-      expect weaver.send(Server.time_off.add(shop.walnut, surgery(15, 16))) fails e
+      expect weaver.send(Server.time_off.add(shop.walnut, surgery(15, 16), [])) fails e
         and e.kind is :forbidden
       change = Edit.of(surgery(3, 12), surgery(3, 5))
-      expect weaver.send(Server.time_off.update(shop.walnut, id, change)) fails e
+      expect weaver.send(Server.time_off.update(shop.walnut, id, change, [])) fails e
         and e.kind is :forbidden
-      expect weaver.send(Server.time_off.remove(shop.walnut, id, Seen.of(surgery(3, 12)))) fails e
-        and e.kind is :forbidden
+      expect weaver.send(
+        Server.time_off.remove(shop.walnut, id, Seen.of(surgery(3, 12)), [])
+      ) fails e and e.kind is :forbidden
     }
 
     expect spells(shop) == [saved]
@@ -69,9 +72,9 @@ test "a spell has a holiday's limits and begins within three years, whether it's
     shop = open_workshop()
     for (first, last, refusal) in limits {
       typed = SpellDetails { reason: "Leave", first: date(first), last: Date.parse(last) }
-      adding = Server.time_off.add(shop.walnut, typed)
+      adding = Server.time_off.add(shop.walnut, typed, [])
       changing =
-        Server.time_off.update(shop.walnut, give_off(shop, 3, 4), Edit.of(surgery(3, 4), typed))
+        Server.time_off.update(shop.walnut, give_off(shop, 3, 4), Edit.of(surgery(3, 4), typed), [])
       if refusal is some(words) {
         expect shop.desk.send(adding) fails e and e.message.contains(words)
         expect shop.desk.send(changing) fails e and e.message.contains(words)
@@ -90,7 +93,7 @@ test "spells are listed soonest first, until 30 days after they end" {
     shop = open_workshop()
     give_off(shop, 8, 8)
     typed = SpellDetails { reason: "Leave", first: date("2027-01-04"), last: date("2027-01-30") }
-    _ = shop.desk.send(Server.time_off.add(shop.walnut, typed))
+    _ = shop.desk.send(Server.time_off.add(shop.walnut, typed, []))
     expect spells(shop).map(it => copy it.details) == [some(typed), surgery(8, 8)]
     wait(24h)
     expect spells(shop).map(it => it.days) == [in_march(8, 8)]
@@ -101,19 +104,20 @@ test "a spell is changed or removed only as the desk saw it, and only on its own
   play(() => {
     shop = open_workshop()
     (id, change) = (give_off(shop, 3, 4), Edit.of(surgery(3, 4), surgery(3, 5)))
-    expect shop.desk.send(Server.time_off.add("unknown", surgery(3, 4))) fails e
+    expect shop.desk.send(Server.time_off.add("unknown", surgery(3, 4), [])) fails e
       and e.kind is :not_found
-    expect shop.desk.send(Server.time_off.update(shop.poplar, id, change)) fails e
+    expect shop.desk.send(Server.time_off.update(shop.poplar, id, change, [])) fails e
       and e.kind is :not_found
 
-    _ = shop.desk.send(Server.time_off.update(shop.walnut, id, change))
-    expect shop.desk.send(Server.time_off.update(shop.walnut, id, change)) fails e
+    _ = shop.desk.send(Server.time_off.update(shop.walnut, id, change, []))
+    expect shop.desk.send(Server.time_off.update(shop.walnut, id, change, [])) fails e
       and e.code == "changed_elsewhere"
-    expect shop.desk.send(Server.time_off.remove(shop.walnut, id, Seen.of(surgery(3, 4)))) fails e
-      and e.code == "changed_elsewhere"
+    expect shop.desk.send(
+      Server.time_off.remove(shop.walnut, id, Seen.of(surgery(3, 4)), [])
+    ) fails e and e.code == "changed_elsewhere"
 
-    shop.desk.send(Server.time_off.remove(shop.walnut, id, Seen.of(surgery(3, 5))))
-    expect shop.desk.send(Server.time_off.update(shop.walnut, id, change)) fails e
+    shop.desk.send(Server.time_off.remove(shop.walnut, id, Seen.of(surgery(3, 5)), []))
+    expect shop.desk.send(Server.time_off.update(shop.walnut, id, change, [])) fails e
       and e.kind is :not_found
     expect spells(shop) == []
   })
@@ -140,7 +144,7 @@ test "an offer skips its loom's time off, and counts the workshop's working days
     id = give_off(shop, 3, 12)
     expect offers(shop, 100) == [("Poplar", 8, 0, march(11)), ("Walnut", 13, 8, march(18))]
     expect shop.offer(shop.walnut, carpet_of(100, 400, 100)).suggested_promise == march(22)
-    shop.desk.send(Server.time_off.remove(shop.walnut, id, Seen.of(surgery(3, 12))))
+    shop.desk.send(Server.time_off.remove(shop.walnut, id, Seen.of(surgery(3, 12)), []))
     expect offers(shop, 100) == [("Walnut", 5, 0, march(8)), ("Poplar", 8, 0, march(11))]
   })
 }
@@ -214,5 +218,117 @@ test "a loom isn't stopped by its time off, does no work on a day of it, and can
       == [("Walnut", 11, 0, march(25)), ("Poplar", 16, 0, date("2027-04-01"))]
     wes.send(logging(101, march(10), 20))
     expect walnut(shop).queue == []
+  })
+}
+
+// ## Promises at risk
+
+// The number, the promise and the date of each carpet on Walnut, and whether it's late.
+fn dates(shop: Workshop) -> List<(Int, Date, Date?, Bool)> {
+  walnut(shop).queue.map(it => (it.number, it.promised, it.finish, it.is_late))
+}
+
+fn heriz(finish: Date) -> AtRisk {
+  AtRisk { number: 101, name: "Heriz", promised: march(10), finish }
+}
+
+test "time off that makes a carpet late is saved only with just that carpet and date confirmed" {
+  play(() => {
+    (shop, _, _) = open_with_weavers()
+    promise(shop, "Heriz", 200, 100, march(10))
+    promise(shop, "Kilim", 100, 100, march(31))
+    id = give_off(shop, 3, 4)
+    before = dates(shop)
+    expect before[0] == (101, march(10), march(10), false)
+    listed = shop.desk.send(Server.time_off.at_risk(shop.walnut, id, march(3), march(5)))
+    expect listed == [heriz(march(11))]
+
+    change = Edit.of(surgery(3, 4), surgery(3, 5))
+    kilim = AtRisk { number: 102, name: "Kilim", promised: march(31), finish: march(18) }
+    wrong_lists: List<List<AtRisk>> = [
+      [],
+      [heriz(march(12))],
+      [AtRisk { ..heriz(march(11)), promised: march(9) }],
+      [heriz(march(11)), kilim],
+    ]
+    for wrong in wrong_lists {
+      expect shop.desk.send(Server.time_off.update(shop.walnut, id, change, wrong)) fails e
+        and e.code == needs_risks_confirmed
+      expect dates(shop) == before and spells(shop)[0].days == in_march(3, 4)
+    }
+
+    _ = shop.desk.send(Server.time_off.update(shop.walnut, id, change, listed))
+    expect dates(shop) == [(101, march(10), march(11), true), (102, march(31), march(18), false)]
+
+    // Heriz is late already, so making it later asks nothing.
+    give_off(shop, 8, 8)
+  })
+}
+
+test "a confirmation is refused once another carpet would be late too" {
+  play(() => {
+    (shop, _, _) = open_with_weavers()
+    promise(shop, "Heriz", 200, 100, march(10))
+    asking = Server.time_off.at_risk(shop.walnut, none, march(3), march(5))
+    shown = shop.desk.send(asking)
+    expect shown == [heriz(march(11))]
+    promise(shop, "Gabbeh", 100, 20, march(11))
+    expect shop.desk.send(Server.time_off.add(shop.walnut, surgery(3, 5), shown)) fails e
+      and e.code == needs_risks_confirmed
+    expect spells(shop) == []
+    gabbeh = AtRisk { number: 102, name: "Gabbeh", promised: march(11), finish: march(12) }
+    expect shop.desk.send(asking) == [heriz(march(11)), gabbeh]
+  })
+}
+
+test "of three days off that are entered at once, only the two that a promise can spare are saved" {
+  play(() => {
+    shop = open_workshop()
+    promise(shop, "Heriz", 200, 100, march(10))
+    clerks = ["ed", "flo", "gus"].map(name => invited(name, :desk).0)
+    presses = [3, 4, 5].map(day => Server.time_off.add(shop.walnut, surgery(day, day), []))
+    simulate(only: [], () => {
+      replies = tasks.map_index(clerks.size, i => clerks[i].post_call(presses[i]))
+      expect replies.count(reply => reply.status() == 200) == 2
+      expect spells(shop).size == 2 and dates(shop) == [(101, march(10), march(10), false)]
+    })
+  })
+}
+
+test "a sick week isn't taken for slowness, and removing it needs a confirmation" {
+  play(() => {
+    (shop, wes, _) = open_with_weavers()
+    (may_31, august_4) = (date("2027-05-31"), date("2027-08-04"))
+    promise(shop, "Heriz", 200, 1_000, may_31)
+    wait(24h * 10)
+    for day in [1, 2, 3, 11] { wes.send(logging(101, march(day), 20)) }
+    expect walnut(shop).pace == 3_555 and dates(shop) == [(101, may_31, august_4, true)]
+    id = give_off(shop, 4, 10)
+    expect walnut(shop).pace == 8_000 and dates(shop) == [(101, may_31, date("2027-05-14"), false)]
+
+    seen = Seen.of(surgery(4, 10))
+    expect shop.desk.send(Server.time_off.remove(shop.walnut, id, seen, [])) fails e
+      and e.code == needs_risks_confirmed
+    listed = shop.desk.send(Server.time_off.at_risk(shop.walnut, id, none, none))
+    expect listed == [AtRisk { ..heriz(august_4), promised: may_31 }]
+    if each(false, true) {
+      shop.desk.send(Server.time_off.remove(shop.walnut, id, seen, listed))
+      expect dates(shop) == [(101, may_31, august_4, true)]
+    } else {
+      // It still counts once it has left the list.
+      wait(24h * 30, jumps: 1)
+      page = signed_in("dara").send(Server.loom_log.one(shop.walnut))
+      expect page.time_off == [] and page.loom.pace == 8_000
+    }
+  })
+}
+
+test "a carpet that time off would push past the limit is listed, with no date" {
+  play(() => {
+    shop = open_workshop()
+    offer = shop.offer(shop.walnut, carpet_of(100, 400, 50_000))
+    _ = shop.desk.send(placing(offer, "Heriz", date("2037-01-01")))
+    expect shop.desk.send(Server.time_off.at_risk(shop.walnut, none, march(3), none))
+      == [AtRisk { number: 101, name: "Heriz", promised: date("2037-01-01"), finish: none }]
   })
 }

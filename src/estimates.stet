@@ -21,6 +21,7 @@ pub data Offer {
   has_weavers: Bool,
   days_unlogged: Int,
   is_stopped: Bool,
+  off_until: Date?,
   pace: Int,
   is_pace_fixed: Bool,
   carpets_ahead: Int,
@@ -241,6 +242,7 @@ fn offer_on(db: State, loom_id: Str, loom: Loom, carpet: Carpet, today: Date) ->
     has_weavers,
     days_unlogged,
     is_stopped: not has_weavers or days_unlogged > most_days_unlogged,
+    off_until: loom_plan.calendar.off_until(today),
     pace: workload.pace,
     is_pace_fixed: loom.fixed_pace is not none,
     carpets_ahead: workload.jobs.size,

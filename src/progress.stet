@@ -3,6 +3,7 @@ import fields
 import time { Date }
 import ../share/measures { Carpet }
 import ./account
+import ./calendar { Spell }
 import ./order { Order }
 import ./pace { Measured }
 import ./plan { Plan }
@@ -34,6 +35,8 @@ pub data LoomStatus {
   is_pace_fixed: Bool,
   measured: Measured?,  // It's none until the log has enough days.
   days_unlogged: Int,
+  off_until: Date?,       // It's none unless the loom is off today.
+  time_off: List<Spell>,  // Those that haven't ended, soonest first.
   queue: List<Progress>,
   knots_left: Int,
   working_days: Int,
@@ -111,6 +114,10 @@ pub fn of_loom(db: State, plan: Plan) -> LoomStatus {
     is_pace_fixed: plan.loom.fixed_pace is not none,
     measured: plan.measured,
     days_unlogged: plan.days_unlogged(),
+    off_until: plan.calendar.off_until(plan.today),
+    time_off: plan.calendar.time_off
+      .filter(spell => spell.last >= plan.today)
+      .sorted_by(spell => spell.first),
     queue: of_queue(plan),
     knots_left: plan.workload.knots_left(),
     working_days: plan.working_days(plan.workload.days_for_new(0)),

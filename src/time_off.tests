@@ -1,18 +1,19 @@
 import tasks
+import test_tabs { css }
 import server/scenarios { kill, start, wait }
 import ./account { signed_in }
 import ./calendar { in_march, march }
+import ./estimates { estimate }
 import ./helpers { Workshop, carpet_of, logging, open_with_weavers, open_workshop, placing }
 import ./looms { LoomDetails }
 import ./main { play }
 import ./people { invited }
 import ./progress { LoomStatus }
 import ./board
-import ./estimates
 import ./loom_log
 import ./working_days
 
-with scenarios
+with scenarios, test_tabs
 
 pub fn surgery(first: Int, last: Int) -> SpellDetails {
   details_of("Surgery", in_march(first, last))
@@ -330,5 +331,52 @@ test "a carpet that time off would push past the limit is listed, with no date" 
     _ = shop.desk.send(placing(offer, "Heriz", date("2037-01-01")))
     expect shop.desk.send(Server.time_off.at_risk(shop.walnut, none, march(3), none))
       == [AtRisk { number: 101, name: "Heriz", promised: date("2037-01-01"), finish: none }]
+  })
+}
+
+// ## On the page
+
+test "an offer says how many of its working days the loom is off" {
+  play(() => {
+    (shop, _, _) = open_with_weavers()
+    give_off(shop, 3, 12)
+    tab = estimate(shop, "100", "400", "100")
+    expect tab.texts(css(".offers h3, .offers .badge, .when > *")) == [
+      "Poplar", "Soonest", "8 working days", "Ready Thu, Mar 11, 2027",
+      "Walnut", "13 working days", "The loom is off for 8 of them", "Ready Thu, Mar 18, 2027",
+    ]
+    tab.click("Choose Walnut")
+    expect tab.value("Promise it for") == "2027-03-22"
+  })
+}
+
+test "a loom that's off today says so on the board, its own screen and its offers" {
+  play(() => {
+    (shop, wes, _) = open_with_weavers()
+    promise(shop, "Heriz", 200, 20, march(4))
+    wait(24h * 9)
+    give_off(shop, 4, 10)
+    floor = wes.open_tab("/")
+    warnings: List<Text> = ["Off until Mar 10, 2027", "Nothing logged for 2 working days"]
+    expect floor.texts(css(".badge")) == warnings
+    expect floor.texts(css(".free")) == ["Free in 1 working day", "Free now"]
+    floor.click("My loom")
+    expect floor.texts(css("hgroup .badge")) == ["Off until Mar 10, 2027"]
+    expect estimate(shop, "100", "400", "200").texts(css(".offers h3, .offers .badge"))
+      == ["Walnut", "Soonest", warnings[0], warnings[1], "Poplar"]
+  })
+}
+
+test "an idle loom isn't free while it's off, and is again the day after" {
+  play(() => {
+    (shop, wes, _) = open_with_weavers()
+    give_off(shop, 1, 2)
+    tab = wes.open_tab("/")
+    expect tab.texts(css(".heading h2, .badge, .free"))
+      == ["Walnut", "Off until Mar 2, 2027", "Poplar", "Free now"]
+    expect tab.texts(css(".idle"))[0].ends_with("once it's back.")
+    tab.close()
+    wait(48h)
+    expect wes.open_tab("/").texts(css(".badge, .free")) == ["Free now", "Free now"]
   })
 }

@@ -6,7 +6,7 @@ import ../../src/board { Board }
 import ../../src/progress { LoomStatus, Progress }
 import ./carpet_picture { CarpetPicture, EmptyLoom }
 import ./layout { Shell }
-import ./loom_warning { LoomWarning }
+import ./loom_warning { LoomWarning, OffBadge }
 import ./timeline { Legend, Span, Timeline }
 import ./words
 
@@ -80,11 +80,14 @@ view LoomCard(loom: LoomStatus, span: Span) {
     <div class="heading">
       <h2><a href="/looms/{loom.id}">{loom.name}</a></h2>
       <p class="facts">{words.loom_facts(loom)}</p>
+      <OffBadge until={loom.off_until}/>
       <LoomWarning has_weavers={not loom.weavers.is_empty()} days_unlogged={loom.days_unlogged}/>
-      <p class="free">{words.when_free(loom)}</p>
+      if words.when_free(loom) is some(text) { <p class="free">{text}</p> }
     </div>
     if loom.queue.is_empty() {
-      <p class="idle muted">"Nothing is on this loom, so it can start a carpet straight away."</p>
+      <p class="idle muted">
+        "Nothing is on this loom, so it can start a carpet {if loom.off_until is none { "straight away" } else { "once it's back" }}."
+      </p>
     } else {
       <Timeline queue={loom.queue} span={span}/>
     }

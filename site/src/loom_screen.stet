@@ -6,6 +6,7 @@ import ./carpet_picture { CarpetPicture, EmptyLoom }
 import ./knots_chart { KnotsChart }
 import ./layout { Shell }
 import ./log_forms { LogForm, LogLines }
+import ./loom_warning { OffBadge }
 import ./timeline { Legend, Span, Timeline }
 import ./words
 
@@ -15,7 +16,12 @@ view LoomScreen(id: Text) at "/looms/{id}" in Shell {
   live loom = @page.loom
 
   <title>{@loom.name}</title>
-  <header><hgroup><h1>{@loom.name}</h1><p>{words.loom_facts(@loom)}</p></hgroup></header>
+  <header>
+    <hgroup>
+      <h1>{@loom.name}</h1>
+      <p class="badges">{words.loom_facts(@loom)} <OffBadge until={@loom.off_until}/></p>
+    </hgroup>
+  </header>
   if @loom.queue.first() is some(order) and @page.current is some(current) {
     <OnTheLoom order={order} current={current} page={@page}/>
   } else {

@@ -1,7 +1,7 @@
 // The looms that could take a carpet, side by side.
 import time { Date }
 import ../../src/estimates { Choices, Offer, RuledOut }
-import ./loom_warning { LoomWarning }
+import ./loom_warning { LoomWarning, OffBadge }
 import ./words
 
 // `choose` draws the button for an offer, and is told whether that's the soonest, which a stopped
@@ -34,11 +34,15 @@ view OfferFacts(offer: Offer, longest: Int, is_soonest: Bool) {
   <div class="loom">
     <h3>{offer.loom_name}</h3>
     if is_soonest { <span class="badge success">"Soonest"</span> }
+    <OffBadge until={offer.off_until}/>
     <LoomWarning has_weavers={offer.has_weavers} days_unlogged={offer.days_unlogged}/>
     <small>"{offer.loom_width} cm · {words.pace(offer.pace, offer.is_pace_fixed)}"</small>
   </div>
   <p class="when">
     <strong>{words.working_days(offer.working_days)}</strong>
+    if offer.days_off > 0 {
+      <small>"The loom is off for {offer.days_off.with_commas()} of them"</small>
+    }
     <small>"Ready {words.full_day(offer.estimate.finish)}"</small>
   </p>
   <div class="wait">

@@ -71,8 +71,10 @@ pub fn loom_facts(loom: LoomStatus) -> Text {
   if loom.weavers.is_empty() { facts } else { "{facts} · {locale.list(loom.weavers)}" }
 }
 
-pub fn when_free(loom: LoomStatus) -> Text {
+// An idle loom that's off today isn't free, and its badge says until when.
+pub fn when_free(loom: LoomStatus) -> Text? {
   if not loom.takes_orders { return "Closed to new orders" }
+  if loom.queue.is_empty() and loom.off_until is not none { return none }
   if loom.queue.is_empty() { return "Free now" }
   if loom.working_days == 0 {
     "Free after today"

@@ -30,7 +30,7 @@ h2 { font-size: 1.2rem }
 .figure { margin: 0; font: 600 1.6rem var(--font-heading) }
 .pair { display: grid; grid-template-columns: repeat(auto-fit, minmax(11rem, 1fr)); gap: 1rem }
 .aside-first { display: grid; grid-template-columns: 19rem minmax(0, 1fr); align-items: start; gap: 2rem }
-.people > li, .looms > li { align-items: center; gap: 0.75rem }
+.people > li, .looms > li, .time-off > li { align-items: center; gap: 0.75rem }
 .list li small { white-space: normal; overflow-wrap: anywhere }
 .people select { width: 9rem }
 .no-menu { width: 2rem }

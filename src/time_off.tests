@@ -1,6 +1,6 @@
 import tasks
-import test_tabs { css }
-import server/scenarios { kill, start, wait }
+import test_tabs { BrowserTab, css }
+import server/scenarios { becomes_true, kill, start, wait }
 import ./account { signed_in }
 import ./calendar { in_march, march }
 import ./estimates { estimate }
@@ -12,6 +12,7 @@ import ./progress { LoomStatus }
 import ./board
 import ./loom_log
 import ./working_days
+import ./orders
 
 with scenarios, test_tabs
 
@@ -378,5 +379,156 @@ test "an idle loom isn't free while it's off, and is again the day after" {
     tab.close()
     wait(48h)
     expect wes.open_tab("/").texts(css(".badge, .free")) == ["Free now", "Free now"]
+  })
+}
+
+fn add_by_form(tab: BrowserTab, first: Str, last: Str) {
+  tab.click("Add time off")
+  tab.type("Reason", "Surgery")
+  tab.type("First day", first)
+  tab.type("Last day, if later", last)
+  tab.click("Save")
+}
+
+fn question(tab: BrowserTab) -> List<Text> { tab.texts(css(".at-risk strong, .at-risk small")) }
+
+const heriz_is_late: List<Text> = [
+  "Heriz, order 101",
+  "Promised for Wed, Mar 10, 2027. Ready Thu, Mar 11, 2027.",
+]
+
+test "the desk adds, changes and removes time off, and a weaver's screen has only its dates" {
+  play(() => {
+    (shop, wes, _) = open_with_weavers()
+    (tab, floor) = (shop.desk.open_tab("/workshop"), wes.open_tab("/looms/{shop.walnut}"))
+    tab.click("Time off for Walnut")
+    expect tab.is_visible("None is planned.")
+    add_by_form(tab, "2031-03-03", "")
+    expect tab.is_visible("That's over three years ahead. Check the year.")
+    tab.type("First day", "2027-03-03")
+    tab.click("Save")
+    expect tab.texts(css(".time-off strong, .time-off small")) == ["Wed, Mar 3, 2027", "Surgery"]
+
+    tab.click("Change Wed, Mar 3, 2027")
+    tab.type("Last day, if later", "2027-03-12")
+    tab.click("Save")
+    days = "Wed, Mar 3, 2027 to Fri, Mar 12, 2027"
+    expect becomes_true(15s, () => floor.texts(css(".time-off li")) == [copy days])
+    expect not floor.screen().contains("Surgery") and not floor.is_visible("Add time off")
+
+    tab.click("Remove {days}")
+    expect spells(shop) == [] and tab.count(css("dialog")) == 0
+    expect not tab.screen().contains("may not have been saved")
+  })
+}
+
+test "the desk is shown the carpet that a change would make late, and can go back or go ahead" {
+  play(() => {
+    shop = open_workshop()
+    promise(shop, "Heriz", 200, 100, march(10))
+    promise(shop, "Kilim", 100, 100, march(31))
+    tab = shop.desk.open_tab("/looms/{shop.walnut}")
+    add_by_form(tab, "2027-03-03", "2027-03-04")
+    tab.click("Change Wed, Mar 3, 2027 to Thu, Mar 4, 2027")
+    tab.type("Last day, if later", "2027-03-05")
+    tab.click("Save")
+    expect question(tab) == heriz_is_late and tab.is_visible("This would make 1 carpet late")
+    tab.click("Go back")
+    expect spells(shop)[0].days == in_march(3, 4)
+      and tab.value("Last day, if later") == "2027-03-05"
+
+    tab.click("Save")
+    tab.click("Go ahead anyway")
+    expect tab.count(css("dialog")) == 0 and not tab.screen().contains("may not have been saved")
+    expect tab.texts(css(".when > *"))
+      == ["Ready Mar 11", "Late for Mar 10", "Ready Mar 18", "Promised Mar 31"]
+  })
+}
+
+test "if the list changes before the desk confirms, they're shown the new one, unless it's empty" {
+  play(() => {
+    shop = open_workshop()
+    promise(shop, "Heriz", 200, 100, march(10))
+    tab = shop.desk.open_tab("/looms/{shop.walnut}")
+    add_by_form(tab, "2027-03-03", "2027-03-05")
+    if each(false, true) {
+      // Either the page hears of the other order first, or the server gets the confirmation second.
+      is_overtaken = each(false, true)
+      if is_overtaken {
+        tab.set_network(:late_request(2s), only: "/_calls/time_off/add")
+        tab.click("Go ahead anyway")
+      }
+
+      promise(shop, "Gabbeh", 100, 20, march(11))
+      wait(10s)
+      tab.set_network(:ok)
+      if not is_overtaken { tab.click("Go ahead anyway") }
+      expect spells(shop) == [] and tab.has_text(css(".at-risk"), "this list has changed")
+      expect question(tab)
+        == heriz_is_late
+          + ["Gabbeh, order 102", "Promised for Thu, Mar 11, 2027. Ready Fri, Mar 12, 2027."]
+    } else {
+      _ = shop.desk.send(Server.orders.set_promise(101, Edit.of(march(10), march(11))))
+    }
+
+    tab.click("Go ahead anyway")
+    expect spells(shop).map(it => it.days) == [in_march(3, 5)] and tab.count(css("dialog")) == 0
+    expect not tab.screen().contains("may not have been saved")
+  })
+}
+
+test "confirmed time off is saved once, whatever the network does" {
+  play(() => {
+    shop = open_workshop()
+    promise(shop, "Heriz", 200, 100, march(10))
+    tab = shop.desk.open_tab("/looms/{shop.walnut}")
+    add_by_form(tab, "2027-03-03", "2027-03-05")
+    tab.set_network(
+      each(:lost_request(1), :lost_reply(1), :repeat(5s)),
+      only: "/_calls/time_off/add",
+    )
+    tab.click("Go ahead anyway")
+    wait(45s)
+    expect spells(shop).size == 1 and tab.count(css("dialog")) == 0
+    expect not tab.screen().contains("may not have been saved")
+  })
+}
+
+test "the page asks before a removal that would make a carpet late" {
+  play(() => {
+    (shop, wes, _) = open_with_weavers()
+    promise(shop, "Heriz", 200, 1_000, date("2027-05-31"))
+    wait(24h * 10)
+    for day in [1, 2, 3, 11] { wes.send(logging(101, march(day), 20)) }
+    give_off(shop, 4, 10)
+    tab = shop.desk.open_tab("/looms/{shop.walnut}")
+    tab.click("Remove Thu, Mar 4, 2027 to Wed, Mar 10, 2027")
+    expect question(tab)
+      == ["Heriz, order 101", "Promised for Mon, May 31, 2027. Ready Wed, Aug 4, 2027."]
+    expect spells(shop).size == 1
+    tab.click("Go ahead anyway")
+    expect tab.texts(css(".when > *")) == ["Ready Aug 4", "Late for May 31"]
+  })
+}
+
+test "a change that the desk confirms doesn't overwrite one that someone has made meanwhile" {
+  play(() => {
+    shop = open_workshop()
+    promise(shop, "Heriz", 200, 100, march(10))
+    id = give_off(shop, 3, 4)
+    tab = shop.desk.open_tab("/looms/{shop.walnut}")
+    tab.click("Change Wed, Mar 3, 2027 to Thu, Mar 4, 2027")
+    tab.type("Last day, if later", "2027-03-05")
+    tab.click("Save")
+    repairs = SpellDetails { ..surgery(3, 4), reason: "Repairs" }
+    _ = shop.desk.send(Server.time_off.update(shop.walnut, id, Edit.of(surgery(3, 4), repairs), []))
+    wait(10s)
+    tab.click("Go ahead anyway")
+    expect spells(shop)[0].details == repairs and tab.value("Reason") == "Repairs"
+
+    expect tab.has_text(css("dialog"), "This changed while you were editing.")
+    tab.click("Save")
+    tab.click("Go ahead anyway")
+    expect spells(shop)[0].details == SpellDetails { ..repairs, last: march(5) }
   })
 }

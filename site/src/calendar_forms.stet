@@ -40,7 +40,10 @@ pub view Holidays(holidays: [Holiday]) {
   <ul class="list holidays">
     for holiday in holidays {
       <li>
-        <div><strong>{holiday.reason}</strong><small>{dates_of(holiday)}</small></div>
+        <div>
+          <strong>{holiday.reason}</strong>
+          <small>{words.full_days(holiday.first, holiday.last)}</small>
+        </div>
         <button
           aria-label="Remove {holiday.reason}"
           on.click={await Server.working_days.remove_holiday(holiday.id)}
@@ -64,9 +67,4 @@ pub view Holidays(holidays: [Holiday]) {
     </div>
     <div><button>"Add holiday"</button></div>
   </form>
-}
-
-fn dates_of(holiday: Holiday) -> Text {
-  first = words.full_day(holiday.first)
-  if holiday.last == holiday.first { first } else { "{first} to {words.full_day(holiday.last)}" }
 }

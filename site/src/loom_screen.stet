@@ -7,6 +7,7 @@ import ./knots_chart { KnotsChart }
 import ./layout { Shell }
 import ./log_forms { LogForm, LogLines }
 import ./loom_warning { OffBadge }
+import ./time_off_forms { TimeOff }
 import ./timeline { Legend, Span, Timeline }
 import ./words
 
@@ -54,6 +55,10 @@ view LoomScreen(id: Text) at "/looms/{id}" in Shell {
       <Legend/>
     </section>
   }
+  <section id="time-off">
+    <h2>"Time off"</h2>
+    <TimeOff loom_id={id} spells={@page.time_off} is_desk={@me.is_desk}/>
+  </section>
 }
 
 view OnTheLoom(order: Progress, current: Current, page: LoomLog) {

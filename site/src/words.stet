@@ -29,6 +29,10 @@ pub fn working_days(count: Int) -> Text { count.with_noun("working day", "workin
 // As in "Fri, Mar 12, 2027".
 pub fn full_day(day: Date) -> Text { "{locale.date(day, :short_weekday)}, {locale.date(day)}" }
 
+pub fn full_days(first: Date, last: Date) -> Text {
+  if last == first { full_day(first) } else { "{full_day(first)} to {full_day(last)}" }
+}
+
 // As in "Mar 12", with the year only if it isn't this one.
 pub fn short_day(day: Date, today: Date) -> Text {
   if day.year == today.year { locale.date(day, :month_and_day) } else { locale.date(day) }

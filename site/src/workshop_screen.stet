@@ -54,6 +54,9 @@ view LoomRow(loom: ListedLoom) {
     } else {
       <span class="weavers muted">{locale.list(loom.weavers)}</span>
     }
+    <a class="button" href="/looms/{loom.id}#time-off" aria-label="Time off for {@details.name}">
+      "Time off"
+    </a>
     <button aria-label="Edit {@details.name}" on.click={@is_editing = true}>"Edit"</button>
     if @is_editing {
       <EditLoomDialog loom={loom} on.close={@is_editing = false}/>

@@ -5,6 +5,7 @@ import ./helpers { carpet_of, logging, open_workshop }
 import ./logbook { weaving }
 import ./main { play }
 import ./people { invited }
+import ./time_off { SpellDetails, give_off, surgery }
 
 with scenarios, test_tabs
 
@@ -94,5 +95,33 @@ test "the last 7 days reach back to the day after this weekday, and an idle loom
     tab = wes.open_tab("/")
     expect tab.texts(css(".stats dd")) == ["10,000", "2,000", "1", "0"]
     expect tab.texts(css(".badge")) == ["No weaver"]
+  })
+}
+
+test "time off is drawn on its own loom's timeline, even an idle one's, and is cut at each end" {
+  play(() => {
+    shop = open_workshop()
+    wes = shop.weaver("wes", shop.walnut)
+    wait(24h)
+    give_off(shop, 4, 10)
+    if each(false, true) { shop.place(shop.walnut, "Mat", carpet_of(50, 100, 30)) }
+    for details in [
+      surgery(1, 3),
+      surgery(29, 31),
+      surgery(1, 1),
+      SpellDetails { reason: "Leave", first: march(30), last: march(30).plus_days(60) },
+    ] {
+      _ = shop.desk.send(Server.time_off.add(shop.poplar, details, []))
+    }
+
+    // The timeline is 28 days long, from March 2 to 29.
+    tab = wes.open_tab("/")
+    expect tab.texts(css(".days-off small"))
+      == ["Mar 4 to Mar 10", "Mar 1 to Mar 3 · Mar 29 to Mar 31"]
+    (walnut, poplar) = ("[aria-label=Walnut]", "[aria-label=Poplar]")
+    expect style_of(tab, "{walnut} li:first-child .off") == "left: 7.1%; width: 25%;"
+    expect style_of(tab, "{poplar} .off:first-child") == "left: 0%; width: 7.1%;"
+    expect style_of(tab, "{poplar} .off:last-child") == "left: 96.4%; width: 3.6%;"
+    expect tab.has_text(css(".legend"), "Time off") and not tab.screen().contains("Surgery")
   })
 }

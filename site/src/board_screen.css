@@ -6,6 +6,7 @@
 .heading a { color: inherit; text-decoration: none }
 .heading a:hover { text-decoration: underline }
 .heading p, .idle { margin: 0 }
+.idle:not(:last-child) { margin-bottom: 0.6rem }
 .facts { color: var(--muted-foreground) }
 .heading .free { margin-inline-start: auto; font-weight: 600 }
 

@@ -33,7 +33,7 @@ view BoardScreen() at "/" in Shell {
     <Totals overview={@overview} orders={@orders}/>
     <div class="stack">
       for loom in @overview.looms { <LoomCard loom={loom} span={@span}/> }
-      if not @orders.is_empty() { <Legend/> }
+      if @overview.looms.any(loom => has_timeline(loom, @span)) { <Legend/> }
     </div>
   }
 }
@@ -84,12 +84,16 @@ view LoomCard(loom: LoomStatus, span: Span) {
       <LoomWarning has_weavers={not loom.weavers.is_empty()} days_unlogged={loom.days_unlogged}/>
       if words.when_free(loom) is some(text) { <p class="free">{text}</p> }
     </div>
-    if loom.queue.is_empty() {
-      <p class="idle muted">
-        "Nothing is on this loom, so it can start a carpet {if loom.off_until is none { "straight away" } else { "once it's back" }}."
-      </p>
-    } else {
-      <Timeline queue={loom.queue} span={span}/>
-    }
+    <div>
+      if loom.queue.is_empty() {
+        start = if loom.off_until is none { "straight away" } else { "once it's back" }
+        <p class="idle muted">"Nothing is on this loom, so it can start a carpet {start}."</p>
+      }
+      if has_timeline(loom, span) { <Timeline loom={loom} span={span}/> }
+    </div>
   </article>
+}
+
+fn has_timeline(loom: LoomStatus, span: Span) -> Bool {
+  not loom.queue.is_empty() or not span.time_off(loom).is_empty()
 }

@@ -51,7 +51,7 @@ view LoomScreen(id: Text) at "/looms/{id}" in Shell {
   if not @loom.queue.is_empty() {
     <section>
       <h2>"The queue"</h2>
-      <Timeline queue={@loom.queue} span={Span(@page.today, @loom.queue)}/>
+      <Timeline loom={@loom} span={Span(@page.today, @loom.queue)}/>
       <Legend/>
     </section>
   }

@@ -4,6 +4,7 @@ li { display: grid; grid-template-columns: var(--columns); gap: 0 1rem; border-t
 p { display: grid; align-content: center; margin: 0; padding-block: 0.45rem }
 small { color: var(--muted-foreground) }
 .what a { overflow: hidden; color: inherit; font-weight: 600; text-decoration: none; text-overflow: ellipsis; white-space: nowrap }
+.what strong { font-weight: 600 }
 .what a:hover { text-decoration: underline }
 .when { text-align: end }
 .late .when > * { color: var(--destructive) }
@@ -19,13 +20,18 @@ small { color: var(--muted-foreground) }
   border-radius: 2px;
   background: repeating-linear-gradient(90deg, #fff3 0 1px, transparent 0 4px) var(--dye, var(--muted-foreground));
 }
-.promise { width: 0.7rem; height: 0.7rem; rotate: 45deg; border: 2px solid var(--foreground); background: var(--card) }
+.off {
+  min-width: 3px;
+  height: 100%;
+  background: repeating-linear-gradient(135deg, var(--muted-foreground) 0 1px, transparent 0 6px) color-mix(in srgb, var(--card) 70%, transparent);
+}
+.promise { z-index: 1; width: 0.7rem; height: 0.7rem; rotate: 45deg; border: 2px solid var(--foreground); background: var(--card) }
 .track > .promise { translate: -50% -50% }
 .late .promise { border-color: var(--card); outline: 2px solid var(--destructive); background: var(--destructive) }
 
-.legend { display: flex; gap: 1.25rem; justify-content: end; max-width: none; padding: 0; color: var(--muted-foreground); font-size: 0.8rem }
+.legend { display: flex; flex-wrap: wrap; gap: 0.25rem 1.25rem; justify-content: end; max-width: none; padding: 0; color: var(--muted-foreground); font-size: 0.8rem }
 .legend > span { display: flex; align-items: center; gap: 0.5rem }
-.legend .bar { width: 1.75rem; height: 0.7rem }
+.legend .bar, .legend .off { width: 1.75rem; height: 0.7rem }
 
 @media (max-width: 44rem) {
   li { grid-template: "what when" "track track" / minmax(0, 1fr) auto; padding-bottom: 0.5rem }

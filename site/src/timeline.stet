@@ -1,7 +1,8 @@
-// A loom's queue, drawn along the calendar.
+// A loom's queue and its time off, drawn along the calendar.
 import locale
 import time { Date }
-import ../../src/progress { Progress }
+import ../../src/calendar { Spell }
+import ../../src/progress { LoomStatus, Progress }
 import ./carpet_picture { dye_of }
 import ./words
 
@@ -23,6 +24,11 @@ fn Span.end_of(self, day: Date) -> F64 {
 
 fn Span.start_of(self, day: Date) -> F64 { @end_of(day) - 100.0 / F64(@days) }
 
+// The loom's time off that begins before the span ends.
+pub fn Span.time_off(self, loom: LoomStatus) -> List<Spell> {
+  loom.time_off.filter(spell => time.days_between(@first, spell.first) < @days)
+}
+
 // The first days of up to six months. One that's near an edge would have no room for its name.
 fn Span.months(self) -> List<Date> {
   step = @days / 185 + 1
@@ -35,7 +41,9 @@ fn Span.months(self) -> List<Date> {
   months
 }
 
-pub view Timeline(queue: [Progress], span: Span) {
+pub view Timeline(loom: LoomStatus, span: Span) {
+  live time_off = span.time_off(loom)
+
   <div class="timeline">
     <div class="axis" aria-hidden="true">
       <span>"Today"</span>
@@ -47,13 +55,15 @@ pub view Timeline(queue: [Progress], span: Span) {
       }
     </div>
     <ol>
-      for i, order in queue {
+      for i, order in loom.queue {
         <QueueRow
           order={order}
-          start={if i == 0 { 0.0 } else { end_of_bar(queue[i - 1], span) }}
+          start={if i == 0 { 0.0 } else { end_of_bar(loom.queue[i - 1], span) }}
+          time_off={@time_off}
           span={span}
         />
       }
+      if not @time_off.is_empty() { <TimeOffRow time_off={@time_off} span={span}/> }
     </ol>
   </div>
 }
@@ -62,23 +72,52 @@ fn end_of_bar(order: Progress, span: Span) -> F64 {
   if order.finish is some(day) { span.end_of(day) } else { 100.0 }
 }
 
-view QueueRow(order: Progress, start: F64, span: Span) {
+// One row's stretch of the calendar. Time off is drawn over what's in it.
+view Track(time_off: [Spell], span: Span, children: view()) {
+  <div class="track" aria-hidden="true">
+    for month in span.months() key month.day_number() {
+      <span class="month" style.left="{span.start_of(month).round_to(1)}%"></span>
+    }
+    children()
+    for i, spell in time_off key i {
+      (start, end) =
+        (span.start_of(max(spell.first, span.first)), min(100.0, span.end_of(spell.last)))
+      <span
+        class="off"
+        style.left="{start.round_to(1)}%"
+        style.width="{(end - start).round_to(1)}%"
+      ></span>
+    }
+  </div>
+}
+
+view TimeOffRow(time_off: [Spell], span: Span) {
+  live dates = time_off.map(spell => {
+    (first, last) =
+      (words.short_day(spell.first, span.first), words.short_day(spell.last, span.first))
+    if spell.first == spell.last { first } else { "{first} to {last}" }
+  })
+
+  <li class="days-off">
+    <p class="what"><strong>"Time off"</strong><small>{@dates.join(" · ")}</small></p>
+    <Track time_off={time_off} span={span}></Track>
+  </li>
+}
+
+view QueueRow(order: Progress, start: F64, time_off: [Spell], span: Span) {
   <li class="dye-{dye_of(order.number)}" class.late={order.is_late}>
     <p class="what">
       <a href="/orders/{order.number}">{order.name}</a>
       <small>{words.work_left(order)}</small>
     </p>
-    <div class="track" aria-hidden="true">
-      for month in span.months() key month.day_number() {
-        <span class="month" style.left="{span.start_of(month).round_to(1)}%"></span>
-      }
+    <Track time_off={time_off} span={span}>
       <span
         class="bar"
         style.left="{start.round_to(1)}%"
         style.width="{(end_of_bar(order, span) - start).round_to(1)}%"
       ></span>
       <span class="promise" style.left="{span.end_of(order.promised).round_to(1)}%"></span>
-    </div>
+    </Track>
     <p class="when">
       <strong>{words.finish_day(order, span.first)}</strong>
       <small>
@@ -91,6 +130,7 @@ view QueueRow(order: Progress, start: F64, span: Span) {
 pub view Legend() {
   <p class="legend" aria-hidden="true">
     <span><span class="bar"></span>"Time on the loom"</span>
+    <span><span class="off"></span>"Time off"</span>
     <span><span class="promise"></span>"Promised day"</span>
   </p>
 }

@@ -1,7 +1,7 @@
 import test_tabs { BrowserTab, css }
 import server/scenarios { becomes_true, wait }
 import ./calendar { march }
-import ./helpers { carpet_of, logging, open_workshop }
+import ./helpers { carpet_of, logging, open_workshop, placing }
 import ./logbook { weaving }
 import ./main { play }
 import ./people { invited }
@@ -123,5 +123,20 @@ test "time off is drawn on its own loom's timeline, even an idle one's, and is c
     expect style_of(tab, "{poplar} .off:first-child") == "left: 0%; width: 7.1%;"
     expect style_of(tab, "{poplar} .off:last-child") == "left: 96.4%; width: 3.6%;"
     expect tab.has_text(css(".legend"), "Time off") and not tab.screen().contains("Surgery")
+  })
+}
+
+test "on the timeline, a carpet is colored by whether it's late, and not by its dye" {
+  play(() => {
+    (shop, mat) = (open_workshop(), carpet_of(100, 400, 40))
+    for day in [31, 5] {
+      _ = shop.desk.send(placing(shop.offer(shop.walnut, mat), "Due on {day}", march(day)))
+    }
+
+    wait(48h)
+    tab = shop.desk.open_tab("/")
+    expect tab.texts(css(".timeline .late a")) == ["Due on 5"]
+    expect tab.count(css(".timeline [class*=dye]")) == 0
+    expect tab.has_text(css(".legend .late"), "Running late")
   })
 }

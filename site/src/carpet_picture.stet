@@ -2,7 +2,7 @@
 // come from the order's number, so each carpet keeps its own look on every screen.
 
 // style.css has the colors.
-pub fn dye_of(number: Int) -> Int { number.floor_mod(6) }
+fn dye_of(number: Int) -> Int { number.floor_mod(6) }
 
 // The carpet is 90 units wide and 120 high, with its top left corner at (5, 10).
 const height = 120.0

@@ -14,12 +14,15 @@ small { color: var(--muted-foreground) }
 .track { position: relative; min-height: 1.5rem; border-left: 1px solid var(--border) }
 .track > span { position: absolute; top: 50%; translate: 0 -50% }
 .month { height: 100%; border-left: 1px solid var(--border) }
+
+/* Red means late here, so a bar doesn't take its carpet's dye. */
 .bar {
   min-width: 4px;
   height: 1.1rem;
   border-radius: 2px;
-  background: repeating-linear-gradient(90deg, #fff3 0 1px, transparent 0 4px) var(--dye, var(--muted-foreground));
+  background: repeating-linear-gradient(90deg, #fff3 0 1px, transparent 0 4px) light-dark(#3a5a94, #5f83c4);
 }
+.late .bar { background-color: var(--destructive) }
 .off {
   min-width: 3px;
   height: 100%;

@@ -3,7 +3,6 @@ import locale
 import time { Date }
 import ../../src/calendar { Spell }
 import ../../src/progress { LoomStatus, Progress }
-import ./carpet_picture { dye_of }
 import ./words
 
 // The days that a timeline covers. The board's looms share one, so that they can be compared.
@@ -105,7 +104,7 @@ view TimeOffRow(time_off: [Spell], span: Span) {
 }
 
 view QueueRow(order: Progress, start: F64, time_off: [Spell], span: Span) {
-  <li class="dye-{dye_of(order.number)}" class.late={order.is_late}>
+  <li class.late={order.is_late}>
     <p class="what">
       <a href="/orders/{order.number}">{order.name}</a>
       <small>{words.work_left(order)}</small>
@@ -130,6 +129,7 @@ view QueueRow(order: Progress, start: F64, time_off: [Spell], span: Span) {
 pub view Legend() {
   <p class="legend" aria-hidden="true">
     <span><span class="bar"></span>"Time on the loom"</span>
+    <span class="late"><span class="bar"></span>"Running late"</span>
     <span><span class="off"></span>"Time off"</span>
     <span><span class="promise"></span>"Promised day"</span>
   </p>

@@ -35,6 +35,7 @@ h2 { font-size: 1.2rem }
 .people select { width: 9rem }
 .no-menu { width: 2rem }
 .notes { white-space: pre-line; overflow-wrap: anywhere }
+.time-off > li > form { flex: none; width: auto }
 .badges { display: flex; flex-wrap: wrap; align-items: center; gap: 0.35rem 0.5rem }
 td .badges { flex-wrap: nowrap }
 .week { display: grid; grid-template-columns: 1fr 1fr; gap: 0.6rem }
@@ -67,6 +68,8 @@ fieldset[name=code] { display: contents }
 
 @media (max-width: 48rem) {
   .aside-first { grid-template-columns: minmax(0, 1fr); gap: 1.25rem }
+  .looms > li { flex-wrap: wrap; justify-content: end }
+  .looms > li > div:first-child { flex-basis: 100% }
   .doorway { grid-template: auto 1fr / 1fr }
   .doorway > main { margin-block: 0 }
   .sampler { width: 5.5rem; margin: 0 }

@@ -5,6 +5,7 @@ import ./account { joined }  // so that stet eval has it
 import ./calendar { march }
 import ./helpers { logging }
 import ./logbook { weaving }
+import ./time_off { give_off }
 import ./board
 import ./loom_log
 
@@ -76,12 +77,20 @@ test "every screen fits a phone" with scenarios, test_tabs {
   play(() => {
     (shop, wes) = weaving()
     wes.send(logging(101, march(1), 20))
+    give_off(shop, 1, 2)
     (office, floor) = (shop.desk.open_tab("/"), wes.open_tab("/looms/{shop.walnut}"))
     floor.resize(360, 740)
     expect not floor.overflows_horizontally(css("html"))
     office.resize(360, 740)
     for path in [
-      "/", "/new-order", "/orders", "/orders/101", "/orders/102/move", "/workshop", "/people",
+      "/",
+      "/new-order",
+      "/orders",
+      "/orders/101",
+      "/orders/102/move",
+      "/workshop",
+      "/people",
+      "/looms/{shop.walnut}",
     ] {
       office.visit(path)
       expect not office.overflows_horizontally(css("html"))
@@ -95,5 +104,14 @@ test "clicking and typing at random breaks nothing" with scenarios, test_tabs {
     (shop, wes) = weaving()
     shop.desk.open_tab(each("/new-order", "/orders/102", "/workshop")).run_random_steps(40)
     wes.open_tab("/looms/{shop.walnut}").run_random_steps(40)
+  })
+}
+
+test "clicking and typing at random in a loom's time off breaks nothing" with scenarios, test_tabs {
+  set_time_limit(2m)
+  play(() => {
+    (shop, _) = weaving()
+    give_off(shop, 3, 4)
+    shop.desk.open_tab("/looms/{shop.walnut}").run_random_steps(40)
   })
 }

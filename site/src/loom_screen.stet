@@ -56,7 +56,7 @@ view LoomScreen(id: Text) at "/looms/{id}" in Shell {
     </section>
   }
   <section id="time-off">
-    <h2>"Time off"</h2>
+    <h2>"{@loom.name}'s time off"</h2>
     <TimeOff loom_id={id} spells={@page.time_off} is_desk={@me.is_desk}/>
   </section>
 }

@@ -27,7 +27,13 @@ pub data Job {
 pub data Line { carpet: Int, day: Int, rows: Int, weaver: Int }
 
 // An estimate, as the desk saw it.
-pub data Quote { loom: Int, changes: Int, shape: Shape, working_days: Int, finish: Int }
+pub data Quote { loom: Int, changes: Int, shape: Shape, weaving_days: Int, finish: Int }
+
+// A spell of time off.
+pub data Leave { loom: Int, first: Int, last: Int }
+
+// A carpet that a change to time off would make late.
+pub data Risk { carpet: Int, promised: Int, finish: Int? }
 
 pub data Model {
   looms: List<Loom>,
@@ -38,6 +44,7 @@ pub data Model {
   week: List<Int> = [0, 1, 2, 3, 4],
   weeks_gone: Map<Int, List<Int>> = Map(),  // by day, once the week has changed since
   holidays: List<(Int, Int)> = [],
+  time_off: Map<Text, Leave> = Map(),  // by the id that the server gave it
 }
 
 // Why a request may be refused, and some of the words that the server has to use for that.
@@ -66,6 +73,11 @@ pub table Reason | words: Str {
   loom_was_taken | "still on the loom"
   rebuilt        | "now too narrow"
   under_a_carpet | "wider than that"
+  backward       | "before the first day"
+  over_a_year    | "over a year"
+  long_past      | "over a month ago"
+  years_ahead    | "over three years ahead"
+  unconfirmed    | "would make late"
 }
 
 fn those_that_apply(checks: [(Reason, Bool)]) -> List<Reason> {
@@ -79,14 +91,48 @@ pub fn Model.is_working(self, day: Int) -> Bool {
   week.has(day.floor_mod(7)) and @holidays.all(((first, last)) => day < first or day > last)
 }
 
-pub fn Model.day_after(self, working_days: Int) -> Int? {
-  if working_days > 2_500 { return none }
+pub fn Model.is_off(self, loom: Int, day: Int) -> Bool {
+  @time_off.any((_, leave) => leave.loom == loom and leave.first <= day <= leave.last)
+}
+
+pub fn Model.weaves_on(self, loom: Int, day: Int) -> Bool { @is_working(day) and not @is_off(loom, day) }
+
+pub fn Model.day_after(self, loom: Int, weaving_days: Int) -> Int? {
+  if weaving_days > 2_500 { return none }
   var day = @today
-  for _ in 0..working_days {
+  for _ in 0..weaving_days {
     day += 1
-    while not @is_working(day) { day += 1 }
+    while not @weaves_on(loom, day) { day += 1 }
   }
 
+  if @working_days_until(day) > 2_500 { none } else { day }
+}
+
+pub fn Model.working_days_until(self, last: Int) -> Int {
+  var count = 0
+  for day in @today + 1..=last {
+    if @is_working(day) { count += 1 }
+  }
+
+  count
+}
+
+// Of the workshop's working days while a loom weaves for this many, those that it's off. If that's
+// too long to date, it outlasts all the time off, which begins within three years and lasts one.
+pub fn Model.days_off(self, loom: Int, weaving_days: Int) -> Int {
+  var count = 0
+  for day in @today + 1..=(@day_after(loom, weaving_days) else @today + 1_500) {
+    if @is_off(loom, day) and @is_working(day) { count += 1 }
+  }
+
+  count
+}
+
+// Looks for the day that the loom is back, and then for its last day off before that.
+pub fn Model.off_until(self, loom: Int) -> Int? {
+  if not @is_off(loom, @today) { return none }
+  var day = try @day_after(loom, 1)
+  while not @is_off(loom, day) { day -= 1 }
   day
 }
 
@@ -130,7 +176,7 @@ pub fn Model.measured_pace(self, loom: Int) -> Int? {
 
     var pause = 0
     for day in days[i - 1] + 1..days[i] {
-      if @is_working(day) { pause += 1 }
+      if @weaves_on(loom, day) { pause += 1 }
     }
 
     if is_mid_carpet and pause <= 5 { spent += pause }
@@ -140,7 +186,7 @@ pub fn Model.measured_pace(self, loom: Int) -> Int? {
 }
 
 // Weaves the queue a day at a time, with a new carpet of `extra` knots behind it. Returns the
-// working day on which each is finished, and the new one's comes last.
+// day of weaving on which each is finished, and the new one's comes last.
 pub fn Model.weave(self, loom: Int, extra: Int) -> List<Int> {
   pace = @pace(loom)
   var work = @queue(loom).map(carpet => {
@@ -149,7 +195,7 @@ pub fn Model.weave(self, loom: Int, extra: Int) -> List<Int> {
   })
 
   work.push((extra, false))
-  has_today = @is_working(@today) and @lines_of(loom).all(line => line.day != @today)
+  has_today = @weaves_on(loom, @today) and @lines_of(loom).all(line => line.day != @today)
   var finishes = List<Int>(), day = 0, room = if has_today { pace } else { 0 }
   for (knots, was_here_yesterday) in work {
     var left = knots
@@ -173,20 +219,25 @@ pub fn Model.weave(self, loom: Int, extra: Int) -> List<Int> {
 // The day on which a carpet that's in a queue should be finished.
 pub fn Model.finish(self, carpet: Int) -> Int? {
   loom = @carpets[carpet].loom
-  @day_after(@weave(loom, 0)[try @queue(loom).find(carpet)])
+  @day_after(loom, @weave(loom, 0)[try @queue(loom).find(carpet)])
+}
+
+pub fn Model.days_until_free(self, loom: Int) -> Int {
+  weaving_days = @weave(loom, 0).last() else panic("the new carpet's comes last")
+  weaving_days + @days_off(loom, weaving_days)
 }
 
 pub fn Model.quote(self, loom: Int, shape: Shape) -> Quote? {
   if @looms[loom].width < shape.width or not @looms[loom].takes_orders { return none }
-  working_days = try @weave(loom, shape.knots_per_row * shape.rows).last()
-  finish = try @day_after(working_days)
-  Quote { loom, changes: @looms[loom].changes, shape, working_days, finish }
+  weaving_days = try @weave(loom, shape.knots_per_row * shape.rows).last()
+  finish = try @day_after(loom, weaving_days)
+  Quote { loom, changes: @looms[loom].changes, shape, weaving_days, finish }
 }
 
 pub fn Model.suggested_promise(self, quote: Quote) -> Int {
   var spare = 2
-  while spare * 10 < quote.working_days { spare += 1 }
-  @day_after(quote.working_days + spare) else quote.finish
+  while spare * 10 < quote.weaving_days { spare += 1 }
+  @day_after(quote.loom, quote.weaving_days + spare) else quote.finish
 }
 
 // Counts back from yesterday, to the loom's last logged day or the day that its carpet came.
@@ -194,7 +245,7 @@ pub fn Model.days_unlogged(self, loom: Int) -> Int {
   front = @queue(loom).first() else return 0
   var day = @today - 1, missed = 0
   while day > @carpets[front].queued_on and @lines_of(loom).all(line => line.day < day) {
-    if @is_working(day) { missed += 1 }
+    if @weaves_on(loom, day) { missed += 1 }
     day -= 1
   }
 
@@ -310,6 +361,33 @@ pub fn Model.write_down(edit self, line: Line) -> List<Reason> {
   @carpets[carpet].has_begun = true
   @looms[job.loom].changes += 1
   []
+}
+
+pub fn Model.is_late(self, carpet: Int) -> Bool {
+  not (@finish(carpet) is some(day) and day <= @carpets[carpet].promised)
+}
+
+pub fn Model.set_time_off(edit self, id: Str, leave: Leave?) {
+  if leave is some(it) { @time_off[id] = it } else { _ = @time_off.swap_remove(id) }
+}
+
+// It looks at every loom, and not just the one whose time off this is.
+pub fn Model.risks(self, id: Str, leave: Leave?) -> List<Risk> {
+  var after = copy self
+  after.set_time_off(id, leave)
+  open = List.filled_by(@looms.size, loom => @queue(loom)).flat_map(queue => copy queue)
+  open.filter(carpet => after.is_late(carpet) and not @is_late(carpet))
+    .map(carpet => Risk { carpet, promised: @carpets[carpet].promised, finish: after.finish(carpet) })
+}
+
+// This only gives the reasons. Three years may be a day fewer, so time_off.tests tries that edge.
+pub fn Model.against_leave(self, leave: Leave) -> List<Reason> {
+  those_that_apply([
+    (:backward, leave.last < leave.first),
+    (:over_a_year, leave.last - leave.first + 1 > 366),
+    (:long_past, leave.last < @today - 30),
+    (:years_ahead, leave.first > @today + 1_096),
+  ])
 }
 
 pub fn Model.set_week(edit self, week: [Int]) {

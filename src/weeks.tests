@@ -11,10 +11,12 @@ import ./estimates { Estimate }
 import ./helpers { carpet_of, commission_for, logging, new_form }
 import ./looms { LoomDetails, add_loom }
 import ./main { play }
-import ./model { Line, Loom, Model, Quote, Reason, Shape }
+import ./model { Leave, Line, Loom, Model, Quote, Reason, Risk, Shape }
 import ./orders { Canceling }
 import ./people { invited }
 import ./progress { Progress }
+import ./time_off { AtRisk, SpellDetails }
+import ./loom_log
 import ./order_book
 import ./working_days
 import ./board
@@ -34,6 +36,7 @@ test "in long seasons, every kind of request is accepted, and most kinds of refu
     play(() => {
       season = play_weeks(seed, 1_000)
       expect Step.all.filter(step => season.accepted.count(it => it == step) < 2) == []
+      expect season.risks_confirmed >= 2
       for reason in season.refusals { refusals.add(reason) }
     })
   }
@@ -57,6 +60,9 @@ table Step       | weight: Int {
   cancel         | 2
   add_holiday    | 2
   remove_holiday | 1
+  give_time_off  | 4
+  move_time_off  | 2
+  drop_time_off  | 2
   set_week       | 1
   rebuild        | 2
   reseat         | 2
@@ -74,6 +80,7 @@ type Season {
   signed_in_on: Int = 0,
   on_screen: (Quote, Estimate)? = none,  // an estimate that the desk has left open
   accepted: List<Step> = [],
+  risks_confirmed: Int = 0,
   refusals: Set<Reason> = Set(),  // Only those that were a request's one fault.
 }
 
@@ -174,6 +181,9 @@ fn Season.take_step(edit self, step: Step) -> Bool {
     :cancel => return @cancel()
     :add_holiday => @add_holiday()
     :remove_holiday => return @remove_holiday()
+    :give_time_off => return @give_time_off()
+    :move_time_off => return @change_time_off(true)
+    :drop_time_off => return @change_time_off(false)
     :set_week => @set_week()
     :rebuild => return @rebuild(@dice.below(3))
     :reseat => @reseat(@dice.below(3))
@@ -238,8 +248,10 @@ fn Season.move_carpet(edit self) -> Bool {
   is_movable = not movable.is_empty() and @dice.below(3) > 0
   carpet = if is_movable { @one_of(movable) } else { @some_carpet() else return false }
   shape = if @dice.below(5) > 0 { copy @model.carpets[carpet].shape } else { @some_shape() }
-  (quote, estimate) = @some_estimate(shape) else return false
   own_loom = @model.carpets[carpet].loom
+  soonest = @compare_offers(shape).first_where(offer => offer.0.loom != own_loom)
+  (quote, estimate) =
+    (if @dice.below(2) == 0 { soonest } else { @some_estimate(shape) }) else return false
   checked = @one_of([some(own_loom), own_loom, none, (own_loom + 1) % 3])
   checked_id = checked.map(it => copy @loom_ids[it])
   call = Server.orders.move_to(number_of(carpet), Seen.of(estimate), checked_id)
@@ -324,6 +336,92 @@ fn Season.remove_holiday(edit self) -> Bool {
   true
 }
 
+// One in three is at a limit, or just past it.
+fn Season.some_leave(edit self, loom: Int) -> Leave {
+  (ahead, length) = if @dice.below(3) > 0 {
+    (@dice.below(20) - 9, @one_of([0, 0, 1, 2, 6]))
+  } else {
+    @one_of([(-31, 0), (-31, 1), (3, -1), (3, 366), (1_095, 365), (1_097, 0)])
+  }
+
+  Leave { loom, first: @model.today + ahead, last: @model.today + ahead + length }
+}
+
+fn typed_for(leave: Leave) -> SpellDetails {
+  last = if leave.last == leave.first { none } else { some(date_of(leave.last)) }
+  SpellDetails { reason: "Leave", first: date_of(leave.first), last }
+}
+
+fn at_risk_for(risk: Risk) -> AtRisk {
+  Risk { carpet, promised, finish } = risk
+  AtRisk {
+    number: number_of(carpet),
+    name: "A carpet",
+    promised: date_of(promised),
+    finish: finish.map(date_of),
+  }
+}
+
+// Returns the list that the desk confirms, which is usually right, and every reason to refuse.
+fn Season.weigh(edit self, loom: Int, id: Text?, leave: Leave?) -> (List<AtRisk>, List<Reason>) {
+  (first, last) = (leave.map(it => date_of(it.first)), leave.map(it => date_of(it.last)))
+  asking = Server.time_off.at_risk(@loom_ids[loom], id, first, last)
+  if leave is some(it) and not @model.against_leave(it).is_empty() {
+    _ = @request(copy @desk, asking, @model.against_leave(it))
+    return ([], @model.against_leave(it))
+  }
+
+  risks = @model.risks(id else "", leave).map(at_risk_for)
+  expect @desk.send(asking) == risks
+  if @dice.below(4) > 0 {
+    @risks_confirmed += risks.size
+    return (risks, [])
+  }
+
+  stray = at_risk_for(Risk { carpet: 0, promised: 0, finish: 0 })
+  (if risks.is_empty() { [stray] } else { risks[1..] }, [:unconfirmed])
+}
+
+fn Season.give_time_off(edit self) -> Bool {
+  // Most carpets are soon late or have time to spare, so this often aims at one that's on time.
+  on_time = [0, 1, 2].flat_map(loom => @model.queue(loom)).filter(it => not @model.is_late(it))
+  leave = if not on_time.is_empty() and @dice.below(2) == 0 {
+    loom = @model.carpets[@one_of(on_time)].loom
+    Leave { loom, first: @model.today, last: @model.today + @one_of([1, 4, 12]) }
+  } else {
+    @some_leave(@dice.below(3))
+  }
+
+  (confirmed, reasons) = @weigh(leave.loom, none, leave)
+  call = Server.time_off.add(@loom_ids[leave.loom], typed_for(leave), confirmed)
+  if not reasons.is_empty() { return @request(copy @desk, call, reasons) }
+  @model.set_time_off(@desk.send(call), leave)
+  true
+}
+
+// Gives a listed spell other days, or else removes it.
+fn Season.change_time_off(edit self, keeps_it: Bool) -> Bool {
+  loom = @dice.below(3)
+  ids = @desk.send(Server.loom_log.one(@loom_ids[loom])).time_off.map(it => copy it.id)
+  recent = @model.time_off.filter((_, it) => it.loom == loom and it.last >= @model.today - 30)
+  expect ids.sorted() == recent.keys().sorted()
+  if ids.is_empty() { return false }
+  (id, leave) = (@one_of(ids), if keeps_it { some(@some_leave(loom)) } else { none })
+  was = typed_for(recent.get(id) else panic("the model has every spell"))
+  (confirmed, reasons) = @weigh(loom, id, leave)
+  if reasons.is_empty() { @model.set_time_off(id, leave) }
+  if leave is some(it) {
+    call = Server.time_off.update(@loom_ids[loom], id, Edit.of(was, typed_for(it)), confirmed)
+    @request(copy @desk, call, reasons)
+  } else {
+    @request(
+      copy @desk,
+      Server.time_off.remove(@loom_ids[loom], id, Seen.of(was), confirmed),
+      reasons,
+    )
+  }
+}
+
 fn Season.set_week(edit self) {
   weeks: List<List<Int>> = [[0, 1, 2, 3, 4], [0, 1, 2, 3, 5, 6], [1, 3], [0, 1, 2, 3, 4, 5, 6]]
   (week, records) = (@one_of(weeks), @records())
@@ -377,7 +475,14 @@ fn Season.compare_offers(self, shape: Shape) -> List<(Quote, Estimate)> {
   (choices, quotes) =
     (@desk.send(Server.estimates.for_carpet(carpet_for(shape))), @model.quotes(shape))
   expect choices.offers.map(it => (copy it.estimate.loom_id, it.working_days, it.estimate.finish))
-    == quotes.map(it => (copy @loom_ids[it.loom], it.working_days, date_of(it.finish)))
+    == quotes.map(
+      it => (copy @loom_ids[it.loom], @model.working_days_until(it.finish), date_of(it.finish))
+    )
+  expect choices.offers.map(it => (it.days_off, it.off_until)) == quotes.map(
+    it => (@model.days_off(it.loom, it.weaving_days), @model.off_until(it.loom).map(date_of))
+  )
+  expect choices.offers.map(it => it.days_waiting)
+    == quotes.map(it => @model.days_until_free(it.loom))
   expect choices.offers.size + choices.ruled_out.size == 3
   expect choices.offers.map(it => it.suggested_promise)
     == quotes.map(it => date_of(@model.suggested_promise(it)))
@@ -401,13 +506,14 @@ fn Season.compare_board(self) {
       continue
     }
 
-    expect (shown.pace, some(shown.working_days)) == (@model.pace(loom), days.last())
+    expect (shown.pace, shown.working_days) == (@model.pace(loom), @model.days_until_free(loom))
+    expect shown.off_until == @model.off_until(loom).map(date_of)
     expect shown.is_pace_fixed == (@model.looms[loom].fixed_pace is not none)
     expect shown.days_unlogged == @model.days_unlogged(loom)
     expect shown.measured?.pace == @model.measured_pace(loom)
     expect shown.queue.map(it => it.number) == queue.map(number_of)
     for i, carpet in queue {
-      (row, job, finish) = (shown.queue[i], @model.carpets[carpet], @model.day_after(days[i]))
+      (row, job, finish) = (shown.queue[i], @model.carpets[carpet], @model.day_after(loom, days[i]))
       expect row.knots_left == @model.rows_left(carpet) * job.shape.knots_per_row
       expect (row.promised, row.finish) == (date_of(job.promised), finish.map(date_of))
       expect row.is_late == not (finish is some(day) and day <= job.promised)

@@ -1,4 +1,6 @@
 // Which days the workshop or one of its looms works, and counting in them.
+part calendar_lemmas
+
 import json { Json }
 import time { Date, epoch_day }
 
@@ -59,7 +61,8 @@ pub fn Calendar.is_off(self, day: Date) -> Bool {
 }
 
 pub fn Calendar.is_working(self, day: Date) -> Bool {
-  claim result == (@is_open(day) and not @is_off(day))
+  claim result
+    == (@is_open(day) and every spell in @time_off { day < spell.first or day > spell.last })
 
   @is_open(day) and not @is_off(day)
 }
@@ -120,22 +123,58 @@ pub fn Calendar.days_between(self, start: Date, end: Date) -> Size {
   count
 }
 
+// It's that workshop's calendar, with some loom's time off.
+pub spec fn Calendar.is_in(self, workshop: Calendar) -> Bool {
+  every day: Date { workshop.is_working(day) == @is_open(day) }
+}
+
+spec fn end_of_time() -> Int { epoch_day(Date { year: 9999, month: 12, day: 31 }) + 1 }
+
+// The workshop's working days, after `start` and before `to`, on which the loom is off and has yet
+// to weave for this many.
+pub spec fn Calendar.count_lost(self, start: Date, weaving_days: Int, to: Int) -> Int {
+  from = epoch_day(start) + 1
+  range_list(from, to).count(n => {
+    day = time.date_of_epoch_day(n)
+    @is_open(day) and @is_off(day) and @count_working(from, n) < weaving_days
+  })
+}
+
+// The workshop's working days that go by after `start`, while the loom weaves for this many.
+pub spec fn Calendar.days_taken(self, start: Date, weaving_days: Int) -> Int {
+  weaving_days + @count_lost(start, weaving_days, end_of_time())
+}
+
 // The workshop's working days after `start` that the loom is off, before it has woven for this
 // many. It walks no further than the time off does, so there's no limit on the days.
 pub fn Calendar.days_lost(self, start: Date, weaving_days: Size) -> Size {
+  claim weaving_days + result == @days_taken(start, weaving_days)
+
+  last = @last_day_off(start)
   var woven = 0, lost: Size = 0
-  for n in start.day_number() + 1..=@last_day_off(start).day_number() {
-    if woven == weaving_days { break }
+  for n in start.day_number() + 1..last.day_number() + 1 {
+    invariant woven == @count_working(epoch_day(start) + 1, n) and woven <= weaving_days
+    invariant lost == @count_lost(start, weaving_days, n)
+
+    proof losses_grow(self, start, weaving_days, n, end_of_time())
+    if woven == weaving_days { return lost }
     day = Date.from_day_number(n)
     if not @is_open(day) { continue }
     if @is_off(day) { lost += 1 } else { woven += 1 }
   }
 
+  proof losses_grow(self, start, weaving_days, epoch_day(last) + 1, end_of_time())
   lost
 }
 
 // If the loom is off today, this is the last day of its time off before it next works.
 pub fn Calendar.off_until(self, today: Date) -> Date? {
+  claim if result is some(day) {
+    @is_off(today) and @is_off(day) and day >= today
+  } else {
+    not @is_off(today)
+  }
+
   if not @is_off(today) { return none }
   var until = today
   for n in today.day_number() + 1..=@last_day_off(today).day_number() {
@@ -149,6 +188,8 @@ pub fn Calendar.off_until(self, today: Date) -> Date? {
 
 // It's `start` if there's no time off after that.
 fn Calendar.last_day_off(self, start: Date) -> Date {
+  claim result >= start and every spell in @time_off { spell.last <= result }
+
   max(start, @time_off.map(spell => spell.last).max() else start)
 }
 

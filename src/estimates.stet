@@ -7,6 +7,7 @@ import ../share/refusals { estimate_has_changed }
 import ./access
 import ./account
 import ./calendar
+import ./plan
 import ./plan { Plan, today_in }
 import ./state { Loom, State }
 
@@ -45,9 +46,7 @@ pub spec fn can_take(db: State, loom_id: Str, carpet: Carpet, today: Date) -> Bo
   loom = db.looms.row(loom_id) else return false
   loom.takes_orders
     and loom.width >= carpet.width
-    and if Plan(db, loom_id, loom, today) returns it {
-      not it.calendar.lands_on(today, it.days_for(carpet), none)
-    }
+    and if Plan(db, loom_id, loom, today) returns it { not it.lands_on(it.days_for(carpet), none) }
 }
 
 // It's the estimate that its loom would give today.
@@ -57,9 +56,7 @@ pub spec fn stands(db: State, estimate: Estimate, today: Date) -> Bool {
   loom.takes_orders
     and loom.width >= carpet.width
     and revision == db.revision(loom_id)
-    and if Plan(db, loom_id, loom, today) returns it {
-      it.calendar.lands_on(today, it.days_for(carpet), finish)
-    }
+    and if Plan(db, loom_id, loom, today) returns it { it.lands_on(it.days_for(carpet), finish) }
 }
 
 pub spec fn is_true_offer(db: State, offer: Offer, carpet: Carpet, today: Date) -> Bool {
@@ -74,7 +71,11 @@ pub spec fn is_true_offer(db: State, offer: Offer, carpet: Carpet, today: Date) 
     and offer.has_weavers == (any user_id: Text { db.seats.row(user_id) == loom_id })
     and offer.is_stopped == (offer.days_unlogged > 5 or not offer.has_weavers)
     and if Plan(db, loom_id, loom, today) returns it {
-      offer.working_days == it.days_for(carpet) and offer.days_unlogged == it.days_unlogged()
+      offer.working_days == it.calendar.days_taken(today, it.days_for(carpet))
+        and offer.days_off == offer.working_days - it.days_for(carpet)
+        and not it.calendar.is_off(offer.estimate.finish)
+        and not it.calendar.is_off(offer.suggested_promise)
+        and offer.days_unlogged == it.days_unlogged()
     }
 }
 
@@ -199,7 +200,7 @@ fn compare(db: State, looms: Map<Text, Loom>, carpet: Carpet, today: Date) -> Ch
   choices
 }
 
-// Every loom goes by the same calendar, so fewer working days never mean a later date.
+// Every loom's working days are the workshop's, so fewer working days never mean a later date.
 spec fn is_counted(db: State, offer: Offer, today: Date) -> Bool {
   db.calendar() returns _
     and offer.working_days >= 0
@@ -234,7 +235,7 @@ fn offer_on(db: State, loom_id: Str, loom: Loom, carpet: Carpet, today: Date) ->
 
   // Without these two steps, proving `is_true_offer` takes a long search.
   prove stands(db, estimate, today)
-  proof calendar.sooner_is_no_later(loom_plan.calendar, today, working_days, finish, padded, later)
+  proof plan.sooner_is_no_later(loom_plan, weaving_days, finish, padded, later)
   Offer {
     estimate,
     loom_name: loom.name,

@@ -95,7 +95,9 @@ pub fn Model.is_off(self, loom: Int, day: Int) -> Bool {
   @time_off.any((_, leave) => leave.loom == loom and leave.first <= day <= leave.last)
 }
 
-pub fn Model.weaves_on(self, loom: Int, day: Int) -> Bool { @is_working(day) and not @is_off(loom, day) }
+pub fn Model.weaves_on(self, loom: Int, day: Int) -> Bool {
+  @is_working(day) and not @is_off(loom, day)
+}
 
 pub fn Model.day_after(self, loom: Int, weaving_days: Int) -> Int? {
   if weaving_days > 2_500 { return none }
@@ -376,8 +378,11 @@ pub fn Model.risks(self, id: Str, leave: Leave?) -> List<Risk> {
   var after = copy self
   after.set_time_off(id, leave)
   open = List.filled_by(@looms.size, loom => @queue(loom)).flat_map(queue => copy queue)
-  open.filter(carpet => after.is_late(carpet) and not @is_late(carpet))
-    .map(carpet => Risk { carpet, promised: @carpets[carpet].promised, finish: after.finish(carpet) })
+  open.filter(carpet => after.is_late(carpet) and not @is_late(carpet)).map(carpet => Risk {
+    carpet,
+    promised: @carpets[carpet].promised,
+    finish: after.finish(carpet),
+  })
 }
 
 // This only gives the reasons. Three years may be a day fewer, so time_off.tests tries that edge.

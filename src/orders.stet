@@ -41,13 +41,14 @@ pub spec fn has_joined(before: State, after: State, order: Order, today: Date) -
     and has_same_setting(before, after)
 }
 
-// The looms, the log and the calendar are as they were.
+// The looms, the log, the calendar and the time off are as they were.
 pub spec fn has_same_setting(before: State, after: State) -> Bool {
   identical(after.looms, before.looms)
     and identical(after.entries, before.entries)
     and identical(after.week, before.week)
     and identical(after.past_weeks, before.past_weeks)
     and identical(after.closures, before.closures)
+    and identical(after.time_off, before.time_off)
 }
 
 // Puts the carpet that was estimated at the back of that loom's queue, and returns its number.

@@ -2,6 +2,7 @@
 import time { Date, epoch_day }
 import server/backend { Now, ServerZone }
 import ../share/measures { Carpet }
+import ./calendar
 import ./calendar { Calendar }
 import ./forecast { Job, Workload }
 import ./latest_log
@@ -24,13 +25,15 @@ pub type Plan {
   pub readonly today: Date,
 }
   claim every (_, order) in @queue { order.is_open() }
+  claim @calendar.is_in(@workshop)
 
 // Everything in it is that loom's own, as it's saved.
 pub spec fn Plan.is_of(self, db: State, loom_id: Str, today: Date) -> Bool {
   @loom_id == loom_id
     and @today == today
     and db.looms.row(loom_id) == @loom
-    and db.has_calendar(@calendar)
+    and db.has_calendar(@workshop)
+    and @calendar == Calendar { ..@workshop, time_off: db.spells_of(loom_id).values() }
     and db.has_queue(loom_id, @queue)
     and latest_log.is_log_of(db, loom_id, @log)
     and @has_its_workload()
@@ -69,16 +72,16 @@ pub fn Plan.new(db: State, loom_id: Str, loom: Loom, today: Date) -> Plan {
   }
 
   (queue, workshop) = (db.queue(loom_id), db.calendar())
-  calendar = Calendar { ..workshop, time_off: db.spells_of(loom_id).values() }
+  own_days = Calendar { ..workshop, time_off: db.spells_of(loom_id).values() }
   log = latest_log.of_loom(db, loom_id)
-  measured = pace.measure(log, calendar)
+  measured = pace.measure(log, own_days)
   workload = Workload {
     jobs: queue.map(((_, order)) => job_for(order, today)),
     pace: loom.fixed_pace else measured?.pace else loom.starting_pace,
-    has_today: calendar.is_working(today) and log.all(woven => woven.day != today),
+    has_today: own_days.is_working(today) and log.all(woven => woven.day != today),
   }
 
-  Plan { loom_id, loom, queue, workload, log, measured, workshop, calendar, today }
+  Plan { loom_id, loom, queue, workload, log, measured, workshop, calendar: own_days, today }
 }
 
 fn job_for(order: Order, today: Date) -> Job {
@@ -88,17 +91,48 @@ fn job_for(order: Order, today: Date) -> Job {
 // The workshop's working days that go by while the loom weaves for this many. These are the days
 // that are shown, so that looms can be compared.
 pub fn Plan.working_days(self, weaving_days: Size) -> Size {
+  claim result == @calendar.days_taken(@today, weaving_days)
+
   weaving_days + @calendar.days_lost(@today, weaving_days)
+}
+
+// Whether the loom will have woven for this many days on `finish`, and none of them in its time
+// off. It's none if that's over 2,500 of the workshop's working days away.
+pub spec fn Plan.lands_on(self, weaving_days: Int, finish: Date?) -> Bool {
+  @workshop.lands_on(@today, @calendar.days_taken(@today, weaving_days), finish)
+    and (finish is none or @calendar.lands_on(@today, weaving_days, finish))
 }
 
 // Returns none if that's too far off to say.
 pub fn Plan.day_after(self, weaving_days: Size) -> Date? {
-  @workshop.after(@today, @working_days(weaving_days))
+  claim @lands_on(weaving_days, result)
+
+  finish = try @workshop.after(@today, @working_days(weaving_days))
+  proof calendar.both_counts_agree(@workshop, @calendar, @today, weaving_days, finish)
+  finish
+}
+
+// Less weaving never gives a later date, and the same gives the same one.
+pub proof fn sooner_is_no_later(plan: Plan, fewer: Int, first: Date?, more: Int, second: Date?) {
+  require 0 <= fewer <= more, plan.lands_on(fewer, first), plan.lands_on(more, second)
+  claim if second is some(later) { first is some(sooner) and sooner <= later }
+  claim if fewer == more { first == second }
+
+  (loom, today) = (plan.calendar, plan.today)
+  calendar.less_weaving_takes_no_longer(loom, today, fewer, more)
+  calendar.sooner_is_no_later(
+    plan.workshop,
+    today,
+    loom.days_taken(today, fewer),
+    first,
+    loom.days_taken(today, more),
+    second,
+  )
 }
 
 // Whether that's the day for the carpet at this position in the queue.
 pub spec fn Plan.finishes(self, position: Int, finish: Date?) -> Bool {
-  @calendar.lands_on(@today, @workload.days_needed(@workload.jobs[..position + 1], 0), finish)
+  @lands_on(@workload.days_needed(@workload.jobs[..position + 1], 0), finish)
 }
 
 // The days of weaving for a carpet that would join the back of the queue.

@@ -97,7 +97,8 @@ pub spec fn shows(plan: Plan, status: LoomStatus) -> Bool {
     and status.pace == plan.workload.pace
     and status.is_pace_fixed == (plan.loom.fixed_pace is not none)
     and status.days_unlogged == plan.days_unlogged()
-    and status.working_days == plan.workload.days_needed(plan.workload.jobs, 0)
+    and status.working_days
+      == plan.calendar.days_taken(plan.today, plan.workload.days_needed(plan.workload.jobs, 0))
     and every shown in status.queue { shown.is_rightly_flagged() }
 }
 

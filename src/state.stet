@@ -147,6 +147,7 @@ pub spec fn State.has_calendar(self, calendar: Calendar) -> Bool {
   calendar.week == @week
     and calendar.past_weeks == @past_weeks
     and calendar.closures == @closures.entries().map(row => row.1)
+    and calendar.time_off.is_empty()
 }
 
 pub fn State.calendar(self) -> Calendar {
@@ -156,7 +157,16 @@ pub fn State.calendar(self) -> Calendar {
 }
 
 // All the time off that a loom has had or will have, by id.
-pub fn State.spells_of(self, loom_id: Str) -> Map<Text, Spell> { @time_off.get(loom_id) else Map() }
+pub fn State.spells_of(self, loom_id: Str) -> Map<Text, Spell> {
+  // The claims and the code both call this, so only this claim would notice a mistake in it.
+  claim if @time_off.row(loom_id) is some(saved) {
+    identical(result, saved)
+  } else {
+    result.size == 0
+  }
+
+  @time_off.get(loom_id) else Map()
+}
 
 // Adds or replaces a spell, or removes it if `days` is none.
 pub fn State.set_spell(edit self, loom_id: Str, id: Str, days: Spell?) {

@@ -6,13 +6,13 @@ part undisturbed_lemmas
 import calls { Seen }
 import time { Date }
 import server/backend { Now, ServerZone, Staff }
-import ./calendar
 import ./estimates { Estimate }
 import ./forecast { Job, Workload }
 import ./latest_log
 import ./order { Order }
 import ./orders
 import ./orders { Commission }
+import ./plan
 import ./plan { Plan, today_in }
 import ./progress
 import ./progress { Progress }

@@ -14,6 +14,7 @@ spec fn is_one_change(db_was: State, db_now: State, was: Plan, now: Plan, number
 
 spec fn has_same_speed(was: Plan, now: Plan) -> Bool {
   now.today == was.today
+    and identical(now.workshop, was.workshop)
     and identical(now.calendar, was.calendar)
     and now.workload.pace == was.workload.pace
     and now.workload.has_today == was.workload.has_today
@@ -56,14 +57,7 @@ proof fn front_stays(was: Plan, now: Plan, before: [Progress], after: [Progress]
   prove identical(was.workload.jobs[..i + 1], now.workload.jobs[..i + 1])
 
   days = was.workload.days_needed(was.workload.jobs[..i + 1], 0)
-  calendar.sooner_is_no_later(
-    was.calendar,
-    was.today,
-    days,
-    before[i].finish,
-    days,
-    after[i].finish,
-  )
+  plan.sooner_is_no_later(was, days, before[i].finish, days, after[i].finish)
 }
 
 // The order has joined the estimate's queue, and wasn't on this loom before.
@@ -86,7 +80,7 @@ proof fn joining(
     and not order.is_canceled
     and orders.has_joined(db_was, db_now, order, was.today)
   require if was.loom_id == estimate.loom_id {
-    was.calendar.lands_on(was.today, was.days_for(estimate.carpet), estimate.finish)
+    was.lands_on(was.days_for(estimate.carpet), estimate.finish)
   }
 
   claim keeps_each(before, after) and adds_only(before, after, was.loom_id, number, estimate)
@@ -103,14 +97,7 @@ proof fn joining(
     prove identical(now.workload.jobs[..last + 1], was.workload.jobs + [now.workload.jobs[last]])
     days = was.days_for(estimate.carpet)
     prove now.workload.days_needed(now.workload.jobs[..last + 1], 0) == days
-    calendar.sooner_is_no_later(
-      was.calendar,
-      was.today,
-      days,
-      estimate.finish,
-      days,
-      after[last].finish,
-    )
+    plan.sooner_is_no_later(was, days, estimate.finish, days, after[last].finish)
   }
 
   prove every i in 0..before.size { is_same(before[i], after[i]) } by {
@@ -144,14 +131,7 @@ proof fn back_is_no_later(
   less_work_is_no_slower(was.workload, front, jobs[gap], back)
   fewer = now.workload.days_needed(now.workload.jobs[..i + 1], 0)
   more = was.workload.days_needed(jobs[..i + 2], 0)
-  calendar.sooner_is_no_later(
-    was.calendar,
-    was.today,
-    fewer,
-    after[i].finish,
-    more,
-    before[i + 1].finish,
-  )
+  plan.sooner_is_no_later(was, fewer, after[i].finish, more, before[i + 1].finish)
 }
 
 // The order was in this loom's queue, and has gone to another.

@@ -1,4 +1,5 @@
-// Proves that nothing a weaver reads depends on who a customer is. Nothing calls this code.
+// Proves that nothing a weaver reads depends on who a customer is, or on why a loom is off. Nothing
+// calls this code.
 import calls { Seen }
 import server/backend { Now, ServerZone, User }
 import server/private_rows { Private }
@@ -6,6 +7,7 @@ import server/store
 import ../share/measures { DaysRows }
 import ./account
 import ./board
+import ./calendar { Reason }
 import ./logbook
 import ./logbook { Logged }
 import ./loom_log
@@ -54,6 +56,25 @@ pub fn a_customer_changes_no_reply(
 
   before = outcome(() => reply_to(user, db, now, zone, query))
   db.customers.put(number, other)
+  after = outcome(() => reply_to(user, db, now, zone, query))
+  proof_only(identical(before, after))
+}
+
+pub fn a_reason_changes_no_reply(
+  user: User,
+  edit db: State,
+  now: Now,
+  zone: ServerZone,
+  query: Query,
+  spell_id: Text,
+  other: Private<Reason>,
+) -> ProofOnly<Bool> fails nothing {
+  claim result
+
+  if user.role > 0 { return proof_only(true) }
+
+  before = outcome(() => reply_to(user, db, now, zone, query))
+  db.time_off_reasons.put(spell_id, other)
   after = outcome(() => reply_to(user, db, now, zone, query))
   proof_only(identical(before, after))
 }

@@ -7,7 +7,8 @@ import ./access
 import ./calendar { Reason, Spell }
 import ./plan { Plan, today_in }
 import ./progress
-import ./state { State }
+import ./progress { Progress }
+import ./state { Loom, State }
 import ./working_days { check_holiday, is_long_past }
 
 // What the desk types. A spell of one day needs no `last`.
@@ -40,6 +41,65 @@ pub fn list(db: State, user: User, loom_id: Str, today: Date) -> List<ListedSpel
   recent.sorted_by(spell => (spell.days.first, spell.days.last))
 }
 
+// That carpet was on time and now isn't, and this is its number, its promise and its new day.
+spec fn is_risk(risk: AtRisk, was: Progress, now: Progress) -> Bool {
+  now.is_late
+    and not was.is_late
+    and (risk.number, risk.promised, risk.finish) == (now.number, now.promised, now.finish)
+}
+
+// It has every carpet that has become late, and no other.
+pub spec fn lists_the_late(risks: [AtRisk], was: [Progress], now: [Progress]) -> Bool {
+  was.size == now.size
+    and (every i in 0..now.size {
+      was[i].is_late or not now[i].is_late or any risk in risks { is_risk(risk, was[i], now[i]) }
+    })
+    and every risk in risks {
+      any i in 0..now.size { is_risk(risk, was[i], now[i]) }
+    }
+}
+
+// The same, of the queue that the board gives that loom, before and after a change.
+spec fn accounts_for(
+  risks: [AtRisk],
+  before: State,
+  after: State,
+  loom_id: Str,
+  today: Date,
+) -> Bool {
+  loom = before.looms.row(loom_id) else return false
+  if progress.of_queue(Plan(before, loom_id, loom, today)) returns was {
+    if progress.of_queue(Plan(after, loom_id, loom, today)) returns now {
+      lists_the_late(risks, was, now)
+    }
+  }
+}
+
+// No order, revision or other loom's time off has changed.
+spec fn changes_only_time_off(before: State, after: State, loom_id: Str) -> Bool {
+  identical(after, State {
+    ..before,
+    time_off: after.time_off,
+    time_off_reasons: after.time_off_reasons,
+  }) and after.time_off.differs_only_at(before.time_off, loom_id)
+}
+
+// So any other loom has the very plan that it had, from which all its dates and offers come.
+pub proof fn other_looms_keep_their_plans(
+  before: State,
+  after: State,
+  off_id: Str,
+  loom_id: Str,
+  loom: Loom,
+  today: Date,
+) {
+  require changes_only_time_off(before, after, off_id)
+  require loom_id != off_id, before.looms.row(loom_id) == loom
+  claim if Plan(before, loom_id, loom, today) returns was {
+    if Plan(after, loom_id, loom, today) returns now { identical(was, now) }
+  }
+}
+
 // The carpets that a change would make late, front first. The mutations take this as `confirmed`.
 // `id` is none for a spell that's being added, and `first` for one that's being removed.
 export query at_risk(
@@ -70,6 +130,16 @@ export mutation add(
   details: SpellDetails,
   confirmed: List<AtRisk>,
 ) -> Text {
+  claim if succeeds {
+    accounts_for(confirmed, old db, db, loom_id, today_in(zone, now))
+  }
+
+  claim if succeeds {
+    changes_only_time_off(old db, db, loom_id)
+      and db.spells_of(loom_id).get(result)
+        == Spell { first: details.first, last: details.last else details.first }
+  }
+
   (id, today) = (tx.new_id(), today_in(zone, now))
   save(edit db, loom_id, id, checked_days(details.first, details.last, today), today, confirmed)
   db.time_off_reasons.put(id, access.for_the_desk(copy details.reason))
@@ -86,6 +156,12 @@ export mutation update(
   change: Edit<SpellDetails>,
   confirmed: List<AtRisk>,
 ) -> SpellDetails {
+  claim if succeeds {
+    accounts_for(confirmed, old db, db, loom_id, today_in(zone, now))
+  }
+
+  claim if succeeds { changes_only_time_off(old db, db, loom_id) }
+
   (details, today) = (change.over(saved_details(db, staff, loom_id, id)), today_in(zone, now))
   days = checked_days(details.first, details.last, today)
   save(edit db, loom_id, id, days, today, confirmed)
@@ -103,6 +179,14 @@ export mutation remove(
   seen: Seen<SpellDetails>,
   confirmed: List<AtRisk>,
 ) {
+  claim if succeeds {
+    accounts_for(confirmed, old db, db, loom_id, today_in(zone, now))
+  }
+
+  claim if succeeds {
+    changes_only_time_off(old db, db, loom_id) and not db.spells_of(loom_id).has(id)
+  }
+
   seen.check_unchanged(saved_details(db, staff, loom_id, id))
   save(edit db, loom_id, id, none, today_in(zone, now), confirmed)
   db.time_off_reasons.remove(id)
@@ -119,13 +203,22 @@ fn save(edit db: State, loom_id: Str, id: Str, days: Spell?, today: Date, confir
 // Changes a spell, and returns the carpets that this has made late. Even a removal can, since the
 // days that it gives back may count as a pause, and slow the pace.
 fn apply(edit db: State, loom_id: Str, id: Str, days: Spell?, today: Date) -> List<AtRisk> {
+  claim if succeeds { accounts_for(result, old db, db, loom_id, today) }
+
   loom = db.looms.get(loom_id) else fail calls.not_found("There's no such loom.")
   before = progress.of_queue(Plan(db, loom_id, loom, today))
   db.set_spell(loom_id, id, days)
-  after = progress.of_queue(Plan(db, loom_id, loom, today))
+  newly_late(before, progress.of_queue(Plan(db, loom_id, loom, today)))
+}
+
+fn newly_late(before: [Progress], after: [Progress]) -> List<AtRisk> {
+  require before.size == after.size
+  claim lists_the_late(result, before, after)
 
   var made_late = List<AtRisk>()
   for i, order in after {
+    invariant lists_the_late(made_late, before[..i], after[..i])
+
     if order.is_late and not before[i].is_late {
       made_late.push(AtRisk {
         number: order.number,

@@ -18,9 +18,20 @@ pub spec fn Board.has_loom(self, id: Str) -> Bool {
   any status in @looms { status.id == id }
 }
 
+// None of its carpets is said to be ready on a day that the loom has off, even today.
+pub spec fn is_clear_of_time_off(db: State, status: LoomStatus) -> Bool {
+  every shown in status.queue {
+    if shown.finish is some(day) {
+      every _, spell in db.spells_of(status.id) { day < spell.first or day > spell.last }
+    }
+  }
+}
+
 export query overview(user: User, db: State, now: Now, zone: ServerZone) -> Board {
   claim succeeds
     and every status in result.looms { is_true_status(db, status, today_in(zone, now)) }
+
+  claim succeeds and every status in result.looms { is_clear_of_time_off(db, status) }
 
   // No unfinished carpet drops off the board, even if its loom has been closed.
   claim succeeds and every number: Int {

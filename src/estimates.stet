@@ -73,6 +73,7 @@ pub spec fn is_true_offer(db: State, offer: Offer, carpet: Carpet, today: Date) 
     and if Plan(db, loom_id, loom, today) returns it {
       offer.working_days == it.calendar.days_taken(today, it.days_for(carpet))
         and offer.days_off == offer.working_days - it.days_for(carpet)
+        and offer.off_until == it.calendar.off_until(today)
         and not it.calendar.is_off(offer.estimate.finish)
         and not it.calendar.is_off(offer.suggested_promise)
         and offer.days_unlogged == it.days_unlogged()

@@ -97,6 +97,7 @@ pub spec fn shows(plan: Plan, status: LoomStatus) -> Bool {
     and status.pace == plan.workload.pace
     and status.is_pace_fixed == (plan.loom.fixed_pace is not none)
     and status.days_unlogged == plan.days_unlogged()
+    and status.off_until == plan.calendar.off_until(plan.today)
     and status.working_days
       == plan.calendar.days_taken(plan.today, plan.workload.days_needed(plan.workload.jobs, 0))
     and every shown in status.queue { shown.is_rightly_flagged() }
@@ -104,6 +105,11 @@ pub spec fn shows(plan: Plan, status: LoomStatus) -> Bool {
 
 pub fn of_loom(db: State, plan: Plan) -> LoomStatus {
   claim result.id == plan.loom_id and shows(plan, result)
+  claim if plan.has_its_workload() {
+    every shown in result.queue {
+      if shown.finish is some(day) { plan.calendar.is_working(day) }
+    }
+  }
 
   LoomStatus {
     id: plan.loom_id,

@@ -335,6 +335,22 @@ test "a carpet that time off would push past the limit is listed, with no date" 
   })
 }
 
+test "a stopped loom's date counts against moving a carpet off it, until time off corrects that" {
+  play(() => {
+    shop = open_workshop()
+    _ = shop.weaver("yara", shop.poplar)
+    promise(shop, "Heriz", 100, 100, march(10))
+    on_poplar = Seen.of(shop.offer(shop.poplar, carpet_of(100, 400, 100)).estimate)
+    moving = Server.orders.move_to(101, on_poplar, shop.walnut)
+    expect shop.desk.send(moving) fails e and e.message.contains("miss its promise")
+    _ = shop.desk.send(Server.time_off.add(shop.walnut, surgery(3, 12), [heriz(march(18))]))
+    shop.desk.send(moving)
+
+    back = copy shop.desk.send(Server.estimates.for_move(101)).offers[0]
+    expect (back.working_days, back.days_off, back.estimate.finish) == (13, 8, march(18))
+  })
+}
+
 // ## On the page
 
 test "an offer says how many of its working days the loom is off" {
@@ -433,7 +449,7 @@ test "the desk is shown the carpet that a change would make late, and can go bac
     tab.type("Last day, if later", "2027-03-05")
     tab.click("Save")
     expect question(tab) == heriz_is_late and tab.is_visible("This would make 1 carpet late")
-    tab.click("Go back")
+    if each(false, true) { tab.click("Go back") } else { tab.press("escape") }
     expect spells(shop)[0].days == in_march(3, 4)
       and tab.value("Last day, if later") == "2027-03-05"
 

@@ -2,11 +2,17 @@
 
 A board for a carpet workshop. It measures work in knots, so that fine and coarse carpets can be compared, and shows which loom can finish a new order soonest without disturbing earlier promises.
 
-- **The order desk** types a carpet's width, knots per row and rows, sees the working days on every loom that's wide enough, and places the order. It also keeps the looms, the holidays and the order book, can fix a loom's pace, and can move a carpet that hasn't begun.
+- **The order desk** types a carpet's width, knots per row and rows, sees the working days on every loom that's wide enough, and places the order. It also keeps the looms, their time off, the holidays and the order book, can fix a loom's pace, and can move a carpet that hasn't begun.
 - **Weavers** log each day's rows on their own loom, from a phone. Those rows set the loom's pace, unless the desk has fixed it.
-- **Everyone** sees each loom's queue along the calendar, and which promises are running late.
+- **Everyone** sees each loom's queue and time off along the calendar, and which promises are running late.
 
-[NOTES.md](NOTES.md) has the rules, how an estimate is worked out, and the open question.
+[NOTES.md](NOTES.md) has the rules, and how an estimate is worked out.
+
+## When a loom is off
+
+For leave, illness or repairs, add time off at the foot of the loom's screen, which Workshop links to. That loom's dates skip those days, and they aren't taken for slowness, even if you enter them up to 30 days afterward. If that would make a carpet late, you're shown it first. Its promise stays as it was, so then agree a new day or move it. Weavers see the dates, but not the reason.
+
+Enter the whole of an absence. A pause of over five working days isn't counted in the pace, so time off that leaves five or fewer of them makes the loom look slower.
 
 ## When a pace looks wrong
 
@@ -35,28 +41,33 @@ Open http://127.0.0.1:8081 and sign in with those, as the owner. Add looms under
 - A carpet that joins a queue gets a later place than any before, and no two share a place.
 - No order is erased, resized or uncanceled, and its first promise stays on record as it was made.
 - The record of which order a form placed is never changed or erased.
-- Weavers can't change looms or their fixed paces, who weaves where, the calendar, customers, or anything in an order but its progress.
+- Weavers can't change looms or their fixed paces, who weaves where, the calendar, time off, customers, or anything in an order but its progress.
 - Any change to the work in a queue gives that queue a new revision.
 
 **Of the dates** (src/plan.stet and the files that it imports):
-- A loom's forecast is made from just its own open orders, in order, and the knots of its own last ten logged days, on the saved calendar.
-- Its pace is the fixed one if it has one, and otherwise exactly the one that NOTES.md gives, and today's work isn't expected again if today is one of those ten days. A carpet's days are the fewest that cover its knots and those ahead of it, and its date is exactly that many working days after today.
+- A loom's forecast is made from just its own open orders, in order, and the knots of its own last ten logged days, on the saved calendar with its own time off.
+- Its pace is the fixed one if it has one, and otherwise exactly the one that NOTES.md gives, and today's work isn't expected again if today is one of those ten days. A carpet's days are the fewest that cover its knots and those ahead of it, and its date is exactly that many of the loom's own working days after today, so none of them is in its time off. No date on the board, offered date or suggested promise falls in that loom's time off.
+- The working days until an offer is ready or a loom is free, and the limit of 2,500, are the workshop's, with the loom's time off among them. An offer says just how many of them that is.
 - A new working week counts from today, and turns no earlier day into a working day or a day off.
 - The board is sent those dates for every unfinished carpet, which is marked late just when it will miss its promise or is too far off to date.
 - The desk is offered just the looms that are open, wide enough and within 2,500 working days, each with those days and that date. A loom is counted as stopped just when it has no weaver, or has logged nothing for over five working days, by the board's own count. Those come last, and each group is soonest first, with the narrower first in a tie. The same goes for a move, without the carpet's own loom.
 
-**Of what the desk and the weavers do** (src/orders.stet, src/logbook.stet, src/looms.stet and src/undisturbed.stet). Each is about today's mutation, so a new one needs its own claims:
+**Of what the desk and the weavers do** (src/orders.stet, src/logbook.stet, src/looms.stet, src/time_off.stet and src/undisturbed.stet). Each is about today's mutation, so a new one needs its own claims:
 - Placing an order changes no other carpet's date or promise, on any loom, and the order gets the date that was estimated. So does moving one, except that the carpets behind it on its old loom may finish sooner.
 - A form's id places at most one order. That the page keeps one id for each filled-in form is only tested.
 - An order is accepted just when its form is unused, its estimate still stands, in both its queue's revision and its date, and the promise is from that date to three years after.
 - A changed promise is the day that was typed, and no earlier than the carpet's date. Moving, canceling, editing or logging an order leaves its promise alone, and editing or logging leaves its place in the queue alone too.
 - A move needs an estimate that still stands, and never makes a carpet both late and later than it was. From the front of a queue, it also needs the desk's confirmation for that loom. Given that, one that keeps a waiting carpet's promise is accepted.
+- Time off is added, changed or removed only if the desk has confirmed every on-time carpet that this makes late, with its promise and its new date, and no other carpet. That the right list is then accepted is only tested.
+- A change to time off leaves every order as it was, and every other loom's forecast.
 - Editing a loom saves the fixed pace that was typed, or none, and changes no other loom.
 - Logging is for one of the last 14 days, and replaces just the figure that the weaver saw. A new line is never for a day before the loom's last one on another carpet, leaving aside any that a wrong clock dated after today.
 - A loom's weaver can correct any line of the last 14 days to a figure that fits its carpet, unless that carpet was canceled, is too wide for the loom by now, or has an unfinished one ahead or one with rows behind.
 - Canceling is refused if the carpet's rows aren't those that the desk saw.
 
-**Of customers** (src/privacy.stet): who a customer is makes no difference to any of a weaver's four queries, or to logging rows, even in a refusal. Placing or editing an order saves the carpet's name and notes just as they were typed, with nothing from the customer's fields. The compiler also checks that only one function can read a saved customer, and that only three exports call it.
+**Of customers** (src/privacy.stet): who a customer is makes no difference to any of a weaver's four queries, or to logging rows, even in a refusal. Placing or editing an order saves the carpet's name and notes just as they were typed, with nothing from the customer's fields.
+
+**Of the reason for time off** (src/privacy.stet): it makes no difference to any of a weaver's four queries, even in a refusal. The compiler also checks that only two functions can read a saved customer or reason, and that only three exports call each.
 
 **Where the proofs stop.** They're about calls that return, and say nothing of a panic or of timing. They take the store's word for its tables, and the server's for who is calling and what day it is. They end at the server's reply, and don't cover the page. A forecast is no better than the log or the fixed pace behind it, and a confirmation is only the desk's word.
 
@@ -66,15 +77,16 @@ That only the desk sets someone else's name is checked on every write, and not p
 
 ## What's only tested
 
-src/weeks.tests plays weeks of drawn orders, moves, promises, cancellations, corrections, holidays, rebuilt looms, fixed paces and crashes, against both the server and the plain model in src/model.tests. They have to accept the same requests and show the same queues, paces and dates. That's the main check on these:
-- A fair new line of the log, cancellation or changed promise is accepted, and so is a late carpet's move.
+src/weeks.tests plays weeks of drawn orders, moves, promises, cancellations, corrections, holidays, time off, rebuilt looms, fixed paces and crashes, against both the server and the plain model in src/model.tests. They have to accept the same requests and show the same queues, paces and dates. That's the main check on these:
+- A fair new line of the log, cancellation or changed promise is accepted, and so is a late carpet's move. So is time off with the right list, which is the one that the desk is shown.
+- Which day "Off until" gives, the wait in an offer, and which spells are listed.
 - The dates in the order book and on an order's screen, the suggested promise, the measured pace that's shown beside a fixed one, and the knots of the last seven days.
 
-Tests alone also cover everything on the page (the "Soonest" badge and the typing that's kept included), a loom's own screen, the workshop's time zone, the checks on looms' names and holidays, signing in, invitations and roles, and that a weaver can't call the desk's exports or learn an email address. They include races, lost replies, crashes and screens that are out of date.
+Tests alone also cover everything on the page (the "Soonest" badge and the typing that's kept included), a loom's own screen, the workshop's time zone, the checks on looms' names, holidays and the dates of time off, signing in, invitations and roles, and that a weaver can't call the desk's exports or learn an email address. They include races, lost replies, crashes and screens that are out of date.
 
 ## Ready-made parts
 
-The tables are extra/data_table, and the dialogs, menus, toasts and tooltips are Stet's widgets. We left extra/sortable, since a queue is never put in another order, and the combobox, since a workshop's looms fit a plain select. Stet has no part for charts, so the timeline and the bars are drawn here.
+The tables are extra/data_table, and the dialogs, menus, toasts and tooltips are Stet's widgets. We left extra/sortable, since a queue is never put in another order, and the combobox, since a workshop's looms fit a plain select. The carpets that time off would make late are in an AlertDialog, since `dialog.confirm` can't draw a list. Stet has no part for charts, so the timeline and the bars are drawn here.
 
 ## Putting it online
 Stet's pages are experimental, and `stet doc KNOWN.pages` lists their known bugs.

@@ -1,7 +1,10 @@
 # Notes
 
 ## Open questions
-None.
+- **Should time off be able to slow a loom's pace?** It can, as a holiday can. A pause of seven
+  working days is a break and isn't counted, but with two of them entered as time off, the other
+  five are. The desk is asked first if that makes a carpet late. The whole pause could instead stay
+  a break.
 
 ## Rules that always hold
 Who may do what:

@@ -325,6 +325,20 @@ test "a sick week isn't taken for slowness, and removing it needs a confirmation
   })
 }
 
+test "time off that turns a break into a pause slows the pace, so it needs a confirmation too" {
+  play(() => {
+    (shop, wes, _) = open_with_weavers()
+    promise(shop, "Heriz", 200, 1_000, date("2027-05-31"))
+    wait(24h * 14)
+    for day in [2, 3, 4, 15] { wes.send(logging(101, march(day), 20)) }
+    expect walnut(shop).pace == 8_000
+    listed = shop.desk.send(Server.time_off.at_risk(shop.walnut, none, march(5), none))
+    expect listed.map(it => it.finish) == [some(date("2027-08-06"))]
+    _ = shop.desk.send(Server.time_off.add(shop.walnut, surgery(5, 5), listed))
+    expect walnut(shop).pace == 3_555
+  })
+}
+
 test "a carpet that time off would push past the limit is listed, with no date" {
   play(() => {
     shop = open_workshop()

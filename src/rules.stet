@@ -120,6 +120,12 @@ pub State is saved_state.Stored {
 
     kept_filed = checks.keeps_rule("a line is filed under its own carpet and loom", lines_are_filed)
     proved require kept_filed
+
+    // Without this step, the proof for a start doesn't find the rule above.
+    prove if before.has_log_in_order() and lines_are_filed and checks.have_passed() {
+      after.has_log_in_order()
+    }
+
     proved require if before.has_log_in_order() and checks.have_passed() {
       after.has_log_in_order()
     }

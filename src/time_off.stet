@@ -30,6 +30,8 @@ fn details_of(reason: Reason, days: Spell) -> SpellDetails {
 }
 
 fn listed(db: State, user: User, id: Str, days: Spell) -> ListedSpell {
+  claim if user.role <= 0 { identical(result, ListedSpell { id, days, details: none }) }
+
   reason = access.reason_for_time_off(db, user, id)
   ListedSpell { id, days, details: reason.map(it => details_of(it, days)) }
 }

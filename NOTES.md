@@ -1,10 +1,10 @@
 # Notes
 
 ## Open questions
-- **Should time off be able to slow a loom's pace?** It can, as a holiday can. A pause of seven
-  working days is a break and isn't counted, but with two of them entered as time off, the other
-  five are. The desk is asked first if that makes a carpet late. The whole pause could instead stay
-  a break.
+- **Should a part-woven carpet go ahead of orders that are waiting on its loom?** It doesn't, since
+  a carpet only joins at the back, and its weaver can't log it until those ahead are finished, moved
+  or canceled. That also happens if it's canceled and entered again after others have joined. Going
+  to the front would make those others later.
 
 ## Rules that always hold
 Who may do what:
@@ -20,8 +20,8 @@ Who may do what:
 Carpets and queues:
 - A carpet never goes on a loom narrower than itself, and a loom is never made narrower than a
   carpet in its queue.
-- A carpet never moves once rows have been logged for it. Rows that were taken back still count as
-  weaving begun.
+- A carpet never moves once rows have been logged for it, or if it came with rows already woven.
+  Rows that were taken back still count as weaving begun.
 - A carpet never moves from the front of its queue unless the desk confirms "I've checked that
   weaving hasn't begun". That goes by the queue as it is when the move arrives.
 - A carpet only ever joins a queue at the back, in a place of its own, and its size never changes.
@@ -34,7 +34,9 @@ Carpets and queues:
 - Nobody is promised a day that's earlier than the estimate, and an order's first promise stays on
   record.
 - A loom weaves one carpet at a time, in the order of its queue.
-- A carpet's progress is exactly the rows logged for it, and never more rows than it has.
+- A carpet's progress is exactly the rows that it came with plus the rows logged for it, and never
+  more than its size.
+- The rows that a carpet came with can't be changed, and never change a loom's pace.
 - A line of the log belongs to its own carpet and loom, and names whoever last logged it.
 - An order is never erased, and a canceled one stays canceled.
 
@@ -76,6 +78,8 @@ Time off:
 - A spell of time off is a holiday for one loom, even if its pace is fixed. Its dates skip those
   days, and no work is expected today if it's off today. They count neither toward a pause in its
   pace nor toward "Nothing logged for…". Rows can still be logged for them.
+- Time off can slow a pace, just as a holiday can. A pause of seven working days is a break, but
+  with two of them entered as time off, the other five are counted.
 - A spell has a reason, and includes its first and last days. It has a holiday's limits, when it's
   added or changed, and begins no later than today's date three years on.
 - Spells may overlap each other or a holiday, and a day counts once.
@@ -100,6 +104,16 @@ The log:
 - A carpet's log is closed by a later carpet only while that one has rows in its log. Otherwise a
   correction can reopen a finished carpet, which goes back to its place and is woven to its end. A
   later one that had begun waits behind it, and still can't move.
+
+Part-woven carpets:
+- "Rows already woven" is blank, which means 0, or a whole number that's smaller than the number of
+  rows. Anything else is refused at that box, and by the server, and no loom is offered.
+- Offers, and the limit of 2,500 working days, go by the rows that are left. The order keeps its
+  full size, and its screen says how many rows it came with, if any.
+- Those rows belong to no day and no weaver. They make no line in the log, so they close no earlier
+  carpet's log, and count toward neither the chart of knots a day nor "Tied in the last 7 days".
+- A carpet that came with rows is "Weaving" from the start, even behind another. If its figure or
+  its loom is wrong, the desk cancels the order and enters it again.
 
 Orders and looms:
 - A new order's name, customer, contact and notes are kept until it's placed or the desk leaves New

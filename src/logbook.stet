@@ -18,11 +18,12 @@ spec fn replaces_figure(before: State, after: State, key: EntryKey, was: Int, no
     and after.entries.differs_only_at(before.entries, key)
 }
 
-// It's on that loom, and is either unfinished and ahead of the order, or has rows and is behind it.
+// It's on that loom, and is either unfinished and ahead of the order, or has rows in its log and is
+// behind it.
 spec fn is_in_the_way(other: Order, order: Order) -> Bool {
   other.loom_id == order.loom_id
     and ((other.place < order.place and other.is_open())
-      or (other.place > order.place and other.rows_done > 0))
+      or (other.place > order.place and other.rows_logged() > 0))
 }
 
 export mutation log(
@@ -163,7 +164,7 @@ fn check_turn(db: State, order: Order) {
       fail calls.invalid("{other.design.name} is ahead of this carpet, and isn't finished.")
     }
 
-    if other.place > order.place and other.rows_done > 0 {
+    if other.place > order.place and other.rows_logged() > 0 {
       fail calls.invalid("{other.design.name} has begun since, so this carpet can't be changed.")
     }
   }

@@ -79,6 +79,10 @@ pub State is saved_state.Stored {
     kept_record = tx.keeps_rule("an order isn't erased, resized or uncanceled", lasts)
     proved require kept_record
 
+    came_as_it_did = orders.all_changes(before.orders, (_, was, now) => keeps_its_start(was, now))
+    kept_start = tx.keeps_rule("the rows that a carpet came with never change", came_as_it_did)
+    proved require kept_start
+
     remembers = orders.all_changes(before.orders, (_, was, now) => keeps_first_promise(was, now))
     kept_first = tx.keeps_rule("an order's first promise stays on record", remembers)
     proved require kept_first
@@ -167,9 +171,12 @@ pub State is saved_state.Stored {
       amount: entry => entry.rows,
       totals: orders,
       totals_before: before.orders,
-      total: order => order.rows_done,
+      total: order => order.rows_logged(),
     )
-    kept_rows = checks.keeps_rule("a carpet's progress is the sum of its log", rows_add_up)
+    kept_rows = checks.keeps_rule(
+      "a carpet's progress is the rows that it came with plus the sum of its log",
+      rows_add_up,
+    )
     proved require kept_rows
   }
 }
@@ -213,14 +220,21 @@ fn keeps_its_record(was: Order?, now: Order?) -> Bool {
   later.carpet == earlier.carpet and (later.is_canceled or not earlier.is_canceled)
 }
 
+fn keeps_its_start(was: Order?, now: Order?) -> Bool {
+  (some(earlier), some(later)) = (was, now) else return true
+  later.rows_came_with == earlier.rows_came_with
+}
+
 fn keeps_first_promise(was: Order?, now: Order?) -> Bool {
   later = now else return true
   earlier = was else return later.first_promised == later.promised
   later.first_promised == earlier.first_promised and later.placed_on == earlier.placed_on
 }
 
+// What logging has done to an order: the rows in its log, and whether it was the log that began it.
 fn progress(order: Order?) -> (Int, Bool) {
-  if order is some(saved) { (saved.rows_done, saved.has_begun) } else { (0, false) }
+  saved = order else return (0, false)
+  (saved.rows_logged(), saved.has_begun and saved.rows_came_with == 0)
 }
 
 fn is_only_progress(was: Order?, now: Order?) -> Bool {
@@ -279,12 +293,12 @@ fn State.is_its_turn(self, order: Order) -> Bool {
   claim every number: Int {
     if result and @orders.row(number) is some(other) and other.loom_id == order.loom_id {
       not (other.place < order.place and other.is_open())
-        and not (other.place > order.place and other.rows_done > 0)
+        and not (other.place > order.place and other.rows_logged() > 0)
     }
   }
 
   @orders_on(order.loom_id).all(other => {
     (other.place >= order.place or not other.is_open())
-      and (other.place <= order.place or other.rows_done == 0)
+      and (other.place <= order.place or other.rows_logged() == 0)
   })
 }

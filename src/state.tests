@@ -51,10 +51,14 @@ fn saved(number: Int) -> Order { sample().orders.get(number) else panic("it's in
 // Returns the rule that stops this edit of the sample, or "" if none does. Dara is at the desk, and
 // everyone else is a weaver.
 fn broken_by(user_id: Str, make_edit: fn(edit State)) -> Text {
-  before = sample()
-  role = if user_id == "dara" { Role.desk } else { Role.weaver }
-  var after = copy before, tx = saved_state.fake_tx(user_id, Moment.epoch(), role.rank())
+  var after = sample()
   make_edit(edit after)
+  broken_between(user_id, sample(), after)
+}
+
+fn broken_between(user_id: Str, before: State, after: State) -> Text {
+  role = if user_id == "dara" { Role.desk } else { Role.weaver }
+  var tx = saved_state.fake_tx(user_id, Moment.epoch(), role.rank())
   saved_state.run_rules(before, after, edit tx)
   "{tx.broken_rule?.text() else ""}"
 }
@@ -215,4 +219,41 @@ test "a line is filed under its own carpet and loom" {
   line = Entry { number: 1, rows: 5, weaver_id: "wes" }
   expect not sample().is_filed_rightly(("narrow", monday, 1), line)
   expect not sample().is_filed_rightly(("wide", monday, 2), Entry { ..line, number: 2 })
+}
+
+// Order 3 has come to that loom with 60 of its 100 rows woven.
+fn part_woven_on(loom_id: Str) -> Order {
+  Order { ..order_on(loom_id, 3, 100), rows_came_with: 60, rows_done: 60, has_begun: true }
+}
+
+test "the desk can enter a carpet with the rows that it came with, and no others" {
+  order = part_woven_on(each("narrow", "wide"))
+  expect broken_by("dara", db => force(edit db, 3, order)) == ""
+  expect broken_by("wes", db => force(edit db, 3, order)).contains("only the desk")
+  expect broken_by("dara", db => force(edit db, 3, Order { ..order, rows_done: 61 }))
+    .contains("own loom")
+}
+
+test "the rows that a carpet came with never change" {
+  raised = Order { ..saved(2), rows_came_with: 5, rows_done: 5, has_begun: true }
+  expect broken_by("dara", db => force(edit db, 2, raised)).contains("came with never change")
+  order = part_woven_on("wide")
+  expect not keeps_its_start(order, Order { ..order, rows_came_with: each(0, 59) })
+}
+
+test "the rows that a carpet came with aren't counted as its log, or in place of it" {
+  var before = sample()
+  force(edit before, 3, part_woven_on("narrow"))
+  (logged, counted) = each((5, 65), (5, 60), (65, 65))
+  var after = copy before
+  after.entries.put(("narrow", monday, 3), Entry { number: 3, rows: logged, weaver_id: "yara" })
+  force(edit after, 3, Order { ..part_woven_on("narrow"), rows_done: counted })
+  broken = broken_between("yara", before, after)
+  expect if counted == 60 + logged { broken == "" } else { broken.contains("sum of its log") }
+}
+
+test "the rows that a carpet came with don't close the log of one ahead" {
+  var workshop = sample()
+  force(edit workshop, 3, part_woven_on("wide"))
+  expect workshop.is_its_turn(saved(1)) and not workshop.is_its_turn(part_woven_on("wide"))
 }

@@ -2,8 +2,8 @@
 import calls { Seen }
 import time { Date }
 import server/backend { Now, ServerZone, Staff, User }
-import ../share/measures { Carpet }
-import ../share/refusals { estimate_has_changed }
+import ../share/measures { Carpet, RowsAlreadyWoven }
+import ../share/refusals { estimate_has_changed, too_many_already_woven }
 import ./access
 import ./account
 import ./calendar
@@ -12,7 +12,13 @@ import ./plan { Plan, today_in }
 import ./state { Loom, State }
 
 // What the desk decides on. The page sends it back, and it's refused if any of it has changed.
-pub data Estimate { loom_id: Text, revision: Int, carpet: Carpet, finish: Date }
+pub data Estimate {
+  loom_id: Text,
+  revision: Int,
+  carpet: Carpet,
+  rows_came_with: RowsAlreadyWoven,
+  finish: Date,
+} where rows_came_with < carpet.rows
 
 // An estimate, with the rest of what's shown for it.
 pub data Offer {
@@ -40,30 +46,40 @@ pub data RuledOut { key loom_id: Text, loom_name: Text, loom_width: Int, obstacl
 pub data Choices { offers: List<Offer> = [], ruled_out: List<RuledOut> = [] }
 
 // That loom is open and wide enough, and could finish the carpet within the days that are
-// projected.
-pub spec fn can_take(db: State, loom_id: Str, carpet: Carpet, today: Date) -> Bool {
+// projected. Here and below, `woven` is the rows that the carpet comes with.
+pub spec fn can_take(db: State, loom_id: Str, carpet: Carpet, woven: Int, today: Date) -> Bool {
   opaque
   loom = db.looms.row(loom_id) else return false
   loom.takes_orders
     and loom.width >= carpet.width
-    and if Plan(db, loom_id, loom, today) returns it { not it.lands_on(it.days_for(carpet), none) }
+    and if Plan(db, loom_id, loom, today) returns it {
+      not it.lands_on(it.days_for(carpet, woven), none)
+    }
 }
 
 // It's the estimate that its loom would give today.
 pub spec fn stands(db: State, estimate: Estimate, today: Date) -> Bool {
-  Estimate { loom_id, revision, carpet, finish } = estimate
+  Estimate { loom_id, revision, carpet, rows_came_with, finish } = estimate
   loom = db.looms.row(loom_id) else return false
   loom.takes_orders
     and loom.width >= carpet.width
     and revision == db.revision(loom_id)
-    and if Plan(db, loom_id, loom, today) returns it { it.lands_on(it.days_for(carpet), finish) }
+    and if Plan(db, loom_id, loom, today) returns it {
+      it.lands_on(it.days_for(carpet, rows_came_with), finish)
+    }
 }
 
-pub spec fn is_true_offer(db: State, offer: Offer, carpet: Carpet, today: Date) -> Bool {
+pub spec fn is_true_offer(
+  db: State,
+  offer: Offer,
+  carpet: Carpet,
+  woven: Int,
+  today: Date,
+) -> Bool {
   opaque
   loom_id = offer.estimate.loom_id
   loom = db.looms.row(loom_id) else return false
-  offer.estimate.carpet == carpet
+  (offer.estimate.carpet, offer.estimate.rows_came_with) == (carpet, woven)
     and stands(db, offer.estimate, today)
     and (offer.loom_name, offer.loom_width) == (loom.name, loom.width)
     and offer.is_pace_fixed == (loom.fixed_pace is not none)
@@ -71,8 +87,8 @@ pub spec fn is_true_offer(db: State, offer: Offer, carpet: Carpet, today: Date) 
     and offer.has_weavers == (any user_id: Text { db.seats.row(user_id) == loom_id })
     and offer.is_stopped == (offer.days_unlogged > 5 or not offer.has_weavers)
     and if Plan(db, loom_id, loom, today) returns it {
-      offer.working_days == it.calendar.days_taken(today, it.days_for(carpet))
-        and offer.days_off == offer.working_days - it.days_for(carpet)
+      offer.working_days == it.calendar.days_taken(today, it.days_for(carpet, woven))
+        and offer.days_off == offer.working_days - it.days_for(carpet, woven)
         and offer.off_until == it.calendar.off_until(today)
         and not it.calendar.is_off(offer.estimate.finish)
         and not it.calendar.is_off(offer.suggested_promise)
@@ -106,16 +122,21 @@ export query for_carpet(
   now: Now,
   zone: ServerZone,
   carpet: Carpet,
+  woven: RowsAlreadyWoven = 0,
 ) -> Choices {
   spec today = today_in(zone, now)
-  claim succeeds and every offer in result.offers { is_true_offer(db, offer, carpet, today) }
-  claim succeeds and every loom_id: Text {
-    if can_take(db, loom_id, carpet, today) { result.has_offer_on(loom_id) }
+  claim succeeds == (woven < carpet.rows)
+  claim if succeeds {
+    (every offer in result.offers { is_true_offer(db, offer, carpet, woven, today) })
+      and every loom_id: Text {
+        if can_take(db, loom_id, carpet, woven, today) { result.has_offer_on(loom_id) }
+      }
   }
 
-  claim succeeds and result.is_in_order()
+  claim if succeeds { result.is_in_order() }
 
-  compare(db, access.looms(db, User.of_staff(staff)), carpet, today_in(zone, now))
+  if woven >= carpet.rows { fail calls.invalid(too_many_already_woven, field: "woven") }
+  compare(db, access.looms(db, User.of_staff(staff)), carpet, woven, today_in(zone, now))
 }
 
 // The same for an order that's waiting, on every loom but its own.
@@ -124,10 +145,12 @@ export query for_move(staff: Staff, db: State, now: Now, zone: ServerZone, numbe
   claim succeeds == (db.orders.row(number) is not none)
   claim if succeeds and db.orders.row(number) is some(waiting) {
     (every offer in result.offers {
-      is_true_offer(db, offer, waiting.carpet, today) and offer.estimate.loom_id != waiting.loom_id
+      is_true_offer(db, offer, waiting.carpet, waiting.rows_came_with, today)
+        and offer.estimate.loom_id != waiting.loom_id
     })
       and every loom_id: Text {
-        if loom_id != waiting.loom_id and can_take(db, loom_id, waiting.carpet, today) {
+        if loom_id != waiting.loom_id
+            and can_take(db, loom_id, waiting.carpet, waiting.rows_came_with, today) {
           result.has_offer_on(loom_id)
         }
       }
@@ -139,17 +162,24 @@ export query for_move(staff: Staff, db: State, now: Now, zone: ServerZone, numbe
   order = access.order(db, user, number)
   var others = access.looms(db, user)
   others.retain((id, _) => id != order.loom_id)
-  compare(db, others, order.carpet, today_in(zone, now))
+  compare(db, others, order.carpet, order.rows_came_with, today_in(zone, now))
 }
 
-fn compare(db: State, looms: Map<Text, Loom>, carpet: Carpet, today: Date) -> Choices {
+fn compare(
+  db: State,
+  looms: Map<Text, Loom>,
+  carpet: Carpet,
+  woven: RowsAlreadyWoven,
+  today: Date,
+) -> Choices {
+  proved require woven < carpet.rows
   proved require every loom_id, loom in looms { db.looms.row(loom_id) == loom }
   claim every offer in result.offers {
-    is_true_offer(db, offer, carpet, today) and looms.has(offer.estimate.loom_id)
+    is_true_offer(db, offer, carpet, woven, today) and looms.has(offer.estimate.loom_id)
   }
 
   claim every loom_id, _ in looms {
-    if can_take(db, loom_id, carpet, today) { result.has_offer_on(loom_id) }
+    if can_take(db, loom_id, carpet, woven, today) { result.has_offer_on(loom_id) }
   }
 
   claim result.is_in_order()
@@ -157,15 +187,15 @@ fn compare(db: State, looms: Map<Text, Loom>, carpet: Carpet, today: Date) -> Ch
   var choices = Choices {}
   for loom_id, loom in looms {
     invariant every offer in choices.offers {
-      is_true_offer(db, offer, carpet, today) and looms.has(offer.estimate.loom_id)
+      is_true_offer(db, offer, carpet, woven, today) and looms.has(offer.estimate.loom_id)
     }
 
     invariant every offer in choices.offers { is_counted(db, offer, today) }
     invariant every id, _ in looms {
-      if not _rest.has(id) and can_take(db, id, carpet, today) { choices.has_offer_on(id) }
+      if not _rest.has(id) and can_take(db, id, carpet, woven, today) { choices.has_offer_on(id) }
     }
 
-    offer = offer_on(db, loom_id, loom, carpet, today) catch obstacle {
+    offer = offer_on(db, loom_id, loom, carpet, woven, today) catch obstacle {
       choices.ruled_out.push(RuledOut {
         loom_id,
         loom_name: loom.name,
@@ -211,11 +241,18 @@ spec fn is_counted(db: State, offer: Offer, today: Date) -> Bool {
 // After more working days than this with nothing logged, a loom is taken to have stopped.
 const most_days_unlogged = 5
 
-fn offer_on(db: State, loom_id: Str, loom: Loom, carpet: Carpet, today: Date) -> Offer {
-  proved require db.looms.row(loom_id) == loom
-  claim succeeds == can_take(db, loom_id, carpet, today)
+fn offer_on(
+  db: State,
+  loom_id: Str,
+  loom: Loom,
+  carpet: Carpet,
+  woven: RowsAlreadyWoven,
+  today: Date,
+) -> Offer {
+  proved require db.looms.row(loom_id) == loom and woven < carpet.rows
+  claim succeeds == can_take(db, loom_id, carpet, woven, today)
   claim if succeeds {
-    result.estimate.loom_id == loom_id and is_true_offer(db, result, carpet, today)
+    result.estimate.loom_id == loom_id and is_true_offer(db, result, carpet, woven, today)
   }
 
   claim if succeeds { is_counted(db, result, today) }
@@ -225,10 +262,17 @@ fn offer_on(db: State, loom_id: Str, loom: Loom, carpet: Carpet, today: Date) ->
 
   loom_plan = Plan(db, loom_id, loom, today)
   workload = loom_plan.workload
-  weaving_days = workload.days_for_new(carpet.knots())
+  weaving_days = workload.days_for_new(carpet.knots_left_after(woven))
   working_days = loom_plan.working_days(weaving_days)
   finish = loom_plan.day_after(weaving_days) else fail Obstacle.too_far_off
-  estimate = Estimate { loom_id, revision: db.revision(loom_id), carpet, finish }
+  estimate = Estimate {
+    loom_id,
+    revision: db.revision(loom_id),
+    carpet,
+    rows_came_with: woven,
+    finish,
+  }
+
   padded = weaving_days + days_to_spare(weaving_days)
   later = loom_plan.day_after(padded)
   has_weavers = not account.weavers_of(db, loom_id).is_empty()
@@ -272,9 +316,9 @@ pub fn confirm(db: State, seen: Seen<Estimate>, today: Date) -> Estimate {
   // An estimate that still stands is never refused.
   claim succeeds == stands(db, seen.value, today)
 
-  Estimate { loom_id, carpet, .. } = seen.value
+  Estimate { loom_id, carpet, rows_came_with, .. } = seen.value
   loom = db.looms.get(loom_id) else fail calls.not_found("There's no such loom.")
-  offer = offer_on(db, loom_id, loom, carpet, today) catch obstacle {
+  offer = offer_on(db, loom_id, loom, carpet, rows_came_with, today) catch obstacle {
     fail calls.invalid(explain(obstacle, loom, carpet))
   }
 

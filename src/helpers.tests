@@ -3,7 +3,7 @@ import calls { ExportCall, Seen }
 import time { Date }
 import uuid
 import server/scenarios { TestClient }
-import ../share/measures { Carpet, KnotsPerRow, Rows, Width }
+import ../share/measures { Carpet, KnotsPerRow, Rows, RowsAlreadyWoven, Width }
 import ./estimates { Offer }
 import ./logbook { Logged }
 import ./looms { add_loom }
@@ -33,8 +33,8 @@ pub fn carpet_of(width: Width, knots_per_row: KnotsPerRow, rows: Rows) -> Carpet
   Carpet { width, knots_per_row, rows }
 }
 
-pub fn Workshop.offer(self, loom_id: Str, carpet: Carpet) -> Offer {
-  offers = @desk.send(Server.estimates.for_carpet(carpet)).offers
+pub fn Workshop.offer(self, loom_id: Str, carpet: Carpet, woven: RowsAlreadyWoven = 0) -> Offer {
+  offers = @desk.send(Server.estimates.for_carpet(carpet, woven)).offers
   copy (offers.first_where(offer => offer.estimate.loom_id == loom_id) else panic("it's offered"))
 }
 

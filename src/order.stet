@@ -26,13 +26,14 @@ pub data Order {
   loom_id: Text,
   place: Int,  // A queue is its loom's open orders, lowest place first.
   queued_on: Date,
-  rows_done: Size = 0,  // The rows that it came with, and those logged since.
+  rows_done: Size = 0,      // The rows that it came with, and those logged since.
   has_begun: Bool = false,  // This stays true, even if the rows are taken back.
   is_canceled: Bool = false,
   rows_came_with: Size = 0,  // These were woven before it was placed, and are in no log.
-} where rows_came_with < carpet.rows
-  and rows_came_with <= rows_done <= carpet.rows
-  and (has_begun or rows_done == 0)
+}
+  where rows_came_with < carpet.rows
+    and rows_came_with <= rows_done <= carpet.rows
+    and (has_begun or rows_done == 0)
 
 pub fn Order.rows_logged(self) -> Size {
   // The rules and the code both call this, so only this claim would notice a mistake in it.

@@ -84,7 +84,9 @@ export mutation place(
   claim if succeeds {
     (old db).orders.row(result) is none
       and db.orders.row(result) is some(placed)
-      and (placed.promised, placed.rows_done, placed.is_canceled) == (promised, 0, false)
+      and (placed.promised, placed.is_canceled) == (promised, false)
+      and (placed.rows_came_with, placed.rows_logged()) == (seen.value.rows_came_with, 0)
+      and placed.has_begun == (seen.value.rows_came_with > 0)
       and has_joined(old db, db, placed, day)
   }
 
@@ -99,7 +101,7 @@ export mutation place(
   }
 
   today = today_in(zone, now)
-  Estimate { loom_id, carpet, finish, .. } = estimates.confirm(db, seen, today)
+  Estimate { loom_id, carpet, rows_came_with, finish, .. } = estimates.confirm(db, seen, today)
   check_promise(promised, finish)
 
   number = first_number + db.orders.size()
@@ -113,6 +115,9 @@ export mutation place(
     loom_id,
     place,
     queued_on: today,
+    rows_done: rows_came_with,
+    has_begun: rows_came_with > 0,
+    rows_came_with,
   }
 
   db.orders.insert(number, order)
@@ -249,6 +254,7 @@ export mutation move_to(
       and db.orders.row(number) is some(moved)
       and was.is_open()
       and was.carpet == seen.value.carpet
+      and (was.rows_came_with, seen.value.rows_came_with) == (0, 0)
       and was.loom_id != seen.value.loom_id
       and not was.has_begun
       and moved == Order { ..was, loom_id: seen.value.loom_id, place: moved.place, queued_on: day }
@@ -266,7 +272,7 @@ export mutation move_to(
       and not was.has_begun
       and (checked_loom == was.loom_id or is_behind_another(old db, number, was))
       and was.loom_id != seen.value.loom_id
-      and was.carpet == seen.value.carpet
+      and (was.carpet, was.rows_came_with) == (seen.value.carpet, seen.value.rows_came_with)
       and estimates.stands(old db, seen.value, day)
       and seen.value.finish <= was.promised {
     succeeds
@@ -288,8 +294,10 @@ export mutation move_to(
   }
 
   if order.loom_id == seen.value.loom_id { fail calls.invalid("It's already on that loom.") }
-  Estimate { loom_id, carpet, finish, .. } = estimates.confirm(db, seen, today)
-  if carpet != order.carpet { fail calls.invalid("That estimate was for another carpet.") }
+  Estimate { loom_id, carpet, rows_came_with, finish, .. } = estimates.confirm(db, seen, today)
+  if carpet != order.carpet or rows_came_with != order.rows_came_with {
+    fail calls.invalid("That estimate was for another carpet.")
+  }
 
   is_delayed = projected_finish(db, number, order, today) is some(as_it_is) and finish > as_it_is
   if is_delayed and finish > order.promised {

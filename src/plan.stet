@@ -136,8 +136,8 @@ pub spec fn Plan.finishes(self, position: Int, finish: Date?) -> Bool {
 }
 
 // The days of weaving for a carpet that would join the back of the queue.
-pub spec fn Plan.days_for(self, carpet: Carpet) -> Int {
-  @workload.days_needed(@workload.jobs, carpet.knots_per_row * carpet.rows)
+pub spec fn Plan.days_for(self, carpet: Carpet, rows_came_with: Int) -> Int {
+  @workload.days_needed(@workload.jobs, carpet.knots_per_row * (carpet.rows - rows_came_with))
 }
 
 // The working days, up to yesterday, for which the loom has had a carpet and logged nothing.

@@ -1,16 +1,17 @@
 // Carpets that are already part woven when the desk enters them.
 import calls { CallErrorKind, ExportCall, Seen }
 import tasks
+import test_tabs { css }
 import server/scenarios { kill, start, wait }
 import ../share/measures { RowsAlreadyWoven }
 import ./calendar { march }
+import ./estimates { estimate }
 import ./helpers { Workshop, carpet_of, logging, open_with_weavers, placing }
 import ./main { play }
 import ./orders { Canceling }
 import ./progress { Progress }
 import ./time_off { give_off }
 import ./board
-import ./estimates
 import ./loom_log
 import ./order_book
 
@@ -214,5 +215,108 @@ test "if two figures for one carpet are placed at once, just one is saved, with 
         (shown(shop, 101).rows_done, shown(shop, 101).finish)
       )
     })
+  })
+}
+
+// ## On the page
+
+const box = "Rows already woven"
+
+test "New order's offers follow the rows already woven, and a blank box is 0" with test_tabs {
+  play(() => {
+    (shop, _, _) = open_with_weavers()
+    (tab, when) = (estimate(shop, "100", "400", "300"), css(".when strong, .when small"))
+    as_new = tab.texts(when)
+    expect as_new
+      == ["15 working days", "Ready Mon, Mar 22, 2027", "24 working days", "Ready Fri, Apr 2, 2027"]
+
+    tab.type(box, "200")
+    expect tab.texts(when)
+      == ["5 working days", "Ready Mon, Mar 8, 2027", "8 working days", "Ready Thu, Mar 11, 2027"]
+    expect tab.texts(css(".figure")) == ["40,000 knots"]
+    expect tab.is_visible("still to tie, of 120,000")
+    expect tab.has_text(css("main"), "Choose the loom that this carpet is on.")
+    tab.click("Choose Walnut")
+    expect tab.value("Promise it for") == "2027-03-10"
+    tab.type("Carpet", "Gabbeh")
+    tab.click("Cancel")
+
+    tab.type(box, each("", "0"))
+    expect tab.texts(when) == as_new and tab.texts(css(".figure")) == ["120,000 knots"]
+    expect not tab.has_text(css("main"), "Choose the loom")
+    tab.click("Choose Walnut")
+    expect (tab.value("Carpet"), tab.value("Promise it for")) == ("Gabbeh", "2027-03-24")
+    tab.type("Customer", "Mr Lindqvist")
+    tab.click("Place order")
+    expect tab.is_visible("0 of 300 rows woven") and tab.is_visible("Waiting")
+    expect not tab.has_text(css("main"), "came with")
+  })
+}
+
+test "a figure that can't be right is refused at its box, and no loom is offered" with test_tabs {
+  play(() => {
+    (shop, _, _) = open_with_weavers()
+    (figure, message) = each(
+      ("100", "This has to be smaller than the number of rows."),
+      ("101", "This has to be smaller than the number of rows."),
+      ("-1", "Enter a whole number of rows, or leave this blank."),
+      ("1.5", "Enter a whole number."),
+    )
+
+    tab = estimate(shop, "200", "400", "100")
+    tab.type(box, figure)
+    tab.press(each("tab", "enter"))
+    expect tab.texts(css(".field-error")) == [message]
+    expect tab.attribute(box, "aria-invalid") == "true"
+    expect tab.count(css(".offers li")) == 0
+    expect tab.is_visible("Correct the rows already woven, to see the looms.")
+
+    tab.type(box, "99")
+    expect tab.count(css(".field-error")) == 0 and tab.attribute(box, "aria-invalid") is none
+    expect tab.texts(css(".when strong")) == ["1 working day"]
+  })
+}
+
+test "the box's message follows the number of rows too" with test_tabs {
+  play(() => {
+    (shop, _, _) = open_with_weavers()
+    tab = estimate(shop, "200", "400", "1000")
+    tab.type(box, "600")
+    tab.type("Number of rows", "600")
+    expect tab.count(css(".field-error")) == 1 and tab.count(css(".offers li")) == 0
+    tab.type("Number of rows", "601")
+    expect tab.count(css(".field-error")) == 0 and tab.count(css(".offers li")) == 1
+  })
+}
+
+test "every screen counts the rows that a carpet came with in its progress" with test_tabs {
+  play(() => {
+    (shop, wes, _) = open_with_weavers()
+    tab = estimate(shop, "200", "400", "1000")
+    tab.type(box, "600")
+    tab.click("Choose Walnut")
+    tab.type("Carpet", "Heriz")
+    tab.type("Customer", "Mrs Okafor")
+    tab.type("Promise it for", "2027-03-31")
+    tab.click("Place order")
+    expect tab.texts(css(".stats dd")) == [
+      "160,000", "of 400,000", "60%", "600 of 1,000 rows woven",
+      "Mar 29, 2027", "2 days before its promise",
+    ]
+    expect tab.is_visible("It came with 600 rows") and tab.is_visible("Weaving")
+    expect not tab.is_visible("Rows woven") and not tab.is_visible("Move to another loom")
+    tab.click("Orders")
+    expect tab.is_visible("60%") and tab.is_visible("400,000")
+    tab.click("Board")
+    expect tab.texts(css(".stats dd")) == ["160,000", "0", "1", "0"]
+    expect tab.is_visible("60% · 160,000 knots to go")
+
+    floor = wes.open_tab("/looms/{shop.walnut}")
+    expect floor.is_visible("600 of 1,000 rows woven · 400 knots a row")
+    floor.type("Rows woven", "20")
+    floor.click("Log rows")
+    expect floor.is_visible("620 of 1,000 rows woven · 400 knots a row")
+    floor.visit("/orders/101")
+    expect floor.is_visible("It came with 600 rows") and floor.is_visible("62%")
   })
 }

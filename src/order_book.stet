@@ -46,6 +46,7 @@ pub data OrderPage {
   carpets_ahead: Int,
   placed_on: Date,
   first_promised: Date,
+  rows_came_with: Int,
   log: List<WovenRows>,
   commission: Commission?,  // Only the desk is sent this.
 }
@@ -62,6 +63,7 @@ export query one(user: User, db: State, now: Now, zone: ServerZone, number: Int)
     carpets_ahead: queue.find_where(queued => queued.number == number) else 0,
     placed_on: order.placed_on,
     first_promised: order.first_promised,
+    rows_came_with: order.rows_came_with,
     log: log_of(db, number),
     commission: access.customer(db, user, number)
       .map(customer => Commission(order.design, customer)),

@@ -94,10 +94,13 @@ view NavLink(to: Href, icon: icons.Drawing, children: view()) {
 }
 
 // An input and its label. If what's typed is refused, Stet puts the reason after the label, inside
-// the div.
-pub view Field(label: Str, hint: Str = "", ...input) {
+// the div. `problem` is for a reason that depends on another field, and so has to follow both.
+pub view Field(label: Str, hint: Str = "", problem: Str = "", ...input) {
   <div>
-    <label>{label} <input .../></label>
+    <label>
+      {label} <input aria-invalid={if not problem.is_empty() { "true" }} .../>
+    </label>
+    if not problem.is_empty() { <small class="field-error" role="alert">{problem}</small> }
     if not hint.is_empty() { <small class="hint">{hint}</small> }
   </div>
 }

@@ -6,7 +6,8 @@ import router
 import time { Date }
 import widgets/dialog
 import widgets/toasts
-import ../../share/measures { Carpet }
+import ../../share/measures { Carpet, RowsAlreadyWoven }
+import ../../share/refusals { too_many_already_woven }
 import ../../src/estimates { Offer }
 import ../../src/looms
 import ../../src/orders { Commission, Placed }
@@ -60,9 +61,14 @@ view NewOrderScreen() at "/new-order" in Shell {
 // The text of a Commission's fields, which may not be valid yet.
 data Typed { name: Text = "", customer: Text = "", contact: Text = "", notes: Text = "" }
 
+// `woven` is none while its box is blank.
+data Measures { carpet: Carpet, woven: RowsAlreadyWoven? }
+
 view OrderForm(form_id: Str, has_looms: Bool, on.placed: Placed) {
-  var draft = Draft<Carpet>.blank()
-  live carpet = @draft.value()
+  var draft = Draft<Measures>.blank()
+  live woven = @draft.woven.value() else 0
+  live has_too_many = @draft.carpet.rows.value() is some(rows) and @woven >= rows
+  live carpet = if @has_too_many { none } else { @draft.value()?.carpet }
   var typed = Typed {}  // It's kept here, since each loom and size has a dialog of its own.
 
   <div class="aside-first">
@@ -74,10 +80,22 @@ view OrderForm(form_id: Str, has_looms: Bool, on.placed: Placed) {
       on.submit={check_measures(form)}
     >
       <h2>"The carpet"</h2>
-      <Field label="Width in cm" inputmode="numeric" value={edit @draft.width} autofocus/>
-      <Field label="Knots per row" inputmode="numeric" value={edit @draft.knots_per_row}/>
-      <Field label="Number of rows" inputmode="numeric" value={edit @draft.rows}/>
-      if @carpet is some(carpet) { <p class="figure">{words.knots(carpet.knots())}</p> }
+      <Field label="Width in cm" inputmode="numeric" value={edit @draft.carpet.width} autofocus/>
+      <Field label="Knots per row" inputmode="numeric" value={edit @draft.carpet.knots_per_row}/>
+      <Field label="Number of rows" inputmode="numeric" value={edit @draft.carpet.rows}/>
+      <Field
+        label="Rows already woven"
+        hint="Leave this blank for a new carpet."
+        inputmode="numeric"
+        value={edit @draft.woven}
+        problem={if @has_too_many { too_many_already_woven } else { "" }}
+      />
+      if @carpet is some(carpet) {
+        <p class="figure">{words.knots(carpet.knots_left_after(@woven))}</p>
+        if @woven > 0 {
+          <p class="muted">"still to tie, of {carpet.knots().with_commas()}"</p>
+        }
+      }
       <button hidden>"Compare looms"</button>
     </form>
     <div>
@@ -88,11 +106,14 @@ view OrderForm(form_id: Str, has_looms: Bool, on.placed: Placed) {
       } else if @carpet is some(carpet) {
         <Comparison
           carpet={carpet}
+          woven={@woven}
           form_id={form_id}
           typed={edit @typed}
           on.placed={on.placed(value)}
-          key={(carpet.width, carpet.knots_per_row, carpet.rows)}
+          key={(carpet.width, carpet.knots_per_row, carpet.rows, @woven)}
         />
+      } else if @draft.carpet.value() is not none {
+        <p class="empty">"Correct the rows already woven, to see the looms."</p>
       } else {
         <p class="empty">
           "Enter the carpet's three measures, to see which loom can finish it soonest."
@@ -104,12 +125,23 @@ view OrderForm(form_id: Str, has_looms: Bool, on.placed: Placed) {
 
 // The estimates follow the typing. The form is only sent so that Enter says what's wrong or
 // missing.
-fn check_measures(_carpet: Carpet) {}
+fn check_measures(_measures: Measures) {}
 
-view Comparison(carpet: Carpet, form_id: Str, edit typed: Typed, on.placed: Placed) {
-  live choices = Server.estimates.for_carpet(carpet)
+view Comparison(
+  carpet: Carpet,
+  woven: RowsAlreadyWoven,
+  form_id: Str,
+  edit typed: Typed,
+  on.placed: Placed,
+) {
+  live choices = Server.estimates.for_carpet(carpet, woven)
 
   if @choices is some(choices) {
+    if woven > 0 and not choices.offers.is_empty() {
+      <p class="alert">
+        "Choose the loom that this carpet is on. Neither that nor its {words.rows(woven)} already woven can be changed afterward."
+      </p>
+    }
     <OfferList choices={choices} empty="No loom can take this carpet.">
       view choose(offer, is_soonest) {
         <PlaceButton

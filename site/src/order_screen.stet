@@ -90,6 +90,10 @@ view Facts(page: OrderPage) {
     <dd>
       "{@carpet.width} cm wide, {words.rows(@carpet.rows)} of {words.knots(@carpet.knots_per_row)}"
     </dd>
+    if page.rows_came_with > 0 {
+      <dt>"Already woven"</dt>
+      <dd>"It came with {words.rows(page.rows_came_with)}"</dd>
+    }
     if not page.notes.is_blank() {
       <dt>"Notes"</dt>
       <dd class="notes">{page.notes}</dd>

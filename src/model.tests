@@ -12,7 +12,8 @@ pub data Loom {
   changes: Int = 0,
 }
 
-pub data Shape { width: Int, knots_per_row: Int, rows: Int }
+// What the desk types. `woven` is the rows that the carpet comes with.
+pub data Shape { width: Int, knots_per_row: Int, rows: Int, woven: Int }
 
 pub data Job {
   shape: Shape,
@@ -143,7 +144,8 @@ pub fn Model.rows_logged(self, carpet: Int, day: Int) -> Int {
 }
 
 pub fn Model.rows_left(self, carpet: Int) -> Int {
-  @carpets[carpet].shape.rows - @log.sum(line => if line.carpet == carpet { line.rows } else { 0 })
+  shape = @carpets[carpet].shape
+  shape.rows - shape.woven - @log.sum(line => if line.carpet == carpet { line.rows } else { 0 })
 }
 
 pub fn Model.queue(self, loom: Int) -> List<Int> {
@@ -231,7 +233,7 @@ pub fn Model.days_until_free(self, loom: Int) -> Int {
 
 pub fn Model.quote(self, loom: Int, shape: Shape) -> Quote? {
   if @looms[loom].width < shape.width or not @looms[loom].takes_orders { return none }
-  weaving_days = try @weave(loom, shape.knots_per_row * shape.rows).last()
+  weaving_days = try @weave(loom, shape.knots_per_row * (shape.rows - shape.woven)).last()
   finish = try @day_after(loom, weaving_days)
   Quote { loom, changes: @looms[loom].changes, shape, weaving_days, finish }
 }
@@ -298,7 +300,15 @@ pub fn Model.place(edit self, quote: Quote, promised: Int) -> List<Reason> {
   Quote { loom, shape, .. } = quote
   @looms[loom].carpets.push(@carpets.size)
   @looms[loom].changes += 1
-  @carpets.push(Job { shape, loom, queued_on: @today, promised, first_promised: promised })
+  @carpets.push(Job {
+    shape,
+    loom,
+    queued_on: @today,
+    promised,
+    first_promised: promised,
+    has_begun: shape.woven > 0,
+  })
+
   []
 }
 

@@ -37,6 +37,7 @@ test "in long seasons, every kind of request is accepted, and most kinds of refu
       season = play_weeks(seed, 1_000)
       expect Step.all.filter(step => season.accepted.count(it => it == step) < 2) == []
       expect season.risks_confirmed >= 2
+      expect season.model.log.count(line => season.model.carpets[line.carpet].shape.woven > 0) >= 2
       for reason in season.refusals { refusals.add(reason) }
     })
   }
@@ -130,12 +131,14 @@ fn Season.one_of<T: Copy + Owned>(edit self, choices: [T]) -> T {
   choices[@dice.below(choices.size)]
 }
 
-// A few are so large that a loom takes years over them.
+// A few are so large that a loom takes years over them, and one in four may be part woven.
 fn Season.some_shape(edit self) -> Shape {
+  rows = if @dice.below(40) == 0 { 9_000 } else { 1 + @dice.below(35) }
   Shape {
     width: @one_of([100, 149, 150, 151, 200, 300]),
     knots_per_row: @one_of([10, 50, 100, 125]),
-    rows: if @dice.below(40) == 0 { 9_000 } else { 1 + @dice.below(35) },
+    rows,
+    woven: if @dice.below(4) == 0 { @one_of([rows - 1, rows / 2, @dice.below(rows)]) } else { 0 },
   }
 }
 
@@ -247,7 +250,8 @@ fn Season.move_carpet(edit self) -> Bool {
 
   is_movable = not movable.is_empty() and @dice.below(3) > 0
   carpet = if is_movable { @one_of(movable) } else { @some_carpet() else return false }
-  shape = if @dice.below(5) > 0 { copy @model.carpets[carpet].shape } else { @some_shape() }
+  var shape = if @dice.below(5) > 0 { copy @model.carpets[carpet].shape } else { @some_shape() }
+  if @dice.below(10) == 0 { shape.woven = @dice.below(shape.rows) }
   own_loom = @model.carpets[carpet].loom
   soonest = @compare_offers(shape).first_where(offer => offer.0.loom != own_loom)
   (quote, estimate) =
@@ -473,7 +477,7 @@ fn Season.seat(edit self, weaver: Int, loom: Int?) {
 
 fn Season.compare_offers(self, shape: Shape) -> List<(Quote, Estimate)> {
   (choices, quotes) =
-    (@desk.send(Server.estimates.for_carpet(carpet_for(shape))), @model.quotes(shape))
+    (@desk.send(Server.estimates.for_carpet(carpet_for(shape), shape.woven)), @model.quotes(shape))
   expect choices.offers.map(it => (copy it.estimate.loom_id, it.working_days, it.estimate.finish))
     == quotes.map(
       it => (copy @loom_ids[it.loom], @model.working_days_until(it.finish), date_of(it.finish))
@@ -528,6 +532,8 @@ fn Season.compare_order(self, carpet: Int) -> ignorable Progress {
   expect (page.loom_id, page.first_promised) == (@loom_ids[job.loom], date_of(job.first_promised))
   expect page.log.map(it => (it.day, it.rows, copy it.weaver))
     == lines.map(it => (date_of(it.day), it.rows, copy weaver_names[it.weaver]))
+  expect (page.order.carpet, page.rows_came_with) == (carpet_for(job.shape), job.shape.woven)
+  expect page.order.rows_done == job.shape.woven + lines.sum(line => line.rows)
   is_finished = @model.rows_left(carpet) == 0
   expect (page.order.stage is :canceled, page.order.stage is :finished)
     == (job.is_canceled, is_finished)

@@ -91,10 +91,12 @@ view OrderForm(form_id: Str, has_looms: Bool, on.placed: Placed) {
         problem={if @has_too_many { too_many_already_woven } else { "" }}
       />
       if @carpet is some(carpet) {
-        <p class="figure">{words.knots(carpet.knots_left_after(@woven))}</p>
-        if @woven > 0 {
-          <p class="muted">"still to tie, of {carpet.knots().with_commas()}"</p>
-        }
+        <div>
+          <p class="figure">{words.knots(carpet.knots_left_after(@woven))}</p>
+          if @woven > 0 {
+            <small class="hint">"still to tie, of {carpet.knots().with_commas()}"</small>
+          }
+        </div>
       }
       <button hidden>"Compare looms"</button>
     </form>

@@ -68,6 +68,7 @@ pub spec fn is_projected(plan: Plan, queue: [Progress]) -> Bool {
     (number, order) = plan.queue[i]
     queue[i].number == number
       and queue[i].promised == order.promised
+      and (queue[i].carpet, queue[i].rows_done) == (order.carpet, order.rows_done)
       and queue[i].knots_left == order.knots_left()
       and plan.finishes(i, queue[i].finish)
   }

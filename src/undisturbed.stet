@@ -68,7 +68,34 @@ pub fn placing_disturbs_nothing(
   plan_after = Plan(db, loom_id, loom, today)
   after = progress.of_queue(plan_after)
   proof joining(db_before, db, plan_before, plan_after, before, after, number, seen.value)
-  proof_only(keeps_each(before, after) and adds_only(before, after, loom_id, number, seen.value))
+  proof speed_stays(db_before, db, plan_before, plan_after, number)
+  proof_only(
+    keeps_each(before, after)
+      and adds_only(before, after, loom_id, number, seen.value)
+      and has_same_pace(plan_before, plan_after)
+  )
+}
+
+// The pace that the dates go by is the same, and so are the days and knots that it's measured from.
+pub spec fn has_same_pace(was: Plan, now: Plan) -> Bool {
+  now.workload.pace == was.workload.pace and identical(now.log, was.log)
+}
+
+// However much is logged later, a loom's pace is what it would be if a carpet had come with any
+// other number of rows.
+pub proof fn rows_it_came_with_set_no_pace(
+  db: State,
+  other: State,
+  was: Plan,
+  now: Plan,
+  number: Int,
+) {
+  require was.is_of(db, was.loom_id, was.today), now.is_of(other, was.loom_id, was.today)
+  require orders.has_same_setting(db, other), other.orders.differs_only_at(db.orders, number)
+  require other.orders.row(number)?.carpet == db.orders.row(number)?.carpet
+  claim has_same_pace(was, now)
+
+  same_knots_same_speed(db, other, was, now)
 }
 
 pub spec fn is_no_later(was: Progress, now: Progress) -> Bool {

@@ -16,7 +16,7 @@ spec fn has_same_speed(was: Plan, now: Plan) -> Bool {
   now.today == was.today
     and identical(now.workshop, was.workshop)
     and identical(now.calendar, was.calendar)
-    and now.workload.pace == was.workload.pace
+    and has_same_pace(was, now)
     and now.workload.has_today == was.workload.has_today
 }
 
@@ -24,13 +24,28 @@ proof fn speed_stays(db_was: State, db_now: State, was: Plan, now: Plan, number:
   require is_one_change(db_was, db_now, was, now, number)
   claim has_same_speed(was, now)
 
+  // The log has lines only for carpets that have begun, and this one hadn't.
+  prove every key: EntryKey { db_was.entries.row(key)?.number != number }
+
+  same_knots_same_speed(db_was, db_now, was, now)
+}
+
+// All that a pace takes from the orders is the knots per row of those that are in the log.
+proof fn same_knots_same_speed(db_was: State, db_now: State, was: Plan, now: Plan) {
+  require was.is_of(db_was, was.loom_id, was.today), now.is_of(db_now, was.loom_id, was.today)
+  require orders.has_same_setting(db_was, db_now)
+  require every key: EntryKey {
+    if db_was.entries.row(key) is some(line) {
+      db_now.knots_per_row(line.number) == db_was.knots_per_row(line.number)
+    }
+  }
+
+  claim has_same_speed(was, now)
+
   prove was.log.size == now.log.size
   prove every i in 0..was.log.size { identical(was.log[i], now.log[i]) } by {
     lines = latest_log.lines_filed(db_was.entries, was.loom_id, was.log[i].day)
     prove every line in lines { db_was.entries.row(line.0) == line.1 }
-
-    // The log has lines only for carpets that have begun, and this one hasn't.
-    prove every line in lines { line.1.number != number }
     sum_same(
       lines,
       line => line.1.rows * db_was.knots_per_row(line.1.number),

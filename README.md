@@ -8,6 +8,12 @@ A board for a carpet workshop. It measures work in knots, so that fine and coars
 
 [NOTES.md](NOTES.md) has the rules, and how an estimate is worked out.
 
+## When a carpet is already on its loom
+
+Enter its full size under New order, with its **Rows already woven**, and choose the loom that it's on. Its dates go by the rows that are left. Those that it came with count toward its progress, but aren't in the log and don't touch the pace, so don't have a weaver log them. If the figure or the loom is wrong, cancel the order and enter it again.
+
+Enter it before the orders that are waiting for that loom. Like any order it joins the back of the queue, and can't be logged while another is ahead.
+
 ## When a loom is off
 
 For leave, illness or repairs, add time off at the foot of the loom's screen, which Workshop links to. That loom's dates skip those days, and they aren't taken for slowness, even if you enter them up to 30 days afterward. If that would make a carpet late, you're shown it first. Its promise stays as it was, so then agree a new day or move it. Weavers see the dates, but not the reason.
@@ -34,26 +40,28 @@ Open http://127.0.0.1:8081 and sign in with those, as the owner. Add looms under
 
 **Of every mutation,** even one that's added later. These are checked again on every write (src/rules.stet):
 - No unfinished carpet is put on a loom narrower than itself, and no loom is narrowed under one.
-- A carpet never changes its loom or its place once rows have been logged for it. That holds even if they're taken back.
-- Only someone who has been given a loom changes its log or its carpets' progress.
+- A carpet never changes its loom or its place once rows have been logged for it, even if they're taken back, or if it came with rows.
+- Only someone who has been given a loom changes its log, or a carpet's progress after it's placed.
 - A line of the log names whoever last logged it. It's filed under its own carpet and that carpet's loom, and not for a day before the carpet joined the queue.
-- A carpet's progress is the sum of its log. It can't change while one ahead is unfinished, or while one behind has rows in its log.
+- A carpet's progress is the rows that it came with plus the sum of its log. The rows that it came with never change. Its progress can't change while one ahead is unfinished, or while one behind has rows in its log.
 - A carpet that joins a queue gets a later place than any before, and no two share a place.
 - No order is erased, resized or uncanceled, and its first promise stays on record as it was made.
 - The record of which order a form placed is never changed or erased.
 - Weavers can't change looms or their fixed paces, who weaves where, the calendar, time off, customers, or anything in an order but its progress.
 - Any change to the work in a queue gives that queue a new revision.
 
-**Of the dates** (src/plan.stet and the files that it imports):
+**Of the dates** (src/plan.stet, the files that it imports, and src/undisturbed.stet):
 - A loom's forecast is made from just its own open orders, in order, and the knots of its own last ten logged days, on the saved calendar with its own time off.
-- Its pace is the fixed one if it has one, and otherwise exactly the one that NOTES.md gives, and today's work isn't expected again if today is one of those ten days. A carpet's days are the fewest that cover its knots and those ahead of it, and its date is exactly that many of the loom's own working days after today, so none of them is in its time off. No date on the board, offered date or suggested promise falls in that loom's time off.
+- Its pace is the fixed one if it has one, and otherwise exactly the one that NOTES.md gives, and today's work isn't expected again if today is one of those ten days. A carpet's days are the fewest that cover the knots left in it and in those ahead of it, and its date is exactly that many of the loom's own working days after today, so none of them is in its time off. No date on the board, offered date or suggested promise falls in that loom's time off.
 - The working days until an offer is ready or a loom is free, and the limit of 2,500, are the workshop's, with the loom's time off among them. An offer says just how many of them that is.
+- A loom's pace is the same whatever rows a carpet came with, however much has been logged since.
 - A new working week counts from today, and turns no earlier day into a working day or a day off.
-- The board is sent those dates for every unfinished carpet, which is marked late just when it will miss its promise or is too far off to date.
-- The desk is offered just the looms that are open, wide enough and within 2,500 working days, each with those days and that date. A loom is counted as stopped just when it has no weaver, or has logged nothing for over five working days, by the board's own count. Those come last, and each group is soonest first, with the narrower first in a tie. The same goes for a move, without the carpet's own loom.
+- The board is sent those dates, the full size and the progress of every unfinished carpet, which is marked late just when it will miss its promise or is too far off to date.
+- The desk is offered just the looms that are open, wide enough and within 2,500 working days, each with those days and that date, going by the rows that aren't already woven. It's refused an estimate just when that leaves none. A loom is counted as stopped just when it has no weaver, or has logged nothing for over five working days, by the board's own count. Those come last, and each group is soonest first, with the narrower first in a tie. The same goes for a move, without the carpet's own loom.
 
 **Of what the desk and the weavers do** (src/orders.stet, src/logbook.stet, src/looms.stet, src/time_off.stet and src/undisturbed.stet). Each is about today's mutation, so a new one needs its own claims:
 - Placing an order changes no other carpet's date or promise, on any loom, and the order gets the date that was estimated. So does moving one, except that the carpets behind it on its old loom may finish sooner.
+- An order is saved with the full size and the rows already woven that were estimated. Placing it adds nothing to the log, and changes no loom's pace.
 - A form's id places at most one order. That the page keeps one id for each filled-in form is only tested.
 - An order is accepted just when its form is unused, its estimate still stands, in both its queue's revision and its date, and the promise is from that date to three years after.
 - A changed promise is the day that was typed, and no earlier than the carpet's date. Moving, canceling, editing or logging an order leaves its promise alone, and editing or logging leaves its place in the queue alone too.
@@ -62,7 +70,7 @@ Open http://127.0.0.1:8081 and sign in with those, as the owner. Add looms under
 - A change to time off leaves every order as it was, and every other loom's forecast.
 - Editing a loom saves the fixed pace that was typed, or none, and changes no other loom.
 - Logging is for one of the last 14 days, and replaces just the figure that the weaver saw. A new line is never for a day before the loom's last one on another carpet, leaving aside any that a wrong clock dated after today.
-- A loom's weaver can correct any line of the last 14 days to a figure that fits its carpet, unless that carpet was canceled, is too wide for the loom by now, or has an unfinished one ahead or one with rows behind.
+- A loom's weaver can correct any line of the last 14 days to a figure that fits its carpet, unless that carpet was canceled, is too wide for the loom by now, or has an unfinished one ahead or one with logged rows behind.
 - Canceling is refused if the carpet's rows aren't those that the desk saw.
 
 **Of customers** (src/privacy.stet): who a customer is makes no difference to any of a weaver's four queries, or to logging rows, even in a refusal. Placing or editing an order saves the carpet's name and notes just as they were typed, with nothing from the customer's fields.
@@ -73,16 +81,16 @@ Open http://127.0.0.1:8081 and sign in with those, as the owner. Add looms under
 
 ## What's checked as it runs
 
-That only the desk sets someone else's name is checked on every write, and not proved. Rows that another release saved are checked at the start, for widths, places, and the log's filing and sums.
+That only the desk sets someone else's name is checked on every write, and not proved. That a carpet's progress is never more than its size is checked whenever an order is made or changed. Rows that another release saved are checked at the start, for widths, places, and the log's filing and sums.
 
 ## What's only tested
 
-src/weeks.tests plays weeks of drawn orders, moves, promises, cancellations, corrections, holidays, time off, rebuilt looms, fixed paces and crashes, against both the server and the plain model in src/model.tests. They have to accept the same requests and show the same queues, paces and dates. That's the main check on these:
+src/weeks.tests plays weeks of drawn orders, some of them part woven, and of moves, promises, cancellations, corrections, holidays, time off, rebuilt looms, fixed paces and crashes, against both the server and the plain model in src/model.tests. They have to accept the same requests and show the same queues, paces and dates. That's the main check on these:
 - A fair new line of the log, cancellation or changed promise is accepted, and so is a late carpet's move. So is time off with the right list, which is the one that the desk is shown.
 - Which day "Off until" gives, the wait in an offer, and which spells are listed.
-- The dates in the order book and on an order's screen, the suggested promise, the measured pace that's shown beside a fixed one, and the knots of the last seven days.
+- The dates and progress in the order book and on an order's screen, the suggested promise, the measured pace that's shown beside a fixed one, and the knots of the last seven days.
 
-Tests alone also cover everything on the page (the "Soonest" badge and the typing that's kept included), a loom's own screen, the workshop's time zone, the checks on looms' names, holidays and the dates of time off, signing in, invitations and roles, and that a weaver can't call the desk's exports or learn an email address. They include races, lost replies, crashes and screens that are out of date.
+Tests alone also cover everything on the page (the "Soonest" badge and the typing that's kept included), a loom's own screen, the workshop's time zone, the checks on looms' names, holidays and the dates of time off, the refusal of a negative or fractional number of rows already woven, signing in, invitations and roles, and that a weaver can't call the desk's exports or learn an email address. They include races, lost replies, crashes and screens that are out of date.
 
 ## Ready-made parts
 

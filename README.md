@@ -38,46 +38,54 @@ Open http://127.0.0.1:8081 and sign in with those, as the owner. Add looms under
 
 ## What's proved
 
-**Of every mutation,** even one that's added later. These are checked again on every write (src/rules.stet):
+**Of every change to the saved data,** even by code that's added later. These are checked again on every write (src/rules.stet):
 - No unfinished carpet is put on a loom narrower than itself, and no loom is narrowed under one.
 - A carpet never changes its loom or its place once rows have been logged for it, even if they're taken back, or if it came with rows.
-- Only someone who has been given a loom changes its log, or a carpet's progress after it's placed.
+- Only someone who has been given a loom changes its log, or the progress of a carpet that's on it.
 - A line of the log names whoever last logged it. It's filed under its own carpet and that carpet's loom, and not for a day before the carpet joined the queue.
-- A carpet's progress is the rows that it came with plus the sum of its log. The rows that it came with never change. Its progress can't change while one ahead is unfinished, or while one behind has rows in its log.
-- A carpet that joins a queue gets a later place than any before, and no two share a place.
+- A carpet's progress is the rows that it came with, which never change, plus the sum of its log. Its progress can't change while a carpet ahead is unfinished, or while one behind has rows in its log.
+- A carpet that's placed or moved goes to the back of the queue, in a place of its own.
 - No order is erased, resized or uncanceled, and its first promise stays on record as it was made.
 - The record of which order a form placed is never changed or erased.
 - Weavers can't change looms or their fixed paces, who weaves where, the calendar, time off, customers, or anything in an order but its progress.
-- Any change to the work in a queue gives that queue a new revision.
+- Any change to the work in a queue puts that queue's earlier estimates out of date.
 
 **Of the dates** (src/plan.stet, the files that it imports, and src/undisturbed.stet):
-- A loom's forecast is made from just its own open orders, in order, and the knots of its own last ten logged days, on the saved calendar with its own time off.
-- Its pace is the fixed one if it has one, and otherwise exactly the one that NOTES.md gives, and today's work isn't expected again if today is one of those ten days. A carpet's days are the fewest that cover the knots left in it and in those ahead of it, and its date is exactly that many of the loom's own working days after today, so none of them is in its time off. No date on the board, offered date or suggested promise falls in that loom's time off.
-- The working days until an offer is ready or a loom is free, and the limit of 2,500, are the workshop's, with the loom's time off among them. An offer says just how many of them that is.
-- A loom's pace is the same whatever rows a carpet came with, however much has been logged since.
+- A loom's dates come from just the workshop's calendar and its own queue, pace, log and time off.
+- Its pace is the fixed one if it has one, and otherwise exactly the one that NOTES.md gives. It's the same whatever rows a carpet came with.
+- A carpet is ready after the fewest of its loom's working days that cover the knots left in it and in those ahead of it. Work that's still expected today is taken off first, and none is expected if today is among the loom's last ten logged days.
+- No ready date on the board or in an offer, and no suggested promise, falls in that loom's time off.
+- "Ready in" and "Free in" count the workshop's working days, including those that the loom is off, and so does the limit of 2,500. An offer says rightly how many of them it's off.
 - A new working week counts from today, and turns no earlier day into a working day or a day off.
-- The board is sent those dates, the full size and the progress of every unfinished carpet, which is marked late just when it will miss its promise or is too far off to date.
-- The desk is offered just the looms that are open, wide enough and within 2,500 working days, each with those days and that date, going by the rows that aren't already woven. It's refused an estimate just when that leaves none. A loom is counted as stopped just when it has no weaver, or has logged nothing for over five working days, by the board's own count. Those come last, and each group is soonest first, with the narrower first in a tie. The same goes for a move, without the carpet's own loom.
+- The board gets every unfinished carpet, with its ready date, full size and progress. It's marked late just when it will miss its promise or is too far off to date.
+- The desk is offered just the looms that are open, wide enough and able to finish the rows that are left within 2,500 working days, each with its days and its date. A request for offers is refused just when the rows already woven leave none to weave. A move has the same offers, without the carpet's own loom.
+- Stopped looms are offered last. Each group is soonest first, with the narrower first in a tie.
+- A loom counts as stopped just when it has no weaver, or has logged nothing for over five working days since the carpet that's now at its front joined the queue. That's less than the rule in NOTES.md, since canceling or moving the front carpet can clear the count (REVIEWS.md).
 
-**Of what the desk and the weavers do** (src/orders.stet, src/logbook.stet, src/looms.stet, src/time_off.stet and src/undisturbed.stet). Each is about today's mutation, so a new one needs its own claims:
-- Placing an order changes no other carpet's date or promise, on any loom, and the order gets the date that was estimated. So does moving one, except that the carpets behind it on its old loom may finish sooner.
+**Of what the desk and the weavers do** (src/orders.stet, src/logbook.stet, src/looms.stet, src/time_off.stet and src/undisturbed.stet). These cover the actions that exist today, so a new one needs its own claims:
+- Placing an order changes no other carpet's date or promise, on any loom, and the order gets the date that was estimated. The same goes for moving one, except that the carpets behind it on its old loom may finish sooner.
 - An order is saved with the full size and the rows already woven that were estimated. Placing it adds nothing to the log, and changes no loom's pace.
-- A form's id places at most one order. That the page keeps one id for each filled-in form is only tested.
-- An order is accepted just when its form is unused, its estimate still stands, in both its queue's revision and its date, and the promise is from that date to three years after.
-- A changed promise is the day that was typed, and no earlier than the carpet's date. Moving, canceling, editing or logging an order leaves its promise alone, and editing or logging leaves its place in the queue alone too.
-- A move needs an estimate that still stands, and never makes a carpet both late and later than it was. From the front of a queue, it also needs the desk's confirmation for that loom. Given that, one that keeps a waiting carpet's promise is accepted.
-- Time off is added, changed or removed only if the desk has confirmed every on-time carpet that this makes late, with its promise and its new date, and no other carpet. That the right list is then accepted is only tested.
-- A change to time off leaves every order as it was, and every other loom's forecast.
+- One New order form places at most one order.
+- An order is accepted just when its form is unused, its estimate still stands, and the promise is from the estimated date to three years after. An estimate stands while its queue and its date are unchanged, and its loom is open and wide enough.
+- A changed promise is the day that was typed, and no earlier than the carpet's ready date. Moving, canceling, editing or logging an order leaves its promise alone, and editing or logging leaves its place in the queue alone too.
+- A move needs an estimate that still stands, and never makes a carpet both late and later than it was. From the front of a queue, it also needs the desk's confirmation for that loom. With those, a move that keeps a waiting carpet's promise is always accepted.
+- Time off is added, changed or removed only if the desk has confirmed every on-time carpet that this makes late, with its promise and its new date, and no other carpet.
+- A change to time off leaves every order as it was, and every other loom's dates.
 - Editing a loom saves the fixed pace that was typed, or none, and changes no other loom.
-- Logging is for one of the last 14 days, and replaces just the figure that the weaver saw. A new line is never for a day before the loom's last one on another carpet, leaving aside any that a wrong clock dated after today.
+- Logging is for one of the last 14 days, and replaces just the figure that the weaver saw. A new line is never for a day before the loom's last line on another carpet, unless a wrong clock dated that one after today.
 - A loom's weaver can correct any line of the last 14 days to a figure that fits its carpet, unless that carpet was canceled, is too wide for the loom by now, or has an unfinished one ahead or one with logged rows behind.
-- Canceling is refused if the carpet's rows aren't those that the desk saw.
+- Canceling is refused if the carpet's progress isn't what the desk saw.
 
-**Of customers** (src/privacy.stet): who a customer is makes no difference to any of a weaver's four queries, or to logging rows, even in a refusal. Placing or editing an order saves the carpet's name and notes just as they were typed, with nothing from the customer's fields.
+**Of what weavers can learn** (src/privacy.stet):
+- Neither who a customer is nor why a loom is off makes any difference to what a weaver gets for the board, a loom, an order or their own account, even in a refusal. The customer makes none to logging rows either.
+- A carpet's name and notes, which weavers do see, are saved just as they were typed, with nothing from the customer's fields.
+- One function alone can read a saved customer, and one a reason. Only three of the server's calls reach each.
 
-**Of the reason for time off** (src/privacy.stet): it makes no difference to any of a weaver's four queries, even in a refusal. The compiler also checks that only two functions can read a saved customer or reason, and that only three exports call each.
-
-**Where the proofs stop.** They're about calls that return, and say nothing of a panic or of timing. They take the store's word for its tables, and the server's for who is calling and what day it is. They end at the server's reply, and don't cover the page. A forecast is no better than the log or the fixed pace behind it, and a confirmation is only the desk's word.
+**Where the proofs stop.**
+- They don't cover the page. So it's only tested that the page sends back the estimate or the figure that was on the screen, and knows a second press for the same form.
+- They go by the calendar as it's saved. That a holiday, a new week or a changed spell of time off is saved as it was typed is only tested.
+- They say nothing of speed, or of a call that panics. They trust the store for what's saved, and the server for who is calling and what day it is.
+- A date is no better than the log or the fixed pace behind it, and a confirmation is only the desk's word.
 
 ## What's checked as it runs
 

@@ -25,3 +25,38 @@ Each was seen, and none breaks a written rule.
 5. **A holiday makes carpets late with no question asked,** though time off asks. A holiday of March 2 to 5 took a carpet promised for March 10 to March 12.
 6. **A slip in the log is permanent after 14 days,** and the desk can't mend it either. With 52 logged for 25, the carpet will be "Finished" 27 rows early.
 7. **A loom is "Free now" on the weekend between two spells.** Idle Walnut is off March 25 to 26 and March 29 to 31. On Friday it says "Off until Mar 31", and on Saturday that it "can start a carpet straight away".
+
+## January 9, 2027, a second review, at 570a46d
+
+This one looked where the first didn't. No code has changed between them, so the bug above is still open.
+
+**Tried on the page, in scenes and pictures:** right-to-left and very long text, searching and sorting the order book, a reload or Back in mid-form, and a wall board through an outage. Two people edited one week, loom, promise or day's rows. A carpet was canceled, and a weaver given another loom, while that weaver typed. A weaver signed in over the desk's ended session. An owner's invitation was sent again and withdrawn, by an owner and by the desk, and ADMIN_EMAIL was changed.
+
+**Tried on the built server:** an upgrade from the first version's data (4b431a5) kept the order book as it was. It refused to start, and said why, on a journal that was cut short or missing, a folder in use, a missing disk and a misspelled TZ. So did the first version on today's data. The pages that it draws for a weaver had no customer or email address in them. With 1,500 past orders on one loom, the board, the book and the loom each answered within 20 ms.
+
+The cases start as the first review's do.
+
+### Bug: a customer's phone number is shown backward if their name is in Persian
+
+- **Input.** Place (100, 400, 100) on Walnut, with `علی رضایی` as the customer.
+  Type `0912 345 6789` under "Phone or email", and look at the order's screen.
+- **Right answer.** The number reads as it was typed. The desk calls the customer from this screen, and README.md's own example is a workshop in Tehran.
+- **What it did.** It showed `6789 345 0912`, which still looks like a phone number. `+98 912-345-6789` was shown as `6789-345-912 98+`. It takes `tab.screenshot` or a browser to see it, since it's only the drawing that's wrong.
+
+### Bug, slight: "Free in" goes past the limit of 2,500 working days
+
+- **Input.** Place Heriz (100, 400, 100) on Walnut, and fix Walnut's pace at 8, as a slip for 8,000.
+- **Right answer.** No count is given for the loom, as none is for Heriz. NOTES.md says that nothing is projected more than 2,500 working days ahead.
+- **What it did.** The board said "Free in 5,000 working days", above Heriz's "Years away".
+
+### For the owner to decide
+
+Each was seen, and follows NOTES.md or isn't covered by it. The numbers go on from the first review's.
+
+8. **A carpet that's second in its queue moves with no question, even on the day that the board expects it to be woven.** SPEC.md says that none moves once weaving has begun. Place Heriz (100, 400, 5) and then Kilim (100, 400, 15) on Walnut, with Kilim promised for March 10. On the afternoon of March 2, before the day is logged, both are to be ready that day. One click moved Kilim to Poplar, with no warning, and Walnut's weaver was then refused its 15 rows.
+9. **Logging once a week makes the dates too early, by more than a promise spares.** Place Heriz (100, 400, 3,000) on Walnut, and log 100 rows each Friday, which is just 8,000 knots a day. The third Friday took the pace to 10,909, and Heriz from September 24 to August 6. From the tenth it stays at 8,695, even once the carpet's first line is no longer counted. README.md warns only of a lump that's a carpet's first or follows a pause of over five days.
+10. **Someone who has never accepted their invitation counts as a weaver.** Make a mistyped address Walnut's only weaver. Ten days later, when the link has expired, idle Walnut is "Soonest" with no warning, though nobody can log on it.
+11. **A loom keeps its dates when one of its two weavers leaves.** After ten days at 8,000, disabling one left the pace and "Free in 40 working days" as they were, with no hint to fix the pace.
+12. **A weaver can put a colleague's name on their own lines.** When Wes renamed himself Will, all ten of his earlier lines were shown as logged by Will, who shares his loom.
+13. **A holiday with a mistyped future year is accepted,** such as 2072 for 2027, so no date skips the real one. Time off and promises refuse that slip.
+14. **A long email address doesn't wrap on an order's screen.** One of 67 characters made a phone scroll sideways.

@@ -2,6 +2,7 @@ import calls { ExportCall }
 import tasks
 import test_tabs { css }
 import server/scenarios { becomes_true, kill, start, wait }
+import ../share/measures { Rows }
 import ./calendar { march }
 import ./helpers {
   Workshop, carpet_of, commission_for, logging, new_form, open_with_weavers, open_workshop, placing,
@@ -220,6 +221,36 @@ test "the carpet at the front moves only once the desk has confirmed" {
     tab.click(confirmation)
     expect tab.address() == "/orders/101" and tab.is_visible("Mar 4, 2027")
     expect loom_of(shop, 101) == "Poplar"
+  })
+}
+
+test "a carpet behind another moves only once the desk has confirmed, since it may have begun too" {
+  play(() => {
+    (shop, wes, _) = open_with_weavers()
+    (kilim, heriz_rows) = (carpet_of(100, 400, 15), Rows(each(5, 1_000)))
+    shop.place(shop.walnut, "Heriz", carpet_of(100, 400, heriz_rows))
+    offer = shop.offer(shop.walnut, kilim)
+    expect shop.desk.send(placing(offer, "Kilim", max(march(10), offer.estimate.finish))) == 102
+    wait(24h)
+    seen = Seen.of(shop.offer(shop.poplar, kilim).estimate)
+    for checked_loom in [none, some(copy shop.poplar)] {
+      expect shop.desk.send(Server.orders.move_to(102, seen, checked_loom)) fails e
+        and e.code == needs_loom_checked
+    }
+
+    tab = shop.desk.open_tab("/orders/102/move")
+    tab.click("Move to Poplar")
+    expect tab.is_visible("Check Walnut before you move Kilim")
+    if each(false, true) {
+      tab.click(confirmation)
+      expect tab.address() == "/orders/102" and tab.is_visible("Mar 4, 2027")
+      expect loom_of(shop, 102) == "Poplar"
+    } else {
+      tab.click("Cancel")
+      expect loom_of(shop, 102) == "Walnut"
+      wes.send(logging(101, march(2), heriz_rows))
+      wes.send(logging(102, march(2), 15))
+    }
   })
 }
 

@@ -22,8 +22,8 @@ Carpets and queues:
   carpet in its queue.
 - A carpet never moves once rows have been logged for it, or if it came with rows already woven.
   Rows that were taken back still count as weaving begun.
-- A carpet never moves from the front of its queue unless the desk confirms "I've checked that
-  weaving hasn't begun". That goes by the queue as it is when the move arrives.
+- A carpet never moves unless the desk confirms "I've checked that weaving hasn't begun", for the
+  loom that it's on when the move arrives. That goes for any place in a queue.
 - A carpet only ever joins a queue at the back, in a place of its own, and its size never changes.
   A new order never slips in ahead of others, even if they have time to spare.
 - Placing or moving an order is refused if that queue changed after the estimate was shown. Logging
@@ -120,7 +120,8 @@ Orders and looms:
   order, whichever loom or size is chosen. The promise starts again from that loom's suggestion.
 - Once the page knows that its form has placed an order, it shows that order, even if the reply was
   lost.
-- The desk confirms each move from the front afresh, and only for the loom that it was asked about.
+- The desk confirms each move afresh, and only for the loom that it was asked about. It isn't asked
+  about a move that's refused anyway.
 - A move is refused if the carpet would then miss its promise and finish later than it does now.
 - A promise that's over three years after the estimate is refused as a mistyped year.
 - A carpet can be canceled even after weaving has begun. Its log is then fixed, and its rows still

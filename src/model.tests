@@ -320,7 +320,7 @@ pub fn Model.move_to(edit self, carpet: Int, quote: Quote, checked_loom: Int?) -
     (:same_loom, job.loom == quote.loom),
     (:other_carpet, job.shape != quote.shape),
     (:misses_promise, is_later and quote.finish > job.promised),
-    (:unchecked, @queue(job.loom).first() == carpet and checked_loom != job.loom),
+    (:unchecked, checked_loom != job.loom),
   ])
   if not reasons.is_empty() { return reasons }
   @looms[job.loom].carpets.retain(other => other != carpet)

@@ -9,7 +9,7 @@ import ./estimates { Estimate }
 import ./order { Contact, Customer, CustomerName, Design, DesignName, Notes, Order }
 import ./plan { Plan, today_in }
 import ./progress
-import ./state { State, is_ahead }
+import ./state { State }
 
 // What the desk types about an order, apart from its size and its promise.
 pub data Commission { name: DesignName, notes: Notes, customer: CustomerName, contact: Contact }
@@ -223,16 +223,6 @@ export mutation set_promise(
   promised
 }
 
-// Another open order is ahead of this one, on the same loom.
-spec fn is_behind_another(db: State, number: Int, order: Order) -> Bool {
-  any other: Int {
-    db.orders.row(other) is some(ahead)
-      and ahead.loom_id == order.loom_id
-      and ahead.is_open()
-      and is_ahead((other, ahead), (number, order))
-  }
-}
-
 // Puts a carpet that hasn't begun at the back of another loom's queue. `checked_loom` is the id of
 // the loom on which the desk has checked that weaving hasn't begun, if it has.
 export mutation move_to(
@@ -261,16 +251,14 @@ export mutation move_to(
       and has_joined(old db, db, moved, day)
   }
 
-  // No carpet is taken from the front of its queue unless the desk has checked that very loom.
-  claim if succeeds and (old db).orders.row(number) is some(was) {
-    checked_loom == was.loom_id or is_behind_another(old db, number, was)
-  }
+  // No carpet is taken off a loom unless the desk has checked that very loom.
+  claim if succeeds and (old db).orders.row(number) is some(was) { checked_loom == was.loom_id }
 
   // Given that, a waiting carpet can always go to another loom that will keep its promise.
   claim if (old db).orders.row(number) is some(was)
       and was.is_open()
       and not was.has_begun
-      and (checked_loom == was.loom_id or is_behind_another(old db, number, was))
+      and checked_loom == was.loom_id
       and was.loom_id != seen.value.loom_id
       and (was.carpet, was.rows_came_with) == (seen.value.carpet, seen.value.rows_came_with)
       and estimates.stands(old db, seen.value, day)

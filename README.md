@@ -68,7 +68,7 @@ Open http://127.0.0.1:8081 and sign in with those, as the owner. Add looms under
 - One New order form places at most one order.
 - An order is accepted just when its form is unused, its estimate still stands, and the promise is from the estimated date to three years after. An estimate stands while its queue and its date are unchanged, and its loom is open and wide enough.
 - A changed promise is the day that was typed, and no earlier than the carpet's ready date. Moving, canceling, editing or logging an order leaves its promise alone, and editing or logging leaves its place in the queue alone too.
-- A move needs an estimate that still stands, and never makes a carpet both late and later than it was. From the front of a queue, it also needs the desk's confirmation for that loom. With those, a move that keeps a waiting carpet's promise is always accepted.
+- A move needs an estimate that still stands, and never makes a carpet both late and later than it was. It also needs the desk's confirmation for the loom that the carpet is on, wherever it is in the queue. With those, a move that keeps a waiting carpet's promise is always accepted.
 - Time off is added, changed or removed only if the desk has confirmed every on-time carpet that this makes late, with its promise and its new date, and no other carpet.
 - A change to time off leaves every order as it was, and every other loom's dates.
 - Editing a loom saves the fixed pace that was typed, or none, and changes no other loom.

@@ -1,6 +1,6 @@
 // Refusals that both the server and the page know.
 
-// The code of the refusal of a move from the front of a queue, which the desk has to confirm.
+// The code of the refusal of a move, until the desk confirms that it has checked the carpet's loom.
 pub const needs_loom_checked = "needs_loom_checked"
 
 // The code of the refusal of a change to time off, until the desk confirms the carpets that it

@@ -148,7 +148,7 @@ fn weaver_with_a_carpet(desk: TestClient, name: Str) -> TestClient {
   weaver = shop.weaver(name, shop.walnut)
   weaver.send(logging(number, march(1), 0))
 
-  // A move from the front works only once, so nothing may come after it.
+  // A move works only once, so nothing may come after it.
   runner = desk.send(placing(shop.offer(shop.poplar, carpet), "Runner of {name}", march(30)))
   on_walnut = Seen.of(shop.offer(shop.walnut, carpet).estimate)
   desk.send(Server.orders.move_to(runner, on_walnut, shop.poplar))

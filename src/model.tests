@@ -320,9 +320,11 @@ pub fn Model.move_to(edit self, carpet: Int, quote: Quote, checked_loom: Int?) -
     (:same_loom, job.loom == quote.loom),
     (:other_carpet, job.shape != quote.shape),
     (:misses_promise, is_later and quote.finish > job.promised),
-    (:unchecked, checked_loom != job.loom),
   ])
   if not reasons.is_empty() { return reasons }
+
+  // The desk is never asked about a move that's refused anyway.
+  if checked_loom != job.loom { return [:unchecked] }
   @looms[job.loom].carpets.retain(other => other != carpet)
   @looms[quote.loom].carpets.push(carpet)
   for loom in [job.loom, quote.loom] { @looms[loom].changes += 1 }

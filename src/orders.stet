@@ -295,10 +295,9 @@ export mutation move_to(
   }
 
   // This comes last, so that nobody is sent to look at a loom for a move that can't be made.
-  if db.queue(order.loom_id).first()?.0 == number and checked_loom != order.loom_id {
-    fail calls.invalid(
-      "Nothing is ahead of this carpet, so weaving may have begun and not been logged yet."
-    ).with_code(needs_loom_checked)
+  if checked_loom != order.loom_id {
+    fail calls.invalid("Weaving may have begun and not been logged yet.")
+      .with_code(needs_loom_checked)
   }
 
   place = db.next_place()

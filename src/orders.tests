@@ -146,6 +146,7 @@ test "the desk moves a waiting carpet to the back of another queue" {
     expect tab.texts(css(".offers h3")) == ["Poplar"] and tab.is_visible("Ready Fri, Mar 5, 2027")
     expect tab.is_visible("Soonest")
     tab.click("Move to Poplar")
+    tab.click(confirmation)
     expect tab.address() == "/orders/102" and tab.is_visible("Poplar, behind 1 carpet")
     tab.click("Board")
     expect tab.texts(css(".what a")) == ["Heriz", "Runner", "Kilim"]
@@ -164,6 +165,7 @@ test "a stopped loom is listed last for a move, and can still be chosen" {
       == ["Poplar", "Soonest", "Willow", "No weaver"]
     expect tab.texts(css(".when strong")) == ["2 working days", "1 working day"]
     tab.click("Move to Willow")
+    tab.click(confirmation)
     expect loom_of(shop, 102) == "Willow"
   })
 }
@@ -185,13 +187,10 @@ test "a carpet that has begun can't move, even if its rows are taken back" {
   })
 }
 
-test "the desk is told to check the loom before moving the carpet at the front of its queue" {
+test "the desk is told to check the loom before moving a carpet, wherever it is in its queue" {
   play(() => {
-    (shop, wes) = weaving()
-    (tab, warning) = (shop.desk.open_tab("/orders/102/move"), "Check Walnut before you move it.")
-    expect not tab.has_text(css("main"), warning)
-    wes.send(logging(101, march(1), 120))
-    expect becomes_true(15s, () => tab.has_text(css("main"), warning))
+    tab = weaving().0.desk.open_tab("/orders/{each(101, 102)}/move")
+    expect tab.has_text(css("main"), "Check Walnut before you move it.")
   })
 }
 
@@ -269,24 +268,19 @@ test "confirming never frees a carpet whose row was logged and taken back" {
   })
 }
 
-test "a carpet behind another needs no confirmation, unless it reaches the front before the move" {
+test "a carpet that reaches the front while its move is on the way is asked about just once" {
   play(() => {
     (shop, wes, _) = open_with_weavers()
     shop.place(shop.walnut, "Heriz", carpet_of(200, 400, 40))
     shop.place(shop.walnut, "Kilim", carpet_of(100, 100, 100))
     (tab, call) = (shop.desk.open_tab("/orders/102/move"), moving_kilim(shop))
-    if each(false, true) {
-      tab.set_network(:late_request(1s))
-      tab.click("Move to Poplar")
-      wes.send(logging(101, march(1), 40))
-      expect shop.desk.send(call) fails e and e.code == needs_loom_checked
-      expect becomes_true(15s, () => tab.is_visible(confirmation))
-      expect loom_of(shop, 102) == "Walnut"
-      tab.click(confirmation)
-    } else {
-      tab.click("Move to Poplar")
-    }
-
+    tab.set_network(:late_request(1s))
+    tab.click("Move to Poplar")
+    wes.send(logging(101, march(1), 40))
+    expect shop.desk.send(call) fails e and e.code == needs_loom_checked
+    expect becomes_true(15s, () => tab.is_visible(confirmation))
+    expect loom_of(shop, 102) == "Walnut"
+    tab.click(confirmation)
     expect tab.address() == "/orders/102" and loom_of(shop, 102) == "Poplar"
   })
 }
@@ -359,6 +353,7 @@ test "a move can't break a promise, until the customer has agreed a later day" {
     expect not tab.is_visible("Soonest")
     tab.click("Move to Poplar")
     expect tab.has_text(css("body"), "It would miss its promise on that loom.")
+    expect not tab.is_visible(confirmation)
 
     tab.click("Back to the order")
     tab.click("Change the promise")
@@ -368,7 +363,7 @@ test "a move can't break a promise, until the customer has agreed a later day" {
     tab.type("Promise it for", "2027-03-16")
     tab.click("Save")
     expect tab.is_visible("Tue, Mar 16, 2027 (at first, Mar 15, 2027)")
-    shop.desk.send(moving_kilim(shop))
+    shop.desk.send(moving_kilim(shop, shop.walnut))
   })
 }
 
@@ -376,7 +371,7 @@ test "a carpet can move to a slower loom that finishes it on the very day of its
   play(() => {
     (shop, _) = weaving()
     shop.place(shop.poplar, "Runner", carpet_of(80, 100, 400))
-    shop.desk.send(moving_kilim(shop))
+    shop.desk.send(moving_kilim(shop, shop.walnut))
     moved = shop.desk.send(Server.order_book.one(102)).order
     expect (moved.finish, moved.promised) == (some(march(15)), march(15))
   })
@@ -386,7 +381,7 @@ test "a carpet that's already late can move to a loom where it's less late" {
   play(() => {
     (shop, _) = weaving()
     wait(24h * 14)
-    shop.desk.send(moving_kilim(shop))
+    shop.desk.send(moving_kilim(shop, shop.walnut))
     moved = shop.desk.send(Server.order_book.one(102)).order
     expect moved.is_late and moved.finish == march(17)
   })
@@ -406,7 +401,7 @@ test "a loom that has all but stopped takes no order and no new promise, but a c
       and e.message.contains("no day that can be promised")
     elsewhere = shop.offer(shop.poplar, carpet_of(100, 2_000, 1_000)).estimate
     expect elsewhere.finish > promised
-    shop.desk.send(Server.orders.move_to(103, Seen.of(elsewhere), none))
+    shop.desk.send(Server.orders.move_to(103, Seen.of(elsewhere), shop.walnut))
   })
 }
 

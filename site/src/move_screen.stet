@@ -31,11 +31,9 @@ view MoveScreen(number: Int) at "/orders/{number}/move" in Shell {
   </header>
   if @order.stage is :waiting {
     // Rows are logged after they're woven, so the server can't know.
-    if @page.carpets_ahead == 0 {
-      <p class="alert">
-        "Nothing is ahead of this carpet, so weaving may have begun and not been logged yet. Check {@page.loom_name} before you move it."
-      </p>
-    }
+    <p class="alert">
+      "Weaving may have begun and not been logged yet. Check {@page.loom_name} before you move it."
+    </p>
     <OfferList
       choices={@choices}
       empty="No other loom can take this carpet."
@@ -55,7 +53,7 @@ view MoveScreen(number: Int) at "/orders/{number}/move" in Shell {
 view MoveButton(page: OrderPage, offer: Offer) {
   live decision = calls.deciding_on(offer.estimate)
 
-  // Only the server knows whether the carpet is at the front by now, so the page asks when told to.
+  // Only the server knows whether the move can be made at all, so the page asks when told to.
   fn move_here() {
     (number, seen, loom_name) = (page.order.number, copy @decision.seen, copy offer.loom_name)
     await Server.orders.move_to(number, seen, none) catch refusal {

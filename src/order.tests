@@ -5,7 +5,7 @@ import test_tabs { css }
 import server/scenarios { kill, start, wait }
 import ../share/measures { RowsAlreadyWoven }
 import ./calendar { march }
-import ./estimates { estimate }
+import ./estimates { Estimate, estimate }
 import ./helpers { Workshop, carpet_of, logging, open_with_weavers, placing }
 import ./main { play }
 import ./orders { Canceling }
@@ -18,6 +18,7 @@ import ./order_book
 with scenarios
 
 fn april(day: Int) -> Date { march(31).plus_days(day) else panic("it's in the calendar") }
+fn may(day: Int) -> Date { april(30 + day) }
 
 // Each offer's loom, working days and date.
 fn offers(shop: Workshop, carpet: Carpet, woven: RowsAlreadyWoven) -> List<(Text, Int, Date)> {
@@ -172,6 +173,43 @@ test "a part-woven carpet never moves, and no other moves on a part-woven carpet
   })
 }
 
+// Kilim has 100 rows of 400 knots, and is on Walnut.
+fn place_kilim(shop: Workshop) -> ignorable Int {
+  shop.desk.send(placing(shop.offer(shop.walnut, carpet_of(100, 400, 100)), "Kilim", march(31)))
+}
+
+test "it's neither offered nor placed on a loom that has carpets in its queue" {
+  play(() => {
+    (shop, _, _) = open_with_weavers()
+    place_kilim(shop)
+    heriz = carpet_of(200, 400, 1_000)
+    expect offers(shop, heriz, 600) == []
+    expect offers(shop, carpet_of(100, 400, 300), 200) == [("Poplar", 8, march(11))]
+
+    // A new carpet of 400 rows is as much work, so this estimate is otherwise up to date.
+    var forged = shop.offer(shop.walnut, carpet_of(200, 400, 400))
+    forged.estimate = Estimate { ..forged.estimate, carpet: heriz, rows_came_with: 600 }
+    expect shop.desk.send(placing(forged, "Heriz")) fails e
+      and e.message.starts_with("Walnut has carpets in its queue")
+    expect shop.order_numbers() == [101]
+  })
+}
+
+test "once the waiting order has moved, it goes on its loom, and new orders join behind it" {
+  play(() => {
+    (shop, wes, _) = open_with_weavers()
+    kilim = place_kilim(shop)
+    on_poplar = Seen.of(shop.offer(shop.poplar, carpet_of(100, 400, 100)).estimate)
+    shop.desk.send(Server.orders.move_to(kilim, on_poplar, shop.walnut))
+    heriz = place_heriz(shop)
+    tabriz = shop.place(shop.walnut, "Tabriz", carpet_of(200, 800, 300))
+    expect (shown(shop, heriz).finish, shown(shop, tabriz).finish)
+      == (some(march(29)), some(may(10)))
+    wes.send(logging(heriz, march(1), 20))
+    expect shown(shop, heriz).rows_done == 620
+  })
+}
+
 test "behind another carpet, it waits its turn and leaves that one's log open" {
   play(() => {
     (shop, wes, _) = open_with_weavers()
@@ -250,6 +288,28 @@ test "New order's offers follow the rows already woven, and a blank box is 0" wi
     tab.click("Place order")
     expect tab.is_visible("0 of 300 rows woven") and tab.is_visible("Waiting")
     expect not tab.has_text(css("main"), "came with")
+  })
+}
+
+test "New order says which looms have a queue in the way, and calls no offer the soonest"
+    with test_tabs {
+  play(() => {
+    (shop, _, _) = open_with_weavers()
+    place_kilim(shop)
+    (tab, facts) =
+      (estimate(shop, "200", "400", "1000"), css(".offers :is(h3, .badge, .when small)"))
+    expect tab.texts(facts) == ["Walnut", "Soonest", "Ready Mon, May 17, 2027"]
+    expect tab.count(css(".soonest, .offers .primary")) == 2
+
+    tab.type(box, "600")
+    expect tab.texts(facts) == [] and tab.is_visible("No loom can take this carpet.")
+    expect tab.texts(css(".ruled-out li")).sorted()
+      == ["Poplar is too narrow, at 150 cm.", "Walnut has carpets in its queue."]
+
+    smaller = estimate(shop, "100", "400", "300")
+    smaller.type(box, "200")
+    expect smaller.texts(facts) == ["Poplar", "Ready Thu, Mar 11, 2027"]
+    expect smaller.count(css(".soonest, .offers .primary")) == 0
   })
 }
 

@@ -1,10 +1,7 @@
 # Notes
 
 ## Open questions
-- **Should a part-woven carpet go ahead of orders that are waiting on its loom?** It doesn't, since
-  a carpet only joins at the back, and its weaver can't log it until those ahead are finished, moved
-  or canceled. That also happens if it's canceled and entered again after others have joined. Going
-  to the front would make those others later.
+None.
 
 ## Rules that always hold
 Who may do what:
@@ -26,6 +23,7 @@ Carpets and queues:
   loom that it's on when the move arrives. That goes for any place in a queue.
 - A carpet only ever joins a queue at the back, in a place of its own, and its size never changes.
   A new order never slips in ahead of others, even if they have time to spare.
+- A carpet that comes with rows already woven is only ever placed on a loom whose queue is empty.
 - Placing or moving an order is refused if that queue changed after the estimate was shown. Logging
   rows changes a queue.
 - A loom's dates go by its fixed pace if it has one, and only the desk or the owner can change that.
@@ -112,6 +110,11 @@ Part-woven carpets:
   full size, and its screen says how many rows it came with, if any.
 - Those rows belong to no day and no weaver. They make no line in the log, so they close no earlier
   carpet's log, and count toward neither the chart of knots a day nor "Tied in the last 7 days".
+- It's offered only on looms whose queues are empty, and no offer is marked or highlighted as
+  "Soonest". Any other loom says that it has carpets in its queue, unless it's also too narrow,
+  closed or too far off.
+- It can still be behind another, if a correction has reopened that one or an earlier release saved
+  it there. It then waits its turn.
 - A carpet that came with rows is "Weaving" from the start, even behind another. If its figure or
   its loom is wrong, the desk cancels the order and enters it again.
 

@@ -53,6 +53,7 @@ pub table Reason | words: Str {
   too_narrow     | "cm wide, and this carpet needs"
   closed         | "closed to new orders"
   too_far_off    | "many years"
+  has_queue      | "has carpets in its queue"
   stale          | "queue has changed"
   too_soon       | "before the carpet can be finished"
   mistyped_year  | "Check the year"
@@ -231,11 +232,17 @@ pub fn Model.days_until_free(self, loom: Int) -> Int {
   weaving_days + @days_off(loom, weaving_days)
 }
 
-pub fn Model.quote(self, loom: Int, shape: Shape) -> Quote? {
-  if @looms[loom].width < shape.width or not @looms[loom].takes_orders { return none }
+// What it would be if the carpet could join that queue.
+fn Model.reckon(self, loom: Int, shape: Shape) -> Quote? {
   weaving_days = try @weave(loom, shape.knots_per_row * (shape.rows - shape.woven)).last()
   finish = try @day_after(loom, weaving_days)
   Quote { loom, changes: @looms[loom].changes, shape, weaving_days, finish }
+}
+
+pub fn Model.quote(self, loom: Int, shape: Shape) -> Quote? {
+  if @looms[loom].width < shape.width or not @looms[loom].takes_orders { return none }
+  if shape.woven > 0 and not @queue(loom).is_empty() { return none }
+  @reckon(loom, shape)
 }
 
 pub fn Model.suggested_promise(self, quote: Quote) -> Int {
@@ -279,7 +286,8 @@ fn Model.against_quote(self, quote: Quote) -> List<Reason> {
     ])
   }
 
-  fresh = @quote(quote.loom, quote.shape) else return [:too_far_off]
+  fresh = @reckon(quote.loom, quote.shape) else return [:too_far_off]
+  if quote.shape.woven > 0 and not @queue(quote.loom).is_empty() { return [:has_queue] }
   those_that_apply([(:stale, loom.changes != quote.changes or fresh.finish != quote.finish)])
 }
 

@@ -83,6 +83,15 @@ pub State is saved_state.Stored {
     kept_start = tx.keeps_rule("the rows that a carpet came with never change", came_as_it_did)
     proved require kept_start
 
+    // This isn't an invariant, since a correction may reopen a carpet ahead of such a one.
+    comes_alone = orders.all_changes(before.orders, (number, was, now) => {
+      (none, some(placed)) = (was, now) else return true
+      placed.rows_came_with == 0 or after.has_no_other(placed.loom_id, number)
+    })
+
+    kept_alone = tx.keeps_rule("a part-woven carpet is placed only in an empty queue", comes_alone)
+    proved require kept_alone
+
     remembers = orders.all_changes(before.orders, (_, was, now) => keeps_first_promise(was, now))
     kept_first = tx.keeps_rule("an order's first promise stays on record", remembers)
     proved require kept_first
@@ -274,6 +283,17 @@ fn State.all_have_own_places(self) -> Bool {
   claim if result { @has_places_in_order() }
 
   @orders.all().to_list().all(((number, order)) => @has_own_place(number, order.place))
+}
+
+// No order but that one is in the loom's queue.
+fn State.has_no_other(self, loom_id: Str, number: Int) -> Bool {
+  claim result == every other: Int {
+    if @orders.row(other) is some(order) and order.loom_id == loom_id and order.is_open() {
+      other == number
+    }
+  }
+
+  @orders.all_with_key(it => it.queue, loom_id).keys().all(it => it == number)
 }
 
 pub fn State.queue_fits(self, loom_id: Str, width: Int) -> Bool {

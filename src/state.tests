@@ -227,11 +227,31 @@ fn part_woven_on(loom_id: Str) -> Order {
 }
 
 test "the desk can enter a carpet with the rows that it came with, and no others" {
-  order = part_woven_on(each("narrow", "wide"))
+  order = part_woven_on("narrow")
   expect broken_by("dara", db => force(edit db, 3, order)) == ""
   expect broken_by("wes", db => force(edit db, 3, order)).contains("only the desk")
   expect broken_by("dara", db => force(edit db, 3, Order { ..order, rows_done: 61 }))
     .contains("own loom")
+}
+
+test "a part-woven carpet is placed only in an empty queue" {
+  expect broken_by("dara", db => force(edit db, 3, part_woven_on("wide"))).contains("empty queue")
+
+  // Nor can one change put another carpet there first.
+  broken = broken_by("dara", db => {
+    force(edit db, 4, order_on("narrow", 3, 100))
+    force(edit db, 3, Order { ..part_woven_on("narrow"), place: 4 })
+  })
+
+  expect broken.contains("empty queue")
+}
+
+test "a part-woven carpet that's already saved behind another can still be changed" {
+  var before = sample()
+  force(edit before, 3, part_woven_on("wide"))
+  var after = copy before
+  force(edit after, 3, Order { ..part_woven_on("wide"), promised: tuesday })
+  expect broken_between("dara", before, after) == ""
 }
 
 test "the rows that a carpet came with never change" {

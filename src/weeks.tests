@@ -153,7 +153,8 @@ fn Season.some_promise(edit self, finish: Int) -> Int {
   finish + @one_of([-1, 0, 0, 0, 1, 2, 5, 10, 30, 1_095, 1_096])
 }
 
-// It's usually a fresh one. Some were left open, and some are forged for a carpet that's too wide.
+// It's usually a fresh one. Some were left open, and some are forged for a carpet that's too wide,
+// or for a part-woven one with as many rows left.
 fn Season.some_estimate(edit self, shape: Shape) -> (Quote, Estimate)? {
   if @on_screen is not none and @dice.below(4) == 0 { return @on_screen }
   offers = @compare_offers(shape)
@@ -162,6 +163,10 @@ fn Season.some_estimate(edit self, shape: Shape) -> (Quote, Estimate)? {
   if @dice.below(12) == 0 {
     offer.0.shape.width = @model.looms[offer.0.loom].width + 1
     offer.1.carpet = carpet_for(offer.0.shape)
+  } else if @dice.below(12) == 0 {
+    longer = Shape { ..shape, rows: shape.rows + 1, woven: shape.woven + 1 }
+    offer.0.shape = longer
+    offer.1 = Estimate { ..offer.1, carpet: carpet_for(longer), rows_came_with: longer.woven }
   }
 
   offer

@@ -10,9 +10,13 @@ A board for a carpet workshop. It measures work in knots, so that fine and coars
 
 ## When a carpet is already on its loom
 
-Enter its full size under New order, with its **Rows already woven**, and choose the loom that it's on. Its dates go by the rows that are left. Those that it came with count toward its progress, but aren't in the log and don't touch the pace, so don't have a weaver log them. If the figure or the loom is wrong, cancel the order and enter it again.
+Enter its full size under New order, with its **Rows already woven**, and choose the loom that it's on. Its dates go by the rows that are left. Those that it came with count toward its progress, but aren't in the log and don't touch the pace, so don't have a weaver log them.
 
-Enter it before the orders that are waiting for that loom. Like any order it joins the back of the queue, and can't be logged while another is ahead.
+It never jumps a queue, so it's offered only on looms whose queues are empty. Don't choose another loom because its own isn't offered.
+- **If its loom has carpets in its queue,** move or cancel those waiting orders first, and then enter it. They can then be moved back, or entered again, behind it.
+- **If the figure or the loom was mistyped,** cancel the order, move or cancel any that are waiting for its loom, and enter it again.
+
+Either way, enter it with every row woven so far, including any that were logged on a canceled order. If it really came with 600 rows and 60 have been logged since, enter 660.
 
 ## When a loom is off
 
@@ -45,6 +49,7 @@ Open http://127.0.0.1:8081 and sign in with those, as the owner. Add looms under
 - A line of the log names whoever last logged it. It's filed under its own carpet and that carpet's loom, and not for a day before the carpet joined the queue.
 - A carpet's progress is the rows that it came with, which never change, plus the sum of its log. Its progress can't change while a carpet ahead is unfinished, or while one behind has rows in its log.
 - A carpet that's placed or moved goes to the back of the queue, in a place of its own.
+- A carpet that comes with rows already woven is placed only in an empty queue. One that an earlier release saved behind another stays there.
 - No order is erased, resized or uncanceled, and its first promise stays on record as it was made.
 - The record of which order a form placed is never changed or erased.
 - Weavers can't change looms or their fixed paces, who weaves where, the calendar, time off, customers, or anything in an order but its progress.
@@ -58,7 +63,7 @@ Open http://127.0.0.1:8081 and sign in with those, as the owner. Add looms under
 - "Ready in" and "Free in" count the workshop's working days, including those that the loom is off, and so does the limit of 2,500. An offer says rightly how many of them it's off.
 - A new working week counts from today, and turns no earlier day into a working day or a day off.
 - The board gets every unfinished carpet, with its ready date, full size and progress. It's marked late just when it will miss its promise or is too far off to date.
-- The desk is offered just the looms that are open, wide enough and able to finish the rows that are left within 2,500 working days, each with its days and its date. A request for offers is refused just when the rows already woven leave none to weave. A move has the same offers, without the carpet's own loom.
+- The desk is offered just the looms that are open, wide enough and able to finish the rows that are left within 2,500 working days, each with its days and its date. For a part-woven carpet, it's just those of them whose queues are empty. A request for offers is refused just when the rows already woven leave none to weave. A move has the same offers, without the carpet's own loom.
 - Stopped looms are offered last. Each group is soonest first, with the narrower first in a tie.
 - A loom counts as stopped just when it has no weaver, or has logged nothing for over five working days since the carpet that's now at its front joined the queue. That's less than the rule in NOTES.md, since canceling or moving the front carpet can clear the count (REVIEWS.md).
 
@@ -66,7 +71,7 @@ Open http://127.0.0.1:8081 and sign in with those, as the owner. Add looms under
 - Placing an order changes no other carpet's date or promise, on any loom, and the order gets the date that was estimated. The same goes for moving one, except that the carpets behind it on its old loom may finish sooner.
 - An order is saved with the full size and the rows already woven that were estimated. Placing it adds nothing to the log, and changes no loom's pace.
 - One New order form places at most one order.
-- An order is accepted just when its form is unused, its estimate still stands, and the promise is from the estimated date to three years after. An estimate stands while its queue and its date are unchanged, and its loom is open and wide enough.
+- An order is accepted just when its form is unused, its estimate still stands, and the promise is from the estimated date to three years after. An estimate stands while its queue and its date are unchanged, and its loom is open and wide enough. A part-woven carpet's also needs that queue to be empty.
 - A changed promise is the day that was typed, and no earlier than the carpet's ready date. Moving, canceling, editing or logging an order leaves its promise alone, and editing or logging leaves its place in the queue alone too.
 - A move needs an estimate that still stands, and never makes a carpet both late and later than it was. It also needs the desk's confirmation for the loom that the carpet is on, wherever it is in the queue. With those, a move that keeps a waiting carpet's promise is always accepted.
 - Time off is added, changed or removed only if the desk has confirmed every on-time carpet that this makes late, with its promise and its new date, and no other carpet.
@@ -98,7 +103,7 @@ src/weeks.tests plays weeks of drawn orders, some of them part woven, and of mov
 - Which day "Off until" gives, the wait in an offer, and which spells are listed.
 - The dates and progress in the order book and on an order's screen, the suggested promise, the measured pace that's shown beside a fixed one, and the knots of the last seven days.
 
-Tests alone also cover everything on the page (the "Soonest" badge and the typing that's kept included), a loom's own screen, the workshop's time zone, the checks on looms' names, holidays and the dates of time off, the refusal of a negative or fractional number of rows already woven, signing in, invitations and roles, and that a weaver can't call the desk's exports or learn an email address. They include races, lost replies, crashes and screens that are out of date.
+Tests alone also cover everything on the page (the "Soonest" badge and the typing that's kept included), a loom's own screen, the reason that's given for ruling a loom out, the workshop's time zone, the checks on looms' names, holidays and the dates of time off, the refusal of a negative or fractional number of rows already woven, signing in, invitations and roles, and that a weaver can't call the desk's exports or learn an email address. They include races, lost replies, crashes and screens that are out of date.
 
 ## Ready-made parts
 

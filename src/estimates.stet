@@ -39,19 +39,28 @@ pub data Offer {
   suggested_promise: Date,
 }
 
-pub type Obstacle = too_narrow | closed | too_far_off
+pub type Obstacle = too_narrow | closed | too_far_off | has_queue
 pub data RuledOut { key loom_id: Text, loom_name: Text, loom_width: Int, obstacle: Obstacle }
 
 // Each loom is in one of these lists, and the offers are in the order to show them.
 pub data Choices { offers: List<Offer> = [], ruled_out: List<RuledOut> = [] }
 
-// That loom is open and wide enough, and could finish the carpet within the days that are
-// projected. Here and below, `woven` is the rows that the carpet comes with.
+// A part-woven carpet is the one on its loom, so it can't join behind another. Here and below,
+// `woven` is the rows that the carpet comes with.
+pub spec fn may_join(db: State, loom_id: Str, woven: Int) -> Bool {
+  woven == 0 or every number: Int {
+    not (db.orders.row(number) is some(order) and order.loom_id == loom_id and order.is_open())
+  }
+}
+
+// That loom is open and wide enough, the carpet may join its queue, and it would be finished within
+// the days that are projected.
 pub spec fn can_take(db: State, loom_id: Str, carpet: Carpet, woven: Int, today: Date) -> Bool {
   opaque
   loom = db.looms.row(loom_id) else return false
   loom.takes_orders
     and loom.width >= carpet.width
+    and may_join(db, loom_id, woven)
     and if Plan(db, loom_id, loom, today) returns it {
       not it.lands_on(it.days_for(carpet, woven), none)
     }
@@ -63,6 +72,7 @@ pub spec fn stands(db: State, estimate: Estimate, today: Date) -> Bool {
   loom = db.looms.row(loom_id) else return false
   loom.takes_orders
     and loom.width >= carpet.width
+    and may_join(db, loom_id, rows_came_with)
     and revision == db.revision(loom_id)
     and if Plan(db, loom_id, loom, today) returns it {
       it.lands_on(it.days_for(carpet, rows_came_with), finish)
@@ -265,6 +275,9 @@ fn offer_on(
   weaving_days = workload.days_for_new(carpet.knots_left_after(woven))
   working_days = loom_plan.working_days(weaving_days)
   finish = loom_plan.day_after(weaving_days) else fail Obstacle.too_far_off
+
+  // This comes last, so that nobody clears a queue for a carpet that the loom can't take anyway.
+  if woven > 0 and not loom_plan.queue.is_empty() { fail Obstacle.has_queue }
   estimate = Estimate {
     loom_id,
     revision: db.revision(loom_id),
@@ -342,5 +355,6 @@ fn explain(obstacle: Obstacle, loom: Loom, carpet: Carpet) -> Text {
     :too_narrow => "{loom.name} is {loom.width} cm wide, and this carpet needs {carpet.width} cm."
     :closed => "{loom.name} is closed to new orders."
     :too_far_off => "{loom.name} couldn't finish this carpet for many years."
+    :has_queue => "{loom.name} has carpets in its queue, and a part-woven one can't go behind them."
   }
 }

@@ -5,7 +5,7 @@ import test_tabs { css }
 import server/scenarios { kill, start, wait }
 import ../share/measures { RowsAlreadyWoven }
 import ./calendar { march }
-import ./estimates { Estimate, estimate }
+import ./estimates { Estimate, Obstacle, estimate }
 import ./helpers { Workshop, carpet_of, logging, open_with_weavers, placing }
 import ./main { play }
 import ./orders { Canceling }
@@ -195,6 +195,38 @@ test "it's neither offered nor placed on a loom that has carpets in its queue" {
   })
 }
 
+test "a loom's queue is given as the reason only if nothing else rules the loom out" {
+  play(() => {
+    (shop, _, _) = open_with_weavers()
+    for loom_id in [copy shop.walnut, copy shop.poplar] {
+      shop.place(loom_id, "Mat", carpet_of(1, 1, 1))
+    }
+
+    (carpet, obstacles) = each(
+      (carpet_of(200, 400, 1_000), [Obstacle.has_queue, :too_narrow]),
+      (carpet_of(100, 20_000, 1_500), [Obstacle.has_queue, :too_far_off]),
+    )
+
+    ruled_out = shop.desk.send(Server.estimates.for_carpet(carpet, 600)).ruled_out
+    expect ruled_out.sorted_by(it => -it.loom_width).map(it => it.obstacle) == obstacles
+  })
+}
+
+test "if it's placed just as a new order is, on one empty loom, only one of them is saved" {
+  play(() => {
+    (shop, _, _) = open_with_weavers()
+    carpet = carpet_of(200, 400, 1_000)
+    presses = [
+      placing(shop.offer(shop.walnut, carpet), "Kilim"),
+      placing(shop.offer(shop.walnut, carpet, woven: 600), "Heriz"),
+    ]
+    simulate(only: [], () => {
+      replies = tasks.map_index(2, i => shop.desk.post_call(presses[i]))
+      expect replies.count(reply => reply.status() == 200) == 1 and shop.order_numbers() == [101]
+    })
+  })
+}
+
 test "once the waiting order has moved, it goes on its loom, and new orders join behind it" {
   play(() => {
     (shop, wes, _) = open_with_weavers()
@@ -210,11 +242,13 @@ test "once the waiting order has moved, it goes on its loom, and new orders join
   })
 }
 
-test "behind another carpet, it waits its turn and leaves that one's log open" {
+test "behind a carpet that a correction reopens, it waits its turn and leaves that one's log open" {
   play(() => {
     (shop, wes, _) = open_with_weavers()
     shop.place(shop.walnut, "Kilim", carpet_of(100, 400, 40))
+    wes.send(logging(101, march(1), 40))
     place_heriz(shop)
+    wes.send(logging(101, march(1), 0, was: 40))
     expect (shown(shop, 101).finish, shown(shop, 102).finish) == (some(march(3)), some(march(31)))
     expect wes.send(logging(102, march(1), 1)) fails e and e.message.starts_with("Kilim is ahead")
     wes.send(logging(101, march(1), 40))

@@ -131,14 +131,20 @@ fn Season.one_of<T: Copy + Owned>(edit self, choices: [T]) -> T {
   choices[@dice.below(choices.size)]
 }
 
-// A few are so large that a loom takes years over them, and one in four may be part woven.
+// A few are so large that a loom takes years over them. Half may be part woven while there's an
+// empty queue for them, and one in eight otherwise.
 fn Season.some_shape(edit self) -> Shape {
   rows = if @dice.below(40) == 0 { 9_000 } else { 1 + @dice.below(35) }
+  odds = if [0, 1, 2].any(loom => @model.queue(loom).is_empty()) { 2 } else { 8 }
   Shape {
     width: @one_of([100, 149, 150, 151, 200, 300]),
     knots_per_row: @one_of([10, 50, 100, 125]),
     rows,
-    woven: if @dice.below(4) == 0 { @one_of([rows - 1, rows / 2, @dice.below(rows)]) } else { 0 },
+    woven: if @dice.below(odds) == 0 {
+      @one_of([rows - 1, rows / 2, @dice.below(rows)])
+    } else {
+      0
+    },
   }
 }
 
@@ -392,11 +398,19 @@ fn Season.weigh(edit self, loom: Int, id: Text?, leave: Leave?) -> (List<AtRisk>
 }
 
 fn Season.give_time_off(edit self) -> Bool {
-  // Most carpets are soon late or have time to spare, so this often aims at one that's on time.
-  on_time = [0, 1, 2].flat_map(loom => @model.queue(loom)).filter(it => not @model.is_late(it))
-  leave = if not on_time.is_empty() and @dice.below(2) == 0 {
-    loom = @model.carpets[@one_of(on_time)].loom
-    Leave { loom, first: @model.today, last: @model.today + @one_of([1, 4, 12]) }
+  // Most carpets are soon late or have time to spare, so this often aims at the last days of one
+  // that's only just on time.
+  close_calls = [0, 1, 2].flat_map(loom => @model.queue(loom)).filter_map(carpet => {
+    (job, finish) = (@model.carpets[carpet], try @model.finish(carpet))
+    if 0 <= job.promised - finish <= 12 {
+      some(Leave { loom: job.loom, first: finish, last: job.promised })
+    } else {
+      none
+    }
+  })
+
+  leave = if not close_calls.is_empty() and @dice.below(2) == 0 {
+    @one_of(close_calls)
   } else {
     @some_leave(@dice.below(3))
   }

@@ -5,8 +5,8 @@ import ./loom_warning { LoomWarning, OffBadge }
 import ./words
 
 // `choose` draws the button for an offer, and is told whether that's the soonest, which a stopped
-// loom's never is. For a carpet that's already in a queue, it also has to be earlier than
-// `to_beat`.
+// loom's never is. Nor is a part-woven carpet's, which can only go on the loom that it's on. For a
+// carpet that's already in a queue, it also has to be earlier than `to_beat`.
 pub view OfferList(choices: Choices, empty: Str, to_beat: Date? = none, choose: view(Offer, Bool)) {
   live longest = choices.offers.map(offer => offer.working_days).max() else 1
 
@@ -15,6 +15,7 @@ pub view OfferList(choices: Choices, empty: Str, to_beat: Date? = none, choose: 
     for i, offer in choices.offers key offer.estimate.loom_id {
       is_soonest = i == 0
         and not offer.is_stopped
+        and offer.estimate.rows_came_with == 0
         and not (to_beat is some(day) and day <= offer.estimate.finish)
       <li class="card" class.soonest={is_soonest}>
         <OfferFacts offer={offer} longest={@longest} is_soonest={is_soonest}/>
@@ -71,5 +72,6 @@ fn why_not(loom: RuledOut) -> Text {
     :too_narrow => "{loom.loom_name} is too narrow, at {loom.loom_width} cm."
     :closed => "{loom.loom_name} is closed to new orders."
     :too_far_off => "{loom.loom_name} would take many years."
+    :has_queue => "{loom.loom_name} has carpets in its queue."
   }
 }

@@ -4,6 +4,7 @@ import time { Date }
 import uuid
 import server/scenarios { TestClient }
 import ../share/measures { Carpet, KnotsPerRow, Rows, RowsAlreadyWoven, Width }
+import ./calendar { march }
 import ./estimates { Offer }
 import ./logbook { Logged }
 import ./looms { add_loom }
@@ -28,6 +29,8 @@ pub fn open_with_weavers() -> (Workshop, TestClient, TestClient) {
   (wes, yara) = (shop.weaver("wes", shop.walnut), shop.weaver("yara", shop.poplar))
   (shop, wes, yara)
 }
+
+pub fn april(day: Int) -> Date { march(31).plus_days(day) else panic("it's in the calendar") }
 
 pub fn carpet_of(width: Width, knots_per_row: KnotsPerRow, rows: Rows) -> Carpet {
   Carpet { width, knots_per_row, rows }

@@ -6,7 +6,7 @@ import server/scenarios { kill, start, wait }
 import ../share/measures { RowsAlreadyWoven }
 import ./calendar { march }
 import ./estimates { Estimate, Obstacle, estimate }
-import ./helpers { Workshop, carpet_of, logging, open_with_weavers, placing }
+import ./helpers { Workshop, april, carpet_of, logging, open_with_weavers, placing }
 import ./main { play }
 import ./orders { Canceling }
 import ./progress { Progress }
@@ -17,7 +17,6 @@ import ./order_book
 
 with scenarios
 
-fn april(day: Int) -> Date { march(31).plus_days(day) else panic("it's in the calendar") }
 fn may(day: Int) -> Date { april(30 + day) }
 
 // Each offer's loom, working days and date.

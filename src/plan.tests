@@ -1,0 +1,106 @@
+// A loom's "Nothing logged for…" count, as carpets leave its queue.
+import calls { Seen }
+import test_tabs { css }
+import server/scenarios { kill, start, wait }
+import ./calendar { march }
+import ./estimates { estimate }
+import ./helpers { Workshop, april, carpet_of, logging, open_with_weavers, placing }
+import ./main { play }
+import ./orders { Canceling }
+import ./board
+
+with scenarios
+
+fn of_rows(rows: Int) -> Carpet { carpet_of(100, 400, rows) }
+
+fn place_heriz(shop: Workshop, rows: Int) -> Int {
+  shop.desk.send(placing(shop.offer(shop.walnut, of_rows(rows)), "Heriz", april(30)))
+}
+
+fn cancel(shop: Workshop, number: Int) {
+  shop.desk.send(Server.orders.cancel(Seen.of(Canceling { number, rows_done: 0 })))
+}
+
+// Walnut's and then Poplar's, on the board.
+fn counts(shop: Workshop) -> List<Int> {
+  looms = shop.desk.send(Server.board.overview()).looms
+  looms.sorted_by(loom => -loom.width).map(loom => loom.days_unlogged)
+}
+
+// What New order shows for a carpet of 100 rows.
+fn offered(shop: Workshop) -> List<Text> {
+  tab = estimate(shop, "100", "400", "100")
+  facts = tab.texts(css(".offers :is(h3, .badge, .when small)"))
+  tab.close()
+  facts
+}
+
+test "a stopped loom keeps its warning when its front carpet is canceled, until it logs"
+    with test_tabs {
+  play(() => {
+    (shop, wes, _) = open_with_weavers()
+    heriz = place_heriz(shop, 200)
+    wait(24h * 16)
+    kilim = shop.place(shop.walnut, "Kilim", of_rows(20))
+    cancel(shop, heriz)
+    if each(false, true) {
+      kill()
+      start([])
+    }
+
+    tab = wes.open_tab("/")
+    expect tab.texts(css(".badge")) == ["Nothing logged for 11 working days"]
+    tab.close()
+    expect offered(shop) == [
+      "Poplar", "Soonest", "Ready Mon, Mar 29, 2027",
+      "Walnut", "Nothing logged for 11 working days", "Ready Thu, Mar 25, 2027",
+    ]
+
+    wait(24h)
+    expect counts(shop) == [12, 0]
+    wes.send(logging(kilim, march(18), 10))
+    expect counts(shop) == [0, 0]
+    expect offered(shop)[..3] == ["Walnut", "Soonest", "Ready Fri, Mar 26, 2027"]
+    wes.send(logging(kilim, march(18), 0, was: 10))
+    expect counts(shop) == [12, 0]
+  })
+}
+
+test "a moved carpet leaves the count behind, and a queue that empties starts afresh"
+    with test_tabs {
+  play(() => {
+    (shop, _, _) = open_with_weavers()
+    heriz = place_heriz(shop, 200)
+    wait(24h * 16)
+    kilim = shop.place(shop.walnut, "Kilim", of_rows(20))
+    on_poplar = Seen.of(shop.offer(shop.poplar, of_rows(200)).estimate)
+    shop.desk.send(Server.orders.move_to(heriz, on_poplar, shop.walnut))
+    expect counts(shop) == [11, 0]
+    expect offered(shop) == [
+      "Poplar", "Soonest", "Ready Tue, Apr 20, 2027",
+      "Walnut", "Nothing logged for 11 working days", "Ready Thu, Mar 25, 2027",
+    ]
+
+    cancel(shop, kilim)
+    shop.place(shop.walnut, "Gabbeh", of_rows(20))
+    expect counts(shop) == [0, 0]
+    expect offered(shop)[..3] == ["Walnut", "Soonest", "Ready Thu, Mar 25, 2027"]
+  })
+}
+
+test "the warning goes if a late log shows that the loom had nothing to weave" {
+  play(() => {
+    (shop, wes, _) = open_with_weavers()
+    heriz = place_heriz(shop, 20)
+    wait(24h * 16)
+    kilim = shop.place(shop.walnut, "Kilim", of_rows(20))
+    if each(false, true) {
+      shop.place(shop.walnut, "Gabbeh", of_rows(20))
+      cancel(shop, kilim)
+    }
+
+    expect counts(shop) == [11, 0]
+    wes.send(logging(heriz, march(5), 20))
+    expect counts(shop) == [0, 0]
+  })
+}

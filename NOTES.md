@@ -26,6 +26,8 @@ Carpets and queues:
 - A carpet that comes with rows already woven is only ever placed on a loom whose queue is empty.
 - Placing or moving an order is refused if that queue changed after the estimate was shown. Logging
   rows changes a queue.
+- Canceling or moving a carpet never changes "Nothing logged for…" on a loom that had a carpet
+  before and still has one.
 - A loom's dates go by its fixed pace if it has one, and only the desk or the owner can change that.
 - One filled-in form places at most one order, whichever looms it's tried on.
 - Placing or moving an order makes no other carpet finish later.
@@ -66,6 +68,9 @@ Estimates:
 - Of two looms that finish on the same day, the narrower comes first, to keep wide looms free.
 - An offer has the same warning as its loom has on the board: "No weaver", or else "Nothing logged
   for…", which counts the working days up to yesterday on which it had a carpet and logged nothing.
+- A carpet that's canceled or moved was on its loom until then, so the count goes on for those that
+  were behind it. It starts afresh once the queue has been empty, even if it's only a late line of
+  the log that shows that it was.
 - A loom is stopped if that count is over five, or if it has no weaver. For new orders and moves,
   stopped looms are listed after the others, and are never "Soonest". They keep their dates, and can
   still be chosen.

@@ -10,7 +10,12 @@ pub data Loom {
   takes_orders: Bool = true,
   carpets: List<Int> = [],  // in the order that they came, even if they're finished or canceled
   changes: Int = 0,
+  stays: List<Stay> = [],
 }
+
+// A carpet that was in a loom's queue until it was canceled or moved. `joined` and `left` are that
+// loom's `changes` at the time.
+pub data Stay { queued_on: Int, joined: Int, left: Int }
 
 // What the desk types. `woven` is the rows that the carpet comes with.
 pub data Shape { width: Int, knots_per_row: Int, rows: Int, woven: Int }
@@ -19,6 +24,7 @@ pub data Job {
   shape: Shape,
   loom: Int,
   queued_on: Int,
+  joined: Int,  // its loom's `changes` at the time
   promised: Int,
   first_promised: Int,
   has_begun: Bool = false,
@@ -251,11 +257,17 @@ pub fn Model.suggested_promise(self, quote: Quote) -> Int {
   @day_after(quote.loom, quote.weaving_days + spare) else quote.finish
 }
 
-// Counts back from yesterday, to the loom's last logged day or the day that its carpet came.
+// Counts back from yesterday, to the loom's last logged day or the day that its carpet came. If an
+// earlier one was still there then, and has been canceled or moved, it goes on to that one's day.
 pub fn Model.days_unlogged(self, loom: Int) -> Int {
-  front = @queue(loom).first() else return 0
+  front = @carpets[@queue(loom).first() else return 0]
+  var came_on = front.queued_on, joined = front.joined
+  for stay in @looms[loom].stays.sorted_by(it => -it.joined) {
+    if stay.joined < joined < stay.left { (came_on, joined) = (stay.queued_on, stay.joined) }
+  }
+
   var day = @today - 1, missed = 0
-  while day > @carpets[front].queued_on and @lines_of(loom).all(line => line.day < day) {
+  while day > came_on and @lines_of(loom).all(line => line.day < day) {
     if @weaves_on(loom, day) { missed += 1 }
     day -= 1
   }
@@ -312,6 +324,7 @@ pub fn Model.place(edit self, quote: Quote, promised: Int) -> List<Reason> {
     shape,
     loom,
     queued_on: @today,
+    joined: @looms[loom].changes,
     promised,
     first_promised: promised,
     has_begun: shape.woven > 0,
@@ -335,9 +348,16 @@ pub fn Model.move_to(edit self, carpet: Int, quote: Quote, checked_loom: Int?) -
   if checked_loom != job.loom { return [:unchecked] }
   @looms[job.loom].carpets.retain(other => other != carpet)
   @looms[quote.loom].carpets.push(carpet)
-  for loom in [job.loom, quote.loom] { @looms[loom].changes += 1 }
-  @carpets[carpet] = Job { ..job, loom: quote.loom, queued_on: @today }
+  @looms[quote.loom].changes += 1
+  @end_stay(job)
+  @carpets[carpet] = Job { ..job, loom: quote.loom, queued_on: @today, joined: @looms[quote.loom].changes }
   []
+}
+
+fn Model.end_stay(edit self, job: Job) {
+  edit loom = @looms[job.loom]
+  loom.changes += 1
+  loom.stays.push(Stay { queued_on: job.queued_on, joined: job.joined, left: loom.changes })
 }
 
 pub fn Model.promise(edit self, carpet: Int, promised: Int) -> List<Reason> {
@@ -351,7 +371,7 @@ pub fn Model.cancel(edit self, carpet: Int) -> List<Reason> {
   reasons = @against_changing(carpet)
   if not reasons.is_empty() { return reasons }
   @carpets[carpet].is_canceled = true
-  @looms[@carpets[carpet].loom].changes += 1
+  @end_stay(copy @carpets[carpet])
   []
 }
 

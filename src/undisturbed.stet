@@ -1,6 +1,7 @@
-// Proves what the workshop is for: placing or moving an order makes no other carpet later. Nothing
-// calls this code. Each function projects a loom's queue as the board does, runs the real mutation,
-// and projects that queue again. rules.stet shows that every saved State meets their `require`.
+// Proves what the workshop is for: placing or moving an order makes no other carpet later. Nor does
+// moving or canceling one hide that a loom has stopped. Nothing calls this code. Each function
+// projects a loom's queue as the board does, runs the real mutation, and projects that queue again.
+// rules.stet shows that every saved State meets their `require`.
 part undisturbed_lemmas
 
 import calls { Seen }
@@ -11,7 +12,7 @@ import ./forecast { Job, Workload }
 import ./latest_log
 import ./order { Order }
 import ./orders
-import ./orders { Commission }
+import ./orders { Canceling, Commission }
 import ./plan
 import ./plan { Plan, today_in }
 import ./progress
@@ -112,6 +113,11 @@ pub spec fn closes_up(before: [Progress], after: [Progress], number: Int) -> Boo
   }
 }
 
+// If the loom had a carpet and still has one, its "Nothing logged for…" is as it was.
+pub spec fn keeps_its_warning(was: Plan, now: Plan) -> Bool {
+  was.queue.is_empty() or now.queue.is_empty() or now.days_unlogged() == was.days_unlogged()
+}
+
 pub fn moving_disturbs_nothing(
   staff: Staff,
   edit db: State,
@@ -139,9 +145,28 @@ pub fn moving_disturbs_nothing(
   after = progress.of_queue(plan_after)
   if is_leaving {
     proof leaving(db_before, db, plan_before, plan_after, before, after, number)
-    return proof_only(closes_up(before, after, number))
+    return proof_only(closes_up(before, after, number) and keeps_its_warning(plan_before, plan_after))
   }
 
   proof joining(db_before, db, plan_before, plan_after, before, after, number, seen.value)
-  proof_only(keeps_each(before, after) and adds_only(before, after, loom_id, number, seen.value))
+  proof_only(keeps_each(before, after) and adds_only(before, after, loom_id, number, seen.value) and keeps_its_warning(plan_before, plan_after))
+}
+
+pub fn canceling_keeps_every_warning(
+  staff: Staff,
+  edit db: State,
+  now: Now,
+  zone: ServerZone,
+  seen: Seen<Canceling>,
+  loom_id: Text,
+) -> ProofOnly<Bool> fails nothing {
+  proved require db.has_places_in_order()
+  claim result
+
+  today = today_in(zone, now)
+  loom = db.looms.get(loom_id) else return proof_only(true)
+  plan_before = Plan(db, loom_id, loom, today)
+  orders.cancel(staff, edit db, seen) catch _ { return proof_only(true) }
+  plan_after = Plan(db, loom_id, loom, today)
+  proof_only(keeps_its_warning(plan_before, plan_after))
 }

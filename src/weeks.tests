@@ -59,6 +59,7 @@ table Step       | weight: Int {
   move_carpet    | 10
   promise        | 4
   cancel         | 2
+  give_up        | 2
   add_holiday    | 2
   remove_holiday | 1
   give_time_off  | 4
@@ -192,7 +193,8 @@ fn Season.take_step(edit self, step: Step) -> Bool {
     :place => return @place()
     :move_carpet => return @move_carpet()
     :promise => return @promise()
-    :cancel => return @cancel()
+    :cancel => return @cancel(@some_carpet() else return false)
+    :give_up => return @give_up()
     :add_holiday => @add_holiday()
     :remove_holiday => return @remove_holiday()
     :give_time_off => return @give_time_off()
@@ -242,6 +244,10 @@ fn Season.pass_days(edit self, days: Int) {
 fn Season.place(edit self) -> Bool {
   (quote, estimate) = @some_estimate(@some_shape()) else return false
   if @dice.below(3) == 0 { _ = @rebuild(quote.loom) }  // while the desk is typing
+  @take_up(quote, estimate)
+}
+
+fn Season.take_up(edit self, quote: Quote, estimate: Estimate) -> Bool {
   promised = @some_promise(quote.finish)
   call = Server.orders.place(
     new_form(),
@@ -281,8 +287,18 @@ fn Season.promise(edit self) -> Bool {
   @request(copy @desk, call, @model.promise(carpet, promised))
 }
 
-fn Season.cancel(edit self) -> Bool {
-  carpet = @some_carpet() else return false
+// A loom that has been logging nothing gets one more carpet, and one that it had is canceled.
+fn Season.give_up(edit self) -> Bool {
+  silent = [0, 1, 2].filter(loom => @model.days_unlogged(loom) > 0)
+  if silent.is_empty() { return false }
+  loom = @one_of(silent)
+  queue = @model.queue(loom)
+  offers = @compare_offers(Shape { ..@some_shape(), width: 100, woven: 0 })
+  (quote, estimate) = copy (offers.first_where(offer => offer.0.loom == loom) else return false)
+  @take_up(quote, estimate) and @cancel(@one_of([queue[0], @one_of(queue)]))
+}
+
+fn Season.cancel(edit self, carpet: Int) -> Bool {
   rows_done = @model.carpets[carpet].shape.rows - @model.rows_left(carpet)
   call = Server.orders.cancel(Seen.of(Canceling { number: number_of(carpet), rows_done }))
   @request(copy @desk, call, @model.cancel(carpet))

@@ -24,6 +24,10 @@ For leave, illness or repairs, add time off at the foot of the loom's screen, wh
 
 Enter the whole of an absence. A pause of over five working days isn't counted in the pace, so time off that leaves five or fewer of them makes the loom look slower.
 
+## When a loom has stopped
+
+The board and the offers say "Nothing logged for…", and after five working days the loom is offered last. Canceling or moving its carpets leaves that count as it is, so long as one is left. A queue that becomes empty starts afresh, so a stopped loom can then be "Soonest" again. If it won't be weaving, enter time off or close it to new orders.
+
 ## When a pace looks wrong
 
 A pace is measured from a loom's last ten logged days, and two things mislead it:
@@ -65,10 +69,11 @@ Open http://127.0.0.1:8081 and sign in with those, as the owner. Add looms under
 - The board gets every unfinished carpet, with its ready date, full size and progress. It's marked late just when it will miss its promise or is too far off to date.
 - The desk is offered just the looms that are open, wide enough and able to finish the rows that are left within 2,500 working days, each with its days and its date. For a part-woven carpet, it's just those of them whose queues are empty. A request for offers is refused just when the rows already woven leave none to weave. A move has the same offers, without the carpet's own loom.
 - Stopped looms are offered last. Each group is soonest first, with the narrower first in a tie.
-- A loom counts as stopped just when it has no weaver, or has logged nothing for over five working days since the carpet that's now at its front joined the queue. That's less than the rule in NOTES.md, since canceling or moving the front carpet can clear the count (REVIEWS.md).
+- A loom counts as stopped just when it has no weaver, or has logged nothing for over five working days since the carpet that's now at its front joined the queue, or since the day that this one took over from a carpet that was canceled or moved.
 
 **Of what the desk and the weavers do** (src/orders.stet, src/logbook.stet, src/looms.stet, src/time_off.stet and src/undisturbed.stet). These cover the actions that exist today, so a new one needs its own claims:
 - Placing an order changes no other carpet's date or promise, on any loom, and the order gets the date that was estimated. The same goes for moving one, except that the carpets behind it on its old loom may finish sooner.
+- Canceling or moving a carpet leaves "Nothing logged for…" as it was that day, on every loom that had a carpet and still has one.
 - An order is saved with the full size and the rows already woven that were estimated. Placing it adds nothing to the log, and changes no loom's pace.
 - One New order form places at most one order.
 - An order is accepted just when its form is unused, its estimate still stands, and the promise is from the estimated date to three years after. An estimate stands while its queue and its date are unchanged, and its loom is open and wide enough. A part-woven carpet's also needs that queue to be empty.
@@ -100,6 +105,7 @@ That only the desk sets someone else's name is checked on every write, and not p
 
 src/weeks.tests plays weeks of drawn orders, some of them part woven, and of moves, promises, cancellations, corrections, holidays, time off, rebuilt looms, fixed paces and crashes, against both the server and the plain model in src/model.tests. They have to accept the same requests and show the same queues, paces and dates. That's the main check on these:
 - A fair new line of the log, cancellation or changed promise is accepted, and so is a late carpet's move. So is time off with the right list, which is the one that the desk is shown.
+- How "Nothing logged for…" goes on after a carpet was canceled or moved, and that it starts afresh once a queue has been empty.
 - Which day "Off until" gives, the wait in an offer, and which spells are listed.
 - The dates and progress in the order book and on an order's screen, the suggested promise, the measured pace that's shown beside a fixed one, and the knots of the last seven days.
 

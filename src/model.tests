@@ -350,7 +350,13 @@ pub fn Model.move_to(edit self, carpet: Int, quote: Quote, checked_loom: Int?) -
   @looms[quote.loom].carpets.push(carpet)
   @looms[quote.loom].changes += 1
   @end_stay(job)
-  @carpets[carpet] = Job { ..job, loom: quote.loom, queued_on: @today, joined: @looms[quote.loom].changes }
+  @carpets[carpet] = Job {
+    ..job,
+    loom: quote.loom,
+    queued_on: @today,
+    joined: @looms[quote.loom].changes,
+  }
+
   []
 }
 

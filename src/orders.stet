@@ -300,6 +300,7 @@ export mutation move_to(
       .with_code(needs_loom_checked)
   }
 
+  db.hand_on_wait(order, today)
   place = db.next_place()
   db.orders.put(number, Order { ..order, loom_id, place, queued_on: today })
   db.date_estimates(order.loom_id)
@@ -309,7 +310,13 @@ export mutation move_to(
 // How much work the desk knew that canceling would waste.
 pub data Canceling { number: Int, rows_done: Int }
 
-export mutation cancel(staff: Staff, edit db: State, seen: Seen<Canceling>) {
+export mutation cancel(
+  staff: Staff,
+  edit db: State,
+  now: Now,
+  zone: ServerZone,
+  seen: Seen<Canceling>,
+) {
   // It cancels just the order that the desk saw, and only if that has got no further.
   claim if succeeds {
     (old db).orders.row(seen.value.number) is some(was)
@@ -325,6 +332,7 @@ export mutation cancel(staff: Staff, edit db: State, seen: Seen<Canceling>) {
     message: "Rows have just been logged on this carpet. Check how far it has got, and try again.",
   )
 
+  db.hand_on_wait(order, today_in(zone, now))
   db.orders.put(number, Order { ..order, is_canceled: true })
   db.date_estimates(order.loom_id)
 }

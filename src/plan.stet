@@ -17,6 +17,7 @@ pub type Plan {
   pub readonly loom_id: Text,
   pub readonly loom: Loom,
   pub readonly queue: List<(Int, Order)>,  // with their numbers, in the order of the jobs
+  pub readonly waiting_since: Date?,       // the front carpet's, and none if the queue is empty
   pub readonly workload: Workload,
   pub readonly log: List<WovenDay>,  // the days that the pace is measured from, oldest first
   pub readonly measured: Measured?,
@@ -35,6 +36,7 @@ pub spec fn Plan.is_of(self, db: State, loom_id: Str, today: Date) -> Bool {
     and db.has_calendar(@workshop)
     and @calendar == Calendar { ..@workshop, time_off: db.spells_of(loom_id).values() }
     and db.has_queue(loom_id, @queue)
+    and @waiting_since == @queue.first().map(front => db.waiting_since(front.1))
     and latest_log.is_log_of(db, loom_id, @log)
     and @has_its_workload()
 }
@@ -81,7 +83,19 @@ pub fn Plan.new(db: State, loom_id: Str, loom: Loom, today: Date) -> Plan {
     has_today: own_days.is_working(today) and log.all(woven => woven.day != today),
   }
 
-  Plan { loom_id, loom, queue, workload, log, measured, workshop, calendar: own_days, today }
+  waiting_since = queue.first().map(front => db.waiting_since(front.1))
+  Plan {
+    loom_id,
+    loom,
+    queue,
+    waiting_since,
+    workload,
+    log,
+    measured,
+    workshop,
+    calendar: own_days,
+    today,
+  }
 }
 
 fn job_for(order: Order, today: Date) -> Job {
@@ -143,13 +157,13 @@ pub spec fn Plan.days_for(self, carpet: Carpet, rows_came_with: Int) -> Int {
 // The working days, up to yesterday, for which the loom has had a carpet and logged nothing.
 pub fn Plan.days_unlogged(self) -> Int {
   // The offers' claims and their code both call this, so only this claim would notice a mistake.
-  claim if @queue.is_empty() { result == 0 }
-  claim if @queue.first() is some((_, first)) {
-    last_news = max(epoch_day(first.queued_on), epoch_day(@log.last()?.day else first.queued_on))
+  claim if @waiting_since is some(began) {
+    last_news = max(epoch_day(began), epoch_day(@log.last()?.day else began))
     result == @calendar.count_working(last_news + 1, epoch_day(@today))
+  } else {
+    result == 0
   }
 
-  (_, front) = @queue.first() else return 0
-  since = max(front.queued_on, @log.last()?.day else front.queued_on)
-  @calendar.days_between(since, @today)
+  began = @waiting_since else return 0
+  @calendar.days_between(max(began, @log.last()?.day else began), @today)
 }

@@ -104,3 +104,63 @@ test "the warning goes if a late log shows that the loom had nothing to weave" {
     expect counts(shop) == [0, 0]
   })
 }
+
+test "the count lasts while the queue does, whichever carpets leave and in whatever order" {
+  play(() => {
+    (shop, _, _) = open_with_weavers()
+    for _ in 0..4 {
+      shop.place(shop.walnut, "Mat", of_rows(5))
+      wait(24h * 4)
+    }
+
+    for number in each([101, 102, 103], [103, 102, 101], [102, 104, 101], [101, 103, 102]) {
+      cancel(shop, number)
+      expect counts(shop) == [11, 0]
+    }
+  })
+}
+
+test "a late log leaves counted the days on which a canceled carpet was still waiting" {
+  play(() => {
+    (shop, wes, _) = open_with_weavers()
+    heriz = place_heriz(shop, 20)
+    kilim = shop.place(shop.walnut, "Kilim", of_rows(20))
+    wait(24h * 16)
+    shop.place(shop.walnut, "Gabbeh", of_rows(20))
+    is_logged_first = each(false, true)
+    if not is_logged_first { cancel(shop, kilim) }
+    wes.send(logging(heriz, march(5), 20))
+    if is_logged_first { cancel(shop, kilim) }
+
+    // Those are March 8 to 12, 15 and 16.
+    expect counts(shop) == [7, 0]
+  })
+}
+
+test "a carpet doesn't bring its old loom's count to another" {
+  play(() => {
+    (shop, _, _) = open_with_weavers()
+    heriz = place_heriz(shop, 200)
+    wait(24h * 16)
+    kilim = shop.place(shop.walnut, "Kilim", of_rows(20))
+    cancel(shop, heriz)
+    on_poplar = Seen.of(shop.offer(shop.poplar, of_rows(20)).estimate)
+    shop.desk.send(Server.orders.move_to(kilim, on_poplar, shop.walnut))
+    expect counts(shop) == [0, 0]
+  })
+}
+
+test "a carpet that a wrong clock dated after today holds off no warning once it has gone" {
+  play(() => {
+    (shop, _, _) = open_with_weavers()
+    wait(24h)
+    heriz = place_heriz(shop, 200)
+    start(["TZ=HST10"])
+    shop.place(shop.walnut, "Kilim", of_rows(20))
+    cancel(shop, heriz)
+
+    // That was on March 1, and now it's March 3.
+    wait(48h)
+    expect counts(shop) == [1, 0]
+  })
+}

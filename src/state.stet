@@ -68,6 +68,10 @@ pub type State {
   // The last place that was given out, in any queue.
   pub last_place: Int = 0,
 
+  // The day that a carpet has taken over from one ahead that was canceled or moved, as when its
+  // loom's wait began. It's by place, so a carpet doesn't bring it along to another loom.
+  pub waits: store.Table<Int, Date> = store.Table(),
+
   // By loom id. It goes up whenever that loom's queue changes, which dates an estimate.
   pub revisions: store.Table<Text, Int> = store.Table(),
 
@@ -125,6 +129,23 @@ pub fn State.queue(self, loom_id: Str) -> List<(Int, Order)> {
 
   open_orders = @orders.all_with_key(it => it.queue, loom_id).to_list()
   open_orders.sorted_by(((number, order)) => (order.place, number))
+}
+
+// Since when the loom has had this carpet, or earlier ones that left its queue unfinished.
+pub fn State.waiting_since(self, order: Order) -> Date {
+  // The claims and the code both call this, so only this claim would notice a mistake in it.
+  claim result == (@waits.row(order.place) else order.queued_on)
+
+  @waits.get(order.place) else order.queued_on
+}
+
+// Call this when a carpet leaves its queue unfinished, so that "Nothing logged for…" goes on.
+pub fn State.hand_on_wait(edit self, leaving: Order, today: Date) {
+  // A wrong clock may have dated it after today, which would hold off the warning until then.
+  since = min(@waiting_since(leaving), today)
+  for (_, order) in @queue(leaving.loom_id) {
+    if order.place > leaving.place { @waits.put(order.place, since) }
+  }
 }
 
 // Every order that's on a loom, or was when it was finished or canceled.

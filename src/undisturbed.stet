@@ -145,11 +145,17 @@ pub fn moving_disturbs_nothing(
   after = progress.of_queue(plan_after)
   if is_leaving {
     proof leaving(db_before, db, plan_before, plan_after, before, after, number)
-    return proof_only(closes_up(before, after, number) and keeps_its_warning(plan_before, plan_after))
+    return proof_only(
+      closes_up(before, after, number) and keeps_its_warning(plan_before, plan_after)
+    )
   }
 
   proof joining(db_before, db, plan_before, plan_after, before, after, number, seen.value)
-  proof_only(keeps_each(before, after) and adds_only(before, after, loom_id, number, seen.value) and keeps_its_warning(plan_before, plan_after))
+  proof_only(
+    keeps_each(before, after)
+      and adds_only(before, after, loom_id, number, seen.value)
+      and keeps_its_warning(plan_before, plan_after)
+  )
 }
 
 pub fn canceling_keeps_every_warning(
@@ -166,7 +172,7 @@ pub fn canceling_keeps_every_warning(
   today = today_in(zone, now)
   loom = db.looms.get(loom_id) else return proof_only(true)
   plan_before = Plan(db, loom_id, loom, today)
-  orders.cancel(staff, edit db, seen) catch _ { return proof_only(true) }
+  orders.cancel(staff, edit db, now, zone, seen) catch _ { return proof_only(true) }
   plan_after = Plan(db, loom_id, loom, today)
   proof_only(keeps_its_warning(plan_before, plan_after))
 }

@@ -55,7 +55,7 @@ table Step       | weight: Int {
   correct        | 14
   take_back      | 4
   look           | 4
-  place          | 12
+  place          | 20
   move_carpet    | 10
   promise        | 4
   cancel         | 2
@@ -132,11 +132,11 @@ fn Season.one_of<T: Copy + Owned>(edit self, choices: [T]) -> T {
   choices[@dice.below(choices.size)]
 }
 
-// A few are so large that a loom takes years over them. Half may be part woven while there's an
-// empty queue for them, and one in eight otherwise.
+// A few are so large that a loom takes years over them. One in three may be part woven while
+// there's an empty queue for them, and one in eight otherwise.
 fn Season.some_shape(edit self) -> Shape {
   rows = if @dice.below(40) == 0 { 9_000 } else { 1 + @dice.below(35) }
-  odds = if [0, 1, 2].any(loom => @model.queue(loom).is_empty()) { 2 } else { 8 }
+  odds = if [0, 1, 2].any(loom => @model.queue(loom).is_empty()) { 3 } else { 8 }
   Shape {
     width: @one_of([100, 149, 150, 151, 200, 300]),
     knots_per_row: @one_of([10, 50, 100, 125]),
@@ -170,10 +170,10 @@ fn Season.some_estimate(edit self, shape: Shape) -> (Quote, Estimate)? {
   if @dice.below(12) == 0 {
     offer.0.shape.width = @model.looms[offer.0.loom].width + 1
     offer.1.carpet = carpet_for(offer.0.shape)
-  } else if @dice.below(12) == 0 {
-    longer = Shape { ..shape, rows: shape.rows + 1, woven: shape.woven + 1 }
+  } else if shape.woven == 0 and @dice.below(6) == 0 {
+    longer = Shape { ..shape, rows: shape.rows + 1, woven: 1 }
     offer.0.shape = longer
-    offer.1 = Estimate { ..offer.1, carpet: carpet_for(longer), rows_came_with: longer.woven }
+    offer.1 = Estimate { ..offer.1, carpet: carpet_for(longer), rows_came_with: 1 }
   }
 
   offer
@@ -273,7 +273,7 @@ fn Season.move_carpet(edit self) -> Bool {
   soonest = @compare_offers(shape).first_where(offer => offer.0.loom != own_loom)
   (quote, estimate) =
     (if @dice.below(2) == 0 { soonest } else { @some_estimate(shape) }) else return false
-  checked = @one_of([some(own_loom), own_loom, none, (own_loom + 1) % 3])
+  checked = @one_of([some(own_loom), own_loom, own_loom, own_loom, none, (own_loom + 1) % 3])
   checked_id = checked.map(it => copy @loom_ids[it])
   call = Server.orders.move_to(number_of(carpet), Seen.of(estimate), checked_id)
   @request(copy @desk, call, @model.move_to(carpet, quote, checked))

@@ -1,9 +1,11 @@
-import test_tabs { css }
+import calls { Seen }
+import test_tabs { BrowserTab, css }
 import server/scenarios { wait }
 import ./calendar { march }
-import ./helpers { carpet_of, logging, open_workshop }
+import ./helpers { carpet_of, logging, new_form, open_workshop }
 import ./logbook { weaving }
 import ./main { play }
+import ./order { Contact, CustomerName }
 
 with scenarios, test_tabs
 
@@ -68,5 +70,47 @@ test "the order book lists the newest first, and finds a carpet by its name or i
 test "an empty order book says so" {
   play(() => {
     expect open_workshop().desk.open_tab("/orders").is_visible("No orders have been placed yet.")
+  })
+}
+
+// Places an order for this customer, and opens its screen.
+fn customer_screen(customer: CustomerName, contact: Contact) -> BrowserTab {
+  shop = open_workshop()
+  offer = shop.offer(shop.walnut, carpet_of(100, 400, 100))
+  commission = Commission { name: "Heriz", notes: "", customer, contact }
+  _ = shop.desk.send(
+    Server.orders.place(new_form(), Seen.of(offer.estimate), commission, march(31))
+  )
+  shop.desk.open_tab("/orders/101")
+}
+
+// The number's groups of digits, and its plus, as they're drawn: line by line, from left to right.
+fn groups_drawn(tab: BrowserTab) -> List<Text> {
+  (groups, boxes) = (tab.texts(css(".digits")), tab.bounding_boxes(css(".digits")))
+  List
+    .filled_by(groups.size, i => i)
+    .sorted_by(i => (boxes[i].y.round(), boxes[i].x))
+    .map(i => copy groups[i])
+}
+
+test "a phone number is drawn from left to right beside a Persian name, and is kept as it was typed" {
+  set_time_limit(2m)
+  play(() => {
+    (contact, groups) = each(
+      (Contact("0912 345 6789"), "0912|345|6789"),
+      ("+98 912-345-6789", "+|98|912|345|6789"),
+      ("۰۹۱۲ ۳۴۵ ۶۷۸۹", "۰۹۱۲|۳۴۵|۶۷۸۹"),
+    )
+
+    tab = customer_screen("علی رضایی", contact)
+    for width in [1_200, 360] {
+      tab.resize(width, 900)
+      expect groups_drawn(tab).join("|") == groups
+    }
+
+    expect tab.texts(css(".facts dd"))[0] == "علی رضایی · {contact}"
+    tab.click("More")
+    tab.click("Edit the details")
+    expect tab.value("Customer") == "علی رضایی" and tab.value("Phone or email") == contact
   })
 }

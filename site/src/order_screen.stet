@@ -1,4 +1,5 @@
 // One order: how far it has got, when it will be ready, and each day's rows.
+import browser { RegExp }
 import locale
 import extra/data_table
 import ../../src/order_book { OrderPage, WovenRows }
@@ -69,7 +70,8 @@ view Facts(page: OrderPage) {
     if page.commission is some(commission) {
       <dt>"Customer"</dt>
       <dd>
-        {commission.customer} if not commission.contact.is_blank() { " · {commission.contact}" }
+        {commission.customer}
+        if not commission.contact.is_blank() { " · " <ContactLine contact={commission.contact}/> }
       </dd>
     }
     <dt>"Promised for"</dt>
@@ -99,6 +101,15 @@ view Facts(page: OrderPage) {
       <dd class="notes">{page.notes}</dd>
     }
   </dl>
+}
+
+view ContactLine(contact: Str) {
+  // What the pattern matches is at the odd positions.
+  live pieces = RegExp(`(\+|\p{Nd}+)`, "u").split(contact)
+
+  for i, piece in @pieces key i {
+    if i % 2 == 1 { <span class="digits">{piece}</span> } else { {piece} }
+  }
 }
 
 view LogTable(log: List<WovenRows>) {

@@ -126,6 +126,8 @@ Part-woven carpets:
 Orders and looms:
 - A new order's name, customer, contact and notes are kept until it's placed or the desk leaves New
   order, whichever loom or size is chosen. The promise starts again from that loom's suggestion.
+- An order's screen draws a phone number from left to right as it was typed, whatever the script of
+  its digits, of any words around it, or of the customer's name. The name keeps its own direction.
 - Once the page knows that its form has placed an order, it shows that order, even if the reply was
   lost.
 - The desk confirms each move afresh, and only for the loom that it was asked about. It isn't asked

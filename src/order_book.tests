@@ -1,8 +1,9 @@
 import calls { Seen }
 import test_tabs { BrowserTab, css }
+import unicode
 import server/scenarios { wait }
 import ./calendar { march }
-import ./helpers { carpet_of, logging, new_form, open_workshop }
+import ./helpers { Workshop, carpet_of, logging, new_form, open_workshop }
 import ./logbook { weaving }
 import ./main { play }
 import ./order { Contact, CustomerName }
@@ -73,15 +74,10 @@ test "an empty order book says so" {
   })
 }
 
-// Places an order for this customer, and opens its screen.
-fn customer_screen(customer: CustomerName, contact: Contact) -> BrowserTab {
-  shop = open_workshop()
-  offer = shop.offer(shop.walnut, carpet_of(100, 400, 100))
+fn place_for(shop: Workshop, customer: CustomerName, contact: Contact) -> Int {
+  seen = Seen.of(shop.offer(shop.walnut, carpet_of(100, 400, 1)).estimate)
   commission = Commission { name: "Heriz", notes: "", customer, contact }
-  _ = shop.desk.send(
-    Server.orders.place(new_form(), Seen.of(offer.estimate), commission, march(31))
-  )
-  shop.desk.open_tab("/orders/101")
+  shop.desk.send(Server.orders.place(new_form(), seen, commission, march(31)))
 }
 
 // The number's groups of digits, and its plus, as they're drawn: line by line, from left to right.
@@ -102,7 +98,8 @@ test "a phone number is drawn from left to right beside a Persian name, and is k
       ("۰۹۱۲ ۳۴۵ ۶۷۸۹", "۰۹۱۲|۳۴۵|۶۷۸۹"),
     )
 
-    tab = customer_screen("علی رضایی", contact)
+    shop = open_workshop()
+    tab = shop.desk.open_tab("/orders/{place_for(shop, "علی رضایی", contact)}")
     for width in [1_200, 360] {
       tab.resize(width, 900)
       expect groups_drawn(tab).join("|") == groups
@@ -112,5 +109,38 @@ test "a phone number is drawn from left to right beside a Persian name, and is k
     tab.click("More")
     tab.click("Edit the details")
     expect tab.value("Customer") == "علی رضایی" and tab.value("Phone or email") == contact
+  })
+}
+
+// Pasted text may bring a mark that sets its direction, and never ends it.
+const customers: List<CustomerName> = [
+  "Mrs Okafor",
+  "علی رضایی",
+  "דוד לוי",
+  "فرش ۱۲",
+  "\u{202b}Ali",
+]
+
+// Arabic's own digits are drawn backward even among Latin letters, unlike Persian's.
+const contacts: List<Contact> = [
+  "+98 (21) 555-0142",
+  "٠٩١٢ ٣٤٥ ٦٧٨٩",
+  "تلفن همراه:0912 345 6789",
+  "\u{202b}+۹۸ ۹۱۲ ۳۴۵",
+  "12.ali@163.com",
+]
+
+test "whatever the scripts of a name and a contact, its digits are drawn in the order they were typed" {
+  set_time_limit(2m)
+  play(() => {
+    shop = open_workshop()
+    tab = shop.desk.open_tab("/")
+    for customer in customers {
+      for contact in contacts {
+        tab.visit("/orders/{place_for(shop, customer, contact)}")
+        typed = contact.chars.filter(c => c == '+' or unicode.is_digit(c)).map(c => "{c}").join("")
+        expect groups_drawn(tab).join("") == typed
+      }
+    }
   })
 }

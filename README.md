@@ -109,7 +109,7 @@ src/weeks.tests plays weeks of drawn orders, some of them part woven, and of mov
 - Which day "Off until" gives, the wait in an offer, and which spells are listed.
 - The dates and progress in the order book and on an order's screen, the suggested promise, the measured pace that's shown beside a fixed one, and the knots of the last seven days.
 
-Tests alone also cover everything on the page (the "Soonest" badge and the typing that's kept included), a loom's own screen, the reason that's given for ruling a loom out, the workshop's time zone, the checks on looms' names, holidays and the dates of time off, the refusal of a negative or fractional number of rows already woven, signing in, invitations and roles, and that a weaver can't call the desk's exports or learn an email address. They include races, lost replies, crashes and screens that are out of date.
+Tests alone also cover everything on the page (the "Soonest" badge, the direction of a phone number and the typing that's kept included), a loom's own screen, the reason that's given for ruling a loom out, the workshop's time zone, the checks on looms' names, holidays and the dates of time off, the refusal of a negative or fractional number of rows already woven, signing in, invitations and roles, and that a weaver can't call the desk's exports or learn an email address. They include races, lost replies, crashes and screens that are out of date.
 
 ## Ready-made parts
 

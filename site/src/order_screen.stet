@@ -70,7 +70,7 @@ view Facts(page: OrderPage) {
     if page.commission is some(commission) {
       <dt>"Customer"</dt>
       <dd>
-        {commission.customer}
+        <bdi>{commission.customer}</bdi>
         if not commission.contact.is_blank() { " · " <ContactLine contact={commission.contact}/> }
       </dd>
     }
@@ -103,13 +103,17 @@ view Facts(page: OrderPage) {
   </dl>
 }
 
+// A browser would put a number's groups in reverse if they follow right-to-left words, or are in
+// Arabic digits. So the line is set apart, and its digits are made to count as left-to-right.
 view ContactLine(contact: Str) {
   // What the pattern matches is at the odd positions.
   live pieces = RegExp(`(\+|\p{Nd}+)`, "u").split(contact)
 
-  for i, piece in @pieces key i {
-    if i % 2 == 1 { <span class="digits">{piece}</span> } else { {piece} }
-  }
+  <bdi dir="ltr">
+    for i, piece in @pieces key i {
+      if i % 2 == 1 { <span class="digits">{piece}</span> } else { {piece} }
+    }
+  </bdi>
 }
 
 view LogTable(log: List<WovenRows>) {

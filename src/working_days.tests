@@ -1,5 +1,5 @@
 import test_tabs { BrowserTab, css }
-import server/scenarios { wait }
+import server/scenarios { start, wait }
 import ./account { signed_in }
 import ./calendar { march, usual_week }
 import ./helpers { carpet_of, logging, open_workshop, placing }
@@ -79,6 +79,41 @@ test "a holiday whose dates can't be right is refused" {
     expect tab.is_visible("That's over a year. Check the dates.")
     add_by_form(tab, "Nowruz", "2026-03-21", "")
     expect tab.is_visible("That was over a month ago. Check the year.")
+    expect tab.count(css(".holidays li")) == 0
+  })
+}
+
+test "a holiday begins within three years, or is refused at its first day" {
+  play(() => {
+    tab = signed_in("admin").open_tab("/workshop")
+    (first, last) = each(
+      ("2072-03-02", "2072-03-05"),
+      ("2072-03-02", "2027-03-05"),
+      ("9999-03-02", ""),
+      ("2030-03-02", ""),
+    )
+
+    add_by_form(tab, "Nowruz", first, last)
+    expect tab.count(css(".holidays li")) == 0
+    expect tab.texts(css(".field-error")) == ["That's over three years ahead. Check the year."]
+    expect tab.attribute("First day", "aria-invalid") == "true"
+    add_by_form(tab, "Nowruz", "2030-03-01", "2030-03-05")
+    expect tab.texts(css(".holidays small")) == ["Fri, Mar 1, 2030 to Tue, Mar 5, 2030"]
+  })
+}
+
+test "a saved holiday that's over three years ahead stays listed, and can be removed" {
+  play(() => {
+    admin = signed_in("admin")
+    admin.send(
+      Server.working_days.add_holiday("Nowruz", Date { year: 2030, month: 3, day: 1 }, none)
+    )
+
+    // It's still February 28 there.
+    start(["TZ=HST10"])
+    tab = admin.open_tab("/workshop")
+    expect tab.texts(css(".holidays small")) == ["Fri, Mar 1, 2030"]
+    tab.click("Remove Nowruz")
     expect tab.count(css(".holidays li")) == 0
   })
 }

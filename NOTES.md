@@ -84,7 +84,7 @@ Time off:
 - Time off can slow a pace, just as a holiday can. A pause of seven working days is a break, but
   with two of them entered as time off, the other five are counted.
 - A spell has a reason, and includes its first and last days. It has a holiday's limits, when it's
-  added or changed, and begins no later than today's date three years on.
+  added or changed.
 - Spells may overlap each other or a holiday, and a day counts once.
 - A spell that ended over 30 days ago leaves the lists, but still counts.
 - Adding, changing or removing a spell asks nothing unless it would make a carpet late that isn't
@@ -138,7 +138,8 @@ Orders and looms:
   count toward the pace.
 - A loom is never deleted, but it can be closed to new orders.
 - A closed loom leaves the board once its queue is empty. No two looms share a name.
-- A holiday lasts up to a year, and can be added until 30 days after it ends.
+- A holiday lasts up to a year, and can be added until 30 days after it ends. One that begins after
+  today's date three years on is refused at its first day, as a mistyped year.
 - Someone who is disabled gives up their loom.
 - Two people may share a name.
 - A sign-in ends after 30 days, however much it's used, and on a wall board too.

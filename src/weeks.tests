@@ -60,7 +60,7 @@ table Step       | weight: Int {
   promise        | 4
   cancel         | 2
   give_up        | 2
-  add_holiday    | 2
+  add_holiday    | 3
   remove_holiday | 1
   give_time_off  | 4
   move_time_off  | 2
@@ -195,7 +195,7 @@ fn Season.take_step(edit self, step: Step) -> Bool {
     :promise => return @promise()
     :cancel => return @cancel(@some_carpet() else return false)
     :give_up => return @give_up()
-    :add_holiday => @add_holiday()
+    :add_holiday => return @add_holiday()
     :remove_holiday => return @remove_holiday()
     :give_time_off => return @give_time_off()
     :move_time_off => return @change_time_off(true)
@@ -349,11 +349,15 @@ fn Season.log(edit self, line: Line) -> Bool {
   is_accepted
 }
 
-fn Season.add_holiday(edit self) {
+// A holiday has the same limits as time off.
+fn Season.add_holiday(edit self) -> Bool {
   first = @model.today - 5 + @dice.below(20)
-  last = first + @one_of([0, 0, 1, 8])
-  @desk.send(Server.working_days.add_holiday("A holiday", date_of(first), date_of(last)))
-  @model.holidays.push((first, last))
+  usual = Leave { loom: 0, first, last: first + @one_of([0, 0, 1, 8]) }
+  days = if @dice.below(3) > 0 { usual } else { @leave_at_a_limit(0) }
+  reasons = @model.against_leave(days)
+  if reasons.is_empty() { @model.holidays.push((days.first, days.last)) }
+  call = Server.working_days.add_holiday("A holiday", date_of(days.first), date_of(days.last))
+  @request(copy @desk, call, reasons)
 }
 
 fn Season.remove_holiday(edit self) -> Bool {
@@ -367,14 +371,15 @@ fn Season.remove_holiday(edit self) -> Bool {
   true
 }
 
-// One in three is at a limit, or just past it.
 fn Season.some_leave(edit self, loom: Int) -> Leave {
-  (ahead, length) = if @dice.below(3) > 0 {
-    (@dice.below(20) - 9, @one_of([0, 0, 1, 2, 6]))
-  } else {
-    @one_of([(-31, 0), (-31, 1), (3, -1), (3, 366), (1_095, 365), (1_097, 0)])
-  }
+  if @dice.below(3) == 0 { return @leave_at_a_limit(loom) }
+  first = @model.today + @dice.below(20) - 9
+  Leave { loom, first, last: first + @one_of([0, 0, 1, 2, 6]) }
+}
 
+// It's at a limit, or just past it.
+fn Season.leave_at_a_limit(edit self, loom: Int) -> Leave {
+  (ahead, length) = @one_of([(-31, 0), (-31, 1), (3, -1), (3, 366), (1_095, 365), (1_097, 0)])
   Leave { loom, first: @model.today + ahead, last: @model.today + ahead + length }
 }
 

@@ -86,6 +86,14 @@ export mutation add_holiday(
   first: Date,
   last: Date?,
 ) {
+  // It's accepted just when it begins within three years, lasts up to one, and isn't long past.
+  spec today = today_in(zone, now)
+  spec until = last else first
+  claim succeeds
+    == ((first.year, first.month, first.day) <= (today.year + 3, today.month, today.day)
+      and 0 <= time.days_between(first, until) < 366
+      and time.days_between(until, today) <= 30)
+
   end = last else first
   check_holiday(first, end, today_in(zone, now))
   db.closures.insert(tx.new_id(), Closure { reason, first, last: end })

@@ -81,6 +81,7 @@ Open http://127.0.0.1:8081 and sign in with those, as the owner. Add looms under
 - A move needs an estimate that still stands, and never makes a carpet both late and later than it was. It also needs the desk's confirmation for the loom that the carpet is on, wherever it is in the queue. With those, a move that keeps a waiting carpet's promise is always accepted.
 - Time off is added, changed or removed only if the desk has confirmed every on-time carpet that this makes late, with its promise and its new date, and no other carpet.
 - A change to time off leaves every order as it was, and every other loom's dates.
+- A holiday is accepted just when it begins no later than today's date three years on, lasts from a day to a year, and ended no more than 30 days ago.
 - Editing a loom saves the fixed pace that was typed, or none, and changes no other loom.
 - Logging is for one of the last 14 days, and replaces just the figure that the weaver saw. A new line is never for a day before the loom's last line on another carpet, unless a wrong clock dated that one after today.
 - A loom's weaver can correct any line of the last 14 days to a figure that fits its carpet, unless that carpet was canceled, is too wide for the loom by now, or has an unfinished one ahead or one with logged rows behind.
@@ -109,7 +110,7 @@ src/weeks.tests plays weeks of drawn orders, some of them part woven, and of mov
 - Which day "Off until" gives, the wait in an offer, and which spells are listed.
 - The dates and progress in the order book and on an order's screen, the suggested promise, the measured pace that's shown beside a fixed one, and the knots of the last seven days.
 
-Tests alone also cover everything on the page (the "Soonest" badge, the direction of a phone number and the typing that's kept included), a loom's own screen, the reason that's given for ruling a loom out, the workshop's time zone, the checks on looms' names, holidays and the dates of time off, the refusal of a negative or fractional number of rows already woven, signing in, invitations and roles, and that a weaver can't call the desk's exports or learn an email address. They include races, lost replies, crashes and screens that are out of date.
+Tests alone also cover everything on the page (the "Soonest" badge, the direction of a phone number and the typing that's kept included), a loom's own screen, the reason that's given for ruling a loom out, the workshop's time zone, the checks on looms' names and the dates of time off, the refusal of a negative or fractional number of rows already woven, signing in, invitations and roles, and that a weaver can't call the desk's exports or learn an email address. They include races, lost replies, crashes and screens that are out of date.
 
 ## Ready-made parts
 

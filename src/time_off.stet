@@ -240,13 +240,7 @@ fn saved_details(db: State, staff: Staff, loom_id: Str, id: Str) -> SpellDetails
   listed(db, User.of_staff(staff), id, days).details else panic("every spell has a reason")
 }
 
-const most_months_ahead = 3 * 12
-
 fn checked_days(first: Date, last: Date?, today: Date) -> Spell {
-  if today.plus_months(most_months_ahead) is some(limit) and first > limit {
-    fail calls.invalid("That's over three years ahead. Check the year.", field: "first")
-  }
-
   days = Spell { first, last: last else first }
   check_holiday(days.first, days.last, today)
   days

@@ -14,6 +14,7 @@ pub data WorkingDays { week: Week, holidays: List<Holiday> }
 // A recent holiday is still listed, and can still be added, since it explains a gap in the log.
 const days_remembered = 30
 const longest_holiday = 366
+const most_months_ahead = 3 * 12
 
 pub fn is_long_past(last: Date, today: Date) -> Bool {
   time.days_between(last, today) > days_remembered
@@ -21,6 +22,10 @@ pub fn is_long_past(last: Date, today: Date) -> Bool {
 
 // A loom's time off has these limits too.
 pub fn check_holiday(first: Date, last: Date, today: Date) {
+  if today.plus_months(most_months_ahead) is some(limit) and first > limit {
+    fail calls.invalid("That's over three years ahead. Check the year.", field: "first")
+  }
+
   if last < first {
     fail calls.invalid("That's before the first day.", field: "last")
   }

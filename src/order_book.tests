@@ -80,7 +80,7 @@ fn place_for(shop: Workshop, customer: CustomerName, contact: Contact) -> Int {
   shop.desk.send(Server.orders.place(new_form(), seen, commission, march(31)))
 }
 
-// The number's groups of digits, and its plus, as they're drawn: line by line, from left to right.
+// The number's groups of digits as they're drawn: line by line, from left to right.
 fn groups_drawn(tab: BrowserTab) -> List<Text> {
   (groups, boxes) = (tab.texts(css(".digits")), tab.bounding_boxes(css(".digits")))
   List
@@ -94,7 +94,7 @@ test "a phone number is drawn from left to right beside a Persian name, and is k
   play(() => {
     (contact, groups) = each(
       (Contact("0912 345 6789"), "0912|345|6789"),
-      ("+98 912-345-6789", "+|98|912|345|6789"),
+      ("+98 912-345-6789", "+98|912|345|6789"),
       ("۰۹۱۲ ۳۴۵ ۶۷۸۹", "۰۹۱۲|۳۴۵|۶۷۸۹"),
     )
 

@@ -1,6 +1,6 @@
 // One order: how far it has got, when it will be ready, and each day's rows.
-import browser { RegExp }
 import locale
+import unicode
 import extra/data_table
 import ../../src/order_book { OrderPage, WovenRows }
 import ../../src/progress { Progress }
@@ -106,15 +106,28 @@ view Facts(page: OrderPage) {
 // A browser would put a number's groups in reverse if they follow right-to-left words, or are in
 // Arabic digits. So the line is set apart, and its digits are made to count as left-to-right.
 view ContactLine(contact: Str) {
-  // What the pattern matches is at the odd positions.
-  live pieces = RegExp(`(\+|\p{Nd}+)`, "u").split(contact)
-
   <bdi dir="ltr">
-    for i, piece in @pieces key i {
-      if i % 2 == 1 { <span class="digits">{piece}</span> } else { {piece} }
+    for i, (before, digits) in digit_groups(contact) key i {
+      {before}
+      if not digits.is_empty() { <span class="digits">{digits}</span> }
     }
   </bdi>
 }
+
+// Each group of digits, along with any plus that it has, and the text that comes before it.
+fn digit_groups(contact: Str) -> List<(Text, Text)> {
+  var groups = List<(Text, Text)>(), rest = contact
+  while not rest.is_empty() {
+    (before, from_digits) = unicode.split_prefix_where(rest, c => not is_dialed(c))
+    (digits, after) = unicode.split_prefix_where(from_digits, is_dialed)
+    groups.push((before, digits))
+    rest = after
+  }
+
+  groups
+}
+
+fn is_dialed(c: Char) -> Bool { c == '+' or unicode.is_digit(c) }
 
 view LogTable(log: List<WovenRows>) {
   live columns = [

@@ -13,7 +13,7 @@ A board for a carpet workshop. It measures work in knots, so that fine and coars
 Enter its full size under New order, with its **Rows already woven**, and choose the loom that it's on. Its dates go by the rows that are left. Those that it came with count toward its progress, but aren't in the log and don't touch the pace, so don't have a weaver log them.
 
 It never jumps a queue, so it's offered only on looms whose queues are empty. Don't choose another loom because its own isn't offered.
-- **If its loom has carpets in its queue,** move or cancel those waiting orders first, and then enter it. They can then be moved back, or entered again, behind it.
+- **If its loom has carpets in its queue,** move or cancel those waiting orders first, and then enter it. Those that you canceled can then be entered again behind it.
 - **If the figure or the loom was mistyped,** cancel the order, move or cancel any that are waiting for its loom, and enter it again.
 
 Either way, enter it with every row woven so far, including any that were logged on a canceled order. If it really came with 600 rows and 60 have been logged since, enter 660.
@@ -26,7 +26,7 @@ Enter the whole of an absence. A pause of over five working days isn't counted i
 
 ## When a loom has stopped
 
-The board and the offers say "Nothing logged for…", and after five working days the loom is offered last. Canceling or moving its carpets leaves that count as it is, so long as one is left. A queue that becomes empty starts afresh, so a stopped loom can then be "Soonest" again. If it won't be weaving, enter time off or close it to new orders.
+The board and the offers say "Nothing logged for…", and once that's over five working days, the loom is offered last. Canceling or moving its carpets leaves that count as it is, so long as one is left. A queue that becomes empty starts afresh, so a stopped loom can then be "Soonest" again. If it won't be weaving, enter time off or close it to new orders.
 
 ## When a pace looks wrong
 

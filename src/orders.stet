@@ -9,7 +9,7 @@ import ./estimates { Estimate }
 import ./order { Contact, Customer, CustomerName, Design, DesignName, Notes, Order }
 import ./plan { Plan, today_in }
 import ./progress
-import ./state { State }
+import ./state { State, has_handed_on }
 
 // What the desk types about an order, apart from its size and its promise.
 pub data Commission { name: DesignName, notes: Notes, customer: CustomerName, contact: Contact }
@@ -249,6 +249,7 @@ export mutation move_to(
       and not was.has_begun
       and moved == Order { ..was, loom_id: seen.value.loom_id, place: moved.place, queued_on: day }
       and has_joined(old db, db, moved, day)
+      and has_handed_on(old db, db, was, day)
   }
 
   // No carpet is taken off a loom unless the desk has checked that very loom.
@@ -323,6 +324,9 @@ export mutation cancel(
       and was.rows_done == seen.value.rows_done
       and db.orders.row(seen.value.number) == Order { ..was, is_canceled: true }
       and db.orders.differs_only_at((old db).orders, seen.value.number)
+      and was.is_open()
+      and has_same_setting(old db, db)
+      and has_handed_on(old db, db, was, today_in(zone, now))
   }
 
   number = seen.value.number
@@ -359,6 +363,11 @@ fn projected_finish(db: State, number: Int, order: Order, today: Date) -> Date? 
   claim is_due(db, number, today, result)
 
   loom = db.looms.get(order.loom_id) else panic("a loom is never removed")
-  queue = progress.of_queue(Plan(db, order.loom_id, loom, today))
+  loom_plan = Plan(db, order.loom_id, loom, today)
+  queue = progress.of_queue(loom_plan)
+
+  // Without these two steps, the proof doesn't find that the order is in that queue.
+  prove loom_plan.queue.has((number, order))
+  prove any queued in queue { queued.number == number }
   queue.first_where(queued => queued.number == number)?.finish
 }

@@ -139,11 +139,42 @@ pub fn State.waiting_since(self, order: Order) -> Date {
   @waits.get(order.place) else order.queued_on
 }
 
+// That place is a carpet's that's behind this one in its queue.
+pub spec fn State.is_behind(self, place: Int, ahead: Order) -> Bool {
+  place > ahead.place and any number: Int {
+    @orders.row(number) is some(order)
+      and (order.loom_id, order.place) == (ahead.loom_id, place)
+      and order.is_open()
+  }
+}
+
+// Those behind that carpet have taken over its day, and every other keeps its own.
+pub spec fn has_handed_on(before: State, after: State, leaving: Order, today: Date) -> Bool {
+  every place: Int {
+    if before.is_behind(place, leaving) {
+      after.waits.row(place) == min(before.waiting_since(leaving), today)
+    } else {
+      after.waits.row(place) == before.waits.row(place)
+    }
+  }
+}
+
 // Call this when a carpet leaves its queue unfinished, so that "Nothing logged for…" goes on.
 pub fn State.hand_on_wait(edit self, leaving: Order, today: Date) {
+  claim has_handed_on(old self, self, leaving, today)
+
   // A wrong clock may have dated it after today, which would hold off the warning until then.
   since = min(@waiting_since(leaving), today)
-  for (_, order) in @queue(leaving.loom_id) {
+  queue = @queue(leaving.loom_id)
+  for i, (_, order) in queue {
+    invariant every place: Int {
+      if place > leaving.place and (any j in 0..i { queue[j].1.place == place }) {
+        @waits.row(place) == since
+      } else {
+        @waits.row(place) == (old self).waits.row(place)
+      }
+    }
+
     if order.place > leaving.place { @waits.put(order.place, since) }
   }
 }

@@ -143,6 +143,7 @@ pub fn moving_disturbs_nothing(
 
   plan_after = Plan(db, loom_id, loom, today)
   after = progress.of_queue(plan_after)
+  proof warning_stays(db_before, db, plan_before, plan_after, number)
   if is_leaving {
     proof leaving(db_before, db, plan_before, plan_after, before, after, number)
     return proof_only(
@@ -172,7 +173,9 @@ pub fn canceling_keeps_every_warning(
   today = today_in(zone, now)
   loom = db.looms.get(loom_id) else return proof_only(true)
   plan_before = Plan(db, loom_id, loom, today)
+  spec db_before = db
   orders.cancel(staff, edit db, now, zone, seen) catch _ { return proof_only(true) }
   plan_after = Plan(db, loom_id, loom, today)
+  proof warning_stays(db_before, db, plan_before, plan_after, seen.value.number)
   proof_only(keeps_its_warning(plan_before, plan_after))
 }

@@ -184,3 +184,37 @@ proof fn leaving(
     }
   }
 }
+
+// The order has been canceled, or has gone to the back of another queue.
+proof fn warning_stays(db_was: State, db_now: State, was: Plan, now: Plan, number: Int) {
+  require was.is_of(db_was, was.loom_id, was.today), now.is_of(db_now, was.loom_id, was.today)
+  require orders.has_same_setting(db_was, db_now), db_was.has_places_in_order()
+  require db_now.orders.differs_only_at(db_was.orders, number)
+  require db_was.orders.row(number) is some(order)
+    and order.is_open()
+    and state.has_handed_on(db_was, db_now, order, was.today)
+    and db_now.orders.row(number) is some(gone)
+    and gone.carpet == order.carpet
+    and (gone.is_canceled or (gone.loom_id != order.loom_id and gone.place > db_was.last_place))
+  claim keeps_its_warning(was, now)
+
+  same_knots_same_speed(db_was, db_now, was, now)
+  if was.queue.first() is some((first, front)) and now.queue.first() is some((next, new_front)) {
+    prove every i in 0..was.queue.size { front.place <= was.queue[i].1.place }
+    prove every i in 0..now.queue.size { new_front.place <= now.queue[i].1.place }
+    if first == number {
+      prove next != number
+      prove was.queue.has((next, new_front))
+      prove db_was.is_behind(new_front.place, front)
+      prove db_now.waiting_since(new_front) == min(db_was.waiting_since(front), was.today)
+    } else if db_was.orders.row(number) is some(order) {
+      prove now.queue.has((first, front))
+      prove next != number
+      prove was.queue.has((next, new_front))
+      prove next == first
+      prove if order.loom_id == was.loom_id { was.queue.has((number, order)) }
+      prove not db_was.is_behind(front.place, order)
+      prove now.waiting_since == was.waiting_since
+    }
+  }
+}

@@ -115,9 +115,9 @@ Part-woven carpets:
   full size, and its screen says how many rows it came with, if any.
 - Those rows belong to no day and no weaver. They make no line in the log, so they close no earlier
   carpet's log, and count toward neither the chart of knots a day nor "Tied in the last 7 days".
-- It's offered only on looms whose queues are empty, and no offer is marked or highlighted as
-  "Soonest". Any other loom says that it has carpets in its queue, unless it's also too narrow,
-  closed or too far off.
+- Such a carpet is offered only on looms whose queues are empty, and no offer is marked or
+  highlighted as "Soonest". Any other loom says that it has carpets in its queue, unless it's also
+  too narrow, closed or too far off.
 - It can still be behind another, if a correction has reopened that one or an earlier release saved
   it there. It then waits its turn.
 - A carpet that came with rows is "Weaving" from the start, even behind another. If its figure or

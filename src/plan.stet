@@ -17,7 +17,7 @@ pub type Plan {
   pub readonly loom_id: Text,
   pub readonly loom: Loom,
   pub readonly queue: List<(Int, Order)>,  // with their numbers, in the order of the jobs
-  pub readonly waiting_since: Date?,       // the front carpet's, and none if the queue is empty
+  pub readonly waiting_since: Date?,       // the front carpet's
   pub readonly workload: Workload,
   pub readonly log: List<WovenDay>,  // the days that the pace is measured from, oldest first
   pub readonly measured: Measured?,
@@ -26,6 +26,7 @@ pub type Plan {
   pub readonly today: Date,
 }
   claim every (_, order) in @queue { order.is_open() }
+  claim (@waiting_since is none) == @queue.is_empty()
   claim @calendar.is_in(@workshop)
 
 // Everything in it is that loom's own, as it's saved.
@@ -157,11 +158,10 @@ pub spec fn Plan.days_for(self, carpet: Carpet, rows_came_with: Int) -> Int {
 // The working days, up to yesterday, for which the loom has had a carpet and logged nothing.
 pub fn Plan.days_unlogged(self) -> Int {
   // The offers' claims and their code both call this, so only this claim would notice a mistake.
+  claim if @queue.is_empty() { result == 0 }
   claim if @waiting_since is some(began) {
     last_news = max(epoch_day(began), epoch_day(@log.last()?.day else began))
     result == @calendar.count_working(last_news + 1, epoch_day(@today))
-  } else {
-    result == 0
   }
 
   began = @waiting_since else return 0

@@ -64,7 +64,8 @@ Estimates:
   a tenth of the days that the loom works until then, and at least two, and skips its time off too.
 - An estimate also goes out of date if its finishing day changes, as it can at midnight, with time
   off, or when a pace is fixed or handed back. Time off that leaves that day alone leaves it good.
-- Nothing is projected, or placed, more than 2,500 of the workshop's working days ahead.
+- No date is given, and no loom is offered, more than 2,500 of the workshop's working days ahead.
+  "Free in" has no such limit.
 - Of two looms that finish on the same day, the narrower comes first, to keep wide looms free.
 - An offer has the same warning as its loom has on the board: "No weaver", or else "Nothing logged
   for…", which counts the working days up to yesterday on which it had a carpet and logged nothing.

@@ -3,15 +3,14 @@ import server/access_test
 import server/scenarios { TestClient, anonymous }
 import server/two_worlds
 import ./account { joined, signed_in }
-import ./calendar { march }
 import ./helpers {
-  Workshop, carpet_of, commission_for, logging, new_form, open_with_weavers, open_workshop, placing,
+  Workshop, add_loom, carpet_of, commission_for, logging, march, new_form, open_with_weavers,
+  open_workshop, placing, surgery,
 }
-import ./looms { add_loom }
 import ./main { play }
 import ./orders { Commission }
 import ./people { invited }
-import ./time_off { SpellDetails, surgery }
+import ./time_off { SpellDetails }
 import ./order_book
 
 // This fails if a weaver can change another loom's rows, or use what's only for the desk. It finds

@@ -1,11 +1,9 @@
 import test_tabs { BrowserTab, css }
 import server/scenarios { becomes_true, wait }
-import ./calendar { march }
-import ./helpers { carpet_of, logging, open_workshop, placing }
-import ./logbook { weaving }
+import ./helpers { carpet_of, give_off, logging, march, open_workshop, placing, surgery, weaving }
 import ./main { play }
 import ./people { invited }
-import ./time_off { SpellDetails, give_off, surgery }
+import ./time_off { SpellDetails }
 
 with scenarios, test_tabs
 

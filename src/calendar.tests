@@ -1,7 +1,4 @@
-// March 1, 2027 is a Monday.
-pub fn march(day: Int) -> Date { Date.of(2027, 3, day) else panic("March has that day") }
-
-pub fn weekdays() -> Calendar { Calendar { week: usual_week, closures: [] } }
+import ./helpers { date, in_march, march, weekdays }
 
 test "counting starts tomorrow, and skips the weekend" {
   expect weekdays().after(march(1), 0) == march(1)
@@ -28,9 +25,9 @@ test "a week can run from Saturday to Thursday" {
 }
 
 test "a day that's too far off isn't given" {
-  expect weekdays().after(march(1), 2_500) == Date.of(2036, 9, 29)
+  expect weekdays().after(march(1), 2_500) == date("2036-09-29")
   expect weekdays().after(march(1), 2_501) is none
-  expect weekdays().after(Date { year: 9999, month: 12, day: 30 }, 5) is none
+  expect weekdays().after(date("9999-12-30"), 5) is none
 }
 
 test "counting forward and counting between agree" (days_off: List<u8>, count: u8) {
@@ -43,8 +40,6 @@ test "counting forward and counting between agree" (days_off: List<u8>, count: u
   end = calendar.after(march(1), Int(count) + 1) else panic("it's within a few years")
   expect calendar.days_between(march(1), end) == count
 }
-
-pub fn in_march(first: Int, last: Int) -> Spell { Spell { first: march(first), last: march(last) } }
 
 fn off_for(time_off: [Spell]) -> Calendar { Calendar { ..weekdays(), time_off } }
 

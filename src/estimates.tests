@@ -2,24 +2,12 @@ import calls { Edit }
 import test_server { every_time }
 import test_tabs { BrowserTab, css }
 import server/scenarios { becomes_true, wait }
-import ./helpers { Workshop, carpet_of, open_with_weavers, open_workshop }
-import ./looms { LoomDetails, add_loom }
+import ./helpers { add_loom, carpet_of, estimate, open_with_weavers, open_workshop, type_size }
+import ./looms { LoomDetails }
 import ./main { play }
 import ./people
 
 with scenarios, test_tabs
-
-pub fn estimate(shop: Workshop, width: Str, knots_per_row: Str, rows: Str) -> BrowserTab {
-  tab = shop.desk.open_tab("/new-order")
-  type_size(tab, width, knots_per_row, rows)
-  tab
-}
-
-fn type_size(tab: BrowserTab, width: Str, knots_per_row: Str, rows: Str) {
-  tab.type("Width in cm", width)
-  tab.type("Knots per row", knots_per_row)
-  tab.type("Number of rows", rows)
-}
 
 fn fill_in(tab: BrowserTab, loom_name: Str) {
   tab.click("Choose {loom_name}")

@@ -1,17 +1,35 @@
-// A small workshop for scenes, which start on Monday, March 1, 2027.
+// Every helper that several files of tests share, apart from the starter's own: `play` is in
+// main.tests, and those for signing in are in account.tests and people.tests.
 import calls { ExportCall, Seen }
+import test_tabs { BrowserTab }
 import time { Date }
 import uuid
 import server/scenarios { TestClient }
-import ../share/measures { Carpet, KnotsPerRow, Rows, RowsAlreadyWoven, Width }
-import ./calendar { march }
+import ../share/measures { Carpet, KnotsPerRow, Rows, RowsAlreadyWoven, StartingPace, Width }
+import ./calendar { Calendar, Spell, usual_week }
 import ./estimates { Offer }
 import ./logbook { Logged }
-import ./looms { add_loom }
+import ./looms { LoomDetails }
 import ./order { DesignName }
 import ./order_book
 import ./orders { Commission }
 import ./people { invited }
+import ./state { LoomName }
+import ./time_off { SpellDetails }
+
+// ## Days
+
+// As in "2027-04-30".
+pub fn date(text: Str) -> Date { Date.parse(text) else panic("it's a date") }
+
+// This is short for a date in the month of the scenes, which start on Monday, March 1, 2027.
+pub fn march(day: Int) -> Date { date("2027-03-{day.zero_pad(2)}") }
+
+pub fn in_march(first: Int, last: Int) -> Spell { Spell { first: march(first), last: march(last) } }
+
+pub fn weekdays() -> Calendar { Calendar { week: usual_week, closures: [] } }
+
+// ## A small workshop
 
 pub data Workshop { desk: TestClient, walnut: Text, poplar: Text }
 
@@ -30,7 +48,28 @@ pub fn open_with_weavers() -> (Workshop, TestClient, TestClient) {
   (shop, wes, yara)
 }
 
-pub fn april(day: Int) -> Date { march(31).plus_days(day) else panic("it's in the calendar") }
+// Wes weaves on Walnut. Its queue is Heriz (101), with 120 rows of 400 knots, and then Kilim (102),
+// with 100 rows of 100.
+pub fn weaving() -> (Workshop, TestClient) {
+  shop = open_workshop()
+  shop.place(shop.walnut, "Heriz", carpet_of(300, 400, 120))
+  shop.place(shop.walnut, "Kilim", carpet_of(100, 100, 100))
+  wes = shop.weaver("wes", shop.walnut)
+  (shop, wes)
+}
+
+pub fn add_loom(desk: TestClient, name: LoomName, width: Width, pace: StartingPace) -> Text {
+  desk.send(Server.looms.add(LoomDetails { name, width, starting_pace: pace }))
+}
+
+// Invites a weaver, and gives them a loom.
+pub fn Workshop.weaver(self, name: Str, loom_id: Str) -> TestClient {
+  (weaver, id) = invited(name)
+  @desk.send(Server.people.set_loom(id, loom_id))
+  weaver
+}
+
+// ## Offers and orders
 
 pub fn carpet_of(width: Width, knots_per_row: KnotsPerRow, rows: Rows) -> Carpet {
   Carpet { width, knots_per_row, rows }
@@ -39,6 +78,19 @@ pub fn carpet_of(width: Width, knots_per_row: KnotsPerRow, rows: Rows) -> Carpet
 pub fn Workshop.offer(self, loom_id: Str, carpet: Carpet, woven: RowsAlreadyWoven = 0) -> Offer {
   offers = @desk.send(Server.estimates.for_carpet(carpet, woven)).offers
   copy (offers.first_where(offer => offer.estimate.loom_id == loom_id) else panic("it's offered"))
+}
+
+// Opens New order, and types this size.
+pub fn estimate(shop: Workshop, width: Str, knots_per_row: Str, rows: Str) -> BrowserTab {
+  tab = shop.desk.open_tab("/new-order")
+  type_size(tab, width, knots_per_row, rows)
+  tab
+}
+
+pub fn type_size(tab: BrowserTab, width: Str, knots_per_row: Str, rows: Str) {
+  tab.type("Width in cm", width)
+  tab.type("Knots per row", knots_per_row)
+  tab.type("Number of rows", rows)
 }
 
 pub fn commission_for(name: DesignName) -> Commission {
@@ -61,14 +113,23 @@ pub fn Workshop.order_numbers(self) -> List<Int> {
   @desk.send(Server.order_book.list()).map(row => row.order.number).sorted()
 }
 
-// Invites a weaver, and gives them a loom.
-pub fn Workshop.weaver(self, name: Str, loom_id: Str) -> TestClient {
-  (weaver, id) = invited(name)
-  @desk.send(Server.people.set_loom(id, loom_id))
-  weaver
-}
+// ## The log and time off
 
 // The call that logs a day's rows, from a screen that showed `was` for that day.
 pub fn logging(number: Int, day: Date, rows: Int, was: Int = 0) -> ExportCall<()> {
   Server.logbook.log(Seen.of(Logged { number, day, rows: was }), rows)
+}
+
+// Those days of March, as the desk would type them.
+pub fn surgery(first: Int, last: Int) -> SpellDetails {
+  SpellDetails {
+    reason: "Surgery",
+    first: march(first),
+    last: if last > first { some(march(last)) } else { none },
+  }
+}
+
+// Gives Walnut those days of March off, and returns the spell's id.
+pub fn give_off(shop: Workshop, first: Int, last: Int) -> ignorable Text {
+  shop.desk.send(Server.time_off.add(shop.walnut, surgery(first, last), []))
 }

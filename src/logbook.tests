@@ -3,24 +3,13 @@ import tasks
 import test_tabs { css }
 import server/scenarios { TestClient, anonymous, start, wait }
 import ./account { signed_in }
-import ./calendar { march }
-import ./helpers { Workshop, carpet_of, logging, open_with_weavers, open_workshop, placing }
+import ./helpers { Workshop, carpet_of, date, logging, march, open_with_weavers, placing, weaving }
 import ./looms { LoomDetails }
 import ./main { play }
 import ./orders { Canceling }
 import ./people { invited }
 
 with scenarios
-
-// Wes weaves on Walnut. Its queue is Heriz (101), with 120 rows of 400 knots, and then Kilim (102),
-// with 100 rows of 100.
-pub fn weaving() -> (Workshop, TestClient) {
-  shop = open_workshop()
-  shop.place(shop.walnut, "Heriz", carpet_of(300, 400, 120))
-  shop.place(shop.walnut, "Kilim", carpet_of(100, 100, 100))
-  wes = shop.weaver("wes", shop.walnut)
-  (shop, wes)
-}
 
 fn knots_left(shop: Workshop) -> Int { shop.offer(shop.walnut, carpet_of(1, 1, 1)).knots_ahead }
 
@@ -59,7 +48,7 @@ test "a day can't be in the future, before the order, or over two weeks ago" {
   play(() => {
     (_, wes) = weaving()
     expect wes.send(logging(101, march(2), 20)) fails e and e.message == "That day hasn't come yet."
-    expect wes.send(logging(101, Date { year: 2027, month: 2, day: 28 }, 20)) fails e
+    expect wes.send(logging(101, date("2027-02-28"), 20)) fails e
       and e.message.contains("wasn't on the loom yet")
     wait(24h * 14)
     expect wes.send(logging(101, march(1), 20)) fails e and e.message.contains("last two weeks")

@@ -1,8 +1,6 @@
 import test_tabs { BrowserTab, css }
 import server/scenarios { TestClient, becomes_true, wait }
-import ./calendar { march }
-import ./helpers { logging }
-import ./logbook { weaving }
+import ./helpers { logging, march, weaving }
 import ./main { play }
 
 with scenarios, test_tabs

@@ -2,18 +2,15 @@ import calls { ExportCall, Seen }
 import test_tabs { BrowserTab, css }
 import server/scenarios { TestClient, becomes_true, kill, start, wait }
 import ./account { signed_in }
-import ./calendar { march }
-import ./helpers { carpet_of, logging, open_with_weavers, open_workshop, placing }
+import ./helpers {
+  Workshop, add_loom, carpet_of, estimate, logging, march, open_with_weavers, open_workshop,
+  placing,
+}
 import ./main { play }
 import ./orders { Canceling }
 import ./people { invited }
-import ./estimates { estimate }
 
 with scenarios, test_tabs
-
-pub fn add_loom(desk: TestClient, name: LoomName, width: Width, pace: StartingPace) -> Text {
-  desk.send(Server.looms.add(LoomDetails { name, width, starting_pace: pace }))
-}
 
 test "the desk adds a loom, and is told what's wrong with one" {
   play(() => {

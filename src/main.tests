@@ -2,10 +2,7 @@
 import test_tabs { css }
 import server/scenarios { kill, start, wait }
 import ./account { joined }  // so that stet eval has it
-import ./calendar { march }
-import ./helpers { logging }
-import ./logbook { weaving }
-import ./time_off { give_off }
+import ./helpers { give_off, logging, march, weaving }
 import ./board
 import ./loom_log
 

@@ -4,20 +4,18 @@ import tasks
 import test_tabs { css }
 import server/scenarios { kill, start, wait }
 import ../share/measures { RowsAlreadyWoven }
-import ./calendar { march }
-import ./estimates { Estimate, Obstacle, estimate }
-import ./helpers { Workshop, april, carpet_of, logging, open_with_weavers, placing }
+import ./estimates { Estimate, Obstacle }
+import ./helpers {
+  Workshop, carpet_of, date, estimate, give_off, logging, march, open_with_weavers, placing,
+}
 import ./main { play }
 import ./orders { Canceling }
 import ./progress { Progress }
-import ./time_off { give_off }
 import ./board
 import ./loom_log
 import ./order_book
 
 with scenarios
-
-fn may(day: Int) -> Date { april(30 + day) }
 
 // Each offer's loom, working days and date.
 fn offers(shop: Workshop, carpet: Carpet, woven: RowsAlreadyWoven) -> List<(Text, Int, Date)> {
@@ -43,7 +41,8 @@ test "the offers go by the rows that are left" {
     carpet = carpet_of(100, 400, 300)
     expect offers(shop, carpet, 200) == [("Walnut", 5, march(8)), ("Poplar", 8, march(11))]
     expect shop.offer(shop.walnut, carpet, woven: 200).suggested_promise == march(10)
-    expect offers(shop, carpet, 0) == [("Walnut", 15, march(22)), ("Poplar", 24, april(2))]
+    expect offers(shop, carpet, 0)
+      == [("Walnut", 15, march(22)), ("Poplar", 24, date("2027-04-02"))]
   })
 }
 
@@ -62,7 +61,7 @@ test "a part-woven carpet keeps its size, and has an empty log, even after a res
     expect page.log == [] and tied_lately(shop) == 0
     loom = shop.desk.send(Server.loom_log.one(shop.walnut))
     expect loom.lines == [] and loom.days.all(day => day.knots == 0)
-    expect offers(shop, carpet_of(200, 400, 100), 0) == [("Walnut", 25, april(5))]
+    expect offers(shop, carpet_of(200, 400, 100), 0) == [("Walnut", 25, date("2027-04-05"))]
   })
 }
 
@@ -235,7 +234,7 @@ test "once the waiting order has moved, it goes on its loom, and new orders join
     heriz = place_heriz(shop)
     tabriz = shop.place(shop.walnut, "Tabriz", carpet_of(200, 800, 300))
     expect (shown(shop, heriz).finish, shown(shop, tabriz).finish)
-      == (some(march(29)), some(may(10)))
+      == (some(march(29)), some(date("2027-05-10")))
     wes.send(logging(heriz, march(1), 20))
     expect shown(shop, heriz).rows_done == 620
   })

@@ -2,9 +2,7 @@ import calls { Seen }
 import test_tabs { BrowserTab, css }
 import unicode
 import server/scenarios { wait }
-import ./calendar { march }
-import ./helpers { Workshop, carpet_of, logging, new_form, open_workshop }
-import ./logbook { weaving }
+import ./helpers { Workshop, carpet_of, logging, march, new_form, open_workshop, weaving }
 import ./main { play }
 import ./order { Contact, CustomerName }
 

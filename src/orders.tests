@@ -3,12 +3,10 @@ import tasks
 import test_tabs { css }
 import server/scenarios { becomes_true, kill, start, wait }
 import ../share/measures { Rows }
-import ./calendar { march }
 import ./helpers {
-  Workshop, carpet_of, commission_for, logging, new_form, open_with_weavers, open_workshop, placing,
+  Workshop, add_loom, carpet_of, commission_for, date, logging, march, new_form, open_with_weavers,
+  open_workshop, placing, weaving,
 }
-import ./logbook { weaving }
-import ./looms { add_loom }
 import ./main { play }
 import ./people { invited }
 import ./order_book
@@ -65,7 +63,7 @@ test "a promise can be for the estimated day, but not earlier, or years later" {
     shop = open_workshop()
     offer = shop.offer(shop.poplar, carpet_of(150, 200, 100))
     expect shop.desk.send(placing(offer, "Soon", march(4))) fails e and e.field == "promised"
-    mistyped = Date { year: 2072, month: 3, day: 9 }
+    mistyped = date("2072-03-09")
     expect shop.desk.send(placing(offer, "Soon", mistyped)) fails e
       and e.message.contains("Check the year")
     expect shop.desk.send(placing(offer, "Soon", march(5))) == 101

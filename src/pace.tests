@@ -1,4 +1,4 @@
-import ./calendar { march, weekdays }
+import ./helpers { march, weekdays }
 
 // Each entry is a day in March, its knots, and the order's number.
 fn measured(entries: [(Int, Size, Int)]) -> (Int, Int)? {

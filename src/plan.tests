@@ -2,9 +2,7 @@
 import calls { Seen }
 import test_tabs { css }
 import server/scenarios { kill, start, wait }
-import ./calendar { march }
-import ./estimates { estimate }
-import ./helpers { Workshop, april, carpet_of, logging, open_with_weavers, placing }
+import ./helpers { Workshop, carpet_of, date, estimate, logging, march, open_with_weavers, placing }
 import ./main { play }
 import ./orders { Canceling }
 import ./board
@@ -14,7 +12,7 @@ with scenarios
 fn of_rows(rows: Int) -> Carpet { carpet_of(100, 400, rows) }
 
 fn place_heriz(shop: Workshop, rows: Int) -> Int {
-  shop.desk.send(placing(shop.offer(shop.walnut, of_rows(rows)), "Heriz", april(30)))
+  shop.desk.send(placing(shop.offer(shop.walnut, of_rows(rows)), "Heriz", date("2027-04-30")))
 }
 
 fn cancel(shop: Workshop, number: Int) {

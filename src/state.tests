@@ -1,15 +1,15 @@
 // These tests break each rule on purpose. The mutations never do, so nothing else would notice if a
 // rule were weakened or removed.
-import time
 import ../share/measures { Carpet }
+import ./helpers { date, march }
 import ./order { Design }
 
 fn loom_of(width: Width) -> Loom {
   Loom { name: "A loom", width, starting_pace: 5_000, takes_orders: true }
 }
 
-const monday = time.Date { year: 2027, month: 3, day: 1 }
-const tuesday = time.Date { year: 2027, month: 3, day: 2 }
+const monday = march(1)
+const tuesday = march(2)
 
 fn order_on(loom_id: Str, place: Int, width: Width) -> Order {
   Order {
@@ -213,7 +213,7 @@ test "a line of the log names whoever logged it" {
 
 test "a line is filed under its own carpet and loom" {
   expect broken_by_filing(("wide", monday, each(2, 9)), "wes").contains("filed under")
-  sunday = time.Date { year: 2027, month: 2, day: 28 }
+  sunday = date("2027-02-28")
   expect broken_by_filing(("wide", sunday, 1), "wes").contains("filed under")
 
   // An earlier rule stops a weaver from writing these, but a start has only this one.

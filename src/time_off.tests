@@ -2,9 +2,10 @@ import tasks
 import test_tabs { BrowserTab, css }
 import server/scenarios { becomes_true, kill, start, wait }
 import ./account { signed_in }
-import ./calendar { in_march, march }
-import ./estimates { estimate }
-import ./helpers { Workshop, carpet_of, logging, open_with_weavers, open_workshop, placing }
+import ./helpers {
+  Workshop, carpet_of, date, estimate, give_off, in_march, logging, march, open_with_weavers,
+  open_workshop, placing, surgery,
+}
 import ./looms { LoomDetails }
 import ./main { play }
 import ./people { invited }
@@ -13,23 +14,13 @@ import ./board
 import ./loom_log
 import ./working_days
 import ./orders
+import ./estimates
 
 with scenarios, test_tabs
-
-pub fn surgery(first: Int, last: Int) -> SpellDetails {
-  details_of("Surgery", in_march(first, last))
-}
-
-// Gives Walnut those days of March off, and returns the spell's id.
-pub fn give_off(shop: Workshop, first: Int, last: Int) -> ignorable Text {
-  shop.desk.send(Server.time_off.add(shop.walnut, surgery(first, last), []))
-}
 
 fn spells(shop: Workshop) -> List<ListedSpell> {
   shop.desk.send(Server.loom_log.one(shop.walnut)).time_off
 }
-
-fn date(text: Str) -> Date { Date.parse(text) else panic("it's a date") }
 
 test "after a restart the desk sees the reason, and weavers see only the dates and change nothing" {
   play(() => {

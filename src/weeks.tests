@@ -6,10 +6,10 @@ import time { Date }
 import server/scenarios { TestClient, kill, start, wait }
 import ../share/measures { Carpet, StartingPace }
 import ./account { signed_in }
-import ./calendar { Week, Weekday, march }
+import ./calendar { Week, Weekday }
 import ./estimates { Estimate }
-import ./helpers { carpet_of, commission_for, logging, new_form }
-import ./looms { LoomDetails, add_loom }
+import ./helpers { add_loom, carpet_of, commission_for, logging, march, new_form }
+import ./looms { LoomDetails }
 import ./main { play }
 import ./model { Leave, Line, Loom, Model, Quote, Reason, Risk, Shape }
 import ./orders { Canceling }

@@ -1,9 +1,8 @@
 import test_tabs { BrowserTab, css }
 import server/scenarios { start, wait }
 import ./account { signed_in }
-import ./calendar { march, usual_week }
-import ./helpers { carpet_of, logging, open_workshop, placing }
-import ./logbook { weaving }
+import ./calendar { usual_week }
+import ./helpers { Workshop, carpet_of, date, logging, march, open_workshop, placing, weaving }
 import ./main { play }
 import ./board
 
@@ -105,9 +104,7 @@ test "a holiday begins within three years, or is refused at its first day" {
 test "a saved holiday that's over three years ahead stays listed, and can be removed" {
   play(() => {
     admin = signed_in("admin")
-    admin.send(
-      Server.working_days.add_holiday("Nowruz", Date { year: 2030, month: 3, day: 1 }, none)
-    )
+    admin.send(Server.working_days.add_holiday("Nowruz", date("2030-03-01"), none))
 
     // It's still February 28 there.
     start(["TZ=HST10"])

@@ -5,7 +5,7 @@ import server/two_worlds
 import ./account { joined, signed_in }
 import ./helpers {
   Workshop, add_loom, carpet_of, commission_for, logging, march, new_form, open_with_weavers,
-  open_workshop, placing, surgery,
+  open_workshop, surgery,
 }
 import ./main { play }
 import ./orders { Commission }
@@ -142,13 +142,13 @@ fn weaver_with_a_carpet(desk: TestClient, name: Str) -> TestClient {
   }
 
   carpet = carpet_of(200, 40, 1_000)
-  number = desk.send(placing(shop.offer(shop.walnut, carpet), "Carpet of {name}", march(30)))
+  number = shop.place(shop.walnut, "Carpet of {name}", carpet, march(30))
   _ = desk.send(Server.orders.set_promise(number, Edit.of(march(30), march(30))))
   weaver = shop.weaver(name, shop.walnut)
   weaver.send(logging(number, march(1), 0))
 
   // A move works only once, so nothing may come after it.
-  runner = desk.send(placing(shop.offer(shop.poplar, carpet), "Runner of {name}", march(30)))
+  runner = shop.place(shop.poplar, "Runner of {name}", carpet, march(30))
   on_walnut = Seen.of(shop.offer(shop.walnut, carpet).estimate)
   desk.send(Server.orders.move_to(runner, on_walnut, shop.poplar))
   weaver

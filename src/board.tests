@@ -1,6 +1,6 @@
 import test_tabs { BrowserTab, css }
 import server/scenarios { becomes_true, wait }
-import ./helpers { carpet_of, give_off, logging, march, open_workshop, placing, surgery, weaving }
+import ./helpers { carpet_of, give_off, logging, march, open_workshop, surgery, weaving }
 import ./main { play }
 import ./people { invited }
 import ./time_off { SpellDetails }
@@ -127,9 +127,7 @@ test "time off is drawn on its own loom's timeline, even an idle one's, and is c
 test "on the timeline, a carpet is colored by whether it's late, and not by its dye" {
   play(() => {
     (shop, mat) = (open_workshop(), carpet_of(100, 400, 40))
-    for day in [31, 5] {
-      _ = shop.desk.send(placing(shop.offer(shop.walnut, mat), "Due on {day}", march(day)))
-    }
+    for day in [31, 5] { shop.place(shop.walnut, "Due on {day}", mat, march(day)) }
 
     wait(48h)
     tab = shop.desk.open_tab("/")

@@ -10,9 +10,9 @@ import ./calendar { Calendar, Spell, usual_week }
 import ./estimates { Offer }
 import ./logbook { Logged }
 import ./looms { LoomDetails }
-import ./order { DesignName }
+import ./order { Customer, DesignName }
 import ./order_book
-import ./orders { Commission }
+import ./orders { Canceling, Commission }
 import ./people { invited }
 import ./state { LoomName }
 import ./time_off { SpellDetails }
@@ -80,6 +80,16 @@ pub fn Workshop.offer(self, loom_id: Str, carpet: Carpet, woven: RowsAlreadyWove
   copy (offers.first_where(offer => offer.estimate.loom_id == loom_id) else panic("it's offered"))
 }
 
+// Each offer's loom, working days, days off and date, in the order that they're shown.
+pub fn Workshop.offers(
+  self,
+  carpet: Carpet,
+  woven: RowsAlreadyWoven = 0,
+) -> List<(Text, Int, Int, Date)> {
+  choices = @desk.send(Server.estimates.for_carpet(carpet, woven))
+  choices.offers.map(it => (copy it.loom_name, it.working_days, it.days_off, it.estimate.finish))
+}
+
 // Opens New order, and types this size.
 pub fn estimate(shop: Workshop, width: Str, knots_per_row: Str, rows: Str) -> BrowserTab {
   tab = shop.desk.open_tab("/new-order")
@@ -93,20 +103,41 @@ pub fn type_size(tab: BrowserTab, width: Str, knots_per_row: Str, rows: Str) {
   tab.type("Number of rows", rows)
 }
 
-pub fn commission_for(name: DesignName) -> Commission {
-  Commission { name, notes: "", customer: "Mrs Okafor", contact: "555 0142" }
+const okafor = Customer { name: "Mrs Okafor", contact: "555 0142" }
+
+pub fn commission_for(name: DesignName, customer: Customer = okafor) -> Commission {
+  Commission { name, notes: "", customer: customer.name, contact: customer.contact }
 }
 
 pub fn new_form() -> Text { "{uuid.v4(Random.bytes(16))}" }
 
 // The call that takes up an offer, on a new form. The promise is the suggested one by default.
-pub fn placing(offer: Offer, name: DesignName, promised: Date? = none) -> ExportCall<Int> {
+pub fn placing(
+  offer: Offer,
+  name: DesignName,
+  promised: Date? = none,
+  customer: Customer = okafor,
+) -> ExportCall<Int> {
   day = promised else offer.suggested_promise
-  Server.orders.place(new_form(), Seen.of(offer.estimate), commission_for(name), day)
+  Server.orders.place(new_form(), Seen.of(offer.estimate), commission_for(name, customer), day)
 }
 
-pub fn Workshop.place(self, loom_id: Str, name: DesignName, carpet: Carpet) -> ignorable Int {
-  @desk.send(placing(@offer(loom_id, carpet), name))
+// Asks for that loom's offer and takes it up, and returns the order's number.
+pub fn Workshop.place(
+  self,
+  loom_id: Str,
+  name: DesignName,
+  carpet: Carpet,
+  promised: Date? = none,
+  woven: RowsAlreadyWoven = 0,
+  customer: Customer = okafor,
+) -> ignorable Int {
+  @desk.send(placing(@offer(loom_id, carpet, woven), name, promised, customer))
+}
+
+// The call that cancels an order, from a screen that showed it with `rows_done`.
+pub fn canceling(number: Int, rows_done: Int = 0) -> ExportCall<()> {
+  Server.orders.cancel(Seen.of(Canceling { number, rows_done }))
 }
 
 pub fn Workshop.order_numbers(self) -> List<Int> {

@@ -3,10 +3,12 @@ import tasks
 import test_tabs { css }
 import server/scenarios { TestClient, anonymous, start, wait }
 import ./account { signed_in }
-import ./helpers { Workshop, carpet_of, date, logging, march, open_with_weavers, placing, weaving }
+import ./helpers {
+  Workshop, canceling, carpet_of, date, logging, march, open_with_weavers, placing, weaving,
+}
 import ./looms { LoomDetails }
 import ./main { play }
-import ./orders { Canceling }
+import ./orders
 import ./people { invited }
 
 with scenarios
@@ -75,7 +77,7 @@ test "a carpet can't be logged for a day before the one ahead of it left the loo
     wait(24h * 3)
     for day in 1..=3 { wes.send(logging(101, march(day), 20)) }
     if each(false, true) {
-      shop.desk.send(Server.orders.cancel(Seen.of(Canceling { number: 101, rows_done: 60 })))
+      shop.desk.send(canceling(101, rows_done: 60))
     } else {
       wes.send(logging(101, march(3), 80, was: 20))
     }
@@ -150,7 +152,7 @@ test "a canceled carpet's log stays fixed, and closes the one before it just if 
     wes.send(logging(102, march(1), 1))
     rows_done = each(0, 2)
     wes.send(logging(102, march(1), rows_done, was: 1))
-    shop.desk.send(Server.orders.cancel(Seen.of(Canceling { number: 102, rows_done })))
+    shop.desk.send(canceling(102, rows_done))
     expect wes.send(logging(102, march(1), 1, was: rows_done)) fails e
       and e.message.contains("canceled")
     expect (wes.post_call(logging(101, march(1), 12, was: 120)).status() == 200) == (rows_done == 0)

@@ -3,11 +3,10 @@ import test_tabs { BrowserTab, css }
 import server/scenarios { TestClient, becomes_true, kill, start, wait }
 import ./account { signed_in }
 import ./helpers {
-  Workshop, add_loom, carpet_of, estimate, logging, march, open_with_weavers, open_workshop,
-  placing,
+  Workshop, add_loom, canceling, carpet_of, estimate, logging, march, open_with_weavers,
+  open_workshop, placing,
 }
 import ./main { play }
-import ./orders { Canceling }
 import ./people { invited }
 
 with scenarios, test_tabs
@@ -75,7 +74,7 @@ test "a closed loom takes no orders, even on an estimate from before" {
     // It stays on the board until its queue is empty.
     tab.click("Board")
     expect tab.texts(css(".free")) == ["Free now", "Closed to new orders"]
-    shop.desk.send(Server.orders.cancel(Seen.of(Canceling { number: 101, rows_done: 0 })))
+    shop.desk.send(canceling(101))
     expect becomes_true(15s, () => tab.texts(css(".free")) == ["Free now"])
   })
 }

@@ -3,13 +3,13 @@ import calls { CallErrorKind, ExportCall, Seen }
 import tasks
 import test_tabs { css }
 import server/scenarios { kill, start, wait }
-import ../share/measures { RowsAlreadyWoven }
 import ./estimates { Estimate, Obstacle }
 import ./helpers {
-  Workshop, carpet_of, date, estimate, give_off, logging, march, open_with_weavers, placing,
+  Workshop, canceling, carpet_of, date, estimate, give_off, logging, march, open_with_weavers,
+  placing,
 }
 import ./main { play }
-import ./orders { Canceling }
+import ./orders
 import ./progress { Progress }
 import ./board
 import ./loom_log
@@ -17,17 +17,8 @@ import ./order_book
 
 with scenarios
 
-// Each offer's loom, working days and date.
-fn offers(shop: Workshop, carpet: Carpet, woven: RowsAlreadyWoven) -> List<(Text, Int, Date)> {
-  choices = shop.desk.send(Server.estimates.for_carpet(carpet, woven))
-  choices.offers.map(it => (copy it.loom_name, it.working_days, it.estimate.finish))
-}
-
-// Heriz has 1,000 rows of 400 knots, and is on Walnut.
-fn place_heriz(shop: Workshop, woven: RowsAlreadyWoven = 600) -> ignorable Int {
-  offer = shop.offer(shop.walnut, carpet_of(200, 400, 1_000), woven: woven)
-  shop.desk.send(placing(offer, "Heriz", march(31)))
-}
+const heriz = carpet_of(200, 400, 1_000)
+const kilim = carpet_of(100, 400, 100)
 
 fn shown(shop: Workshop, number: Int) -> Progress {
   shop.desk.send(Server.order_book.one(number)).order
@@ -39,17 +30,18 @@ test "the offers go by the rows that are left" {
   play(() => {
     (shop, _, _) = open_with_weavers()
     carpet = carpet_of(100, 400, 300)
-    expect offers(shop, carpet, 200) == [("Walnut", 5, march(8)), ("Poplar", 8, march(11))]
+    expect shop.offers(carpet, woven: 200)
+      == [("Walnut", 5, 0, march(8)), ("Poplar", 8, 0, march(11))]
     expect shop.offer(shop.walnut, carpet, woven: 200).suggested_promise == march(10)
-    expect offers(shop, carpet, 0)
-      == [("Walnut", 15, march(22)), ("Poplar", 24, date("2027-04-02"))]
+    expect shop.offers(carpet)
+      == [("Walnut", 15, 0, march(22)), ("Poplar", 24, 0, date("2027-04-02"))]
   })
 }
 
 test "a part-woven carpet keeps its size, and has an empty log, even after a restart" {
   play(() => {
     (shop, _, _) = open_with_weavers()
-    place_heriz(shop)
+    shop.place(shop.walnut, "Heriz", heriz, march(31), woven: 600)
     if each(false, true) {
       kill()
       start([])
@@ -61,14 +53,14 @@ test "a part-woven carpet keeps its size, and has an empty log, even after a res
     expect page.log == [] and tied_lately(shop) == 0
     loom = shop.desk.send(Server.loom_log.one(shop.walnut))
     expect loom.lines == [] and loom.days.all(day => day.knots == 0)
-    expect offers(shop, carpet_of(200, 400, 100), 0) == [("Walnut", 25, date("2027-04-05"))]
+    expect shop.offers(carpet_of(200, 400, 100)) == [("Walnut", 25, 0, date("2027-04-05"))]
   })
 }
 
 test "only the rows that are logged set the pace, and count as tied" {
   play(() => {
     (shop, wes, _) = open_with_weavers()
-    place_heriz(shop)
+    shop.place(shop.walnut, "Heriz", heriz, march(31), woven: 600)
     for day in 1..=3 {
       if day > 1 { wait(24h) }
       wes.send(logging(101, march(day), 25))
@@ -84,7 +76,7 @@ test "only the rows that are logged set the pace, and count as tied" {
 test "taking back a day leaves the rows that a carpet came with" {
   play(() => {
     (shop, wes, _) = open_with_weavers()
-    place_heriz(shop)
+    shop.place(shop.walnut, "Heriz", heriz, march(31), woven: 600)
     wes.send(logging(101, march(1), 20))
     expect (shown(shop, 101).rows_done, shown(shop, 101).finish) == (620, some(march(26)))
     wes.send(logging(101, march(1), 0, was: 20))
@@ -141,7 +133,7 @@ test "the limit of 2,500 working days goes by the rows that are left" {
   play(() => {
     (shop, _, _) = open_with_weavers()
     carpet = carpet_of(200, 20_000, 2_000)
-    expect offers(shop, carpet, 999) == []
+    expect shop.offers(carpet, woven: 999) == []
     offer = shop.offer(shop.walnut, carpet, woven: 1_000)
     expect offer.working_days == 2_500
     expect shown(shop, shop.desk.send(placing(offer, "Heriz"))).finish == offer.estimate.finish
@@ -161,7 +153,7 @@ test "a part-woven carpet never moves, and no other moves on a part-woven carpet
   play(() => {
     (shop, _, _) = open_with_weavers()
     carpet = carpet_of(100, 400, 300)
-    _ = shop.desk.send(placing(shop.offer(shop.walnut, carpet, woven: 200), "Heriz"))
+    shop.place(shop.walnut, "Heriz", carpet, woven: 200)
     shop.place(shop.walnut, "Kilim", carpet)
     seen = Seen.of(shop.offer(shop.poplar, carpet, woven: 200).estimate)
     expect shop.desk.send(Server.orders.move_to(101, seen, shop.walnut)) fails e
@@ -171,18 +163,12 @@ test "a part-woven carpet never moves, and no other moves on a part-woven carpet
   })
 }
 
-// Kilim has 100 rows of 400 knots, and is on Walnut.
-fn place_kilim(shop: Workshop) -> ignorable Int {
-  shop.desk.send(placing(shop.offer(shop.walnut, carpet_of(100, 400, 100)), "Kilim", march(31)))
-}
-
 test "it's neither offered nor placed on a loom that has carpets in its queue" {
   play(() => {
     (shop, _, _) = open_with_weavers()
-    place_kilim(shop)
-    heriz = carpet_of(200, 400, 1_000)
-    expect offers(shop, heriz, 600) == []
-    expect offers(shop, carpet_of(100, 400, 300), 200) == [("Poplar", 8, march(11))]
+    shop.place(shop.walnut, "Kilim", kilim, march(31))
+    expect shop.offers(heriz, woven: 600) == []
+    expect shop.offers(carpet_of(100, 400, 300), woven: 200) == [("Poplar", 8, 0, march(11))]
 
     // A new carpet of 400 rows is as much work, so this estimate is otherwise up to date.
     var forged = shop.offer(shop.walnut, carpet_of(200, 400, 400))
@@ -228,15 +214,15 @@ test "if it's placed just as a new order is, on one empty loom, only one of them
 test "once the waiting order has moved, it goes on its loom, and new orders join behind it" {
   play(() => {
     (shop, wes, _) = open_with_weavers()
-    kilim = place_kilim(shop)
-    on_poplar = Seen.of(shop.offer(shop.poplar, carpet_of(100, 400, 100)).estimate)
-    shop.desk.send(Server.orders.move_to(kilim, on_poplar, shop.walnut))
-    heriz = place_heriz(shop)
-    tabriz = shop.place(shop.walnut, "Tabriz", carpet_of(200, 800, 300))
-    expect (shown(shop, heriz).finish, shown(shop, tabriz).finish)
+    shop.place(shop.walnut, "Kilim", kilim, march(31))
+    on_poplar = Seen.of(shop.offer(shop.poplar, kilim).estimate)
+    shop.desk.send(Server.orders.move_to(101, on_poplar, shop.walnut))
+    shop.place(shop.walnut, "Heriz", heriz, march(31), woven: 600)
+    shop.place(shop.walnut, "Tabriz", carpet_of(200, 800, 300))
+    expect (shown(shop, 102).finish, shown(shop, 103).finish)
       == (some(march(29)), some(date("2027-05-10")))
-    wes.send(logging(heriz, march(1), 20))
-    expect shown(shop, heriz).rows_done == 620
+    wes.send(logging(102, march(1), 20))
+    expect shown(shop, 102).rows_done == 620
   })
 }
 
@@ -245,7 +231,7 @@ test "behind a carpet that a correction reopens, it waits its turn and leaves th
     (shop, wes, _) = open_with_weavers()
     shop.place(shop.walnut, "Kilim", carpet_of(100, 400, 40))
     wes.send(logging(101, march(1), 40))
-    place_heriz(shop)
+    shop.place(shop.walnut, "Heriz", heriz, march(31), woven: 600)
     wes.send(logging(101, march(1), 0, was: 40))
     expect (shown(shop, 101).finish, shown(shop, 102).finish) == (some(march(3)), some(march(31)))
     expect wes.send(logging(102, march(1), 1)) fails e and e.message.starts_with("Kilim is ahead")
@@ -261,9 +247,10 @@ test "behind a carpet that a correction reopens, it waits its turn and leaves th
 test "a mistyped figure is canceled and entered again" {
   play(() => {
     (shop, wes, _) = open_with_weavers()
-    place_heriz(shop, woven: 900)
-    shop.desk.send(Server.orders.cancel(Seen.of(Canceling { number: 101, rows_done: 900 })))
-    expect shown(shop, place_heriz(shop)).finish == march(29)
+    shop.place(shop.walnut, "Heriz", heriz, march(31), woven: 900)
+    shop.desk.send(canceling(101, rows_done: 900))
+    shop.place(shop.walnut, "Heriz", heriz, march(31), woven: 600)
+    expect shown(shop, 102).finish == march(29)
     wes.send(logging(102, march(1), 20))
     expect (shown(shop, 101).rows_done, shown(shop, 102).rows_done) == (900, 620)
   })
@@ -327,7 +314,7 @@ test "New order says which looms have a queue in the way, and calls no offer the
     with test_tabs {
   play(() => {
     (shop, _, _) = open_with_weavers()
-    place_kilim(shop)
+    shop.place(shop.walnut, "Kilim", kilim, march(31))
     (tab, facts) =
       (estimate(shop, "200", "400", "1000"), css(".offers :is(h3, .badge, .when small)"))
     expect tab.texts(facts) == ["Walnut", "Soonest", "Ready Mon, May 17, 2027"]

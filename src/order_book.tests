@@ -1,10 +1,9 @@
-import calls { Seen }
 import test_tabs { BrowserTab, css }
 import unicode
 import server/scenarios { wait }
-import ./helpers { Workshop, carpet_of, logging, march, new_form, open_workshop, weaving }
+import ./helpers { carpet_of, logging, march, open_workshop, weaving }
 import ./main { play }
-import ./order { Contact, CustomerName }
+import ./order { Contact, Customer, CustomerName }
 
 with scenarios, test_tabs
 
@@ -72,12 +71,6 @@ test "an empty order book says so" {
   })
 }
 
-fn place_for(shop: Workshop, customer: CustomerName, contact: Contact) -> Int {
-  seen = Seen.of(shop.offer(shop.walnut, carpet_of(100, 400, 1)).estimate)
-  commission = Commission { name: "Heriz", notes: "", customer, contact }
-  shop.desk.send(Server.orders.place(new_form(), seen, commission, march(31)))
-}
-
 // The number's groups of digits as they're drawn: line by line, from left to right.
 fn groups_drawn(tab: BrowserTab) -> List<Text> {
   (groups, boxes) = (tab.texts(css(".digits")), tab.bounding_boxes(css(".digits")))
@@ -97,7 +90,9 @@ test "a phone number is drawn from left to right beside a Persian name, and is k
     )
 
     shop = open_workshop()
-    tab = shop.desk.open_tab("/orders/{place_for(shop, "علی رضایی", contact)}")
+    customer = Customer { name: "علی رضایی", contact }
+    shop.place(shop.walnut, "Heriz", carpet_of(100, 400, 1), march(31), customer: customer)
+    tab = shop.desk.open_tab("/orders/101")
     for width in [1_200, 360] {
       tab.resize(width, 900)
       expect groups_drawn(tab).join("|") == groups
@@ -133,9 +128,11 @@ test "whatever the scripts of a name and a contact, its digits are drawn in the 
   play(() => {
     shop = open_workshop()
     tab = shop.desk.open_tab("/")
-    for customer in customers {
+    for name in customers {
       for contact in contacts {
-        tab.visit("/orders/{place_for(shop, customer, contact)}")
+        (carpet, customer) = (carpet_of(100, 400, 1), Customer { name, contact })
+        number = shop.place(shop.walnut, "Heriz", carpet, march(31), customer: customer)
+        tab.visit("/orders/{number}")
         typed = contact.chars.filter(c => c == '+' or unicode.is_digit(c)).map(c => "{c}").join("")
         expect groups_drawn(tab).join("") == typed
       }

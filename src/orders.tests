@@ -4,8 +4,8 @@ import test_tabs { css }
 import server/scenarios { becomes_true, kill, start, wait }
 import ../share/measures { Rows }
 import ./helpers {
-  Workshop, add_loom, carpet_of, commission_for, date, logging, march, new_form, open_with_weavers,
-  open_workshop, placing, weaving,
+  Workshop, add_loom, canceling, carpet_of, commission_for, date, logging, march, new_form,
+  open_with_weavers, open_workshop, placing, weaving,
 }
 import ./main { play }
 import ./people { invited }
@@ -407,7 +407,7 @@ test "canceling frees the loom for the next carpet, and closes the order" {
   play(() => {
     (shop, wes) = weaving()
     wes.send(logging(101, march(1), 20))
-    unaware = Server.orders.cancel(Seen.of(Canceling { number: 101, rows_done: 0 }))
+    unaware = canceling(101)
     expect shop.desk.send(unaware) fails e and e.message.starts_with("Rows have just been logged")
 
     tab = shop.desk.open_tab("/orders/101")
@@ -453,7 +453,7 @@ test "a weaver is offered none of that, and the server refuses it all" {
     replies = [
       wes.post_call(placing(shop.offer(shop.walnut, carpet_of(1, 1, 1)), "Mine")),
       wes.post_call(moving_kilim(shop)),
-      wes.post_call(Server.orders.cancel(Seen.of(Canceling { number: 102, rows_done: 0 }))),
+      wes.post_call(canceling(102)),
       wes.post_call(Server.orders.set_promise(102, Edit.of(march(15), march(30)))),
       wes.post_call(
         Server.orders.update(102, Edit.of(commission_for("Kilim"), commission_for("Rag")))

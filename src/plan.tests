@@ -2,22 +2,16 @@
 import calls { Seen }
 import test_tabs { css }
 import server/scenarios { kill, start, wait }
-import ./helpers { Workshop, carpet_of, date, estimate, logging, march, open_with_weavers, placing }
+import ./helpers {
+  Workshop, canceling, carpet_of, date, estimate, logging, march, open_with_weavers,
+}
 import ./main { play }
-import ./orders { Canceling }
+import ./orders
 import ./board
 
 with scenarios
 
 fn of_rows(rows: Int) -> Carpet { carpet_of(100, 400, rows) }
-
-fn place_heriz(shop: Workshop, rows: Int) -> Int {
-  shop.desk.send(placing(shop.offer(shop.walnut, of_rows(rows)), "Heriz", date("2027-04-30")))
-}
-
-fn cancel(shop: Workshop, number: Int) {
-  shop.desk.send(Server.orders.cancel(Seen.of(Canceling { number, rows_done: 0 })))
-}
 
 // Walnut's and then Poplar's, on the board.
 fn counts(shop: Workshop) -> List<Int> {
@@ -37,10 +31,10 @@ test "a stopped loom keeps its warning when its front carpet is canceled, until 
     with test_tabs {
   play(() => {
     (shop, wes, _) = open_with_weavers()
-    heriz = place_heriz(shop, 200)
+    heriz = shop.place(shop.walnut, "Heriz", of_rows(200), date("2027-04-30"))
     wait(24h * 16)
     kilim = shop.place(shop.walnut, "Kilim", of_rows(20))
-    cancel(shop, heriz)
+    shop.desk.send(canceling(heriz))
     if each(false, true) {
       kill()
       start([])
@@ -68,7 +62,7 @@ test "a moved carpet leaves the count behind, and a queue that empties starts af
     with test_tabs {
   play(() => {
     (shop, _, _) = open_with_weavers()
-    heriz = place_heriz(shop, 200)
+    heriz = shop.place(shop.walnut, "Heriz", of_rows(200), date("2027-04-30"))
     wait(24h * 16)
     kilim = shop.place(shop.walnut, "Kilim", of_rows(20))
     on_poplar = Seen.of(shop.offer(shop.poplar, of_rows(200)).estimate)
@@ -79,7 +73,7 @@ test "a moved carpet leaves the count behind, and a queue that empties starts af
       "Walnut", "Nothing logged for 11 working days", "Ready Thu, Mar 25, 2027",
     ]
 
-    cancel(shop, kilim)
+    shop.desk.send(canceling(kilim))
     shop.place(shop.walnut, "Gabbeh", of_rows(20))
     expect counts(shop) == [0, 0]
     expect offered(shop)[..3] == ["Walnut", "Soonest", "Ready Thu, Mar 25, 2027"]
@@ -89,12 +83,12 @@ test "a moved carpet leaves the count behind, and a queue that empties starts af
 test "the warning goes if a late log shows that the loom had nothing to weave" {
   play(() => {
     (shop, wes, _) = open_with_weavers()
-    heriz = place_heriz(shop, 20)
+    heriz = shop.place(shop.walnut, "Heriz", of_rows(20), date("2027-04-30"))
     wait(24h * 16)
     kilim = shop.place(shop.walnut, "Kilim", of_rows(20))
     if each(false, true) {
       shop.place(shop.walnut, "Gabbeh", of_rows(20))
-      cancel(shop, kilim)
+      shop.desk.send(canceling(kilim))
     }
 
     expect counts(shop) == [11, 0]
@@ -112,7 +106,7 @@ test "the count lasts while the queue does, whichever carpets leave and in whate
     }
 
     for number in each([101, 102, 103], [103, 102, 101], [102, 104, 101], [101, 103, 102]) {
-      cancel(shop, number)
+      shop.desk.send(canceling(number))
       expect counts(shop) == [11, 0]
     }
   })
@@ -121,14 +115,14 @@ test "the count lasts while the queue does, whichever carpets leave and in whate
 test "a late log leaves counted the days on which a canceled carpet was still waiting" {
   play(() => {
     (shop, wes, _) = open_with_weavers()
-    heriz = place_heriz(shop, 20)
+    heriz = shop.place(shop.walnut, "Heriz", of_rows(20), date("2027-04-30"))
     kilim = shop.place(shop.walnut, "Kilim", of_rows(20))
     wait(24h * 16)
     shop.place(shop.walnut, "Gabbeh", of_rows(20))
     is_logged_first = each(false, true)
-    if not is_logged_first { cancel(shop, kilim) }
+    if not is_logged_first { shop.desk.send(canceling(kilim)) }
     wes.send(logging(heriz, march(5), 20))
-    if is_logged_first { cancel(shop, kilim) }
+    if is_logged_first { shop.desk.send(canceling(kilim)) }
 
     // Those are March 8 to 12, 15 and 16.
     expect counts(shop) == [7, 0]
@@ -138,10 +132,10 @@ test "a late log leaves counted the days on which a canceled carpet was still wa
 test "a carpet doesn't bring its old loom's count to another" {
   play(() => {
     (shop, _, _) = open_with_weavers()
-    heriz = place_heriz(shop, 200)
+    heriz = shop.place(shop.walnut, "Heriz", of_rows(200), date("2027-04-30"))
     wait(24h * 16)
     kilim = shop.place(shop.walnut, "Kilim", of_rows(20))
-    cancel(shop, heriz)
+    shop.desk.send(canceling(heriz))
     on_poplar = Seen.of(shop.offer(shop.poplar, of_rows(20)).estimate)
     shop.desk.send(Server.orders.move_to(kilim, on_poplar, shop.walnut))
     expect counts(shop) == [0, 0]
@@ -152,10 +146,10 @@ test "a carpet that a wrong clock dated after today holds off no warning once it
   play(() => {
     (shop, _, _) = open_with_weavers()
     wait(24h)
-    heriz = place_heriz(shop, 200)
+    heriz = shop.place(shop.walnut, "Heriz", of_rows(200), date("2027-04-30"))
     start(["TZ=HST10"])
     shop.place(shop.walnut, "Kilim", of_rows(20))
-    cancel(shop, heriz)
+    shop.desk.send(canceling(heriz))
 
     // That was on March 1, and now it's March 3.
     wait(48h)

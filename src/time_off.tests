@@ -118,27 +118,18 @@ test "a spell is changed or removed only as the desk saw it, and only on its own
 
 // ## What it does to the dates
 
-// Each offer for a carpet of 100 cm and 400 knots a row: its loom, working days, days off and date.
-fn offers(shop: Workshop, rows: Int) -> List<(Text, Int, Int, Date)> {
-  choices = shop.desk.send(Server.estimates.for_carpet(carpet_of(100, 400, rows)))
-  choices.offers.map(it => (copy it.loom_name, it.working_days, it.days_off, it.estimate.finish))
-}
-
 fn walnut(shop: Workshop) -> LoomStatus { shop.desk.send(Server.board.overview()).looms[0] }
-
-// Puts a carpet of 400 knots a row on Walnut.
-pub fn promise(shop: Workshop, name: Str, width: Int, rows: Int, day: Date) {
-  _ = shop.desk.send(placing(shop.offer(shop.walnut, carpet_of(width, 400, rows)), name, day))
-}
 
 test "an offer skips its loom's time off, and counts the workshop's working days" {
   play(() => {
     (shop, _, _) = open_with_weavers()
     id = give_off(shop, 3, 12)
-    expect offers(shop, 100) == [("Poplar", 8, 0, march(11)), ("Walnut", 13, 8, march(18))]
+    expect shop.offers(carpet_of(100, 400, 100))
+      == [("Poplar", 8, 0, march(11)), ("Walnut", 13, 8, march(18))]
     expect shop.offer(shop.walnut, carpet_of(100, 400, 100)).suggested_promise == march(22)
     shop.desk.send(Server.time_off.remove(shop.walnut, id, Seen.of(surgery(3, 12)), []))
-    expect offers(shop, 100) == [("Walnut", 5, 0, march(8)), ("Poplar", 8, 0, march(11))]
+    expect shop.offers(carpet_of(100, 400, 100))
+      == [("Walnut", 5, 0, march(8)), ("Poplar", 8, 0, march(11))]
   })
 }
 
@@ -148,7 +139,8 @@ test "a day counts once, whatever spells and holidays it's in" {
     give_off(shop, 3, 5)
     give_off(shop, 5, 8)
     shop.desk.send(Server.working_days.add_holiday("A wedding", march(4), none))
-    expect offers(shop, 100) == [("Poplar", 8, 0, march(12)), ("Walnut", 8, 3, march(12))]
+    expect shop.offers(carpet_of(100, 400, 100))
+      == [("Poplar", 8, 0, march(12)), ("Walnut", 8, 3, march(12))]
   })
 }
 
@@ -159,13 +151,13 @@ test "an estimate stays good unless the time off changes its finishing day" {
     expect seen.estimate.finish == march(8)
     if each(false, true) {
       give_off(shop, 9, 12)
-      expect offers(shop, 100)[0] == ("Walnut", 5, 0, march(8))
+      expect shop.offers(carpet_of(100, 400, 100))[0] == ("Walnut", 5, 0, march(8))
       expect shop.offer(shop.walnut, carpet_of(100, 400, 100)).suggested_promise == march(16)
       expect shop.desk.send(placing(seen, "Kilim")) == 101
     } else {
       give_off(shop, 8, 12)
       expect shop.desk.send(placing(seen, "Kilim")) fails e and e.code == "changed_elsewhere"
-      expect offers(shop, 100)[1] == ("Walnut", 10, 5, march(15))
+      expect shop.offers(carpet_of(100, 400, 100))[1] == ("Walnut", 10, 5, march(15))
     }
   })
 }
@@ -191,23 +183,23 @@ test "time off counts toward the wait, the days until a loom is free, and the li
     })))
 
     give_off(shop, 3, 12)
-    promise(shop, "Mat", 100, 2, march(31))
+    shop.place(shop.walnut, "Mat", carpet_of(100, 400, 2), march(31))
     expect walnut(shop).working_days == 10
     expect shop.offer(shop.walnut, carpet_of(100, 400, 1)).days_waiting == 10
-    expect offers(shop, 2_490)[1] == ("Walnut", 2_500, 8, date("2036-09-29"))
-    expect offers(shop, 2_491).map(it => copy it.0) == ["Poplar"]
+    expect shop.offers(carpet_of(100, 400, 2_490))[1] == ("Walnut", 2_500, 8, date("2036-09-29"))
+    expect shop.offers(carpet_of(100, 400, 2_491)).map(it => copy it.0) == ["Poplar"]
   })
 }
 
 test "a loom isn't stopped by its time off, does no work on a day of it, and can still log one" {
   play(() => {
     (shop, wes, _) = open_with_weavers()
-    promise(shop, "Heriz", 200, 20, march(4))
+    shop.place(shop.walnut, "Heriz", carpet_of(200, 400, 20), march(4))
     wait(24h * 9)
     expect shop.offer(shop.walnut, carpet_of(1, 1, 1)).is_stopped and walnut(shop).queue[0].is_late
     give_off(shop, 4, 10)
     expect (walnut(shop).days_unlogged, walnut(shop).queue[0].finish) == (2, march(11))
-    expect offers(shop, 200)
+    expect shop.offers(carpet_of(100, 400, 200))
       == [("Walnut", 11, 0, march(25)), ("Poplar", 16, 0, date("2027-04-01"))]
     wes.send(logging(101, march(10), 20))
     expect walnut(shop).queue == []
@@ -228,8 +220,8 @@ fn heriz(finish: Date) -> AtRisk {
 test "time off that makes a carpet late is saved only with just that carpet and date confirmed" {
   play(() => {
     (shop, _, _) = open_with_weavers()
-    promise(shop, "Heriz", 200, 100, march(10))
-    promise(shop, "Kilim", 100, 100, march(31))
+    shop.place(shop.walnut, "Heriz", carpet_of(200, 400, 100), march(10))
+    shop.place(shop.walnut, "Kilim", carpet_of(100, 400, 100), march(31))
     id = give_off(shop, 3, 4)
     before = dates(shop)
     expect before[0] == (101, march(10), march(10), false)
@@ -261,11 +253,11 @@ test "time off that makes a carpet late is saved only with just that carpet and 
 test "a confirmation is refused once another carpet would be late too" {
   play(() => {
     (shop, _, _) = open_with_weavers()
-    promise(shop, "Heriz", 200, 100, march(10))
+    shop.place(shop.walnut, "Heriz", carpet_of(200, 400, 100), march(10))
     asking = Server.time_off.at_risk(shop.walnut, none, march(3), march(5))
     shown = shop.desk.send(asking)
     expect shown == [heriz(march(11))]
-    promise(shop, "Gabbeh", 100, 20, march(11))
+    shop.place(shop.walnut, "Gabbeh", carpet_of(100, 400, 20), march(11))
     expect shop.desk.send(Server.time_off.add(shop.walnut, surgery(3, 5), shown)) fails e
       and e.code == needs_risks_confirmed
     expect spells(shop) == []
@@ -277,7 +269,7 @@ test "a confirmation is refused once another carpet would be late too" {
 test "of three days off that are entered at once, only the two that a promise can spare are saved" {
   play(() => {
     shop = open_workshop()
-    promise(shop, "Heriz", 200, 100, march(10))
+    shop.place(shop.walnut, "Heriz", carpet_of(200, 400, 100), march(10))
     clerks = ["ed", "flo", "gus"].map(name => invited(name, :desk).0)
     presses = [3, 4, 5].map(day => Server.time_off.add(shop.walnut, surgery(day, day), []))
     simulate(only: [], () => {
@@ -292,7 +284,7 @@ test "a sick week isn't taken for slowness, and removing it needs a confirmation
   play(() => {
     (shop, wes, _) = open_with_weavers()
     (may_31, august_4) = (date("2027-05-31"), date("2027-08-04"))
-    promise(shop, "Heriz", 200, 1_000, may_31)
+    shop.place(shop.walnut, "Heriz", carpet_of(200, 400, 1_000), may_31)
     wait(24h * 10)
     for day in [1, 2, 3, 11] { wes.send(logging(101, march(day), 20)) }
     expect walnut(shop).pace == 3_555 and dates(shop) == [(101, may_31, august_4, true)]
@@ -319,7 +311,7 @@ test "a sick week isn't taken for slowness, and removing it needs a confirmation
 test "time off that turns a break into a pause slows the pace, so it needs a confirmation too" {
   play(() => {
     (shop, wes, _) = open_with_weavers()
-    promise(shop, "Heriz", 200, 1_000, date("2027-05-31"))
+    shop.place(shop.walnut, "Heriz", carpet_of(200, 400, 1_000), date("2027-05-31"))
     wait(24h * 14)
     for day in [2, 3, 4, 15] { wes.send(logging(101, march(day), 20)) }
     expect walnut(shop).pace == 8_000
@@ -333,8 +325,7 @@ test "time off that turns a break into a pause slows the pace, so it needs a con
 test "a carpet that time off would push past the limit is listed, with no date" {
   play(() => {
     shop = open_workshop()
-    offer = shop.offer(shop.walnut, carpet_of(100, 400, 50_000))
-    _ = shop.desk.send(placing(offer, "Heriz", date("2037-01-01")))
+    shop.place(shop.walnut, "Heriz", carpet_of(100, 400, 50_000), date("2037-01-01"))
     expect shop.desk.send(Server.time_off.at_risk(shop.walnut, none, march(3), none))
       == [AtRisk { number: 101, name: "Heriz", promised: date("2037-01-01"), finish: none }]
   })
@@ -344,7 +335,7 @@ test "a stopped loom's date counts against moving a carpet off it, until time of
   play(() => {
     shop = open_workshop()
     _ = shop.weaver("yara", shop.poplar)
-    promise(shop, "Heriz", 100, 100, march(10))
+    shop.place(shop.walnut, "Heriz", carpet_of(100, 400, 100), march(10))
     on_poplar = Seen.of(shop.offer(shop.poplar, carpet_of(100, 400, 100)).estimate)
     moving = Server.orders.move_to(101, on_poplar, shop.walnut)
     expect shop.desk.send(moving) fails e and e.message.contains("miss its promise")
@@ -375,7 +366,7 @@ test "an offer says how many of its working days the loom is off" {
 test "a loom that's off today says so on the board, its own screen and its offers" {
   play(() => {
     (shop, wes, _) = open_with_weavers()
-    promise(shop, "Heriz", 200, 20, march(4))
+    shop.place(shop.walnut, "Heriz", carpet_of(200, 400, 20), march(4))
     wait(24h * 9)
     give_off(shop, 4, 10)
     floor = wes.open_tab("/")
@@ -446,8 +437,8 @@ test "the desk adds, changes and removes time off, and a weaver's screen has onl
 test "the desk is shown the carpet that a change would make late, and can go back or go ahead" {
   play(() => {
     shop = open_workshop()
-    promise(shop, "Heriz", 200, 100, march(10))
-    promise(shop, "Kilim", 100, 100, march(31))
+    shop.place(shop.walnut, "Heriz", carpet_of(200, 400, 100), march(10))
+    shop.place(shop.walnut, "Kilim", carpet_of(100, 400, 100), march(31))
     tab = shop.desk.open_tab("/looms/{shop.walnut}")
     add_by_form(tab, "2027-03-03", "2027-03-04")
     tab.click("Change Wed, Mar 3, 2027 to Thu, Mar 4, 2027")
@@ -469,7 +460,7 @@ test "the desk is shown the carpet that a change would make late, and can go bac
 test "if the list changes before the desk confirms, they're shown the new one, unless it's empty" {
   play(() => {
     shop = open_workshop()
-    promise(shop, "Heriz", 200, 100, march(10))
+    shop.place(shop.walnut, "Heriz", carpet_of(200, 400, 100), march(10))
     tab = shop.desk.open_tab("/looms/{shop.walnut}")
     add_by_form(tab, "2027-03-03", "2027-03-05")
     if each(false, true) {
@@ -480,7 +471,7 @@ test "if the list changes before the desk confirms, they're shown the new one, u
         tab.click("Go ahead anyway")
       }
 
-      promise(shop, "Gabbeh", 100, 20, march(11))
+      shop.place(shop.walnut, "Gabbeh", carpet_of(100, 400, 20), march(11))
       wait(10s)
       tab.set_network(:ok)
       if not is_overtaken { tab.click("Go ahead anyway") }
@@ -501,7 +492,7 @@ test "if the list changes before the desk confirms, they're shown the new one, u
 test "confirmed time off is saved once, whatever the network does" {
   play(() => {
     shop = open_workshop()
-    promise(shop, "Heriz", 200, 100, march(10))
+    shop.place(shop.walnut, "Heriz", carpet_of(200, 400, 100), march(10))
     tab = shop.desk.open_tab("/looms/{shop.walnut}")
     add_by_form(tab, "2027-03-03", "2027-03-05")
     tab.set_network(
@@ -518,7 +509,7 @@ test "confirmed time off is saved once, whatever the network does" {
 test "the page asks before a removal that would make a carpet late" {
   play(() => {
     (shop, wes, _) = open_with_weavers()
-    promise(shop, "Heriz", 200, 1_000, date("2027-05-31"))
+    shop.place(shop.walnut, "Heriz", carpet_of(200, 400, 1_000), date("2027-05-31"))
     wait(24h * 10)
     for day in [1, 2, 3, 11] { wes.send(logging(101, march(day), 20)) }
     give_off(shop, 4, 10)
@@ -535,7 +526,7 @@ test "the page asks before a removal that would make a carpet late" {
 test "a change that the desk confirms doesn't overwrite one that someone has made meanwhile" {
   play(() => {
     shop = open_workshop()
-    promise(shop, "Heriz", 200, 100, march(10))
+    shop.place(shop.walnut, "Heriz", carpet_of(200, 400, 100), march(10))
     id = give_off(shop, 3, 4)
     tab = shop.desk.open_tab("/looms/{shop.walnut}")
     tab.click("Change Wed, Mar 3, 2027 to Thu, Mar 4, 2027")

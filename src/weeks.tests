@@ -8,11 +8,11 @@ import ../share/measures { Carpet, StartingPace }
 import ./account { signed_in }
 import ./calendar { Week, Weekday }
 import ./estimates { Estimate }
-import ./helpers { add_loom, carpet_of, commission_for, logging, march, new_form }
+import ./helpers { add_loom, canceling, carpet_of, commission_for, logging, march, new_form }
 import ./looms { LoomDetails }
 import ./main { play }
 import ./model { Leave, Line, Loom, Model, Quote, Reason, Risk, Shape }
-import ./orders { Canceling }
+import ./orders
 import ./people { invited }
 import ./progress { Progress }
 import ./time_off { AtRisk, SpellDetails }
@@ -300,7 +300,7 @@ fn Season.give_up(edit self) -> Bool {
 
 fn Season.cancel(edit self, carpet: Int) -> Bool {
   rows_done = @model.carpets[carpet].shape.rows - @model.rows_left(carpet)
-  call = Server.orders.cancel(Seen.of(Canceling { number: number_of(carpet), rows_done }))
+  call = canceling(number_of(carpet), rows_done)
   @request(copy @desk, call, @model.cancel(carpet))
 }
 

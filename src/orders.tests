@@ -198,7 +198,7 @@ fn loom_of(shop: Workshop, number: Int) -> Text {
   shop.desk.send(Server.order_book.one(number)).loom_name
 }
 
-test "the carpet at the front moves only once the desk has confirmed" {
+test "a carpet moves only once the desk has confirmed, for the loom that it's on" {
   play(() => {
     (shop, _, _) = open_with_weavers()
     offer = shop.offer(shop.walnut, carpet_of(100, 100, 100))
@@ -266,7 +266,7 @@ test "confirming never frees a carpet whose row was logged and taken back" {
   })
 }
 
-test "a carpet that reaches the front while its move is on the way is asked about just once" {
+test "a move is asked about just once, even if the carpet ahead is finished while it's on the way" {
   play(() => {
     (shop, wes, _) = open_with_weavers()
     shop.place(shop.walnut, "Heriz", carpet_of(200, 400, 40))

@@ -1,6 +1,8 @@
 import test_tabs { BrowserTab, css }
 import server/scenarios { becomes_true, wait }
-import ./helpers { carpet_of, give_off, logging, march, open_workshop, surgery, weaving }
+import ./helpers {
+  carpet_of, estimate, give_off, logging, march, open_with_weavers, open_workshop, surgery, weaving,
+}
 import ./main { play }
 import ./people { invited }
 import ./time_off { SpellDetails }
@@ -61,6 +63,29 @@ test "a carpet is running late once it can't be finished by its promised day, an
     monday = shop.desk.open_tab("/")
     expect monday.texts(css(".when small")) == ["Late for Mar 11", "Late for Mar 15"]
     expect monday.texts(css(".stats dd")) == ["50,000", "0", "2", "2"]
+  })
+}
+
+test "on its promised day, a carpet with a day's work left is on time, and holds its loom for today" {
+  play(() => {
+    ((shop, _, _), carpet) = (open_with_weavers(), carpet_of(100, 400, 20))
+    shop.place(shop.walnut, "Heriz", carpet, march(2))
+    wait(24h)
+    tab = shop.desk.open_tab("/")
+    expect tab.texts(css(".free")) == ["Free after today", "Free now"]
+    tab.click("Heriz")
+    expect tab.is_visible("On the promised day") and tab.texts(css(".badge")) == ["Waiting"]
+    expect estimate(shop, "100", "400", "20")
+        .texts(css(".offers :is(h3, .badge, .when small, .wait)"))
+      == [
+        "Walnut",
+        "Soonest",
+        "Ready Wed, Mar 3, 2027",
+        "Waits the rest of today for 1 carpet, with 8,000 knots to tie.",
+        "Poplar",
+        "Ready Thu, Mar 4, 2027",
+        "Nothing is ahead of it.",
+      ]
   })
 }
 

@@ -10,6 +10,7 @@ import ./looms { LoomDetails }
 import ./main { play }
 import ./orders
 import ./people { invited }
+import ./board
 
 with scenarios
 
@@ -211,6 +212,21 @@ test "a loom's pace follows its last ten logged days, across fine and coarse car
     for day in [4, 5, 8, 9, 10, 11, 12, 13] { wes.send(logging(103, march(day), 5)) }
     expect shop.offer(shop.walnut, carpet_of(1, 1, 1)).pace == 5_800
     expect shop.offer(shop.poplar, carpet_of(1, 1, 1)).pace == 5_000
+  })
+}
+
+test "logging once a week overrates a pace, since the first line counts as one day" {
+  play(() => {
+    (shop, wes, _) = open_with_weavers()
+    shop.place(shop.walnut, "Heriz", carpet_of(100, 400, 3_000), date("2027-10-18"))
+    for (day, pace, ready) in [
+      (5, 8_000, "2027-09-24"), (12, 8_000, "2027-09-24"), (19, 10_909, "2027-08-06"),
+    ] {
+      wait(24h * if day == 5 { 4 } else { 7 })
+      wes.send(logging(101, march(day), 100))
+      walnut = copy wes.send(Server.board.overview()).looms[0]
+      expect (walnut.pace, walnut.queue[0].finish) == (pace, some(date(ready)))
+    }
   })
 }
 

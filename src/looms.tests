@@ -164,6 +164,27 @@ test "a fixed pace needs no log, has the starting pace's limits, and outlasts an
   })
 }
 
+test "a pace of 8 leaves a carpet with no date, though the board still counts its loom's days" {
+  play(() => {
+    (shop, _, _) = open_with_weavers()
+    shop.place(shop.walnut, "Heriz", carpet_of(100, 400, 100), march(10))
+    tab = shop.desk.open_tab("/workshop")
+    fix_pace(tab, "Walnut", "8")
+    tab.click("Board")
+    expect tab.texts(css(".free")) == ["Free in 5,000 working days", "Free now"]
+    tab.click("Heriz")
+    expect tab.texts(css(".stats dd"))[4..] == ["Years away", "Long after its promise"]
+
+    tab.click("Move to another loom")
+    expect tab.has_text(css("main"), "On Walnut it's ready years from now.")
+    expect tab.texts(css(".offers :is(h3, .badge, .when small)"))
+      == ["Poplar", "Soonest", "Ready Thu, Mar 11, 2027", "Late"]
+    tab.click("Move to Poplar")
+    tab.click("I've checked that weaving hasn't begun")
+    expect tab.is_visible("Order 101 is in Poplar's queue.")
+  })
+}
+
 test "the owner can fix a pace, which its weaver can neither change nor hand back" {
   play(() => {
     (shop, _, yara) = open_with_weavers()

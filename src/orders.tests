@@ -425,6 +425,28 @@ test "canceling frees the loom for the next carpet, and closes the order" {
   })
 }
 
+test "the move screen offers no loom that's too narrow, and none once the order is really canceled" {
+  play(() => {
+    (shop, _, _) = open_with_weavers()
+    shop.place(shop.walnut, "Heriz", carpet_of(200, 400, 100))
+    tab = shop.desk.open_tab("/orders/101/move")
+    expect tab.is_visible("No other loom can take this carpet.")
+    expect tab.texts(css(".ruled-out li")) == ["Poplar is too narrow, at 150 cm."]
+
+    tab.click("Back to the order")
+    for (answer, stage) in [("Keep it", "Waiting"), ("Cancel the order", "Canceled")] {
+      tab.click("More")
+      tab.click("Cancel the order…")
+      tab.click(answer)
+      expect tab.texts(css(".badge")) == [stage]
+    }
+
+    tab.visit("/orders/101/move")
+    expect tab.is_visible("This order has been canceled.")
+    expect tab.count(css(".offers, .ruled-out")) == 0
+  })
+}
+
 test "the desk edits an order's details, which leaves estimates standing" {
   play(() => {
     (shop, wes) = weaving()

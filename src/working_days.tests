@@ -4,7 +4,9 @@ import ./account { signed_in }
 import ./calendar { usual_week }
 import ./helpers { Workshop, carpet_of, date, logging, march, open_workshop, placing, weaving }
 import ./main { play }
+import ./time_off { SpellDetails }
 import ./board
+import ./loom_log
 
 with scenarios, test_tabs
 
@@ -98,6 +100,29 @@ test "a holiday begins within three years, or is refused at its first day" {
     expect tab.attribute("First day", "aria-invalid") == "true"
     add_by_form(tab, "Nowruz", "2030-03-01", "2030-03-05")
     expect tab.texts(css(".holidays small")) == ["Fri, Mar 1, 2030 to Tue, Mar 5, 2030"]
+  })
+}
+
+test "three years from February 29 is February 28, for both a holiday and time off" {
+  play(() => {
+    shop = open_workshop()
+    wait(24h * 365, jumps: 1)
+    desk = signed_in("dara")
+    expect desk.send(Server.board.overview()).today == date("2028-02-29")
+    (last_allowed, too_late) = (date("2031-02-28"), date("2031-03-01"))
+    leave = SpellDetails { reason: "Leave", first: last_allowed, last: none }
+    desk.send(Server.working_days.add_holiday("Nowruz", last_allowed, none))
+    _ = desk.send(Server.time_off.add(shop.walnut, leave, []))
+
+    refusal = "That's over three years ahead. Check the year."
+    expect desk.send(Server.working_days.add_holiday("Nowruz", too_late, none)) fails e
+      and e.message == refusal
+    expect desk.send(
+      Server.time_off.add(shop.walnut, SpellDetails { ..leave, first: too_late }, [])
+    ) fails e and e.message == refusal
+    expect desk.send(Server.working_days.get()).holidays.map(it => it.first) == [last_allowed]
+    expect desk.send(Server.loom_log.one(shop.walnut)).time_off.map(it => it.days.first)
+      == [last_allowed]
   })
 }
 

@@ -64,7 +64,6 @@ td .badges { flex-wrap: nowrap }
 .sign-in-again[open] { display: grid; gap: 1rem }
 .sign-in-again > .row { order: -1 }
 .sign-in-again::backdrop { background: var(--background) }
-fieldset[name=code] { display: contents }
 
 @media (max-width: 48rem) {
   .aside-first { grid-template-columns: minmax(0, 1fr); gap: 1.25rem }

@@ -60,6 +60,7 @@ pub fn Calendar.is_off(self, day: Date) -> Bool {
   @time_off.any(spell => spell.first <= day <= spell.last)
 }
 
+// On a loom's calendar, this is whether it's a day of weaving.
 pub fn Calendar.is_working(self, day: Date) -> Bool {
   claim result
     == (@is_open(day) and every spell in @time_off { day < spell.first or day > spell.last })

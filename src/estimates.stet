@@ -97,11 +97,11 @@ pub spec fn is_true_offer(
     and offer.has_weavers == (any user_id: Text { db.seats.row(user_id) == loom_id })
     and offer.is_stopped == (offer.days_unlogged > 5 or not offer.has_weavers)
     and if Plan(db, loom_id, loom, today) returns it {
-      offer.working_days == it.calendar.days_taken(today, it.days_for(carpet, woven))
+      offer.working_days == it.loom_calendar.days_taken(today, it.days_for(carpet, woven))
         and offer.days_off == offer.working_days - it.days_for(carpet, woven)
-        and offer.off_until == it.calendar.off_until(today)
-        and not it.calendar.is_off(offer.estimate.finish)
-        and not it.calendar.is_off(offer.suggested_promise)
+        and offer.off_until == it.loom_calendar.off_until(today)
+        and not it.loom_calendar.is_off(offer.estimate.finish)
+        and not it.loom_calendar.is_off(offer.suggested_promise)
         and offer.days_unlogged == it.days_unlogged()
     }
 }
@@ -229,7 +229,7 @@ fn compare(
   } by {
     (a, b) = (choices.offers[i], choices.offers[j])
     calendar.sooner_is_no_later(
-      db.calendar(),
+      db.workshop_calendar(),
       today,
       a.working_days,
       a.estimate.finish,
@@ -243,9 +243,9 @@ fn compare(
 
 // Every loom's working days are the workshop's, so fewer working days never mean a later date.
 spec fn is_counted(db: State, offer: Offer, today: Date) -> Bool {
-  db.calendar() returns _
+  db.workshop_calendar() returns _
     and offer.working_days >= 0
-    and db.calendar().lands_on(today, offer.working_days, offer.estimate.finish)
+    and db.workshop_calendar().lands_on(today, offer.working_days, offer.estimate.finish)
 }
 
 // After more working days than this with nothing logged, a loom is taken to have stopped.
@@ -301,7 +301,7 @@ fn offer_on(
     has_weavers,
     days_unlogged,
     is_stopped: not has_weavers or days_unlogged > most_days_unlogged,
-    off_until: loom_plan.calendar.off_until(today),
+    off_until: loom_plan.loom_calendar.off_until(today),
     pace: workload.pace,
     is_pace_fixed: loom.fixed_pace is not none,
     carpets_ahead: workload.jobs.size,
@@ -337,7 +337,7 @@ pub fn confirm(db: State, seen: Seen<Estimate>, today: Date) -> Estimate {
 
   prove if stands(db, seen.value, today) { seen.value.finish == offer.estimate.finish } by {
     calendar.sooner_is_no_later(
-      db.calendar(),
+      db.workshop_calendar(),
       today,
       offer.working_days,
       seen.value.finish,

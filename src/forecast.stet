@@ -1,13 +1,14 @@
-// How many working days a loom needs for its queue. They're counted from tomorrow, so 0 is today.
-// These are days on which the loom weaves, and a Plan adds its time off to them.
+// How many days of weaving a loom needs for its queue. They're counted from tomorrow, so 0 is
+// today. They leave out the loom's time off, so they aren't the working days that are shown.
+// `Plan.working_days` turns them into those, and `Plan.day_after` into a date.
 
-// In knots for each working day.
+// In knots for each day of weaving.
 pub type Pace = Size where it >= 1
 
 // A carpet in a queue. It's carried over if it was there before today.
 pub data Job { knots_left: Size, is_carried_over: Bool }
 
-// `has_today` is true on a working day, until the loom's rows for that day have been logged.
+// `has_today` is true on a day of weaving, until the loom's rows for it have been logged.
 pub data Workload { jobs: List<Job>, pace: Pace, has_today: Bool }
 
 fn knots_in(jobs: [Job]) -> Size { jobs.sum(job => job.knots_left) }
@@ -20,7 +21,7 @@ pub spec fn Workload.head_start(self, jobs: [Job]) -> Int {
   if @has_today { min(@pace, carried_over) } else { 0 }
 }
 
-// The working days that these jobs take, with `extra` knots behind them.
+// The days of weaving that these jobs take, with `extra` knots behind them.
 pub spec fn Workload.days_needed(self, jobs: [Job], extra: Int) -> Int {
   max(0, jobs.sum(job => job.knots_left) + extra - @head_start(jobs)).ceil_div(@pace)
 }
@@ -46,7 +47,7 @@ fn Workload.days_to_tie(self, jobs: [Job], extra: Size) -> Size {
   max(0, knots_in(jobs) + extra - @knots_due_today(jobs)).ceil_div(@pace)
 }
 
-// The working days until the job at this position is finished. Nothing behind it has a say.
+// The days of weaving until the job at this position is finished. Nothing behind it has a say.
 pub fn Workload.days_until(self, position: Size) -> Size {
   require position < @jobs.size
 
@@ -59,7 +60,7 @@ pub fn Workload.days_until(self, position: Size) -> Size {
   @days_to_tie(@jobs[..position + 1], 0)
 }
 
-// The working days until a new carpet would be finished.
+// The days of weaving until a new carpet would be finished.
 pub fn Workload.days_for_new(self, knots: Size) -> Size {
   claim result == @days_needed(@jobs, knots)
 

@@ -58,7 +58,7 @@ export query one(user: User, db: State, now: Now, zone: ServerZone, id: Text) ->
     days: first_day.through(today).map(day => DayTotal {
       day,
       knots: lines.filter(line => line.logged.day == day).sum(line => line.knots),
-      is_working: loom_plan.calendar.is_working(day),
+      is_working: loom_plan.loom_calendar.is_working(day),
     }),
     lines,
     time_off: time_off.list(db, user, id, today),

@@ -21,21 +21,25 @@ pub type Plan {
   pub readonly workload: Workload,
   pub readonly log: List<WovenDay>,  // the days that the pace is measured from, oldest first
   pub readonly measured: Measured?,
-  pub readonly workshop: Calendar,
-  pub readonly calendar: Calendar,  // the workshop's, with this loom's time off
   pub readonly today: Date,
+
+  // The first counts the working days that are shown. The second has this loom's time off too, so
+  // it counts days of weaving.
+  pub readonly workshop_calendar: Calendar,
+  pub readonly loom_calendar: Calendar,
 }
   claim every (_, order) in @queue { order.is_open() }
   claim (@waiting_since is none) == @queue.is_empty()
-  claim @calendar.is_in(@workshop)
+  claim @loom_calendar.is_in(@workshop_calendar)
 
 // Everything in it is that loom's own, as it's saved.
 pub spec fn Plan.is_of(self, db: State, loom_id: Str, today: Date) -> Bool {
   @loom_id == loom_id
     and @today == today
     and db.looms.row(loom_id) == @loom
-    and db.has_calendar(@workshop)
-    and @calendar == Calendar { ..@workshop, time_off: db.spells_of(loom_id).values() }
+    and db.has_workshop_calendar(@workshop_calendar)
+    and @loom_calendar
+      == Calendar { ..@workshop_calendar, time_off: db.spells_of(loom_id).values() }
     and db.has_queue(loom_id, @queue)
     and @waiting_since == @queue.first().map(front => db.waiting_since(front.1))
     and latest_log.is_log_of(db, loom_id, @log)
@@ -49,12 +53,12 @@ pub spec fn Plan.has_its_workload(self) -> Bool {
   } else if @log.size < 3 {
     @loom.starting_pace
   } else {
-    max(1, knots_logged / pace.days_spent(@log, @calendar))
+    max(1, knots_logged / pace.days_spent(@log, @loom_calendar))
   }
 
   @workload.pace == own_pace
     and @workload.has_today
-      == (@calendar.is_working(@today) and @log.all(woven => woven.day != @today))
+      == (@loom_calendar.is_working(@today) and @log.all(woven => woven.day != @today))
     and @workload.jobs.size == @queue.size
     and every i in 0..@queue.size {
       (job, order) = (@workload.jobs[i], @queue[i].1)
@@ -74,14 +78,14 @@ pub fn Plan.new(db: State, loom_id: Str, loom: Loom, today: Date) -> Plan {
     every woven in result.log { woven.day != today }
   }
 
-  (queue, workshop) = (db.queue(loom_id), db.calendar())
-  own_days = Calendar { ..workshop, time_off: db.spells_of(loom_id).values() }
+  (queue, workshop_calendar) = (db.queue(loom_id), db.workshop_calendar())
+  loom_calendar = Calendar { ..workshop_calendar, time_off: db.spells_of(loom_id).values() }
   log = latest_log.of_loom(db, loom_id)
-  measured = pace.measure(log, own_days)
+  measured = pace.measure(log, loom_calendar)
   workload = Workload {
     jobs: queue.map(((_, order)) => job_for(order, today)),
     pace: loom.fixed_pace else measured?.pace else loom.starting_pace,
-    has_today: own_days.is_working(today) and log.all(woven => woven.day != today),
+    has_today: loom_calendar.is_working(today) and log.all(woven => woven.day != today),
   }
 
   waiting_since = queue.first().map(front => db.waiting_since(front.1))
@@ -93,9 +97,9 @@ pub fn Plan.new(db: State, loom_id: Str, loom: Loom, today: Date) -> Plan {
     workload,
     log,
     measured,
-    workshop,
-    calendar: own_days,
     today,
+    workshop_calendar,
+    loom_calendar,
   }
 }
 
@@ -106,24 +110,24 @@ fn job_for(order: Order, today: Date) -> Job {
 // The workshop's working days that go by while the loom weaves for this many. These are the days
 // that are shown, so that looms can be compared.
 pub fn Plan.working_days(self, weaving_days: Size) -> Size {
-  claim result == @calendar.days_taken(@today, weaving_days)
+  claim result == @loom_calendar.days_taken(@today, weaving_days)
 
-  weaving_days + @calendar.days_lost(@today, weaving_days)
+  weaving_days + @loom_calendar.days_lost(@today, weaving_days)
 }
 
 // Whether the loom will have woven for this many days on `finish`, and none of them in its time
 // off. It's none if that's over 2,500 of the workshop's working days away.
 pub spec fn Plan.lands_on(self, weaving_days: Int, finish: Date?) -> Bool {
-  @workshop.lands_on(@today, @calendar.days_taken(@today, weaving_days), finish)
-    and (finish is none or @calendar.lands_on(@today, weaving_days, finish))
+  @workshop_calendar.lands_on(@today, @loom_calendar.days_taken(@today, weaving_days), finish)
+    and (finish is none or @loom_calendar.lands_on(@today, weaving_days, finish))
 }
 
 // Returns none if that's too far off to say.
 pub fn Plan.day_after(self, weaving_days: Size) -> Date? {
   claim @lands_on(weaving_days, result)
 
-  finish = try @workshop.after(@today, @working_days(weaving_days))
-  proof calendar.both_counts_agree(@workshop, @calendar, @today, weaving_days, finish)
+  finish = try @workshop_calendar.after(@today, @working_days(weaving_days))
+  proof calendar.both_counts_agree(@workshop_calendar, @loom_calendar, @today, weaving_days, finish)
   finish
 }
 
@@ -133,10 +137,10 @@ pub proof fn sooner_is_no_later(plan: Plan, fewer: Int, first: Date?, more: Int,
   claim if second is some(later) { first is some(sooner) and sooner <= later }
   claim if fewer == more { first == second }
 
-  (loom, today) = (plan.calendar, plan.today)
+  (loom, today) = (plan.loom_calendar, plan.today)
   calendar.less_weaving_takes_no_longer(loom, today, fewer, more)
   calendar.sooner_is_no_later(
-    plan.workshop,
+    plan.workshop_calendar,
     today,
     loom.days_taken(today, fewer),
     first,
@@ -155,15 +159,16 @@ pub spec fn Plan.days_for(self, carpet: Carpet, rows_came_with: Int) -> Int {
   @workload.days_needed(@workload.jobs, carpet.knots_per_row * (carpet.rows - rows_came_with))
 }
 
-// The working days, up to yesterday, for which the loom has had a carpet and logged nothing.
+// The loom's own working days, up to yesterday, for which the loom has had a carpet and logged
+// nothing.
 pub fn Plan.days_unlogged(self) -> Int {
   // The offers' claims and their code both call this, so only this claim would notice a mistake.
   claim if @queue.is_empty() { result == 0 }
   claim if @waiting_since is some(began) {
     last_news = max(epoch_day(began), epoch_day(@log.last()?.day else began))
-    result == @calendar.count_working(last_news + 1, epoch_day(@today))
+    result == @loom_calendar.count_working(last_news + 1, epoch_day(@today))
   }
 
   began = @waiting_since else return 0
-  @calendar.days_between(max(began, @log.last()?.day else began), @today)
+  @loom_calendar.days_between(max(began, @log.last()?.day else began), @today)
 }

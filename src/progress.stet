@@ -98,9 +98,9 @@ pub spec fn shows(plan: Plan, status: LoomStatus) -> Bool {
     and status.pace == plan.workload.pace
     and status.is_pace_fixed == (plan.loom.fixed_pace is not none)
     and status.days_unlogged == plan.days_unlogged()
-    and status.off_until == plan.calendar.off_until(plan.today)
+    and status.off_until == plan.loom_calendar.off_until(plan.today)
     and status.working_days
-      == plan.calendar.days_taken(plan.today, plan.workload.days_needed(plan.workload.jobs, 0))
+      == plan.loom_calendar.days_taken(plan.today, plan.workload.days_needed(plan.workload.jobs, 0))
     and every shown in status.queue { shown.is_rightly_flagged() }
 }
 
@@ -108,7 +108,7 @@ pub fn of_loom(db: State, plan: Plan) -> LoomStatus {
   claim result.id == plan.loom_id and shows(plan, result)
   claim if plan.has_its_workload() {
     every shown in result.queue {
-      if shown.finish is some(day) { plan.calendar.is_working(day) }
+      if shown.finish is some(day) { plan.loom_calendar.is_working(day) }
     }
   }
 
@@ -122,8 +122,8 @@ pub fn of_loom(db: State, plan: Plan) -> LoomStatus {
     is_pace_fixed: plan.loom.fixed_pace is not none,
     measured: plan.measured,
     days_unlogged: plan.days_unlogged(),
-    off_until: plan.calendar.off_until(plan.today),
-    time_off: plan.calendar.time_off
+    off_until: plan.loom_calendar.off_until(plan.today),
+    time_off: plan.loom_calendar.time_off
       .filter(spell => spell.last >= plan.today)
       .sorted_by(spell => spell.first),
     queue: of_queue(plan),

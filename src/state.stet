@@ -195,15 +195,16 @@ pub fn State.knots_in(self, entry: Entry) -> Size {
   entry.rows * order.carpet.knots_per_row
 }
 
-pub spec fn State.has_calendar(self, calendar: Calendar) -> Bool {
+pub spec fn State.has_workshop_calendar(self, calendar: Calendar) -> Bool {
   calendar.week == @week
     and calendar.past_weeks == @past_weeks
     and calendar.closures == @closures.entries().map(row => row.1)
     and calendar.time_off.is_empty()
 }
 
-pub fn State.calendar(self) -> Calendar {
-  claim @has_calendar(result)
+// It has no loom's time off, so ask a Plan's `loom_calendar` whether a loom weaves on a day.
+pub fn State.workshop_calendar(self) -> Calendar {
+  claim @has_workshop_calendar(result)
 
   Calendar { week: @week, past_weeks: @past_weeks, closures: @closures.all().values() }
 }

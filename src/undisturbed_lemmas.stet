@@ -14,8 +14,8 @@ spec fn is_one_change(db_was: State, db_now: State, was: Plan, now: Plan, number
 
 spec fn has_same_speed(was: Plan, now: Plan) -> Bool {
   now.today == was.today
-    and identical(now.workshop, was.workshop)
-    and identical(now.calendar, was.calendar)
+    and identical(now.workshop_calendar, was.workshop_calendar)
+    and identical(now.loom_calendar, was.loom_calendar)
     and has_same_pace(was, now)
     and now.workload.has_today == was.workload.has_today
 }

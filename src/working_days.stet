@@ -62,13 +62,15 @@ export mutation set_week(
   spec first_day = today_in(zone, now)
   claim every day: Date {
     if day < first_day {
-      db.calendar().is_working(day) == (old db).calendar().is_working(day)
+      db.workshop_calendar().is_working(day) == (old db).workshop_calendar().is_working(day)
     }
   }
 
   // The rest go by the new week, unless the clock has been set back since the last change.
   claim if succeeds and (old db).past_weeks.all(past => past.changed_on <= first_day) {
-    every day: Date { day < first_day or db.calendar().week_on(day) == result }
+    every day: Date {
+      day < first_day or db.workshop_calendar().week_on(day) == result
+    }
   }
 
   (chosen, today) = (change.over(db.week), today_in(zone, now))

@@ -12,13 +12,13 @@ pub const usual_week: Week = [:monday, :tuesday, :wednesday, :thursday, :friday]
 pub type Reason = Text
   where not it.is_blank() and it.char_count() <= 60, "Say why, in up to 60 characters."
 
-// A holiday, which includes its first and last days.
-pub data Closure { reason: Reason, first: Date, last: Date }
+// Days on which the whole workshop is shut, including the first and the last.
+pub data Holiday { reason: Reason, first: Date, last: Date }
 
 // The week that was worked until it was changed on that day.
 pub data PastWeek { week: Week, changed_on: Date }
 
-// A loom's time off, which includes its first and last days.
+// A run of days, such as a loom's time off. It includes the first and the last.
 pub data Spell { first: Date, last: Date }
 
 // Every weaver is sent the whole of one, so it mustn't hold the reason.
@@ -28,7 +28,7 @@ pub Spell is Json
 pub data Calendar {
   week: Week,
   past_weeks: List<PastWeek> = [],
-  closures: List<Closure>,
+  holidays: List<Holiday>,
   time_off: List<Spell> = [],
 }
 
@@ -48,10 +48,10 @@ pub fn Calendar.is_open(self, day: Date) -> Bool {
   // The claims below and the code both call this, so only this claim would notice a mistake in it.
   claim result
     == (@week_on(day).has(Weekday.all[day.weekday() - 1])
-      and every closure in @closures { day < closure.first or day > closure.last })
+      and every holiday in @holidays { day < holiday.first or day > holiday.last })
 
   @week_on(day).any(weekday => Int(weekday) + 1 == day.weekday())
-    and not @closures.any(closure => closure.first <= day <= closure.last)
+    and not @holidays.any(holiday => holiday.first <= day <= holiday.last)
 }
 
 pub fn Calendar.is_off(self, day: Date) -> Bool {

@@ -7,13 +7,13 @@ test "counting starts tomorrow, and skips the weekend" {
   expect weekdays().after(march(each(5, 6, 7)), 1) == march(8)
 }
 
-test "a closure's first and last days are both skipped, and an overlap isn't skipped twice" {
-  closures: List<Closure> = [
-    Closure { reason: "Repairs", first: march(4), last: march(8) },
-    Closure { reason: "A wedding", first: march(3), last: march(4) },
+test "a holiday's first and last days are both skipped, and an overlap isn't skipped twice" {
+  holidays: List<Holiday> = [
+    Holiday { reason: "Repairs", first: march(4), last: march(8) },
+    Holiday { reason: "A wedding", first: march(3), last: march(4) },
   ]
 
-  calendar = Calendar { week: usual_week, closures }
+  calendar = Calendar { week: usual_week, holidays }
   expect calendar.after(march(1), 1) == march(2)
   expect calendar.after(march(1), 2) == march(9)
   expect calendar.days_between(march(1), march(10)) == 2
@@ -21,7 +21,7 @@ test "a closure's first and last days are both skipped, and an overlap isn't ski
 
 test "a week can run from Saturday to Thursday" {
   week: Week = [:saturday, :sunday, :monday, :tuesday, :wednesday, :thursday]
-  expect Calendar { week, closures: [] }.after(march(4), 1) == march(6)
+  expect Calendar { week, holidays: [] }.after(march(4), 1) == march(6)
 }
 
 test "a day that's too far off isn't given" {
@@ -31,12 +31,12 @@ test "a day that's too far off isn't given" {
 }
 
 test "counting forward and counting between agree" (days_off: List<u8>, count: u8) {
-  closures = days_off.map(n => {
+  holidays = days_off.map(n => {
     day = march(1).plus_days(n) else never
-    Closure { reason: "A day off", first: day, last: day }
+    Holiday { reason: "A day off", first: day, last: day }
   })
 
-  calendar = Calendar { week: usual_week, closures }
+  calendar = Calendar { week: usual_week, holidays }
   end = calendar.after(march(1), Int(count) + 1) else panic("it's within a few years")
   expect calendar.days_between(march(1), end) == count
 }
@@ -46,7 +46,7 @@ fn off_for(time_off: [Spell]) -> Calendar { Calendar { ..weekdays(), time_off } 
 test "time off costs only the working days that come before the weaving is done, each of them once" {
   loom = Calendar {
     ..off_for([in_march(5, 8), in_march(3, 5), in_march(1, 1)]),
-    closures: [Closure { reason: "A wedding", first: march(4), last: march(4) }],
+    holidays: [Holiday { reason: "A wedding", first: march(4), last: march(4) }],
   }
 
   expect loom.days_lost(march(1), each(0, 1)) == 0

@@ -27,7 +27,7 @@ pub fn march(day: Int) -> Date { date("2027-03-{day.zero_pad(2)}") }
 
 pub fn in_march(first: Int, last: Int) -> Spell { Spell { first: march(first), last: march(last) } }
 
-pub fn weekdays() -> Calendar { Calendar { week: usual_week, closures: [] } }
+pub fn weekdays() -> Calendar { Calendar { week: usual_week, holidays: [] } }
 
 // ## A small workshop
 

@@ -47,7 +47,7 @@ pub spec fn has_same_setting(before: State, after: State) -> Bool {
     and identical(after.entries, before.entries)
     and identical(after.week, before.week)
     and identical(after.past_weeks, before.past_weeks)
-    and identical(after.closures, before.closures)
+    and identical(after.holidays, before.holidays)
     and identical(after.time_off, before.time_off)
 }
 

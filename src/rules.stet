@@ -23,7 +23,7 @@ pub State is saved_state.Stored {
       revisions,
       week,
       past_weeks,
-      closures,
+      holidays,
       time_off,
       time_off_reasons,
     } = after
@@ -37,7 +37,7 @@ pub State is saved_state.Stored {
       and seats.all_changes(before.seats, (_, _, _) => false)
       and week == before.week
       and past_weeks == before.past_weeks
-      and closures.all_changes(before.closures, (_, _, _) => false)
+      and holidays.all_changes(before.holidays, (_, _, _) => false)
       and time_off.all_changes(before.time_off, (_, _, _) => false)
       and time_off_reasons.all_changes(before.time_off_reasons, (_, _, _) => false)
       and customers.all_changes(before.customers, (_, _, _) => false)

@@ -8,7 +8,7 @@ import server/private_rows { Private }
 import server/saved_state
 import server/store
 import ../share/measures { Rows, StartingPace, Width }
-import ./calendar { Calendar, Closure, PastWeek, Reason, Spell, Week, usual_week }
+import ./calendar { Calendar, Holiday, PastWeek, Reason, Spell, Week, usual_week }
 import ./order { Customer, Order }
 import ./roles { Role }
 
@@ -77,14 +77,15 @@ pub type State {
 
   pub week: Week = usual_week,
   pub past_weeks: List<PastWeek> = [],  // oldest first, and at most one for each day
-  pub closures: store.Table<Text, Closure> = store.Table(),  // by id
+  pub holidays: store.Table<Text, Holiday> = store.Table(),  // by id
 
   // By loom id, and then by the spell's own. Everyone sees the days, so the reasons are kept apart.
   pub time_off: store.Table<Text, Map<Text, Spell>> = store.Table(),
   pub time_off_reasons: store.Table<Text, Private<Reason>> = store.Table(),  // by the spell's id
 }
 
-pub State is store.Tables
+// A table that has been renamed is still saved under its first name.
+pub State is store.Tables { holidays as "closures" }
 
 pub fn State.revision(self, loom_id: Str) -> Int {
   // The rules and the code both call this, so only this claim would notice a mistake in it.
@@ -198,7 +199,7 @@ pub fn State.knots_in(self, entry: Entry) -> Size {
 pub spec fn State.has_workshop_calendar(self, calendar: Calendar) -> Bool {
   calendar.week == @week
     and calendar.past_weeks == @past_weeks
-    and calendar.closures == @closures.entries().map(row => row.1)
+    and calendar.holidays == @holidays.entries().map(row => row.1)
     and calendar.time_off.is_empty()
 }
 
@@ -206,7 +207,7 @@ pub spec fn State.has_workshop_calendar(self, calendar: Calendar) -> Bool {
 pub fn State.workshop_calendar(self) -> Calendar {
   claim @has_workshop_calendar(result)
 
-  Calendar { week: @week, past_weeks: @past_weeks, closures: @closures.all().values() }
+  Calendar { week: @week, past_weeks: @past_weeks, holidays: @holidays.all().values() }
 }
 
 // All the time off that a loom has had or will have, by id.

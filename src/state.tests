@@ -83,8 +83,8 @@ test "only the desk changes looms, orders and the calendar" {
   expect broken_by("wes", db => db.past_weeks.push(past)).contains("only the desk")
   expect broken_by("wes", db => db.seats.put("wes", "narrow")).contains("only the desk")
   expect broken_by("wes", db => db.waits.put(1, tuesday)).contains("only the desk")
-  holiday = Closure { reason: "A rest", first: monday, last: monday }
-  expect broken_by("wes", db => db.closures.put("1", holiday)).contains("only the desk")
+  holiday = Holiday { reason: "A rest", first: monday, last: monday }
+  expect broken_by("wes", db => db.holidays.put("1", holiday)).contains("only the desk")
   leave = Spell { first: monday, last: tuesday }
   expect broken_by("dara", db => db.set_spell("wide", "1", leave)) == ""
   expect broken_by("wes", db => db.set_spell("wide", "1", leave)).contains("only the desk")

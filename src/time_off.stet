@@ -5,11 +5,11 @@ import server/backend { Now, ServerZone, Staff, Tx, User }
 import ../share/refusals { needs_risks_confirmed }
 import ./access
 import ./calendar { Reason, Spell }
+import ./date_limits { checked_days, is_long_past }
 import ./plan { Plan, today_in }
 import ./progress
 import ./progress { Progress }
 import ./state { Loom, State }
-import ./working_days { check_holiday, is_long_past }
 
 // What the desk types. A spell of one day needs no `last`.
 pub data SpellDetails { reason: Reason, first: Date, last: Date? }
@@ -102,6 +102,10 @@ pub proof fn other_looms_keep_their_plans(
   }
 }
 
+// A spell gets its id when it's saved, so a dry run of adding one needs a stand-in. `tx.new_id`
+// never gives this one, so the trial replaces none of the loom's real spells.
+const trial_id = "new"
+
 // The carpets that a change would make late, front first. The mutations take this as `confirmed`.
 // `id` is none for a spell that's being added, and `first` for one that's being removed.
 export query at_risk(
@@ -119,7 +123,7 @@ export query at_risk(
   var trial = copy db
 
   // allow(lost-edit): it's a dry run of what the mutations do.
-  apply(edit trial, loom_id, id else "new", days, today)
+  apply(edit trial, loom_id, id else trial_id, days, today)
 }
 
 export mutation add(
@@ -238,10 +242,4 @@ fn saved_details(db: State, staff: Staff, loom_id: Str, id: Str) -> SpellDetails
   spells = db.spells_of(loom_id)
   days = spells.get(id) else fail calls.not_found("That time off has been removed.")
   listed(db, User.of_staff(staff), id, days).details else panic("every spell has a reason")
-}
-
-fn checked_days(first: Date, last: Date?, today: Date) -> Spell {
-  days = Spell { first, last: last else first }
-  check_holiday(days.first, days.last, today)
-  days
 }

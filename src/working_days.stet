@@ -2,49 +2,22 @@
 import calls { Edit }
 import time { Date }
 import server/backend { Now, ServerZone, Staff, Tx }
-import ./calendar { Closure, PastWeek, Reason, Week, Weekday }
+import ./calendar { Holiday, PastWeek, Reason, Week, Weekday }
+import ./date_limits { checked_days, is_long_past }
 import ./plan { today_in }
 import ./state { State }
 
-pub data Holiday { key id: Text, reason: Text, first: Date, last: Date }
+pub data ListedHoliday { key id: Text, reason: Text, first: Date, last: Date }
 
 // The holidays are soonest first.
-pub data WorkingDays { week: Week, holidays: List<Holiday> }
-
-// A recent holiday is still listed, and can still be added, since it explains a gap in the log.
-const days_remembered = 30
-const longest_holiday = 366
-const most_months_ahead = 3 * 12
-
-pub fn is_long_past(last: Date, today: Date) -> Bool {
-  time.days_between(last, today) > days_remembered
-}
-
-// A loom's time off has these limits too.
-pub fn check_holiday(first: Date, last: Date, today: Date) {
-  if today.plus_months(most_months_ahead) is some(limit) and first > limit {
-    fail calls.invalid("That's over three years ahead. Check the year.", field: "first")
-  }
-
-  if last < first {
-    fail calls.invalid("That's before the first day.", field: "last")
-  }
-
-  if time.days_between(first, last) >= longest_holiday {
-    fail calls.invalid("That's over a year. Check the dates.", field: "last")
-  }
-
-  if is_long_past(last, today) {
-    fail calls.invalid("That was over a month ago. Check the year.", field: "first")
-  }
-}
+pub data WorkingDays { week: Week, holidays: List<ListedHoliday> }
 
 export query get(_: Staff, db: State, now: Now, zone: ServerZone) -> WorkingDays {
-  var holidays = List<Holiday>()
-  for id, closure in db.closures.all().to_map() {
-    Closure { reason, first, last } = closure
+  var holidays = List<ListedHoliday>()
+  for id, holiday in db.holidays.all().to_map() {
+    Holiday { reason, first, last } = holiday
     if not is_long_past(last, today_in(zone, now)) {
-      holidays.push(Holiday { id, reason, first, last })
+      holidays.push(ListedHoliday { id, reason, first, last })
     }
   }
 
@@ -101,10 +74,9 @@ export mutation add_holiday(
       and 0 <= time.days_between(first, until) < 366
       and time.days_between(until, today) <= 30)
 
-  end = last else first
-  check_holiday(first, end, today_in(zone, now))
-  db.closures.insert(tx.new_id(), Closure { reason, first, last: end })
+  days = checked_days(first, last, today_in(zone, now))
+  db.holidays.insert(tx.new_id(), Holiday { reason, first: days.first, last: days.last })
 }
 
 // A holiday is never edited, so its id says all that the desk saw.
-export mutation remove_holiday(_: Staff, edit db: State, id: Text) { db.closures.remove(id) }
+export mutation remove_holiday(_: Staff, edit db: State, id: Text) { db.holidays.remove(id) }

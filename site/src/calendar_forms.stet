@@ -2,7 +2,7 @@
 import editing { Draft }
 import widgets/toasts
 import ../../src/calendar { Week, Weekday }
-import ../../src/working_days { Holiday }
+import ../../src/working_days { ListedHoliday }
 import ./layout { Field }
 import ./words
 
@@ -33,7 +33,7 @@ fn weekday_title(weekday: Weekday) -> Text {
   "{weekday.name[..1].upper_ascii()}{weekday.name[1..]}"
 }
 
-pub view Holidays(holidays: [Holiday]) {
+pub view Holidays(holidays: [ListedHoliday]) {
   if holidays.is_empty() {
     <p class="muted">"None is planned. Dates skip any that you add."</p>
   }

@@ -17,13 +17,14 @@ pub fn Carpet.knots(self) -> Size { @knots_per_row * @rows }
 
 expect Carpet { width: 200, knots_per_row: 800, rows: 1_200 }.knots() == 960_000
 
-// The rows that a carpet already has when it's entered. They have to be fewer than its `rows`.
-pub type RowsAlreadyWoven = Int where 0 <= it, "Enter a whole number of rows, or leave this blank."
+// The rows that a carpet already has when it's entered, which the page calls "Rows already woven".
+// They have to be fewer than its `rows`.
+pub type RowsCameWith = Int where 0 <= it, "Enter a whole number of rows, or leave this blank."
 
-pub fn Carpet.knots_left_after(self, rows_woven: RowsAlreadyWoven) -> Size {
-  require rows_woven < @rows
+pub fn Carpet.knots_left_after(self, rows_came_with: RowsCameWith) -> Size {
+  require rows_came_with < @rows
 
-  @knots_per_row * (@rows - rows_woven)
+  @knots_per_row * (@rows - rows_came_with)
 }
 
 // The rows that were woven on one day. 0 takes back what was logged.

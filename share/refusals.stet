@@ -7,7 +7,7 @@ pub const needs_loom_checked = "needs_loom_checked"
 // would make late.
 pub const needs_risks_confirmed = "needs_risks_confirmed"
 
-pub const too_many_already_woven = "This has to be smaller than the number of rows."
+pub const came_with_too_many = "This has to be smaller than the number of rows."
 
 pub fn estimate_has_changed(loom_name: Str) -> Text {
   "{loom_name}'s queue has changed since you saw that estimate. Check the new one, and try again."

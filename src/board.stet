@@ -62,6 +62,6 @@ export query overview(user: User, db: State, now: Now, zone: ServerZone) -> Boar
 
 // That's today and the six days before it, which a plan's ten logged days always cover.
 fn knots_in_last_week(loom_plan: Plan) -> Int {
-  last_week = loom_plan.log.filter(woven => time.days_between(woven.day, loom_plan.today) < 7)
-  last_week.sum(woven => woven.knots)
+  last_week = loom_plan.log.filter(logged => time.days_between(logged.day, loom_plan.today) < 7)
+  last_week.sum(logged => logged.knots)
 }

@@ -152,16 +152,16 @@ pub fn Calendar.days_lost(self, start: Date, weaving_days: Size) -> Size {
   claim weaving_days + result == @days_taken(start, weaving_days)
 
   last = @last_day_off(start)
-  var woven = 0, lost: Size = 0
+  var days_worked = 0, lost: Size = 0
   for n in start.day_number() + 1..last.day_number() + 1 {
-    invariant woven == @count_working(epoch_day(start) + 1, n) and woven <= weaving_days
+    invariant days_worked == @count_working(epoch_day(start) + 1, n) and days_worked <= weaving_days
     invariant lost == @count_lost(start, weaving_days, n)
 
     proof losses_grow(self, start, weaving_days, n, end_of_time())
-    if woven == weaving_days { return lost }
+    if days_worked == weaving_days { return lost }
     day = Date.from_day_number(n)
     if not @is_open(day) { continue }
-    if @is_off(day) { lost += 1 } else { woven += 1 }
+    if @is_off(day) { lost += 1 } else { days_worked += 1 }
   }
 
   proof losses_grow(self, start, weaving_days, epoch_day(last) + 1, end_of_time())

@@ -31,9 +31,9 @@ proof fn woven_or_lost(
   require loom.is_in(workshop), from <= to
   decreases to - from
 
-  spec woven = loom.count_working(from, to)
+  spec days_worked = loom.count_working(from, to)
   spec not_lost = workshop.count_working(from, to) - loom.count_lost(start, weaving_days, to)
-  claim if woven < weaving_days { not_lost == woven } else { not_lost >= weaving_days }
+  claim if days_worked < weaving_days { not_lost == days_worked } else { not_lost >= weaving_days }
 
   if from < to { woven_or_lost(workshop, loom, start, weaving_days, to - 1) }
 }

@@ -2,8 +2,8 @@
 import calls { Seen }
 import time { Date }
 import server/backend { Now, ServerZone, Staff, User }
-import ../share/measures { Carpet, RowsAlreadyWoven }
-import ../share/refusals { estimate_has_changed, too_many_already_woven }
+import ../share/measures { Carpet, RowsCameWith }
+import ../share/refusals { estimate_has_changed, came_with_too_many }
 import ./access
 import ./account
 import ./calendar
@@ -16,7 +16,7 @@ pub data Estimate {
   loom_id: Text,
   revision: Int,
   carpet: Carpet,
-  rows_came_with: RowsAlreadyWoven,
+  rows_came_with: RowsCameWith,
   finish: Date,
 } where rows_came_with < carpet.rows
 
@@ -45,24 +45,29 @@ pub data RuledOut { key loom_id: Text, loom_name: Text, loom_width: Int, obstacl
 // Each loom is in one of these lists, and the offers are in the order to show them.
 pub data Choices { offers: List<Offer> = [], ruled_out: List<RuledOut> = [] }
 
-// A part-woven carpet is the one on its loom, so it can't join behind another. Here and below,
-// `woven` is the rows that the carpet comes with.
-pub spec fn may_join(db: State, loom_id: Str, woven: Int) -> Bool {
-  woven == 0 or every number: Int {
+// A part-woven carpet is the one on its loom, so it can't join behind another.
+pub spec fn may_join(db: State, loom_id: Str, rows_came_with: Int) -> Bool {
+  rows_came_with == 0 or every number: Int {
     not (db.orders.row(number) is some(order) and order.loom_id == loom_id and order.is_open())
   }
 }
 
 // That loom is open and wide enough, the carpet may join its queue, and it would be finished within
 // the days that are projected.
-pub spec fn can_take(db: State, loom_id: Str, carpet: Carpet, woven: Int, today: Date) -> Bool {
+pub spec fn can_take(
+  db: State,
+  loom_id: Str,
+  carpet: Carpet,
+  rows_came_with: Int,
+  today: Date,
+) -> Bool {
   opaque
   loom = db.looms.row(loom_id) else return false
   loom.takes_orders
     and loom.width >= carpet.width
-    and may_join(db, loom_id, woven)
+    and may_join(db, loom_id, rows_came_with)
     and if Plan(db, loom_id, loom, today) returns it {
-      not it.lands_on(it.days_for(carpet, woven), none)
+      not it.lands_on(it.days_for(carpet, rows_came_with), none)
     }
 }
 
@@ -83,13 +88,13 @@ pub spec fn is_true_offer(
   db: State,
   offer: Offer,
   carpet: Carpet,
-  woven: Int,
+  rows_came_with: Int,
   today: Date,
 ) -> Bool {
   opaque
   loom_id = offer.estimate.loom_id
   loom = db.looms.row(loom_id) else return false
-  (offer.estimate.carpet, offer.estimate.rows_came_with) == (carpet, woven)
+  (offer.estimate.carpet, offer.estimate.rows_came_with) == (carpet, rows_came_with)
     and stands(db, offer.estimate, today)
     and (offer.loom_name, offer.loom_width) == (loom.name, loom.width)
     and offer.is_pace_fixed == (loom.fixed_pace is not none)
@@ -97,8 +102,8 @@ pub spec fn is_true_offer(
     and offer.has_weavers == (any user_id: Text { db.seats.row(user_id) == loom_id })
     and offer.is_stopped == (offer.days_unlogged > 5 or not offer.has_weavers)
     and if Plan(db, loom_id, loom, today) returns it {
-      offer.working_days == it.loom_calendar.days_taken(today, it.days_for(carpet, woven))
-        and offer.days_off == offer.working_days - it.days_for(carpet, woven)
+      offer.working_days == it.loom_calendar.days_taken(today, it.days_for(carpet, rows_came_with))
+        and offer.days_off == offer.working_days - it.days_for(carpet, rows_came_with)
         and offer.off_until == it.loom_calendar.off_until(today)
         and not it.loom_calendar.is_off(offer.estimate.finish)
         and not it.loom_calendar.is_off(offer.suggested_promise)
@@ -126,13 +131,14 @@ pub spec fn Choices.is_in_order(self) -> Bool {
   }
 }
 
+// `woven` is the call's own name for `rows_came_with`, which callers spell out.
 export query for_carpet(
   staff: Staff,
   db: State,
   now: Now,
   zone: ServerZone,
   carpet: Carpet,
-  woven: RowsAlreadyWoven = 0,
+  woven: RowsCameWith = 0,
 ) -> Choices {
   spec today = today_in(zone, now)
   claim succeeds == (woven < carpet.rows)
@@ -145,7 +151,7 @@ export query for_carpet(
 
   claim if succeeds { result.is_in_order() }
 
-  if woven >= carpet.rows { fail calls.invalid(too_many_already_woven, field: "woven") }
+  if woven >= carpet.rows { fail calls.invalid(came_with_too_many, field: "woven") }
   compare(db, access.looms(db, User.of_staff(staff)), carpet, woven, today_in(zone, now))
 }
 
@@ -179,17 +185,17 @@ fn compare(
   db: State,
   looms: Map<Text, Loom>,
   carpet: Carpet,
-  woven: RowsAlreadyWoven,
+  rows_came_with: RowsCameWith,
   today: Date,
 ) -> Choices {
-  proved require woven < carpet.rows
+  proved require rows_came_with < carpet.rows
   proved require every loom_id, loom in looms { db.looms.row(loom_id) == loom }
   claim every offer in result.offers {
-    is_true_offer(db, offer, carpet, woven, today) and looms.has(offer.estimate.loom_id)
+    is_true_offer(db, offer, carpet, rows_came_with, today) and looms.has(offer.estimate.loom_id)
   }
 
   claim every loom_id, _ in looms {
-    if can_take(db, loom_id, carpet, woven, today) { result.has_offer_on(loom_id) }
+    if can_take(db, loom_id, carpet, rows_came_with, today) { result.has_offer_on(loom_id) }
   }
 
   claim result.is_in_order()
@@ -197,15 +203,17 @@ fn compare(
   var choices = Choices {}
   for loom_id, loom in looms {
     invariant every offer in choices.offers {
-      is_true_offer(db, offer, carpet, woven, today) and looms.has(offer.estimate.loom_id)
+      is_true_offer(db, offer, carpet, rows_came_with, today) and looms.has(offer.estimate.loom_id)
     }
 
     invariant every offer in choices.offers { is_counted(db, offer, today) }
     invariant every id, _ in looms {
-      if not _rest.has(id) and can_take(db, id, carpet, woven, today) { choices.has_offer_on(id) }
+      if not _rest.has(id) and can_take(db, id, carpet, rows_came_with, today) {
+        choices.has_offer_on(id)
+      }
     }
 
-    offer = offer_on(db, loom_id, loom, carpet, woven, today) catch obstacle {
+    offer = offer_on(db, loom_id, loom, carpet, rows_came_with, today) catch obstacle {
       choices.ruled_out.push(RuledOut {
         loom_id,
         loom_name: loom.name,
@@ -256,13 +264,13 @@ fn offer_on(
   loom_id: Str,
   loom: Loom,
   carpet: Carpet,
-  woven: RowsAlreadyWoven,
+  rows_came_with: RowsCameWith,
   today: Date,
 ) -> Offer {
-  proved require db.looms.row(loom_id) == loom and woven < carpet.rows
-  claim succeeds == can_take(db, loom_id, carpet, woven, today)
+  proved require db.looms.row(loom_id) == loom and rows_came_with < carpet.rows
+  claim succeeds == can_take(db, loom_id, carpet, rows_came_with, today)
   claim if succeeds {
-    result.estimate.loom_id == loom_id and is_true_offer(db, result, carpet, woven, today)
+    result.estimate.loom_id == loom_id and is_true_offer(db, result, carpet, rows_came_with, today)
   }
 
   claim if succeeds { is_counted(db, result, today) }
@@ -272,19 +280,13 @@ fn offer_on(
 
   loom_plan = Plan(db, loom_id, loom, today)
   workload = loom_plan.workload
-  weaving_days = workload.days_for_new(carpet.knots_left_after(woven))
+  weaving_days = workload.days_for_new(carpet.knots_left_after(rows_came_with))
   working_days = loom_plan.working_days(weaving_days)
   finish = loom_plan.day_after(weaving_days) else fail Obstacle.too_far_off
 
   // This comes last, so that nobody clears a queue for a carpet that the loom can't take anyway.
-  if woven > 0 and not loom_plan.queue.is_empty() { fail Obstacle.has_queue }
-  estimate = Estimate {
-    loom_id,
-    revision: db.revision(loom_id),
-    carpet,
-    rows_came_with: woven,
-    finish,
-  }
+  if rows_came_with > 0 and not loom_plan.queue.is_empty() { fail Obstacle.has_queue }
+  estimate = Estimate { loom_id, revision: db.revision(loom_id), carpet, rows_came_with, finish }
 
   padded = weaving_days + days_to_spare(weaving_days)
   later = loom_plan.day_after(padded)

@@ -5,7 +5,7 @@ import test_tabs { BrowserTab }
 import time { Date }
 import uuid
 import server/scenarios { TestClient }
-import ../share/measures { Carpet, KnotsPerRow, Rows, RowsAlreadyWoven, StartingPace, Width }
+import ../share/measures { Carpet, KnotsPerRow, Rows, RowsCameWith, StartingPace, Width }
 import ./calendar { Calendar, Spell, usual_week }
 import ./estimates { Offer }
 import ./logbook { Logged }
@@ -75,8 +75,13 @@ pub fn carpet_of(width: Width, knots_per_row: KnotsPerRow, rows: Rows) -> Carpet
   Carpet { width, knots_per_row, rows }
 }
 
-pub fn Workshop.offer(self, loom_id: Str, carpet: Carpet, woven: RowsAlreadyWoven = 0) -> Offer {
-  offers = @desk.send(Server.estimates.for_carpet(carpet, woven)).offers
+pub fn Workshop.offer(
+  self,
+  loom_id: Str,
+  carpet: Carpet,
+  rows_came_with: RowsCameWith = 0,
+) -> Offer {
+  offers = @desk.send(Server.estimates.for_carpet(carpet, rows_came_with)).offers
   copy (offers.first_where(offer => offer.estimate.loom_id == loom_id) else panic("it's offered"))
 }
 
@@ -84,9 +89,9 @@ pub fn Workshop.offer(self, loom_id: Str, carpet: Carpet, woven: RowsAlreadyWove
 pub fn Workshop.offers(
   self,
   carpet: Carpet,
-  woven: RowsAlreadyWoven = 0,
+  rows_came_with: RowsCameWith = 0,
 ) -> List<(Text, Int, Int, Date)> {
-  choices = @desk.send(Server.estimates.for_carpet(carpet, woven))
+  choices = @desk.send(Server.estimates.for_carpet(carpet, rows_came_with))
   choices.offers.map(it => (copy it.loom_name, it.working_days, it.days_off, it.estimate.finish))
 }
 
@@ -129,10 +134,10 @@ pub fn Workshop.place(
   name: DesignName,
   carpet: Carpet,
   promised: Date? = none,
-  woven: RowsAlreadyWoven = 0,
+  rows_came_with: RowsCameWith = 0,
   customer: Customer = okafor,
 ) -> ignorable Int {
-  @desk.send(placing(@offer(loom_id, carpet, woven), name, promised, customer))
+  @desk.send(placing(@offer(loom_id, carpet, rows_came_with), name, promised, customer))
 }
 
 // The call that cancels an order, from a screen that showed it with `rows_done`.

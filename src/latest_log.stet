@@ -2,7 +2,7 @@
 import time { Date }
 import server/store
 import ./pace
-import ./pace { WovenDay }
+import ./pace { LoggedDay }
 import ./state { Entry, EntryIndexes, EntryKey, State }
 
 pub type Entries = store.Table<EntryKey, Entry, store.InMemory, EntryIndexes>
@@ -18,23 +18,23 @@ pub spec fn lines_filed(entries: Entries, loom_id: Str, day: Date) -> [(EntryKey
 }
 
 // It has the carpets and the knots of every line that's filed under that loom and day.
-pub spec fn adds_up(db: State, loom_id: Str, woven: WovenDay) -> Bool {
-  lines = lines_filed(db.entries, loom_id, woven.day)
-  woven.order_numbers == lines.map(line => line.1.number)
-    and woven.knots == lines.sum(line => line.1.rows * db.knots_per_row(line.1.number))
+pub spec fn adds_up(db: State, loom_id: Str, logged: LoggedDay) -> Bool {
+  lines = lines_filed(db.entries, loom_id, logged.day)
+  logged.order_numbers == lines.map(line => line.1.number)
+    and logged.knots == lines.sum(line => line.1.rows * db.knots_per_row(line.1.number))
 }
 
-pub spec fn is_log_of(db: State, loom_id: Str, log: [WovenDay]) -> Bool {
+pub spec fn is_log_of(db: State, loom_id: Str, log: [LoggedDay]) -> Bool {
   days = latest_days(db.entries, loom_id)
   log.size == days.size
     and every i in 0..log.size { log[i].day == days[i] and adds_up(db, loom_id, log[i]) }
 }
 
 // Oldest first.
-pub fn of_loom(db: State, loom_id: Str) -> List<WovenDay> {
+pub fn of_loom(db: State, loom_id: Str) -> List<LoggedDay> {
   claim is_log_of(db, loom_id, result)
 
-  latest_days(db.entries, loom_id).map(day => woven_on(db, loom_id, day))
+  latest_days(db.entries, loom_id).map(day => logged_on(db, loom_id, day))
 }
 
 pub fn latest_days(entries: Entries, loom_id: Str) -> List<Date> {
@@ -88,11 +88,11 @@ pub fn latest_days(entries: Entries, loom_id: Str) -> List<Date> {
   days
 }
 
-fn woven_on(db: State, loom_id: Str, day: Date) -> WovenDay {
+fn logged_on(db: State, loom_id: Str, day: Date) -> LoggedDay {
   claim result.day == day and adds_up(db, loom_id, result)
 
   lines = lines_on(db.entries, loom_id, day)
-  WovenDay {
+  LoggedDay {
     day,
     knots: lines.sum(line => db.knots_in(line.1)),
     order_numbers: lines.map(line => line.1.number),

@@ -102,8 +102,8 @@ export mutation log(
   )
 
   if rows == logged { return }
-  woven = with_rows(order, logged, rows)
-  check_turn(db, woven)
+  updated = with_rows(order, logged, rows)
+  check_turn(db, updated)
   last_line = last_other_line(db, order.loom_id, number, today)
   if logged == 0 and last_line is some((_, last_day, other)) and day < last_day {
     name = access.order(db, user, other).design.name
@@ -116,7 +116,7 @@ export mutation log(
     db.entries.put(key, Entry { number, rows, weaver_id: user.id })
   }
 
-  db.orders.put(number, woven)
+  db.orders.put(number, updated)
   db.date_estimates(order.loom_id)
 }
 

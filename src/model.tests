@@ -17,8 +17,8 @@ pub data Loom {
 // loom's `changes` at the time.
 pub data Stay { queued_on: Int, joined: Int, left: Int }
 
-// What the desk types. `woven` is the rows that the carpet comes with.
-pub data Shape { width: Int, knots_per_row: Int, rows: Int, woven: Int }
+// What the desk types.
+pub data Shape { width: Int, knots_per_row: Int, rows: Int, rows_came_with: Int }
 
 pub data Job {
   shape: Shape,
@@ -152,7 +152,9 @@ pub fn Model.rows_logged(self, carpet: Int, day: Int) -> Int {
 
 pub fn Model.rows_left(self, carpet: Int) -> Int {
   shape = @carpets[carpet].shape
-  shape.rows - shape.woven - @log.sum(line => if line.carpet == carpet { line.rows } else { 0 })
+  shape.rows
+    - shape.rows_came_with
+    - @log.sum(line => if line.carpet == carpet { line.rows } else { 0 })
 }
 
 pub fn Model.queue(self, loom: Int) -> List<Int> {
@@ -240,14 +242,14 @@ pub fn Model.days_until_free(self, loom: Int) -> Int {
 
 // What it would be if the carpet could join that queue.
 fn Model.reckon(self, loom: Int, shape: Shape) -> Quote? {
-  weaving_days = try @weave(loom, shape.knots_per_row * (shape.rows - shape.woven)).last()
+  weaving_days = try @weave(loom, shape.knots_per_row * (shape.rows - shape.rows_came_with)).last()
   finish = try @day_after(loom, weaving_days)
   Quote { loom, changes: @looms[loom].changes, shape, weaving_days, finish }
 }
 
 pub fn Model.quote(self, loom: Int, shape: Shape) -> Quote? {
   if @looms[loom].width < shape.width or not @looms[loom].takes_orders { return none }
-  if shape.woven > 0 and not @queue(loom).is_empty() { return none }
+  if shape.rows_came_with > 0 and not @queue(loom).is_empty() { return none }
   @reckon(loom, shape)
 }
 
@@ -299,7 +301,7 @@ fn Model.against_quote(self, quote: Quote) -> List<Reason> {
   }
 
   fresh = @reckon(quote.loom, quote.shape) else return [:too_far_off]
-  if quote.shape.woven > 0 and not @queue(quote.loom).is_empty() { return [:has_queue] }
+  if quote.shape.rows_came_with > 0 and not @queue(quote.loom).is_empty() { return [:has_queue] }
   those_that_apply([(:stale, loom.changes != quote.changes or fresh.finish != quote.finish)])
 }
 
@@ -327,7 +329,7 @@ pub fn Model.place(edit self, quote: Quote, promised: Int) -> List<Reason> {
     joined: @looms[loom].changes,
     promised,
     first_promised: promised,
-    has_begun: shape.woven > 0,
+    has_begun: shape.rows_came_with > 0,
   })
 
   []

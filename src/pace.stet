@@ -4,7 +4,7 @@ import ./calendar { Calendar }
 import ./forecast { Pace }
 
 // A day on which a loom logged rows. It has two carpets if one was finished and the next begun.
-pub data WovenDay { day: Date, knots: Size, order_numbers: List<Int> }
+pub data LoggedDay { day: Date, knots: Size, order_numbers: List<Int> }
 
 pub data Measured { pace: Pace, days: Size }
 
@@ -16,18 +16,18 @@ pub const most_days = 10
 const longest_pause = 5
 
 // The days that a log's knots took, as NOTES.md counts them.
-pub spec fn days_spent(log: [WovenDay], loom_calendar: Calendar) -> Int {
+pub spec fn days_spent(log: [LoggedDay], loom_calendar: Calendar) -> Int {
   log.size + range_list(1, log.size).sum(i => pause_counted(log[i - 1], log[i], loom_calendar))
 }
 
-pub spec fn pause_counted(earlier: WovenDay, later: WovenDay, loom_calendar: Calendar) -> Int {
+pub spec fn pause_counted(earlier: LoggedDay, later: LoggedDay, loom_calendar: Calendar) -> Int {
   pause = loom_calendar.count_working(epoch_day(earlier.day) + 1, epoch_day(later.day))
   is_mid_carpet = any number in earlier.order_numbers { later.order_numbers.has(number) }
   if is_mid_carpet and pause <= 5 { pause } else { 0 }
 }
 
 // `log` has a loom's latest days, oldest first. Returns none if there are too few.
-pub fn measure(log: [WovenDay], loom_calendar: Calendar) -> Measured? {
+pub fn measure(log: [LoggedDay], loom_calendar: Calendar) -> Measured? {
   claim (result is none) == (log.size < 3)
 
   // The pace is at most an average logged day, which is too fast if a line holds many days' rows.
@@ -52,7 +52,7 @@ pub fn measure(log: [WovenDay], loom_calendar: Calendar) -> Measured? {
 
 // Counting these keeps a part-time loom, or two days' rows logged as one, from looking fast. Days
 // between two carpets aren't counted, since the loom may have had nothing to weave.
-fn days_skipped(earlier: WovenDay, later: WovenDay, loom_calendar: Calendar) -> Size {
+fn days_skipped(earlier: LoggedDay, later: LoggedDay, loom_calendar: Calendar) -> Size {
   claim result == pause_counted(earlier, later, loom_calendar)
 
   is_same_carpet = later.order_numbers.any(number => earlier.order_numbers.has(number))

@@ -2,7 +2,7 @@ import ./helpers { march, weekdays }
 
 // Each entry is a day in March, its knots, and the order's number.
 fn measured(entries: [(Int, Size, Int)]) -> (Int, Int)? {
-  log = entries.map(((day, knots, number)) => WovenDay {
+  log = entries.map(((day, knots, number)) => LoggedDay {
     day: march(day),
     knots,
     order_numbers: [number],

@@ -30,9 +30,9 @@ test "the offers go by the rows that are left" {
   play(() => {
     (shop, _, _) = open_with_weavers()
     carpet = carpet_of(100, 400, 300)
-    expect shop.offers(carpet, woven: 200)
+    expect shop.offers(carpet, rows_came_with: 200)
       == [("Walnut", 5, 0, march(8)), ("Poplar", 8, 0, march(11))]
-    expect shop.offer(shop.walnut, carpet, woven: 200).suggested_promise == march(10)
+    expect shop.offer(shop.walnut, carpet, rows_came_with: 200).suggested_promise == march(10)
     expect shop.offers(carpet)
       == [("Walnut", 15, 0, march(22)), ("Poplar", 24, 0, date("2027-04-02"))]
   })
@@ -41,7 +41,7 @@ test "the offers go by the rows that are left" {
 test "a part-woven carpet keeps its size, and has an empty log, even after a restart" {
   play(() => {
     (shop, _, _) = open_with_weavers()
-    shop.place(shop.walnut, "Heriz", heriz, march(31), woven: 600)
+    shop.place(shop.walnut, "Heriz", heriz, march(31), rows_came_with: 600)
     if each(false, true) {
       kill()
       start([])
@@ -60,7 +60,7 @@ test "a part-woven carpet keeps its size, and has an empty log, even after a res
 test "only the rows that are logged set the pace, and count as tied" {
   play(() => {
     (shop, wes, _) = open_with_weavers()
-    shop.place(shop.walnut, "Heriz", heriz, march(31), woven: 600)
+    shop.place(shop.walnut, "Heriz", heriz, march(31), rows_came_with: 600)
     for day in 1..=3 {
       if day > 1 { wait(24h) }
       wes.send(logging(101, march(day), 25))
@@ -76,7 +76,7 @@ test "only the rows that are logged set the pace, and count as tied" {
 test "taking back a day leaves the rows that a carpet came with" {
   play(() => {
     (shop, wes, _) = open_with_weavers()
-    shop.place(shop.walnut, "Heriz", heriz, march(31), woven: 600)
+    shop.place(shop.walnut, "Heriz", heriz, march(31), rows_came_with: 600)
     wes.send(logging(101, march(1), 20))
     expect (shown(shop, 101).rows_done, shown(shop, 101).finish) == (620, some(march(26)))
     wes.send(logging(101, march(1), 0, was: 20))
@@ -87,7 +87,7 @@ test "taking back a day leaves the rows that a carpet came with" {
 test "a carpet is finished when its log and the rows that it came with add up to its size" {
   play(() => {
     (shop, wes, _) = open_with_weavers()
-    offer = shop.offer(shop.walnut, carpet_of(200, 400, 100), woven: 99)
+    offer = shop.offer(shop.walnut, carpet_of(200, 400, 100), rows_came_with: 99)
     expect shown(shop, shop.desk.send(placing(offer, "Heriz"))).finish == march(2)
     expect wes.send(logging(101, march(1), 2)) fails e
       and e.message == "The carpet has only 1 row left to log."
@@ -112,7 +112,7 @@ test "the server refuses any figure but a whole number that's smaller than the n
     kind: CallErrorKind = if figure == "1.5" { :unreachable } else { :invalid }
     asking = Server.estimates.for_carpet(carpet, 99)
     expect shop.desk.send(with_figure(asking, "woven", figure)) fails e and e.kind == kind
-    press = placing(shop.offer(shop.walnut, carpet, woven: 99), "Heriz")
+    press = placing(shop.offer(shop.walnut, carpet, rows_came_with: 99), "Heriz")
     expect shop.desk.send(with_figure(press, "rows_came_with", figure)) fails e and e.kind == kind
     expect shop.order_numbers() == []
     expect shop.desk.send(with_figure(press, "rows_came_with", "98")) == 101
@@ -123,7 +123,7 @@ test "the rows that are left skip the loom's time off" {
   play(() => {
     (shop, _, _) = open_with_weavers()
     give_off(shop, 3, 5)
-    offer = shop.offer(shop.walnut, carpet_of(200, 400, 1_000), woven: 900)
+    offer = shop.offer(shop.walnut, carpet_of(200, 400, 1_000), rows_came_with: 900)
     expect (offer.working_days, offer.days_off) == (8, 3)
     expect (offer.estimate.finish, offer.suggested_promise) == (march(11), march(15))
   })
@@ -133,8 +133,8 @@ test "the limit of 2,500 working days goes by the rows that are left" {
   play(() => {
     (shop, _, _) = open_with_weavers()
     carpet = carpet_of(200, 20_000, 2_000)
-    expect shop.offers(carpet, woven: 999) == []
-    offer = shop.offer(shop.walnut, carpet, woven: 1_000)
+    expect shop.offers(carpet, rows_came_with: 999) == []
+    offer = shop.offer(shop.walnut, carpet, rows_came_with: 1_000)
     expect offer.working_days == 2_500
     expect shown(shop, shop.desk.send(placing(offer, "Heriz"))).finish == offer.estimate.finish
   })
@@ -143,7 +143,7 @@ test "the limit of 2,500 working days goes by the rows that are left" {
 test "an estimate's day isn't honored with other rows already woven" {
   play(() => {
     (shop, _, _) = open_with_weavers()
-    var offer = shop.offer(shop.walnut, carpet_of(200, 400, 1_000), woven: 600)
+    var offer = shop.offer(shop.walnut, carpet_of(200, 400, 1_000), rows_came_with: 600)
     offer.estimate.rows_came_with = 0
     expect shop.desk.send(placing(offer, "Heriz")) fails e and e.code == "changed_elsewhere"
   })
@@ -153,9 +153,9 @@ test "a part-woven carpet never moves, and no other moves on a part-woven carpet
   play(() => {
     (shop, _, _) = open_with_weavers()
     carpet = carpet_of(100, 400, 300)
-    shop.place(shop.walnut, "Heriz", carpet, woven: 200)
+    shop.place(shop.walnut, "Heriz", carpet, rows_came_with: 200)
     shop.place(shop.walnut, "Kilim", carpet)
-    seen = Seen.of(shop.offer(shop.poplar, carpet, woven: 200).estimate)
+    seen = Seen.of(shop.offer(shop.poplar, carpet, rows_came_with: 200).estimate)
     expect shop.desk.send(Server.orders.move_to(101, seen, shop.walnut)) fails e
       and e.message.starts_with("Weaving has begun")
     expect shop.desk.send(Server.orders.move_to(102, seen, shop.walnut)) fails e
@@ -167,8 +167,9 @@ test "it's neither offered nor placed on a loom that has carpets in its queue" {
   play(() => {
     (shop, _, _) = open_with_weavers()
     shop.place(shop.walnut, "Kilim", kilim, march(31))
-    expect shop.offers(heriz, woven: 600) == []
-    expect shop.offers(carpet_of(100, 400, 300), woven: 200) == [("Poplar", 8, 0, march(11))]
+    expect shop.offers(heriz, rows_came_with: 600) == []
+    expect shop.offers(carpet_of(100, 400, 300), rows_came_with: 200)
+      == [("Poplar", 8, 0, march(11))]
 
     // A new carpet of 400 rows is as much work, so this estimate is otherwise up to date.
     var forged = shop.offer(shop.walnut, carpet_of(200, 400, 400))
@@ -202,7 +203,7 @@ test "if it's placed just as a new order is, on one empty loom, only one of them
     carpet = carpet_of(200, 400, 1_000)
     presses = [
       placing(shop.offer(shop.walnut, carpet), "Kilim"),
-      placing(shop.offer(shop.walnut, carpet, woven: 600), "Heriz"),
+      placing(shop.offer(shop.walnut, carpet, rows_came_with: 600), "Heriz"),
     ]
     simulate(only: [], () => {
       replies = tasks.map_index(2, i => shop.desk.post_call(presses[i]))
@@ -217,7 +218,7 @@ test "once the waiting order has moved, it goes on its loom, and new orders join
     shop.place(shop.walnut, "Kilim", kilim, march(31))
     on_poplar = Seen.of(shop.offer(shop.poplar, kilim).estimate)
     shop.desk.send(Server.orders.move_to(101, on_poplar, shop.walnut))
-    shop.place(shop.walnut, "Heriz", heriz, march(31), woven: 600)
+    shop.place(shop.walnut, "Heriz", heriz, march(31), rows_came_with: 600)
     shop.place(shop.walnut, "Tabriz", carpet_of(200, 800, 300))
     expect (shown(shop, 102).finish, shown(shop, 103).finish)
       == (some(march(29)), some(date("2027-05-10")))
@@ -231,7 +232,7 @@ test "behind a carpet that a correction reopens, it waits its turn and leaves th
     (shop, wes, _) = open_with_weavers()
     shop.place(shop.walnut, "Kilim", carpet_of(100, 400, 40))
     wes.send(logging(101, march(1), 40))
-    shop.place(shop.walnut, "Heriz", heriz, march(31), woven: 600)
+    shop.place(shop.walnut, "Heriz", heriz, march(31), rows_came_with: 600)
     wes.send(logging(101, march(1), 0, was: 40))
     expect (shown(shop, 101).finish, shown(shop, 102).finish) == (some(march(3)), some(march(31)))
     expect wes.send(logging(102, march(1), 1)) fails e and e.message.starts_with("Kilim is ahead")
@@ -247,9 +248,9 @@ test "behind a carpet that a correction reopens, it waits its turn and leaves th
 test "a mistyped figure is canceled and entered again" {
   play(() => {
     (shop, wes, _) = open_with_weavers()
-    shop.place(shop.walnut, "Heriz", heriz, march(31), woven: 900)
+    shop.place(shop.walnut, "Heriz", heriz, march(31), rows_came_with: 900)
     shop.desk.send(canceling(101, rows_done: 900))
-    shop.place(shop.walnut, "Heriz", heriz, march(31), woven: 600)
+    shop.place(shop.walnut, "Heriz", heriz, march(31), rows_came_with: 600)
     expect shown(shop, 102).finish == march(29)
     wes.send(logging(102, march(1), 20))
     expect (shown(shop, 101).rows_done, shown(shop, 102).rows_done) == (900, 620)
@@ -261,8 +262,8 @@ test "if two figures for one carpet are placed at once, just one is saved, with 
     (shop, _, _) = open_with_weavers()
     carpet = carpet_of(200, 400, 1_000)
     both = [
-      shop.offer(shop.walnut, carpet, woven: 600),
-      shop.offer(shop.walnut, carpet, woven: 900),
+      shop.offer(shop.walnut, carpet, rows_came_with: 600),
+      shop.offer(shop.walnut, carpet, rows_came_with: 900),
     ]
     presses = both.map(offer => placing(offer, "Heriz"))
     simulate(only: [], () => {

@@ -8,7 +8,7 @@ import ./forecast { Job, Workload }
 import ./latest_log
 import ./order { Order }
 import ./pace
-import ./pace { Measured, WovenDay }
+import ./pace { Measured, LoggedDay }
 import ./state { Loom, State }
 
 pub fn today_in(zone: ServerZone, now: Now) -> Date { zone.to_local(now).date }
@@ -19,7 +19,7 @@ pub type Plan {
   pub readonly queue: List<(Int, Order)>,  // with their numbers, in the order of the jobs
   pub readonly waiting_since: Date?,       // the front carpet's
   pub readonly workload: Workload,
-  pub readonly log: List<WovenDay>,  // the days that the pace is measured from, oldest first
+  pub readonly log: List<LoggedDay>,  // the days that the pace is measured from, oldest first
   pub readonly measured: Measured?,
   pub readonly today: Date,
 
@@ -47,7 +47,7 @@ pub spec fn Plan.is_of(self, db: State, loom_id: Str, today: Date) -> Bool {
 }
 
 pub spec fn Plan.has_its_workload(self) -> Bool {
-  knots_logged = @log.sum(woven => woven.knots)
+  knots_logged = @log.sum(logged => logged.knots)
   own_pace = if @loom.fixed_pace is some(fixed) {
     fixed
   } else if @log.size < 3 {
@@ -58,7 +58,7 @@ pub spec fn Plan.has_its_workload(self) -> Bool {
 
   @workload.pace == own_pace
     and @workload.has_today
-      == (@loom_calendar.is_working(@today) and @log.all(woven => woven.day != @today))
+      == (@loom_calendar.is_working(@today) and @log.all(logged => logged.day != @today))
     and @workload.jobs.size == @queue.size
     and every i in 0..@queue.size {
       (job, order) = (@workload.jobs[i], @queue[i].1)
@@ -75,7 +75,7 @@ pub fn Plan.new(db: State, loom_id: Str, loom: Loom, today: Date) -> Plan {
 
   // No day's work is both in the log and still expected.
   claim if result.workload.has_today {
-    every woven in result.log { woven.day != today }
+    every logged in result.log { logged.day != today }
   }
 
   (queue, workshop_calendar) = (db.queue(loom_id), db.workshop_calendar())
@@ -85,7 +85,7 @@ pub fn Plan.new(db: State, loom_id: Str, loom: Loom, today: Date) -> Plan {
   workload = Workload {
     jobs: queue.map(((_, order)) => job_for(order, today)),
     pace: loom.fixed_pace else measured?.pace else loom.starting_pace,
-    has_today: loom_calendar.is_working(today) and log.all(woven => woven.day != today),
+    has_today: loom_calendar.is_working(today) and log.all(logged => logged.day != today),
   }
 
   waiting_since = queue.first().map(front => db.waiting_since(front.1))

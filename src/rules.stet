@@ -53,7 +53,7 @@ pub State is saved_state.Stored {
     seat = before.seats.get(tx.user_id)
     on_own_loom = entries.all_changes(before.entries, ((loom_id, _, _), _, _) => seat == loom_id)
       and orders.all_changes(before.orders, (_, was, now) => {
-        progress(was) == progress(now) or seat == now?.loom_id
+        logged_work(was) == logged_work(now) or seat == now?.loom_id
       })
 
     kept_own_loom = tx.keeps_rule("weavers log only their own loom", on_own_loom)
@@ -67,7 +67,7 @@ pub State is saved_state.Stored {
     proved require kept_signed
 
     in_turn = orders.all_changes(before.orders, (_, was, now) => {
-      progress(was) == progress(now) or (now is some(woven) and before.is_its_turn(woven))
+      logged_work(was) == logged_work(now) or (now is some(order) and before.is_its_turn(order))
     })
 
     kept_turns = tx.keeps_rule("a loom weaves one carpet at a time, in order", in_turn)
@@ -243,7 +243,8 @@ fn keeps_first_promise(was: Order?, now: Order?) -> Bool {
 }
 
 // What logging has done to an order: the rows in its log, and whether it was the log that began it.
-fn progress(order: Order?) -> (Int, Bool) {
+// Unlike its progress, this leaves out the rows that it came with, which the desk enters.
+fn logged_work(order: Order?) -> (Int, Bool) {
   saved = order else return (0, false)
   (saved.rows_logged(), saved.has_begun and saved.rows_came_with == 0)
 }

@@ -188,13 +188,13 @@ test "a loom weaves one carpet at a time, in order" {
   expect broken_by("wes", db => force_rows(edit db, 2, 5, 5)).contains("one carpet at a time")
 
   // Order 1 has begun, and closes the log of a carpet ahead of it only while it has rows.
-  var woven = sample()
-  force_rows(edit woven, 1, 5, 5)
+  var workshop = sample()
+  force_rows(edit workshop, 1, 5, 5)
   ahead = order_on("wide", 0, 100)
-  expect sample().is_its_turn(ahead) and not woven.is_its_turn(ahead)
+  expect sample().is_its_turn(ahead) and not workshop.is_its_turn(ahead)
 }
 
-test "a carpet's progress is the sum of its log" {
+test "a carpet's progress is the rows that it came with plus the sum of its log" {
   expect broken_by("wes", db => force_rows(edit db, 1, 5, each(4, 6))).contains("sum of its log")
 }
 

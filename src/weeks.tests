@@ -37,7 +37,9 @@ test "in long seasons, every kind of request is accepted, and most kinds of refu
       season = play_weeks(seed, 1_000)
       expect Step.all.filter(step => season.accepted.count(it => it == step) < 2) == []
       expect season.risks_confirmed >= 2
-      expect season.model.log.count(line => season.model.carpets[line.carpet].shape.woven > 0) >= 2
+      expect season.model.log.count(
+        line => season.model.carpets[line.carpet].shape.rows_came_with > 0
+      ) >= 2
       for reason in season.refusals { refusals.add(reason) }
     })
   }
@@ -141,7 +143,7 @@ fn Season.some_shape(edit self) -> Shape {
     width: @one_of([100, 149, 150, 151, 200, 300]),
     knots_per_row: @one_of([10, 50, 100, 125]),
     rows,
-    woven: if @dice.below(odds) == 0 {
+    rows_came_with: if @dice.below(odds) == 0 {
       @one_of([rows - 1, rows / 2, @dice.below(rows)])
     } else {
       0
@@ -170,8 +172,8 @@ fn Season.some_estimate(edit self, shape: Shape) -> (Quote, Estimate)? {
   if @dice.below(12) == 0 {
     offer.0.shape.width = @model.looms[offer.0.loom].width + 1
     offer.1.carpet = carpet_for(offer.0.shape)
-  } else if shape.woven == 0 and @dice.below(6) == 0 {
-    longer = Shape { ..shape, rows: shape.rows + 1, woven: 1 }
+  } else if shape.rows_came_with == 0 and @dice.below(6) == 0 {
+    longer = Shape { ..shape, rows: shape.rows + 1, rows_came_with: 1 }
     offer.0.shape = longer
     offer.1 = Estimate { ..offer.1, carpet: carpet_for(longer), rows_came_with: 1 }
   }
@@ -268,7 +270,7 @@ fn Season.move_carpet(edit self) -> Bool {
   is_movable = not movable.is_empty() and @dice.below(3) > 0
   carpet = if is_movable { @one_of(movable) } else { @some_carpet() else return false }
   var shape = if @dice.below(5) > 0 { copy @model.carpets[carpet].shape } else { @some_shape() }
-  if @dice.below(10) == 0 { shape.woven = @dice.below(shape.rows) }
+  if @dice.below(10) == 0 { shape.rows_came_with = @dice.below(shape.rows) }
   own_loom = @model.carpets[carpet].loom
   soonest = @compare_offers(shape).first_where(offer => offer.0.loom != own_loom)
   (quote, estimate) =
@@ -293,7 +295,7 @@ fn Season.give_up(edit self) -> Bool {
   if silent.is_empty() { return false }
   loom = @one_of(silent)
   queue = @model.queue(loom)
-  offers = @compare_offers(Shape { ..@some_shape(), width: 100, woven: 0 })
+  offers = @compare_offers(Shape { ..@some_shape(), width: 100, rows_came_with: 0 })
   (quote, estimate) = copy (offers.first_where(offer => offer.0.loom == loom) else return false)
   @take_up(quote, estimate) and @cancel(@one_of([queue[0], @one_of(queue)]))
 }
@@ -516,8 +518,10 @@ fn Season.seat(edit self, weaver: Int, loom: Int?) {
 // ## Comparing
 
 fn Season.compare_offers(self, shape: Shape) -> List<(Quote, Estimate)> {
-  (choices, quotes) =
-    (@desk.send(Server.estimates.for_carpet(carpet_for(shape), shape.woven)), @model.quotes(shape))
+  (choices, quotes) = (
+    @desk.send(Server.estimates.for_carpet(carpet_for(shape), shape.rows_came_with)),
+    @model.quotes(shape),
+  )
   expect choices.offers.map(it => (copy it.estimate.loom_id, it.working_days, it.estimate.finish))
     == quotes.map(
       it => (copy @loom_ids[it.loom], @model.working_days_until(it.finish), date_of(it.finish))
@@ -572,8 +576,9 @@ fn Season.compare_order(self, carpet: Int) -> ignorable Progress {
   expect (page.loom_id, page.first_promised) == (@loom_ids[job.loom], date_of(job.first_promised))
   expect page.log.map(it => (it.day, it.rows, copy it.weaver))
     == lines.map(it => (date_of(it.day), it.rows, copy weaver_names[it.weaver]))
-  expect (page.order.carpet, page.rows_came_with) == (carpet_for(job.shape), job.shape.woven)
-  expect page.order.rows_done == job.shape.woven + lines.sum(line => line.rows)
+  expect (page.order.carpet, page.rows_came_with)
+    == (carpet_for(job.shape), job.shape.rows_came_with)
+  expect page.order.rows_done == job.shape.rows_came_with + lines.sum(line => line.rows)
   is_finished = @model.rows_left(carpet) == 0
   expect (page.order.stage is :canceled, page.order.stage is :finished)
     == (job.is_canceled, is_finished)

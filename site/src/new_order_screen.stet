@@ -6,8 +6,8 @@ import router
 import time { Date }
 import widgets/dialog
 import widgets/toasts
-import ../../share/measures { Carpet, RowsAlreadyWoven }
-import ../../share/refusals { too_many_already_woven }
+import ../../share/measures { Carpet, RowsCameWith }
+import ../../share/refusals { came_with_too_many }
 import ../../src/estimates { Offer }
 import ../../src/looms
 import ../../src/orders { Commission, Placed }
@@ -61,13 +61,13 @@ view NewOrderScreen() at "/new-order" in Shell {
 // The text of a Commission's fields, which may not be valid yet.
 data Typed { name: Text = "", customer: Text = "", contact: Text = "", notes: Text = "" }
 
-// `woven` is none while its box is blank.
-data Measures { carpet: Carpet, woven: RowsAlreadyWoven? }
+// `rows_came_with` is none while its box is blank.
+data Measures { carpet: Carpet, rows_came_with: RowsCameWith? }
 
 view OrderForm(form_id: Str, has_looms: Bool, on.placed: Placed) {
   var draft = Draft<Measures>.blank()
-  live woven = @draft.woven.value() else 0
-  live has_too_many = @draft.carpet.rows.value() is some(rows) and @woven >= rows
+  live rows_came_with = @draft.rows_came_with.value() else 0
+  live has_too_many = @draft.carpet.rows.value() is some(rows) and @rows_came_with >= rows
   live carpet = if @has_too_many { none } else { @draft.value()?.carpet }
   var typed = Typed {}  // It's kept here, since each loom and size has a dialog of its own.
 
@@ -87,13 +87,13 @@ view OrderForm(form_id: Str, has_looms: Bool, on.placed: Placed) {
         label="Rows already woven"
         hint="Leave this blank for a new carpet."
         inputmode="numeric"
-        value={edit @draft.woven}
-        problem={if @has_too_many { too_many_already_woven } else { "" }}
+        value={edit @draft.rows_came_with}
+        problem={if @has_too_many { came_with_too_many } else { "" }}
       />
       if @carpet is some(carpet) {
         <div>
-          <p class="figure">{words.knots(carpet.knots_left_after(@woven))}</p>
-          if @woven > 0 {
+          <p class="figure">{words.knots(carpet.knots_left_after(@rows_came_with))}</p>
+          if @rows_came_with > 0 {
             <small class="hint">"still to tie, of {carpet.knots().with_commas()}"</small>
           }
         </div>
@@ -108,11 +108,11 @@ view OrderForm(form_id: Str, has_looms: Bool, on.placed: Placed) {
       } else if @carpet is some(carpet) {
         <Comparison
           carpet={carpet}
-          woven={@woven}
+          rows_came_with={@rows_came_with}
           form_id={form_id}
           typed={edit @typed}
           on.placed={on.placed(value)}
-          key={(carpet.width, carpet.knots_per_row, carpet.rows, @woven)}
+          key={(carpet.width, carpet.knots_per_row, carpet.rows, @rows_came_with)}
         />
       } else if @draft.carpet.value() is not none {
         <p class="empty">"Correct the rows already woven, to see the looms."</p>
@@ -131,17 +131,17 @@ fn check_measures(_measures: Measures) {}
 
 view Comparison(
   carpet: Carpet,
-  woven: RowsAlreadyWoven,
+  rows_came_with: RowsCameWith,
   form_id: Str,
   edit typed: Typed,
   on.placed: Placed,
 ) {
-  live choices = Server.estimates.for_carpet(carpet, woven)
+  live choices = Server.estimates.for_carpet(carpet, rows_came_with)
 
   if @choices is some(choices) {
-    if woven > 0 and not choices.offers.is_empty() {
+    if rows_came_with > 0 and not choices.offers.is_empty() {
       <p class="alert">
-        "Choose the loom that this carpet is on. Neither that nor its {words.rows(woven)} already woven can be changed afterward."
+        "Choose the loom that this carpet is on. Neither that nor its {words.rows(rows_came_with)} already woven can be changed afterward."
       </p>
     }
     <OfferList choices={choices} empty="No loom can take this carpet.">

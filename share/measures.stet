@@ -18,13 +18,14 @@ pub fn Carpet.knots(self) -> Size { @knots_per_row * @rows }
 expect Carpet { width: 200, knots_per_row: 800, rows: 1_200 }.knots() == 960_000
 
 // The rows that a carpet already has when it's entered, which the page calls "Rows already woven".
-// They have to be fewer than its `rows`.
 pub type RowsCameWith = Int where 0 <= it, "Enter a whole number of rows, or leave this blank."
 
-pub fn Carpet.knots_left_after(self, rows_came_with: RowsCameWith) -> Size {
-  require rows_came_with < @rows
+// A carpet that would join a queue. It's part woven if it came with any rows.
+pub data Incoming { carpet: Carpet, rows_came_with: RowsCameWith }
+  where rows_came_with < carpet.rows
 
-  @knots_per_row * (@rows - rows_came_with)
+pub fn Incoming.knots_left(self) -> Size {
+  @carpet.knots_per_row * (@carpet.rows - @rows_came_with)
 }
 
 // The rows that were woven on one day. 0 takes back what was logged.

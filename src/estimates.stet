@@ -2,7 +2,7 @@
 import calls { Seen }
 import time { Date }
 import server/backend { Now, ServerZone, Staff, User }
-import ../share/measures { Carpet, RowsCameWith }
+import ../share/measures { Carpet, Incoming, RowsCameWith }
 import ../share/refusals { estimate_has_changed, came_with_too_many }
 import ./access
 import ./account
@@ -45,56 +45,51 @@ pub data RuledOut { key loom_id: Text, loom_name: Text, loom_width: Int, obstacl
 // Each loom is in one of these lists, and the offers are in the order to show them.
 pub data Choices { offers: List<Offer> = [], ruled_out: List<RuledOut> = [] }
 
-// A part-woven carpet is the one on its loom, so it can't join behind another.
-pub spec fn may_join(db: State, loom_id: Str, rows_came_with: Int) -> Bool {
-  rows_came_with == 0 or every number: Int {
-    not (db.orders.row(number) is some(order) and order.loom_id == loom_id and order.is_open())
-  }
+pub fn Estimate.incoming(self) -> Incoming {
+  // The claims and the code both call this, so only this claim would notice a mistake in it.
+  claim (result.carpet, result.rows_came_with) == (@carpet, @rows_came_with)
+
+  Incoming { carpet: @carpet, rows_came_with: @rows_came_with }
 }
 
-// That loom is open and wide enough, the carpet may join its queue, and it would be finished within
-// the days that are projected.
-pub spec fn can_take(
-  db: State,
-  loom_id: Str,
-  carpet: Carpet,
-  rows_came_with: Int,
-  today: Date,
-) -> Bool {
+// That loom is open and wide enough. A part-woven carpet is the one on its loom, so it also needs
+// the queue to be empty.
+pub spec fn may_join(db: State, loom_id: Str, incoming: Incoming) -> Bool {
+  loom = db.looms.row(loom_id) else return false
+  loom.takes_orders
+    and loom.width >= incoming.carpet.width
+    and (incoming.rows_came_with == 0 or every number: Int {
+      not (db.orders.row(number) is some(order) and order.loom_id == loom_id and order.is_open())
+    })
+}
+
+// The carpet may join that queue, and would be finished soon enough to have a date.
+pub spec fn can_take(db: State, loom_id: Str, incoming: Incoming, today: Date) -> Bool {
   opaque
   loom = db.looms.row(loom_id) else return false
-  loom.takes_orders
-    and loom.width >= carpet.width
-    and may_join(db, loom_id, rows_came_with)
+  may_join(db, loom_id, incoming)
     and if Plan(db, loom_id, loom, today) returns it {
-      not it.lands_on(it.days_for(carpet, rows_came_with), none)
+      not it.lands_on(it.days_for(incoming), none)
     }
 }
 
-// It's the estimate that its loom would give today.
+// It's the estimate that its loom would give today: the carpet may still join that queue, and
+// neither the queue nor the finishing day has changed.
 pub spec fn stands(db: State, estimate: Estimate, today: Date) -> Bool {
-  Estimate { loom_id, revision, carpet, rows_came_with, finish } = estimate
+  (loom_id, incoming) = (estimate.loom_id, estimate.incoming())
   loom = db.looms.row(loom_id) else return false
-  loom.takes_orders
-    and loom.width >= carpet.width
-    and may_join(db, loom_id, rows_came_with)
-    and revision == db.revision(loom_id)
+  may_join(db, loom_id, incoming)
+    and estimate.revision == db.revision(loom_id)
     and if Plan(db, loom_id, loom, today) returns it {
-      it.lands_on(it.days_for(carpet, rows_came_with), finish)
+      it.lands_on(it.days_for(incoming), estimate.finish)
     }
 }
 
-pub spec fn is_true_offer(
-  db: State,
-  offer: Offer,
-  carpet: Carpet,
-  rows_came_with: Int,
-  today: Date,
-) -> Bool {
+pub spec fn is_true_offer(db: State, offer: Offer, incoming: Incoming, today: Date) -> Bool {
   opaque
   loom_id = offer.estimate.loom_id
   loom = db.looms.row(loom_id) else return false
-  (offer.estimate.carpet, offer.estimate.rows_came_with) == (carpet, rows_came_with)
+  offer.estimate.incoming() == incoming
     and stands(db, offer.estimate, today)
     and (offer.loom_name, offer.loom_width) == (loom.name, loom.width)
     and offer.is_pace_fixed == (loom.fixed_pace is not none)
@@ -102,8 +97,8 @@ pub spec fn is_true_offer(
     and offer.has_weavers == (any user_id: Text { db.seats.row(user_id) == loom_id })
     and offer.is_stopped == (offer.days_unlogged > 5 or not offer.has_weavers)
     and if Plan(db, loom_id, loom, today) returns it {
-      offer.working_days == it.loom_calendar.days_taken(today, it.days_for(carpet, rows_came_with))
-        and offer.days_off == offer.working_days - it.days_for(carpet, rows_came_with)
+      offer.working_days == it.loom_calendar.days_taken(today, it.days_for(incoming))
+        and offer.days_off == offer.working_days - it.days_for(incoming)
         and offer.off_until == it.loom_calendar.off_until(today)
         and not it.loom_calendar.is_off(offer.estimate.finish)
         and not it.loom_calendar.is_off(offer.suggested_promise)
@@ -142,17 +137,19 @@ export query for_carpet(
 ) -> Choices {
   spec today = today_in(zone, now)
   claim succeeds == (woven < carpet.rows)
-  claim if succeeds {
-    (every offer in result.offers { is_true_offer(db, offer, carpet, woven, today) })
+  claim if woven < carpet.rows and succeeds {
+    incoming = Incoming { carpet, rows_came_with: woven }
+    (every offer in result.offers { is_true_offer(db, offer, incoming, today) })
       and every loom_id: Text {
-        if can_take(db, loom_id, carpet, woven, today) { result.has_offer_on(loom_id) }
+        if can_take(db, loom_id, incoming, today) { result.has_offer_on(loom_id) }
       }
   }
 
   claim if succeeds { result.is_in_order() }
 
   if woven >= carpet.rows { fail calls.invalid(came_with_too_many, field: "woven") }
-  compare(db, access.looms(db, User.of_staff(staff)), carpet, woven, today_in(zone, now))
+  incoming = Incoming { carpet, rows_came_with: woven }
+  compare(db, access.looms(db, User.of_staff(staff)), incoming, today_in(zone, now))
 }
 
 // The same for an order that's waiting, on every loom but its own.
@@ -160,13 +157,12 @@ export query for_move(staff: Staff, db: State, now: Now, zone: ServerZone, numbe
   spec today = today_in(zone, now)
   claim succeeds == (db.orders.row(number) is not none)
   claim if succeeds and db.orders.row(number) is some(waiting) {
+    incoming = Incoming { carpet: waiting.carpet, rows_came_with: waiting.rows_came_with }
     (every offer in result.offers {
-      is_true_offer(db, offer, waiting.carpet, waiting.rows_came_with, today)
-        and offer.estimate.loom_id != waiting.loom_id
+      is_true_offer(db, offer, incoming, today) and offer.estimate.loom_id != waiting.loom_id
     })
       and every loom_id: Text {
-        if loom_id != waiting.loom_id
-            and can_take(db, loom_id, waiting.carpet, waiting.rows_came_with, today) {
+        if loom_id != waiting.loom_id and can_take(db, loom_id, incoming, today) {
           result.has_offer_on(loom_id)
         }
       }
@@ -178,24 +174,18 @@ export query for_move(staff: Staff, db: State, now: Now, zone: ServerZone, numbe
   order = access.order(db, user, number)
   var others = access.looms(db, user)
   others.retain((id, _) => id != order.loom_id)
-  compare(db, others, order.carpet, order.rows_came_with, today_in(zone, now))
+  incoming = Incoming { carpet: order.carpet, rows_came_with: order.rows_came_with }
+  compare(db, others, incoming, today_in(zone, now))
 }
 
-fn compare(
-  db: State,
-  looms: Map<Text, Loom>,
-  carpet: Carpet,
-  rows_came_with: RowsCameWith,
-  today: Date,
-) -> Choices {
-  proved require rows_came_with < carpet.rows
+fn compare(db: State, looms: Map<Text, Loom>, incoming: Incoming, today: Date) -> Choices {
   proved require every loom_id, loom in looms { db.looms.row(loom_id) == loom }
   claim every offer in result.offers {
-    is_true_offer(db, offer, carpet, rows_came_with, today) and looms.has(offer.estimate.loom_id)
+    is_true_offer(db, offer, incoming, today) and looms.has(offer.estimate.loom_id)
   }
 
   claim every loom_id, _ in looms {
-    if can_take(db, loom_id, carpet, rows_came_with, today) { result.has_offer_on(loom_id) }
+    if can_take(db, loom_id, incoming, today) { result.has_offer_on(loom_id) }
   }
 
   claim result.is_in_order()
@@ -203,17 +193,15 @@ fn compare(
   var choices = Choices {}
   for loom_id, loom in looms {
     invariant every offer in choices.offers {
-      is_true_offer(db, offer, carpet, rows_came_with, today) and looms.has(offer.estimate.loom_id)
+      is_true_offer(db, offer, incoming, today) and looms.has(offer.estimate.loom_id)
     }
 
     invariant every offer in choices.offers { is_counted(db, offer, today) }
     invariant every id, _ in looms {
-      if not _rest.has(id) and can_take(db, id, carpet, rows_came_with, today) {
-        choices.has_offer_on(id)
-      }
+      if not _rest.has(id) and can_take(db, id, incoming, today) { choices.has_offer_on(id) }
     }
 
-    offer = offer_on(db, loom_id, loom, carpet, rows_came_with, today) catch obstacle {
+    offer = offer_on(db, loom_id, loom, incoming, today) catch obstacle {
       choices.ruled_out.push(RuledOut {
         loom_id,
         loom_name: loom.name,
@@ -256,53 +244,29 @@ spec fn is_counted(db: State, offer: Offer, today: Date) -> Bool {
     and db.workshop_calendar().lands_on(today, offer.working_days, offer.estimate.finish)
 }
 
-// After more working days than this with nothing logged, a loom is taken to have stopped.
-const most_days_unlogged = 5
-
-fn offer_on(
-  db: State,
-  loom_id: Str,
-  loom: Loom,
-  carpet: Carpet,
-  rows_came_with: RowsCameWith,
-  today: Date,
-) -> Offer {
-  proved require db.looms.row(loom_id) == loom and rows_came_with < carpet.rows
-  claim succeeds == can_take(db, loom_id, carpet, rows_came_with, today)
+fn offer_on(db: State, loom_id: Str, loom: Loom, incoming: Incoming, today: Date) -> Offer {
+  proved require db.looms.row(loom_id) == loom
+  claim succeeds == can_take(db, loom_id, incoming, today)
   claim if succeeds {
-    result.estimate.loom_id == loom_id and is_true_offer(db, result, carpet, rows_came_with, today)
+    result.estimate.loom_id == loom_id and is_true_offer(db, result, incoming, today)
   }
 
   claim if succeeds { is_counted(db, result, today) }
 
-  if loom.width < carpet.width { fail Obstacle.too_narrow }
-  if not loom.takes_orders { fail Obstacle.closed }
-
-  loom_plan = Plan(db, loom_id, loom, today)
-  workload = loom_plan.workload
-  weaving_days = workload.days_for_new(carpet.knots_left_after(rows_came_with))
-  working_days = loom_plan.working_days(weaving_days)
-  finish = loom_plan.day_after(weaving_days) else fail Obstacle.too_far_off
-
-  // This comes last, so that nobody clears a queue for a carpet that the loom can't take anyway.
-  if rows_came_with > 0 and not loom_plan.queue.is_empty() { fail Obstacle.has_queue }
-  estimate = Estimate { loom_id, revision: db.revision(loom_id), carpet, rows_came_with, finish }
-
-  padded = weaving_days + days_to_spare(weaving_days)
-  later = loom_plan.day_after(padded)
+  Reckoning { estimate, loom_plan, weaving_days } = reckon(db, loom_id, loom, incoming, today)
+  (workload, working_days) = (loom_plan.workload, loom_plan.working_days(weaving_days))
   has_weavers = not account.weavers_of(db, loom_id).is_empty()
   days_unlogged = loom_plan.days_unlogged()
 
-  // Without these two steps, proving `is_true_offer` takes a long search.
+  // Without this step, proving `is_true_offer` takes a long search.
   prove stands(db, estimate, today)
-  proof plan.sooner_is_no_later(loom_plan, weaving_days, finish, padded, later)
   Offer {
     estimate,
     loom_name: loom.name,
     loom_width: loom.width,
     has_weavers,
     days_unlogged,
-    is_stopped: not has_weavers or days_unlogged > most_days_unlogged,
+    is_stopped: is_stopped(has_weavers, days_unlogged),
     off_until: loom_plan.loom_calendar.off_until(today),
     pace: workload.pace,
     is_pace_fixed: loom.fixed_pace is not none,
@@ -311,12 +275,48 @@ fn offer_on(
     days_waiting: loom_plan.working_days(workload.days_for_new(0)),
     working_days,
     days_off: working_days - weaving_days,
-    suggested_promise: later else finish,
+    suggested_promise: suggested_promise(loom_plan, weaving_days, estimate.finish),
   }
 }
 
-// This allows for warping the loom, washing the carpet, and a slow week.
-fn days_to_spare(weaving_days: Size) -> Size { max(2, weaving_days.ceil_div(10)) }
+// An estimate, with what it was worked out from.
+data Reckoning { estimate: Estimate, loom_plan: Plan, weaving_days: Size }
+
+// Fails with the Obstacle that rules the loom out, if there is one.
+fn reckon(db: State, loom_id: Str, loom: Loom, incoming: Incoming, today: Date) -> Reckoning {
+  proved require db.looms.row(loom_id) == loom
+
+  Incoming { carpet, rows_came_with } = incoming
+  if loom.width < carpet.width { fail Obstacle.too_narrow }
+  if not loom.takes_orders { fail Obstacle.closed }
+
+  loom_plan = Plan(db, loom_id, loom, today)
+  weaving_days = loom_plan.workload.days_for_new(incoming.knots_left())
+  finish = loom_plan.day_after(weaving_days) else fail Obstacle.too_far_off
+
+  // This comes last, so that nobody clears a queue for a carpet that the loom can't take anyway.
+  if rows_came_with > 0 and not loom_plan.queue.is_empty() { fail Obstacle.has_queue }
+
+  estimate = Estimate { loom_id, revision: db.revision(loom_id), carpet, rows_came_with, finish }
+  Reckoning { estimate, loom_plan, weaving_days }
+}
+
+// The days to spare allow for warping the loom, washing the carpet, and a slow week.
+fn suggested_promise(loom_plan: Plan, weaving_days: Size, finish: Date) -> Date {
+  proved require loom_plan.lands_on(weaving_days, finish)
+
+  padded = weaving_days + max(2, weaving_days.ceil_div(10))
+  later = loom_plan.day_after(padded)
+  proof plan.sooner_is_no_later(loom_plan, weaving_days, finish, padded, later)
+  later else finish
+}
+
+// After more working days than this with nothing logged, a loom is taken to have stopped.
+const most_days_unlogged = 5
+
+fn is_stopped(has_weavers: Bool, days_unlogged: Int) -> Bool {
+  not has_weavers or days_unlogged > most_days_unlogged
+}
 
 // Returns the estimate that the desk saw, unless it no longer stands.
 pub fn confirm(db: State, seen: Seen<Estimate>, today: Date) -> Estimate {
@@ -331,25 +331,19 @@ pub fn confirm(db: State, seen: Seen<Estimate>, today: Date) -> Estimate {
   // An estimate that still stands is never refused.
   claim succeeds == stands(db, seen.value, today)
 
-  Estimate { loom_id, carpet, rows_came_with, .. } = seen.value
+  (loom_id, incoming) = (seen.value.loom_id, seen.value.incoming())
   loom = db.looms.get(loom_id) else fail calls.not_found("There's no such loom.")
-  offer = offer_on(db, loom_id, loom, carpet, rows_came_with, today) catch obstacle {
-    fail calls.invalid(explain(obstacle, loom, carpet))
+  fresh = reckon(db, loom_id, loom, incoming, today) catch obstacle {
+    fail calls.invalid(explain(obstacle, loom, incoming.carpet))
   }
 
-  prove if stands(db, seen.value, today) { seen.value.finish == offer.estimate.finish } by {
-    calendar.sooner_is_no_later(
-      db.workshop_calendar(),
-      today,
-      offer.working_days,
-      seen.value.finish,
-      offer.working_days,
-      offer.estimate.finish,
-    )
+  prove if stands(db, seen.value, today) { seen.value.finish == fresh.estimate.finish } by {
+    days = fresh.weaving_days
+    plan.sooner_is_no_later(fresh.loom_plan, days, seen.value.finish, days, fresh.estimate.finish)
   }
 
-  seen.check_unchanged(offer.estimate, message: estimate_has_changed(loom.name))
-  offer.estimate
+  seen.check_unchanged(fresh.estimate, message: estimate_has_changed(loom.name))
+  fresh.estimate
 }
 
 fn explain(obstacle: Obstacle, loom: Loom, carpet: Carpet) -> Text {

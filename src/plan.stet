@@ -1,7 +1,7 @@
 // A loom's queue as it stands today. Every date on every screen is projected from one of these.
 import time { Date, epoch_day }
 import server/backend { Now, ServerZone }
-import ../share/measures { Carpet }
+import ../share/measures { Incoming }
 import ./calendar
 import ./calendar { Calendar }
 import ./forecast { Job, Workload }
@@ -155,7 +155,8 @@ pub spec fn Plan.finishes(self, position: Int, finish: Date?) -> Bool {
 }
 
 // The days of weaving for a carpet that would join the back of the queue.
-pub spec fn Plan.days_for(self, carpet: Carpet, rows_came_with: Int) -> Int {
+pub spec fn Plan.days_for(self, incoming: Incoming) -> Int {
+  Incoming { carpet, rows_came_with } = incoming
   @workload.days_needed(@workload.jobs, carpet.knots_per_row * (carpet.rows - rows_came_with))
 }
 

@@ -2,6 +2,7 @@
 import calls { Seen }
 import test_tabs { css }
 import server/scenarios { kill, start, wait }
+import ../share/measures { Carpet }
 import ./helpers {
   Workshop, canceling, carpet_of, date, estimate, logging, march, open_with_weavers,
 }

@@ -95,7 +95,7 @@ proof fn joining(
     and not order.is_canceled
     and orders.has_joined(db_was, db_now, order, was.today)
   require if was.loom_id == estimate.loom_id {
-    was.lands_on(was.days_for(estimate.carpet, estimate.rows_came_with), estimate.finish)
+    was.lands_on(was.days_for(estimate.incoming()), estimate.finish)
   }
 
   claim keeps_each(before, after) and adds_only(before, after, was.loom_id, number, estimate)
@@ -110,7 +110,7 @@ proof fn joining(
     only_one_queue(db_now, was.loom_id, longer, now.queue)
     last = was.queue.size
     prove identical(now.workload.jobs[..last + 1], was.workload.jobs + [now.workload.jobs[last]])
-    days = was.days_for(estimate.carpet, estimate.rows_came_with)
+    days = was.days_for(estimate.incoming())
     prove now.workload.days_needed(now.workload.jobs[..last + 1], 0) == days
     plan.sooner_is_no_later(was, days, estimate.finish, days, after[last].finish)
   }

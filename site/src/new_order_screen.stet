@@ -6,7 +6,7 @@ import router
 import time { Date }
 import widgets/dialog
 import widgets/toasts
-import ../../share/measures { Carpet, RowsCameWith }
+import ../../share/measures { Carpet, Incoming, RowsCameWith }
 import ../../share/refusals { came_with_too_many }
 import ../../src/estimates { Offer }
 import ../../src/looms
@@ -92,7 +92,8 @@ view OrderForm(form_id: Str, has_looms: Bool, on.placed: Placed) {
       />
       if @carpet is some(carpet) {
         <div>
-          <p class="figure">{words.knots(carpet.knots_left_after(@rows_came_with))}</p>
+          incoming = Incoming { carpet, rows_came_with: @rows_came_with }
+          <p class="figure">{words.knots(incoming.knots_left())}</p>
           if @rows_came_with > 0 {
             <small class="hint">"still to tie, of {carpet.knots().with_commas()}"</small>
           }

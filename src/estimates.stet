@@ -10,6 +10,7 @@ import ./calendar
 import ./plan
 import ./plan { Plan, today_in }
 import ./state { Loom, State }
+import ./unlogged
 
 // What the desk decides on. The page sends it back, and it's refused if any of it has changed.
 pub data Estimate {
@@ -102,7 +103,7 @@ pub spec fn is_true_offer(db: State, offer: Offer, incoming: Incoming, today: Da
         and offer.off_until == it.loom_calendar.off_until(today)
         and not it.loom_calendar.is_off(offer.estimate.finish)
         and not it.loom_calendar.is_off(offer.suggested_promise)
-        and offer.days_unlogged == it.days_unlogged()
+        and offer.days_unlogged == unlogged.days(it)
     }
 }
 
@@ -256,7 +257,7 @@ fn offer_on(db: State, loom_id: Str, loom: Loom, incoming: Incoming, today: Date
   Reckoning { estimate, loom_plan, weaving_days } = reckon(db, loom_id, loom, incoming, today)
   (workload, working_days) = (loom_plan.workload, loom_plan.working_days(weaving_days))
   has_weavers = not account.weavers_of(db, loom_id).is_empty()
-  days_unlogged = loom_plan.days_unlogged()
+  days_unlogged = unlogged.days(loom_plan)
 
   // Without this step, proving `is_true_offer` takes a long search.
   prove stands(db, estimate, today)
@@ -266,7 +267,7 @@ fn offer_on(db: State, loom_id: Str, loom: Loom, incoming: Incoming, today: Date
     loom_width: loom.width,
     has_weavers,
     days_unlogged,
-    is_stopped: is_stopped(has_weavers, days_unlogged),
+    is_stopped: unlogged.is_stopped(has_weavers, days_unlogged),
     off_until: loom_plan.loom_calendar.off_until(today),
     pace: workload.pace,
     is_pace_fixed: loom.fixed_pace is not none,
@@ -309,13 +310,6 @@ fn suggested_promise(loom_plan: Plan, weaving_days: Size, finish: Date) -> Date 
   later = loom_plan.day_after(padded)
   proof plan.sooner_is_no_later(loom_plan, weaving_days, finish, padded, later)
   later else finish
-}
-
-// After more working days than this with nothing logged, a loom is taken to have stopped.
-const most_days_unlogged = 5
-
-fn is_stopped(has_weavers: Bool, days_unlogged: Int) -> Bool {
-  not has_weavers or days_unlogged > most_days_unlogged
 }
 
 // Returns the estimate that the desk saw, unless it no longer stands.

@@ -9,7 +9,8 @@ import ./estimates { Estimate }
 import ./order { Contact, Customer, CustomerName, Design, DesignName, Notes, Order }
 import ./plan { Plan, today_in }
 import ./progress
-import ./state { State, has_handed_on }
+import ./state { State }
+import ./unlogged
 
 // What the desk types about an order, apart from its size and its promise.
 pub data Commission { name: DesignName, notes: Notes, customer: CustomerName, contact: Contact }
@@ -249,7 +250,7 @@ export mutation move_to(
       and not was.has_begun
       and moved == Order { ..was, loom_id: seen.value.loom_id, place: moved.place, queued_on: day }
       and has_joined(old db, db, moved, day)
-      and has_handed_on(old db, db, was, day)
+      and unlogged.has_kept_counting(old db, db, was, day)
   }
 
   // No carpet is taken off a loom unless the desk has checked that very loom.
@@ -301,7 +302,7 @@ export mutation move_to(
       .with_code(needs_loom_checked)
   }
 
-  db.hand_on_wait(order, today)
+  unlogged.keep_counting(edit db, order, today)
   place = db.next_place()
   db.orders.put(number, Order { ..order, loom_id, place, queued_on: today })
   db.date_estimates(order.loom_id)
@@ -326,7 +327,7 @@ export mutation cancel(
       and db.orders.differs_only_at((old db).orders, seen.value.number)
       and was.is_open()
       and has_same_setting(old db, db)
-      and has_handed_on(old db, db, was, today_in(zone, now))
+      and unlogged.has_kept_counting(old db, db, was, today_in(zone, now))
   }
 
   number = seen.value.number
@@ -336,7 +337,7 @@ export mutation cancel(
     message: "Rows have just been logged on this carpet. Check how far it has got, and try again.",
   )
 
-  db.hand_on_wait(order, today_in(zone, now))
+  unlogged.keep_counting(edit db, order, today_in(zone, now))
   db.orders.put(number, Order { ..order, is_canceled: true })
   db.date_estimates(order.loom_id)
 }

@@ -10,6 +10,7 @@ import ./order { Order }
 import ./pace
 import ./pace { Measured, LoggedDay }
 import ./state { Loom, State }
+import ./unlogged
 
 pub fn today_in(zone: ServerZone, now: Now) -> Date { zone.to_local(now).date }
 
@@ -17,7 +18,7 @@ pub type Plan {
   pub readonly loom_id: Text,
   pub readonly loom: Loom,
   pub readonly queue: List<(Int, Order)>,  // with their numbers, in the order of the jobs
-  pub readonly waiting_since: Date?,       // the front carpet's
+  pub readonly count_start: Date?,         // for "Nothing logged for…" (unlogged.stet)
   pub readonly workload: Workload,
   pub readonly log: List<LoggedDay>,  // the days that the pace is measured from, oldest first
   pub readonly measured: Measured?,
@@ -29,7 +30,7 @@ pub type Plan {
   pub readonly loom_calendar: Calendar,
 }
   claim every (_, order) in @queue { order.is_open() }
-  claim (@waiting_since is none) == @queue.is_empty()
+  claim (@count_start is none) == @queue.is_empty()
   claim @loom_calendar.is_in(@workshop_calendar)
 
 // Everything in it is that loom's own, as it's saved.
@@ -41,7 +42,7 @@ pub spec fn Plan.is_of(self, db: State, loom_id: Str, today: Date) -> Bool {
     and @loom_calendar
       == Calendar { ..@workshop_calendar, time_off: db.spells_of(loom_id).values() }
     and db.has_queue(loom_id, @queue)
-    and @waiting_since == @queue.first().map(front => db.waiting_since(front.1))
+    and @count_start == @queue.first().map(front => unlogged.count_start(db, front.1))
     and latest_log.is_log_of(db, loom_id, @log)
     and @has_its_workload()
 }
@@ -88,12 +89,12 @@ pub fn Plan.new(db: State, loom_id: Str, loom: Loom, today: Date) -> Plan {
     has_today: loom_calendar.is_working(today) and log.all(logged => logged.day != today),
   }
 
-  waiting_since = queue.first().map(front => db.waiting_since(front.1))
+  count_start = queue.first().map(front => unlogged.count_start(db, front.1))
   Plan {
     loom_id,
     loom,
     queue,
-    waiting_since,
+    count_start,
     workload,
     log,
     measured,
@@ -158,18 +159,4 @@ pub spec fn Plan.finishes(self, position: Int, finish: Date?) -> Bool {
 pub spec fn Plan.days_for(self, incoming: Incoming) -> Int {
   Incoming { carpet, rows_came_with } = incoming
   @workload.days_needed(@workload.jobs, carpet.knots_per_row * (carpet.rows - rows_came_with))
-}
-
-// The loom's own working days, up to yesterday, for which the loom has had a carpet and logged
-// nothing.
-pub fn Plan.days_unlogged(self) -> Int {
-  // The offers' claims and their code both call this, so only this claim would notice a mistake.
-  claim if @queue.is_empty() { result == 0 }
-  claim if @waiting_since is some(began) {
-    last_news = max(epoch_day(began), epoch_day(@log.last()?.day else began))
-    result == @loom_calendar.count_working(last_news + 1, epoch_day(@today))
-  }
-
-  began = @waiting_since else return 0
-  @loom_calendar.days_between(max(began, @log.last()?.day else began), @today)
 }

@@ -8,6 +8,7 @@ import ./order { Order }
 import ./pace { Measured }
 import ./plan { Plan }
 import ./state { State }
+import ./unlogged
 
 pub type Stage = weaving | waiting | finished | canceled
 
@@ -97,7 +98,7 @@ pub spec fn shows(plan: Plan, status: LoomStatus) -> Bool {
   is_projected(plan, status.queue)
     and status.pace == plan.workload.pace
     and status.is_pace_fixed == (plan.loom.fixed_pace is not none)
-    and status.days_unlogged == plan.days_unlogged()
+    and status.days_unlogged == unlogged.days(plan)
     and status.off_until == plan.loom_calendar.off_until(plan.today)
     and status.working_days
       == plan.loom_calendar.days_taken(plan.today, plan.workload.days_needed(plan.workload.jobs, 0))
@@ -121,7 +122,7 @@ pub fn of_loom(db: State, plan: Plan) -> LoomStatus {
     pace: plan.workload.pace,
     is_pace_fixed: plan.loom.fixed_pace is not none,
     measured: plan.measured,
-    days_unlogged: plan.days_unlogged(),
+    days_unlogged: unlogged.days(plan),
     off_until: plan.loom_calendar.off_until(plan.today),
     time_off: plan.loom_calendar.time_off
       .filter(spell => spell.last >= plan.today)

@@ -19,7 +19,7 @@ pub State is saved_state.Stored {
       forms,
       entries,
       last_place,
-      waits,
+      count_starts,
       revisions,
       week,
       past_weeks,
@@ -42,7 +42,7 @@ pub State is saved_state.Stored {
       and time_off_reasons.all_changes(before.time_off_reasons, (_, _, _) => false)
       and customers.all_changes(before.customers, (_, _, _) => false)
       and forms.all_changes(before.forms, (_, _, _) => false)
-      and waits.all_changes(before.waits, (_, _, _) => false)
+      and count_starts.all_changes(before.count_starts, (_, _, _) => false)
       and orders.all_changes(before.orders, (_, was, now) => is_only_progress(was, now))
     kept_desk = tx.keeps_rule(
       "only the desk changes looms, orders and the calendar",

@@ -68,9 +68,9 @@ pub type State {
   // The last place that was given out, in any queue.
   pub last_place: Int = 0,
 
-  // The day that a carpet has taken over from one ahead that was canceled or moved, as when its
-  // loom's wait began. It's by place, so a carpet doesn't bring it along to another loom.
-  pub waits: store.Table<Int, Date> = store.Table(),
+  // By place. It's the day that "Nothing logged for…" counts from, for a carpet that was behind
+  // one that was canceled or moved. unlogged.stet has that rule.
+  pub count_starts: store.Table<Int, Date> = store.Table(),
 
   // By loom id. It goes up whenever that loom's queue changes, which dates an estimate.
   pub revisions: store.Table<Text, Int> = store.Table(),
@@ -85,7 +85,7 @@ pub type State {
 }
 
 // A table that has been renamed is still saved under its first name.
-pub State is store.Tables { holidays as "closures" }
+pub State is store.Tables { count_starts as "waits", holidays as "closures" }
 
 pub fn State.revision(self, loom_id: Str) -> Int {
   // The rules and the code both call this, so only this claim would notice a mistake in it.
@@ -130,54 +130,6 @@ pub fn State.queue(self, loom_id: Str) -> List<(Int, Order)> {
 
   open_orders = @orders.all_with_key(it => it.queue, loom_id).to_list()
   open_orders.sorted_by(((number, order)) => (order.place, number))
-}
-
-// Since when the loom has had this carpet, or earlier ones that left its queue unfinished.
-pub fn State.waiting_since(self, order: Order) -> Date {
-  // The claims and the code both call this, so only this claim would notice a mistake in it.
-  claim result == (@waits.row(order.place) else order.queued_on)
-
-  @waits.get(order.place) else order.queued_on
-}
-
-// That place is a carpet's that's behind this one in its queue.
-pub spec fn State.is_behind(self, place: Int, ahead: Order) -> Bool {
-  place > ahead.place and any number: Int {
-    @orders.row(number) is some(order)
-      and (order.loom_id, order.place) == (ahead.loom_id, place)
-      and order.is_open()
-  }
-}
-
-// Those behind that carpet have taken over its day, and every other keeps its own.
-pub spec fn has_handed_on(before: State, after: State, leaving: Order, today: Date) -> Bool {
-  every place: Int {
-    if before.is_behind(place, leaving) {
-      after.waits.row(place) == min(before.waiting_since(leaving), today)
-    } else {
-      after.waits.row(place) == before.waits.row(place)
-    }
-  }
-}
-
-// Call this when a carpet leaves its queue unfinished, so that "Nothing logged for…" goes on.
-pub fn State.hand_on_wait(edit self, leaving: Order, today: Date) {
-  claim has_handed_on(old self, self, leaving, today)
-
-  // A wrong clock may have dated it after today, which would hold off the warning until then.
-  since = min(@waiting_since(leaving), today)
-  queue = @queue(leaving.loom_id)
-  for i, (_, order) in queue {
-    invariant every place: Int {
-      if place > leaving.place and (any j in 0..i { queue[j].1.place == place }) {
-        @waits.row(place) == since
-      } else {
-        @waits.row(place) == (old self).waits.row(place)
-      }
-    }
-
-    if order.place > leaving.place { @waits.put(order.place, since) }
-  }
 }
 
 // Every order that's on a loom, or was when it was finished or canceled.

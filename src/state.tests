@@ -82,7 +82,7 @@ test "only the desk changes looms, orders and the calendar" {
   past = PastWeek { week: [:monday], changed_on: monday }
   expect broken_by("wes", db => db.past_weeks.push(past)).contains("only the desk")
   expect broken_by("wes", db => db.seats.put("wes", "narrow")).contains("only the desk")
-  expect broken_by("wes", db => db.waits.put(1, tuesday)).contains("only the desk")
+  expect broken_by("wes", db => db.count_starts.put(1, tuesday)).contains("only the desk")
   holiday = Holiday { reason: "A rest", first: monday, last: monday }
   expect broken_by("wes", db => db.holidays.put("1", holiday)).contains("only the desk")
   leave = Spell { first: monday, last: tuesday }

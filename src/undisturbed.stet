@@ -18,6 +18,7 @@ import ./plan { Plan, today_in }
 import ./progress
 import ./progress { Progress }
 import ./state { EntryKey, State }
+import ./unlogged
 
 pub spec fn is_same(was: Progress, now: Progress) -> Bool {
   (now.number, now.promised, now.finish) == (was.number, was.promised, was.finish)
@@ -115,7 +116,7 @@ pub spec fn closes_up(before: [Progress], after: [Progress], number: Int) -> Boo
 
 // If the loom had a carpet and still has one, its "Nothing logged for…" is as it was.
 pub spec fn keeps_its_warning(was: Plan, now: Plan) -> Bool {
-  was.queue.is_empty() or now.queue.is_empty() or now.days_unlogged() == was.days_unlogged()
+  was.queue.is_empty() or now.queue.is_empty() or unlogged.days(now) == unlogged.days(was)
 }
 
 pub fn moving_disturbs_nothing(

@@ -192,7 +192,7 @@ proof fn warning_stays(db_was: State, db_now: State, was: Plan, now: Plan, numbe
   require db_now.orders.differs_only_at(db_was.orders, number)
   require db_was.orders.row(number) is some(order)
     and order.is_open()
-    and state.has_handed_on(db_was, db_now, order, was.today)
+    and unlogged.has_kept_counting(db_was, db_now, order, was.today)
     and db_now.orders.row(number) is some(gone)
     and gone.carpet == order.carpet
     and (gone.is_canceled or (gone.loom_id != order.loom_id and gone.place > db_was.last_place))
@@ -205,16 +205,17 @@ proof fn warning_stays(db_was: State, db_now: State, was: Plan, now: Plan, numbe
     if first == number {
       prove next != number
       prove was.queue.has((next, new_front))
-      prove db_was.is_behind(new_front.place, front)
-      prove db_now.waiting_since(new_front) == min(db_was.waiting_since(front), was.today)
+      prove unlogged.is_behind(db_was, new_front.place, front)
+      prove unlogged.count_start(db_now, new_front)
+        == min(unlogged.count_start(db_was, front), was.today)
     } else if db_was.orders.row(number) is some(order) {
       prove now.queue.has((first, front))
       prove next != number
       prove was.queue.has((next, new_front))
       prove next == first
       prove if order.loom_id == was.loom_id { was.queue.has((number, order)) }
-      prove not db_was.is_behind(front.place, order)
-      prove now.waiting_since == was.waiting_since
+      prove not unlogged.is_behind(db_was, front.place, order)
+      prove now.count_start == was.count_start
     }
   }
 }

@@ -130,6 +130,21 @@ test "a late log leaves counted the days on which a canceled carpet was still wa
   })
 }
 
+test "every carpet behind a canceled one gets its start, since a late log may finish the next" {
+  play(() => {
+    (shop, wes, _) = open_with_weavers()
+    heriz = shop.place(shop.walnut, "Heriz", of_rows(20))
+    kilim = shop.place(shop.walnut, "Kilim", of_rows(20))
+    wait(24h * 16)
+    shop.place(shop.walnut, "Gabbeh", of_rows(20))
+    shop.desk.send(canceling(heriz))
+    wes.send(logging(kilim, march(5), 20))
+
+    // Gabbeh came only today, but the loom had Heriz on March 8 to 12, 15 and 16.
+    expect counts(shop) == [7, 0]
+  })
+}
+
 test "a carpet doesn't bring its old loom's count to another" {
   play(() => {
     (shop, _, _) = open_with_weavers()

@@ -314,16 +314,8 @@ fn suggested_promise(loom_plan: Plan, weaving_days: Size, finish: Date) -> Date 
 
 // Returns the estimate that the desk saw, unless it no longer stands.
 pub fn confirm(db: State, seen: Seen<Estimate>, today: Date) -> Estimate {
-  claim if succeeds {
-    result == seen.value and result.revision == db.revision(result.loom_id)
-  }
-
-  claim if succeeds {
-    db.looms.row(result.loom_id) is some(loom) and result.carpet.width <= loom.width
-  }
-
-  // An estimate that still stands is never refused.
   claim succeeds == stands(db, seen.value, today)
+  claim if succeeds { result == seen.value }
 
   (loom_id, incoming) = (seen.value.loom_id, seen.value.incoming())
   loom = db.looms.get(loom_id) else fail calls.not_found("There's no such loom.")

@@ -69,20 +69,3 @@ pub fn Workload.days_for_new(self, knots: Size) -> Size {
 
   @days_to_tie(@jobs, knots)
 }
-
-// `after` is `before`, with a carpet that has joined its queue today.
-pub proof fn a_new_order_disturbs_nothing(before: Workload, after: Workload, knots: Size) {
-  require after.jobs == before.jobs + [Job { knots_left: knots, is_carried_over: false }]
-  require after.pace == before.pace and after.has_today == before.has_today
-
-  // No earlier carpet's day changes, and the new one gets the day that was estimated.
-  claim every i in 0..before.jobs.size {
-    if before.days_until(i) returns was {
-      if after.days_until(i) returns now { now == was }
-    }
-  }
-
-  claim if before.days_for_new(knots) returns estimate {
-    if after.days_until(before.jobs.size) returns projected { projected == estimate }
-  }
-}

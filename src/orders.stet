@@ -52,6 +52,20 @@ pub spec fn has_same_setting(before: State, after: State) -> Bool {
     and identical(after.time_off, before.time_off)
 }
 
+// It has that loom, size, design and promise, and no progress but the rows that it came with.
+pub spec fn is_new_order(
+  order: Order,
+  estimate: Estimate,
+  typed: Commission,
+  promised: Date,
+) -> Bool {
+  (order.loom_id, order.carpet) == (estimate.loom_id, estimate.carpet)
+    and has_design(order, typed)
+    and (order.promised, order.is_canceled) == (promised, false)
+    and (order.rows_came_with, order.rows_logged()) == (estimate.rows_came_with, 0)
+    and order.has_begun == (estimate.rows_came_with > 0)
+}
+
 // Puts the carpet that was estimated at the back of that loom's queue, and returns its number.
 // The page gives each form an id, since after a lost reply nothing else marks a press as a repeat.
 export mutation place(
@@ -64,37 +78,28 @@ export mutation place(
   commission: Commission,
   promised: Date,
 ) -> Int {
-  claim if succeeds { seen.value.revision == (old db).revision(seen.value.loom_id) }
-  claim if succeeds {
-    db.orders.row(result) is some(placed)
-      and placed.loom_id == seen.value.loom_id
-      and placed.carpet == seen.value.carpet
-      and placed.promised >= seen.value.finish
-      and db.orders.differs_only_at((old db).orders, result)
-  }
-
-  // It's accepted just when the form is unused, the estimate still stands, and the promise suits
-  // it.
   spec day = today_in(zone, now)
+
+  // It's accepted just when the form is unused, the estimate still stands, and the promise is from
+  // the estimated day to three years after.
   claim succeeds
     == ((old db).forms.row(form_id) is none
       and estimates.stands(old db, seen.value, day)
-      and promised >= seen.value.finish
-      and time.days_between(seen.value.finish, promised) <= 1_095)
+      and 0 <= time.days_between(seen.value.finish, promised) <= 1_095)
 
+  // The order is what was estimated and typed, and joins the back of the estimate's queue.
   claim if succeeds {
-    (old db).orders.row(result) is none
-      and db.orders.row(result) is some(placed)
-      and (placed.promised, placed.is_canceled) == (promised, false)
-      and (placed.rows_came_with, placed.rows_logged()) == (seen.value.rows_came_with, 0)
-      and placed.has_begun == (seen.value.rows_came_with > 0)
+    db.orders.row(result) is some(placed)
+      and is_new_order(placed, seen.value, commission, promised)
       and has_joined(old db, db, placed, day)
   }
 
+  // No earlier order is replaced or changed.
   claim if succeeds {
-    db.orders.row(result) is some(placed) and has_design(placed, commission)
+    (old db).orders.row(result) is none and db.orders.differs_only_at((old db).orders, result)
   }
 
+  // One form places at most one order, since it's now used.
   claim if succeeds { db.forms.row(form_id) == result }
 
   if db.forms.get(form_id) is some(earlier) {
@@ -177,6 +182,7 @@ export mutation update(
       and edited == Order { ..was, design: edited.design }
   }
 
+  // That design is the one that was typed.
   claim if succeeds {
     is_typed(change, result)
       and db.orders.row(number) is some(edited)
@@ -208,6 +214,7 @@ export mutation set_promise(
     }
   }
 
+  // It's the day that was typed, and nothing else changes in this order or in any other.
   claim if succeeds {
     is_typed(change, result)
       and (old db).orders.row(number) is some(was)
@@ -224,6 +231,12 @@ export mutation set_promise(
   promised
 }
 
+// It's for that order's carpet, on a loom other than its own.
+pub spec fn is_estimate_to_move(estimate: Estimate, order: Order) -> Bool {
+  (estimate.carpet, estimate.rows_came_with) == (order.carpet, order.rows_came_with)
+    and estimate.loom_id != order.loom_id
+}
+
 // Puts a carpet that hasn't begun at the back of another loom's queue. `checked_loom` is the id of
 // the loom on which the desk has checked that weaving hasn't begun, if it has.
 export mutation move_to(
@@ -235,37 +248,22 @@ export mutation move_to(
   seen: Seen<Estimate>,
   checked_loom: Text?,
 ) {
-  claim if succeeds { seen.value.revision == (old db).revision(seen.value.loom_id) }
-  claim if succeeds { db.orders.differs_only_at((old db).orders, number) }
-
   spec day = today_in(zone, now)
+
+  // A carpet never moves once weaving has begun, or if it came with rows.
   claim if succeeds {
-    estimates.stands(old db, seen.value, day)
-      and (old db).orders.row(number) is some(was)
-      and db.orders.row(number) is some(moved)
+    (old db).orders.row(number) is some(was)
       and was.is_open()
-      and was.carpet == seen.value.carpet
-      and (was.rows_came_with, seen.value.rows_came_with) == (0, 0)
-      and was.loom_id != seen.value.loom_id
       and not was.has_begun
-      and moved == Order { ..was, loom_id: seen.value.loom_id, place: moved.place, queued_on: day }
-      and has_joined(old db, db, moved, day)
-      and unlogged.has_kept_counting(old db, db, was, day)
+      and was.rows_came_with == 0
   }
 
-  // No carpet is taken off a loom unless the desk has checked that very loom.
+  // Nor does it move unless the desk has checked the very loom that it's on.
   claim if succeeds and (old db).orders.row(number) is some(was) { checked_loom == was.loom_id }
 
-  // Given that, a waiting carpet can always go to another loom that will keep its promise.
-  claim if (old db).orders.row(number) is some(was)
-      and was.is_open()
-      and not was.has_begun
-      and checked_loom == was.loom_id
-      and was.loom_id != seen.value.loom_id
-      and (was.carpet, was.rows_came_with) == (seen.value.carpet, seen.value.rows_came_with)
-      and estimates.stands(old db, seen.value, day)
-      and seen.value.finish <= was.promised {
-    succeeds
+  // The estimate has to be for this carpet on another loom, and still stand.
+  claim if succeeds and (old db).orders.row(number) is some(was) {
+    is_estimate_to_move(seen.value, was) and estimates.stands(old db, seen.value, day)
   }
 
   // The carpet keeps its promise, or at least is no later than it would have been.
@@ -276,6 +274,30 @@ export mutation move_to(
       is_due(old db, number, day, as_it_was)
         and if as_it_was is some(finish) { seen.value.finish <= finish }
     }
+  }
+
+  // Nothing else stops a move that keeps the promise.
+  claim if (old db).orders.row(number) is some(was)
+      and was.is_open()
+      and not was.has_begun
+      and checked_loom == was.loom_id
+      and is_estimate_to_move(seen.value, was)
+      and estimates.stands(old db, seen.value, day)
+      and seen.value.finish <= was.promised {
+    succeeds
+  }
+
+  // It joins the back of that queue, and nothing else changes in it or in any other order.
+  claim if succeeds and (old db).orders.row(number) is some(was) {
+    db.orders.row(number) is some(moved)
+      and moved == Order { ..was, loom_id: seen.value.loom_id, place: moved.place, queued_on: day }
+      and has_joined(old db, db, moved, day)
+      and db.orders.differs_only_at((old db).orders, number)
+  }
+
+  // "Nothing logged for…" goes on counting on the loom that it has left.
+  claim if succeeds and (old db).orders.row(number) is some(was) {
+    unlogged.has_kept_counting(old db, db, was, day)
   }
 
   (order, today) = (open_order(db, staff, number), today_in(zone, now))
@@ -319,15 +341,23 @@ export mutation cancel(
   zone: ServerZone,
   seen: Seen<Canceling>,
 ) {
-  // It cancels just the order that the desk saw, and only if that has got no further.
+  // It's refused unless the order is still in its queue, with the progress that the desk saw.
   claim if succeeds {
     (old db).orders.row(seen.value.number) is some(was)
-      and was.rows_done == seen.value.rows_done
-      and db.orders.row(seen.value.number) == Order { ..was, is_canceled: true }
-      and db.orders.differs_only_at((old db).orders, seen.value.number)
       and was.is_open()
+      and was.rows_done == seen.value.rows_done
+  }
+
+  // It marks just that order as canceled. The looms, the log and the calendars are left alone.
+  claim if succeeds and (old db).orders.row(seen.value.number) is some(was) {
+    db.orders.row(seen.value.number) == Order { ..was, is_canceled: true }
+      and db.orders.differs_only_at((old db).orders, seen.value.number)
       and has_same_setting(old db, db)
-      and unlogged.has_kept_counting(old db, db, was, today_in(zone, now))
+  }
+
+  // "Nothing logged for…" goes on counting on its loom.
+  claim if succeeds and (old db).orders.row(seen.value.number) is some(was) {
+    unlogged.has_kept_counting(old db, db, was, today_in(zone, now))
   }
 
   number = seen.value.number

@@ -1,14 +1,30 @@
 # Knots Still to Tie
 
-A board for a carpet workshop. It measures work in knots, so that fine and coarse carpets can be compared, and shows which loom can finish a new order soonest without disturbing earlier promises.
+This is a web app for a carpet workshop. It measures work in knots, so that fine and coarse carpets can be compared, and shows which loom can finish a new order soonest without disturbing earlier promises.
 
 - **The order desk** types a carpet's width, knots per row and rows, sees the working days on every loom that's wide enough, and places the order. It also keeps the looms, their time off, the holidays and the order book, can fix a loom's pace, and can move a carpet that hasn't begun.
 - **Weavers** log each day's rows on their own loom, from a phone. Those rows set the loom's pace, unless the desk has fixed it.
 - **Everyone** sees each loom's queue and time off along the calendar, and which promises are running late.
 
-[NOTES.md](NOTES.md) has the rules, and how an estimate is worked out.
+## Try it
 
-## When a carpet is already on its loom
+Start the server from this folder:
+
+    ADMIN_EMAIL=you@example.com ADMIN_PASSWORD=choose-a-long-one stet run --watch
+
+Open http://127.0.0.1:8081, and sign in with that email and password. You're the owner, who can do all that the desk does. These figures are the same on any day.
+
+1. **Add two looms.** Under Workshop, press "Add a loom". Name it Walnut, with a width of 300 and a starting pace of 8000, and press "Add loom". Then add Poplar, with 150 and 5000.
+2. **Give yourself a loom.** Under People, choose Walnut in your own row, since only a loom's weaver can log its rows.
+3. **Compare the looms.** Under New order, type a width of 100, 400 knots per row and 100 rows, which make 40,000 knots. Walnut is "Soonest", at 5 working days. Poplar needs 8, and says "No weaver".
+4. **Place the order.** Press "Choose" on Walnut. Type Heriz as the carpet and Mrs Okafor as the customer, keep the suggested promise, and press "Place order". The page says "Order 101 is in Walnut's queue."
+5. **Log a day's work.** Under My loom, type 20 under "Rows woven", and press "Log rows". Heriz now has "32,000 knots to tie", and the Board says that Walnut is "Free in 4 working days".
+
+In a real workshop, invite the desk and the weavers under People, and give each weaver a loom. Nobody can join uninvited, and two people may share a name. `stet run` prints each invitation's link in place of mailing it, and so does a built server if you set SMTP=log.
+
+## Advice for the desk
+
+### When a carpet is already on its loom
 
 Enter its full size under New order, with its **Rows already woven**, and choose the loom that it's on. Its dates go by the rows that are left. Those that it came with count toward its progress, but aren't in the log and don't touch the pace, so don't have a weaver log them.
 
@@ -18,17 +34,17 @@ It never jumps a queue, so it's offered only on looms whose queues are empty. Do
 
 Either way, enter it with every row woven so far, including any that were logged on a canceled order. If it really came with 600 rows and 60 have been logged since, enter 660.
 
-## When a loom is off
+### When a loom is off
 
 For leave, illness or repairs, add time off at the foot of the loom's screen, which Workshop links to. That loom's dates skip those days, and they aren't taken for slowness, even if you enter them up to 30 days afterward. If that would make a carpet late, you're shown it first. Its promise stays as it was, so then agree a new day or move it. Weavers see the dates, but not the reason.
 
 Enter the whole of an absence. A pause of over five working days isn't counted in the pace, so time off that leaves five or fewer of them makes the loom look slower.
 
-## When a loom has stopped
+### When a loom has stopped
 
-The board and the offers say "Nothing logged for…", and once that's over five working days, the loom is offered last. Canceling or moving its carpets leaves that count as it is, so long as one is left. A queue that becomes empty starts afresh, so a stopped loom can then be "Soonest" again. If it won't be weaving, enter time off or close it to new orders.
+The board and the offers say "Nothing logged for…", and once that's over five working days, the loom is offered last. Canceling or moving its carpets leaves that count as it is, so long as one is left. A queue that becomes empty starts afresh, so a stopped loom can then be "Soonest" again. If it won't be weaving, enter time off or close it to new orders. A stopped loom keeps its dates, so if they stand in the way of moving a carpet off it, enter the time off first.
 
-## When a pace looks wrong
+### When a pace looks wrong
 
 A pace is measured from a loom's last ten logged days, and two things mislead it:
 - **A short day counts as a whole one.** After three small mats, an 8,000-knot loom is rated at 500 a day, and its dates are far too late.
@@ -36,63 +52,73 @@ A pace is measured from a loom's last ten logged days, and two things mislead it
 
 Under Workshop, edit the loom and give it a **Fixed pace**. Every date on that loom then goes by it, and it's marked "set by the desk". Ask the weavers to log each day's rows under their own day. The loom's screen goes on showing what the log measures, and once that looks right, clear the field to hand the pace back. It never goes back by itself.
 
-## Starting it
+## Limits to know about
 
-    ADMIN_EMAIL=you@example.com ADMIN_PASSWORD=choose-a-long-one stet run --watch
-
-Open http://127.0.0.1:8081 and sign in with those, as the owner. Add looms under Workshop. Under People, invite the desk and the weavers, and give each weaver a loom. Nobody can join uninvited. `stet run` prints each invitation's link in place of mailing it, and so does a built server if you set SMTP=log. To try logging rows by yourself, give yourself a loom.
-
-`stet test` runs the tests, which need Node 22.15 or later and Chromium, and `stet prove` proves the claims. Start reading at src/state.stet, src/rules.stet, src/plan.stet and src/forecast.stet. The page is in site/src/.
+- **Logging once a week overrates a pace.** If a loom ties 8,000 knots a day and its weaver logs them each Friday, the third Friday rates it at 10,909, and its dates are too early. Log every day, or fix the pace.
+- **A pace doesn't drop at once when one of two weavers leaves.** It comes down only as slower days are logged, so fix the pace until then.
+- **A holiday can make carpets late with no question asked,** though time off asks first. Look at the board after you add one.
+- **A line of the log can't be corrected after 14 days,** even by the desk. Only today and the 13 days before can be logged or corrected.
+- **A carpet's size can't be corrected at all.** Cancel the order and enter it again.
+- **A part-woven carpet that's already late can't be given its real promise,** since no promise may be earlier than the estimate. You have to type a later day, and the board then calls it on time.
+- **Someone counts as a weaver before they accept their invitation.** Their loom doesn't say "No weaver", though nobody can log on it yet. People marks them "Invited".
+- **A sign-in ends after 30 days,** however much it's used. That goes for a board on the wall too.
 
 ## What's proved
 
-**Of every change to the saved data,** even by code that's added later. These are checked again on every write (src/rules.stet):
-- No unfinished carpet is put on a loom narrower than itself, and no loom is narrowed under one.
-- A carpet never changes its loom or its place once rows have been logged for it, even if they're taken back, or if it came with rows.
-- Only someone who has been given a loom changes its log, or the progress of a carpet that's on it.
-- A line of the log names whoever last logged it. It's filed under its own carpet and that carpet's loom, and not for a day before the carpet joined the queue.
-- A carpet's progress is the rows that it came with, which never change, plus the sum of its log. Its progress can't change while a carpet ahead is unfinished, or while one behind has rows in its log.
-- A carpet that's placed or moved goes to the back of the queue, in a place of its own.
-- A carpet that comes with rows already woven is placed only in an empty queue. One that an earlier release saved behind another stays there.
-- No order is erased, resized or uncanceled, and its first promise stays on record as it was made.
-- The record of which order a form placed is never changed or erased.
-- Weavers can't change looms or their fixed paces, who weaves where, the calendar, time off, customers, or anything in an order but its progress.
-- Any change to the work in a queue puts that queue's earlier estimates out of date.
+`stet prove` proves these of the server, for every input. Those that are marked † hold for any change to the saved data, even by code that's added later, and are checked again on every write (src/rules.stet). The others cover the actions that exist today, so a new action needs its own claims. [NOTES.md](NOTES.md) has the exact rules, and how an estimate is worked out.
 
-**Of the dates** (src/plan.stet, the files that it imports, and src/undisturbed.stet):
-- A loom's dates come from just the workshop's calendar and its own queue, pace, log and time off.
-- Its pace is the fixed one if it has one, and otherwise exactly the one that NOTES.md gives. It's the same whatever rows a carpet came with.
-- A carpet is ready after the fewest of its loom's working days that cover the knots left in it and in those ahead of it. Work that's still expected today is taken off first, and none is expected if today is among the loom's last ten logged days.
-- No ready date on the board or in an offer, and no suggested promise, falls in that loom's time off.
-- "Ready in" and "Free in" count the workshop's working days, including those that the loom is off, and so does the limit of 2,500. An offer says rightly how many of them it's off.
-- A new working week counts from today, and turns no earlier day into a working day or a day off.
-- The board gets every unfinished carpet, with its ready date, full size and progress. It's marked late just when it will miss its promise or is too far off to date.
-- The desk is offered just the looms that are open, wide enough and able to finish the rows that are left within 2,500 working days, each with its days and its date. For a part-woven carpet, it's just those of them whose queues are empty. A request for offers is refused just when the rows already woven leave none to weave. A move has the same offers, without the carpet's own loom.
-- Stopped looms are offered last. Each group is soonest first, with the narrower first in a tie.
-- A loom counts as stopped just when it has no weaver, or has logged nothing for over five working days since the carpet that's now at its front joined the queue, or since the day that this one took over from a carpet that was canceled or moved.
+### The rules of the brief
 
-**Of what the desk and the weavers do** (src/orders.stet, src/logbook.stet, src/looms.stet, src/time_off.stet and src/undisturbed.stet). These cover the actions that exist today, so a new one needs its own claims:
-- Placing an order changes no other carpet's date or promise, on any loom, and the order gets the date that was estimated. The same goes for moving one, except that the carpets behind it on its old loom may finish sooner.
-- Canceling or moving a carpet leaves "Nothing logged for…" as it was that day, on every loom that had a carpet and still has one.
-- An order is saved with the full size and the rows already woven that were estimated. Placing it adds nothing to the log, and changes no loom's pace.
-- One New order form places at most one order.
-- An order is accepted just when its form is unused, its estimate still stands, and the promise is from the estimated date to three years after. An estimate stands while its queue and its date are unchanged, and its loom is open and wide enough. A part-woven carpet's also needs that queue to be empty.
-- A changed promise is the day that was typed, and no earlier than the carpet's ready date. Moving, canceling, editing or logging an order leaves its promise alone, and editing or logging leaves its place in the queue alone too.
-- A move needs an estimate that still stands, and never makes a carpet both late and later than it was. It also needs the desk's confirmation for the loom that the carpet is on, wherever it is in the queue. With those, a move that keeps a waiting carpet's promise is always accepted.
-- Time off is added, changed or removed only if the desk has confirmed every on-time carpet that this makes late, with its promise and its new date, and no other carpet.
-- A change to time off leaves every order as it was, and every other loom's dates.
-- A holiday is accepted just when it begins no later than today's date three years on, lasts from a day to a year, and ended no more than 30 days ago.
-- Editing a loom saves the fixed pace that was typed, or none, and changes no other loom.
-- Logging is for one of the last 14 days, and replaces just the figure that the weaver saw. A new line is never for a day before the loom's last line on another carpet, unless a wrong clock dated that one after today.
-- A loom's weaver can correct any line of the last 14 days to a figure that fits its carpet, unless that carpet was canceled, is too wide for the loom by now, or has an unfinished one ahead or one with logged rows behind.
+[SPEC.md](SPEC.md) asks for these.
+- **A carpet never goes on a loom narrower than itself,** and no loom is narrowed under an unfinished one. †
+- **A carpet never moves once weaving has begun,** which means that rows were logged for it, even if they were taken back, or that it came with some. † Any other moves only once the desk has confirmed that it checked the carpet's loom.
+- **Weavers log only their own loom.** † They can't change looms or their fixed paces, who weaves where, the calendar, time off, customers, or anything in an order but its progress. †
+- **An order is refused if its queue changed after the estimate was shown,** and so is a move. Any change to the work in a queue puts its earlier estimates out of date. †
+- **A new order disturbs no earlier promise.** Placing it changes no other carpet's date or promise, on any loom, and it gets the date that was estimated. The same goes for a move, except that the carpets behind it on its old loom may finish sooner.
+- **The desk is offered every loom that can take the carpet,** with its working days and its date, and no other. That's each loom that's open, wide enough and able to finish within 2,500 working days. A part-woven carpet also needs the queue to be empty.
+
+### Orders and promises
+- No order is erased, resized or uncanceled, and its first promise stays on record. †
+- A carpet that's placed or moved goes to the back of the queue, in a place of its own. † A part-woven one is placed only in an empty queue. †
+- One New order form places at most one order. The record of which one is never changed or erased. †
+- An order is accepted just when its form is unused, its estimate still stands, and the promise is from the estimated date to three years after. An estimate stands while its queue and its date are unchanged, and its loom can still take the carpet.
+- It's saved with the full size and the rows already woven that were estimated. Placing it adds nothing to the log, and changes no loom's pace.
+- A move never makes a carpet both late and later than it was. One that keeps a waiting carpet's promise is always accepted, given the confirmation and an estimate that still stands.
+- A changed promise is the day that was typed, and no earlier than the carpet's ready date. Moving, canceling, editing or logging an order leaves its promise alone, and editing or logging leaves its place alone too.
 - Canceling is refused if the carpet's progress isn't what the desk saw.
 
-**Of what weavers can learn** (src/privacy.stet):
+### Dates and offers
+- A loom's dates come from just the workshop's calendar and its own queue, pace, log and time off.
+- Its pace is the fixed one if it has one, and otherwise exactly the one that NOTES.md gives, whatever rows a carpet came with. Editing a loom saves the fixed pace that was typed, or none, and changes no other loom.
+- A carpet is ready after the fewest days of weaving that cover the knots left in it and in those ahead of it. Work that's still expected today is taken off first, and none is expected if today is among the loom's last ten logged days.
+- The board gets every unfinished carpet, with its ready date, full size and progress. It's marked late just when it will miss its promise or is too far off to date.
+- Offers are soonest first, with the narrower loom first in a tie, and stopped looms after the others. A move has the same offers, without the carpet's own loom.
+- A request for offers is refused just when the rows already woven leave none to weave.
+- A loom counts as stopped just when it has no weaver, or its "Nothing logged for…" is over five working days, counted as src/unlogged.stet describes.
+- Canceling or moving a carpet leaves "Nothing logged for…" as it was that day, on every loom that had a carpet and still has one.
+
+### The log
+- A carpet's progress is the rows that it came with, which never change, plus the sum of its log. †
+- That progress can't change while a carpet ahead is unfinished, or while one behind has rows in its log. †
+- A line names whoever last logged it. It's filed under its own carpet and loom, and not for a day before the carpet joined the queue. †
+- Logging is for one of the last 14 days, and replaces just the figure that the weaver saw.
+- A new line is never for a day before the loom's last line on another carpet, unless a wrong clock dated that one after today.
+- A loom's weaver can correct any line of the last 14 days to a figure that fits its carpet. The exceptions are a carpet that was canceled, is too wide for the loom by now, or has an unfinished one ahead or one with logged rows behind.
+
+### Time off and the calendar
+- No ready date on the board or in an offer, and no suggested promise, falls in that loom's time off.
+- "Ready in", "Free in" and an offer's limit of 2,500 count the workshop's working days, including those that the loom is off. An offer says rightly how many of them it's off.
+- Time off is added, changed or removed only if the desk has confirmed every on-time carpet that this makes late, with its promise and its new date, and no other carpet.
+- A change to time off leaves every order as it was, and every other loom's dates.
+- A holiday is accepted just when its dates are within the limits that NOTES.md gives.
+- A new working week counts from today, and turns no earlier day into a working day or a day off.
+
+### What weavers can learn
 - Neither who a customer is nor why a loom is off makes any difference to what a weaver gets for the board, a loom, an order or their own account, even in a refusal. The customer makes none to logging rows either.
 - A carpet's name and notes, which weavers do see, are saved just as they were typed, with nothing from the customer's fields.
 - One function alone can read a saved customer, and one a reason. Only three of the server's calls reach each.
 
-**Where the proofs stop.**
+### Where the proofs stop
 - They don't cover the page. So it's only tested that the page sends back the estimate or the figure that was on the screen, and knows a second press for the same form.
 - They go by the calendar as it's saved. That a holiday, a new week or a changed spell of time off is saved as it was typed is only tested.
 - They say nothing of speed, or of a call that panics. They trust the store for what's saved, and the server for who is calling and what day it is.
@@ -106,13 +132,19 @@ That only the desk sets someone else's name is checked on every write, and not p
 
 src/weeks.tests plays weeks of drawn orders, some of them part woven, and of moves, promises, cancellations, corrections, holidays, time off, rebuilt looms, fixed paces and crashes, against both the server and the plain model in src/model.tests. They have to accept the same requests and show the same queues, paces and dates. That's the main check on these:
 - A fair new line of the log, cancellation or changed promise is accepted, and so is a late carpet's move. So is time off with the right list, which is the one that the desk is shown.
-- How "Nothing logged for…" goes on after a carpet was canceled or moved, and that it starts afresh once a queue has been empty.
-- Which day "Off until" gives, the wait in an offer, and which spells are listed.
-- The dates and progress in the order book and on an order's screen, the suggested promise, the measured pace that's shown beside a fixed one, and the knots of the last seven days.
+- "Nothing logged for…" goes on growing after a carpet was canceled or moved, and starts afresh once a queue has been empty.
+- "Off until" gives the right day, an offer gives the right wait, and the right spells of time off are listed.
+- The dates and progress in the order book and on an order's screen are right. So are the suggested promise, the measured pace that's shown beside a fixed one, and the knots of the last seven days.
 
-Tests alone also cover everything on the page (the "Soonest" badge, the direction of a phone number and the typing that's kept included), a loom's own screen, the reason that's given for ruling a loom out, the workshop's time zone, the checks on looms' names and the dates of time off, the refusal of a negative or fractional number of rows already woven, signing in, invitations and roles, and that a weaver can't call the desk's exports or learn an email address. They include races, lost replies, crashes and screens that are out of date.
+Tests alone cover the rest, and they include races, lost replies, crashes and screens that are out of date:
+- They are the only check on the page, including the example above, the "Soonest" badge, the direction of a phone number and the typing that's kept.
+- They check a loom's own screen, the reason that's given for ruling a loom out, and the workshop's time zone.
+- They try the refusals of a loom's name, of the dates of time off, and of a negative or fractional number of rows already woven.
+- They go through signing in, invitations and roles, and check that a weaver can't call the desk's exports or learn an email address.
 
-## Ready-made parts
+## Working on the code
+
+`stet test` runs the tests, which need Node 22.15 or later and Chromium. Start reading at src/state.stet, src/rules.stet, src/plan.stet and src/forecast.stet. The page is in site/src/, and [AGENTS.md](AGENTS.md) says what to keep in mind when you change something.
 
 The tables are extra/data_table, and the dialogs, menus, toasts and tooltips are Stet's widgets. We left extra/sortable, since a queue is never put in another order, and the combobox, since a workshop's looms fit a plain select. The carpets that time off would make late are in an AlertDialog, since `dialog.confirm` can't draw a list. Stet has no part for charts, so the timeline and the bars are drawn here.
 

@@ -1,8 +1,8 @@
 // Scenes run the real main on a simulated network, disk and clock.
 import test_tabs { css }
 import server/scenarios { kill, start, wait }
-import ./account { joined }  // so that stet eval has it
-import ./helpers { give_off, logging, march, weaving }
+import ./account { joined, signed_in }  // `joined` is here so that stet eval has it.
+import ./helpers { give_off, logging, march, type_size, weaving }
 import ./board
 import ./loom_log
 
@@ -66,6 +66,44 @@ test "the board and the log are the same after a crash" with scenarios {
     kill()
     start([])
     expect (wes.send(overview), wes.send(log)) == before
+  })
+}
+
+test "README.md's example runs as shown, on any day of the week" with scenarios, test_tabs {
+  set_time_limit(2m)
+  play(() => {
+    wait(24h * each(0..7), jumps: 1)
+    tab = signed_in("admin").open_tab("/")
+    tab.click("Workshop")
+    for (name, width, pace) in [("Walnut", "300", "8000"), ("Poplar", "150", "5000")] {
+      tab.click("Add a loom")
+      tab.type("Name", name)
+      tab.type("Width in cm", width)
+      tab.type("Starting pace", pace)
+      tab.click("Add loom")
+    }
+
+    tab.click("People")
+    tab.type("Owner's loom", "Walnut")
+    tab.click("New order")
+    type_size(tab, "100", "400", "100")
+    expect tab.texts(css(".figure, .offers :is(h3, .badge, .when strong)")) == [
+      "40,000 knots", "Walnut", "Soonest", "5 working days", "Poplar", "No weaver",
+      "8 working days",
+    ]
+
+    tab.click("Choose Walnut")
+    tab.type("Carpet", "Heriz")
+    tab.type("Customer", "Mrs Okafor")
+    tab.click("Place order")
+    expect tab.is_visible("Order 101 is in Walnut's queue.")
+
+    tab.click("My loom")
+    tab.type("Rows woven", "20")
+    tab.click("Log rows")
+    expect tab.is_visible("32,000 knots to tie")
+    tab.click("Board")
+    expect tab.texts(css(".free")) == ["Free in 4 working days", "Free now"]
   })
 }
 

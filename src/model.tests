@@ -1,5 +1,5 @@
-// A slow, plain workshop, written from NOTES.md, which weeks.tests compares with the server. It
-// shares none of the server's code, so that one slip can't change both.
+// A slow, plain workshop, written from NOTES.md and README.md, which weeks.tests compares with the
+// server. It shares none of the server's code, so that one slip can't change both.
 //
 // A day is a count from Monday, March 1, 2027. A loom, a weaver or a carpet is its list's index.
 
